@@ -1,0 +1,57 @@
+expect fold("Dragon_42") == "drag0n_42".bytes
+expect fold("Willow") == "vv1110vv".bytes
+expect fold("Max Power") == "rnaxp0vver".bytes
+expect fold(" \t").is_empty()
+
+test "names that look alike fold together" {
+  (a, b) = each(
+    ("Wolf", "wOLF"),
+    ("Wolf10", "W0IfIO"),
+    ("Bill", "B|11"),
+    ("modern", "rnodem"),
+    ("vw", "wv"),
+    ("Zoë", "Zoe"),
+    ("Zoe\u{308}", "Zoe"),
+    ("Ｗｏｌｆ１２", "Wolf12"),
+    ("𝓦𝓸𝓵𝓯²", "Wolf2"),
+    ("ᴡᴏʟꜰ", "Wolf"),
+    ("Wo\u{200b}lf\u{a0}\u{2800}", "Wolf"),
+    ("РЕАСЕ", "peace"),  // The first is Cyrillic.
+    ("ΝΥΜΡΗ", "nymph"),  // The first is Greek.
+    ("νiper", "viper"),
+    ("Łøß", "loss"),
+    ("ДРАКОН", "дракон"),
+    ("x–x", "x-x"),
+  )
+
+  expect fold(a) == fold(b)
+}
+
+test "names that look different stay apart" {
+  (a, b) = each(
+    ("Bond7", "Bond07"),
+    ("Boss", "Bo55"),
+    ("a_b", "a-b"),
+    ("a_b", "ab"),
+    ("nine", "vine"),
+    ("狼", "犬"),
+    ("कुल", "कल"),
+  )
+
+  expect fold(a) != fold(b)
+}
+
+test "digits after a stem don't change how it folds" (stem: Text, number: u32) {
+  expect fold("{stem}{number}") == concat([fold(stem), "{number}"])
+}
+
+test "folding again changes nothing" (name: Text) {
+  folded = fold(name)
+  expect fold(try folded.utf8()) == folded
+}
+
+test "only what was written as a digit is reported as one" {
+  var digits = List<u8>()
+  each_folded("Lo4m２", (byte, is_written_digit) => if is_written_digit { digits.push(byte) })
+  expect digits == "42".bytes
+}
