@@ -1,0 +1,168 @@
+// A compressed set of endings that all have the same count of digits.
+//
+// A set begins with one LEB128 number, (count - 1) * 64 + digits * 3 + form. An item is a
+// little-endian number, in the fewest bytes that hold any ending of that length. What follows
+// depends on the form:
+//
+//   0  sparse   count items, in rising order
+//   1  runs     count pairs of items, the first and last of each run. Runs rise, and never touch
+//   2  bitmap   an item for the number that the first bit stands for, and then count bytes of bits
+
+import leb128
+
+import ./bitmaps
+import ./endings { DigitCount, max_digits, power_of_ten }
+import ./runs { Run }
+
+pub type Form = sparse | runs | bitmap
+
+// A set is searched where it lies, and never unpacked.
+pub type EndingSet {
+  pub readonly digits: DigitCount,
+  pub readonly form: Form,
+  count: Size,
+  body: [u8],
+}
+
+const item_sizes: List<Int> = List.filled_by(max_digits + 1, digits => {
+  u64(power_of_ten(digits) - 1).bit_width().ceil_div(8)
+})
+
+// Appends the set of the runs' numbers, in whichever form is smallest.
+pub fn put(edit out: List<u8>, digits: DigitCount, runs: [Run]) {
+  var smallest = Form.sparse, smallest_size = Int.max_value()
+  for form in Form.all {
+    // A sparse list of one long run could need more bytes than an Int can count.
+    count = Size.of(count_in(form, runs)) else continue
+    size =
+      u64(header(form, digits, count) | 1).bit_width().ceil_div(7) + body_size(form, digits, count)
+    if size < smallest_size { (smallest, smallest_size) = (form, size) }
+  }
+
+  put_as(edit out, smallest, digits, runs)
+}
+
+fn put_as(edit out: List<u8>, form: Form, digits: DigitCount, runs: [Run]) {
+  require not runs.is_empty()
+
+  leb128.put(edit out, header(form, digits, count_in(form, runs)))
+  match form {
+    :sparse => for run in runs {
+      for number in run.first..=run.last { put_item(edit out, digits, number) }
+    }
+    :runs => for run in runs {
+      put_item(edit out, digits, run.first)
+      put_item(edit out, digits, run.last)
+    }
+    :bitmap => {
+      put_item(edit out, digits, runs[0].first)
+      bitmaps.put(edit out, runs)
+    }
+  }
+}
+
+fn put_item(edit out: List<u8>, digits: DigitCount, number: Int) {
+  out.extend(u64(number).le_bytes()[..item_sizes[digits]])
+}
+
+fn count_in(form: Form, runs: [Run]) -> Int {
+  match form {
+    :sparse => runs.sum(run => run.last - run.first + 1)
+    :runs => runs.size
+    :bitmap => bitmaps.size_for(runs[runs.size - 1].last - runs[0].first + 1)
+  }
+}
+
+fn header(form: Form, digits: DigitCount, count: Size) -> u64 {
+  u64((count - 1) * 64 + digits * 3 + Int(form))
+}
+
+fn body_size(form: Form, digits: DigitCount, count: Size) -> Int {
+  match form {
+    :sparse => count * item_sizes[digits]
+    :runs => 2 * count * item_sizes[digits]
+    :bitmap => item_sizes[digits] + count
+  }
+}
+
+// Reads the set at a position, and moves past it. Returns none if no whole set is there.
+pub fn read(bytes: [u8], edit at: Int) -> EndingSet? {
+  packed = try leb128.read(bytes, edit at)
+  kind = Int(packed % 64)
+  digits = try DigitCount.of(kind / 3)
+  form = Form.all[kind % 3]
+  count = try Size.of(Int(packed / 64) + 1)
+  body = try bytes.slice(at, at + body_size(form, digits, count))
+  at += body.size
+  EndingSet { digits, form, count, body }
+}
+
+// Returns the set with this count of digits, from several that lie end to end in order of it. If
+// there's none, the result is empty.
+pub fn find(bytes: [u8], digits: DigitCount) -> EndingSet {
+  var at = 0
+  while at < bytes.size {
+    set = read(bytes, edit at) else panic("a stem's sets are whole")
+    if set.digits == digits { return set }
+    if set.digits > digits { break }
+  }
+
+  EndingSet { digits, form: :sparse, count: 0, body: bytes[..0] }
+}
+
+pub fn EndingSet.has(self, number: Int) -> Bool { @gap_from(number) != number }
+
+// Returns the lowest number that's not in the set and is at least the given one.
+pub fn EndingSet.gap_from(self, number: Int) -> Int {
+  match @form {
+    :sparse => {
+      index = @index_of(number) else return number
+
+      // An item less its index counts the gaps below it, and is the same all through a run.
+      number + first_failing(index, @count, i => @item(i) - i == number - index) - index
+    }
+    :runs => if @run_around(number) is some(run) { run.last + 1 } else { number }
+    :bitmap => @item(0) + bitmaps.gap_from(@bits(), number - @item(0))
+  }
+}
+
+// Returns the highest number that's not in the set and is at most the given one. It may be -1.
+pub fn EndingSet.gap_up_to(self, number: Int) -> Int {
+  match @form {
+    :sparse => {
+      index = @index_of(number) else return number
+      @item(first_failing(0, index, i => @item(i) - i < number - index)) - 1
+    }
+    :runs => if @run_around(number) is some(run) { run.first - 1 } else { number }
+    :bitmap => @item(0) + bitmaps.gap_up_to(@bits(), number - @item(0))
+  }
+}
+
+fn EndingSet.index_of(self, number: Int) -> Int? {
+  index = first_failing(0, @count, i => @item(i) < number)
+  if index < @count and @item(index) == number { index } else { none }
+}
+
+fn EndingSet.run_around(self, number: Int) -> Run? {
+  index = first_failing(0, @count, i => @item(2 * i + 1) < number)
+  if index == @count or @item(2 * index) > number { return none }
+  Run { first: @item(2 * index), last: @item(2 * index + 1) }
+}
+
+fn EndingSet.item(self, index: Int) -> Int {
+  size = item_sizes[@digits]
+  Int(@body[index * size..(index + 1) * size].load_le64_padded())
+}
+
+fn EndingSet.bits(self) -> [u8] { @body[item_sizes[@digits]..] }
+
+// Returns the first index in start..end that fails the test, or end. Those that pass come first.
+inline fn first_failing(start: Int, end: Int, passes: fn(Int) -> Bool) -> Int {
+  var low = start, high = end
+  while low < high {
+    middle = low + (high - low) / 2
+    if passes(middle) { low = middle + 1 } else { high = middle }
+  }
+
+  low
+}

@@ -1,0 +1,85 @@
+import ./runs as run_lists
+
+fn runs_of(numbers: [Int]) -> List<Run> {
+  var runs = List<Run>()
+  for number in numbers { run_lists.add(edit runs, number) }
+  runs
+}
+
+fn encoded(digits: DigitCount, numbers: [Int]) -> List<u8> {
+  var out = List<u8>()
+  put(edit out, digits, runs_of(numbers))
+  out
+}
+
+fn encoded_as(form: Form, digits: DigitCount, numbers: [Int]) -> List<u8> {
+  var out = List<u8>()
+  put_as(edit out, form, digits, runs_of(numbers))
+  out
+}
+
+// A run of up to 256 numbers, after a gap of up to 3 or up to 255.
+data Stretch { gap: u8, is_gap_wide: Bool, extra: u8 }
+
+type Stretches = List<Stretch> where 1 <= it.size <= 6
+
+fn numbers_of(stretches: [Stretch], start: Int) -> List<Int> {
+  var numbers = List<Int>(), next = start
+  for stretch in stretches {
+    next += if stretch.is_gap_wide { stretch.gap } else { stretch.gap % 4 }
+    for _ in 0..=stretch.extra {
+      numbers.push(next)
+      next += 1
+    }
+  }
+
+  numbers
+}
+
+test "the three forms, worked by hand" {
+  expect encoded(0, [0]) == [0]
+  expect encoded(3, [7, 900]) == [64 + 9, 7, 0, 0x84, 3]
+  expect encoded(2, List.filled_by(50, i => 10 + i)) == [6 + 1, 10, 59]
+  expect encoded(2, [20, 22, 24, 26, 29]) == [64 + 6 + 2, 20, 0b0101_0101, 0b10]
+}
+
+test "a set takes its smallest form" (stretches: Stretches) {
+  numbers = numbers_of(stretches, 0)
+  expect encoded(4, numbers).size == Form.all.map(form => encoded_as(form, 4, numbers).size).min()
+}
+
+test "every form finds the gaps that counting one by one does" (
+  stretches: Stretches,
+  is_long: Bool,
+) {
+  (digits, start) = if is_long { (18, 999_999_999_999_990_000) } else { (4, 0) }
+  numbers = numbers_of(stretches, start)
+  members = Set.of(numbers)
+  end = numbers[numbers.size - 1] + 70
+  for form in Form.all {
+    bytes = encoded_as(form, digits, numbers)
+    set = find(bytes, digits)
+    var gap = start - 1
+    for number in start..end {
+      if not members.has(number) { gap = number }
+      expect set.gap_up_to(number) == gap and set.has(number) == members.has(number)
+    }
+
+    for number in reverse start..end {
+      if not members.has(number) { gap = number }
+      expect set.gap_from(number) == gap
+    }
+  }
+}
+
+test "a run of every 18-digit ending takes 17 bytes" {
+  var bytes = List<u8>()
+  put(edit bytes, 18, [Run { first: 0, last: power_of_ten(18) - 1 }])
+  expect bytes.size == 17 and find(bytes, 18).gap_from(5) == power_of_ten(18)
+}
+
+test "each length of ending has its own set" {
+  bytes = encoded(0, [0]) + encoded(1, [7]) + encoded(3, [8])
+  expect find(bytes, 0).has(0) and find(bytes, 1).has(7) and find(bytes, 3).has(8)
+  expect not find(bytes, 2).has(7) and not find(bytes, 3).has(7) and not find(bytes, 4).has(8)
+}
