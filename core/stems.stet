@@ -1,0 +1,135 @@
+// A sorted table of stems, with their shared beginnings removed, and some bytes for each.
+//
+// Each entry has:
+//
+//   1 byte    how many bytes it shares with the stem before it, in the high half, and how many more
+//             it has, in the low half
+//   LEB128    for each of those halves that's 15, in the same order, the amount to add to it
+//   bytes     the part of the stem that isn't shared
+//   LEB128    the size of its value
+//   bytes     its value
+//
+// Every 16th entry begins a block and shares nothing, so a search can start there.
+
+import leb128
+
+const block_size = 16
+const long_size = 15
+
+pub type StemTable {
+  pub readonly bytes: List<u8> = [],
+  // Where each block starts, and its first stem's sort key. These are kept apart, so that a binary
+  // search only has to read the keys.
+  block_starts: List<Int> = [],
+  block_keys: List<u64> = [],
+}
+
+type Entry { shared: Size, rest: [u8], value: [u8] }
+
+pub type Writer { table: StemTable = StemTable {}, previous: List<u8> = [], count: Size = 0 }
+
+pub fn Writer.new() -> Writer { Writer {} }
+
+pub fn Writer.add(edit self, stem: [u8], value: [u8]) {
+  require @count == 0 or @previous.less(stem)
+
+  var shared = 0
+  if @count % block_size == 0 {
+    @table.begin_block(@table.bytes.size, stem)
+  } else {
+    shared = stem.common_prefix(@previous).size
+  }
+
+  put_entry(edit @table.bytes, Entry { shared, rest: stem[shared..], value })
+  @previous.truncate(shared)
+  @previous.extend(stem[shared..])
+  @count += 1
+}
+
+pub fn Writer.finish(take self) -> StemTable {
+  @table.bytes.shrink_to_fit()
+  take @table
+}
+
+fn StemTable.begin_block(edit self, start: Int, stem: [u8]) {
+  @block_starts.push(start)
+  @block_keys.push(sort_key(stem))
+}
+
+// Returns a stem's value, without putting together any of the stems that it passes.
+pub fn StemTable.get(self, stem: [u8]) -> [u8]? {
+  from self
+
+  block = try @block_for(stem)
+  end = if block + 1 < @block_starts.size { @block_starts[block + 1] } else { @bytes.size }
+
+  // The entry before this one sorts below the stem, and has its first `matched` bytes.
+  var at = @block_starts[block], matched = 0
+  while at < end {
+    entry = read_entry(@bytes, edit at) else panic("a table's entries are whole")
+    if entry.shared > matched { continue }
+    if entry.shared < matched { return none }
+
+    wanted = stem[matched..]
+    same = wanted.common_prefix(entry.rest).size
+    if same == wanted.size {
+      return if same == entry.rest.size { entry.value } else { none }
+    }
+
+    if same < entry.rest.size and entry.rest[same] > wanted[same] { return none }
+    matched += same
+  }
+
+  none
+}
+
+// Returns the last block whose first stem doesn't sort after this one.
+fn StemTable.block_for(self, stem: [u8]) -> Size? {
+  key = sort_key(stem)
+  var low = 0, high = @block_keys.size
+  while low < high {
+    middle = (low + high) / 2
+    other = @block_keys[middle]
+    is_after = if other == key { stem.less(@first_stem(middle)) } else { other > key }
+    if is_after { high = middle } else { low = middle + 1 }
+  }
+
+  Size.of(low - 1)
+}
+
+fn StemTable.first_stem(self, block: Size) -> [u8] {
+  var at = @block_starts[block]
+  (read_entry(@bytes, edit at) else panic("a table's entries are whole")).rest
+}
+
+// A stem's first eight bytes. Where two keys differ, they're in the same order as their stems.
+fn sort_key(stem: [u8]) -> u64 { stem.load_le64_padded().swap_bytes() }
+
+fn put_entry(edit out: List<u8>, entry: Entry) {
+  out.push(u8(min(entry.shared, long_size) * 16 + min(entry.rest.size, long_size)))
+  for size in [entry.shared, entry.rest.size] {
+    if size >= long_size { leb128.put(edit out, u64(size - long_size)) }
+  }
+
+  out.extend(entry.rest)
+  leb128.put(edit out, u64(entry.value.size))
+  out.extend(entry.value)
+}
+
+// Reads the entry at a position, and moves past it. Returns none if no whole entry is there.
+inline fn read_entry(bytes: [u8], edit at: Int) -> Entry? {
+  sizes = Int(try bytes.get(at))
+  at += 1
+  var shared = sizes / 16, rest_size = sizes % 16
+  if shared == long_size { shared += try read_size(bytes, edit at) }
+  if rest_size == long_size { rest_size += try read_size(bytes, edit at) }
+
+  rest = try bytes.slice(at, at + rest_size)
+  at += rest_size
+  value_size = try read_size(bytes, edit at)
+  value = try bytes.slice(at, at + value_size)
+  at += value_size
+  Entry { shared: try Size.of(shared), rest, value }
+}
+
+inline fn read_size(bytes: [u8], edit at: Int) -> Size? { Size.of(try leb128.read(bytes, edit at)) }

@@ -1,0 +1,46 @@
+import random
+
+// Each stem's value is the stem reversed.
+fn table_of(stems: [List<u8>]) -> StemTable {
+  var writer = Writer()
+  for stem in Set.of(stems).keys().sorted() { writer.add(stem, stem.reversed()) }
+  writer.finish()
+}
+
+// Every string of up to five letters from three, after the prefix.
+fn words_after(prefix: [u8]) -> List<List<u8>> {
+  var words: List<List<u8>> = [copy prefix]
+  for i in 0..121 {
+    for letter in [u8(0), 'a', 0xff] { words.push(concat([words[i], [letter]])) }
+  }
+
+  words
+}
+
+test "a shared beginning is stored once" {
+  var writer = Writer()
+  writer.add("drag", [7])
+  writer.add("dragon", [8, 9])
+  writer.add("drake", [])
+  expect writer.finish().bytes
+    == concat([[0x04], "drag", [1, 7, 0x42], "on", [2, 8, 9, 0x32], "ke", [0]])
+}
+
+test "an empty table has no stems" {
+  expect table_of([]).get("") is none and table_of([]).get("a") is none
+}
+
+// The prefixes put the differences before, across and after the sort key's end and the long size.
+test "a table has just the stems that it was given" (seed: u32, chance: u8) {
+  var rng = random.new(seed)
+  for prefix_size in [0, 6, 12, 200] {
+    words = words_after("x".repeat(prefix_size))
+    stems = words.filter(_ => rng.below(255) < chance)
+    table = table_of(stems)
+    members = Set.of(stems)
+    for word in words {
+      expect table.get(word).map(value => value.reversed())
+        == if members.has(word) { word } else { none }
+    }
+  }
+}
