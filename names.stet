@@ -5,23 +5,41 @@
 
 pub module
 
+import ./core/barred { Matcher }
 import ./core/collecting { Collector }
 import ./core/endings
 import ./core/folding { fold }
 import ./core/sets
 import ./core/stems { StemTable }
 
-// Whether a name can be had. If there are several reasons why not, it's the first that's listed.
-pub type Verdict = blank | reserved | taken | free
+pub type BarredNumber = Int where it >= 0
 
-pub type Builder { unavailable: Collector, reserved: Collector }
+pub data Rules {
+  // The most characters that a name may have, counted as Unicode code points before it's folded.
+  max_length: Size,
+  // A name may not have the digits of any of these in a row, so 69 also bars "x1690x".
+  barred: List<BarredNumber> = [],
+}
+
+// Whether a name can be had. If there are several reasons why not, it's the first that's listed.
+pub type Verdict = too_long | blank | barred | reserved | taken | free
+
+pub type Builder { rules: Rules, unavailable: Collector, reserved: Collector }
 
 // The reserved names are in both tables, so that a search only has to look in one.
-pub type Snapshot { unavailable: StemTable, reserved: StemTable }
+pub type Snapshot {
+  pub readonly rules: Rules,
+  barred: Matcher,
+  unavailable: StemTable,
+  reserved: StemTable,
+}
 
-pub fn Builder.new() -> Builder { Builder { unavailable: Collector(), reserved: Collector() } }
+pub fn Builder.new(take rules: Rules) -> Builder {
+  Builder { rules, unavailable: Collector(), reserved: Collector() }
+}
 
-// Adds a name that a player has. Names can come in any order, and more than once.
+// Adds a name that a player has. Names can come in any order and more than once, and needn't
+// follow the rules.
 pub fn Builder.add_taken(edit self, name: Str) { @unavailable.add(fold(name)) }
 
 // Adds a name that no player may have, such as "Admin". That doesn't reserve "Admin1".
@@ -32,13 +50,16 @@ pub fn Builder.add_reserved(edit self, name: Str) {
 }
 
 pub fn Builder.finish(take self) -> Snapshot {
-  Builder { unavailable, reserved } = take self
-  Snapshot { unavailable: unavailable.finish(), reserved: reserved.finish() }
+  Builder { rules, unavailable, reserved } = take self
+  barred = Matcher(rules.barred)
+  Snapshot { rules, barred, unavailable: unavailable.finish(), reserved: reserved.finish() }
 }
 
 pub fn Snapshot.check(self, name: Str) -> Verdict {
+  if name.char_count() > @rules.max_length { return :too_long }
   folded = fold(name)
   if folded.is_empty() { return :blank }
+  if @barred.scan(name) is none { return :barred }
   if not has_name(@unavailable, folded) { return :free }
   if has_name(@reserved, folded) { :reserved } else { :taken }
 }

@@ -1,5 +1,10 @@
-fn snapshot_of(taken: [Str], reserved: [Str] = []) -> Snapshot {
-  var builder = Builder()
+fn snapshot_of(
+  taken: [Str],
+  reserved: [Str] = [],
+  max_length: Size = 32,
+  barred: [BarredNumber] = [],
+) -> Snapshot {
+  var builder = Builder(Rules { max_length, barred })
   for name in taken { builder.add_taken(name) }
   for name in reserved { builder.add_reserved(name) }
   builder.finish()
@@ -27,4 +32,16 @@ test "leading zeros make a different name" {
   taken = names[each(0..7)]
   snapshot = snapshot_of([taken])
   for name in names { expect (snapshot.check(name) == :taken) == (name == taken) }
+}
+
+test "the length limit counts characters as they were typed" {
+  snapshot = snapshot_of(["Wolf123"], max_length: 6)
+  expect snapshot.check(each("Wolf12", "mmmmmm", "Дракон")) == :free
+  expect snapshot.check(each("Wolf123", "Дракон1", "Wolf 12")) == :too_long
+}
+
+test "a name with a barred number is refused, whether or not it's taken" {
+  snapshot = snapshot_of(["Wolf69"], barred: [69, 420])
+  expect snapshot.check(each("Wolf69", "Wolf069", "69Wolf", "Wolf42O")) == :barred
+  expect snapshot.check("Wolf42") == :free
 }

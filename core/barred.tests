@@ -1,0 +1,19 @@
+fn is_barred(numbers: [Int], name: Str) -> Bool { Matcher(numbers).scan(name) is none }
+
+expect not is_barred([], "Wolf69")
+expect is_barred([69], "Wolf69") and is_barred([69], "Wolf069") and is_barred([69], "x1690x")
+expect not is_barred([69], "6x9") and not is_barred([69], "Wolf96")
+expect is_barred([420], "Wolf42O") and is_barred([1488], "Bill488") and is_barred([69], "６ ９")
+expect not is_barred([11], "Bill") and is_barred([11], "Bil1") and is_barred([11], "B1l")
+expect is_barred([0], "Wolf0") and not is_barred([0], "Wolf")
+expect is_barred([12345, 23], "1234") and is_barred([1213], "121213")
+
+// With only three digits, the numbers often overlap each other.
+type Digit = Int where 0 <= it <= 2
+type Digits = List<Digit> where 1 <= it.size <= 4
+
+test "the matcher agrees with searching for each number" (barred: List<Digits>, name: List<Digit>) {
+  numbers = barred.filter_map(digits => digits.map(digit => "{digit}").join("").to_int())
+  text = name.map(digit => "{digit}").join("")
+  expect is_barred(numbers, text) == numbers.any(number => text.contains("{number}"))
+}
