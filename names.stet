@@ -1,7 +1,8 @@
 // A compact snapshot of taken player names, for a sign-up screen.
 //
 // Add the taken and reserved names to a Builder, and finish it to get a Snapshot. That can check a
-// name. Names that look alike, such as "Wolf10" and "W0IfIO", count as the same name.
+// name, or suggest the closest free ones. Names that look alike, such as "Wolf10" and "W0IfIO",
+// count as the same name.
 
 pub module
 
@@ -9,8 +10,10 @@ import ./core/barred { Matcher }
 import ./core/collecting { Collector }
 import ./core/endings
 import ./core/folding { fold }
+import ./core/search
 import ./core/sets
 import ./core/stems { StemTable }
+import ./core/wishes { Wish }
 
 pub type BarredNumber = Int where it >= 0
 
@@ -62,6 +65,19 @@ pub fn Snapshot.check(self, name: Str) -> Verdict {
   if @barred.scan(name) is none { return :barred }
   if not has_name(@unavailable, folded) { return :free }
   if has_name(@reserved, folded) { :reserved } else { :taken }
+}
+
+// Returns up to `count` free names that differ from this one only in their number, closest first.
+// If the name itself is free, it comes first. There are fewer only if the rules leave no more.
+pub fn Snapshot.suggest(self, name: Str, count: Size = 5) -> List<Text> {
+  var names = List<Text>()
+  wish = Wish(name, @rules.max_length)
+  if count > 0 and wish.number is none and @check(name) == :free { names.push(name) }
+  search.each_closest(wish, @unavailable, @barred, count - names.size, number => {
+    names.push(wish.spell(number))
+  })
+
+  names
 }
 
 fn has_name(table: StemTable, folded: [u8]) -> Bool {

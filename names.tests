@@ -45,3 +45,54 @@ test "a name with a barred number is refused, whether or not it's taken" {
   expect snapshot.check(each("Wolf69", "Wolf069", "69Wolf", "Wolf42O")) == :barred
   expect snapshot.check("Wolf42") == :free
 }
+
+test "suggestions are the closest free numbers, and the higher of a tie comes first" {
+  snapshot = snapshot_of(["Wolf", "Wolf1", "Wolf9", "W0lfIO", "Wolf11"], reserved: ["Wolf12"])
+  expect snapshot.suggest("Wolf10") == ["Wolf8", "Wolf13", "Wolf7", "Wolf14", "Wolf6"]
+  expect snapshot.suggest("WOLF", 2) == ["WOLF2", "WOLF3"]
+  expect snapshot.suggest("Wolf1", 3) == ["Wolf2", "Wolf0", "Wolf3"]
+  expect snapshot.suggest("Wolf", 0).is_empty() and snapshot.suggest("Fox", 0).is_empty()
+}
+
+test "a free name is its own first suggestion" {
+  expect snapshot_of([]).suggest("Fox", 2) == ["Fox", "Fox1"]
+  expect snapshot_of([]).suggest("Fox7", 2) == ["Fox7", "Fox8"]
+}
+
+test "suggestions keep leading zeros" {
+  snapshot = snapshot_of(["Bond007", "Bond8", "Bond06", "Bond099"])
+  expect snapshot.suggest("Bond007", 2) == ["Bond008", "Bond006"]
+  expect snapshot.suggest("Bond099", 2) == ["Bond100", "Bond098"]
+}
+
+test "suggestions fit the length limit" {
+  snapshot = snapshot_of(["Wolf99"], max_length: 6)
+  expect snapshot.suggest("Wolf99", 2) == ["Wolf98", "Wolf97"]
+  expect snapshot.suggest("Wolf2027", 2) == ["Wolf98", "Wolf97"]
+  expect snapshot.suggest("Bond007", 2) == ["Bond07", "Bond08"]
+  expect snapshot.suggest("Дракон") == ["Дракон"]
+  expect snapshot.suggest("Dragons").is_empty()
+  expect snapshot.suggest("Tiger", Size.largest()).size == 10
+}
+
+test "suggestions jump over barred numbers" {
+  snapshot = snapshot_of([], barred: [69, 1488])
+  expect snapshot.suggest("x69500000000", 2) == ["x70000000000", "x70000000001"]
+  expect snapshot.suggest("x69400000000", 1) == ["x68999999999"]
+  expect snapshot.suggest("Bill488", 2) == ["Bill489", "Bill487"]
+  expect snapshot.suggest("x69x").is_empty()
+  expect snapshot_of([], barred: List.filled_by(10, digit => digit)).suggest("x5").is_empty()
+}
+
+test "a blank name has no suggestions, but a bare number does" {
+  expect snapshot_of([]).suggest(each("", " ")).is_empty()
+  expect snapshot_of(["7"]).suggest("7", 2) == ["8", "6"]
+}
+
+test "only the last 18 digits of an ending vary" {
+  nines = "9".repeat(18)
+  snapshot = snapshot_of(["x{nines}", "x1{"0".repeat(18)}", "Bi11{nines}"])
+  expect snapshot.suggest("x{nines}", 1) == ["x{nines[1..]}8"]
+  expect snapshot.suggest("x1{"0".repeat(18)}", 1) == ["x1{"0".repeat(17)}1"]
+  expect snapshot.suggest("Bill{nines}", 1) == ["Bill{nines[1..]}8"]
+}

@@ -1,7 +1,9 @@
 // Finds barred numbers in a name, with one step for each digit however many are barred
 // (Aho-Corasick).
 
+import ./endings { Ending, power_of_ten }
 import ./folding
+import ./runs { Run }
 
 // Stands for the longest start of a barred number that the digits so far end with.
 pub type State = Size
@@ -71,4 +73,27 @@ pub fn Matcher.scan(self, name: Str) -> State? {
   })
 
   if is_barred { none } else { state }
+}
+
+// If an ending completes a barred number, returns all the endings of its length that do so with the
+// same first digits. With 69 barred, that's 16900 to 16999 for 16942.
+pub fn Matcher.block_around(self, before: State, ending: Ending) -> Run? {
+  if @nodes.size == 1 { return none }
+
+  var digits = [u8(0); endings.max_digits], rest = ending.number
+  for place in 0..ending.digits {
+    digits[place] = u8(rest % 10)
+    rest /= 10
+  }
+
+  var state = before
+  for place in reverse 0..ending.digits {
+    state = @nodes[state].next[digits[place]]
+    if @nodes[state].match_size > 0 {
+      first = ending.number.round_down(power_of_ten(place))
+      return Run { first, last: first + power_of_ten(place) - 1 }
+    }
+  }
+
+  none
 }

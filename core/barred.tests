@@ -17,3 +17,12 @@ test "the matcher agrees with searching for each number" (barred: List<Digits>, 
   text = name.map(digit => "{digit}").join("")
   expect is_barred(numbers, text) == numbers.any(number => text.contains("{number}"))
 }
+
+test "a block has the endings that are barred by the same first digits" {
+  matcher = Matcher([69, 942])
+  expect matcher.block_around(start, Ending { digits: 5, number: 16942 })
+    == Run { first: 16900, last: 16999 }
+  expect matcher.block_around(start, Ending { digits: 2, number: 93 }) is none
+  expect matcher.block_around(try matcher.scan("x6"), Ending { digits: 2, number: 93 })
+    == Run { first: 90, last: 99 }
+}

@@ -16,14 +16,14 @@ const powers_of_ten: List<Int> = List.filled_by(max_digits + 1, digits => 10.pow
 
 pub fn power_of_ten(digits: DigitCount) -> Int { powers_of_ten[digits] }
 
-pub fn split(folded: [u8]) -> ([u8], Ending) {
-  var stem_size = folded.size, number = 0
-  while stem_size > 0
-      and folded.size - stem_size < max_digits
-      and folded[stem_size - 1].is_digit() {
-    number += Int(folded[stem_size - 1] - '0') * power_of_ten(folded.size - stem_size)
+// With `added_zeros`, it splits the name as if that many zeros came after it.
+pub fn split(name: [u8], added_zeros: DigitCount = 0) -> ([u8], Ending) {
+  var stem_size = name.size, digits = added_zeros, number = 0
+  while stem_size > 0 and digits < max_digits and name[stem_size - 1].is_digit() {
+    number += Int(name[stem_size - 1] - '0') * power_of_ten(digits)
     stem_size -= 1
+    digits += 1
   }
 
-  (folded[..stem_size], Ending { digits: folded.size - stem_size, number })
+  (name[..stem_size], Ending { digits, number })
 }

@@ -16,3 +16,9 @@ test "a name can be put back together from its parts" (start: Text, zeros: u8, n
   (stem, ending) = split(name)
   expect concat([stem, ending.number.zero_pad(ending.digits)]) == name.bytes
 }
+
+test "added zeros count as written ones" (start: Text, number: u32, zeros: DigitCount) {
+  name = "{start}{number}"
+  longer = name + "0".repeat(zeros)
+  expect split(name, zeros) == split(longer)
+}

@@ -1,0 +1,40 @@
+// Reads the name that a player typed as a stem and the range of numbers that may follow it.
+
+import ./endings { DigitCount, max_digits, power_of_ten }
+
+pub data Wish {
+  // The name without its last digits, spelled as it was typed.
+  stem: Str,
+  // The number that was typed, which may be too long to use.
+  number: Int?,
+  // Shorter numbers are padded with zeros to this many digits.
+  min_digits: DigitCount,
+  // The highest number that fits in the length limit, or -1 if none does.
+  highest: Int,
+}
+
+pub fn Wish.new(name: Str, max_length: Size) -> Wish {
+  (stem_bytes, typed) = endings.split(name)
+  stem = name[..stem_bytes.size]
+  room = min(max_length - stem.char_count(), max_digits)
+
+  // The neighbors of 007 are 006 and 008. The end of an even longer number keeps its length too.
+  is_padded = name.get(stem.size) == '0' or (stem_bytes.last() is some(byte) and byte.is_digit())
+  Wish {
+    stem,
+    number: if typed.digits > 0 { typed.number } else { none },
+    min_digits: if is_padded and room > 0 { min(typed.digits, room) } else { 1 },
+    highest: if room > 0 { power_of_ten(room) - 1 } else { -1 },
+  }
+}
+
+pub fn Wish.digits_for(self, number: Int) -> DigitCount {
+  max(@min_digits, u64(number | 1).ilog10() + 1)
+}
+
+// Returns the lowest number that's written with this many digits.
+pub fn Wish.lowest_with(self, digits: DigitCount) -> Int {
+  if digits > @min_digits { power_of_ten(digits - 1) } else { 0 }
+}
+
+pub fn Wish.spell(self, number: Int) -> Text { "{@stem}{number.zero_pad(@min_digits)}" }
