@@ -1,0 +1,101 @@
+// Compares the package with the plain model, in small and crowded worlds.
+
+import names { BarredNumber, Builder, Rules, Snapshot }
+import random { Rng }
+
+import ./model { Model }
+
+// Many of these look alike, or end in letters that look like digits.
+const stems: List<Text> = ["", "x", "X", "xo", "xl", "xI", "xlo", "x ", "x6_", "m", "rn", "o", "l"]
+
+fn random_name(edit rng: Rng) -> Text {
+  stem = stems[rng.below(stems.size)]
+  digits = rng.below(5)
+  if digits == 0 { stem } else { stem + rng.below(10.pow(digits)).zero_pad(digits) }
+}
+
+fn random_rules(edit rng: Rng) -> Rules {
+  barred: List<BarredNumber> = List.filled_by(rng.below(4), _ => match rng.below(4) {
+    0 => rng.below(10)
+    1 => [0, 1, 10, 11, 101][rng.below(5)]
+    2 => rng.below(100)
+    else => rng.below(200)
+  })
+
+  Rules { max_length: rng.below(6), barred }
+}
+
+// Takes stretches of endings at several densities, so that every form of set turns up. As in a real
+// game, most stretches leave out the names that the rules forbid.
+fn random_world(edit rng: Rng) -> (Snapshot, Model) {
+  rules = random_rules(edit rng)
+  var builder = Builder(rules), model = Model(rules)
+  for _ in 0..rng.below(12) {
+    stem = stems[rng.below(stems.size)]
+    width = rng.below(4)
+    first = [0, 0, 90, 900][rng.below(4)]
+    chance = [0.02, 0.5, 0.95, 1.0][rng.below(4)]
+    follows_rules = rng.chance(0.7)
+    for number in first..first + rng.below(300) {
+      name = stem + number.zero_pad(width)
+      if rng.chance(chance) and not (follows_rules and model.check(name) == :barred) {
+        builder.add_taken(name)
+        model.add_taken(name)
+      }
+    }
+  }
+
+  for _ in 0..rng.below(20) {
+    name = random_name(edit rng)
+    builder.add_reserved(name)
+    model.add_reserved(name)
+  }
+
+  (builder.finish(), model)
+}
+
+test "checks agree with the model" (seed: u64) {
+  var rng = random.new(seed)
+  (snapshot, model) = random_world(edit rng)
+  for _ in 0..500 {
+    name = random_name(edit rng)
+    expect snapshot.check(name) == model.check(name)
+
+    // The same name, with letters for its zeros and ones.
+    disguised = name.replace("0", "O").replace("1", "l")
+    expect snapshot.check(disguised) == model.check(disguised)
+  }
+}
+
+test "suggestions agree with the model" (seed: u64) {
+  set_time_limit(120s)
+  var rng = random.new(seed)
+  (snapshot, model) = random_world(edit rng)
+  for _ in 0..20 {
+    name = random_name(edit rng)
+    count = [1, 2, 5, 40][rng.below(4)]
+    expect snapshot.suggest(name, count) == model.suggest(name, count)
+  }
+}
+
+// This looks at the harm and not at the model, and takes any text, not just ASCII.
+test "a suggestion is short enough, not barred and never comes back once it's taken" (
+  stem: Text,
+  number: u64?,
+  room: u8,
+  barred: u8,
+) {
+  name = stem + (number.map(n => "{n}") else "")
+  max_length = stem.char_count() + room % 24
+  var builder = Builder(Rules { max_length, barred: [barred] }), offered = Set<Text>()
+  for round in 0..4 {
+    snapshot = builder.finish()
+    for suggestion in snapshot.suggest(name) {
+      expect offered.add(suggestion)
+      expect suggestion.char_count() <= max_length and not suggestion.contains("{barred}")
+      expect snapshot.check(suggestion) == :free
+      disguised = suggestion.replace("0", "О").replace("1", "ｌ")
+      if round % 2 == 0 { builder.add_taken(disguised) } else { builder.add_reserved(disguised) }
+    }
+  }
+}

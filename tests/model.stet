@@ -1,0 +1,64 @@
+// A plain version of the package for ASCII names. It keeps whole names in sets, tries every ending
+// one by one, and calls nothing of the real code's.
+
+import names { Rules, Verdict }
+
+pub type Model { rules: Rules, taken: Set<Text> = Set(), reserved: Set<Text> = Set() }
+
+pub fn Model.new(take rules: Rules) -> Model { Model { rules } }
+
+pub fn Model.add_taken(edit self, name: Str) { @taken.add(look_of(name)) }
+
+pub fn Model.add_reserved(edit self, name: Str) { @reserved.add(look_of(name)) }
+
+pub fn Model.check(self, name: Str) -> Verdict {
+  if name.size > @rules.max_length { return :too_long }
+  look = look_of(name)
+  if look.is_empty() { return :blank }
+  if @rules.barred.any(number => uses_number(name, "{number}")) { return :barred }
+  if @reserved.has(look) { return :reserved }
+  if @taken.has(look) { :taken } else { :free }
+}
+
+pub fn Model.suggest(self, name: Str, count: Size) -> List<Text> {
+  if name.is_blank() { return [] }
+  stem = name.trim_end_chars(ascii_set("0123456789"))
+  typed = name[stem.size..]
+  room = @rules.max_length - stem.size
+  width = if typed.starts_with("0") { min(typed.size, room) } else { 1 }
+  wanted = typed.to_int() else 0
+  highest = if room > 0 { 10.pow(room) - 1 } else { -1 }
+
+  var found = List<Text>()
+  if typed.is_empty() and @check(name) == :free { found.push(name) }
+  var distance = max(wanted - highest, if typed.is_empty() { 1 } else { 0 })
+  while found.size < count and distance <= max(wanted, highest) {
+    for number in Set.of([wanted + distance, wanted - distance]) {
+      candidate = "{stem}{number.zero_pad(width)}"
+      if 0 <= number <= highest and @check(candidate) == :free { found.push(candidate) }
+    }
+
+    distance += 1
+  }
+
+  found.truncate(count)
+  found
+}
+
+fn look_of(name: Str) -> Text {
+  with_digits(name.replace(" ", "")).replace("m", "rn").replace("w", "vv")
+}
+
+fn with_digits(name: Str) -> Text {
+  name.lower_ascii().replace("o", "0").replace("i", "1").replace("l", "1").replace("|", "1")
+}
+
+fn uses_number(name: Str, number: Str) -> Bool {
+  written = name.replace(" ", "")
+  for start in 0..=written.size - number.size {
+    part = written[start..start + number.size]
+    if with_digits(part) == number and part.bytes.any(byte => byte.is_digit()) { return true }
+  }
+
+  false
+}
