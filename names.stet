@@ -6,6 +6,8 @@
 
 pub module
 
+part saving
+
 import ./core/barred { Matcher }
 import ./core/collecting { Collector }
 import ./core/endings

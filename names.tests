@@ -96,3 +96,69 @@ test "only the last 18 digits of an ending vary" {
   expect snapshot.suggest("x1{"0".repeat(18)}", 1) == ["x1{"0".repeat(17)}1"]
   expect snapshot.suggest("Bill{nines}", 1) == ["Bill{nines[1..]}8"]
 }
+
+// It has several blocks of stems, a long stem, and each form of set.
+fn varied_snapshot() -> Snapshot {
+  var builder = Builder(Rules { max_length: 30, barred: [69, 1488] })
+  for i in 0..20 { builder.add_taken("a{i}x") }
+  for i in 0..100 { builder.add_taken("Ace{i}") }
+  for i in 0..30 { builder.add_taken("Ace{100 + 3 * i}") }
+  builder.add_taken("TheLongestNameOfAll007")
+  builder.add_reserved("Admin")
+  builder.finish()
+}
+
+test "the saved format, worked by hand" {
+  bytes = snapshot_of(["Ace", "Ace07", "Aces"], ["Gm"], max_length: 16, barred: [69]).to_bytes()
+  ace = concat([[0x03], "ace", [3, 0, 6, 7]])
+  aces = concat([[0x31], "s", [1, 0]])
+  gm = concat([[0x03], "grn", [1, 0]])
+  contents = concat(["NAMS", [1, 16, 1, 69, 18], ace, aces, gm, [6], gm])
+  expect bytes == with_checksum(contents)
+}
+
+fn with_checksum(contents: [u8]) -> List<u8> {
+  concat([contents, crc.crc32c(0, contents).le_bytes()])
+}
+
+test "a loaded snapshot is the one that was saved" {
+  expect Snapshot.from_bytes(varied_snapshot().to_bytes()) == varied_snapshot()
+  expect Snapshot.from_bytes(snapshot_of([]).to_bytes()) == snapshot_of([])
+}
+
+test "any names can be saved, and their order doesn't matter" (taken: List<Text>, rules: Rules) {
+  var forward = Builder(rules), backward = Builder(rules)
+  for name in taken { forward.add_taken(name) }
+  for name in reverse taken { backward.add_taken(name) }
+  loaded = Snapshot.from_bytes(forward.finish().to_bytes())
+  expect loaded == backward.finish()
+  expect taken.all(name => loaded.check(name) != :free)
+}
+
+test "other files and versions are named as such" {
+  expect Snapshot.from_bytes("Wolf\nFox\n") fails :not_a_snapshot
+  expect Snapshot.from_bytes(concat(["NAMS", [2]])) fails :unknown_version(2)
+}
+
+test "a snapshot that's cut short, added to or changed anywhere is refused" {
+  bytes = varied_snapshot().to_bytes()
+  for size in 4..bytes.size { expect Snapshot.from_bytes(bytes[..size]) fails :damaged }
+  expect Snapshot.from_bytes(with_checksum(bytes)) fails :damaged
+  for at in 5..bytes.size {
+    var changed = copy bytes
+    changed[at] ^= u8(1) << (at % 8)
+    expect Snapshot.from_bytes(changed) fails :damaged
+  }
+}
+
+test "a forged snapshot is either refused or safe to search" (mask: u8) {
+  bytes = varied_snapshot().to_bytes()
+  for at in 5..bytes.size - 4 {
+    var contents = copy bytes[..bytes.size - 4]
+    contents[at] ^= mask
+    snapshot = Snapshot.from_bytes(with_checksum(contents)) catch :damaged { continue }
+    for name in ["Ace", "Ace50", "Ace130", "a7x", "Admin", "TheLongestNameOfAll007"] {
+      expect snapshot.suggest(name).all(suggestion => snapshot.check(suggestion) == :free)
+    }
+  }
+}

@@ -86,7 +86,7 @@ fn body_size(form: Form, digits: DigitCount, count: Size) -> Int {
 }
 
 // Reads the set at a position, and moves past it. Returns none if no whole set is there.
-pub fn read(bytes: [u8], edit at: Int) -> EndingSet? {
+fn read(bytes: [u8], edit at: Int) -> EndingSet? {
   packed = try leb128.read(bytes, edit at)
   kind = Int(packed % 64)
   digits = try DigitCount.of(kind / 3)
@@ -97,8 +97,37 @@ pub fn read(bytes: [u8], edit at: Int) -> EndingSet? {
   EndingSet { digits, form, count, body }
 }
 
-// Returns the set with this count of digits, from several that lie end to end in order of it. If
-// there's none, the result is empty.
+// Whether the bytes are whole sets that can be searched, each with more digits than the last.
+pub fn are_valid(bytes: [u8]) -> Bool {
+  var at = 0, previous_digits = -1
+  while at < bytes.size {
+    set = read(bytes, edit at) else return false
+    if set.digits <= previous_digits or not set.is_valid() { return false }
+    previous_digits = set.digits
+  }
+
+  true
+}
+
+fn EndingSet.is_valid(self) -> Bool {
+  item_count = match @form {
+    :sparse => @count
+    :runs => 2 * @count
+    :bitmap => 1
+  }
+
+  var lowest = 0
+  for index in 0..item_count {
+    item = @raw_item(index)
+    if item < u64(lowest) or item >= u64(power_of_ten(@digits)) { return false }
+    lowest = Int(item) + if @form is :runs { 2 * (index % 2) } else { 1 }
+  }
+
+  true
+}
+
+// Returns the set with this count of digits, from bytes that pass `are_valid`. If there's none, the
+// result is empty.
 pub fn find(bytes: [u8], digits: DigitCount) -> EndingSet {
   var at = 0
   while at < bytes.size {
@@ -149,9 +178,11 @@ fn EndingSet.run_around(self, number: Int) -> Run? {
   Run { first: @item(2 * index), last: @item(2 * index + 1) }
 }
 
-fn EndingSet.item(self, index: Int) -> Int {
+fn EndingSet.item(self, index: Int) -> Int { Int(@raw_item(index)) }
+
+fn EndingSet.raw_item(self, index: Int) -> u64 {
   size = item_sizes[@digits]
-  Int(@body[index * size..(index + 1) * size].load_le64_padded())
+  @body[index * size..(index + 1) * size].load_le64_padded()
 }
 
 fn EndingSet.bits(self) -> [u8] { @body[item_sizes[@digits]..] }

@@ -58,6 +58,7 @@ test "every form finds the gaps that counting one by one does" (
   end = numbers[numbers.size - 1] + 70
   for form in Form.all {
     bytes = encoded_as(form, digits, numbers)
+    expect are_valid(bytes)
     set = find(bytes, digits)
     var gap = start - 1
     for number in start..end {
@@ -82,4 +83,19 @@ test "each length of ending has its own set" {
   bytes = encoded(0, [0]) + encoded(1, [7]) + encoded(3, [8])
   expect find(bytes, 0).has(0) and find(bytes, 1).has(7) and find(bytes, 3).has(8)
   expect not find(bytes, 2).has(7) and not find(bytes, 3).has(7) and not find(bytes, 4).has(8)
+}
+
+test "sets that couldn't be searched are refused" {
+  bytes: List<u8> = each(
+    [57],                             // It has 19 digits.
+    [64 + 3, 1],                      // It's cut short.
+    [3, 10],                          // One digit can't be 10.
+    [54, 0, 0, 0, 0, 0, 0, 0, 0xff],  // It doesn't fit in an Int.
+    [64 + 3, 5, 5],                   // The list doesn't rise.
+    [4, 5, 4],                        // The run goes backward.
+    [64 + 4, 1, 2, 3, 4],             // The runs touch.
+    [3, 1, 3, 2],                     // Two sets have the same length.
+  )
+
+  expect not are_valid(bytes)
 }

@@ -51,6 +51,32 @@ pub fn Writer.finish(take self) -> StemTable {
   take @table
 }
 
+// Returns the table that has these bytes, or none if they aren't whole entries in order, with
+// values that pass the test.
+pub fn load(bytes: [u8], is_valid_value: fn([u8]) -> Bool) -> StemTable? {
+  var table = StemTable { bytes }, stem = List<u8>(), at = 0, count = 0
+  while at < bytes.size {
+    start = at
+    entry = try read_entry(bytes, edit at)
+    replaced = try stem.slice(entry.shared, stem.size)
+    if count > 0 and not replaced.less(entry.rest) { return none }
+    if count % block_size == 0 {
+      if entry.shared > 0 { return none }
+      table.begin_block(start, entry.rest)
+    } else if replaced.first() == entry.rest.first() {
+      // A search would miss a stem that doesn't share all that it could.
+      return none
+    }
+
+    if not is_valid_value(entry.value) { return none }
+    stem.truncate(entry.shared)
+    stem.extend(entry.rest)
+    count += 1
+  }
+
+  table
+}
+
 fn StemTable.begin_block(edit self, start: Int, stem: [u8]) {
   @block_starts.push(start)
   @block_keys.push(sort_key(stem))

@@ -44,3 +44,27 @@ test "a table has just the stems that it was given" (seed: u32, chance: u8) {
     }
   }
 }
+
+test "a table is loaded from its bytes" {
+  table = table_of(words_after("x".repeat(each(0, 20))))
+  expect load(table.bytes, _ => true) == table
+  expect load(table.bytes, value => value.size != 25 and value.size != 5) is none
+}
+
+test "entries that a search couldn't follow are refused" {
+  bytes: List<u8> = each(
+    [0x02, 'a'],                        // It's cut short.
+    [0x11, 'a', 0],                     // There's nothing before it to share.
+    [0x01, 'b', 0, 0x01, 'a', 0],       // They're out of order.
+    [0x01, 'a', 0, 0x10, 0],            // It's there twice.
+    [0x01, 'a', 0, 0x02, 'a', 'b', 0],  // It could share more.
+  )
+
+  expect load(bytes, _ => true) is none
+}
+
+test "a block has to begin with a whole stem" {
+  first_block = table_of(List.filled_by(block_size, i => [u8(i)])).bytes
+  expect load(concat([first_block, [0x02, 15, 'a', 0]]), _ => true) is not none
+  expect load(concat([first_block, [0x11, 'a', 0]]), _ => true) is none
+}

@@ -51,7 +51,8 @@ fn random_world(edit rng: Rng) -> (Snapshot, Model) {
     model.add_reserved(name)
   }
 
-  (builder.finish(), model)
+  snapshot = builder.finish()
+  (if rng.chance(0.5) { snapshot } else { Snapshot.from_bytes(snapshot.to_bytes()) }, model)
 }
 
 test "checks agree with the model" (seed: u64) {

@@ -1,0 +1,80 @@
+// Turns a snapshot into bytes and back. Numbers are in LEB128 unless a size is given.
+//
+//   4 bytes   "NAMS"
+//   1 byte    the version of the format and of the folding
+//   number    the length limit
+//   numbers   how many numbers are barred, and then each of them
+//   table     the size in bytes of the taken and reserved names' table, and then it (core/stems.stet)
+//   table     the same, for the reserved names alone
+//   4 bytes   the CRC-32C of all the above, little-endian
+
+part of names
+
+import crc
+import leb128
+
+const magic = "NAMS"
+const version: u8 = 1
+
+pub type LoadError = not_a_snapshot | unknown_version(u8) | damaged
+
+LoadError is Shown {
+  fn text(self) -> Text {
+    match self {
+      :not_a_snapshot => "this isn't a snapshot of names"
+      :unknown_version(found) => "the snapshot has version {found}, but only {version} can be read"
+      :damaged => "the snapshot is damaged or incomplete"
+    }
+  }
+}
+
+// The same rules and names always give the same bytes, whatever order the names were added in.
+pub fn Snapshot.to_bytes(self) -> List<u8> {
+  var out = concat([magic, [version]])
+  leb128.put(edit out, u64(@rules.max_length))
+  leb128.put(edit out, u64(@rules.barred.size))
+  for number in @rules.barred { leb128.put(edit out, u64(number)) }
+  put_table(edit out, @unavailable)
+  put_table(edit out, @reserved)
+  out.put_le32(crc.crc32c(0, out))
+  out
+}
+
+fn put_table(edit out: List<u8>, table: StemTable) {
+  leb128.put(edit out, u64(table.bytes.size))
+  out.extend(table.bytes)
+}
+
+// Every entry is checked here, so a snapshot that loads is safe to search. The checksum catches
+// accidents, and not someone who changes the names on purpose.
+pub fn Snapshot.from_bytes(bytes: [u8]) -> Snapshot fails LoadError {
+  after_magic = bytes.strip_prefix(magic) else fail :not_a_snapshot
+  found = after_magic.first() else fail :damaged
+  if found != version { fail :unknown_version(found) }
+
+  end = bytes.size - 4
+  if bytes.le32(end) != crc.crc32c(0, bytes[..end]) { fail :damaged }
+  read_contents(bytes[..end], magic.size + 1) else fail :damaged
+}
+
+fn read_contents(bytes: [u8], start: Int) -> Snapshot? {
+  var at = start
+  var rules = Rules { max_length: try Size.of(try leb128.read(bytes, edit at)) }
+  barred_count = try Size.of(try leb128.read(bytes, edit at))
+  for _ in 0..barred_count {
+    rules.barred.push(try BarredNumber.of(try leb128.read(bytes, edit at)))
+  }
+
+  unavailable = try read_table(bytes, edit at)
+  reserved = try read_table(bytes, edit at)
+  if at != bytes.size { return none }
+  barred = Matcher(rules.barred)
+  Snapshot { rules, barred, unavailable, reserved }
+}
+
+fn read_table(bytes: [u8], edit at: Int) -> StemTable? {
+  size = try Size.of(try leb128.read(bytes, edit at))
+  table_bytes = try bytes.slice(at, at + size)
+  at += size
+  stems.load(table_bytes, sets.are_valid)
+}
