@@ -29,6 +29,8 @@ pub fn Collector.finish(take self) -> StemTable {
     own_codes.sort()
     value.clear()
     put_sets(edit value, own_codes, edit scratch)
+
+    // allow(slow-guard): it only compares the stem with the one before it.
     writer.add(stem, value)
   }
 
