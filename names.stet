@@ -56,14 +56,20 @@ pub fn Builder.add_reserved(edit self, name: Str) {
 
 pub fn Builder.finish(take self) -> Snapshot {
   Builder { rules, unavailable, reserved } = take self
-  barred = Matcher(rules.barred)
-  Snapshot { rules, barred, unavailable: unavailable.finish(), reserved: reserved.finish() }
+  Snapshot {
+    barred: Matcher(rules.barred),
+    unavailable: unavailable.finish(rules.barred),
+    reserved: reserved.finish(rules.barred),
+    rules,
+  }
 }
 
 pub fn Snapshot.check(self, name: Str) -> Verdict {
   if name.char_count() > @rules.max_length { return :too_long }
   folded = fold(name)
   if folded.is_empty() { return :blank }
+
+  // This has to come first, since the tables have some barred names that nobody took.
   if @barred.scan(name) is none { return :barred }
   if not has_name(@unavailable, folded) { return :free }
   if has_name(@reserved, folded) { :reserved } else { :taken }

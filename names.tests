@@ -162,3 +162,20 @@ test "a forged snapshot is either refused or safe to search" (mask: u8) {
     }
   }
 }
+
+test "a stem that's full but for its barred numbers is one run" {
+  var builder = Builder(Rules { max_length: 8, barred: [69] })
+  for number in 1000..10_000 {
+    if not "{number}".contains("69") { builder.add_taken("x{number}") }
+  }
+
+  snapshot = builder.finish()
+  expect snapshot.unavailable.get("x").map(value => value.size) == 5
+  expect snapshot.check("x1069") == :barred
+  expect snapshot.suggest("x5500", 3) == ["x10000", "x10001", "x999"]
+}
+
+test "a barred gap doesn't take a name that spells it in letters" {
+  snapshot = snapshot_of(["B10", "B12"], barred: [11])
+  expect snapshot.check("B11") == :barred and snapshot.check("Bil") == :free
+}

@@ -1,7 +1,7 @@
 // Finds barred numbers in a name, with one step for each digit however many are barred
 // (Aho-Corasick).
 
-import ./endings { Ending, power_of_ten }
+import ./endings { DigitCount, Ending, power_of_ten }
 import ./folding
 import ./runs { Run }
 
@@ -96,4 +96,21 @@ pub fn Matcher.block_around(self, before: State, ending: Ending) -> Run? {
   }
 
   none
+}
+
+// Returns a matcher for the barred numbers that letters can't spell, which are those with a digit
+// over 1. If a folded name has one of them, then it's barred however it was written.
+pub fn Matcher.for_folded_names(numbers: [Int]) -> Matcher {
+  Matcher(numbers.filter(number => "{number}".bytes.any(digit => digit > '1')))
+}
+
+// Whether every ending in the run has a barred number.
+pub fn Matcher.bars_all(self, digits: DigitCount, run: Run) -> Bool {
+  var number = run.first
+  while number <= run.last {
+    block = @block_around(start, Ending { digits, number }) else return false
+    number = block.last + 1
+  }
+
+  true
 }

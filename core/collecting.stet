@@ -1,5 +1,6 @@
 // Collects folded names in any order, and packs them into a table of stems and their endings.
 
+import ./barred { Matcher }
 import ./endings { Ending, power_of_ten }
 import ./runs { Run }
 import ./sets
@@ -18,17 +19,21 @@ pub fn Collector.add(edit self, folded: [u8]) {
   @names.push(Name { stem_id: @stem_ids.get_or_insert(stem, next_id), code: to_code(ending) })
 }
 
-pub fn Collector.finish(take self) -> StemTable {
+// The table also has the endings in any gap between two names that's wholly barred. Nobody can take
+// those, so a stem that's otherwise full would be riddled with them, and a search would stop at
+// each.
+pub fn Collector.finish(take self, barred: [Int]) -> StemTable {
   var (codes, starts) = group_by_stem(take @names, @stem_ids.size)
   var sorted = @stem_ids.map((stem, id) => (stem[..], id))
   sorted.sort_by(((stem, _)) => stem)
 
+  matcher = Matcher.for_folded_names(barred)
   var writer = stems.Writer(), value = List<u8>(), scratch = List<Run>()
   for (stem, id) in sorted {
     edit own_codes = codes[starts[id]..starts[id + 1]]
     own_codes.sort()
     value.clear()
-    put_sets(edit value, own_codes, edit scratch)
+    put_sets(edit value, own_codes, matcher, edit scratch)
 
     // allow(slow-guard): it only compares the stem with the one before it.
     writer.add(stem, value)
@@ -51,14 +56,21 @@ fn group_by_stem(take names: List<Name>, stem_count: Size) -> (List<Int>, List<I
 }
 
 // Appends a set for each length of ending that the sorted codes have.
-fn put_sets(edit out: List<u8>, codes: [Int], edit scratch: List<Run>) {
+fn put_sets(edit out: List<u8>, codes: [Int], barred: Matcher, edit scratch: List<Run>) {
   var at = 0
   while at < codes.size {
     digits = u64(codes[at]).ilog10()
     base = power_of_ten(digits)
     scratch.clear()
     while at < codes.size and codes[at] < 2 * base {
-      runs.add(edit scratch, codes[at] - base)
+      number = codes[at] - base
+      if edit scratch.last() is some(run)
+          and barred.bars_all(digits, Run { first: run.last + 1, last: number - 1 }) {
+        run.last = number
+      } else {
+        scratch.push(Run { first: number, last: number })
+      }
+
       at += 1
     }
 

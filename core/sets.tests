@@ -1,8 +1,13 @@
-import ./runs as run_lists
-
 fn runs_of(numbers: [Int]) -> List<Run> {
   var runs = List<Run>()
-  for number in numbers { run_lists.add(edit runs, number) }
+  for number in numbers {
+    if edit runs.last() is some(run) and run.last + 1 == number {
+      run.last = number
+    } else {
+      runs.push(Run { first: number, last: number })
+    }
+  }
+
   runs
 }
 
