@@ -6,11 +6,12 @@
 //
 //   0  sparse   count items, in rising order
 //   1  runs     count pairs of items, the first and last of each run. Runs rise, and never touch
-//   2  bitmap   an item for the number that the first bit stands for, and then count bytes of bits
+//   2  bitmap   an item for the number that the first bit stands for, count bytes of bits, and
+//               their summary if they have one (bitmaps.stet)
 
 import leb128
 
-import ./bitmaps
+import ./bitmaps { Bitmap }
 import ./endings { DigitCount, max_digits, power_of_ten }
 import ./runs { Run }
 
@@ -69,7 +70,7 @@ fn count_in(form: Form, runs: [Run]) -> Int {
   match form {
     :sparse => runs.sum(run => run.last - run.first + 1)
     :runs => runs.size
-    :bitmap => bitmaps.size_for(runs[runs.size - 1].last - runs[0].first + 1)
+    :bitmap => bitmaps.bits_size(runs)
   }
 }
 
@@ -81,7 +82,7 @@ fn body_size(form: Form, digits: DigitCount, count: Size) -> Int {
   match form {
     :sparse => count * item_sizes[digits]
     :runs => 2 * count * item_sizes[digits]
-    :bitmap => item_sizes[digits] + count
+    :bitmap => item_sizes[digits] + count + bitmaps.summary_size(count)
   }
 }
 
@@ -151,7 +152,7 @@ pub fn EndingSet.gap_from(self, number: Int) -> Int {
       number + first_failing(index, @count, i => @item(i) - i == number - index) - index
     }
     :runs => if @run_around(number) is some(run) { run.last + 1 } else { number }
-    :bitmap => @item(0) + bitmaps.gap_from(@bits(), number - @item(0))
+    :bitmap => @item(0) + @bitmap().gap_from(number - @item(0))
   }
 }
 
@@ -163,7 +164,7 @@ pub fn EndingSet.gap_up_to(self, number: Int) -> Int {
       @item(first_failing(0, index, i => @item(i) - i < number - index)) - 1
     }
     :runs => if @run_around(number) is some(run) { run.first - 1 } else { number }
-    :bitmap => @item(0) + bitmaps.gap_up_to(@bits(), number - @item(0))
+    :bitmap => @item(0) + @bitmap().gap_up_to(number - @item(0))
   }
 }
 
@@ -185,7 +186,10 @@ fn EndingSet.raw_item(self, index: Int) -> u64 {
   @body[index * size..(index + 1) * size].load_le64_padded()
 }
 
-fn EndingSet.bits(self) -> [u8] { @body[item_sizes[@digits]..] }
+fn EndingSet.bitmap(self) -> Bitmap {
+  start = item_sizes[@digits]
+  Bitmap { bits: @body[start..start + @count], summary: @body[start + @count..] }
+}
 
 // Returns the first index in start..end that fails the test, or end. Those that pass come first.
 inline fn first_failing(start: Int, end: Int, passes: fn(Int) -> Bool) -> Int {

@@ -58,7 +58,23 @@ test "every form finds the gaps that counting one by one does" (
   is_long: Bool,
 ) {
   (digits, start) = if is_long { (18, 999_999_999_999_990_000) } else { (4, 0) }
-  numbers = numbers_of(stretches, start)
+  expect_right_gaps(digits, numbers_of(stretches, start), start)
+}
+
+// The holes are at the edges of words and of the summary's words, and far apart.
+test "a bitmap with a summary finds its gaps" {
+  holes: List<Int> = each([], [63, 64], [4095], [4096, 8191], [1, 12_286])
+  size = each(4088, 4089, 4096, 12_288, 12_289)
+  expect_right_gaps(5, List.filled_by(size, i => i).filter(i => not holes.has(i)), 0)
+}
+
+test "a bitmap's summary counts toward its size" {
+  // The bits alone would take 1,024 bytes, against 1,030 for the list.
+  numbers = List.filled_by(514, i => 15 * i) + [8191]
+  expect find(encoded(4, numbers), 4).form == :sparse
+}
+
+fn expect_right_gaps(digits: DigitCount, numbers: [Int], start: Int) {
   members = Set.of(numbers)
   end = numbers[numbers.size - 1] + 70
   for form in Form.all {
