@@ -40,7 +40,7 @@ pub type Snapshot {
 }
 
 pub fn Builder.new(take rules: Rules) -> Builder {
-  Builder { rules, unavailable: Collector(), reserved: Collector() }
+  Builder { unavailable: Collector(rules.barred), reserved: Collector(rules.barred), rules }
 }
 
 // Adds a name that a player has. Names can come in any order and more than once, and needn't
@@ -56,12 +56,8 @@ pub fn Builder.add_reserved(edit self, name: Str) {
 
 pub fn Builder.finish(take self) -> Snapshot {
   Builder { rules, unavailable, reserved } = take self
-  Snapshot {
-    barred: Matcher(rules.barred),
-    unavailable: unavailable.finish(rules.barred),
-    reserved: reserved.finish(rules.barred),
-    rules,
-  }
+  barred = Matcher(rules.barred)
+  Snapshot { rules, barred, unavailable: unavailable.finish(), reserved: reserved.finish() }
 }
 
 pub fn Snapshot.check(self, name: Str) -> Verdict {
@@ -69,7 +65,7 @@ pub fn Snapshot.check(self, name: Str) -> Verdict {
   folded = fold(name)
   if folded.is_empty() { return :blank }
 
-  // This has to come first, since the tables have some barred names that nobody took.
+  // This has to come first, since whether the tables have a barred name doesn't say if it's taken.
   if @barred.scan(name) is none { return :barred }
   if not has_name(@unavailable, folded) { return :free }
   if has_name(@reserved, folded) { :reserved } else { :taken }

@@ -179,3 +179,8 @@ test "a barred gap doesn't take a name that spells it in letters" {
   snapshot = snapshot_of(["B10", "B12"], barred: [11])
   expect snapshot.check("B11") == :barred and snapshot.check("Bil") == :free
 }
+
+test "a name with a barred ending takes no room" {
+  expect snapshot_of(["x5", "x69001", "x69800", "y69"], barred: [69]).to_bytes()
+    == snapshot_of(["x5"], barred: [69]).to_bytes()
+}

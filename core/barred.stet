@@ -104,6 +104,8 @@ pub fn Matcher.for_folded_names(numbers: [Int]) -> Matcher {
   Matcher(numbers.filter(number => "{number}".bytes.any(digit => digit > '1')))
 }
 
+pub fn Matcher.bars(self, ending: Ending) -> Bool { @block_around(start, ending) is not none }
+
 // Whether every ending in the run has a barred number.
 pub fn Matcher.bars_all(self, digits: DigitCount, run: Run) -> Bool {
   var number = run.first

@@ -7,14 +7,18 @@ import ./sets
 import ./stems { StemTable }
 
 // Each stem is kept once, and its id is its position in the map.
-pub type Collector { stem_ids: Map<List<u8>, Int> = Map(), names: List<Name> = [] }
+pub type Collector { barred: Matcher, stem_ids: Map<List<u8>, Int> = Map(), names: List<Name> = [] }
 
 type Name { stem_id: Int, code: Int }
 
-pub fn Collector.new() -> Collector { Collector {} }
+pub fn Collector.new(barred: [Int]) -> Collector {
+  Collector { barred: Matcher.for_folded_names(barred) }
+}
 
+// A name with a barred ending is left out, since it's refused whether or not it's taken.
 pub fn Collector.add(edit self, folded: [u8]) {
   (stem, ending) = endings.split(folded)
+  if @barred.bars(ending) { return }
   next_id = @stem_ids.size
   @names.push(Name { stem_id: @stem_ids.get_or_insert(stem, next_id), code: to_code(ending) })
 }
@@ -22,18 +26,17 @@ pub fn Collector.add(edit self, folded: [u8]) {
 // The table also has the endings in any gap between two names that's wholly barred. Nobody can take
 // those, so a stem that's otherwise full would be riddled with them, and a search would stop at
 // each.
-pub fn Collector.finish(take self, barred: [Int]) -> StemTable {
+pub fn Collector.finish(take self) -> StemTable {
   var (codes, starts) = group_by_stem(take @names, @stem_ids.size)
   var sorted = @stem_ids.map((stem, id) => (stem[..], id))
   sorted.sort_by(((stem, _)) => stem)
 
-  matcher = Matcher.for_folded_names(barred)
   var writer = stems.Writer(), value = List<u8>(), scratch = List<Run>()
   for (stem, id) in sorted {
     edit own_codes = codes[starts[id]..starts[id + 1]]
     own_codes.sort()
     value.clear()
-    put_sets(edit value, own_codes, matcher, edit scratch)
+    put_sets(edit value, own_codes, @barred, edit scratch)
 
     // allow(slow-guard): it only compares the stem with the one before it.
     writer.add(stem, value)
