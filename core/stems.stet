@@ -21,8 +21,11 @@ pub type StemTable {
   // Where each block starts, and its first stem's sort key. These are kept apart, so that a binary
   // search only has to read the keys.
   block_starts: List<Int> = [],
-  block_keys: List<u64> = [],
+  block_keys: List<SortKey> = [],
 }
+
+// A stem's first 16 bytes. Where two keys differ, they're in the same order as their stems.
+type SortKey { high: u64, low: u64 }
 
 type Entry { shared: Size, rest: [u8], value: [u8] }
 
@@ -88,6 +91,8 @@ pub fn StemTable.get(self, stem: [u8]) -> [u8]? {
 
   block = try @block_for(stem)
   end = if block + 1 < @block_starts.size { @block_starts[block + 1] } else { @bytes.size }
+  @bytes.prefetch(@block_starts[block] + 64)
+  @bytes.prefetch(@block_starts[block] + 128)
 
   // The entry before this one sorts below the stem, and has its first `matched` bytes.
   var at = @block_starts[block], matched = 0
@@ -109,18 +114,25 @@ pub fn StemTable.get(self, stem: [u8]) -> [u8]? {
   none
 }
 
-// Returns the last block whose first stem doesn't sort after this one.
+// Returns the only block that could have the stem, or none if there are no blocks.
 fn StemTable.block_for(self, stem: [u8]) -> Size? {
   key = sort_key(stem)
-  var low = 0, high = @block_keys.size
-  while low < high {
-    middle = (low + high) / 2
-    other = @block_keys[middle]
-    is_after = if other == key { stem.less(@first_stem(middle)) } else { other > key }
-    if is_after { high = middle } else { low = middle + 1 }
+  if @block_keys.is_empty() { return none }
+
+  // This search has no branch to mispredict, and fetches both of the keys that it might read next.
+  var block = 0, left = @block_keys.size
+  while left > 1 {
+    half = left / 2
+    @block_keys.prefetch(block + half / 2)
+    @block_keys.prefetch(block + half + half / 2)
+    other = @block_keys[block + half]
+    var is_before = key.is_below(other)
+    if key == other { is_before = stem.less(@first_stem(block + half)) }
+    block += half * Int(not is_before)
+    left -= half
   }
 
-  Size.of(low - 1)
+  block
 }
 
 fn StemTable.first_stem(self, block: Size) -> [u8] {
@@ -128,8 +140,16 @@ fn StemTable.first_stem(self, block: Size) -> [u8] {
   (read_entry(@bytes, edit at) else panic("a table's entries are whole")).rest
 }
 
-// A stem's first eight bytes. Where two keys differ, they're in the same order as their stems.
-fn sort_key(stem: [u8]) -> u64 { stem.load_le64_padded().swap_bytes() }
+fn sort_key(stem: [u8]) -> SortKey {
+  SortKey {
+    high: stem.load_le64_padded().swap_bytes(),
+    low: stem[min(stem.size, 8)..].load_le64_padded().swap_bytes(),
+  }
+}
+
+fn SortKey.is_below(self, other: SortKey) -> Bool {
+  (@high < other.high) | ((@high == other.high) & (@low < other.low))
+}
 
 fn put_entry(edit out: List<u8>, entry: Entry) {
   out.push(u8(min(entry.shared, long_size) * 16 + min(entry.rest.size, long_size)))
