@@ -184,3 +184,10 @@ test "a name with a barred ending takes no room" {
   expect snapshot_of(["x5", "x69001", "x69800", "y69"], barred: [69]).to_bytes()
     == snapshot_of(["x5"], barred: [69]).to_bytes()
 }
+
+test "stems that begin with each other are kept apart" {
+  taken = ["a!", "a9", "a", "a99x", "aa", "a!5", "a_", "aя1"]
+  snapshot = snapshot_of(taken)
+  expect taken.all(name => snapshot.check(name) == :taken)
+  expect snapshot.check(each("a5", "a!9", "a99", "aя")) == :free
+}

@@ -1,15 +1,17 @@
 // Collects folded names in any order, and packs them into a table of stems and their endings.
 
 import ./barred { Matcher }
-import ./endings { Ending, power_of_ten }
+import ./endings { Ending }
 import ./runs { Run }
 import ./sets
 import ./stems { StemTable }
 
-// Each stem is kept once, and its id is its position in the map.
-pub type Collector { barred: Matcher, stem_ids: Map<List<u8>, Int> = Map(), names: List<Name> = [] }
+// The names lie end to end as records. Each has the stem, a zero byte (which no folded name has),
+// the ending's count of digits, and its number in eight big-endian bytes. So sorting them as bytes
+// sorts by stem, then by length of ending, and then by number.
+pub type Collector { barred: Matcher, records: List<u8> = [], record_ends: List<Size> = [] }
 
-type Name { stem_id: Int, code: Int }
+const size_after_stem = 10
 
 pub fn Collector.new(barred: [Int]) -> Collector {
   Collector { barred: Matcher.for_folded_names(barred) }
@@ -19,67 +21,68 @@ pub fn Collector.new(barred: [Int]) -> Collector {
 pub fn Collector.add(edit self, folded: [u8]) {
   (stem, ending) = endings.split(folded)
   if @barred.bars(ending) { return }
-  next_id = @stem_ids.size
-  @names.push(Name { stem_id: @stem_ids.get_or_insert(stem, next_id), code: to_code(ending) })
+  @records.extend(stem)
+  @records.extend([0, u8(ending.digits)])
+  @records.put_be64(u64(ending.number))
+  @record_ends.push(@records.size)
 }
 
 // The table also has the endings in any gap between two names that's wholly barred. Nobody can take
 // those, so a stem that's otherwise full would be riddled with them, and a search would stop at
 // each.
 pub fn Collector.finish(take self) -> StemTable {
-  var (codes, starts) = group_by_stem(take @names, @stem_ids.size)
-  var sorted = @stem_ids.map((stem, id) => (stem[..], id))
-  sorted.sort_by(((stem, _)) => stem)
+  var sorted = List.filled_by(@record_ends.size, i => {
+    @records[(@record_ends.get(i - 1) else 0)..@record_ends[i]]
+  })
 
-  var writer = stems.Writer(), value = List<u8>(), scratch = List<Run>()
-  for (stem, id) in sorted {
-    edit own_codes = codes[starts[id]..starts[id + 1]]
-    own_codes.sort()
+  sorted.sort_by(record => record)
+
+  var writer = stems.Writer(), value = List<u8>(), scratch = List<Run>(), start = 0
+  while start < sorted.size {
+    stem = stem_of(sorted[start])
+    var end = start
+    while end < sorted.size and stem_of(sorted[end]) == stem {
+      // The records are scattered now, so it pays to fetch them well ahead.
+      if sorted.get(end + 16) is some(later) {
+        later.prefetch(0)
+        later.prefetch(later.size - 1)
+      }
+
+      end += 1
+    }
+
     value.clear()
-    put_sets(edit value, own_codes, @barred, edit scratch)
+    put_sets(edit value, sorted[start..end], @barred, edit scratch)
 
     // allow(slow-guard): it only compares the stem with the one before it.
     writer.add(stem, value)
+    start = end
   }
 
   writer.finish()
 }
 
-// A counting sort. Each stem's codes lie between its start and the next stem's.
-fn group_by_stem(take names: List<Name>, stem_count: Size) -> (List<Int>, List<Int>) {
-  var starts = List.filled(stem_count + 1, 0), codes = List.filled(names.size, 0)
-  for name in names { starts[name.stem_id] += 1 }
-  for id in 0..stem_count { starts[id + 1] += starts[id] }
-  for name in names {
-    starts[name.stem_id] -= 1
-    codes[starts[name.stem_id]] = name.code
-  }
-
-  (codes, starts)
-}
-
-// Appends a set for each length of ending that the sorted codes have.
-fn put_sets(edit out: List<u8>, codes: [Int], barred: Matcher, edit scratch: List<Run>) {
-  var at = 0
-  while at < codes.size {
-    digits = u64(codes[at]).ilog10()
-    base = power_of_ten(digits)
-    scratch.clear()
-    while at < codes.size and codes[at] < 2 * base {
-      number = codes[at] - base
-      if edit scratch.last() is some(run)
-          and barred.bars_all(digits, Run { first: run.last + 1, last: number - 1 }) {
-        run.last = number
-      } else {
-        scratch.push(Run { first: number, last: number })
-      }
-
-      at += 1
+// Appends a set for each length of ending that one stem's sorted records have.
+fn put_sets(edit out: List<u8>, records: [[u8]], barred: Matcher, edit scratch: List<Run>) {
+  for at, record in records {
+    Ending { digits, number } = ending_of(record)
+    if edit scratch.last() is some(run)
+        and barred.bars_all(digits, Run { first: run.last + 1, last: number - 1 }) {
+      run.last = number
+    } else {
+      scratch.push(Run { first: number, last: number })
     }
 
-    sets.put(edit out, digits, scratch)
+    if at + 1 == records.size or ending_of(records[at + 1]).digits != digits {
+      sets.put(edit out, digits, scratch)
+      scratch.clear()
+    }
   }
 }
 
-// A code is the ending with a 1 in front, so codes sort by length and then by number.
-fn to_code(ending: Ending) -> Int { power_of_ten(ending.digits) + ending.number }
+fn stem_of(record: [u8]) -> [u8] { record[..record.size - size_after_stem] }
+
+fn ending_of(record: [u8]) -> Ending {
+  at = record.size - size_after_stem
+  Ending { digits: record[at + 1], number: Int(record.load_be64(at + 2)) }
+}

@@ -55,3 +55,6 @@ test "only what was written as a digit is reported as one" {
   each_folded("Lo4m２", (byte, is_written_digit) => if is_written_digit { digits.push(byte) })
   expect digits == "42".bytes
 }
+
+// The collector ends each stem with one.
+test "a folded name has no zero byte" (name: Text) { expect not fold("{name}\u{0}").has(0) }
