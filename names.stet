@@ -8,6 +8,8 @@ pub module
 
 part saving
 
+import unicode
+
 import ./core/barred { Matcher }
 import ./core/collecting { Collector }
 import ./core/endings
@@ -75,8 +77,11 @@ pub fn Snapshot.check(self, name: Str) -> Verdict {
 // If the name itself is free, it comes first. There are fewer only if the rules leave no more.
 pub fn Snapshot.suggest(self, name: Str, count: Size = 5) -> List<Text> {
   var names = List<Text>()
-  wish = Wish(name, @rules.max_length)
-  if count > 0 and wish.number is none and @check(name) == :free { names.push(name) }
+
+  // A phone's keyboard often adds a space, which mustn't hide the ending before it.
+  trimmed = unicode.trim(name)
+  wish = Wish(trimmed, @rules.max_length)
+  if count > 0 and wish.number is none and @check(trimmed) == :free { names.push(trimmed) }
   search.each_closest(wish, @unavailable, @barred, count - names.size, number => {
     names.push(wish.spell(number))
   })

@@ -191,3 +191,8 @@ test "stems that begin with each other are kept apart" {
   expect taken.all(name => snapshot.check(name) == :taken)
   expect snapshot.check(each("a5", "a!9", "a99", "aя")) == :free
 }
+
+test "spaces around a name don't reach its suggestions" {
+  expect snapshot_of(["Wolf12"]).suggest(" Wolf12\u{a0} ", 2) == ["Wolf13", "Wolf11"]
+  expect snapshot_of([]).suggest("Wolf ", 2) == ["Wolf", "Wolf1"]
+}

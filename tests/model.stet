@@ -20,8 +20,9 @@ pub fn Model.check(self, name: Str) -> Verdict {
   if @taken.has(look) { :taken } else { :free }
 }
 
-pub fn Model.suggest(self, name: Str, count: Size) -> List<Text> {
-  if name.is_blank() { return [] }
+pub fn Model.suggest(self, untrimmed: Str, count: Size) -> List<Text> {
+  name = untrimmed.trim()
+  if name.is_empty() { return [] }
   stem = name.trim_end_chars(ascii_set("0123456789"))
   typed = name[stem.size..]
   room = @rules.max_length - stem.size
