@@ -63,6 +63,8 @@ pub fn Builder.finish(take self) -> Snapshot {
 }
 
 pub fn Snapshot.check(self, name: Str) -> Verdict {
+  claim (result == :too_long) == (name.char_count() > @rules.max_length)
+
   if name.char_count() > @rules.max_length { return :too_long }
   folded = fold(name)
   if folded.is_empty() { return :blank }

@@ -18,6 +18,14 @@ pub fn power_of_ten(digits: DigitCount) -> Int { powers_of_ten[digits] }
 
 // With `added_zeros`, it splits the name as if that many zeros came after it.
 pub fn split(name: [u8], added_zeros: DigitCount = 0) -> ([u8], Ending) {
+  spec stem = result.0
+  spec ending = result.1
+
+  // Every byte is in the stem or the ending, so no leading zero is lost.
+  claim name.starts_with(stem) and stem.size + ending.digits == name.size + added_zeros
+  claim every byte in name[stem.size..] { byte.is_digit() }
+  claim 0 <= ending.number < power_of_ten(ending.digits)
+
   var stem_size = name.size, digits = added_zeros, number = 0
   while stem_size > 0 and digits < max_digits and name[stem_size - 1].is_digit() {
     number += Int(name[stem_size - 1] - '0') * power_of_ten(digits)

@@ -14,6 +14,14 @@ pub data Wish {
 }
 
 pub fn Wish.new(name: Str, max_length: Size) -> Wish {
+  // No number up to the highest has too many digits for the limit, even once it's padded.
+  spec spare = max_length - result.stem.char_count()
+
+  claim (result.highest >= 0) == (spare > 0)
+  claim if spare > 0 {
+    result.min_digits <= spare and result.highest + 1 == power_of_ten(min(spare, max_digits))
+  }
+
   (stem_bytes, typed) = endings.split(name)
   stem = name[..stem_bytes.size]
   room = min(max_length - stem.char_count(), max_digits)
