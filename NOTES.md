@@ -13,3 +13,14 @@
 4. I'm never offered a name with a barred number in it.
 5. I'm offered the closest free endings, with none skipped and none repeated.
 6. A saved snapshot gives the same answers once it's loaded, and a damaged one is refused.
+
+## Other rules
+- The length limit counts Unicode code points as they were typed, before folding.
+- A name is blank if nothing is left of it after folding. It has no suggestions.
+- A letter can stand for a digit in a barred number, as in `42O`, but letters alone never make one: barring 11 doesn't bar `Bill`.
+- A name with a barred number before its ending, such as `x69x`, has no suggestions.
+- Suggestions drop the spaces around a name.
+- Only ASCII digits at the end of a typed name are varied. Other digits, such as `７`, stay, and the number goes after them.
+- Only the last 18 digits of an ending are varied.
+- If the typed ending is too long, suggestions start from the closest number that fits, with as much of its padding as fits.
+- Greek Η, Ν and Υ count as H, N and Y, but η, ν and υ count as n, v and u. So case matters for those three letters.
