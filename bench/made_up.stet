@@ -15,7 +15,7 @@ pub fn names(count: Size, seed: Int) -> List<Text> {
 }
 
 // The chance of the nickname with rank n is about 1 / n.
-fn nickname(edit rng: Rng) -> Text {
+pub fn nickname(edit rng: Rng) -> Text {
   var rank = F64(100_000_000).pow(rng.float()).to_int() else panic("the power is finite")
   var name = ""
   while rank > 0 {
@@ -26,7 +26,7 @@ fn nickname(edit rng: Rng) -> Text {
   name
 }
 
-fn ending(edit rng: Rng) -> Text {
+pub fn ending(edit rng: Rng) -> Text {
   match rng.below(20) {
     0..=2 => ""
     3..=4 => "{rng.between(1970, 2020)}"

@@ -1,64 +1,53 @@
-// Times a snapshot of millions of made-up names, and searches in stems that are nearly full.
+// Times a large game: ten million sign-ups, five million checks and five million requests for
+// suggestions.
 
-import names { Builder, Rules, Snapshot }
-import random
+import crc
+import names { Builder, Snapshot }
 
-import ./made_up
+import ./game
 
-const rules = Rules { max_length: 32, barred: [69, 420, 666, 1488] }
+const game_size = 10_000_000
+const request_count = 5_000_000
 
 fn main() {
-  time_population(10_000_000)
-
-  // Players have every ending up to two million, but for those that the rules never allowed.
-  empty = Builder(rules).finish()
-  time_crowd("all but the barred", number => empty.check("Wolf{number}") == :free)
-
-  // Players have the first million and a half endings, and then half of the rest.
-  var rng = random.new(3)
-  time_crowd("full, then patchy", number => number < 1_500_000 or rng.chance(0.5))
-}
-
-fn time_population(count: Size) {
-  taken = made_up.names(count, seed: 1)
-  var start = Clock.monotonic(), builder = Builder(rules)
-  for name in taken { builder.add_taken(name) }
-  bytes = builder.finish().to_bytes()
-  Console.print(
-    "built from {count.with_commas()} sign-ups in {(Clock.monotonic() - start).ms()} ms"
-  )
-
-  distinct = Set.of(taken).keys()
-  text_size = distinct.sum(name => name.size + 1)
-  Console.print(
-    "{distinct.size.with_commas()} different names, {text_size.with_commas()} bytes of text"
-  )
-  Console.print("saved in {bytes.size.with_commas()} bytes")
+  taken = game.sign_ups(game_size, seed: 1)
+  reserved = game.reserved_names(seed: 2)
+  checked = game.requests(request_count, game_size, seed: 3)
+  wanted = game.requests(request_count, game_size, seed: 4)
 
   start = Clock.monotonic()
-  snapshot = Snapshot.from_bytes(bytes) catch e { panic("{e}") }
-  Console.print("loaded in {(Clock.monotonic() - start).ms()} ms")
+  var lap = start, builder = Builder(game.rules)
+  for name in taken { builder.add_taken(name) }
+  for name in reserved { builder.add_reserved(name) }
+  log_lap("add", edit lap)
+  built = builder.finish()
+  log_lap("finish", edit lap)
+  bytes = built.to_bytes()
+  log_lap("save", edit lap)
+  snapshot = Snapshot.from_bytes(bytes)
+  log_lap("load", edit lap)
 
-  wanted = made_up.names(1_000_000, seed: 2)
-  time_calls("check", wanted, name => Int(snapshot.check(name) == :free))
-  time_calls("suggest", wanted, name => snapshot.suggest(name).size)
-}
+  var verdicts = [0; 6]
+  for name in checked { verdicts[Int(snapshot.check(name))] += 1 }
+  log_lap("check", edit lap)
 
-fn time_crowd(title: Str, is_taken: fn(Int) -> Bool) {
-  var builder = Builder(rules)
-  for number in 0..2_000_000 {
-    if is_taken(number) { builder.add_taken("Wolf{number}") }
+  var offered = 0, last_bytes = 0
+  for name in wanted {
+    for suggestion in snapshot.suggest(name) {
+      offered += 1
+      last_bytes += suggestion[suggestion.size - 1]
+    }
   }
 
-  snapshot = builder.finish()
-  wanted = List.filled_by(1000, i => "Wolf{i * 1500}")
-  label = "{title} ({snapshot.to_bytes().size.with_commas()} bytes), suggest"
-  time_calls(label, wanted, name => snapshot.suggest(name).size)
+  log_lap("suggest", edit lap)
+  Console.print("total: {(lap - start).ms()} ms")
+  Console.print("saved: {bytes.size} bytes, with CRC {crc.crc32(0, bytes)}")
+  Console.print("verdicts: {verdicts}")
+  Console.print("{offered} suggestions, whose last bytes add up to {last_bytes}")
 }
 
-fn time_calls(label: Str, wanted: [Text], count_free: fn(Text) -> Int) {
-  start = Clock.monotonic()
-  free = wanted.sum(count_free)
-  nanoseconds = (Clock.monotonic() - start).micros() * 1000 / wanted.size
-  Console.print("{label}: {nanoseconds.with_commas()} ns a call, {free.with_commas()} free names")
+fn log_lap(label: Str, edit lap: MonotonicTime) {
+  now = Clock.monotonic()
+  Console.print("{label}: {(now - lap).ms()} ms")
+  lap = now
 }
