@@ -100,3 +100,132 @@ test "a suggestion is short enough, not barred and never comes back once it's ta
     }
   }
 }
+
+// Names that are made of these have pairs that join, accents, marks that are put in order, digits
+// in other forms and places, and sizes on both sides of any that the package might treat apart.
+const pieces: List<Text> = [
+  "a",
+  "Z",
+  "r",
+  "n",
+  "M",
+  "v",
+  "W",
+  "o",
+  "I",
+  "|",
+  "6",
+  "9",
+  "0",
+  "1",
+  "_",
+  "@[`\{",
+  " ",
+  "\t",
+  "\u{7f}",
+  "é",
+  "Ñ",
+  "о",
+  "м",
+  "Д",
+  "ß",
+  "²",
+  "７",
+  "狼",
+  "😀",
+  "\u{301}",
+  "\u{5b0}",
+  "\u{5b1}",
+  "\u{200b}",
+  "\u{a0}",
+  "Dragon",
+  "TheGreatest",
+]
+
+fn varied_stem(edit rng: Rng) -> Text {
+  choices = pieces[..if rng.chance(0.5) { 16 } else { pieces.size }]
+  size = rng.below([3, 8, 40][rng.below(3)])
+  List.filled_by(size, _ => choices[rng.below(choices.size)]).join("")
+}
+
+// The numbers of one world gather around a few places, of up to 20 digits.
+type Place { stem: Text, number: Int, width: Int }
+
+fn varied_place(edit rng: Rng, stem: Str) -> Place {
+  digits = rng.below([5, 11, 19][rng.below(3)])
+  number = match rng.below(3) {
+    0 => 10.pow(digits)
+    1 => rng.below(10.pow(digits)).round_down(1000)
+    else => rng.below(10.pow(digits))
+  }
+
+  Place { stem, number, width: if rng.chance(0.2) { digits + rng.below(3) } else { 1 } }
+}
+
+fn Place.name(self, step: Int) -> Text {
+  if @number + step < 0 { @stem } else { @stem + (@number + step).zero_pad(@width) }
+}
+
+fn varied_world(edit rng: Rng) -> (Snapshot, Model, List<Place>) {
+  rules = Rules { ..random_rules(edit rng), max_length: [8, 24, 60, 400][rng.below(4)] }
+  var builder = Builder(rules), model = Model(rules), places = List<Place>()
+  for _ in 0..1 + rng.below(8) {
+    stem = varied_stem(edit rng)
+    for _ in 0..1 + rng.below(3) {
+      place = varied_place(edit rng, stem)
+      reach = [0, 3, 40, 200][rng.below(4)]
+      chance = [0.05, 0.5, 0.97, 1.0][rng.below(4)]
+      for step in -reach..=reach {
+        if not rng.chance(chance) { continue }
+        builder.add_taken(place.name(step))
+        model.add_taken(place.name(step))
+      }
+
+      reserved = place.name(rng.below(3))
+      builder.add_reserved(reserved)
+      model.add_reserved(reserved)
+      places.push(place)
+    }
+  }
+
+  snapshot = builder.finish()
+  (if rng.chance(0.5) { snapshot } else { Snapshot.from_bytes(snapshot.to_bytes()) }, model, places)
+}
+
+// A name near one of the places, which may be spelled in another way.
+fn name_near(edit rng: Rng, places: [Place]) -> Text {
+  place = places[rng.below(places.size)]
+  reach = [3, 50, 250][rng.below(3)]
+  name = place.name(rng.between(-reach, reach))
+  match rng.below(8) {
+    0 => name.replace_first("0", "O").replace_first("1", "l")
+    1 => name.replace("M", "rn").replace("W", "vv")
+    2 => name.replace("rn", "m").replace("vv", "w").replace("a", "á")
+    3 => place.stem
+    else => name
+  }
+}
+
+test "checks of any text agree with the model" (seed: u64) {
+  set_time_limit(120s)
+  var rng = random.new(seed)
+  (snapshot, model, places) = varied_world(edit rng)
+  for _ in 0..200 {
+    name = name_near(edit rng, places)
+    expect snapshot.check(name) == model.check(name)
+  }
+}
+
+test "suggestions for any text agree with the model, as far as it looks" (seed: u64) {
+  set_time_limit(120s)
+  var rng = random.new(seed)
+  (snapshot, model, places) = varied_world(edit rng)
+  for _ in 0..10 {
+    name = name_near(edit rng, places)
+    count = [1, 5, 5, 70][rng.below(4)]
+    suggestions = snapshot.suggest(name, count)
+    expect suggestions.starts_with(model.suggest(name, count, max_tries: 300))
+    expect suggestions.size <= count and Set.of(suggestions).size == suggestions.size
+    expect suggestions.all(suggestion => model.check(suggestion) == :free)
+  }
+}

@@ -1,7 +1,13 @@
-// A plain version of the package for ASCII names. It keeps whole names in sets, tries every ending
-// one by one, and calls nothing of the real code's.
+// A plain version of the package. It keeps whole names in sets, tries every ending one by one, and
+// calls nothing of the real code's.
 
 import names { Rules, Verdict }
+import unicode
+
+import ./plain_folding { latinize }
+
+const digits = ascii_set("0123456789")
+const unseen = ascii_set_where(byte => byte <= ' ' or byte == 0x7f)
 
 pub type Model { rules: Rules, taken: Set<Text> = Set(), reserved: Set<Text> = Set() }
 
@@ -12,7 +18,7 @@ pub fn Model.add_taken(edit self, name: Str) { @taken.add(look_of(name)) }
 pub fn Model.add_reserved(edit self, name: Str) { @reserved.add(look_of(name)) }
 
 pub fn Model.check(self, name: Str) -> Verdict {
-  if name.size > @rules.max_length { return :too_long }
+  if name.char_count() > @rules.max_length { return :too_long }
   look = look_of(name)
   if look.is_empty() { return :blank }
   if @rules.barred.any(number => uses_number(name, "{number}")) { return :barred }
@@ -20,20 +26,28 @@ pub fn Model.check(self, name: Str) -> Verdict {
   if @taken.has(look) { :taken } else { :free }
 }
 
-pub fn Model.suggest(self, untrimmed: Str, count: Size) -> List<Text> {
-  name = untrimmed.trim()
-  if name.is_empty() { return [] }
-  stem = name.trim_end_chars(ascii_set("0123456789"))
+// Gives up after it has tried `max_tries` numbers on each side, since a barred block can be huge.
+pub fn Model.suggest(
+  self,
+  untrimmed: Str,
+  count: Size,
+  max_tries: Size = Size.largest(),
+) -> List<Text> {
+  name = unicode.trim(untrimmed)
+  if look_of(name).is_empty() { return [] }
+  number_start = name.trim_end_chars(digits).size
+  stem = name[..max(number_start, name.size - 18)]
   typed = name[stem.size..]
-  room = @rules.max_length - stem.size
-  width = if typed.starts_with("0") { min(typed.size, room) } else { 1 }
+  room = min(@rules.max_length - stem.char_count(), 18)
+  width = if typed.starts_with("0") or stem.size > number_start { min(typed.size, room) } else { 1 }
   wanted = typed.to_int() else 0
   highest = if room > 0 { 10.pow(room) - 1 } else { -1 }
 
   var found = List<Text>()
   if typed.is_empty() and @check(name) == :free { found.push(name) }
   var distance = max(wanted - highest, if typed.is_empty() { 1 } else { 0 })
-  while found.size < count and distance <= max(wanted, highest) {
+  farthest = min(max(wanted, highest), distance + max_tries)
+  while found.size < count and distance <= farthest {
     for number in Set.of([wanted + distance, wanted - distance]) {
       candidate = "{stem}{number.zero_pad(width)}"
       if 0 <= number <= highest and @check(candidate) == :free { found.push(candidate) }
@@ -47,7 +61,12 @@ pub fn Model.suggest(self, untrimmed: Str, count: Size) -> List<Text> {
 }
 
 fn look_of(name: Str) -> Text {
-  with_digits(name.replace(" ", "")).replace("m", "rn").replace("w", "vv")
+  with_digits(as_seen(name)).replace("m", "rn").replace("w", "vv")
+}
+
+fn as_seen(name: Str) -> Text {
+  latin = if name.is_ascii() { copy name } else { latinize(name) }
+  latin.split_in(unseen).join("")
 }
 
 fn with_digits(name: Str) -> Text {
@@ -55,9 +74,9 @@ fn with_digits(name: Str) -> Text {
 }
 
 fn uses_number(name: Str, number: Str) -> Bool {
-  written = name.replace(" ", "")
+  written = as_seen(name)
   for start in 0..=written.size - number.size {
-    part = written[start..start + number.size]
+    part = written.slice(start, start + number.size) else continue
     if with_digits(part) == number and part.bytes.any(byte => byte.is_digit()) { return true }
   }
 

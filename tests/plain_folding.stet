@@ -1,0 +1,70 @@
+// The model's folding of what isn't ASCII. It's a copy on purpose: saved snapshots hold folded
+// names, so a change to the package's own list should fail a test.
+
+import unicode
+
+// Drops accents and invisible characters, and replaces what looks like ASCII with ASCII. Letters
+// that look like nothing in ASCII only lose their case.
+pub fn latinize(name: Str) -> Text {
+  var latin = ""
+  for char in unicode.nfkd(name).chars {
+    if is_accent(char) or is_invisible(char) { continue }
+
+    // A capital's own shape counts first, since Greek Ν looks like N, but its ν looks like v.
+    caseless = unicode.fold_char(char)
+    match (ascii_lookalike(char) else ascii_lookalike(caseless)) {
+      some(text) => latin.add(text)
+      none => latin.push_char(caseless)
+    }
+  }
+
+  latin
+}
+
+// Other marks are kept, since scripts such as Devanagari and Thai write their vowels with them.
+fn is_accent(char: Char) -> Bool {
+  Int(char) is 0x300..=0x36f | 0x1ab0..=0x1aff | 0x1dc0..=0x1dff | 0x20d0..=0x20ff | 0xfe20..=0xfe2f
+}
+
+// Most spaces have been decomposed to ASCII's by now. These are the rest, with the control
+// characters and the blank Braille cell.
+fn is_invisible(char: Char) -> Bool {
+  Int(char) is 0x80..=0x9f | 0x1680 | 0x2028 | 0x2029 | 0x2800 or unicode.is_default_ignorable(char)
+}
+
+fn ascii_lookalike(char: Char) -> Str? {
+  match char {
+    'а' | 'α' | 'ɑ' | 'ᴀ' => "a"
+    'в' | 'ь' | 'β' | 'ʙ' => "b"
+    'с' | 'ᴄ' => "c"
+    'ԁ' | 'đ' | 'ð' | 'ᴅ' => "d"
+    'е' | 'ε' | 'ᴇ' => "e"
+    'ϝ' | 'ꜰ' => "f"
+    'ɡ' | 'ɢ' | 'ԍ' => "g"
+    'н' | 'һ' | 'Η' | 'ħ' | 'ʜ' => "h"
+    'і' | 'ι' | 'ı' | 'ɩ' | 'ɪ' => "i"
+    'ј' | 'ϳ' | 'ȷ' | 'ᴊ' => "j"
+    'к' | 'κ' | 'ᴋ' => "k"
+    'ӏ' | 'ł' | 'ǀ' | 'ʟ' => "l"
+    'м' | 'μ' | 'ᴍ' => "m"
+    'Ν' | 'η' | 'ո' | 'ɴ' => "n"
+    'о' | 'ο' | 'օ' | 'ø' | 'ᴏ' => "o"
+    'р' | 'ρ' | 'ᴘ' => "p"
+    'ԛ' => "q"
+    'ʀ' => "r"
+    'ѕ' | 'ꜱ' => "s"
+    'т' | 'τ' | 'ŧ' | 'ᴛ' => "t"
+    'υ' | 'ս' | 'ᴜ' => "u"
+    'ν' | 'ѵ' | 'ᴠ' => "v"
+    'ԝ' | 'ѡ' | 'ω' | 'ᴡ' => "w"
+    'х' | 'χ' | '×' => "x"
+    'у' | 'ү' | 'Υ' | 'γ' | 'ʏ' => "y"
+    'ζ' | 'ᴢ' => "z"
+    'æ' | 'ӕ' => "ae"
+    'œ' => "oe"
+    'ß' => "ss"
+    '‐' | '‒' | '–' | '—' | '−' => "-"
+    '‘' | '’' | 'ʼ' => "'"
+    else => none
+  }
+}
