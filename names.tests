@@ -1,3 +1,5 @@
+import codec
+
 fn snapshot_of(
   taken: [Str],
   reserved: [Str] = [],
@@ -98,12 +100,13 @@ test "only the last 18 digits of an ending vary" {
 }
 
 // It has several blocks of stems, a long stem, and each form of set.
-fn varied_snapshot() -> Snapshot {
+fn varied_snapshot(more: [Str] = []) -> Snapshot {
   var builder = Builder(Rules { max_length: 30, barred: [69, 1488] })
   for i in 0..20 { builder.add_taken("a{i}x") }
   for i in 0..100 { builder.add_taken("Ace{i}") }
   for i in 0..30 { builder.add_taken("Ace{100 + 3 * i}") }
   builder.add_taken("TheLongestNameOfAll007")
+  for name in more { builder.add_taken(name) }
   builder.add_reserved("Admin")
   builder.finish()
 }
@@ -112,8 +115,8 @@ test "the saved format, worked by hand" {
   bytes = snapshot_of(["Ace", "Ace07", "Aces"], ["Gm"], max_length: 16, barred: [69]).to_bytes()
   ace = concat([[0x03], "ace", [3, 0, 6, 7]])
   aces = concat([[0x31], "s", [1, 0]])
-  gm = concat([[0x03], "grn", [1, 0]])
-  contents = concat(["NAMS", [1, 16, 1, 69, 18], ace, aces, gm, [6], gm])
+  gm = concat([[0x02], "gm", [1, 0]])
+  contents = concat(["NAMS", [2, 16, 1, 69, 17], ace, aces, gm, [5], gm])
   expect bytes == with_checksum(contents)
 }
 
@@ -124,6 +127,37 @@ fn with_checksum(contents: [u8]) -> List<u8> {
 test "a loaded snapshot is the one that was saved" {
   expect Snapshot.from_bytes(varied_snapshot().to_bytes()) == varied_snapshot()
   expect Snapshot.from_bytes(snapshot_of([]).to_bytes()) == snapshot_of([])
+}
+
+// Version 1 of the package saved these, from the names in the next test.
+fn version_1_bytes() -> List<u8> {
+  hex = """
+    4e414d53011e0245d00be1010002062a036130780100133130780100223178010022327801002233780100223478
+    01002235780100223678010022377801002238780100223978010021780100123278010012337801001234780100
+    036135780100123678010012377801001238780100123978010012636515040009070a638b056400499224499224
+    49920449921564726e316e0100046e307261020305037261740100136e617801001375627901000f037468653130
+    6e676573746e61726e65306661040fff2a0003766578010014763031660203072276760100037a3065010007d0b4
+    70616b3068010009066164726e316e010053f8b276
+    """
+
+  codec.from_hex(hex.replace("\n", "")) else panic("it's hex")
+}
+
+test "a snapshot of version 1 loads as the one that its names make now" {
+  more = ["Max", "Rat", "Nora5", "Ruby", "Vex", "Wolf7", "Vvw", "Zoë", "Дракон", "42"]
+  snapshot = Snapshot.from_bytes(version_1_bytes())
+  expect snapshot == varied_snapshot(more)
+  expect more.all(name => snapshot.check(name) == :taken) and snapshot.check("Adrnin") == :reserved
+}
+
+test "version 1 never had two stems that fold together" {
+  table = concat([[0x01], "m", [1, 0, 0x02], "rn", [1, 0]])
+  expect Snapshot.from_bytes(with_checksum(concat([
+    "NAMS",
+    [1, 9, 0, 9],
+    table,
+    [0],
+  ]))) fails :damaged
 }
 
 test "any names can be saved, and their order doesn't matter" (taken: List<Text>, rules: Rules) {
@@ -137,7 +171,8 @@ test "any names can be saved, and their order doesn't matter" (taken: List<Text>
 
 test "other files and versions are named as such" {
   expect Snapshot.from_bytes("Wolf\nFox\n") fails :not_a_snapshot
-  expect Snapshot.from_bytes(concat(["NAMS", [2]])) fails :unknown_version(2)
+  expect Snapshot.from_bytes(concat(["NAMS", [0]])) fails :unknown_version(0)
+  expect Snapshot.from_bytes(concat(["NAMS", [3]])) fails :unknown_version(3)
 }
 
 test "a snapshot that's cut short, added to or changed anywhere is refused" {
@@ -151,8 +186,8 @@ test "a snapshot that's cut short, added to or changed anywhere is refused" {
   }
 }
 
-test "a forged snapshot is either refused or safe to search" (mask: u8) {
-  bytes = varied_snapshot().to_bytes()
+test "a forged snapshot is either refused or safe to search" (mask: u8, is_old: Bool) {
+  bytes = if is_old { version_1_bytes() } else { varied_snapshot().to_bytes() }
   for at in 5..bytes.size - 4 {
     var contents = copy bytes[..bytes.size - 4]
     contents[at] ^= mask

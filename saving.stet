@@ -7,14 +7,18 @@
 //   table     the size in bytes of the taken and reserved names' table, and then it (core/stems.stet)
 //   table     the same, for the reserved names alone
 //   4 bytes   the CRC-32C of all the above, little-endian
+//
+// Version 1 is still read. Its folding split m into rn and w into vv (core/upgrading.stet).
 
 part of names
 
 import crc
 import leb128
 
+import ./core/upgrading
+
 const magic = "NAMS"
-const version: u8 = 1
+const version: u8 = 2
 
 pub type LoadError = not_a_snapshot | unknown_version(u8) | damaged
 
@@ -22,7 +26,7 @@ LoadError is Shown {
   fn text(self) -> Text {
     match self {
       :not_a_snapshot => "this isn't a snapshot of names"
-      :unknown_version(found) => "the snapshot has version {found}, but only {version} can be read"
+      :unknown_version(found) => "the snapshot has version {found}, and not 1 to {version}"
       :damaged => "the snapshot is damaged or incomplete"
     }
   }
@@ -50,14 +54,14 @@ fn put_table(edit out: List<u8>, table: StemTable) {
 pub fn Snapshot.from_bytes(bytes: [u8]) -> Snapshot fails LoadError {
   after_magic = bytes.strip_prefix(magic) else fail :not_a_snapshot
   found = after_magic.first() else fail :damaged
-  if found != version { fail :unknown_version(found) }
+  if not 1 <= found <= version { fail :unknown_version(found) }
 
   end = bytes.size - 4
   if bytes.le32(end) != crc.crc32c(0, bytes[..end]) { fail :damaged }
-  read_contents(bytes[..end], magic.size + 1) else fail :damaged
+  read_contents(bytes[..end], magic.size + 1, is_old: found == 1) else fail :damaged
 }
 
-fn read_contents(bytes: [u8], start: Int) -> Snapshot? {
+fn read_contents(bytes: [u8], start: Int, is_old: Bool) -> Snapshot? {
   var at = start
   var rules = Rules { max_length: try Size.of(try leb128.read(bytes, edit at)) }
   barred_count = try Size.of(try leb128.read(bytes, edit at))
@@ -65,16 +69,17 @@ fn read_contents(bytes: [u8], start: Int) -> Snapshot? {
     rules.barred.push(try BarredNumber.of(try leb128.read(bytes, edit at)))
   }
 
-  unavailable = try read_table(bytes, edit at)
-  reserved = try read_table(bytes, edit at)
+  unavailable = try read_table(bytes, edit at, is_old)
+  reserved = try read_table(bytes, edit at, is_old)
   if at != bytes.size { return none }
   barred = Matcher(rules.barred)
   Snapshot { rules, barred, unavailable, reserved }
 }
 
-fn read_table(bytes: [u8], edit at: Int) -> StemTable? {
+fn read_table(bytes: [u8], edit at: Int, is_old: Bool) -> StemTable? {
   size = try Size.of(try leb128.read(bytes, edit at))
   table_bytes = try bytes.slice(at, at + size)
   at += size
-  stems.load(table_bytes, sets.are_valid)
+  table = try stems.load(table_bytes, sets.are_valid)
+  if is_old { upgrading.upgrade(table) } else { table }
 }

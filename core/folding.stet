@@ -1,54 +1,95 @@
 // Folds a name, so that names that look alike have the same bytes.
 //
 // Letters fold to digits and not the other way round, so that "Wolf1O" and "Wolf10" end in the same
-// number. Each character folds without regard to those after it, which is why m becomes rn and not
-// the reverse. The search for endings relies on that, since it folds a stem once and adds digits.
+// number. The pairs rn and vv join into m and w, so that most names fold byte for byte. Digits
+// never join anything. The search for endings relies on that, since it folds a stem once and adds
+// digits.
 //
 // A saved snapshot holds folded names, so a change here needs a new version of its format.
 
 import unicode
 
 pub fn fold(name: Str) -> List<u8> {
-  var folded = List<u8>()
-  folded.reserve(2 * name.size)
-  each_folded(name, (byte, _) => folded.push(byte))
-  folded
+  var bytes = latin_bytes(name)
+  fold_in_place(edit bytes)
+  bytes
 }
 
-// Calls visit with each byte of the folded name, and with whether it was written as a digit.
-pub inline fn each_folded(name: Str, visit: fn(u8, Bool)) {
-  if name.is_ascii() { fold_bytes(name, visit) } else { fold_bytes(latinize(name), visit) }
-}
-
-inline fn fold_bytes(bytes: [u8], visit: fn(u8, Bool)) {
-  for byte in bytes {
-    pair = ascii_folds[byte]
-    if pair == 0 { continue }
-    visit(u8.wrap(pair), byte.is_digit())
-    if pair > 0xff { visit(u8(pair >> 8), false) }
-  }
-}
-
-// What each byte folds to: nothing, one byte, or two with the first in the low half.
-const ascii_folds: [u16; 256] = tabulate_folds()
-
-fn tabulate_folds() -> [u16; 256] {
-  var folds = [u16(0); 256]
-  for byte in 0..256 {
-    folds[byte] = match u8(byte).lower_ascii() {
-      0..=' ' | 0x7f => 0
-      'o' => '0'
-      'i' | 'l' | '|' => '1'
-      'm' => byte_pair('r', 'n')
-      'w' => byte_pair('v', 'v')
-      else => u8(byte).lower_ascii()
+// Folds bytes that came from `latin_bytes`, or that version 1 of the format had folded.
+pub fn fold_in_place(edit bytes: List<u8>) {
+  var size = 0, last = u8(0)
+  for at in 0..bytes.size {
+    var byte = byte_folds[bytes[at]]
+    if byte == 0 { continue }
+    if ((last == 'r') & (byte == 'n')) | ((last == 'v') & (byte == 'v')) {
+      size -= 1
+      byte = if byte == 'n' { 'm' } else { 'w' }
+    } else if (last == 'v') & (byte == 'w') {
+      // Both vw and wv look like vvv.
+      bytes[size - 1] = 'w'
+      byte = 'v'
     }
+
+    bytes[size] = byte
+    last = byte
+    size += 1
   }
 
-  folds
+  bytes.truncate(size)
 }
 
-fn byte_pair(first: u8, second: u8) -> u16 { u16(first) | (u16(second) << 8) }
+// Calls visit with each folded byte before any pairs join, and with whether it was written as a
+// digit.
+pub inline fn each_folded(name: Str, visit: fn(u8, Bool)) {
+  for byte in latin_bytes(name) {
+    if byte_folds[byte] != 0 { visit(byte_folds[byte], byte.is_digit()) }
+  }
+}
+
+// What each byte folds to, or 0 if it's dropped.
+const byte_folds: List<u8> = List.filled_by(256, byte => match u8(byte).lower_ascii() {
+  0..=' ' | 0x7f => 0
+  'o' => '0'
+  'i' | 'l' | '|' => '1'
+  else => u8(byte).lower_ascii()
+})
+
+// Returns what `latinize` does, apart from the case of ASCII letters. It takes the characters of
+// two bytes from a table, which covers Latin, Greek and Cyrillic.
+pub fn latin_bytes(name: Str) -> List<u8> {
+  var latin = List<u8>(), at = 0
+  latin.reserve_exact(name.size)
+  while at < name.size {
+    byte = name[at]
+    if byte < 0x80 {
+      latin.push(byte)
+      at += 1
+      continue
+    }
+
+    if byte >= 0xe0 { return latinize(name).into_bytes() }
+    short = short_latins[Int(byte & 0x1f) * 64 + Int(name[at + 1] & 0x3f)]
+    if short.size > 2 { return latinize(name).into_bytes() }
+    if short.size > 0 { latin.push(short.first) }
+    if short.size > 1 { latin.push(short.second) }
+    at += 2
+  }
+
+  latin
+}
+
+// A size over 2 means that the table doesn't have the answer.
+type ShortLatin { size: u8, first: u8 = 0, second: u8 = 0 }
+
+const short_latins: List<ShortLatin> = List.filled_by(0x800, code => {
+  latin = latinize(Text.from_chars([Char.of(u32(code)) else panic("these are all characters")]))
+
+  // A mark that's kept may change places with the marks around it.
+  if latin.size > 2 or latin.chars.any(is_mark) { return ShortLatin { size: 3 } }
+  ShortLatin { size: u8(latin.size), first: latin.get(0) else 0, second: latin.get(1) else 0 }
+})
+
+fn is_mark(char: Char) -> Bool { unicode.category(char).label.starts_with("M") }
 
 // Drops accents and invisible characters, and replaces what looks like ASCII with ASCII. Letters
 // that look like nothing in ASCII only lose their case.

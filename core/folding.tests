@@ -1,6 +1,7 @@
 expect fold("Dragon_42") == "drag0n_42".bytes
-expect fold("Willow") == "vv1110vv".bytes
-expect fold("Max Power") == "rnaxp0vver".bytes
+expect fold("Willow") == "w1110w".bytes
+expect fold("Max Power") == "maxp0wer".bytes
+expect fold("r narrn vvv vw") == "marmwww".bytes
 expect fold(" \t").is_empty()
 
 test "names that look alike fold together" {
@@ -58,3 +59,32 @@ test "only what was written as a digit is reported as one" {
 
 // The collector ends each stem with one.
 test "a folded name has no zero byte" (name: Text) { expect not fold("{name}\u{0}").has(0) }
+
+test "the table agrees with latinizing, beside letters and marks" {
+  for code in 0..0x900 {
+    char = try Char.of(u32(code))
+    for name in ["{char}", "é{char}\u{301}{char}x", "\u{5b1}{char}\u{5b0}", "{char}\u{5b0}"] {
+      expect latin_bytes(name).lower_ascii() == latinize(name).bytes
+    }
+  }
+}
+
+// The table relies on this, since it only leaves marks to be put in order.
+test "only marks change places" {
+  for code in 0..0x800 {
+    char = try Char.of(u32(code))
+    name = "\u{345}{char}\u{334}"
+    if unicode.nfkd("{char}") == "{char}" and not is_mark(char) {
+      expect unicode.nfkd(name) == name
+    }
+  }
+}
+
+type Stroke = r | n | m | v | w
+
+test "joining pairs makes the same names alike as splitting m and w does" (strokes: List<Stroke>) {
+  name = strokes.map(stroke => "{stroke}").join("")
+  split = name.replace("m", "rn").replace("w", "vv")
+  expect fold(name) == fold(split)
+  expect fold(name).replace("m", "rn").replace("w", "vv") == split.bytes
+}

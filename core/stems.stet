@@ -80,6 +80,17 @@ pub fn load(bytes: [u8], is_valid_value: fn([u8]) -> Bool) -> StemTable? {
   table
 }
 
+// Calls visit with each stem and its value, in order.
+pub fn StemTable.each(self, visit: fn([u8], [u8])) {
+  var stem = List<u8>(), at = 0
+  while at < @bytes.size {
+    entry = read_entry(@bytes, edit at) else panic("a table's entries are whole")
+    stem.truncate(entry.shared)
+    stem.extend(entry.rest)
+    visit(stem, entry.value)
+  }
+}
+
 fn StemTable.begin_block(edit self, start: Int, stem: [u8]) {
   @block_starts.push(start)
   @block_keys.push(sort_key(stem))
