@@ -1,5 +1,8 @@
 // Finds barred numbers in a name, with one step for each digit however many are barred
-// (Aho-Corasick).
+// (Aho-Corasick). For an ending, the last three digits are looked up in a bitmap instead, which
+// answers for its neighbors too.
+
+import arrays
 
 import ./endings { DigitCount, Ending, power_of_ten }
 import ./folding
@@ -8,7 +11,7 @@ import ./runs { Run }
 // Stands for the longest start of a barred number that the digits so far end with.
 pub type State = Size
 
-const start: State = 0
+pub const start: State = 0
 
 type Node {
   next: [State; 10] = [start; 10],
@@ -16,7 +19,33 @@ type Node {
   match_size: Size = 0,
 }
 
-pub type Matcher { nodes: List<Node> }
+// A digit, or 10 for a step that stays where it is.
+type Step = u8 where it <= 10
+
+pub type Matcher {
+  nodes: List<Node>,
+  // The nodes' steps again, but a barred number leads to one more state, which is never left.
+  steps: List<[State; 16]>,
+  // For each of those states, a row of bits that says which one, two or three more digits would end
+  // in the last of them.
+  rows: List<u8>,
+}
+
+// Where a row's bits start, by the count of digits. The one for no digits is the state's own.
+const row_starts: List<u8> =
+  List.filled_by(endings.max_digits + 1, digits => { [u8(10), 0, 16, 128][min(digits, 3)] })
+
+// This leaves room to read a word from any of a row's bits.
+const row_size = 152
+
+// The steps for each string of up to three digits, shortest first.
+const triples: List<[Step; 3]> = [0, 1, 2, 3].flat_map(digits => {
+  List.filled_by(10.pow(digits), number => arrays.map([2, 1, 0], place => {
+    Step(if place < digits { number / 10.pow(place) % 10 } else { 10 })
+  }))
+})
+
+const triple_starts: [u8; 4] = [0, 1, 11, 111]
 
 pub fn Matcher.new(numbers: [Int]) -> Matcher {
   require numbers.all(number => number >= 0)
@@ -38,7 +67,8 @@ pub fn Matcher.new(numbers: [Int]) -> Matcher {
   }
 
   add_fallbacks(edit nodes)
-  Matcher { nodes }
+  steps = tabulate_steps(nodes)
+  Matcher { nodes, rows: tabulate_rows(steps), steps }
 }
 
 // Fills in the steps that a trie lacks. A state's fallback is the one for its digits without the
@@ -60,6 +90,76 @@ fn add_fallbacks(edit nodes: List<Node>) {
       }
     }
   }
+}
+
+fn tabulate_steps(nodes: [Node]) -> List<[State; 16]> {
+  var steps = List<[State; 16]>.filled_by(nodes.size + 1, state => [state; 16])
+  for state, node in nodes {
+    for digit, next in node.next {
+      steps[state][digit] = if nodes[next].match_size > 0 { nodes.size } else { next }
+    }
+  }
+
+  steps
+}
+
+// The bits for more digits are those for one fewer, from each of the ten next states in turn.
+fn tabulate_rows(steps: [[State; 16]]) -> List<u8> {
+  var rows = List.filled(steps.size * row_size, u8(0))
+  rows[rows.size - row_size + row_starts[0] / 8] = u8(1) << (row_starts[0] % 8)
+  for digits in 1..=3 {
+    width = power_of_ten(digits - 1)
+    for state, step in steps {
+      for digit in 0..10 {
+        for done in 0..width by 50 {
+          bits = row_bits(rows, step[digit], row_starts[digits - 1] + done)
+            & ((u64(1) << min(width, 50)) - 1)
+          position = row_starts[digits] + digit * width + done
+          at = state * row_size + position / 8
+          rows.store_le64(at, rows.load_le64(at) | (bits << (position % 8)))
+        }
+      }
+    }
+  }
+
+  rows
+}
+
+inline fn row_bits(rows: [u8], state: State, position: Size) -> u64 {
+  rows.load_le64(state * row_size + position / 8) >> (position % 8)
+}
+
+// Returns a bit for this ending and each one after it, which is set if that ending completes a
+// barred number. Only the first 56 count, as far as the next thousand or the next length of ending.
+pub inline fn Matcher.bits_from(self, before: State, ending: Ending) -> u64 {
+  require ending.number >= 0
+
+  number = ending.number
+  state = @step_over(before, max(ending.digits - 3, 0), number / 1000)
+  row_bits(@rows, state, row_starts[ending.digits] + number % 1000)
+}
+
+// Returns the state after an ending that follows no other digits, or none if it has a barred
+// number.
+pub inline fn Matcher.state_after(self, ending: Ending) -> State? {
+  state = @step_over(start, ending.digits, ending.number)
+  if state < @nodes.size { state } else { none }
+}
+
+inline fn Matcher.step_over(self, before: State, digits: DigitCount, number: Int) -> State {
+  var state = before, left = digits, rest = number
+  while left > 3 {
+    left -= 3
+    state = @step_over_triple(state, triple_starts[3] + rest / power_of_ten(left))
+    rest %= power_of_ten(left)
+  }
+
+  @step_over_triple(state, triple_starts[left] + rest)
+}
+
+inline fn Matcher.step_over_triple(self, before: State, triple: Int) -> State {
+  [first, second, third] = triples[triple]
+  @steps[@steps[@steps[before][first]][second]][third]
 }
 
 // Returns the state at the end of a name, or none if the name has a barred number. A letter can
@@ -104,7 +204,7 @@ pub fn Matcher.for_folded_names(numbers: [Int]) -> Matcher {
   Matcher(numbers.filter(number => "{number}".bytes.any(digit => digit > '1')))
 }
 
-pub fn Matcher.bars(self, ending: Ending) -> Bool { @block_around(start, ending) is not none }
+pub inline fn Matcher.bars(self, ending: Ending) -> Bool { (@bits_from(start, ending) & 1) == 1 }
 
 // Whether every ending in the run has a barred number.
 pub fn Matcher.bars_all(self, digits: DigitCount, run: Run) -> Bool {

@@ -34,3 +34,25 @@ test "a run is barred only if all of it is, however it's written" {
   expect not matcher.bars_all(3, Run { first: 690, last: 710 })
   expect not matcher.bars_all(2, Run { first: 11, last: 11 })
 }
+
+test "the bits agree with scanning each name" (
+  barred: List<Digits>,
+  stem: List<Digit>,
+  thousands: List<Digit>,
+  digits: DigitCount,
+  low: u16,
+) {
+  matcher = Matcher(barred.filter_map(number => text_of(number).to_int()))
+  before = matcher.scan(text_of(stem)) else start
+  prefix = if matcher.scan(text_of(stem)) is none { "" } else { text_of(stem) }
+  first = (text_of(thousands.first_items(15)).to_int() else 0) * 1000 + low % 1000
+  number = first % power_of_ten(digits)
+  bits = matcher.bits_from(before, Ending { digits, number })
+  for step in 0..min(56, min(1000 - number % 1000, power_of_ten(digits) - number)) {
+    ending = if digits == 0 { "" } else { (number + step).zero_pad(digits) }
+    expect ((bits >> step) & 1 == 1) == (matcher.scan(prefix + ending) is none)
+    expect matcher.state_after(Ending { digits, number: number + step }) == matcher.scan(ending)
+  }
+}
+
+fn text_of(digits: [Digit]) -> Text { digits.map(digit => "{digit}").join("") }
