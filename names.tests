@@ -116,7 +116,7 @@ test "the saved format, worked by hand" {
   ace = concat([[0x03], "ace", [3, 0, 6, 7]])
   aces = concat([[0x31], "s", [1, 0]])
   gm = concat([[0x02], "gm", [1, 0]])
-  contents = concat(["NAMS", [2, 16, 1, 69, 17], ace, aces, gm, [5], gm])
+  contents = concat(["NAMS", [2, 16, 1, 69, 2, 12, 5], ace, aces, gm, [1, 5], gm])
   expect bytes == with_checksum(contents)
 }
 
@@ -148,6 +148,10 @@ test "a snapshot of version 1 loads as the one that its names make now" {
   snapshot = Snapshot.from_bytes(version_1_bytes())
   expect snapshot == varied_snapshot(more)
   expect more.all(name => snapshot.check(name) == :taken) and snapshot.check("Adrnin") == :reserved
+}
+
+test "an empty snapshot of version 1 loads" {
+  expect Snapshot.from_bytes(with_checksum(concat(["NAMS", [1, 32, 0, 0, 0]]))) == snapshot_of([])
 }
 
 test "version 1 never had two stems that fold together" {

@@ -4,11 +4,13 @@
 //   1 byte    the version of the format and of the folding
 //   number    the length limit
 //   numbers   how many numbers are barred, and then each of them
-//   table     the size in bytes of the taken and reserved names' table, and then it (core/stems.stet)
+//   table     the taken and reserved names: how many sections it has, the size in bytes of each, and
+//             then the sections (core/stems.stet)
 //   table     the same, for the reserved names alone
 //   4 bytes   the CRC-32C of all the above, little-endian
 //
-// Version 1 is still read. Its folding split m into rn and w into vv (core/upgrading.stet).
+// Version 1 is still read. Its folding split m into rn and w into vv (core/upgrading.stet), and its
+// tables were a size and then one section, which could be empty.
 
 part of names
 
@@ -45,7 +47,13 @@ pub fn Snapshot.to_bytes(self) -> List<u8> {
 }
 
 fn put_table(edit out: List<u8>, table: StemTable) {
-  leb128.put(edit out, u64(table.bytes.size))
+  leb128.put(edit out, u64(table.section_ends.size))
+  var start = 0
+  for end in table.section_ends {
+    leb128.put(edit out, u64(end - start))
+    start = end
+  }
+
   out.extend(table.bytes)
 }
 
@@ -77,9 +85,15 @@ fn read_contents(bytes: [u8], start: Int, is_old: Bool) -> Snapshot? {
 }
 
 fn read_table(bytes: [u8], edit at: Int, is_old: Bool) -> StemTable? {
-  size = try Size.of(try leb128.read(bytes, edit at))
+  section_count = if is_old { 1 } else { try Size.of(try leb128.read(bytes, edit at)) }
+  var section_ends = List<Size>(), size: Size = 0
+  for _ in 0..section_count {
+    size = try Size.of(size + (try Size.of(try leb128.read(bytes, edit at))))
+    if size > 0 or not is_old { section_ends.push(size) }
+  }
+
   table_bytes = try bytes.slice(at, at + size)
   at += size
-  table = try stems.load(table_bytes, sets.are_valid)
+  table = try stems.load(table_bytes, section_ends, sets.are_valid)
   if is_old { upgrading.upgrade(table) } else { table }
 }

@@ -38,8 +38,13 @@ pub fn Collector.finish(take self) -> StemTable {
   sorted.sort_by(record => record)
 
   var writer = stems.Writer(), value = List<u8>(), scratch = List<Run>(), start = 0
+  var sections = List<stems.Section>()
   while start < sorted.size {
     stem = stem_of(sorted[start])
+    if start > 0 and prefix_of(stem) != prefix_of(stem_of(sorted[start - 1])) {
+      sections.push(replace(edit writer, stems.Writer()).finish())
+    }
+
     var end = start
     while end < sorted.size and stem_of(sorted[end]) == stem {
       // The records are scattered now, so it pays to fetch them well ahead.
@@ -59,8 +64,12 @@ pub fn Collector.finish(take self) -> StemTable {
     start = end
   }
 
-  writer.finish()
+  sections.push(writer.finish())
+  stems.join(sections)
 }
+
+// Stems are in the same section if they have the same first two bytes.
+pub fn prefix_of(stem: [u8]) -> u16 { u16.wrap(stem.load_le64_padded()).swap_bytes() }
 
 // Appends a set for each length of ending that one stem's sorted records have.
 fn put_sets(edit out: List<u8>, records: [[u8]], barred: Matcher, edit scratch: List<Run>) {

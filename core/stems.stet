@@ -9,27 +9,33 @@
 //   LEB128    the size of its value
 //   bytes     its value
 //
-// Every 16th entry begins a block and shares nothing, so a search can start there.
+// A table is made of sections, which can be written and checked on separate cores. Every 16th entry
+// of a section begins a block and shares nothing, so a search can start there.
 
 import leb128
+import parallel
 
 const block_size = 16
 const long_size = 15
 
 pub type StemTable {
   pub readonly bytes: List<u8> = [],
-  // Where each block starts, and its first stem's sort key. These are kept apart, so that a binary
-  // search only has to read the keys.
-  block_starts: List<Int> = [],
-  block_keys: List<SortKey> = [],
+  pub readonly section_ends: List<Size> = [],
+  blocks: Blocks = Blocks {},
 }
+
+// Where each block starts, and its first stem's sort key. These are kept apart, so that a binary
+// search only has to read the keys.
+type Blocks { starts: List<Int> = [], keys: List<SortKey> = [] }
 
 // A stem's first 16 bytes. Where two keys differ, they're in the same order as their stems.
 type SortKey { high: u64, low: u64 }
 
 type Entry { shared: Size, rest: [u8], value: [u8] }
 
-pub type Writer { table: StemTable = StemTable {}, previous: List<u8> = [], count: Size = 0 }
+pub type Section { bytes: List<u8> = [], blocks: Blocks = Blocks {} }
+
+pub type Writer { section: Section = Section {}, previous: List<u8> = [], count: Size = 0 }
 
 pub fn Writer.new() -> Writer { Writer {} }
 
@@ -38,26 +44,64 @@ pub fn Writer.add(edit self, stem: [u8], value: [u8]) {
 
   var shared = 0
   if @count % block_size == 0 {
-    @table.begin_block(@table.bytes.size, stem)
+    @section.blocks.add(@section.bytes.size, stem)
   } else {
     shared = stem.common_prefix(@previous).size
   }
 
-  put_entry(edit @table.bytes, Entry { shared, rest: stem[shared..], value })
+  put_entry(edit @section.bytes, Entry { shared, rest: stem[shared..], value })
   @previous.truncate(shared)
   @previous.extend(stem[shared..])
   @count += 1
 }
 
-pub fn Writer.finish(take self) -> StemTable {
-  @table.bytes.shrink_to_fit()
-  take @table
+pub fn Writer.finish(take self) -> Section { take @section }
+
+// Each section's stems have to come after those of the one before. Empty ones are left out.
+pub fn join(take sections: List<Section>) -> StemTable {
+  var table = StemTable {}
+  table.bytes.reserve_exact(sections.sum(section => section.bytes.size))
+  table.blocks.reserve(sections.sum(section => section.blocks.keys.size))
+  for section in take sections {
+    if section.bytes.is_empty() { continue }
+    table.blocks.extend(section.blocks, offset: table.bytes.size)
+    table.bytes.extend(section.bytes)
+    table.section_ends.push(table.bytes.size)
+  }
+
+  table
 }
 
 // Returns the table that has these bytes, or none if they aren't whole entries in order, with
 // values that pass the test.
-pub fn load(bytes: [u8], is_valid_value: fn([u8]) -> Bool) -> StemTable? {
-  var table = StemTable { bytes }, stem = List<u8>(), at = 0, count = 0
+pub fn load(
+  bytes: [u8],
+  section_ends: [Size],
+  is_valid_value: pure fn([u8]) -> Bool,
+) -> StemTable? {
+  if (section_ends.last() else 0) != bytes.size or not section_ends.is_sorted() { return none }
+  checked = parallel.filled_by(section_ends.size, section => {
+    check_section(bytes[start_of(section_ends, section)..section_ends[section]], is_valid_value)
+  })
+
+  var table = StemTable { bytes, section_ends }, previous = List<u8>()
+  table.blocks.reserve(checked.sum(found => found?.blocks.keys.size else 0))
+  for section, found in checked {
+    CheckedSection { blocks, last_stem } = try found
+    first_block = table.blocks.keys.size
+    table.blocks.extend(blocks, offset: start_of(section_ends, section))
+    if section > 0 and not previous.less(table.first_stem(first_block)) { return none }
+    previous = last_stem
+  }
+
+  table
+}
+
+type CheckedSection { blocks: Blocks, last_stem: List<u8> }
+
+fn check_section(bytes: [u8], is_valid_value: pure fn([u8]) -> Bool) -> CheckedSection? {
+  if bytes.is_empty() { return none }
+  var blocks = Blocks {}, stem = List<u8>(), at = 0, count = 0
   while at < bytes.size {
     start = at
     entry = try read_entry(bytes, edit at)
@@ -65,7 +109,7 @@ pub fn load(bytes: [u8], is_valid_value: fn([u8]) -> Bool) -> StemTable? {
     if count > 0 and not replaced.less(entry.rest) { return none }
     if count % block_size == 0 {
       if entry.shared > 0 { return none }
-      table.begin_block(start, entry.rest)
+      blocks.add(start, entry.rest)
     } else if replaced.first() == entry.rest.first() {
       // A search would miss a stem that doesn't share all that it could.
       return none
@@ -77,13 +121,17 @@ pub fn load(bytes: [u8], is_valid_value: fn([u8]) -> Bool) -> StemTable? {
     count += 1
   }
 
-  table
+  CheckedSection { blocks, last_stem: stem }
 }
 
-// Calls visit with each stem and its value, in order.
-pub fn StemTable.each(self, visit: fn([u8], [u8])) {
-  var stem = List<u8>(), at = 0
-  while at < @bytes.size {
+fn start_of(section_ends: [Size], section: Size) -> Size {
+  if section == 0 { 0 } else { section_ends[section - 1] }
+}
+
+// Calls visit with each stem of a section and its value, in order.
+pub fn StemTable.each_in(self, section: Size, visit: fn([u8], [u8])) {
+  var stem = List<u8>(), at: Int = start_of(@section_ends, section)
+  while at < @section_ends[section] {
     entry = read_entry(@bytes, edit at) else panic("a table's entries are whole")
     stem.truncate(entry.shared)
     stem.extend(entry.rest)
@@ -91,9 +139,19 @@ pub fn StemTable.each(self, visit: fn([u8], [u8])) {
   }
 }
 
-fn StemTable.begin_block(edit self, start: Int, stem: [u8]) {
-  @block_starts.push(start)
-  @block_keys.push(sort_key(stem))
+fn Blocks.reserve(edit self, count: Int) {
+  @starts.reserve_exact(count)
+  @keys.reserve_exact(count)
+}
+
+fn Blocks.add(edit self, start: Int, stem: [u8]) {
+  @starts.push(start)
+  @keys.push(sort_key(stem))
+}
+
+fn Blocks.extend(edit self, more: Blocks, offset: Size) {
+  for start in more.starts { @starts.push(offset + start) }
+  @keys.extend(more.keys)
 }
 
 // Returns a stem's value, without putting together any of the stems that it passes.
@@ -101,12 +159,12 @@ pub fn StemTable.get(self, stem: [u8]) -> [u8]? {
   from self
 
   block = try @block_for(stem)
-  end = if block + 1 < @block_starts.size { @block_starts[block + 1] } else { @bytes.size }
-  @bytes.prefetch(@block_starts[block] + 64)
-  @bytes.prefetch(@block_starts[block] + 128)
+  end = if block + 1 < @blocks.starts.size { @blocks.starts[block + 1] } else { @bytes.size }
+  @bytes.prefetch(@blocks.starts[block] + 64)
+  @bytes.prefetch(@blocks.starts[block] + 128)
 
   // The entry before this one sorts below the stem, and has its first `matched` bytes.
-  var at = @block_starts[block], matched = 0
+  var at = @blocks.starts[block], matched = 0
   while at < end {
     entry = read_entry(@bytes, edit at) else panic("a table's entries are whole")
     if entry.shared > matched { continue }
@@ -128,15 +186,15 @@ pub fn StemTable.get(self, stem: [u8]) -> [u8]? {
 // Returns the only block that could have the stem, or none if there are no blocks.
 fn StemTable.block_for(self, stem: [u8]) -> Size? {
   key = sort_key(stem)
-  if @block_keys.is_empty() { return none }
+  if @blocks.keys.is_empty() { return none }
 
   // This search has no branch to mispredict, and fetches both of the keys that it might read next.
-  var block = 0, left = @block_keys.size
+  var block = 0, left = @blocks.keys.size
   while left > 1 {
     half = left / 2
-    @block_keys.prefetch(block + half / 2)
-    @block_keys.prefetch(block + half + half / 2)
-    other = @block_keys[block + half]
+    @blocks.keys.prefetch(block + half / 2)
+    @blocks.keys.prefetch(block + half + half / 2)
+    other = @blocks.keys[block + half]
     var is_before = key.is_below(other)
     if key == other { is_before = stem.less(@first_stem(block + half)) }
     block += half * Int(not is_before)
@@ -147,7 +205,7 @@ fn StemTable.block_for(self, stem: [u8]) -> Size? {
 }
 
 fn StemTable.first_stem(self, block: Size) -> [u8] {
-  var at = @block_starts[block]
+  var at = @blocks.starts[block]
   (read_entry(@bytes, edit at) else panic("a table's entries are whole")).rest
 }
 

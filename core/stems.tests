@@ -1,11 +1,16 @@
 import random
 
-// Each stem's value is the stem reversed.
+// Each stem's value is the stem reversed. A section has up to 100 stems.
 fn table_of(stems: [List<u8>]) -> StemTable {
-  var writer = Writer()
-  for stem in Set.of(stems).keys().sorted() { writer.add(stem, stem.reversed()) }
-  writer.finish()
+  sorted = Set.of(stems).keys().sorted()
+  join(sorted.chunks(100).map(chunk => {
+    var writer = Writer()
+    for stem in chunk { writer.add(stem, stem.reversed()) }
+    writer.finish()
+  }))
 }
+
+fn load_section(bytes: [u8]) -> StemTable? { load(bytes, [bytes.size], _ => true) }
 
 // Every string of up to five letters from three, after the prefix.
 fn words_after(prefix: [u8]) -> List<List<u8>> {
@@ -47,8 +52,9 @@ test "a table has just the stems that it was given" (seed: u32, chance: u8) {
 
 test "a table is loaded from its bytes" {
   table = table_of(words_after("x".repeat(each(0, 20))))
-  expect load(table.bytes, _ => true) == table
-  expect load(table.bytes, value => value.size != 25 and value.size != 5) is none
+  expect load(table.bytes, table.section_ends, _ => true) == table
+  expect load(table.bytes, table.section_ends, value => value.size != 25 and value.size != 5)
+    is none
 }
 
 test "entries that a search couldn't follow are refused" {
@@ -60,11 +66,19 @@ test "entries that a search couldn't follow are refused" {
     [0x01, 'a', 0, 0x02, 'a', 'b', 0],  // It could share more.
   )
 
-  expect load(bytes, _ => true) is none
+  expect load_section(bytes) is none
 }
 
 test "a block has to begin with a whole stem" {
   first_block = table_of(List.filled_by(block_size, i => [u8(i)])).bytes
-  expect load(concat([first_block, [0x02, 15, 'a', 0]]), _ => true) is not none
-  expect load(concat([first_block, [0x11, 'a', 0]]), _ => true) is none
+  expect load_section(concat([first_block, [0x02, 15, 'a', 0]])) is not none
+  expect load_section(concat([first_block, [0x11, 'a', 0]])) is none
+}
+
+test "sections have to be whole, in order and not empty" {
+  (a, b) = (concat([[0x01], "a", [0]]), concat([[0x01], "b", [0]]))
+  expect load(a + b, [3, 6], _ => true) is not none
+  expect load(each(a + a, b + a), [3, 6], _ => true) is none
+  section_ends: List<Size> = each([], [3], [2, 6], [3, 3, 6], [0, 6], [7, 6], [3, 7])
+  expect load(a + b, section_ends, _ => true) is none
 }

@@ -1,0 +1,98 @@
+// Folds and splits a plain name all at once, with vector code. Nearly every name is plain: it has
+// up to 32 bytes of visible ASCII, no pair of letters that would join, and up to 8 digits in its
+// ending. So it folds byte for byte.
+
+import masks
+
+import ./endings { Ending }
+
+pub const max_size = 32
+const max_digits = 8
+
+pub type StemSize = Int where 0 <= it <= max_size
+
+pub data PlainName {
+  // The folded stem, and then zeros.
+  stem: [u8; max_size],
+  stem_size: StemSize,
+  ending: Ending,
+  // The last part of the ending, which was written with digits and not with letters.
+  written: Ending,
+  // Whether any digit was written before that part.
+  has_other_digits: Bool,
+}
+
+// Returns none if the name isn't plain. Call it from a `simd fn`.
+pub inline fn read(name: [u8]) -> PlainName? {
+  if not 1 <= name.size <= max_size { return none }
+  typed = load_row(name)
+  var folded = [u8(0); max_size]
+  for k in 0..max_size {
+    byte = typed[k] | (if typed[k] -% 'A' < 26 { u8(0x20) } else { 0 })
+    is_one = (byte == 'i') | (byte == 'l') | (byte == '|')
+    folded[k] = if byte == 'o' { '0' } else if is_one { '1' } else { byte }
+  }
+
+  inside = (u64(1) << name.size) - 1
+  unseen = u64(masks.bitmask_x32(k => typed[k] -% '!' > '~' - '!'))
+  after_r = u64(masks.bitmask_x32(k => folded[k] == 'r')) << 1
+  after_v = u64(masks.bitmask_x32(k => folded[k] == 'v')) << 1
+  joined = (after_r & masks.bitmask_x32(k => folded[k] == 'n'))
+    | (after_v & masks.bitmask_x32(k => (folded[k] | 1) == 'w'))
+  if ((unseen | joined) & inside) != 0 { return none }
+
+  digits = u64(masks.bitmask_x32(k => folded[k] -% '0' < 10))
+  written_digits = u64(masks.bitmask_x32(k => typed[k] -% '0' < 10))
+  stem_size = StemSize((~digits & inside).bit_width())
+  written_start = (~written_digits & inside).bit_width()
+  if name.size - stem_size > max_digits { return none }
+
+  var stem = [u8(0); max_size], spilled = [u8(0); max_size + 8]
+  for k in 0..max_size {
+    stem[k] = if u8(k) < u8(stem_size) { folded[k] } else { 0 }
+  }
+
+  for k in 0..max_size { spilled[k] = folded[k] }
+  PlainName {
+    stem,
+    stem_size,
+    ending: parse_ending(spilled.load_le64(stem_size), name.size - stem_size),
+    written: parse_ending(spilled.load_le64(written_start), name.size - written_start),
+    has_other_digits: written_digits.trailing_zeros() < written_start,
+  }
+}
+
+const no_bytes = [u8(0); 8]
+
+// Returns the name's bytes, with others after them that mean nothing. Its loads overlap, so that it
+// needn't branch on the size.
+pub inline fn load_row(name: [u8]) -> [u8; max_size] {
+  var row = [u8(0); max_size]
+  second = min(name.size - 4, 4)
+  first_word = if second < 0 {
+    name.load_le64_padded()
+  } else {
+    u64(name.load_le32(0)) | (u64(name.load_le32(second)) << (8 * second))
+  }
+
+  row.store_le64(0, first_word)
+  long = if name.size >= 8 { name } else { no_bytes[..] }
+  for at in 8..max_size by 8 {
+    start = min(at, long.size - 8)
+    row.store_le64(at, long.load_le64(start) >> (8 * (at - start) % 64))
+  }
+
+  row
+}
+
+// Reads the digits at the start of a word. Each product adds up pairs of neighboring groups.
+inline fn parse_ending(word: u64, digits: Int) -> Ending {
+  require 0 <= digits <= max_digits
+
+  // It's shifted twice, since one shift can't clear a whole word.
+  half = 4 * (max_digits - digits)
+  ones = ((word & 0x0f0f_0f0f_0f0f_0f0f) <<% half) <<% half
+  twos = ((ones *% ((10 << 8) + 1)) >> 8) & 0x00ff_00ff_00ff_00ff
+  fours = ((twos *% ((100 << 16) + 1)) >> 16) & 0x0000_ffff_0000_ffff
+  Ending { digits, number: Int((fours *% ((10_000 << 32) + 1)) >> 32) }
+}
