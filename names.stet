@@ -42,24 +42,29 @@ pub type Snapshot {
 }
 
 pub fn Builder.new(take rules: Rules) -> Builder {
-  Builder { unavailable: Collector(rules.barred), reserved: Collector(rules.barred), rules }
+  Builder { unavailable: Collector(), reserved: Collector(), rules }
 }
 
 // Adds a name that a player has. Names can come in any order and more than once, and needn't
 // follow the rules.
-pub fn Builder.add_taken(edit self, name: Str) { @unavailable.add(fold(name)) }
+pub fn Builder.add_taken(edit self, name: Str) { @unavailable.add(name) }
 
 // Adds a name that no player may have, such as "Admin". That doesn't reserve "Admin1".
 pub fn Builder.add_reserved(edit self, name: Str) {
-  folded = fold(name)
-  @unavailable.add(folded)
-  @reserved.add(folded)
+  @unavailable.add(name)
+  @reserved.add(name)
 }
 
 pub fn Builder.finish(take self) -> Snapshot {
   Builder { rules, unavailable, reserved } = take self
   barred = Matcher(rules.barred)
-  Snapshot { rules, barred, unavailable: unavailable.finish(), reserved: reserved.finish() }
+  surely_barred = Matcher.for_folded_names(rules.barred)
+  Snapshot {
+    rules,
+    barred,
+    unavailable: unavailable.finish(surely_barred),
+    reserved: reserved.finish(surely_barred),
+  }
 }
 
 pub fn Snapshot.check(self, name: Str) -> Verdict {

@@ -235,3 +235,13 @@ test "spaces around a name don't reach its suggestions" {
   expect snapshot_of(["Wolf12"]).suggest(" Wolf12\u{a0} ", 2) == ["Wolf13", "Wolf11"]
   expect snapshot_of([]).suggest("Wolf ", 2) == ["Wolf", "Wolf1"]
 }
+
+test "a stem that the builder forgets between its names still has one entry" {
+  var builder = Builder(Rules { max_length: 9 })
+  for round in 0..3 {
+    for i in 0..500 { builder.add_taken("ab{i}x{round}") }
+  }
+
+  snapshot = Snapshot.from_bytes(builder.finish().to_bytes())
+  for i in 0..500 { expect snapshot.suggest("ab{i}x0", 1) == ["ab{i}x3"] }
+}

@@ -207,10 +207,12 @@ pub fn Matcher.for_folded_names(numbers: [Int]) -> Matcher {
 pub inline fn Matcher.bars(self, ending: Ending) -> Bool { (@bits_from(start, ending) & 1) == 1 }
 
 // Whether every ending in the run has a barred number.
-pub fn Matcher.bars_all(self, digits: DigitCount, run: Run) -> Bool {
+pub inline fn Matcher.bars_all(self, digits: DigitCount, run: Run) -> Bool {
   var number = run.first
   while number <= run.last {
-    block = @block_around(start, Ending { digits, number }) else return false
+    ending = Ending { digits, number }
+    if not @bars(ending) { return false }
+    block = @block_around(start, ending) else panic("the bits agree with the nodes")
     number = block.last + 1
   }
 

@@ -1,97 +1,158 @@
-// Collects folded names in any order, and packs them into a table of stems and their endings.
+// Collects names in any order, and packs them into a table of stems and their endings.
+
+import hint
+import sorted/numbers
 
 import ./barred { Matcher }
-import ./endings { Ending }
+import ./endings { DigitCount, Ending, power_of_ten }
+import ./folding { fold }
+import ./piles { Pile, Piles, Tail }
+import ./plain_names
 import ./runs { Run }
 import ./sets
-import ./stems { StemTable }
+import ./stems { Section, StemTable }
+import ./words
 
-// The names lie end to end as records. Each has the stem, a zero byte (which no folded name has),
-// the ending's count of digits, and its number in eight big-endian bytes. So sorting them as bytes
-// sorts by stem, then by length of ending, and then by number.
-pub type Collector { barred: Matcher, records: List<u8> = [], record_ends: List<Size> = [] }
+pub type Collector { piles: Piles = Piles() }
 
-const size_after_stem = 10
+pub fn Collector.new() -> Collector { Collector {} }
 
-pub fn Collector.new(barred: [Int]) -> Collector {
-  Collector { barred: Matcher.for_folded_names(barred) }
+pub simd fn Collector.add(edit self, name: Str) {
+  if plain_names.read(name) is some(plain) { @piles.add_plain(plain) } else { @add_any(name) }
 }
 
-// A name with a barred ending is left out, since it's refused whether or not it's taken.
-pub fn Collector.add(edit self, folded: [u8]) {
+fn Collector.add_any(edit self, name: Str) {
+  hint.no_inline()
+  folded = fold(name)
   (stem, ending) = endings.split(folded)
-  if @barred.bars(ending) { return }
-  @records.extend(stem)
-  @records.extend([0, u8(ending.digits)])
-  @records.put_be64(u64(ending.number))
-  @record_ends.push(@records.size)
+  @piles.add(stem, ending)
 }
 
+// `barred` has to come from `Matcher.for_folded_names`. A name with a barred ending is left out,
+// since it's refused whether or not it's taken.
+//
 // The table also has the endings in any gap between two names that's wholly barred. Nobody can take
 // those, so a stem that's otherwise full would be riddled with them, and a search would stop at
 // each.
-pub fn Collector.finish(take self) -> StemTable {
-  var sorted = List.filled_by(@record_ends.size, i => {
-    @records[(@record_ends.get(i - 1) else 0)..@record_ends[i]]
+pub fn Collector.finish(take self, barred: Matcher) -> StemTable {
+  var jobs = (take @piles).in_order().map(pile => Job { pile })
+  jobs.parallel_each((_, edit job) => {
+    if job.pile.take() is some(pile) { job.section = pack(pile, barred) }
   })
 
-  sorted.sort_by(record => record)
+  stems.join(jobs.map(job => job.section))
+}
 
-  var writer = stems.Writer(), value = List<u8>(), scratch = List<Run>(), start = 0
-  var sections = List<stems.Section>()
-  while start < sorted.size {
-    stem = stem_of(sorted[start])
-    if start > 0 and prefix_of(stem) != prefix_of(stem_of(sorted[start - 1])) {
-      sections.push(replace(edit writer, stems.Writer()).finish())
+// A pile is freed as soon as it has become a section.
+type Job { pile: Pile?, section: Section = stems.Writer().finish() }
+
+// An ending as one number, with a 1 before its digits. Codes sort by length and then by number.
+type Code = Int where it > 0
+
+fn code_of(ending: Ending) -> Code { power_of_ten(ending.digits) + ending.number }
+
+// Some of one stem's endings. Most stems have only one, which needs no list.
+type Group { tail: [u8], endings: Endings }
+type Endings = one(Code) | listed(Size)
+
+simd fn pack(pile: Pile, barred: Matcher) -> Section {
+  var lists = List<List<Int>>(), groups = group_by_stem(pile, barred, edit lists)
+  groups.sort_by(group => group.tail)
+
+  var stem = List<u8>(), value = List<u8>(), codes = List<Int>(), scratch = List<Run>()
+  stem.extend(pile.prefix.be_bytes().cut(0).0)
+  prefix_size = stem.size
+
+  var writer = stems.Writer()
+  for at, group in groups {
+    // The tails are scattered now, so it pays to fetch them well ahead.
+    if groups.get(at + 16) is some(later) { later.tail.prefetch(0) }
+    match group.endings {
+      :one(code) => codes.push(code)
+      :listed(list) => codes.append(lists[list].take())
     }
 
-    var end = start
-    while end < sorted.size and stem_of(sorted[end]) == stem {
-      // The records are scattered now, so it pays to fetch them well ahead.
-      if sorted.get(end + 16) is some(later) {
-        later.prefetch(0)
-        later.prefetch(later.size - 1)
-      }
-
-      end += 1
-    }
-
-    value.clear()
-    put_sets(edit value, sorted[start..end], @barred, edit scratch)
+    if groups.get(at + 1) is some(next) and next.tail == group.tail { continue }
+    if codes.size > 1 { numbers.sort_ints(edit codes) }
+    put_sets(edit value, codes, barred, edit scratch)
+    stem.extend(group.tail)
 
     // allow(slow-guard): it only compares the stem with the one before it.
     writer.add(stem, value)
-    start = end
+    stem.truncate(prefix_size)
+    value.clear()
+    codes.clear()
   }
 
-  sections.push(writer.finish())
-  stems.join(sections)
+  writer.finish()
 }
 
-// Stems are in the same section if they have the same first two bytes.
-pub fn prefix_of(stem: [u8]) -> u16 { u16.wrap(stem.load_le64_padded()).swap_bytes() }
+// The group that a tail with this hash was last put in.
+type Recent { hash: u64 = 0, group: Size = 0 }
 
-// Appends a set for each length of ending that one stem's sorted records have.
-fn put_sets(edit out: List<u8>, records: [[u8]], barred: Matcher, edit scratch: List<Run>) {
-  for at, record in records {
-    Ending { digits, number } = ending_of(record)
-    if edit scratch.last() is some(run)
-        and barred.bars_all(digits, Run { first: run.last + 1, last: number - 1 }) {
+const max_recent_bits = 15
+
+// Gathers the endings of each stem that comes again while it's still remembered. So a popular stem
+// has few groups, and any stem may have several.
+inline fn group_by_stem(pile: Pile, barred: Matcher, edit lists: List<List<Int>>) -> List<Group> {
+  from pile
+
+  bits = u64(pile.pages.sum(page => page.used) / 16).bit_width().clamp(1, max_recent_bits)
+  var groups = List<Group>(), recents = List.filled(1 << bits, Recent {})
+  for page in pile.pages {
+    var at = 0
+    while at < page.used {
+      (tail, ending) = page.read(edit at)
+      if barred.bars(ending) { continue }
+      code = code_of(ending)
+      hash = hash_of(tail)
+      edit recent = recents[Int(hash >> (64 - bits))]
+      if recent.hash == hash
+          and edit groups.get(recent.group) is some(group)
+          and group.tail == tail.bytes {
+        match group.endings {
+          :listed(list) => lists[list].push(code)
+          :one(first) => {
+            group.endings = :listed(lists.size)
+            lists.push([first, code])
+          }
+        }
+      } else {
+        recent = Recent { hash, group: groups.size }
+        groups.push(Group { tail: tail.bytes, endings: :one(code) })
+      }
+    }
+  }
+
+  groups
+}
+
+inline fn hash_of(tail: Tail) -> u64 {
+  hash = words.mix(tail.low, tail.high)
+  if tail.bytes.size > 16 { words.mix_bytes(hash, tail.bytes[16..]) } else { hash }
+}
+
+// Appends a set for each length of ending that one stem's sorted codes have.
+inline fn put_sets(edit out: List<u8>, codes: [Int], barred: Matcher, edit scratch: List<Run>) {
+  var at = 0
+  while at < codes.size {
+    digits = DigitCount(u64(codes[at]).ilog10())
+    zero = power_of_ten(digits)
+    var run = Run { first: codes[at] - zero, last: codes[at] - zero }
+    at += 1
+    while at < codes.size and codes[at] < 2 * zero {
+      number = codes[at] - zero
+      if not barred.bars_all(digits, Run { first: run.last + 1, last: number - 1 }) {
+        scratch.push(run)
+        run.first = number
+      }
+
       run.last = number
-    } else {
-      scratch.push(Run { first: number, last: number })
+      at += 1
     }
 
-    if at + 1 == records.size or ending_of(records[at + 1]).digits != digits {
-      sets.put(edit out, digits, scratch)
-      scratch.clear()
-    }
+    scratch.push(run)
+    sets.put(edit out, digits, scratch)
+    scratch.clear()
   }
-}
-
-fn stem_of(record: [u8]) -> [u8] { record[..record.size - size_after_stem] }
-
-fn ending_of(record: [u8]) -> Ending {
-  at = record.size - size_after_stem
-  Ending { digits: record[at + 1], number: Int(record.load_be64(at + 2)) }
 }

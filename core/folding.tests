@@ -57,7 +57,7 @@ test "only what was written as a digit is reported as one" {
   expect digits == "42".bytes
 }
 
-// The collector ends each stem with one.
+// Piles and keys pad a stem with them.
 test "a folded name has no zero byte" (name: Text) { expect not fold("{name}\u{0}").has(0) }
 
 test "the table agrees with latinizing, beside letters and marks" {

@@ -25,12 +25,23 @@ pub type EndingSet {
   body: [u8],
 }
 
-const item_sizes: List<Int> = List.filled_by(max_digits + 1, digits => {
-  u64(power_of_ten(digits) - 1).bit_width().ceil_div(8)
+type ItemSize = Int where 0 <= it <= 8
+
+const item_sizes: List<ItemSize> = List.filled_by(max_digits + 1, digits => {
+  ItemSize(u64(power_of_ten(digits) - 1).bit_width().ceil_div(8))
 })
+
+pub fn item_size(digits: DigitCount) -> ItemSize { item_sizes[digits] }
 
 // Appends the set of the runs' numbers, in whichever form is smallest.
 pub fn put(edit out: List<u8>, digits: DigitCount, runs: [Run]) {
+  // Most sets have one number, for which no form is smaller than a list.
+  if runs is [Run { first, last }] and first == last {
+    out.push(u8(header(:sparse, digits, 1)))
+    put_item(edit out, digits, first)
+    return
+  }
+
   var smallest = Form.sparse, smallest_size = Int.max_value()
   for form in Form.all {
     // A sparse list of one long run could need more bytes than an Int can count.
@@ -63,7 +74,9 @@ fn put_as(edit out: List<u8>, form: Form, digits: DigitCount, runs: [Run]) {
 }
 
 fn put_item(edit out: List<u8>, digits: DigitCount, number: Int) {
-  out.extend(u64(number).le_bytes()[..item_sizes[digits]])
+  end = out.size + item_sizes[digits]
+  out.put_le64(u64(number))
+  out.truncate(end)
 }
 
 fn count_in(form: Form, runs: [Run]) -> Int {

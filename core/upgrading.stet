@@ -1,8 +1,8 @@
 // Brings a table from version 1 of the saved format up to date. Its stems have rn for m and vv for
 // w, so they're folded and sorted again. Their sets stay as they are.
 
-import ./collecting
 import ./folding
+import ./piles
 import ./stems { StemTable }
 
 data Entry { stem: List<u8>, value: List<u8> }
@@ -23,7 +23,7 @@ pub fn upgrade(old_table: StemTable) -> StemTable? {
     if entries[at - 1].stem == entries[at].stem { return none }
   }
 
-  stems.join(entries.chunks_by(entry => collecting.prefix_of(entry.stem)).map(section => {
+  stems.join(entries.chunks_by(entry => piles.prefix_of(entry.stem)).map(section => {
     var writer = stems.Writer()
 
     // allow(slow-guard): it only compares the stem with the one before it.

@@ -1,0 +1,19 @@
+// Helpers for working on eight bytes at once.
+
+// The mask for a word's first bytes, by their count.
+pub const byte_masks: List<u64> = List.filled_by(9, count => {
+  if count == 8 { u64.max_value() } else { (u64(1) << (8 * count)) - 1 }
+})
+
+// Hashes two words. It isn't keyed, so whatever uses it has to stay fast when names collide.
+pub inline fn mix(a: u64, b: u64) -> u64 {
+  (x, y) = (a ^ 0x9e37_79b9_7f4a_7c15, b ^ 0xd6e8_feb8_6659_fd93)
+  x.mul_high(y) ^ (x *% y)
+}
+
+// Hashes more bytes into a hash.
+pub fn mix_bytes(hash: u64, bytes: [u8]) -> u64 {
+  var mixed = hash
+  for at in 0..bytes.size by 8 { mixed = mix(mixed, bytes[at..].load_le64_padded()) }
+  mixed
+}
