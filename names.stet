@@ -8,12 +8,17 @@ pub module
 
 part saving
 
+import hint
 import unicode
 
 import ./core/barred { Matcher }
 import ./core/collecting { Collector }
-import ./core/endings
+import ./core/endings { Ending }
 import ./core/folding { fold }
+import ./core/index { Index }
+import ./core/keys { Stem }
+import ./core/plain_names
+import ./core/reserving { ReservedNames }
 import ./core/search
 import ./core/sets
 import ./core/stems { StemTable }
@@ -37,8 +42,17 @@ pub type Builder { rules: Rules, unavailable: Collector, reserved: Collector }
 pub type Snapshot {
   pub readonly rules: Rules,
   barred: Matcher,
-  unavailable: StemTable,
-  reserved: StemTable,
+  unavailable: Index,
+  reserved: ReservedNames,
+}
+
+fn Snapshot.of(
+  take rules: Rules,
+  take unavailable: StemTable,
+  take reserved: StemTable,
+) -> Snapshot {
+  barred = Matcher(rules.barred)
+  Snapshot { rules, barred, unavailable: Index(unavailable), reserved: ReservedNames(reserved) }
 }
 
 pub fn Builder.new(take rules: Rules) -> Builder {
@@ -57,27 +71,37 @@ pub fn Builder.add_reserved(edit self, name: Str) {
 
 pub fn Builder.finish(take self) -> Snapshot {
   Builder { rules, unavailable, reserved } = take self
-  barred = Matcher(rules.barred)
   surely_barred = Matcher.for_folded_names(rules.barred)
-  Snapshot {
-    rules,
-    barred,
-    unavailable: unavailable.finish(surely_barred),
-    reserved: reserved.finish(surely_barred),
-  }
+  Snapshot.of(rules, unavailable.finish(surely_barred), reserved.finish(surely_barred))
 }
 
-pub fn Snapshot.check(self, name: Str) -> Verdict {
-  claim (result == :too_long) == (name.char_count() > @rules.max_length)
+pub simd fn Snapshot.check(self, name: Str) -> Verdict {
+  tested claim (result == :too_long) == (name.char_count() > @rules.max_length)
 
-  if name.char_count() > @rules.max_length { return :too_long }
-  folded = fold(name)
-  if folded.is_empty() { return :blank }
+  if name.size > @rules.max_length and name.char_count() > @rules.max_length { return :too_long }
+  plain = plain_names.read(name) else return @check_any(name)
 
   // This has to come first, since whether the tables have a barred name doesn't say if it's taken.
-  if @barred.scan(name) is none { return :barred }
-  if not has_name(@unavailable, folded) { return :free }
-  if has_name(@reserved, folded) { :reserved } else { :taken }
+  if plain.has_other_digits | @barred.bars(plain.ending) {
+    if @barred.bars(plain.written) or @barred.scan(name) is none { return :barred }
+  }
+
+  @look_up(Stem.of_row(plain.stem, plain.stem_size), plain.ending)
+}
+
+simd fn Snapshot.check_any(self, name: Str) -> Verdict {
+  hint.no_inline()
+  folded = fold(name)
+  if folded.is_empty() { return :blank }
+  if @barred.finds_in(folded) and @barred.scan(name) is none { return :barred }
+  (stem, ending) = endings.split(folded)
+  @look_up(Stem(stem), ending)
+}
+
+inline fn Snapshot.look_up(self, stem: Stem, ending: Ending) -> Verdict {
+  is_unavailable = @unavailable.has(stem, ending)
+  if @reserved.has(stem, ending) and is_unavailable { return :reserved }
+  if is_unavailable { :taken } else { :free }
 }
 
 // Returns up to `count` free names that differ from this one only in their number, closest first.
@@ -89,14 +113,9 @@ pub fn Snapshot.suggest(self, name: Str, count: Size = 5) -> List<Text> {
   trimmed = unicode.trim(name)
   wish = Wish(trimmed, @rules.max_length)
   if count > 0 and wish.number is none and @check(trimmed) == :free { names.push(trimmed) }
-  search.each_closest(wish, @unavailable, @barred, count - names.size, number => {
+  search.each_closest(wish, @unavailable.table, @barred, count - names.size, number => {
     names.push(wish.spell(number))
   })
 
   names
-}
-
-fn has_name(table: StemTable, folded: [u8]) -> Bool {
-  (stem, ending) = endings.split(folded)
-  table.get(stem) is some(value) and sets.find(value, ending.digits).has(ending.number)
 }

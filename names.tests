@@ -209,7 +209,7 @@ test "a stem that's full but for its barred numbers is one run" {
   }
 
   snapshot = builder.finish()
-  expect snapshot.unavailable.get("x").map(value => value.size) == 5
+  expect snapshot.unavailable.table.get("x").map(value => value.size) == 5
   expect snapshot.check("x1069") == :barred
   expect snapshot.suggest("x5500", 3) == ["x10000", "x10001", "x999"]
 }
@@ -244,4 +244,13 @@ test "a stem that the builder forgets between its names still has one entry" {
 
   snapshot = Snapshot.from_bytes(builder.finish().to_bytes())
   for i in 0..500 { expect snapshot.suggest("ab{i}x0", 1) == ["ab{i}x3"] }
+}
+
+test "a long run of reserved names is told from the taken ones beside it" {
+  var builder = Builder(Rules { max_length: 12 })
+  for number in 1000..2000 { builder.add_reserved("Mod{number}") }
+  builder.add_taken("Mod2000")
+  snapshot = builder.finish()
+  expect snapshot.check(each("Mod1000", "Mod1999")) == :reserved
+  expect snapshot.check("Mod2000") == :taken and snapshot.check("Mod999") == :free
 }

@@ -40,8 +40,8 @@ pub fn Snapshot.to_bytes(self) -> List<u8> {
   leb128.put(edit out, u64(@rules.max_length))
   leb128.put(edit out, u64(@rules.barred.size))
   for number in @rules.barred { leb128.put(edit out, u64(number)) }
-  put_table(edit out, @unavailable)
-  put_table(edit out, @reserved)
+  put_table(edit out, @unavailable.table)
+  put_table(edit out, @reserved.table)
   out.put_le32(crc.crc32c(0, out))
   out
 }
@@ -80,8 +80,7 @@ fn read_contents(bytes: [u8], start: Int, is_old: Bool) -> Snapshot? {
   unavailable = try read_table(bytes, edit at, is_old)
   reserved = try read_table(bytes, edit at, is_old)
   if at != bytes.size { return none }
-  barred = Matcher(rules.barred)
-  Snapshot { rules, barred, unavailable, reserved }
+  Snapshot.of(rules, unavailable, reserved)
 }
 
 fn read_table(bytes: [u8], edit at: Int, is_old: Bool) -> StemTable? {

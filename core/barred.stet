@@ -175,6 +175,21 @@ pub fn Matcher.scan(self, name: Str) -> State? {
   if is_barred { none } else { state }
 }
 
+// Whether a folded name has a barred number's digits. If it has, they may all have been letters.
+pub fn Matcher.finds_in(self, folded: [u8]) -> Bool {
+  var state = start
+  for byte in folded {
+    if byte.is_digit() {
+      state = @steps[state][byte - '0']
+      if state == @nodes.size { return true }
+    } else {
+      state = start
+    }
+  }
+
+  false
+}
+
 // If an ending completes a barred number, returns all the endings of its length that do so with the
 // same first digits. With 69 barred, that's 16900 to 16999 for 16942.
 pub fn Matcher.block_around(self, before: State, ending: Ending) -> Run? {

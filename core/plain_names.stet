@@ -5,6 +5,7 @@
 import masks
 
 import ./endings { Ending }
+import ./words { byte_masks }
 
 pub const max_size = 32
 const max_digits = 8
@@ -47,17 +48,17 @@ pub inline fn read(name: [u8]) -> PlainName? {
   written_start = (~written_digits & inside).bit_width()
   if name.size - stem_size > max_digits { return none }
 
-  var stem = [u8(0); max_size], spilled = [u8(0); max_size + 8]
+  var stem = [u8(0); max_size]
   for k in 0..max_size {
     stem[k] = if u8(k) < u8(stem_size) { folded[k] } else { 0 }
   }
 
-  for k in 0..max_size { spilled[k] = folded[k] }
+  values = digit_values(last_word(name, typed))
   PlainName {
     stem,
     stem_size,
-    ending: parse_ending(spilled.load_le64(stem_size), name.size - stem_size),
-    written: parse_ending(spilled.load_le64(written_start), name.size - written_start),
+    ending: parse_ending(values, name.size - stem_size),
+    written: parse_ending(values, name.size - written_start),
     has_other_digits: written_digits.trailing_zeros() < written_start,
   }
 }
@@ -85,13 +86,28 @@ pub inline fn load_row(name: [u8]) -> [u8; max_size] {
   row
 }
 
-// Reads the digits at the start of a word. Each product adds up pairs of neighboring groups.
-inline fn parse_ending(word: u64, digits: Int) -> Ending {
+// Returns the name's last 8 bytes, or all that it has at the top of the word.
+inline fn last_word(name: [u8], row: [u8; max_size]) -> u64 {
+  require name.size > 0
+
+  long = if name.size >= 8 { name } else { no_bytes[..] }
+  missing = max(8 - name.size, 0)
+  short = if missing > 0 { row.load_le64(0) <<% (8 * missing) } else { 0 }
+  long.load_le64(long.size - 8) | short
+}
+
+// Turns each byte that folds to a digit into that digit's value. Of those bytes, the ones that
+// aren't digits have bit 6 set, and of them only o and O have bit 1 set.
+inline fn digit_values(word: u64) -> u64 {
+  letters = (word >> 6) & 0x0101_0101_0101_0101
+  (word & 0x0f0f_0f0f_0f0f_0f0f & ~(letters * 15)) | (letters & ~(word >> 1))
+}
+
+// Reads the digits' values at the top of a word. Each product adds up pairs of neighboring groups.
+inline fn parse_ending(values: u64, digits: Int) -> Ending {
   require 0 <= digits <= max_digits
 
-  // It's shifted twice, since one shift can't clear a whole word.
-  half = 4 * (max_digits - digits)
-  ones = ((word & 0x0f0f_0f0f_0f0f_0f0f) <<% half) <<% half
+  ones = values & ~byte_masks[max_digits - digits]
   twos = ((ones *% ((10 << 8) + 1)) >> 8) & 0x00ff_00ff_00ff_00ff
   fours = ((twos *% ((100 << 16) + 1)) >> 16) & 0x0000_ffff_0000_ffff
   Ending { digits, number: Int((fours *% ((10_000 << 32) + 1)) >> 32) }

@@ -14,16 +14,25 @@ import leb128
 import ./bitmaps { Bitmap }
 import ./endings { DigitCount, max_digits, power_of_ten }
 import ./runs { Run }
+import ./words { byte_masks, low_bits }
 
 pub type Form = sparse | runs | bitmap
 
 // A set is searched where it lies, and never unpacked.
-pub type EndingSet {
-  pub readonly digits: DigitCount,
-  pub readonly form: Form,
+pub data EndingSet {
+  digits: DigitCount,
+  form: Form,
   count: Size,
+  // This may run on past the set's end, so that an item can be read with one load of a word.
   body: [u8],
 }
+
+pub fn empty(digits: DigitCount) -> EndingSet {
+  EndingSet { digits, form: :sparse, count: 0, body: [] }
+}
+
+// How many numbers `bits_from` answers for. A load from any bit of a byte gives at least this many.
+pub const window_size = 56
 
 type ItemSize = Int where 0 <= it <= 8
 
@@ -100,14 +109,16 @@ fn body_size(form: Form, digits: DigitCount, count: Size) -> Int {
 }
 
 // Reads the set at a position, and moves past it. Returns none if no whole set is there.
-fn read(bytes: [u8], edit at: Int) -> EndingSet? {
+pub inline fn read(bytes: [u8], edit at: Int) -> EndingSet? {
   packed = try leb128.read(bytes, edit at)
   kind = Int(packed % 64)
   digits = try DigitCount.of(kind / 3)
   form = Form.all[kind % 3]
   count = try Size.of(Int(packed / 64) + 1)
-  body = try bytes.slice(at, at + body_size(form, digits, count))
-  at += body.size
+  body = bytes[at..]
+  size = body_size(form, digits, count)
+  if size > body.size { return none }
+  at += size
   EndingSet { digits, form, count, body }
 }
 
@@ -150,10 +161,95 @@ pub fn find(bytes: [u8], digits: DigitCount) -> EndingSet {
     if set.digits > digits { break }
   }
 
-  EndingSet { digits, form: :sparse, count: 0, body: bytes[..0] }
+  empty(digits)
 }
 
-pub fn EndingSet.has(self, number: Int) -> Bool { @gap_from(number) != number }
+// Calls visit with each set in bytes that pass `are_valid`.
+pub inline fn each_in(bytes: [u8], visit: fn(EndingSet)) {
+  var at = 0
+  while at < bytes.size {
+    visit(read(bytes, edit at) else panic("a stem's sets are whole"))
+  }
+}
+
+// Calls visit with runs that make up the set, in order. They may touch.
+pub inline fn EndingSet.each_run(self, visit: fn(Run)) {
+  match @form {
+    :sparse => for i in 0..@count { visit(Run { first: @item(i), last: @item(i) }) }
+    :runs => for i in 0..@count { visit(@run(i)) }
+    :bitmap => for position in 0..8 * @count by window_size {
+      var bits = @bitmap_bits(position)
+      while bits != 0 {
+        number = @item(0) + position + bits.trailing_zeros()
+        visit(Run { first: number, last: number })
+        bits &= bits - 1
+      }
+    }
+  }
+}
+
+// How many numbers the set has.
+pub inline fn EndingSet.size(self) -> Int {
+  var size = 0
+  match @form {
+    :sparse => size = @count
+    :runs => for i in 0..@count { size += @run(i).last - @run(i).first + 1 }
+    :bitmap => for position in 0..8 * @count by window_size {
+      size += @bitmap_bits(position).count_ones()
+    }
+  }
+
+  size
+}
+
+pub inline fn EndingSet.has(self, number: Int) -> Bool {
+  if @count == 0 { return false }
+  match @form {
+    :sparse => @item(last_passing(@count, i => @item(i) <= number)) == number
+    :runs => {
+      run = @run(last_passing(@count, i => @item(2 * i) <= number))
+      (run.first <= number) & (number <= run.last)
+    }
+    :bitmap => (@bitmap_bits(number - @item(0)) & 1) == 1
+  }
+}
+
+// Returns a bit for each number in the window that starts at this one, which is set if it's in the
+// set.
+pub inline fn EndingSet.bits_from(self, number: Int) -> u64 {
+  if @count == 0 { return 0 }
+  var bits = u64(0)
+  match @form {
+    :sparse => {
+      var index = last_passing(@count, i => @item(i) < number)
+      index += Int(@item(index) < number)
+      while index < @count and @item(index) - number < window_size {
+        bits |= u64(1) << (@item(index) - number)
+        index += 1
+      }
+    }
+    :runs => {
+      var index = last_passing(@count, i => @item(2 * i) <= number)
+      while index < @count and @run(index).first - number < window_size {
+        Run { first, last } = @run(index)
+        end = (last + 1 - number).clamp(0, window_size)
+        bits |= low_bits(end) & ~low_bits(max(first - number, 0))
+        index += 1
+      }
+    }
+    :bitmap => bits = @bitmap_bits(number - @item(0))
+  }
+
+  bits
+}
+
+// Returns a bitmap's window from a position, which may be outside it.
+inline fn EndingSet.bitmap_bits(self, position: Int) -> u64 {
+  start = position.clamp(0, 8 * @count)
+  word = @body[item_sizes[@digits] + start / 8..].load_le64_padded() >> (start % 8)
+  inside = word & low_bits(min(8 * @count - start, window_size))
+  (inside <<% (-position).clamp(0, window_size)) & low_bits(window_size)
+}
 
 // Returns the lowest number that's not in the set and is at least the given one.
 pub fn EndingSet.gap_from(self, number: Int) -> Int {
@@ -189,19 +285,24 @@ fn EndingSet.index_of(self, number: Int) -> Int? {
 fn EndingSet.run_around(self, number: Int) -> Run? {
   index = first_failing(0, @count, i => @item(2 * i + 1) < number)
   if index == @count or @item(2 * index) > number { return none }
+  @run(index)
+}
+
+inline fn EndingSet.run(self, index: Int) -> Run {
   Run { first: @item(2 * index), last: @item(2 * index + 1) }
 }
 
-fn EndingSet.item(self, index: Int) -> Int { Int(@raw_item(index)) }
+inline fn EndingSet.item(self, index: Int) -> Int { Int(@raw_item(index)) }
 
-fn EndingSet.raw_item(self, index: Int) -> u64 {
+inline fn EndingSet.raw_item(self, index: Int) -> u64 {
   size = item_sizes[@digits]
-  @body[index * size..(index + 1) * size].load_le64_padded()
+  @body[index * size..].load_le64_padded() & byte_masks[size]
 }
 
 fn EndingSet.bitmap(self) -> Bitmap {
   start = item_sizes[@digits]
-  Bitmap { bits: @body[start..start + @count], summary: @body[start + @count..] }
+  end = start + @count
+  Bitmap { bits: @body[start..end], summary: @body[end..end + bitmaps.summary_size(@count)] }
 }
 
 // Returns the first index in start..end that fails the test, or end. Those that pass come first.
@@ -213,4 +314,17 @@ inline fn first_failing(start: Int, end: Int, passes: fn(Int) -> Bool) -> Int {
   }
 
   low
+}
+
+// Returns the last index below count that passes the test, or 0 if none does. Those that pass come
+// first. It has no branch on the test, which would be mispredicted half of the time.
+inline fn last_passing(count: Size, passes: fn(Int) -> Bool) -> Int {
+  var index = 0, left = count
+  while left > 1 {
+    half = left / 2
+    index += half & -Int(passes(index + half))
+    left -= half
+  }
+
+  index
 }

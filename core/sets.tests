@@ -80,7 +80,10 @@ fn expect_right_gaps(digits: DigitCount, numbers: [Int], start: Int) {
   for form in Form.all {
     bytes = encoded_as(form, digits, numbers)
     expect are_valid(bytes)
-    set = find(bytes, digits)
+
+    // What comes after a set mustn't be taken for a part of it.
+    followed = bytes + List.filled(9, u8(0xff))
+    set = find(followed, digits)
     var gap = start - 1
     for number in start..end {
       if not members.has(number) { gap = number }
@@ -91,6 +94,16 @@ fn expect_right_gaps(digits: DigitCount, numbers: [Int], start: Int) {
       if not members.has(number) { gap = number }
       expect set.gap_from(number) == gap
     }
+
+    var window = u64(0)
+    for number in reverse start - 70..end {
+      window = ((window << 1) | u64(Int(members.has(number)))) & low_bits(window_size)
+      expect set.bits_from(number) == window
+    }
+
+    var listed = List<Int>()
+    set.each_run(run => for number in run.first..=run.last { listed.push(number) })
+    expect listed == numbers and set.size() == numbers.size
   }
 }
 

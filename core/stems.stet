@@ -128,14 +128,14 @@ fn start_of(section_ends: [Size], section: Size) -> Size {
   if section == 0 { 0 } else { section_ends[section - 1] }
 }
 
-// Calls visit with each stem of a section and its value, in order.
-pub fn StemTable.each_in(self, section: Size, visit: fn([u8], [u8])) {
+// Calls visit with each stem of a section, its value, and where that ends in the table's bytes.
+pub inline fn StemTable.each_in(self, section: Size, visit: fn([u8], [u8], Int)) {
   var stem = List<u8>(), at: Int = start_of(@section_ends, section)
   while at < @section_ends[section] {
     entry = read_entry(@bytes, edit at) else panic("a table's entries are whole")
     stem.truncate(entry.shared)
     stem.extend(entry.rest)
-    visit(stem, entry.value)
+    visit(stem, entry.value, at)
   }
 }
 

@@ -1,9 +1,17 @@
 // Helpers for working on eight bytes at once.
 
+import arrays
+
 // The mask for a word's first bytes, by their count.
-pub const byte_masks: List<u64> = List.filled_by(9, count => {
-  if count == 8 { u64.max_value() } else { (u64(1) << (8 * count)) - 1 }
+pub const byte_masks: [u64; 9] = arrays.map([0, 1, 2, 3, 4, 5, 6, 7, 8], count => {
+  if count == 8 { u64.max_value() } else { low_bits(8 * count) }
 })
+
+pub inline fn low_bits(count: Int) -> u64 {
+  require 0 <= count < 64
+
+  (u64(1) << count) - 1
+}
 
 // Hashes two words. It isn't keyed, so whatever uses it has to stay fast when names collide.
 pub inline fn mix(a: u64, b: u64) -> u64 {
