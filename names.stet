@@ -19,7 +19,8 @@ import ./core/index { Index }
 import ./core/keys { Stem }
 import ./core/plain_names
 import ./core/reserving { ReservedNames }
-import ./core/search
+import ./core/search { Search }
+import ./core/spelling
 import ./core/sets
 import ./core/stems { StemTable }
 import ./core/wishes { Wish }
@@ -93,29 +94,62 @@ simd fn Snapshot.check_any(self, name: Str) -> Verdict {
   hint.no_inline()
   folded = fold(name)
   if folded.is_empty() { return :blank }
-  if @barred.finds_in(folded) and @barred.scan(name) is none { return :barred }
+  if @barred.state_after_folded(folded) is none and @barred.scan(name) is none { return :barred }
   (stem, ending) = endings.split(folded)
   @look_up(Stem(stem), ending)
 }
 
 inline fn Snapshot.look_up(self, stem: Stem, ending: Ending) -> Verdict {
-  is_unavailable = @unavailable.has(stem, ending)
+  var finder = @unavailable.finder(stem)
+  is_unavailable = finder.has(ending)
   if @reserved.has(stem, ending) and is_unavailable { return :reserved }
   if is_unavailable { :taken } else { :free }
 }
 
 // Returns up to `count` free names that differ from this one only in their number, closest first.
 // If the name itself is free, it comes first. There are fewer only if the rules leave no more.
-pub fn Snapshot.suggest(self, name: Str, count: Size = 5) -> List<Text> {
-  var names = List<Text>()
+pub simd fn Snapshot.suggest(self, name: Str, count: Size = 5) -> List<Text> {
+  plain = plain_names.read(name) else return @suggest_any(name, count)
+  stem = Stem.of_row(plain.stem, plain.stem_size)
+  finder = @unavailable.finder(stem)
+  wish = Wish.of_ascii(name, plain.written, @rules.max_length)
+  letters = plain.letters
+
+  // If a barred number shows up, only a scan can tell whether letters alone made it.
+  state = @barred.state_after(letters)
+  if plain.has_other_digits or state is none { return @suggest_any(name, count) }
+
+  var search = Search { wish, finder, letters, barred: @barred, state_after_stem: state else 0 }
+  row = spelling.row_of(name)
+  @list_free(edit search, count, number => spelling.spell_plain(wish, row, number))
+}
+
+simd fn Snapshot.suggest_any(self, name: Str, count: Size) -> List<Text> {
+  hint.no_inline()
 
   // A phone's keyboard often adds a space, which mustn't hide the ending before it.
-  trimmed = unicode.trim(name)
-  wish = Wish(trimmed, @rules.max_length)
-  if count > 0 and wish.number is none and @check(trimmed) == :free { names.push(trimmed) }
-  search.each_closest(wish, @unavailable.table, @barred, count - names.size, number => {
-    names.push(wish.spell(number))
-  })
+  wish = Wish(unicode.trim(name), @rules.max_length)
+  folded = fold(wish.stem)
+  if folded.is_empty() and wish.number is none { return [] }
+  (stem, letters) = endings.split(folded)
+  finder = @unavailable.finder(Stem(stem))
+  state = @barred.state_after_folded(folded) else @barred.scan(wish.stem) else return []
+  var search = Search { wish, finder, letters, barred: @barred, state_after_stem: state }
+  @list_free(edit search, count, number => spelling.spell(wish, number))
+}
 
+inline fn Snapshot.list_free(
+  self,
+  edit search: Search,
+  count: Size,
+  spell: fn(Int) -> Text,
+) -> List<Text> {
+  var names = List<Text>()
+  names.reserve_exact(5)
+  if count > 0 and search.wish.number is none and search.is_stem_free(@rules.max_length) {
+    names.push(search.wish.stem)
+  }
+
+  search.each_closest(count - names.size, number => names.push(spell(number)))
   names
 }

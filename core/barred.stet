@@ -175,19 +175,20 @@ pub fn Matcher.scan(self, name: Str) -> State? {
   if is_barred { none } else { state }
 }
 
-// Whether a folded name has a barred number's digits. If it has, they may all have been letters.
-pub fn Matcher.finds_in(self, folded: [u8]) -> Bool {
+// Returns the state at the end of a folded name, or none if it has a barred number's digits. Those
+// may all have been letters, which only `scan` can tell.
+pub fn Matcher.state_after_folded(self, folded: [u8]) -> State? {
   var state = start
   for byte in folded {
     if byte.is_digit() {
       state = @steps[state][byte - '0']
-      if state == @nodes.size { return true }
+      if state == @nodes.size { return none }
     } else {
       state = start
     }
   }
 
-  false
+  state
 }
 
 // If an ending completes a barred number, returns all the endings of its length that do so with the

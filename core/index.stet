@@ -172,22 +172,53 @@ inline fn Index.slot_of(self, stem: Stem) -> Size? {
   if @popular[slot].low == stem.low and @popular[slot].high == stem.high { slot } else { none }
 }
 
-pub inline fn Index.has(self, stem: Stem, ending: Ending) -> Bool {
-  if @slot_of(stem) is some(slot) {
-    if ending.digits <= max_short_digits { return (@short_bits(slot, ending) & 1) == 1 }
-    @popular_set(slot, ending).has(ending.number)
-  } else {
-    @may_be_near(stem, ending) and @search(stem.bytes, ending)
+// Answers questions about one stem's endings.
+pub type Finder {
+  pub readonly index: read Index,
+  pub readonly stem: Stem,
+  slot: Size?,
+  // The stem's sets, once the table has had to be searched.
+  value: [u8]? = none,
+}
+
+pub inline fn Index.finder(self, stem: Stem) -> Finder {
+  @rare.prefetch(stem.hash)
+  Finder { index: self, stem, slot: @slot_of(stem) }
+}
+
+pub inline fn Finder.has(edit self, ending: Ending) -> Bool {
+  if @slot is some(slot) and ending.digits <= max_short_digits {
+    return (@index.short_bits(slot, ending) & 1) == 1
   }
+
+  @set_near(ending).has(ending.number)
 }
 
-fn Index.search(self, stem: [u8], ending: Ending) -> Bool {
-  @table.get(stem) is some(value) and sets.find(value, ending.digits).has(ending.number)
+// Returns a bit for each ending in the window from this one, which is set if it's in the table.
+// They only count as far as the next thousand or the next length of ending.
+pub inline fn Finder.bits_from(edit self, ending: Ending) -> u64 {
+  if @slot is some(slot) and ending.digits <= max_short_digits {
+    return @index.short_bits(slot, ending)
+  }
+
+  @set_near(ending).bits_from(ending.number)
 }
 
-// For a stem that has no slot, whether it may have an ending in the same thousand as this one.
-inline fn Index.may_be_near(self, stem: Stem, ending: Ending) -> Bool {
-  @rare.may_have(mark_of(stem, ending.digits, ending.number / 1000))
+// Returns the stem's set for this length of ending, or an empty one if that's as good: if the set
+// has nothing in the ending's thousand, or is so short that two windows cover it.
+pub inline fn Finder.set_near(edit self, ending: Ending) -> EndingSet {
+  if @slot is some(slot) {
+    if ending.digits <= max_short_digits { return sets.empty(ending.digits) }
+    return @index.popular_set(slot, ending)
+  }
+
+  if not @index.rare.may_have(mark_of(@stem, ending.digits, ending.number / 1000)) {
+    return sets.empty(ending.digits)
+  }
+
+  value = @value else @index.table.get(@stem.bytes) else []
+  @value = value
+  sets.find(value, ending.digits)
 }
 
 // Returns the bits from a short ending on. Those past the last of its length mean nothing.

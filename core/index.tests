@@ -29,6 +29,13 @@ fn index_of(names: [Name]) -> Index {
   Index(stems.join([writer.finish()]))
 }
 
+fn Index.has(self, stem: Stem, ending: Ending) -> Bool {
+  var finder = @finder(stem)
+  has = finder.has(ending)
+  expect has == ((finder.bits_from(ending) & 1) == 1)
+  has
+}
+
 // These are on both sides of the size that a slot holds. Only a forged table has a zero byte.
 const odd_stems: List<Text> = [
   "",

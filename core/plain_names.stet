@@ -17,9 +17,10 @@ pub data PlainName {
   stem: [u8; max_size],
   stem_size: StemSize,
   ending: Ending,
-  // The last part of the ending, which was written with digits and not with letters.
+  // The ending's two parts. The last is as much as was written with digits and not with letters.
+  letters: Ending,
   written: Ending,
-  // Whether any digit was written before that part.
+  // Whether any digit was written before that.
   has_other_digits: Bool,
 }
 
@@ -58,6 +59,10 @@ pub inline fn read(name: [u8]) -> PlainName? {
     stem,
     stem_size,
     ending: parse_ending(values, name.size - stem_size),
+    letters: parse_ending(
+      values <<% (8 * (name.size - written_start) % 64),
+      written_start - stem_size,
+    ),
     written: parse_ending(values, name.size - written_start),
     has_other_digits: written_digits.trailing_zeros() < written_start,
   }

@@ -39,5 +39,6 @@ fn expect_same_parts(name: Str) {
   (before, written) = endings.split(name)
   expect plain.stem[..] == concat([stem, List.filled(max_size - stem.size, u8(0))])
   expect (plain.stem_size, plain.ending, plain.written) == (stem.size, ending, written)
+  expect plain.letters == endings.split(folded[..before.size]).1
   expect plain.has_other_digits == before.any(byte => byte.is_digit())
 }

@@ -1,0 +1,22 @@
+fn expect_spelled(stem: Str, min_digits: endings.DigitCount, number: Int) {
+  wish = Wish { stem, number, min_digits, highest: number }
+  expected = "{stem}{number.zero_pad(min_digits)}"
+  expect spell(wish, number) == expected
+  expect spell_plain(wish, row_of("{stem}7"), number) == expected
+}
+
+test "every group of four digits is spelled right, in both places" {
+  for group in 0..10_000 { expect_spelled("Wolf", 1, group * 10_000 + 9999 - group) }
+}
+
+test "stems and numbers of each size are spelled right" {
+  for size in 0..32 {
+    for digits in 0..=10 {
+      for min_digits in [1, 3, 8, 9] {
+        for number in [10.pow(digits) - 1, 10.pow(digits)] {
+          expect_spelled("TheQuickBrownFoxJumpsOverTheLazyDog"[..size], min_digits, number)
+        }
+      }
+    }
+  }
+}
