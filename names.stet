@@ -53,7 +53,12 @@ fn Snapshot.of(
   take reserved: StemTable,
 ) -> Snapshot {
   barred = Matcher(rules.barred)
-  Snapshot { rules, barred, unavailable: Index(unavailable), reserved: ReservedNames(reserved) }
+  Snapshot {
+    rules,
+    unavailable: Index(unavailable, barred),
+    barred,
+    reserved: ReservedNames(reserved),
+  }
 }
 
 pub fn Builder.new(take rules: Rules) -> Builder {
@@ -83,25 +88,27 @@ pub simd fn Snapshot.check(self, name: Str) -> Verdict {
   plain = plain_names.read(name) else return @check_any(name)
 
   // This has to come first, since whether the tables have a barred name doesn't say if it's taken.
-  if plain.has_other_digits | @barred.bars(plain.ending) {
+  is_allowed = not @barred.bars(plain.ending)
+  if plain.has_other_digits or not is_allowed {
     if @barred.bars(plain.written) or @barred.scan(name) is none { return :barred }
   }
 
-  @look_up(Stem.of_row(plain.stem, plain.stem_size), plain.ending)
+  @look_up(Stem.of_row(plain.stem, plain.stem_size), plain.ending, is_allowed)
 }
 
 simd fn Snapshot.check_any(self, name: Str) -> Verdict {
   hint.no_inline()
   folded = fold(name)
   if folded.is_empty() { return :blank }
-  if @barred.state_after_folded(folded) is none and @barred.scan(name) is none { return :barred }
+  is_allowed = @barred.state_after_folded(folded) is not none
+  if not is_allowed and @barred.scan(name) is none { return :barred }
   (stem, ending) = endings.split(folded)
-  @look_up(Stem(stem), ending)
+  @look_up(Stem(stem), ending, is_allowed)
 }
 
-inline fn Snapshot.look_up(self, stem: Stem, ending: Ending) -> Verdict {
+inline fn Snapshot.look_up(self, stem: Stem, ending: Ending, is_allowed: Bool) -> Verdict {
   var finder = @unavailable.finder(stem)
-  is_unavailable = finder.has(ending)
+  is_unavailable = finder.has(ending, is_allowed)
   if @reserved.has(stem, ending) and is_unavailable { return :reserved }
   if is_unavailable { :taken } else { :free }
 }
@@ -119,7 +126,15 @@ pub simd fn Snapshot.suggest(self, name: Str, count: Size = 5) -> List<Text> {
   state = @barred.state_after(letters)
   if plain.has_other_digits or state is none { return @suggest_any(name, count) }
 
-  var search = Search { wish, finder, letters, barred: @barred, state_after_stem: state else 0 }
+  var search = Search {
+    wish,
+    finder,
+    letters,
+    are_letters_allowed: true,
+    barred: @barred,
+    state_after_stem: state else 0,
+  }
+
   row = spelling.row_of(name)
   @list_free(edit search, count, number => spelling.spell_plain(wish, row, number))
 }
@@ -134,7 +149,15 @@ simd fn Snapshot.suggest_any(self, name: Str, count: Size) -> List<Text> {
   (stem, letters) = endings.split(folded)
   finder = @unavailable.finder(Stem(stem))
   state = @barred.state_after_folded(folded) else @barred.scan(wish.stem) else return []
-  var search = Search { wish, finder, letters, barred: @barred, state_after_stem: state }
+  var search = Search {
+    wish,
+    finder,
+    letters,
+    are_letters_allowed: not @barred.bars(letters),
+    barred: @barred,
+    state_after_stem: state,
+  }
+
   @list_free(edit search, count, number => spelling.spell(wish, number))
 }
 

@@ -9,19 +9,24 @@
 
 import parallel
 
+import ./barred { Matcher }
+import ./crowds { Crowd }
 import ./endings { DigitCount, Ending }
 import ./filters { Filter, Mark }
 import ./keys { Stem }
 import ./sets { EndingSet, Form }
 import ./stems { StemTable }
+import ./words
 
 pub type Index {
   pub readonly table: StemTable,
   // A byte of each popular stem's hash, in buckets of eight. A zero means that a slot is empty.
   tags: List<u64>,
   popular: List<Popular>,
-  // Where each popular stem's sets of longer endings are.
-  long_sets: List<Span>,
+  // Each slot's position in `long_places`, whose first row is for the stems that have none.
+  long_rows: List<u32>,
+  long_places: List<LongPlaces> = [no_long_places],
+  crowds: List<CrowdedSet> = [],
   rare: Filter,
 }
 
@@ -42,18 +47,25 @@ type Popular {
 // Where the bits for each short length start.
 const short_starts: [u8; 3] = [0, 1, 11]
 
-// Where a set's body starts in the table, and its count * 4 + its form.
+// Where a set's body starts in the table, and its count * 4 + its form. If the shape is `crowded`,
+// the start is a position in `crowds` instead.
 type Place { start: u32 = 0, shape: u32 = 0 }
 
-type Span { start: u32 = 0, end: u32 = 0 }
+const crowded: u32 = 3
+
+type LongPlaces = [Place; endings.max_digits - max_placed_digits]
+
+const no_long_places: LongPlaces = [Place {}; 12]
+
+type CrowdedSet { place: Place, crowd: Crowd }
 
 // What one section adds to the index.
 type Findings { marks: List<Mark> = [], candidates: List<Candidate> = [] }
 
 type Candidate { hash: u64, endings: Int, entry: Entry? }
-type Entry { popular: Popular, long_sets: Span }
+type Entry { popular: Popular, long_places: Box<LongPlaces>? = none }
 
-pub fn Index.new(take table: StemTable) -> Index {
+pub fn Index.new(take table: StemTable, barred: Matcher) -> Index {
   findings = parallel.filled_by(table.section_ends.size, section => survey(table, section))
   var rare = Filter(bits_per_mark * findings.sum(found => found.marks.size + found.candidates.size))
   for found in findings {
@@ -69,20 +81,41 @@ pub fn Index.new(take table: StemTable) -> Index {
     table,
     tags: List.filled(buckets, 0),
     popular: List.filled(8 * buckets, Popular {}),
-    long_sets: List.filled(8 * buckets, Span {}),
+    long_rows: List.filled(8 * buckets, 0),
     rare,
   }
 
   for candidate in candidates {
     if candidate.entry is some(entry) and index.claim_slot(candidate.hash) is some(slot) {
-      index.popular[slot] = entry.popular
-      index.long_sets[slot] = entry.long_sets
+      index.fill_slot(slot, entry, barred)
     } else {
       index.rare.fill(candidate.hash)
     }
   }
 
   index
+}
+
+fn Index.fill_slot(edit self, slot: Size, entry: Entry, barred: Matcher) {
+  var popular = entry.popular
+  @list_crowds(edit popular.places, max_short_digits + 1, barred)
+  @popular[slot] = popular
+  if entry.long_places is some(boxed) {
+    var places: LongPlaces = boxed.value
+    @list_crowds(edit places, max_placed_digits + 1, barred)
+    @long_rows[slot] = u32(@long_places.size)
+    @long_places.push(places)
+  }
+}
+
+fn Index.list_crowds(edit self, edit places: [Place], first_digits: DigitCount, barred: Matcher) {
+  for at, edit place in places {
+    set = @set_at(place, DigitCount(first_digits + at))
+    if set.form is :runs and set.count > 1 {
+      @crowds.push(CrowdedSet { place, crowd: Crowd(set, barred) })
+      place = Place { start: u32(@crowds.size - 1), shape: crowded }
+    }
+  }
 }
 
 simd fn survey(table: StemTable, section: Size) -> Findings {
@@ -115,30 +148,35 @@ simd fn survey(table: StemTable, section: Size) -> Findings {
 // no zero of their own, to tell it from every other stem.
 fn entry_for(stem: Stem, value: [u8], value_end: Int) -> Entry? {
   if stem.bytes.size >= 16 or stem.bytes.has(0) { return none }
-  end = try u32.of(value_end)
-  var popular = Popular { low: stem.low, high: stem.high }, at = 0
-  while at < value.size {
-    start = value_end - value.size + at
-    set = sets.read(value, edit at) else panic("a stem's sets are whole")
-    if set.digits > max_placed_digits {
-      return Entry { popular, long_sets: Span { start: u32(start), end } }
-    } else if set.digits > max_short_digits {
-      shape = try u32.of(set.count * 4 + Int(set.form))
-      popular.places[set.digits - max_short_digits - 1] = Place {
-        start: u32(value_end - set.body.size),
-        shape,
-      }
-    } else {
-      set.each_run(
-        run => for number in run.first..=min(run.last, endings.power_of_ten(set.digits) - 1) {
-          position = short_starts[set.digits] + number
-          popular.short_endings[position / 8] |= u8(1) << (position % 8)
-        }
-      )
+  if value_end > u32.max_value() or value.size > u32.max_value() / 4 { return none }
+  var entry = Entry { popular: Popular { low: stem.low, high: stem.high } }
+  sets.each_in(value, set => {
+    place = Place {
+      start: u32(value_end - set.body.size),
+      shape: u32(set.count * 4 + Int(set.form)),
     }
-  }
 
-  Entry { popular, long_sets: Span {} }
+    if set.digits > max_placed_digits {
+      var long_places = entry.long_places.take() else Box.of(no_long_places)
+      long_places.value[set.digits - max_placed_digits - 1] = place
+      entry.long_places = long_places
+    } else if set.digits > max_short_digits {
+      entry.popular.places[set.digits - max_short_digits - 1] = place
+    } else {
+      entry.popular.add_short(set)
+    }
+  })
+
+  entry
+}
+
+fn Popular.add_short(edit self, set: EndingSet) {
+  for number in 0..endings.power_of_ten(set.digits) by 50 {
+    bits = set.bits_from(number) & words.low_bits(min(endings.power_of_ten(set.digits), 50))
+    position = short_starts[set.digits] + number
+    at = min(position / 8, 8)
+    @short_endings.store_le64(at, @short_endings.load_le64(at) | (bits << (position - 8 * at)))
+  }
 }
 
 // Returns none if the bucket is full, or already has the same tag.
@@ -186,9 +224,16 @@ pub inline fn Index.finder(self, stem: Stem) -> Finder {
   Finder { index: self, stem, slot: @slot_of(stem) }
 }
 
-pub inline fn Finder.has(edit self, ending: Ending) -> Bool {
+// It's quicker if the ending is known to have no barred number's digits.
+pub inline fn Finder.has(edit self, ending: Ending, is_allowed: Bool = false) -> Bool {
   if @slot is some(slot) and ending.digits <= max_short_digits {
     return (@index.short_bits(slot, ending) & 1) == 1
+  }
+
+  if is_allowed
+      and @crowd_for(ending.digits) is some(crowd)
+      and crowd.position_of(ending.number) is some(position) {
+    return crowd.items[position] != 2 * ending.number
   }
 
   @set_near(ending).has(ending.number)
@@ -202,6 +247,13 @@ pub inline fn Finder.bits_from(edit self, ending: Ending) -> u64 {
   }
 
   @set_near(ending).bits_from(ending.number)
+}
+
+pub inline fn Finder.crowd_for(self, digits: DigitCount) -> read Crowd? {
+  slot = try @slot
+  if digits <= max_short_digits { return none }
+  place = @index.place_of(slot, digits)
+  if place.shape == crowded { @index.crowds[place.start].crowd } else { none }
 }
 
 // Returns the stem's set for this length of ending, or an empty one if that's as good: if the set
@@ -232,12 +284,23 @@ inline fn Index.short_bits(self, slot: Size, ending: Ending) -> u64 {
 inline fn Index.popular_set(self, slot: Size, ending: Ending) -> EndingSet {
   from self
 
-  digits = ending.digits
-  if digits > max_placed_digits {
-    Span { start, end } = @long_sets[slot]
-    return sets.find(@table.bytes[start..end], digits)
+  place = @place_of(slot, ending.digits)
+  @set_at(if place.shape == crowded { @crowds[place.start].place } else { place }, ending.digits)
+}
+
+inline fn Index.place_of(self, slot: Size, digits: DigitCount) -> Place {
+  if digits <= max_placed_digits { return @popular[slot].places[digits - max_short_digits - 1] }
+  @long_places[@long_rows[slot]][digits - max_placed_digits - 1]
+}
+
+inline fn Index.set_at(self, place: Place, digits: DigitCount) -> EndingSet {
+  form = if place.shape % 4 == 0 {
+    Form.sparse
+  } else if place.shape % 4 == 1 {
+    :runs
+  } else {
+    :bitmap
   }
 
-  Place { start, shape } = @popular[slot].places[digits - max_short_digits - 1]
-  EndingSet { digits, form: Form.all[shape % 4], count: shape / 4, body: @table.bytes[start..] }
+  EndingSet { digits, form, count: place.shape / 4, body: @table.bytes[place.start..] }
 }

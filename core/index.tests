@@ -26,13 +26,14 @@ fn index_of(names: [Name]) -> Index {
     writer.add(of_stem[0].0, value)
   }
 
-  Index(stems.join([writer.finish()]))
+  Index(stems.join([writer.finish()]), Matcher([]))
 }
 
 fn Index.has(self, stem: Stem, ending: Ending) -> Bool {
   var finder = @finder(stem)
   has = finder.has(ending)
   expect has == ((finder.bits_from(ending) & 1) == 1)
+  expect has == finder.has(ending, is_allowed: true)
   has
 }
 

@@ -5,6 +5,7 @@
 import hint
 
 import ./barred { Matcher, State }
+import ./crowds { Crowd }
 import ./endings { DigitCount, Ending, max_digits, power_of_ten }
 import ./index { Finder }
 import ./runs { Run }
@@ -18,16 +19,24 @@ pub data Search {
   // is "b" and a number from 11100 to 11199.
   finder: Finder,
   letters: Ending,
+  // Whether those digits are free of barred numbers.
+  are_letters_allowed: Bool,
   barred: read Matcher,
   state_after_stem: State,
 }
 
-// The free numbers on one side of the target. The lowest bit is for the given distance, and the
-// rest lead away from the target. The highest that's set only marks where the next window starts.
-type Side { distance: Int, bits: u64 }
+// The next free numbers on one side of the target, each as twice its distance. The first that's odd
+// ends them, and says instead from what distance the side has to be searched again.
+type Side = [Int; side_size]
 
-// This is farther than any two endings are from each other.
-const exhausted = Side { distance: 1 << 62, bits: 1 }
+const side_size = 6
+
+// This is odd, and farther than any two endings are from each other.
+const too_far = Int.max_value()
+
+fn unsearched(distance: Int) -> Side { [2 * distance + 1; side_size] }
+
+const exhausted: Side = [too_far; side_size]
 
 // Whether the wish's stem is a free name by itself. It's known not to be blank or barred.
 pub inline fn Search.is_stem_free(edit self, max_length: Size) -> Bool {
@@ -40,48 +49,58 @@ pub inline fn Search.each_closest(edit self, count: Size, visit: fn(Int)) {
   if @wish.highest < 0 { return }
   target = @wish.number else 1
   var (above, below) = @sides_around(target)
-  var left = count
+  var left = count, next_above = 0, next_below = 0
   while left > 0 {
-    up = above.distance + above.bits.trailing_zeros()
-    down = below.distance + below.bits.trailing_zeros()
+    (up, down) = (above[next_above], below[next_below])
 
-    // Which side is closer can't be predicted, so nothing branches on it.
-    is_up = up <= down
-    above.bits &= above.bits - u64(Int(is_up))
-    below.bits &= below.bits - u64(Int(not is_up))
-    if above.bits == 0 {
-      if up == exhausted.distance { return }
-      above = @side_from(target + up, target)
-    } else if below.bits == 0 {
-      below = @side_up_to(target - down, target)
-    } else {
-      visit(target + (if is_up { up } else { -down }))
+    // Which side is closer can't be predicted, so the common case doesn't branch on it.
+    is_up = (up & ~1) <= down
+    closest = if is_up { up } else { down }
+    if (closest & 1) == 0 {
+      visit(target + (if is_up { up >> 1 } else { -(down >> 1) }))
+      next_above += Int(is_up)
+      next_below += Int(not is_up)
       left -= 1
+    } else if closest == too_far {
+      return
+    } else if is_up {
+      (above, next_above) = (@side_from(target + up / 2, target), 0)
+    } else {
+      (below, next_below) = (@side_up_to(target - down / 2, target), 0)
     }
   }
 }
 
-// One window nearly always has all that's wanted, so it's shared between the two sides.
+// One look nearly always finds all that's wanted, so it's shared between the two sides.
 inline fn Search.sides_around(edit self, target: Int) -> (Side, Side) {
-  if target > @wish.highest {
-    return (exhausted, Side { distance: target - @wish.highest, bits: 1 })
-  }
+  if target > @wish.highest { return (exhausted, unsearched(target - @wish.highest)) }
 
   digits = @wish.digits_for(target)
+  if @wish.number is not none and @in_crowd(digits, target) is some((crowd, position)) {
+    return (
+      @listed_above(crowd, position, digits, target),
+      @listed_below(crowd, position, digits, target),
+    )
+  }
+
   start = max(target - window_size / 2, @floor_of(target, digits))
   end = min(start + window_size, ceiling_of(target, digits))
   free = @free_bits(digits, start, end)
   above = side_above(free >> (target - start), target, end, target)
-  below = side_below(free & low_bits(target - start), start, target, target)
-  (above, if @wish.number is none { exhausted } else { below })
+  if @wish.number is none { return (above, exhausted) }
+  (above, side_below(free & low_bits(target - start), start, target, target))
 }
 
-// Returns the first window with a free number, from this number up.
+// Searches up from this number, until it finds a free one or a crowd's list.
 simd fn Search.side_from(edit self, first: Int, target: Int) -> Side {
   hint.no_inline()
   var start = first
   while start <= @wish.highest {
     digits = @wish.digits_for(start)
+    if @in_crowd(digits, start) is some((crowd, position)) {
+      return @listed_above(crowd, position, digits, target)
+    }
+
     end = min(start + window_size, ceiling_of(start, digits))
     free = @free_bits(digits, start, end)
     if free != 0 { return side_above(free, start, end, target) }
@@ -95,12 +114,17 @@ simd fn Search.side_from(edit self, first: Int, target: Int) -> Side {
   exhausted
 }
 
-// Returns the first window with a free number, from this number down.
+// Searches down from this number, in the same way.
 simd fn Search.side_up_to(edit self, last: Int, target: Int) -> Side {
   hint.no_inline()
   var end = last + 1
   while end > 0 {
     digits = @wish.digits_for(end - 1)
+    if @in_crowd(digits, end - 1) is some((crowd, position)) {
+      is_free = crowd.items[position] == 2 * (@offset_for(digits) + end - 1)
+      return @listed_below(crowd, position + Int(is_free), digits, target)
+    }
+
     start = max(end - window_size, @floor_of(end - 1, digits))
     free = @free_bits(digits, start, end)
     if free != 0 { return side_below(free, start, end, target) }
@@ -115,12 +139,70 @@ simd fn Search.side_up_to(edit self, last: Int, target: Int) -> Side {
 }
 
 inline fn side_above(free: u64, start: Int, end: Int, target: Int) -> Side {
-  Side { distance: start - target, bits: free | (u64(1) << (end - start)) }
+  side_of(free, start - target, end - start)
 }
 
 inline fn side_below(free: u64, start: Int, end: Int, target: Int) -> Side {
-  bits = (free.reverse_bits() >> 1) >> (63 - (end - start))
-  Side { distance: target - end + 1, bits: bits | (u64(1) << (end - start)) }
+  side_of((free.reverse_bits() >> 1) >> (63 - (end - start)), target - end + 1, end - start)
+}
+
+// The window's lowest bit is at the given distance, and its others lead away from the target.
+inline fn side_of(free: u64, distance: Int, width: Int) -> Side {
+  var side = exhausted, bits = free
+  for k in 0..side_size {
+    step = (bits | (u64(1) << width)).trailing_zeros()
+    side[k] = 2 * (distance + step) + Int(bits == 0 or k == side_size - 1)
+    bits &= bits -% 1
+  }
+
+  side
+}
+
+// A crowd's list leaves out whatever is barred once it's folded. That's too much if the stem's
+// letters spell a barred number by themselves.
+inline fn Search.in_crowd(self, digits: DigitCount, number: Int) -> (read Crowd, Size)? {
+  if @letters.digits + digits > max_digits or not @are_letters_allowed { return none }
+  ending = @folded_ending(digits, number)
+  crowd = try @finder.crowd_for(ending.digits)
+  (crowd, try crowd.position_of(ending.number))
+}
+
+// Takes the items from a position on. The wish's endings may be only a part of the crowd's.
+inline fn Search.listed_above(
+  self,
+  crowd: Crowd,
+  position: Size,
+  digits: DigitCount,
+  target: Int,
+) -> Side {
+  offset = @offset_for(digits)
+  limit = 2 * (offset + power_of_ten(digits)) + 1
+  items = crowd.items[position..position + side_size]
+  var side = exhausted
+  for k in 0..side_size { side[k] = min(items[k], limit) - 2 * (offset + target) }
+  side[side_size - 1] |= 1
+  side
+}
+
+// Takes the items before a position.
+inline fn Search.listed_below(
+  self,
+  crowd: Crowd,
+  position: Size,
+  digits: DigitCount,
+  target: Int,
+) -> Side {
+  offset = @offset_for(digits)
+  limit = 2 * (offset + @wish.lowest_with(digits)) - 1
+  items = crowd.items[position - side_size..position]
+  var side = exhausted
+  for k in 0..side_size {
+    item = max(items[side_size - 1 - k], limit)
+    side[k] = 2 * (offset + target) - (item & ~1) + (item & 1)
+  }
+
+  side[side_size - 1] |= 1
+  side
 }
 
 // A window stays within one thousand, and one length of ending.

@@ -229,3 +229,31 @@ test "suggestions for any text agree with the model, as far as it looks" (seed: 
     expect suggestions.all(suggestion => model.check(suggestion) == :free)
   }
 }
+
+// The letters at the end of these stems make their endings a part of a longer one's set.
+test "crowded stems agree with the model" (seed: u64) {
+  set_time_limit(120s)
+  var rng = random.new(seed)
+  rules = Rules { ..random_rules(edit rng), max_length: 5 + rng.below(2) }
+  var builder = Builder(rules), model = Model(rules)
+  chance = [0.97, 0.995][rng.below(2)]
+  for (stem, width) in [("x", 1), ("x", 3), ("xo", 1), ("xl", 3), ("xlol", 1)] {
+    for number in 0..if stem == "xlol" { 100 } else { 1200 } {
+      name = stem + number.zero_pad(width)
+      if rng.chance(chance) and model.check(name) != :barred {
+        builder.add_taken(name)
+        model.add_taken(name)
+      }
+    }
+  }
+
+  snapshot = builder.finish()
+  for _ in 0..15 {
+    stem = ["x", "xo", "xl", "xlo", "xll", "xlol"][rng.below(6)]
+    name = stem + rng.below([12, 120, 1200][rng.below(3)]).zero_pad(rng.below(4))
+    expect snapshot.check(name) == model.check(name)
+    suggestions = snapshot.suggest(name, 12)
+    expect suggestions.starts_with(model.suggest(name, 12, max_tries: 1500))
+    expect suggestions.all(suggestion => snapshot.check(suggestion) == :free)
+  }
+}
