@@ -29,7 +29,7 @@ inline fn Filter.word_for(self, mark: Mark) -> Int {
 }
 
 inline fn bits_of(mark: Mark) -> u64 {
-  var bits = u64(0)
-  for part in 0..4 { bits |= u64(1) << Int((mark >> (8 + 6 * part)) % 64) }
-  bits
+  bit_at(mark >> 8) | bit_at(mark >> 14) | bit_at(mark >> 20) | bit_at(mark >> 26)
 }
+
+inline fn bit_at(position: u64) -> u64 { u64(1) << Int(position % 64) }

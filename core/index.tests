@@ -74,15 +74,14 @@ test "stems that crowd one bucket are still found" {
   buckets = 30 / 5 + 1
   crowding = List
     .filled_by(400, i => "s{i}_")
-    .filter(stem => { Stem(stem).hash.mul_high(u64(buckets)) == 0 })[..30]
+    .filter(stem => { Key(stem).hash.mul_high(u64(buckets)) == 0 })[..30]
     .list()
 
   index = index_of(crowding.flat_map(stem => List.filled_by(20, number => {
     (copy stem.bytes, Ending { digits: 4, number })
   })))
 
-  expect index.tags.size == buckets
-    and crowding.count(stem => index.slot_of(Stem(stem)) is none) >= 22
+  expect crowding.count(stem => index.popular.slot_of(Key(stem)) is none) >= 22
   for stem in crowding {
     expect index.has(Stem(stem), Ending { digits: 4, number: 19 })
     expect not index.has(Stem(stem), Ending { digits: 4, number: 20 })
@@ -93,5 +92,17 @@ test "a stem in a row has the same hash as its bytes" {
   for size in 0..=32 {
     row = List.filled_by(32, i => if i < size { u8(i + 1) } else { 0 })
     expect Stem.of_row(row, size) == Stem(row[..size])
+  }
+}
+
+test "a long list is found in its pieces" (seed: u64, digits: DigitCount) {
+  var rng = random.new(seed)
+  end = endings.power_of_ten(digits)
+  numbers = [0, end - 1] + List.filled_by(300, _ => rng.below(end) / rng.between(1, 9))
+  index = index_of(numbers.map(number => (copy "x".bytes, Ending { digits, number })))
+  for number in numbers {
+    expect index.has(Stem("x"), Ending { digits, number })
+    next = (number + 1) % end
+    expect index.has(Stem("x"), Ending { digits, number: next }) == numbers.has(next)
   }
 }

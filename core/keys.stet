@@ -1,35 +1,29 @@
-// A folded stem, with what's needed to find it by hashing.
+// What's needed to find a folded stem by hashing.
 
 import ./words
 
-pub data Stem {
-  bytes: [u8],
-  // Its first 16 bytes, and then zeros.
-  low: u64,
-  high: u64,
-  hash: u64,
+// A stem's first 16 bytes, with zeros for any that it lacks, and a hash of all of it.
+pub data Key { low: u64, high: u64, hash: u64 }
+
+pub data Stem { bytes: [u8], key: Key }
+
+pub inline fn Key.new(stem: [u8]) -> Key {
+  var key = key_of(word_at(stem, 0), word_at(stem, 8), word_at(stem, 16), word_at(stem, 24))
+  if stem.size > 32 { key.hash = words.mix_bytes(key.hash, stem[32..]) }
+  key
 }
 
-pub inline fn Stem.new(bytes: [u8]) -> Stem {
-  (low, high) = (word_at(bytes, 0), word_at(bytes, 8))
-  var hash = hash_of(low, high, word_at(bytes, 16), word_at(bytes, 24))
-  if bytes.size > 32 { hash = words.mix_bytes(hash, bytes[32..]) }
-  Stem { bytes, low, high, hash }
-}
+pub inline fn Stem.new(bytes: [u8]) -> Stem { Stem { bytes, key: Key(bytes) } }
 
-// The same, for a stem that's followed by zeros.
+// The same, for a stem that zeros follow in a row of 32 bytes.
 pub inline fn Stem.of_row(row: [u8], size: Size) -> Stem {
-  (low, high) = (row.load_le64(0), row.load_le64(8))
-  Stem {
-    bytes: row[..size],
-    low,
-    high,
-    hash: hash_of(low, high, row.load_le64(16), row.load_le64(24)),
-  }
+  key = key_of(row.load_le64(0), row.load_le64(8), row.load_le64(16), row.load_le64(24))
+  Stem { bytes: row[..size], key }
 }
 
 inline fn word_at(bytes: [u8], at: Size) -> u64 { bytes[min(at, bytes.size)..].load_le64_padded() }
 
-inline fn hash_of(first: u64, second: u64, third: u64, fourth: u64) -> u64 {
-  words.mix(first +% fourth *% 0xc2b2_ae3d_27d4_eb4f, second +% third *% 0x1656_67b1_9e37_79f9)
+inline fn key_of(low: u64, high: u64, third: u64, fourth: u64) -> Key {
+  hash = words.mix(low +% fourth *% 0xc2b2_ae3d_27d4_eb4f, high +% third *% 0x1656_67b1_9e37_79f9)
+  Key { low, high, hash }
 }

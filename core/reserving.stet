@@ -49,5 +49,5 @@ fn ReservedNames.search(self, stem: [u8], ending: Ending) -> Bool {
 }
 
 inline fn mark_of(stem: Stem, ending: Ending) -> Mark {
-  stem.hash ^ (u64(power_of_ten(ending.digits) + ending.number) *% 0x9e37_79b9_7f4a_7c15)
+  stem.key.hash ^ (u64(power_of_ten(ending.digits) + ending.number) *% 0x9e37_79b9_7f4a_7c15)
 }

@@ -292,7 +292,7 @@ inline fn EndingSet.run(self, index: Int) -> Run {
   Run { first: @item(2 * index), last: @item(2 * index + 1) }
 }
 
-inline fn EndingSet.item(self, index: Int) -> Int { Int(@raw_item(index)) }
+pub inline fn EndingSet.item(self, index: Int) -> Int { Int(@raw_item(index)) }
 
 inline fn EndingSet.raw_item(self, index: Int) -> u64 {
   size = item_sizes[@digits]

@@ -17,6 +17,7 @@ import parallel
 
 const block_size = 16
 const long_size = 15
+const keys_fetched_together = 24
 
 pub type StemTable {
   pub readonly bytes: List<u8> = [],
@@ -189,11 +190,19 @@ fn StemTable.block_for(self, stem: [u8]) -> Size? {
   if @blocks.keys.is_empty() { return none }
 
   // This search has no branch to mispredict, and fetches both of the keys that it might read next.
-  var block = 0, left = @blocks.keys.size
+  // When few are left, it fetches them all.
+  var block = 0, left = @blocks.keys.size, is_fetched = false
   while left > 1 {
     half = left / 2
-    @blocks.keys.prefetch(block + half / 2)
-    @blocks.keys.prefetch(block + half + half / 2)
+    if left > keys_fetched_together {
+      @blocks.keys.prefetch(block + half / 2)
+      @blocks.keys.prefetch(block + half + half / 2)
+    } else if not is_fetched {
+      for k in 0..=keys_fetched_together by 4 { @blocks.keys.prefetch(block + k) }
+      for k in 0..=keys_fetched_together by 8 { @blocks.starts.prefetch(block + k) }
+      is_fetched = true
+    }
+
     other = @blocks.keys[block + half]
     var is_before = key.is_below(other)
     if key == other { is_before = stem.less(@first_stem(block + half)) }
