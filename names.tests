@@ -254,3 +254,13 @@ test "a long run of reserved names is told from the taken ones beside it" {
   expect snapshot.check(each("Mod1000", "Mod1999")) == :reserved
   expect snapshot.check("Mod2000") == :taken and snapshot.check("Mod999") == :free
 }
+
+test "names that fill every lane's batch, and more, are all kept" {
+  set_time_limit(120s)
+  names = List.filled_by(50_000, i => "{["Ace", "Zoë", "Ax"][i % 3]}_of_the_long_names_{i}")
+  var builder = Builder(Rules { max_length: 32 })
+  for name in names { builder.add_taken(name) }
+  snapshot = builder.finish()
+  expect names.all(name => snapshot.check(name) == :taken)
+  expect snapshot.check("Ace_of_the_long_names_1") == :free
+}

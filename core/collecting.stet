@@ -13,19 +13,62 @@ import ./sets
 import ./stems { Section, StemTable }
 import ./words
 
-pub type Collector { piles: Piles = Piles() }
+// A name is only copied as it's added. When every lane has a batch, they're all folded at once, on
+// several cores.
+pub type Collector { lanes: List<Lane> = [Lane {}], current: Size = 0 }
+
+// Each name in a batch is a byte for its size, and then its bytes.
+type Lane { batch: List<u8> = [], piles: Piles = Piles() }
+
+const lane_count = 8
+const batch_size = 128 * 1024
 
 pub fn Collector.new() -> Collector { Collector {} }
 
 pub simd fn Collector.add(edit self, name: Str) {
-  if plain_names.read(name) is some(plain) { @piles.add_plain(plain) } else { @add_any(name) }
+  edit lane = @lanes[@current]
+  if name.size > plain_names.max_size {
+    add_any(edit lane.piles, name)
+    return
+  }
+
+  end = lane.batch.size + 1 + name.size
+  lane.batch.push(u8(name.size))
+  lane.batch.extend(plain_names.load_row(name))
+  lane.batch.truncate(end)
+  if end >= batch_size { @next_lane() }
 }
 
-fn Collector.add_any(edit self, name: Str) {
+fn Collector.next_lane(edit self) {
+  hint.no_inline()
+  @current = (@current + 1) % lane_count
+  if @current == @lanes.size { @lanes.push(Lane {}) }
+  if @current == 0 { @fold_batches() }
+}
+
+fn Collector.fold_batches(edit self) { @lanes.parallel_each((_, edit lane) => lane.fold_batch()) }
+
+simd fn Lane.fold_batch(edit self) {
+  var at = 0
+  while at < @batch.size {
+    name = @batch[at + 1..at + 1 + @batch[at]]
+    if plain_names.read(name) is some(plain) {
+      @piles.add_plain(plain)
+    } else {
+      add_any(edit @piles, name.utf8() else panic("a batch has whole names"))
+    }
+
+    at += 1 + name.size
+  }
+
+  @batch.clear()
+}
+
+fn add_any(edit to: Piles, name: Str) {
   hint.no_inline()
   folded = fold(name)
   (stem, ending) = endings.split(folded)
-  @piles.add(stem, ending)
+  to.add(stem, ending)
 }
 
 // `barred` has to come from `Matcher.for_folded_names`. A name with a barred ending is left out,
@@ -35,12 +78,17 @@ fn Collector.add_any(edit self, name: Str) {
 // those, so a stem that's otherwise full would be riddled with them, and a search would stop at
 // each.
 pub fn Collector.finish(take self, barred: Matcher) -> StemTable {
-  var jobs = (take @piles).in_order().map(pile => Job { pile })
+  var collector = self, all_piles = List<Piles>(), jobs = List<Job>()
+  collector.fold_batches()
+  for lane in take collector.lanes { all_piles.push(lane.piles) }
+  for pile in take piles.merge(all_piles) { jobs.push(Job { pile }) }
   jobs.parallel_each((_, edit job) => {
     if job.pile.take() is some(pile) { job.section = pack(pile, barred) }
   })
 
-  stems.join(jobs.map(job => job.section))
+  var sections = List<Section>()
+  for job in take jobs { sections.push(job.section) }
+  stems.join(sections)
 }
 
 // A pile is freed as soon as it has become a section.

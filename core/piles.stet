@@ -23,7 +23,7 @@ const long_tail = 255
 const slack = 48
 
 // Pages double up to this size. A large pile is never copied, and a small one stays small.
-const page_size = 64 * 1024
+const page_size = 16 * 1024
 
 // A stem's first byte leads to a row of 256 more slots, where its second leads to a pile's number
 // plus 1. A slot is 0 until it's needed.
@@ -94,16 +94,19 @@ fn OpenPile.turn_page(edit self, room: Size) {
   if full.used > 0 { @full_pages.push(full) }
 }
 
-pub fn Piles.in_order(take self) -> List<Pile> {
-  var piles = List<Pile>()
-  for open in take (take @piles).sorted_by(open => open.prefix) {
+// Returns one pile for each prefix, in order.
+pub fn merge(take all: List<Piles>) -> List<Pile> {
+  var opened = List<OpenPile>(), merged = List<Pile>()
+  for piles in take all { opened.append(piles.piles) }
+  for open in take opened.sorted_by(open => open.prefix) {
     OpenPile { prefix, page, full_pages } = take open
-    var pages = full_pages
+    if merged.last()?.prefix != prefix { merged.push(Pile { prefix, pages: [] }) }
+    edit pages = merged[merged.size - 1].pages
+    pages.append(full_pages)
     pages.push(page)
-    piles.push(Pile { prefix, pages })
   }
 
-  piles
+  merged
 }
 
 // A record's tail, and its first 16 bytes as two words, with zeros for any that it lacks.

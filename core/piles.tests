@@ -2,7 +2,7 @@ type Name = (List<u8>, Ending)
 
 fn names_in(take piles: Piles) -> List<Name> {
   var names = List<Name>()
-  for pile in piles.in_order() {
+  for pile in merge([piles]) {
     for page in pile.pages {
       var at = 0
       while at < page.used {
