@@ -3,6 +3,7 @@
 // answers for its neighbors too.
 
 import arrays
+import hint
 
 import ./endings { DigitCount, Ending, power_of_ten }
 import ./folding
@@ -29,6 +30,8 @@ pub type Matcher {
   // For each of those states, a row of bits that says which one, two or three more digits would end
   // in the last of them.
   rows: List<u8>,
+  // The state that each of the triples leads to from the start.
+  first_states: List<State>,
 }
 
 // Where a row's bits start, by the count of digits. The one for no digits is the state's own.
@@ -68,7 +71,7 @@ pub fn Matcher.new(numbers: [Int]) -> Matcher {
 
   add_fallbacks(edit nodes)
   steps = tabulate_steps(nodes)
-  Matcher { nodes, rows: tabulate_rows(steps), steps }
+  Matcher { nodes, rows: tabulate_rows(steps), first_states: tabulate_first_states(steps), steps }
 }
 
 // Fills in the steps that a trie lacks. A state's fallback is the one for its digits without the
@@ -101,6 +104,13 @@ fn tabulate_steps(nodes: [Node]) -> List<[State; 16]> {
   }
 
   steps
+}
+
+fn tabulate_first_states(steps: [[State; 16]]) -> List<State> {
+  var states: List<State> = [start]
+  states.reserve_exact(triples.size - 1)
+  for shorter in 0..triple_starts[3] { states.extend(steps[states[shorter]][..10]) }
+  states
 }
 
 // The bits for more digits are those for one fewer, from each of the ten next states in turn.
@@ -137,6 +147,19 @@ pub inline fn Matcher.bits_from(self, before: State, ending: Ending) -> u64 {
   number = ending.number
   state = @step_over(before, max(ending.digits - 3, 0), number / 1000)
   row_bits(@rows, state, row_starts[ending.digits] + number % 1000)
+}
+
+// The same, for an ending that follows no other digits.
+pub inline fn Matcher.bits_for(self, ending: Ending) -> u64 {
+  if ending.digits > 6 { return @bits_for_long(ending) }
+  number = u32(ending.number)
+  state = @first_states[triple_starts[max(ending.digits - 3, 0)] + number / 1000]
+  row_bits(@rows, state, row_starts[ending.digits] + number % 1000)
+}
+
+fn Matcher.bits_for_long(self, ending: Ending) -> u64 {
+  hint.no_inline()
+  @bits_from(start, ending)
 }
 
 // Returns the state after an ending that follows no other digits, or none if it has a barred
@@ -220,7 +243,7 @@ pub fn Matcher.for_folded_names(numbers: [Int]) -> Matcher {
   Matcher(numbers.filter(number => "{number}".bytes.any(digit => digit > '1')))
 }
 
-pub inline fn Matcher.bars(self, ending: Ending) -> Bool { (@bits_from(start, ending) & 1) == 1 }
+pub inline fn Matcher.bars(self, ending: Ending) -> Bool { (@bits_for(ending) & 1) == 1 }
 
 // Whether every ending in the run has a barred number.
 pub inline fn Matcher.bars_all(self, digits: DigitCount, run: Run) -> Bool {

@@ -51,6 +51,7 @@ test "the bits agree with scanning each name" (
   for step in 0..min(56, min(1000 - number % 1000, power_of_ten(digits) - number)) {
     ending = if digits == 0 { "" } else { (number + step).zero_pad(digits) }
     expect ((bits >> step) & 1 == 1) == (matcher.scan(prefix + ending) is none)
+    expect matcher.bars(Ending { digits, number: number + step }) == (matcher.scan(ending) is none)
     expect matcher.state_after(Ending { digits, number: number + step }) == matcher.scan(ending)
   }
 }

@@ -135,10 +135,11 @@ simd fn pack(pile: Pile, barred: Matcher) -> Section {
   writer.finish()
 }
 
-// The group that a tail with this hash was last put in.
-type Recent { hash: u64 = 0, group: Size = 0 }
+// The group that a tail was last put in. A tail that's too long for the two words has a hash in
+// them.
+type Recent { low: u64 = 0, high: u64 = 0, group: Int = -1, list: Int = -1 }
 
-const max_recent_bits = 15
+const max_recent_bits = 13
 
 // Gathers the endings of each stem that comes again while it's still remembered. So a popular stem
 // has few groups, and any stem may have several.
@@ -153,31 +154,33 @@ inline fn group_by_stem(pile: Pile, barred: Matcher, edit lists: List<List<Int>>
       (tail, ending) = page.read(edit at)
       if barred.bars(ending) { continue }
       code = code_of(ending)
-      hash = hash_of(tail)
-      edit recent = recents[Int(hash >> (64 - bits))]
-      if recent.hash == hash
-          and edit groups.get(recent.group) is some(group)
-          and group.tail == tail.bytes {
-        match group.endings {
-          :listed(list) => lists[list].push(code)
-          :one(first) => {
-            group.endings = :listed(lists.size)
-            lists.push([first, code])
-          }
-        }
+
+      // With its top bit set, a hash can't be taken for the words of a short tail.
+      is_long = tail.bytes.size >= 16
+      high = if is_long {
+        words.mix_bytes(tail.high, tail.bytes[16..]) | (1 << 63)
       } else {
-        recent = Recent { hash, group: groups.size }
+        tail.high
+      }
+
+      edit recent = recents[Int(words.mix(tail.low, high) >> (64 - bits))]
+      if ((recent.low ^ tail.low) | (recent.high ^ high)) != 0
+          or recent.group < 0
+          or (is_long and groups[recent.group].tail != tail.bytes) {
+        recent = Recent { low: tail.low, high, group: groups.size }
         groups.push(Group { tail: tail.bytes, endings: :one(code) })
+      } else if recent.list >= 0 {
+        lists[recent.list].push(code)
+      } else {
+        :one(first) = groups[recent.group].endings else panic("a group with no list has one ending")
+        recent.list = lists.size
+        groups[recent.group].endings = :listed(lists.size)
+        lists.push([first, code])
       }
     }
   }
 
   groups
-}
-
-inline fn hash_of(tail: Tail) -> u64 {
-  hash = words.mix(tail.low, tail.high)
-  if tail.bytes.size > 16 { words.mix_bytes(hash, tail.bytes[16..]) } else { hash }
 }
 
 // Appends a set for each length of ending that one stem's sorted codes have.

@@ -15,6 +15,13 @@ pub fn Filter.new(bits: Size) -> Filter { Filter { words: List.filled(bits / 64 
 
 pub inline fn Filter.add(edit self, mark: Mark) { @words[@word_for(mark)] |= bits_of(mark) }
 
+pub simd fn Filter.add_all(edit self, marks: [Mark]) {
+  for at, mark in marks {
+    if marks.get(at + 24) is some(later) { @prefetch(later) }
+    @add(mark)
+  }
+}
+
 // Adds every mark that has this place.
 pub fn Filter.fill(edit self, place: u64) { @words[@word_for(place)] = u64.max_value() }
 

@@ -37,23 +37,44 @@ type Candidate { key: Key, endings: Int, fits: Bool, start: Int, end: Int, slot:
 pub fn Index.new(take table: StemTable, barred: Matcher) -> Index {
   findings = parallel.filled_by(table.section_ends.size, section => survey(table, section))
   var candidates = findings.flat_map(found => found.candidates)
-  var rare = Filter(bits_per_mark * (findings.sum(found => found.marks.size) + candidates.size))
-  for found in findings {
-    for mark in found.marks { rare.add(mark) }
+  mark_count = findings.sum(found => found.marks.size) + candidates.size
+  var rare = Filter(bits_per_mark * mark_count), places = Places()
+  (popular, _) = parallel.both_complete(
+    () => hash_stems(table, edit candidates, edit places, barred),
+    () => {
+      for found in findings { rare.add_all(found.marks) }
+    },
+  )
+
+  for candidate in candidates {
+    if candidate.slot is none { rare.fill(candidate.key.hash) }
   }
 
+  Index { table, popular, places, rare }
+}
+
+// Gives a slot to each candidate that can have one.
+fn hash_stems(
+  table: StemTable,
+  edit candidates: [Candidate],
+  edit places: Places,
+  barred: Matcher,
+) -> PopularStems {
   // The most popular go first, so those that find their bucket full matter least.
   var popular = PopularStems(candidates.size), order = List.filled_by(candidates.size, at => at)
   order.sort_by_int(at => -candidates[at].endings)
   for at in order {
-    edit candidate = candidates[at]
-    if candidate.fits { candidate.slot = popular.add(candidate.key) }
-    if candidate.slot is none { rare.fill(candidate.key.hash) }
+    if candidates[at].fits { candidates[at].slot = popular.claim_slot(candidates[at].key) }
   }
 
-  var places = Places()
-  for candidate in candidates {
+  for at, candidate in candidates {
+    if candidates.get(at + 8) is some(later) {
+      table.bytes.prefetch(later.start)
+      popular.prefetch(later.slot else 0)
+    }
+
     slot = candidate.slot else continue
+    popular.set_key(slot, candidate.key)
     sets.each_in(table.bytes[candidate.start..candidate.end], set => {
       if set.digits <= max_short_digits {
         popular.add_short_set(slot, set)
@@ -63,13 +84,13 @@ pub fn Index.new(take table: StemTable, barred: Matcher) -> Index {
     })
   }
 
-  Index { table, popular, places, rare }
+  popular
 }
 
 simd fn survey(table: StemTable, section: Size) -> Findings {
   var found = Findings {}
   table.each_in(section, (stem, value, end) => {
-    key = Key(stem)
+    key = stem.key
     marks_before = found.marks.size
     var endings = 0
     sets.each_in(value, set => {
@@ -84,7 +105,7 @@ simd fn survey(table: StemTable, section: Size) -> Findings {
 
     if endings >= min_popular_endings {
       found.marks.truncate(marks_before)
-      fits = popular.can_hold(stem) and places.can_reach(end)
+      fits = popular.can_hold(stem.bytes) and places.can_reach(end)
       found.candidates.push(Candidate { key, endings, fits, start: end - value.size, end })
     }
   })

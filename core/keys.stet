@@ -7,23 +7,24 @@ pub data Key { low: u64, high: u64, hash: u64 }
 
 pub data Stem { bytes: [u8], key: Key }
 
-pub inline fn Key.new(stem: [u8]) -> Key {
-  var key = key_of(word_at(stem, 0), word_at(stem, 8), word_at(stem, 16), word_at(stem, 24))
-  if stem.size > 32 { key.hash = words.mix_bytes(key.hash, stem[32..]) }
-  key
+pub const row_size = 32
+
+pub inline fn Stem.new(bytes: [u8]) -> Stem {
+  stem_of(bytes, at => bytes[min(at, bytes.size)..].load_le64_padded())
 }
 
-pub inline fn Stem.new(bytes: [u8]) -> Stem { Stem { bytes, key: Key(bytes) } }
-
-// The same, for a stem that zeros follow in a row of 32 bytes.
+// The same, for a stem that starts a row, with zeros after it as far as `row_size`.
 pub inline fn Stem.of_row(row: [u8], size: Size) -> Stem {
-  key = key_of(row.load_le64(0), row.load_le64(8), row.load_le64(16), row.load_le64(24))
-  Stem { bytes: row[..size], key }
+  stem_of(row[..size], at => row.load_le64(at))
 }
 
-inline fn word_at(bytes: [u8], at: Size) -> u64 { bytes[min(at, bytes.size)..].load_le64_padded() }
+inline fn stem_of(bytes: [u8], word_at: fn(Int) -> u64) -> Stem {
+  (low, high) = (word_at(0), word_at(8))
+  var hash = words.mix(
+    low +% word_at(24) *% 0xc2b2_ae3d_27d4_eb4f,
+    high +% word_at(16) *% 0x1656_67b1_9e37_79f9,
+  )
 
-inline fn key_of(low: u64, high: u64, third: u64, fourth: u64) -> Key {
-  hash = words.mix(low +% fourth *% 0xc2b2_ae3d_27d4_eb4f, high +% third *% 0x1656_67b1_9e37_79f9)
-  Key { low, high, hash }
+  if bytes.size > row_size { hash = words.mix_bytes(hash, bytes[row_size..]) }
+  Stem { bytes, key: Key { low, high, hash } }
 }

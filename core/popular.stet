@@ -49,14 +49,18 @@ pub fn PopularStems.new(count: Size) -> PopularStems {
 pub fn can_hold(stem: [u8]) -> Bool { stem.size < 16 and not stem.has(0) }
 
 // Returns the stem's slot, or none if its bucket is full or already has the same tag.
-pub fn PopularStems.add(edit self, key: Key) -> Size? {
+pub fn PopularStems.claim_slot(edit self, key: Key) -> Size? {
   bucket = @bucket_for(key.hash)
   used = @tags[bucket].bit_width().ceil_div(8)
   if used == 8 or matches_in(@tags[bucket], key.hash) != 0 { return none }
   @tags[bucket] |= tag_of(key.hash) << (8 * used)
-  slot = 8 * bucket + used
+  8 * bucket + used
+}
+
+pub inline fn PopularStems.prefetch(self, slot: Size) { @lines.prefetch(slot) }
+
+pub fn PopularStems.set_key(edit self, slot: Size, key: Key) {
   @lines[slot] = Line { low: key.low, high: key.high }
-  slot
 }
 
 pub fn PopularStems.add_short_set(edit self, slot: Size, set: EndingSet) {

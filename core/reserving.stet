@@ -27,8 +27,7 @@ pub fn ReservedNames.new(take table: StemTable) -> ReservedNames {
 
   var filter = Filter(bits_per_name * count)
   for section in 0..table.section_ends.size {
-    table.each_in(section, (bytes, value, _) => {
-      stem = Stem(bytes)
+    table.each_in(section, (stem, value, _) => {
       sets.each_in(value, set => set.each_run(run => {
         for number in run.first..=run.last {
           filter.add(mark_of(stem, Ending { digits: set.digits, number }))

@@ -15,6 +15,8 @@
 import leb128
 import parallel
 
+import ./keys { Stem }
+
 const block_size = 16
 const long_size = 15
 const keys_fetched_together = 24
@@ -32,7 +34,10 @@ type Blocks { starts: List<Int> = [], keys: List<SortKey> = [] }
 // A stem's first 16 bytes. Where two keys differ, they're in the same order as their stems.
 type SortKey { high: u64, low: u64 }
 
-type Entry { shared: Size, rest: [u8], value: [u8] }
+type Entry { shared: Size, rest: [u8], rest_start: Int, value: [u8] }
+
+// The stem that a run of entries has come to, with zeros after it.
+type WholeStem { padded: List<u8> = [], size: Size = 0 }
 
 pub type Section { bytes: List<u8> = [], blocks: Blocks = Blocks {} }
 
@@ -50,7 +55,7 @@ pub fn Writer.add(edit self, stem: [u8], value: [u8]) {
     shared = stem.common_prefix(@previous).size
   }
 
-  put_entry(edit @section.bytes, Entry { shared, rest: stem[shared..], value })
+  put_entry(edit @section.bytes, shared, stem[shared..], value)
   @previous.truncate(shared)
   @previous.extend(stem[shared..])
   @count += 1
@@ -100,29 +105,42 @@ pub fn load(
 
 type CheckedSection { blocks: Blocks, last_stem: List<u8> }
 
-fn check_section(bytes: [u8], is_valid_value: pure fn([u8]) -> Bool) -> CheckedSection? {
+simd fn check_section(bytes: [u8], is_valid_value: pure fn([u8]) -> Bool) -> CheckedSection? {
   if bytes.is_empty() { return none }
-  var blocks = Blocks {}, stem = List<u8>(), at = 0, count = 0
+  var blocks = Blocks {}, stem = WholeStem {}, at = 0, count = 0
   while at < bytes.size {
     start = at
     entry = try read_entry(bytes, edit at)
-    replaced = try stem.slice(entry.shared, stem.size)
-    if count > 0 and not replaced.less(entry.rest) { return none }
     if count % block_size == 0 {
-      if entry.shared > 0 { return none }
+      if entry.shared > 0 or (count > 0 and not stem.bytes().less(entry.rest)) { return none }
       blocks.add(start, entry.rest)
-    } else if replaced.first() == entry.rest.first() {
-      // A search would miss a stem that doesn't share all that it could.
-      return none
+    } else {
+      // It has to differ at once, since a search would miss a stem that doesn't share all it could.
+      if entry.shared > stem.size or entry.rest.is_empty() { return none }
+      if (entry.shared < stem.size) & (entry.rest[0] <= stem.padded[entry.shared]) { return none }
     }
 
     if not is_valid_value(entry.value) { return none }
-    stem.truncate(entry.shared)
-    stem.extend(entry.rest)
+    stem.move_to(entry, bytes)
     count += 1
   }
 
-  CheckedSection { blocks, last_stem: stem }
+  CheckedSection { blocks, last_stem: copy stem.bytes() }
+}
+
+fn WholeStem.bytes(self) -> [u8] { @padded[..@size] }
+
+// Nearly every copy here has a fixed size, so that it needn't branch on the entry's.
+inline fn WholeStem.move_to(edit self, entry: Entry, bytes: [u8]) {
+  @size = entry.shared + entry.rest.size
+  if @padded.size < @size + keys.row_size { @padded.grow_to(@size + keys.row_size, 0) }
+  if entry.rest.size <= 32 and bytes.slice(entry.rest_start, entry.rest_start + 32) is some(row) {
+    @padded[entry.shared..entry.shared + 32].copy_from(row)
+  } else {
+    @padded[entry.shared..@size].copy_from(entry.rest)
+  }
+
+  @padded[@size..@size + keys.row_size].fill(0)
 }
 
 fn start_of(section_ends: [Size], section: Size) -> Size {
@@ -130,13 +148,12 @@ fn start_of(section_ends: [Size], section: Size) -> Size {
 }
 
 // Calls visit with each stem of a section, its value, and where that ends in the table's bytes.
-pub inline fn StemTable.each_in(self, section: Size, visit: fn([u8], [u8], Int)) {
-  var stem = List<u8>(), at: Int = start_of(@section_ends, section)
+pub inline fn StemTable.each_in(self, section: Size, visit: fn(Stem, [u8], Int)) {
+  var stem = WholeStem {}, at: Int = start_of(@section_ends, section)
   while at < @section_ends[section] {
     entry = read_entry(@bytes, edit at) else panic("a table's entries are whole")
-    stem.truncate(entry.shared)
-    stem.extend(entry.rest)
-    visit(stem, entry.value, at)
+    stem.move_to(entry, @bytes)
+    visit(Stem.of_row(stem.padded, stem.size), entry.value, at)
   }
 }
 
@@ -229,15 +246,15 @@ fn SortKey.is_below(self, other: SortKey) -> Bool {
   (@high < other.high) | ((@high == other.high) & (@low < other.low))
 }
 
-fn put_entry(edit out: List<u8>, entry: Entry) {
-  out.push(u8(min(entry.shared, long_size) * 16 + min(entry.rest.size, long_size)))
-  for size in [entry.shared, entry.rest.size] {
+fn put_entry(edit out: List<u8>, shared: Size, rest: [u8], value: [u8]) {
+  out.push(u8(min(shared, long_size) * 16 + min(rest.size, long_size)))
+  for size in [shared, rest.size] {
     if size >= long_size { leb128.put(edit out, u64(size - long_size)) }
   }
 
-  out.extend(entry.rest)
-  leb128.put(edit out, u64(entry.value.size))
-  out.extend(entry.value)
+  out.extend(rest)
+  leb128.put(edit out, u64(value.size))
+  out.extend(value)
 }
 
 // Reads the entry at a position, and moves past it. Returns none if no whole entry is there.
@@ -248,12 +265,13 @@ inline fn read_entry(bytes: [u8], edit at: Int) -> Entry? {
   if shared == long_size { shared += try read_size(bytes, edit at) }
   if rest_size == long_size { rest_size += try read_size(bytes, edit at) }
 
+  rest_start = at
   rest = try bytes.slice(at, at + rest_size)
   at += rest_size
   value_size = try read_size(bytes, edit at)
   value = try bytes.slice(at, at + value_size)
   at += value_size
-  Entry { shared: try Size.of(shared), rest, value }
+  Entry { shared: try Size.of(shared), rest, rest_start, value }
 }
 
 inline fn read_size(bytes: [u8], edit at: Int) -> Size? { Size.of(try leb128.read(bytes, edit at)) }

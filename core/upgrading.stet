@@ -12,7 +12,7 @@ pub fn upgrade(old_table: StemTable) -> StemTable? {
   var entries = List<Entry>()
   for section in 0..old_table.section_ends.size {
     old_table.each_in(section, (old_stem, value, _) => {
-      var stem = copy old_stem
+      var stem = copy old_stem.bytes
       folding.fold_in_place(edit stem)
       entries.push(Entry { stem, value })
     })
