@@ -6,11 +6,12 @@ import sorted/numbers
 import ./barred { Matcher }
 import ./endings { DigitCount, Ending, power_of_ten }
 import ./folding { fold }
-import ./piles { Pile, Piles, Tail }
+import ./piles { Page, Pile, Piles }
 import ./plain_names
 import ./runs { Run }
 import ./sets
 import ./stems { Section, StemTable }
+import ./tails { Tails }
 import ./words
 
 // A name is only copied as it's added. When every lane has a batch, they're all folded at once, on
@@ -18,10 +19,13 @@ import ./words
 pub type Collector { lanes: List<Lane> = [Lane {}], current: Size = 0 }
 
 // Each name in a batch is a byte for its size, and then its bytes.
-type Lane { batch: List<u8> = [], piles: Piles = Piles() }
+type Lane { batch: List<u8> = [], used: Size = 0, piles: Piles = Piles() }
 
 const lane_count = 8
 const batch_size = 128 * 1024
+
+// A batch has this much room after any name's start.
+const slack = 1 + plain_names.max_size
 
 pub fn Collector.new() -> Collector { Collector {} }
 
@@ -32,11 +36,13 @@ pub simd fn Collector.add(edit self, name: Str) {
     return
   }
 
-  end = lane.batch.size + 1 + name.size
-  lane.batch.push(u8(name.size))
-  lane.batch.extend(plain_names.load_row(name))
-  lane.batch.truncate(end)
-  if end >= batch_size { @next_lane() }
+  if lane.batch.size - lane.used < slack { lane.batch.grow_by(lane.batch.size + slack, 0) }
+  lane.batch.prefetch(lane.used + 256)
+  edit record = lane.batch[lane.used..lane.used + slack]
+  record[0] = u8(name.size)
+  plain_names.copy_to_row(name, edit record[1..])
+  lane.used += 1 + name.size
+  if lane.used >= batch_size { @next_lane() }
 }
 
 fn Collector.next_lane(edit self) {
@@ -50,7 +56,7 @@ fn Collector.fold_batches(edit self) { @lanes.parallel_each((_, edit lane) => la
 
 simd fn Lane.fold_batch(edit self) {
   var at = 0
-  while at < @batch.size {
+  while at < @used {
     name = @batch[at + 1..at + 1 + @batch[at]]
     if plain_names.read(name) is some(plain) {
       @piles.add_plain(plain)
@@ -61,7 +67,7 @@ simd fn Lane.fold_batch(edit self) {
     at += 1 + name.size
   }
 
-  @batch.clear()
+  @used = 0
 }
 
 fn add_any(edit to: Piles, name: Str) {
@@ -83,7 +89,7 @@ pub fn Collector.finish(take self, barred: Matcher) -> StemTable {
   for lane in take collector.lanes { all_piles.push(lane.piles) }
   for pile in take piles.merge(all_piles) { jobs.push(Job { pile }) }
   jobs.parallel_each((_, edit job) => {
-    if job.pile.take() is some(pile) { job.section = pack(pile, barred) }
+    job.section = pack(job.pile.prefix, group_by_stem(job.pile.pages.take(), barred), barred)
   })
 
   var sections = List<Section>()
@@ -91,39 +97,44 @@ pub fn Collector.finish(take self, barred: Matcher) -> StemTable {
   stems.join(sections)
 }
 
-// A pile is freed as soon as it has become a section.
-type Job { pile: Pile?, section: Section = stems.Writer().finish() }
+// A pile's pages are freed as they're read.
+type Job { pile: Pile, section: Section = stems.Writer().finish() }
 
 // An ending as one number, with a 1 before its digits. Codes sort by length and then by number.
 type Code = Int where it > 0
 
 fn code_of(ending: Ending) -> Code { power_of_ten(ending.digits) + ending.number }
 
-// Some of one stem's endings. Most stems have only one, which needs no list.
-type Group { tail: [u8], endings: Endings }
+// Each group has some of one stem's endings. Most have only one, which needs no list.
+type Groups { tails: Tails = Tails(), endings: List<Endings> = [], lists: List<List<Int>> = [] }
 type Endings = one(Code) | listed(Size)
 
-simd fn pack(pile: Pile, barred: Matcher) -> Section {
-  var lists = List<List<Int>>(), groups = group_by_stem(pile, barred, edit lists)
-  groups.sort_by(group => group.tail)
-
+simd fn pack(prefix: u16, take groups: Groups, barred: Matcher) -> Section {
+  Groups { tails, endings: all_endings, lists: all_lists } = take groups
+  var lists = all_lists, writer = stems.Writer()
   var stem = List<u8>(), value = List<u8>(), codes = List<Int>(), scratch = List<Run>()
-  stem.extend(pile.prefix.be_bytes().cut(0).0)
+  stem.extend(prefix.be_bytes().cut(0).0)
   prefix_size = stem.size
 
-  var writer = stems.Writer()
-  for at, group in groups {
-    // The tails are scattered now, so it pays to fetch them well ahead.
-    if groups.get(at + 16) is some(later) { later.tail.prefetch(0) }
-    match group.endings {
+  order = tails.sorted()
+  for at, ranked in order {
+    // The groups are scattered now, so it pays to fetch them well ahead.
+    if order.get(at + 16) is some(later) {
+      tails.prefetch_start(Int(later / 2))
+      all_endings.prefetch(Int(later / 2))
+      tails.prefetch_bytes(Int(order[at + 8] / 2))
+    }
+
+    group = Int(ranked / 2)
+    match all_endings[group] {
       :one(code) => codes.push(code)
       :listed(list) => codes.append(lists[list].take())
     }
 
-    if groups.get(at + 1) is some(next) and next.tail == group.tail { continue }
+    if ranked % 2 == 1 { continue }
     if codes.size > 1 { numbers.sort_ints(edit codes) }
     put_sets(edit value, codes, barred, edit scratch)
-    stem.extend(group.tail)
+    stem.extend(tails.get(group))
 
     // allow(slow-guard): it only compares the stem with the one before it.
     writer.add(stem, value)
@@ -143,12 +154,10 @@ const max_recent_bits = 13
 
 // Gathers the endings of each stem that comes again while it's still remembered. So a popular stem
 // has few groups, and any stem may have several.
-inline fn group_by_stem(pile: Pile, barred: Matcher, edit lists: List<List<Int>>) -> List<Group> {
-  from pile
-
-  bits = u64(pile.pages.sum(page => page.used) / 16).bit_width().clamp(1, max_recent_bits)
-  var groups = List<Group>(), recents = List.filled(1 << bits, Recent {})
-  for page in pile.pages {
+simd fn group_by_stem(take pages: List<Page>, barred: Matcher) -> Groups {
+  bits = u64(pages.sum(page => page.used) / 16).bit_width().clamp(1, max_recent_bits)
+  var groups = Groups {}, recents = List.filled(1 << bits, Recent {})
+  for page in take pages {
     var at = 0
     while at < page.used {
       (tail, ending) = page.read(edit at)
@@ -166,16 +175,17 @@ inline fn group_by_stem(pile: Pile, barred: Matcher, edit lists: List<List<Int>>
       edit recent = recents[Int(words.mix(tail.low, high) >> (64 - bits))]
       if ((recent.low ^ tail.low) | (recent.high ^ high)) != 0
           or recent.group < 0
-          or (is_long and groups[recent.group].tail != tail.bytes) {
-        recent = Recent { low: tail.low, high, group: groups.size }
-        groups.push(Group { tail: tail.bytes, endings: :one(code) })
+          or (is_long and groups.tails.get(recent.group) != tail.bytes) {
+        recent = Recent { low: tail.low, high, group: groups.endings.size }
+        groups.tails.push(tail)
+        groups.endings.push(:one(code))
       } else if recent.list >= 0 {
-        lists[recent.list].push(code)
+        groups.lists[recent.list].push(code)
       } else {
-        :one(first) = groups[recent.group].endings else panic("a group with no list has one ending")
-        recent.list = lists.size
-        groups[recent.group].endings = :listed(lists.size)
-        lists.push([first, code])
+        :one(first) = groups.endings[recent.group] else panic("a group with no list has one ending")
+        recent.list = groups.lists.size
+        groups.endings[recent.group] = :listed(groups.lists.size)
+        groups.lists.push([first, code])
       }
     }
   }

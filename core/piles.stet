@@ -44,6 +44,7 @@ pub fn Piles.new() -> Piles { Piles {} }
 // The record's header takes the place of the stem's first two bytes.
 pub inline fn Piles.add_plain(edit self, name: PlainName) {
   edit page = @piles[@pile_for(name.stem[0], name.stem[1])].page_with_room(slack)
+  page.bytes.prefetch(page.used + 128)
   edit record = page.bytes[page.used..page.used + slack]
   tail_end = max(name.stem_size, prefix_size)
   record[..plain_names.max_size].copy_from(name.stem)
@@ -116,6 +117,7 @@ pub data Tail { bytes: [u8], low: u64, high: u64 }
 pub inline fn Page.read(self, edit at: Int) -> (Tail, Ending) {
   from self
 
+  @bytes.prefetch(at + 512)
   record = @bytes[at..]
   digits = endings.DigitCount(record[0])
   var start = 2, size = Int(record[1])

@@ -70,10 +70,17 @@ pub inline fn read(name: [u8]) -> PlainName? {
 
 const no_bytes = [u8(0); 8]
 
-// Returns the name's bytes, with others after them that mean nothing. Its loads overlap, so that it
-// needn't branch on the size.
 pub inline fn load_row(name: [u8]) -> [u8; max_size] {
   var row = [u8(0); max_size]
+  copy_to_row(name, edit row)
+  row
+}
+
+// Leaves bytes after the name that mean nothing. Its loads overlap, so that it needn't branch on
+// the size.
+pub inline fn copy_to_row(name: [u8], edit row: [u8]) {
+  require row.size == max_size
+
   second = min(name.size - 4, 4)
   first_word = if second < 0 {
     name.load_le64_padded()
@@ -87,8 +94,6 @@ pub inline fn load_row(name: [u8]) -> [u8; max_size] {
     start = min(at, long.size - 8)
     row.store_le64(at, long.load_le64(start) >> (8 * (at - start) % 64))
   }
-
-  row
 }
 
 // Returns the name's last 8 bytes, or all that it has at the top of the word.
