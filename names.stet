@@ -100,7 +100,7 @@ simd fn Snapshot.check_any(self, name: Str) -> Verdict {
   hint.no_inline()
   folded = fold(name)
   if folded.is_empty() { return :blank }
-  is_allowed = @barred.state_after_folded(folded) is not none
+  is_allowed = not @barred.finds_in(folded)
   if not is_allowed and @barred.scan(name) is none { return :barred }
   (stem, ending) = endings.split(folded)
   @look_up(Stem(stem), ending, is_allowed)
@@ -117,26 +117,13 @@ inline fn Snapshot.look_up(self, stem: Stem, ending: Ending, is_allowed: Bool) -
 // If the name itself is free, it comes first. There are fewer only if the rules leave no more.
 pub simd fn Snapshot.suggest(self, name: Str, count: Size = 5) -> List<Text> {
   plain = plain_names.read(name) else return @suggest_any(name, count)
-  stem = Stem.of_row(plain.stem, plain.stem_size)
-  finder = @unavailable.finder(stem)
+  finder = @unavailable.finder(Stem.of_row(plain.stem, plain.stem_size))
+  if plain.has_other_digits or @barred.bars(plain.letters) { return @suggest_any(name, count) }
+
   wish = Wish.of_ascii(name, plain.written, @rules.max_length)
-  letters = plain.letters
-
-  // If a barred number shows up, only a scan can tell whether letters alone made it.
-  state = @barred.state_after(letters)
-  if plain.has_other_digits or state is none { return @suggest_any(name, count) }
-
-  var search = Search {
-    wish,
-    finder,
-    letters,
-    are_letters_allowed: true,
-    barred: @barred,
-    state_after_stem: state else 0,
-  }
-
-  row = spelling.row_of(name)
-  @list_free(edit search, count, number => spelling.spell_plain(wish, row, number))
+  row = spelling.row_of(plain.typed)
+  search = Search { wish, finder, letters: plain.letters, barred: @barred }
+  @list_free(search, count, ending => spelling.spell_plain(wish.stem, row, ending))
 }
 
 simd fn Snapshot.suggest_any(self, name: Str, count: Size) -> List<Text> {
@@ -147,25 +134,21 @@ simd fn Snapshot.suggest_any(self, name: Str, count: Size) -> List<Text> {
   folded = fold(wish.stem)
   if folded.is_empty() and wish.number is none { return [] }
   (stem, letters) = endings.split(folded)
-  finder = @unavailable.finder(Stem(stem))
-  state = @barred.state_after_folded(folded) else @barred.scan(wish.stem) else return []
-  var search = Search {
-    wish,
-    finder,
-    letters,
-    are_letters_allowed: not @barred.bars(letters),
-    barred: @barred,
-    state_after_stem: state,
+  var search = Search { wish, finder: @unavailable.finder(Stem(stem)), letters, barred: @barred }
+
+  // If the letters are as long as an ending can be, there may be more digits before them.
+  if @barred.finds_in(folded) or letters.digits == endings.max_digits {
+    search.scanned = @barred.scan(wish.stem) else return []
   }
 
-  @list_free(edit search, count, number => spelling.spell(wish, number))
+  @list_free(search, count, ending => spelling.spell(wish.stem, ending))
 }
 
 inline fn Snapshot.list_free(
   self,
-  edit search: Search,
+  take search: Search,
   count: Size,
-  spell: fn(Int) -> Text,
+  spell: fn(Ending) -> Text,
 ) -> List<Text> {
   var names = List<Text>()
   names.reserve_exact(5)
@@ -173,6 +156,6 @@ inline fn Snapshot.list_free(
     names.push(search.wish.stem)
   }
 
-  search.each_closest(count - names.size, number => names.push(spell(number)))
+  search.each_closest(count - names.size, ending => names.push(spell(ending)))
   names
 }

@@ -142,8 +142,6 @@ inline fn row_bits(rows: [u8], state: State, position: Size) -> u64 {
 // Returns a bit for this ending and each one after it, which is set if that ending completes a
 // barred number. Only the first 56 count, as far as the next thousand or the next length of ending.
 pub inline fn Matcher.bits_from(self, before: State, ending: Ending) -> u64 {
-  require ending.number >= 0
-
   number = ending.number
   state = @step_over(before, max(ending.digits - 3, 0), number / 1000)
   row_bits(@rows, state, row_starts[ending.digits] + number % 1000)
@@ -152,7 +150,7 @@ pub inline fn Matcher.bits_from(self, before: State, ending: Ending) -> u64 {
 // The same, for an ending that follows no other digits.
 pub inline fn Matcher.bits_for(self, ending: Ending) -> u64 {
   if ending.digits > 6 { return @bits_for_long(ending) }
-  number = u32(ending.number)
+  number = ending.number
   state = @first_states[triple_starts[max(ending.digits - 3, 0)] + number / 1000]
   row_bits(@rows, state, row_starts[ending.digits] + number % 1000)
 }
@@ -198,20 +196,16 @@ pub fn Matcher.scan(self, name: Str) -> State? {
   if is_barred { none } else { state }
 }
 
-// Returns the state at the end of a folded name, or none if it has a barred number's digits. Those
-// may all have been letters, which only `scan` can tell.
-pub fn Matcher.state_after_folded(self, folded: [u8]) -> State? {
+// Whether a folded name has a barred number's digits. They may all have been letters, which only
+// `scan` can tell.
+pub fn Matcher.finds_in(self, folded: [u8]) -> Bool {
   var state = start
   for byte in folded {
-    if byte.is_digit() {
-      state = @steps[state][byte - '0']
-      if state == @nodes.size { return none }
-    } else {
-      state = start
-    }
+    state = if byte.is_digit() { @steps[state][byte - '0'] } else { start }
+    if state == @nodes.size { return true }
   }
 
-  state
+  false
 }
 
 // If an ending completes a barred number, returns all the endings of its length that do so with the

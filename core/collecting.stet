@@ -40,7 +40,7 @@ pub simd fn Collector.add(edit self, name: Str) {
   lane.batch.prefetch(lane.used + 256)
   edit record = lane.batch[lane.used..lane.used + slack]
   record[0] = u8(name.size)
-  plain_names.copy_to_row(name, edit record[1..])
+  plain_names.each_word(name, (at, word) => record.store_le64(1 + at, word))
   lane.used += 1 + name.size
   if lane.used >= batch_size { @next_lane() }
 }

@@ -3,18 +3,24 @@
 // The split comes after folding, so "Hero7" has the stem "her" and the ending "07", as "Her07"
 // does.
 
+import arrays
+
 // An Int holds any number of 18 digits. In a longer one, the leading digits belong to the stem.
 pub const max_digits = 18
 
 pub type DigitCount = Int where 0 <= it <= max_digits
 
+pub type Number = Int where 0 <= it < 1_000_000_000_000_000_000
+
 // The count of digits keeps 7, 07 and 007 apart. A name with no ending has the number 0, in no
 // digits.
-pub data Ending { digits: DigitCount, number: Int }
+pub data Ending { digits: DigitCount, number: Number }
 
-const powers_of_ten: List<Int> = List.filled_by(max_digits + 1, digits => 10.pow(digits))
+pub type Power = Int where 1 <= it <= 1_000_000_000_000_000_000
 
-pub fn power_of_ten(digits: DigitCount) -> Int { powers_of_ten[digits] }
+const powers_of_ten: [Power; max_digits + 1] = arrays.filled_by(digits => Power(10.pow(digits)))
+
+pub fn power_of_ten(digits: DigitCount) -> Power { powers_of_ten[digits] }
 
 // With `added_zeros`, it splits the name as if that many zeros came after it.
 pub fn split(name: [u8], added_zeros: DigitCount = 0) -> ([u8], Ending) {

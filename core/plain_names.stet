@@ -12,7 +12,11 @@ const max_digits = 8
 
 pub type StemSize = Int where 0 <= it <= max_size
 
+type PlainDigits = Int where 0 <= it <= max_digits
+
 pub data PlainName {
+  // The name as it was typed, and then bytes that mean nothing.
+  typed: [u8; max_size],
   // The folded stem, and then zeros.
   stem: [u8; max_size],
   stem_size: StemSize,
@@ -47,7 +51,8 @@ pub inline fn read(name: [u8]) -> PlainName? {
   written_digits = u64(masks.bitmask_x32(k => typed[k] -% '0' < 10))
   stem_size = StemSize((~digits & inside).bit_width())
   written_start = (~written_digits & inside).bit_width()
-  if name.size - stem_size > max_digits { return none }
+  digit_count = try PlainDigits.of(name.size - stem_size)
+  written_count = PlainDigits(name.size - written_start)
 
   var stem = [u8(0); max_size]
   for k in 0..max_size {
@@ -56,14 +61,15 @@ pub inline fn read(name: [u8]) -> PlainName? {
 
   values = digit_values(last_word(name, typed))
   PlainName {
+    typed,
     stem,
     stem_size,
-    ending: parse_ending(values, name.size - stem_size),
+    ending: parse_ending(values, digit_count),
     letters: parse_ending(
-      values <<% (8 * (name.size - written_start) % 64),
-      written_start - stem_size,
+      values.rotate_left(8 * written_count),
+      PlainDigits(digit_count - written_count),
     ),
-    written: parse_ending(values, name.size - written_start),
+    written: parse_ending(values, written_count),
     has_other_digits: written_digits.trailing_zeros() < written_start,
   }
 }
@@ -72,15 +78,13 @@ const no_bytes = [u8(0); 8]
 
 pub inline fn load_row(name: [u8]) -> [u8; max_size] {
   var row = [u8(0); max_size]
-  copy_to_row(name, edit row)
+  each_word(name, (at, word) => row.store_le64(at, word))
   row
 }
 
-// Leaves bytes after the name that mean nothing. Its loads overlap, so that it needn't branch on
-// the size.
-pub inline fn copy_to_row(name: [u8], edit row: [u8]) {
-  require row.size == max_size
-
+// Calls visit with each word of a row that starts with the name. The bytes after the name mean
+// nothing. The loads overlap, so that it needn't branch on the size.
+pub inline fn each_word(name: [u8], visit: fn(Int, u64)) {
   second = min(name.size - 4, 4)
   first_word = if second < 0 {
     name.load_le64_padded()
@@ -88,11 +92,11 @@ pub inline fn copy_to_row(name: [u8], edit row: [u8]) {
     u64(name.load_le32(0)) | (u64(name.load_le32(second)) << (8 * second))
   }
 
-  row.store_le64(0, first_word)
+  visit(0, first_word)
   long = if name.size >= 8 { name } else { no_bytes[..] }
   for at in 8..max_size by 8 {
     start = min(at, long.size - 8)
-    row.store_le64(at, long.load_le64(start) >> (8 * (at - start) % 64))
+    visit(at, long.load_le64(start) >> (8 * (at - start) % 64))
   }
 }
 
@@ -114,9 +118,7 @@ inline fn digit_values(word: u64) -> u64 {
 }
 
 // Reads the digits' values at the top of a word. Each product adds up pairs of neighboring groups.
-inline fn parse_ending(values: u64, digits: Int) -> Ending {
-  require 0 <= digits <= max_digits
-
+inline fn parse_ending(values: u64, digits: PlainDigits) -> Ending {
   ones = values & ~byte_masks[max_digits - digits]
   twos = ((ones *% ((10 << 8) + 1)) >> 8) & 0x00ff_00ff_00ff_00ff
   fours = ((twos *% ((100 << 16) + 1)) >> 16) & 0x0000_ffff_0000_ffff

@@ -2,6 +2,8 @@
 // window of bits at a time, and jumps over each stretch of taken ones and each block of barred
 // ones.
 
+part nearby
+
 import hint
 
 import ./barred { Matcher, State }
@@ -19,10 +21,10 @@ pub data Search {
   // is "b" and a number from 11100 to 11199.
   finder: Finder,
   letters: Ending,
-  // Whether those digits are free of barred numbers.
-  are_letters_allowed: Bool,
   barred: read Matcher,
-  state_after_stem: State,
+  // The matcher's state after the wish's stem, if it has been scanned. It has to be if the letters
+  // spell a barred number by themselves, since a folded ending then seems barred when it isn't.
+  scanned: State? = none,
 }
 
 // The next free numbers on one side of the target, each as twice its distance. The first that's odd
@@ -43,12 +45,23 @@ pub inline fn Search.is_stem_free(edit self, max_length: Size) -> Bool {
   (@wish.highest >= 0 or @wish.stem.char_count() <= max_length) and not @finder.has(@letters)
 }
 
-// Calls visit with up to `count` free numbers, closest first. Of two that are equally close, the
+// Calls visit with up to `count` free endings, closest first. Of two that are equally close, the
 // higher comes first. A wish with no number counts up from 1.
-pub inline fn Search.each_closest(edit self, count: Size, visit: fn(Int)) {
+pub inline fn Search.each_closest(take self, count: Size, visit: fn(Ending)) {
+  if @nearby(count) is some((digits, numbers)) {
+    for k in 0..count { visit(Ending { digits, number: numbers[k] }) }
+  } else {
+    // Only this copy has to be in memory.
+    Search { ..self }.each_at_any_distance(count, visit)
+  }
+}
+
+simd fn Search.each_at_any_distance(take self, count: Size, visit: fn(Ending)) {
+  hint.no_inline()
   if @wish.highest < 0 { return }
   target = @wish.number else 1
-  var (above, below) = @sides_around(target)
+  var above = unsearched(0), below = exhausted
+  if @wish.number is not none { below = unsearched(max(target - @wish.highest, 1)) }
   var left = count, next_above = 0, next_below = 0
   while left > 0 {
     (up, down) = (above[next_above], below[next_below])
@@ -57,7 +70,8 @@ pub inline fn Search.each_closest(edit self, count: Size, visit: fn(Int)) {
     is_up = (up & ~1) <= down
     closest = if is_up { up } else { down }
     if (closest & 1) == 0 {
-      visit(target + (if is_up { up >> 1 } else { -(down >> 1) }))
+      number = target + (if is_up { up >> 1 } else { -(down >> 1) })
+      visit(Ending { digits: @wish.digits_for(number), number })
       next_above += Int(is_up)
       next_below += Int(not is_up)
       left -= 1
@@ -69,26 +83,6 @@ pub inline fn Search.each_closest(edit self, count: Size, visit: fn(Int)) {
       (below, next_below) = (@side_up_to(target - down / 2, target), 0)
     }
   }
-}
-
-// One look nearly always finds all that's wanted, so it's shared between the two sides.
-inline fn Search.sides_around(edit self, target: Int) -> (Side, Side) {
-  if target > @wish.highest { return (exhausted, unsearched(target - @wish.highest)) }
-
-  digits = @wish.digits_for(target)
-  if @wish.number is not none and @in_crowd(digits, target) is some((crowd, position)) {
-    return (
-      @listed_above(crowd, position, digits, target),
-      @listed_below(crowd, position, digits, target),
-    )
-  }
-
-  start = max(target - window_size / 2, @floor_of(target, digits))
-  end = min(start + window_size, ceiling_of(target, digits))
-  free = @free_bits(digits, start, end)
-  above = side_above(free >> (target - start), target, end, target)
-  if @wish.number is none { return (above, exhausted) }
-  (above, side_below(free & low_bits(target - start), start, target, target))
 }
 
 // Searches up from this number, until it finds a free one or a crowd's list.
@@ -103,7 +97,7 @@ simd fn Search.side_from(edit self, first: Int, target: Int) -> Side {
 
     end = min(start + window_size, ceiling_of(start, digits))
     free = @free_bits(digits, start, end)
-    if free != 0 { return side_above(free, start, end, target) }
+    if free != 0 { return side_of(free, start - target, end - start) }
 
     offset = @offset_for(digits)
     gap = @set_near(digits, start).gap_from(offset + end) - offset
@@ -127,7 +121,9 @@ simd fn Search.side_up_to(edit self, last: Int, target: Int) -> Side {
 
     start = max(end - window_size, @floor_of(end - 1, digits))
     free = @free_bits(digits, start, end)
-    if free != 0 { return side_below(free, start, end, target) }
+    if free != 0 {
+      return side_of(free.reverse_bits() >> (64 - (end - start)), target - end + 1, end - start)
+    }
 
     offset = @offset_for(digits)
     gap = @set_near(digits, start).gap_up_to(offset + start - 1) - offset
@@ -136,14 +132,6 @@ simd fn Search.side_up_to(edit self, last: Int, target: Int) -> Side {
   }
 
   exhausted
-}
-
-inline fn side_above(free: u64, start: Int, end: Int, target: Int) -> Side {
-  side_of(free, start - target, end - start)
-}
-
-inline fn side_below(free: u64, start: Int, end: Int, target: Int) -> Side {
-  side_of((free.reverse_bits() >> 1) >> (63 - (end - start)), target - end + 1, end - start)
 }
 
 // The window's lowest bit is at the given distance, and its others lead away from the target.
@@ -158,10 +146,9 @@ inline fn side_of(free: u64, distance: Int, width: Int) -> Side {
   side
 }
 
-// A crowd's list leaves out whatever is barred once it's folded. That's too much if the stem's
-// letters spell a barred number by themselves.
+// A crowd's list leaves out whatever is barred once it's folded, which may be too much.
 inline fn Search.in_crowd(self, digits: DigitCount, number: Int) -> (read Crowd, Size)? {
-  if @letters.digits + digits > max_digits or not @are_letters_allowed { return none }
+  if not @folds_simply(digits) { return none }
   ending = @folded_ending(digits, number)
   crowd = try @finder.crowd_for(ending.digits)
   (crowd, try crowd.position_of(ending.number))
@@ -216,14 +203,27 @@ inline fn ceiling_of(number: Int, digits: DigitCount) -> Int {
 
 // Returns a bit for each number in a window, which is set if it's free.
 inline fn Search.free_bits(edit self, digits: DigitCount, start: Int, end: Int) -> u64 {
-  barred = @barred.bits_from(@state_after_stem, Ending { digits, number: start })
   taken = if @letters.digits + digits <= max_digits {
     @finder.bits_from(@folded_ending(digits, start))
   } else {
     @set_of_longer_stem(digits).bits_from(@offset_for(digits) + start)
   }
 
-  ~(taken | barred) & low_bits(end - start)
+  ~(taken | @barred_bits(digits, start)) & low_bits(end - start)
+}
+
+// Whether the letters and this many digits are one ending, which is barred only if the name is.
+inline fn Search.folds_simply(self, digits: DigitCount) -> Bool {
+  @letters.digits + digits <= max_digits and @scanned is none
+}
+
+inline fn Search.barred_bits(self, digits: DigitCount, start: Int) -> u64 {
+  if @folds_simply(digits) { return @barred.bits_for(@folded_ending(digits, start)) }
+  @barred.bits_from(@state_after_stem(), Ending { digits, number: start })
+}
+
+inline fn Search.state_after_stem(self) -> State {
+  @scanned else @barred.state_after(@letters) else panic("barred letters have been scanned")
 }
 
 // Returns a set of endings that are taken, which has all those in this number's thousand.
@@ -237,9 +237,8 @@ inline fn Search.set_near(edit self, digits: DigitCount, number: Int) -> EndingS
 
 // Returns the block of barred endings around this one, if it's barred.
 inline fn Search.block_around(self, digits: DigitCount, number: Int) -> Run? {
-  ending = Ending { digits, number }
-  if (@barred.bits_from(@state_after_stem, ending) & 1) == 0 { return none }
-  @barred.block_around(@state_after_stem, ending)
+  if (@barred_bits(digits, number) & 1) == 0 { return none }
+  @barred.block_around(@state_after_stem(), Ending { digits, number })
 }
 
 inline fn Search.folded_ending(self, digits: DigitCount, number: Int) -> Ending {

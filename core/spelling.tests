@@ -1,8 +1,8 @@
-fn expect_spelled(stem: Str, min_digits: endings.DigitCount, number: Int) {
-  wish = Wish { stem, number, min_digits, highest: number }
-  expected = "{stem}{number.zero_pad(min_digits)}"
-  expect spell(wish, number) == expected
-  expect spell_plain(wish, row_of("{stem}7"), number) == expected
+fn expect_spelled(stem: Str, min_digits: Int, number: Int) {
+  written = number.zero_pad(min_digits)
+  ending = Ending { digits: written.size, number }
+  expect spell(stem, ending) == stem + written
+  expect spell_plain(stem, row_of(plain_names.load_row("{stem}7")), ending) == stem + written
 }
 
 test "every group of four digits is spelled right, in both places" {

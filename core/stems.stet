@@ -19,12 +19,14 @@ import ./keys { Stem }
 
 const block_size = 16
 const long_size = 15
-const keys_fetched_together = 24
+const group_size = 32
 
 pub type StemTable {
   pub readonly bytes: List<u8> = [],
   pub readonly section_ends: List<Size> = [],
   blocks: Blocks = Blocks {},
+  // The key of each group of blocks, and then of each group of those, until few are left.
+  levels: List<List<SortKey>> = [],
 }
 
 // Where each block starts, and its first stem's sort key. These are kept apart, so that a binary
@@ -75,6 +77,7 @@ pub fn join(take sections: List<Section>) -> StemTable {
     table.section_ends.push(table.bytes.size)
   }
 
+  table.levels = levels_above(table.blocks.keys)
   table
 }
 
@@ -100,6 +103,7 @@ pub fn load(
     previous = last_stem
   }
 
+  table.levels = levels_above(table.blocks.keys)
   table
 }
 
@@ -173,7 +177,7 @@ fn Blocks.extend(edit self, more: Blocks, offset: Size) {
 }
 
 // Returns a stem's value, without putting together any of the stems that it passes.
-pub fn StemTable.get(self, stem: [u8]) -> [u8]? {
+pub simd fn StemTable.get(self, stem: [u8]) -> [u8]? {
   from self
 
   block = try @block_for(stem)
@@ -202,32 +206,56 @@ pub fn StemTable.get(self, stem: [u8]) -> [u8]? {
 }
 
 // Returns the only block that could have the stem, or none if there are no blocks.
-fn StemTable.block_for(self, stem: [u8]) -> Size? {
+inline fn StemTable.block_for(self, stem: [u8]) -> Size? {
   key = sort_key(stem)
   if @blocks.keys.is_empty() { return none }
 
-  // This search has no branch to mispredict, and fetches both of the keys that it might read next.
-  // When few are left, it fetches them all.
-  var block = 0, left = @blocks.keys.size, is_fetched = false
+  var group = 0, blocks_each = group_size.pow(@levels.size)
+  for keys in reverse @levels {
+    group = @search_group(keys, group, blocks_each, key, stem)
+    blocks_each /= group_size
+  }
+
+  for k in 0..=group_size by 8 { @blocks.starts.prefetch(group * group_size + k) }
+  @search_group(@blocks.keys, group, 1, key, stem)
+}
+
+// Returns the position of a group's last key that isn't after the stem, or else of its first. It
+// fetches them all at once, and has no branch to mispredict.
+inline fn StemTable.search_group(
+  self,
+  keys: [SortKey],
+  group: Int,
+  blocks_each: Int,
+  key: SortKey,
+  stem: [u8],
+) -> Size {
+  var position = group * group_size, left = min(keys.size - position, group_size)
+  for k in 0..group_size by 4 { keys.prefetch(position + k) }
   while left > 1 {
     half = left / 2
-    if left > keys_fetched_together {
-      @blocks.keys.prefetch(block + half / 2)
-      @blocks.keys.prefetch(block + half + half / 2)
-    } else if not is_fetched {
-      for k in 0..=keys_fetched_together by 4 { @blocks.keys.prefetch(block + k) }
-      for k in 0..=keys_fetched_together by 8 { @blocks.starts.prefetch(block + k) }
-      is_fetched = true
+    other = keys[position + half]
+    var is_before = key.is_below(other)
+    if key == other {
+      is_before = stem.less(@first_stem((position + half) * blocks_each))
     }
 
-    other = @blocks.keys[block + half]
-    var is_before = key.is_below(other)
-    if key == other { is_before = stem.less(@first_stem(block + half)) }
-    block += half * Int(not is_before)
+    position += half * Int(not is_before)
     left -= half
   }
 
-  block
+  position
+}
+
+fn levels_above(block_keys: [SortKey]) -> List<List<SortKey>> {
+  var levels = List<List<SortKey>>(), blocks_each = group_size
+  while blocks_each < block_keys.size {
+    count = block_keys.size.ceil_div(blocks_each)
+    levels.push(List.filled_by(count, at => block_keys[at * blocks_each]))
+    blocks_each *= group_size
+  }
+
+  levels
 }
 
 fn StemTable.first_stem(self, block: Size) -> [u8] {

@@ -82,3 +82,11 @@ test "sections have to be whole, in order and not empty" {
   section_ends: List<Size> = each([], [3], [2, 6], [3, 3, 6], [0, 6], [7, 6], [3, 7])
   expect load(a + b, section_ends, _ => true) is none
 }
+
+test "a table with two levels above its blocks finds each stem, and none between them" {
+  prefix = "x".repeat(each(0, 16))
+  stem_of = List.filled_by(40_000, i => copy "{prefix}{i.zero_pad(5)}".bytes)
+  table = table_of(List.filled_by(20_000, i => stem_of[2 * i + 1]))
+  expect table.levels.size == 2
+  for i in 0..stem_of.size by 7 { expect (table.get(stem_of[i]) is none) == (i % 2 == 0) }
+}

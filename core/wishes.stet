@@ -1,12 +1,12 @@
 // Reads the name that a player typed as a stem and the range of numbers that may follow it.
 
-import ./endings { DigitCount, Ending, max_digits, power_of_ten }
+import ./endings { DigitCount, Ending, Number, max_digits, power_of_ten }
 
 pub data Wish {
   // The name without its last digits, spelled as it was typed.
   stem: Str,
   // The number that was typed, which may be too long to use.
-  number: Int?,
+  number: Number?,
   // Shorter numbers are padded with zeros to this many digits.
   min_digits: DigitCount,
   // The highest number that fits in the length limit, or -1 if none does.
@@ -33,7 +33,7 @@ pub fn Wish.new(name: Str, max_length: Size) -> Wish {
 // The same, for a name in ASCII whose last digits, and no more, are known to be `typed`.
 pub inline fn Wish.of_ascii(name: Str, typed: Ending, max_length: Size) -> Wish {
   stem = name[..name.size - typed.digits]
-  is_padded = typed.number < power_of_ten(typed.digits) / 10
+  is_padded = (typed.digits > 0) & (typed.number < power_of_ten(max(typed.digits - 1, 0)))
   Wish.of_parts(stem, typed, is_padded, spare: max_length - stem.size)
 }
 
