@@ -264,3 +264,13 @@ test "names that fill every lane's batch, and more, are all kept" {
   expect names.all(name => snapshot.check(name) == :taken)
   expect snapshot.check("Ace_of_the_long_names_1") == :free
 }
+
+test "the first free number is found, however many short ones are taken" {
+  taken = each(9, 10, 68, 100, 999, 1050, 10_000, 10_001)
+  var builder = Builder(Rules { max_length: 9, barred: [69, 101] })
+  for number in 0..taken { builder.add_taken("x{number}") }
+  snapshot = builder.finish()
+  expect snapshot.suggest(each("x5", "x8"), 1) == ["x{taken}"]
+  expect snapshot.suggest("x{taken + 3}", 40).has("x{taken}")
+  expect snapshot.suggest("x005", 6)[5] == "x008" and snapshot.suggest("xo5", 6)[5] == "xo8"
+}

@@ -26,7 +26,7 @@ pub type Index {
 }
 
 const min_popular_endings = 8
-const bits_per_mark = 12
+const bits_per_mark = 10
 
 // What one section adds to the index.
 type Findings { marks: List<Mark> = [], candidates: List<Candidate> = [] }
@@ -75,7 +75,9 @@ fn hash_stems(
 
     slot = candidate.slot else continue
     popular.set_key(slot, candidate.key)
-    sets.each_in(table.bytes[candidate.start..candidate.end], set => {
+    value = table.bytes[candidate.start..candidate.end]
+    popular.set_full_below(slot, full_below(value, barred))
+    sets.each_in(value, set => {
       if set.digits <= max_short_digits {
         popular.add_short_set(slot, set)
       } else {
@@ -85,6 +87,22 @@ fn hash_stems(
   }
 
   popular
+}
+
+// Returns the lowest number that's free for a stem with these sets, but stops looking at 10,000.
+fn full_below(value: [u8], barred: Matcher) -> u16 {
+  var start = 0
+  for digits in 1..=4 {
+    set = sets.find(value, digits)
+    while start < endings.power_of_ten(digits) {
+      end = min(start.round_down(50) + 50, endings.power_of_ten(digits))
+      free = ~(set.bits_from(start) | barred.bits_for(Ending { digits, number: start }))
+      if start + free.trailing_zeros() < end { return u16(start + free.trailing_zeros()) }
+      start = end
+    }
+  }
+
+  u16(start)
 }
 
 simd fn survey(table: StemTable, section: Size) -> Findings {
@@ -154,6 +172,11 @@ pub inline fn Finder.bits_from(edit self, ending: Ending) -> u64 {
   }
 
   @set_near(ending).bits_from(ending.number)
+}
+
+// Every number below this one is taken or barred, if it's written with no leading zero.
+pub inline fn Finder.full_below(self) -> Int {
+  if @slot is some(slot) { @index.popular.full_below(slot) } else { 0 }
 }
 
 pub inline fn Finder.crowd_for(self, digits: DigitCount) -> read Crowd? {

@@ -30,8 +30,9 @@ type Line {
   places: [Place; in_line_count] = [nowhere; in_line_count],
 }
 
-// Where the bits for each short length start.
+// Where the bits for each short length start. The last two bytes hold `full_below` instead.
 const short_starts: [u8; max_short_digits + 1] = [0, 1, 11]
+const full_below_at = 14
 
 const stems_per_bucket = 5
 
@@ -102,6 +103,15 @@ pub inline fn PopularStems.short_bits(self, slot: Size, ending: Ending) -> u64 {
   position = short_starts[ending.digits] + ending.number
   at = min(position / 8, 8)
   @lines[slot].short_endings.load_le64(at) >> (position - 8 * at)
+}
+
+// Every number below this one is taken or barred, if it's written with no leading zero.
+pub inline fn PopularStems.full_below(self, slot: Size) -> u16 {
+  @lines[slot].short_endings.load_le16(full_below_at)
+}
+
+pub fn PopularStems.set_full_below(edit self, slot: Size, number: u16) {
+  @lines[slot].short_endings.store_le16(full_below_at, number)
 }
 
 pub inline fn PopularStems.place_of(self, slot: Size, digits: DigitCount) -> Place {

@@ -88,7 +88,7 @@ simd fn Search.each_at_any_distance(take self, count: Size, visit: fn(Ending)) {
 // Searches up from this number, until it finds a free one or a crowd's list.
 simd fn Search.side_from(edit self, first: Int, target: Int) -> Side {
   hint.no_inline()
-  var start = first
+  var start = max(first, @full_below())
   while start <= @wish.highest {
     digits = @wish.digits_for(start)
     if @in_crowd(digits, start) is some((crowd, position)) {
@@ -112,7 +112,7 @@ simd fn Search.side_from(edit self, first: Int, target: Int) -> Side {
 simd fn Search.side_up_to(edit self, last: Int, target: Int) -> Side {
   hint.no_inline()
   var end = last + 1
-  while end > 0 {
+  while end > @full_below() {
     digits = @wish.digits_for(end - 1)
     if @in_crowd(digits, end - 1) is some((crowd, position)) {
       is_free = crowd.items[position] == 2 * (@offset_for(digits) + end - 1)
@@ -190,6 +190,12 @@ inline fn Search.listed_below(
 
   side[side_size - 1] |= 1
   side
+}
+
+// A popular stem has no short number left, and this spares finding that out for each length.
+inline fn Search.full_below(self) -> Int {
+  is_bare = @letters.digits == 0 and @wish.min_digits == 1 and @scanned is none
+  if is_bare { @finder.full_below() } else { 0 }
 }
 
 // A window stays within one thousand, and one length of ending.
