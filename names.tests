@@ -265,6 +265,17 @@ test "names that fill every lane's batch, and more, are all kept" {
   expect snapshot.check("Ace_of_the_long_names_1") == :free
 }
 
+// "xl" and two digits is x100 to x199, so x200 being free says nothing of "xl100".
+test "a free ending just past a wish's part of a crowd isn't offered" {
+  var builder = Builder(Rules { max_length: 9 })
+  for number in 100..900 {
+    if number != 200 { builder.add_taken("x{number}") }
+  }
+
+  builder.add_taken("xl100")
+  expect builder.finish().suggest("xl95", 1) == ["xl101"]
+}
+
 test "the first free number is found, however many short ones are taken" {
   taken = each(9, 10, 68, 100, 999, 1050, 10_000, 10_001)
   var builder = Builder(Rules { max_length: 9, barred: [69, 101] })

@@ -163,10 +163,13 @@ inline fn Search.listed_above(
   target: Int,
 ) -> Side {
   offset = @offset_for(digits)
-  limit = 2 * (offset + power_of_ten(digits)) + 1
+  end = 2 * (offset + power_of_ten(digits))
   items = crowd.items[position..position + side_size]
   var side = exhausted
-  for k in 0..side_size { side[k] = min(items[k], limit) - 2 * (offset + target) }
+  for k in 0..side_size {
+    side[k] = (if items[k] < end { items[k] } else { end + 1 }) - 2 * (offset + target)
+  }
+
   side[side_size - 1] |= 1
   side
 }
