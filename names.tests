@@ -285,3 +285,13 @@ test "the first free number is found, however many short ones are taken" {
   expect snapshot.suggest("x{taken + 3}", 40).has("x{taken}")
   expect snapshot.suggest("x005", 6)[5] == "x008" and snapshot.suggest("xo5", 6)[5] == "xo8"
 }
+
+test "a forged bitmap that runs past the last ending is safe to load and search" {
+  last = 999_999_999_999_999_999
+  set = concat([[0xb8, 0x10], u64(last).le_bytes(), List.filled(33, u8(0xff))])
+  section = concat([[0x01], "x", [u8(set.size)], set])
+  table = concat([[1, u8(section.size)], section])
+  snapshot = Snapshot.from_bytes(with_checksum(concat(["NAMS", [2, 30, 0], table, table])))
+  expect snapshot.check("x{last}") == :reserved
+  expect snapshot.suggest("x{last}", 1) == ["x{last - 1}"]
+}

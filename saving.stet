@@ -37,6 +37,11 @@ LoadError is Shown {
 // The same rules and names always give the same bytes, whatever order the names were added in.
 pub fn Snapshot.to_bytes(self) -> List<u8> {
   var out = concat([magic, [version]])
+
+  // With room for all of it, the large table is copied only once.
+  header_size = leb128.max_size * (@rules.barred.size + 3)
+  out.reserve_exact(header_size + room_for(@unavailable.table) + room_for(@reserved.table))
+
   leb128.put(edit out, u64(@rules.max_length))
   leb128.put(edit out, u64(@rules.barred.size))
   for number in @rules.barred { leb128.put(edit out, u64(number)) }
@@ -46,14 +51,13 @@ pub fn Snapshot.to_bytes(self) -> List<u8> {
   out
 }
 
+fn room_for(table: StemTable) -> Int {
+  leb128.max_size * (table.section_ends.size + 1) + table.bytes.size
+}
+
 fn put_table(edit out: List<u8>, table: StemTable) {
   leb128.put(edit out, u64(table.section_ends.size))
-  var start = 0
-  for end in table.section_ends {
-    leb128.put(edit out, u64(end - start))
-    start = end
-  }
-
+  for section in 0..table.section_ends.size { leb128.put(edit out, u64(table.size_of(section))) }
   out.extend(table.bytes)
 }
 

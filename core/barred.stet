@@ -8,6 +8,7 @@ import hint
 import ./endings { DigitCount, Ending, power_of_ten }
 import ./folding
 import ./runs { Run }
+import ./words
 
 // Stands for the longest start of a barred number that the digits so far end with.
 pub type State = Size
@@ -35,11 +36,11 @@ pub type Matcher {
 }
 
 // Where a row's bits start, by the count of digits. The one for no digits is the state's own.
-const row_starts: List<u8> =
-  List.filled_by(endings.max_digits + 1, digits => { [u8(10), 0, 16, 128][min(digits, 3)] })
+const row_starts: [u16; endings.max_digits + 1] =
+  arrays.filled_by(digits => [u16(1216), 0, 16, 128][min(digits, 3)])
 
-// This leaves room to read a word from any of a row's bits.
-const row_size = 152
+// This leaves room to load or store a word at any of a row's bits.
+const row_size = 160
 
 // The steps for each string of up to three digits, shortest first.
 const triples: List<[Step; 3]> = [0, 1, 2, 3].flat_map(digits => {
@@ -116,17 +117,20 @@ fn tabulate_first_states(steps: [[State; 16]]) -> List<State> {
 // The bits for more digits are those for one fewer, from each of the ten next states in turn.
 fn tabulate_rows(steps: [[State; 16]]) -> List<u8> {
   var rows = List.filled(steps.size * row_size, u8(0))
-  rows[rows.size - row_size + row_starts[0] / 8] = u8(1) << (row_starts[0] % 8)
+  rows[rows.size - row_size + row_starts[0] / 8] = 1
   for digits in 1..=3 {
-    width = power_of_ten(digits - 1)
+    width = min(power_of_ten(digits - 1), 50)
     for state, step in steps {
-      for digit in 0..10 {
-        for done in 0..width by 50 {
-          bits = row_bits(rows, step[digit], row_starts[digits - 1] + done)
-            & ((u64(1) << min(width, 50)) - 1)
-          position = row_starts[digits] + digit * width + done
-          at = state * row_size + position / 8
-          rows.store_le64(at, rows.load_le64(at) | (bits << (position % 8)))
+      var at = state * row_size + row_starts[digits] / 8, pending = u64(0), pending_count = 0
+      for next in step[..10] {
+        for done in 0..power_of_ten(digits - 1) by 50 {
+          bits = row_bits(rows, next, row_starts[digits - 1] + done) & words.low_bits(width)
+          pending |= bits << pending_count
+          rows.store_le64(at, pending)
+          whole_bytes = (pending_count + width) / 8
+          at += whole_bytes
+          pending >>= 8 * whole_bytes
+          pending_count = (pending_count + width) % 8
         }
       }
     }

@@ -21,6 +21,12 @@ test "narrow gaps are listed, barred ones are left out and wide ones have their 
   expect crowd.position_of(each(1000, 1068)) == margin + 2
 }
 
+test "a number between two wide gaps has a position, though nothing is listed there" {
+  crowd = crowd_of([Run { first: 1000, last: 1068 }, Run { first: 1070, last: 8999 }], [69])
+  expect crowd.position_of(each(1000, 1069, 8999)) == margin + 2
+  expect crowd.position_of(each(999, 9000, 9500, 9999)) is none
+}
+
 test "a position has the closest free ending on each side, or an edge before it" (seed: u64) {
   var rng = random.new(seed), runs = List<Run>(), first = rng.below(30)
   while first < 10_000 {

@@ -27,6 +27,7 @@ pub type Places {
 
 type CrowdedSet { place: Place, crowd: Crowd }
 
+const min_crowded_bytes = 32
 const min_count_in_pieces = 32
 const items_per_piece = 6
 
@@ -38,13 +39,22 @@ pub fn Places.new() -> Places { Places {} }
 // `start` is where the set's body is in the table.
 pub fn Places.add(edit self, set: EndingSet, start: Int, barred: Matcher) -> Place {
   place = Place { start: u32(start), shape: u32(4 * set.count + Int(set.form)) }
-  if set.form is :runs and set.count > 1 {
+  if is_crowded(set) {
     @crowds.push(CrowdedSet { place, crowd: Crowd(set, barred) })
     Place { start: u32(@crowds.size - 1), shape: crowded }
   } else if set.form is :sparse and set.count >= min_count_in_pieces and set.digits > 3 {
     @add_pieces(set, start)
   } else {
     place
+  }
+}
+
+// A bitmap that has more than one gap in 16 is as quick to search as a list of its gaps would be.
+fn is_crowded(set: EndingSet) -> Bool {
+  match set.form {
+    :sparse => false
+    :runs => set.count > 1
+    :bitmap => set.count >= min_crowded_bytes and 16 * set.size() >= 15 * 8 * set.count
   }
 }
 

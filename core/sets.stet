@@ -178,11 +178,18 @@ pub inline fn EndingSet.each_run(self, visit: fn(Run)) {
     :sparse => for i in 0..@count { visit(Run { first: @item(i), last: @item(i) }) }
     :runs => for i in 0..@count { visit(@run(i)) }
     :bitmap => for position in 0..8 * @count by window_size {
-      var bits = @bitmap_bits(position)
+      // A forged bitmap could go on past the last ending of its length.
+      base = @item(0) + position
+      var bits =
+        @bitmap_bits(position) & low_bits((power_of_ten(@digits) - base).clamp(0, window_size))
       while bits != 0 {
-        number = @item(0) + position + bits.trailing_zeros()
-        visit(Run { first: number, last: number })
-        bits &= bits - 1
+        past_run = bits + (u64(1) << bits.trailing_zeros())
+        visit(Run {
+          first: base + bits.trailing_zeros(),
+          last: base + past_run.trailing_zeros() - 1,
+        })
+
+        bits &= past_run
       }
     }
   }

@@ -151,6 +151,10 @@ fn start_of(section_ends: [Size], section: Size) -> Size {
   if section == 0 { 0 } else { section_ends[section - 1] }
 }
 
+pub fn StemTable.size_of(self, section: Size) -> Int {
+  @section_ends[section] - start_of(@section_ends, section)
+}
+
 // Calls visit with each stem of a section, its value, and where that ends in the table's bytes.
 pub inline fn StemTable.each_in(self, section: Size, visit: fn(Stem, [u8], Int)) {
   var stem = WholeStem {}, at: Int = start_of(@section_ends, section)

@@ -236,7 +236,7 @@ test "crowded stems agree with the model" (seed: u64) {
   var rng = random.new(seed)
   rules = Rules { ..random_rules(edit rng), max_length: 5 + rng.below(2) }
   var builder = Builder(rules), model = Model(rules)
-  chance = [0.97, 0.995][rng.below(2)]
+  chance = [0.95, 0.97, 0.995, 1.0][rng.below(4)]
   for (stem, width) in [("x", 1), ("x", 3), ("xo", 1), ("xl", 3), ("xlol", 1)] {
     for number in 0..if stem == "xlol" { 100 } else { 1200 } {
       name = stem + number.zero_pad(width)
