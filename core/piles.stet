@@ -22,8 +22,9 @@ const long_tail = 255
 // A page has this much room after any record's start, so whole words can be stored and loaded.
 const slack = 48
 
-// Pages double up to this size. A large pile is never copied, and a small one stays small.
-const page_size = 16 * 1024
+// Pages double up to this size, so a large pile is never copied and a small one stays small. With
+// smaller pages, giving each back to the system took seconds on a busy machine.
+const page_size = 64 * 1024
 
 // A stem's first byte leads to a row of 256 more slots, where its second leads to a pile's number
 // plus 1. A slot is 0 until it's needed.
