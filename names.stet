@@ -20,8 +20,8 @@ import ./core/keys { Stem }
 import ./core/plain_names
 import ./core/reserving { ReservedNames }
 import ./core/search { Search }
-import ./core/spelling
 import ./core/sets
+import ./core/spelling
 import ./core/stems { StemTable }
 import ./core/wishes { Wish }
 
@@ -82,7 +82,7 @@ pub fn Builder.finish(take self) -> Snapshot {
 }
 
 pub simd fn Snapshot.check(self, name: Str) -> Verdict {
-  tested claim (result == :too_long) == (name.char_count() > @rules.max_length)
+  claim (result == :too_long) == (name.char_count() > @rules.max_length)
 
   if name.size > @rules.max_length and name.char_count() > @rules.max_length { return :too_long }
   plain = plain_names.read(name) else return @check_any(name)
@@ -96,6 +96,7 @@ pub simd fn Snapshot.check(self, name: Str) -> Verdict {
   @look_up(Stem.of_row(plain.stem, plain.stem_size), plain.ending, is_allowed)
 }
 
+// This and `suggest_any` take the names that aren't plain, and are kept out of the others' code.
 simd fn Snapshot.check_any(self, name: Str) -> Verdict {
   hint.no_inline()
   folded = fold(name)
@@ -151,6 +152,8 @@ inline fn Snapshot.list_free(
   spell: fn(Ending) -> Text,
 ) -> List<Text> {
   var names = List<Text>()
+
+  // A fixed size is quicker to allocate, and the count may be far more than there are.
   names.reserve_exact(5)
   if count > 0 and search.wish.number is none and search.is_stem_free(@rules.max_length) {
     names.push(search.wish.stem)

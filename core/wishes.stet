@@ -17,8 +17,8 @@ pub fn Wish.new(name: Str, max_length: Size) -> Wish {
   // No number up to the highest has too many digits for the limit, even once it's padded.
   spec spare = max_length - result.stem.char_count()
 
-  tested claim (result.highest >= 0) == (spare > 0)
-  tested claim if spare > 0 {
+  claim (result.highest >= 0) == (spare > 0)
+  claim if spare > 0 {
     result.min_digits <= spare and result.highest + 1 == power_of_ten(min(spare, max_digits))
   }
 
@@ -32,6 +32,13 @@ pub fn Wish.new(name: Str, max_length: Size) -> Wish {
 
 // The same, for a name in ASCII whose last digits, and no more, are known to be `typed`.
 pub inline fn Wish.of_ascii(name: Str, typed: Ending, max_length: Size) -> Wish {
+  spec spare = max_length - result.stem.size
+
+  claim (result.highest >= 0) == (spare > 0)
+  claim if spare > 0 {
+    result.min_digits <= spare and result.highest + 1 == power_of_ten(min(spare, max_digits))
+  }
+
   stem = name[..name.size - typed.digits]
   is_padded = (typed.digits > 0) & (typed.number < power_of_ten(max(typed.digits - 1, 0)))
   Wish.of_parts(stem, typed, is_padded, spare: max_length - stem.size)
