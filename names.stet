@@ -8,7 +8,6 @@ pub module
 
 part saving
 
-import hint
 import unicode
 
 import ./core/barred { Matcher }
@@ -96,9 +95,8 @@ pub simd fn Snapshot.check(self, name: Str) -> Verdict {
   @look_up(Stem.of_row(plain.stem, plain.stem_size), plain.ending, is_allowed)
 }
 
-// This and `suggest_any` take the names that aren't plain, and are kept out of the others' code.
+// This and `suggest_any` take the names that aren't plain.
 simd fn Snapshot.check_any(self, name: Str) -> Verdict {
-  hint.no_inline()
   folded = fold(name)
   if folded.is_empty() { return :blank }
   is_allowed = not @barred.finds_in(folded)
@@ -128,8 +126,6 @@ pub simd fn Snapshot.suggest(self, name: Str, count: Size = 5) -> List<Text> {
 }
 
 simd fn Snapshot.suggest_any(self, name: Str, count: Size) -> List<Text> {
-  hint.no_inline()
-
   // A phone's keyboard often adds a space, which mustn't hide the ending before it.
   wish = Wish(unicode.trim(name), @rules.max_length)
   folded = fold(wish.stem)

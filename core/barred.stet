@@ -2,12 +2,10 @@
 // (Aho-Corasick). For an ending, the last three digits are looked up in a bitmap instead, which
 // answers for its neighbors too.
 
-import arrays
-import hint
-
 import ./endings { DigitCount, Ending, power_of_ten }
 import ./folding
 import ./runs { Run }
+import ./tables { tabulate }
 import ./words
 
 // Stands for the longest start of a barred number that the digits so far end with.
@@ -36,15 +34,16 @@ pub type Matcher {
 }
 
 // Where a row's bits start, by the count of digits. The one for no digits is the state's own.
-const row_starts: [u16; endings.max_digits + 1] =
-  arrays.filled_by(digits => [u16(1216), 0, 16, 128][min(digits, 3)])
+const row_starts =
+  tabulate([u16(0); endings.max_digits + 1], digits => [u16(1216), 0, 16, 128][min(digits, 3)])
 
 // This leaves room to load or store a word at any of a row's bits.
 const row_size = 160
 
 // The steps for each string of up to three digits, shortest first.
 const triples: List<[Step; 3]> = [0, 1, 2, 3].flat_map(digits => {
-  List.filled_by(10.pow(digits), number => arrays.map([2, 1, 0], place => {
+  List.filled_by(10.pow(digits), number => tabulate([Step(0); 3], at => {
+    place = 2 - at
     Step(if place < digits { number / 10.pow(place) % 10 } else { 10 })
   }))
 })
@@ -159,10 +158,7 @@ pub inline fn Matcher.bits_for(self, ending: Ending) -> u64 {
   row_bits(@rows, state, row_starts[ending.digits] + number % 1000)
 }
 
-fn Matcher.bits_for_long(self, ending: Ending) -> u64 {
-  hint.no_inline()
-  @bits_from(start, ending)
-}
+fn Matcher.bits_for_long(self, ending: Ending) -> u64 { @bits_from(start, ending) }
 
 // Returns the state after an ending that follows no other digits, or none if it has a barred
 // number.

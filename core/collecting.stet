@@ -1,6 +1,5 @@
 // Collects names in any order, and packs them into a table of stems and their endings.
 
-import hint
 import sorted/numbers
 
 import ./barred { Matcher }
@@ -46,7 +45,6 @@ pub simd fn Collector.add(edit self, name: Str) {
 }
 
 fn Collector.next_lane(edit self) {
-  hint.no_inline()
   @current = (@current + 1) % lane_count
   if @current == @lanes.size { @lanes.push(Lane {}) }
   if @current == 0 { @fold_batches() }
@@ -71,7 +69,6 @@ simd fn Lane.fold_batch(edit self) {
 }
 
 fn add_any(edit to: Piles, name: Str) {
-  hint.no_inline()
   folded = fold(name)
   (stem, ending) = endings.split(folded)
   to.add(stem, ending)

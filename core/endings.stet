@@ -3,7 +3,7 @@
 // The split comes after folding, so "Hero7" has the stem "her" and the ending "07", as "Her07"
 // does.
 
-import arrays
+import ./tables { tabulate }
 
 // An Int holds any number of 18 digits. In a longer one, the leading digits belong to the stem.
 pub const max_digits = 18
@@ -18,7 +18,7 @@ pub data Ending { digits: DigitCount, number: Number }
 
 pub type Power = Int where 1 <= it <= 1_000_000_000_000_000_000
 
-const powers_of_ten: [Power; max_digits + 1] = arrays.filled_by(digits => Power(10.pow(digits)))
+const powers_of_ten = tabulate([Power(1); max_digits + 1], digits => Power(10.pow(digits)))
 
 pub fn power_of_ten(digits: DigitCount) -> Power { powers_of_ten[digits] }
 

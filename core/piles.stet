@@ -9,8 +9,6 @@
 //   bytes     the tail
 //   bytes     its ending's number, as an item of a set (sets.stet)
 
-import hint
-
 import ./endings { Ending }
 import ./plain_names { PlainName }
 import ./sets
@@ -74,7 +72,6 @@ inline fn Piles.pile_for(edit self, first: u8, second: u8) -> Int {
 }
 
 fn Piles.add_pile(edit self, first: u8, second: u8) {
-  hint.no_inline()
   if @slots[first] == 0 {
     @slots[first] = u32(@slots.size)
     @slots.grow_by(256, 0)
@@ -90,7 +87,6 @@ inline fn OpenPile.page_with_room(edit self, room: Size) -> edit Page {
 }
 
 fn OpenPile.turn_page(edit self, room: Size) {
-  hint.no_inline()
   size = max(min(2 * @page.bytes.size, page_size), 2 * room)
   full = replace(edit @page, Page { bytes: List.filled(size, 0) })
   if full.used > 0 { @full_pages.push(full) }

@@ -4,8 +4,6 @@
 
 part nearby
 
-import hint
-
 import ./barred { Matcher, State }
 import ./crowds { Crowd }
 import ./endings { DigitCount, Ending, max_digits, power_of_ten }
@@ -57,7 +55,6 @@ pub inline fn Search.each_closest(take self, count: Size, visit: fn(Ending)) {
 }
 
 simd fn Search.each_at_any_distance(take self, count: Size, visit: fn(Ending)) {
-  hint.no_inline()
   if @wish.highest < 0 { return }
   target = @wish.number else 1
   var above = unsearched(0), below = exhausted
@@ -87,7 +84,6 @@ simd fn Search.each_at_any_distance(take self, count: Size, visit: fn(Ending)) {
 
 // Searches up from this number, until it finds a free one or a crowd's list.
 simd fn Search.side_from(edit self, first: Int, target: Int) -> Side {
-  hint.no_inline()
   var start = max(first, @full_below())
   while start <= @wish.highest {
     digits = @wish.digits_for(start)
@@ -110,7 +106,6 @@ simd fn Search.side_from(edit self, first: Int, target: Int) -> Side {
 
 // Searches down from this number, in the same way.
 simd fn Search.side_up_to(edit self, last: Int, target: Int) -> Side {
-  hint.no_inline()
   var end = last + 1
   while end > @full_below() {
     digits = @wish.digits_for(end - 1)
@@ -265,7 +260,6 @@ inline fn Search.offset_for(self, digits: DigitCount) -> Int {
 
 // If the letters' digits and these are too many for an ending, the first belong to the stem.
 fn Search.set_of_longer_stem(self, digits: DigitCount) -> EndingSet {
-  hint.no_inline()
   folded = concat([@finder.stem.bytes, @letters.number.zero_pad(@letters.digits)])
   (stem, _) = endings.split(folded, added_zeros: digits)
   sets.find(@finder.index.table.get(stem) else [], max_digits)

@@ -1,16 +1,13 @@
 // Writes a suggestion out: the stem as it was typed, and then an ending.
 
-import arrays
-import hint
-
 import ./endings { Ending }
 import ./plain_names
+import ./tables { tabulate }
 
 const max_quick_digits = 8
 const row_size = plain_names.max_size
 
 pub fn spell(stem: Str, ending: Ending) -> Text {
-  hint.no_inline()
   var name = ""
   name.reserve(stem.size + ending.digits)
   name.add(stem)
@@ -56,5 +53,5 @@ inline fn eight_digits(number: Int) -> u64 {
 
 type ThreeBytes = u32 where it < 1 << 24
 
-const three_digits: [ThreeBytes; 1000] =
-  arrays.filled_by(number => { ThreeBytes(number.zero_pad(3).bytes.load_le64_padded()) })
+const three_digits =
+  tabulate([ThreeBytes(0); 1000], number => ThreeBytes(number.zero_pad(3).bytes.load_le64_padded()))

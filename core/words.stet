@@ -1,9 +1,9 @@
 // Helpers for working on eight bytes at once.
 
-import arrays
+import ./tables { tabulate }
 
 // The mask for a word's first bytes, by their count.
-pub const byte_masks: [u64; 9] = arrays.map([0, 1, 2, 3, 4, 5, 6, 7, 8], count => {
+pub const byte_masks = tabulate([u64(0); 9], count => {
   if count == 8 { u64.max_value() } else { low_bits(8 * count) }
 })
 
