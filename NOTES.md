@@ -12,7 +12,7 @@
 3. I'm never offered a name that's over the length limit.
 4. I'm never offered a name with a barred number in it.
 5. I'm offered the closest free endings, with none skipped and none repeated.
-6. A saved snapshot gives the same answers once it's loaded, and a damaged one is refused.
+6. A saved snapshot gives the same answers once it's loaded, even if an earlier version saved it, and a damaged one is refused.
 
 ## Other rules
 - The length limit counts Unicode code points as they were typed, before folding.

@@ -25,7 +25,7 @@ fn main() {
 | `finish()` | Returns the snapshot, which never changes. |
 | `check(name)` | Returns the first that applies of `:too_long`, `:blank`, `:barred`, `:reserved`, `:taken` and `:free`. |
 | `suggest(name, count = 5)` | Returns the closest free names, spelled as the player typed them but for the number. |
-| `to_bytes()`, `Snapshot.from_bytes(bytes)` | Save and load it. Loading fails on damaged bytes. saving.stet has the format. |
+| `to_bytes()`, `Snapshot.from_bytes(bytes)` | Save and load it. Loading fails on damaged bytes. saving.stet has the format, which is at version 2. Version 1 still loads, more slowly, so save it again. |
 
 A snapshot doesn't know of later sign-ups, and suggesting a name doesn't hold it. So whatever registers a name still has to refuse a duplicate. The package doesn't limit which characters a name may have.
 
@@ -44,25 +44,34 @@ demo/main.stet is a small sign-up screen: `stet build demo/main.stet -o tmp/demo
 - The stem is never shortened. If the rules leave too few endings, the list is short or empty.
 
 ## How it works
-A folded name is split into a stem and an ending. The stems are sorted, and stored in blocks of 16 with their shared beginnings removed. A stem's endings of each length become runs, a sparse list or a bitmap, whichever is smallest. A search finds the next gap in those bytes directly, by binary search or 4,096 bits at a time, and jumps over barred numbers in blocks.
+A folded name is split into a stem and an ending. The stems are sorted, and stored in blocks of 16 with their shared beginnings removed. A stem's endings of each length become runs, a sparse list or a bitmap, whichever is smallest. A search reads the taken and the barred endings 56 at a time, and jumps to the next gap in those bytes directly.
 
-bench/main.stet measured these on one core, with ten million made-up sign-ups. They have 7.3 million different names, which take 111 MB as text.
+The rest is for speed:
+- A plain name, of up to 32 ASCII characters, is folded and split at once with vector code (core/plain_names.stet). Any other takes a slower path.
+- The builder sorts names into piles by their first two bytes, and packs each pile by itself (core/collecting.stet). Building and loading use every core, while a check or a suggestion uses just the caller's.
+- An index is worked out when a snapshot is built or loaded, and isn't saved (core/index.stet). It has a hash table of the popular stems, a filter for the rare ones, and a list of the free endings of each crowded set.
 
-| | |
-|-|-|
-| Saved size | 37 MB |
-| Building | 5.7 s. The whole benchmark peaks at 1.3 GB |
-| Loading | 0.15 s |
-| A check | 1 µs |
-| Five suggestions | 2 µs |
-| Five suggestions from inside a stretch of over a million taken endings | 1.3 µs |
+bench/main.stet times a large game: ten million made-up sign-ups, which take 132 MB as text, and then five million checks and five million requests for five suggestions. These are the medians of seven runs on four shared cores, where one run can be a third faster or slower than the next.
+
+| | Now | Before it was tuned |
+|-|-|-|
+| Building | 0.66 s | 4.7 s |
+| Saving and loading | 0.08 s | 0.12 s |
+| A check | 0.21 µs | 0.84 µs |
+| Five suggestions | 0.41 µs | 2.1 µs |
+| All of it | 3.9 s | 19.6 s |
+| Saved size | 27 MB | 28 MB |
+| Peak memory to build, besides the names | 150 MB | 890 MB |
+| Peak memory to load, besides the saved bytes | 75 MB | 41 MB |
+
+bench/unusual.stet times tiny snapshots, full stems, other scripts and long names. Making, saving and loading a tiny snapshot takes about 18 µs, most of it for the tables of barred numbers.
 
 ## What's proved, and what's tested
 These are proved:
 - `check` says `:too_long` exactly when a name is over the limit.
-- Splitting a name puts each byte in the stem or counts it as a digit of the ending, so no leading zero is dropped. That the ending has the right value is only tested.
+- Splitting a name that isn't plain puts each byte in the stem or counts it as a digit of the ending, so no leading zero is dropped. That the ending has the right value is only tested, and so is the vector code that splits plain names.
 - The highest number and the padding that a search is given fit in the length limit. That the search stays within them is only tested.
 
-The rest is only tested, including the main promise that a suggestion is never taken, reserved, barred or too long. Checks and suggestions are compared with a plain model that tries every ending (tests/model.stet), in small crowded worlds and with three million names. The model knows only ASCII, so other scripts have examples and generated text. Each form of set is compared with counting one by one.
+The rest is only tested, including the main promise that a suggestion is never taken, reserved, barred or too long. Checks and suggestions are compared with a plain model that tries every ending (tests/model.stet), in small crowded worlds, on names in several scripts, and with millions of names (test/). slow/large_game.stet does that for the benchmark's ten million, and takes a minute: `stet build slow/large_game.stet -o tmp/large_game && tmp/large_game`. Each form of set is compared with counting one by one.
 
 A snapshot's checksum and structure are checked each time that it's loaded. That catches accidents, but not someone who edits the names and the checksum on purpose.

@@ -1,6 +1,6 @@
-// Lists the gaps of a set, for a stem that has nearly every ending taken. Its few free
-// endings lie far apart, with many gaps between them that are only barred. Here they lie side by
-// side, and a directory finds the closest at once.
+// Lists the gaps of a set, for a stem that has nearly every ending taken. Its few free endings lie
+// far apart, with many gaps between them that are only barred. Here they lie side by side, and a
+// directory finds the closest at once.
 
 import ./barred { Matcher, start }
 import ./endings { DigitCount, Ending, power_of_ten }
