@@ -4,6 +4,7 @@ import names { BarredNumber, Builder, Rules, Snapshot }
 import random { Rng }
 
 import ./model { Model }
+import ./version_1
 
 // Many of these look alike, or end in letters that look like digits.
 const stems: List<Text> = ["", "x", "X", "xo", "xl", "xI", "xlo", "x ", "x6_", "m", "rn", "o", "l"]
@@ -227,6 +228,31 @@ test "suggestions for any text agree with the model, as far as it looks" (seed: 
     expect suggestions.starts_with(model.suggest(name, count, max_tries: 300))
     expect suggestions.size <= count and Set.of(suggestions).size == suggestions.size
     expect suggestions.all(suggestion => model.check(suggestion) == :free)
+  }
+}
+
+test "a crowded world that version 1 saved agrees with the model" (seed: u64) {
+  set_time_limit(120s)
+  var rng = random.new(seed)
+  (_, model) = random_world(edit rng)
+  snapshot = Snapshot.from_bytes(version_1.save(model))
+  for round in 0..200 {
+    name = random_name(edit rng)
+    expect snapshot.check(name) == model.check(name)
+    if round % 20 == 0 { expect snapshot.suggest(name) == model.suggest(name, 5) }
+  }
+}
+
+test "a world of any text that version 1 saved agrees with the model" (seed: u64) {
+  set_time_limit(120s)
+  var rng = random.new(seed)
+  (built, model, places) = varied_world(edit rng)
+  snapshot = Snapshot.from_bytes(version_1.save(model))
+  expect Snapshot.from_bytes(snapshot.to_bytes()) == snapshot
+  for _ in 0..100 {
+    name = name_near(edit rng, places)
+    expect snapshot.check(name) == model.check(name)
+    expect snapshot.suggest(name) == built.suggest(name)
   }
 }
 

@@ -9,7 +9,11 @@ import ./plain_folding { latinize }
 const digits = ascii_set("0123456789")
 const unseen = ascii_set_where(byte => byte <= ' ' or byte == 0x7f)
 
-pub type Model { rules: Rules, taken: Set<Text> = Set(), reserved: Set<Text> = Set() }
+pub type Model {
+  pub readonly rules: Rules,
+  pub readonly taken: Set<Text> = Set(),
+  pub readonly reserved: Set<Text> = Set(),
+}
 
 pub fn Model.new(take rules: Rules) -> Model { Model { rules } }
 

@@ -1,0 +1,51 @@
+// Loads files that each version of the package really saved.
+
+import names { Builder, Snapshot }
+
+import ./model { Model }
+import ./saved/sample
+import ./version_1
+
+const version_1_file: [u8] = embed "saved/version_1.bin"
+const version_2_file: [u8] = embed "saved/version_2.bin"
+
+fn sample_model() -> Model {
+  var model = Model(sample.rules)
+  for name in sample.taken() { model.add_taken(name) }
+  for name in sample.reserved() { model.add_reserved(name) }
+  model
+}
+
+test "a file from each version gives the model's answers" {
+  snapshot = Snapshot.from_bytes(each(version_1_file, version_2_file))
+  model = sample_model()
+  for at, name in sample.taken() + sample.reserved() {
+    expect snapshot.check(name) == model.check(name)
+    expect snapshot.check("{name}0") == model.check("{name}0")
+    if at % 97 == 0 or not name.starts_with("Wo") {
+      expect snapshot.suggest(name) == model.suggest(name, 5)
+    }
+  }
+}
+
+// If this fails, files that are out there may be misread, so the format needs a new version.
+test "the same names still give version 2's file" {
+  var builder = Builder(sample.rules)
+  for name in sample.taken() { builder.add_taken(name) }
+  for name in sample.reserved() { builder.add_reserved(name) }
+  expect builder.finish().to_bytes() == version_2_file
+  expect Snapshot.from_bytes(version_1_file).to_bytes() == version_2_file
+}
+
+test "the tests' own writer of version 1 gives that version's file" {
+  expect version_1.save(sample_model()) == version_1_file
+}
+
+test "a file of version 1 that's cut short or changed anywhere is refused" {
+  for at in 5..version_1_file.size {
+    var changed = copy version_1_file
+    changed[at] ^= u8(1) << (at % 8)
+    expect Snapshot.from_bytes(changed) fails :damaged
+    expect Snapshot.from_bytes(version_1_file[..at]) fails :damaged
+  }
+}
