@@ -9,7 +9,32 @@
 
 import unicode
 
+// What a visible ASCII character folds to, if it joins nothing.
+pub spec fn folded_byte(byte: u8) -> u8 {
+  match byte {
+    'o' | 'O' => '0'
+    'i' | 'I' | 'l' | 'L' | '|' => '1'
+    'A'..='Z' => byte | 0x20
+    else => byte
+  }
+}
+
+pub spec fn would_join(first: u8, second: u8) -> Bool {
+  (first == 'r' and second == 'n') or (first == 'v' and second is 'v' | 'w')
+}
+
+// Whether a name is all visible ASCII, with no pair of letters that would join.
+pub spec fn folds_bytewise(name: [u8]) -> Bool {
+  (every at in 0..name.size { '!' <= name[at] <= '~' }) and every at in 1..name.size {
+    not would_join(folded_byte(name[at - 1]), folded_byte(name[at]))
+  }
+}
+
+pub spec fn folded_bytes(name: [u8]) -> [u8] { name.map(byte => folded_byte(byte)) }
+
 pub fn fold(name: Str) -> List<u8> {
+  claim if folds_bytewise(name) { result == folded_bytes(name) }
+
   var bytes = latin_bytes(name)
   fold_in_place(edit bytes)
   bytes
@@ -17,8 +42,22 @@ pub fn fold(name: Str) -> List<u8> {
 
 // Folds bytes that came from `latin_bytes`, or that version 1 of the format had folded.
 pub fn fold_in_place(edit bytes: List<u8>) {
+  spec typed = old bytes
+
+  claim if folds_bytewise(typed) { bytes == folded_bytes(typed) }
+
   var size = 0, last = u8(0)
   for at in 0..bytes.size {
+    invariant bytes.size == typed.size and 0 <= size <= at
+    invariant if folds_bytewise(typed) {
+      size == at
+        and last == (if at == 0 { 0 } else { folded_byte(typed[at - 1]) })
+        and every k in 0..bytes.size {
+          bytes[k] == if k < at { folded_byte(typed[k]) } else { typed[k] }
+        }
+    }
+
+    prove if '!' <= bytes[at] <= '~' { byte_folds[bytes[at]] == folded_byte(bytes[at]) }
     var byte = byte_folds[bytes[at]]
     if byte == 0 { continue }
     if ((last == 'r') & (byte == 'n')) | ((last == 'v') & (byte == 'v')) {
@@ -57,9 +96,13 @@ const byte_folds: List<u8> = List.filled_by(256, byte => match u8(byte).lower_as
 // Returns what `latinize` does, apart from the case of ASCII letters. It takes the characters of
 // two bytes from a table, which covers Latin, Greek and Cyrillic.
 pub fn latin_bytes(name: Str) -> List<u8> {
+  claim if name.is_ascii() { result == name }
+
   var latin = List<u8>(), at = 0
   latin.reserve_exact(name.size)
   while at < name.size {
+    invariant if name.is_ascii() { at <= name.size and latin == name[..at] }
+
     byte = name[at]
     if byte < 0x80 {
       latin.push(byte)
