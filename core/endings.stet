@@ -31,6 +31,14 @@ pub fn power_of_ten(digits: DigitCount) -> Power {
 // Whether the number can be written in the ending's count of digits.
 pub spec fn Ending.fits(self) -> Bool { @number < pow10(@digits) }
 
+// How many digits a number has, with no leading zeros.
+pub spec fn digit_count(number: Int) -> Int {
+  decreases max(number, 0)
+  claim result >= 1 and number < pow10(result) and (result == 1 or number >= pow10(result - 1))
+
+  if number < 10 { 1 } else { 1 + digit_count(number / 10) }
+}
+
 // The last digits of a number, with zeros before them if it has too few.
 pub spec fn digits_of(number: Int, count: Int) -> [u8] {
   decreases max(count, 0)

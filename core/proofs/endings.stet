@@ -28,3 +28,31 @@ pub proof fn digits_read_back(digits: [u8]) {
 
   if digits.size > 0 { digits_read_back(digits[..digits.size - 1]) }
 }
+
+pub proof fn count_is_at_most(number: Int, digits: Int) {
+  require digits >= 1
+  claim (digit_count(number) <= digits) == (number < pow10(digits))
+
+  if digit_count(number) <= digits {
+    pow10_grows(digit_count(number), digits)
+  } else {
+    pow10_grows(digits, digit_count(number) - 1)
+  }
+}
+
+pub proof fn padding_gives_digits(number: Int, count: Int) {
+  require count >= 1, 0 <= number < pow10(count)
+  decreases count
+  claim zero_padded(number, count) == digits_of(number, count)
+
+  if count > 1 { padding_gives_digits(number / 10, count - 1) }
+}
+
+// Each ASCII byte is one character.
+pub proof fn ascii_adds_its_size(text: [u8], ascii: [u8]) {
+  require every byte in ascii { byte < 128 }
+  decreases ascii.size
+  claim (text + ascii).char_count() == text.char_count() + ascii.size
+
+  if ascii.size > 0 { ascii_adds_its_size(text, ascii[..ascii.size - 1]) }
+}
