@@ -1,17 +1,42 @@
 // Reads the name that a player typed as a stem and the range of numbers that may follow it.
 
-import ./endings { DigitCount, Ending, Number, max_digits, power_of_ten }
+import ./endings { DigitCount, Ending, Number, digit_count, is_ending_of, max_digits, power_of_ten }
 
-pub data Wish {
+pub type Wish {
   // The name without its last digits, spelled as it was typed.
-  stem: Str,
+  pub readonly stem: Str,
   // The number that was typed, which may be too long to use.
-  number: Number?,
+  pub readonly number: Number?,
   // Shorter numbers are padded with zeros to this many digits.
-  min_digits: DigitCount,
+  pub readonly min_digits: DigitCount,
   // The highest number that fits in the length limit, or -1 if none does.
-  highest: Int,
+  pub readonly highest: Int,
 }
+  claim @min_digits >= 1
+  claim @highest == -1
+    or (@highest + 1 == pow10(digit_count(@highest))
+      and @min_digits <= digit_count(@highest) <= max_digits)
+
+// Whether this is what a player who typed the name is asking for.
+pub spec fn Wish.is_for(self, name: [u8], max_length: Int) -> Bool {
+  typed = name[min(@stem.size, name.size)..]
+  room = min(max_length - @stem.char_count(), max_digits)
+  follows_digit = @stem.size > 0 and @stem[@stem.size - 1].is_digit()
+  is_padded = typed.size > 0 and (typed[0] == '0' or follows_digit)
+  name == @stem + typed
+    and (every byte in typed { byte.is_digit() })
+    and (if follows_digit { typed.size == max_digits } else { typed.size <= max_digits })
+    and (if @number is some(n) {
+      typed.size > 0 and n == value_of_digits(typed, 10)
+    } else {
+      typed.size == 0
+    })
+    and @min_digits == (if is_padded and room > 0 { min(typed.size, room) } else { 1 })
+    and @highest == (if room > 0 { pow10(room) - 1 } else { -1 })
+}
+
+// How many digits a number is written with.
+pub spec fn Wish.width_of(self, number: Int) -> Int { max(@min_digits, digit_count(number)) }
 
 pub fn Wish.new(name: Str, max_length: Size) -> Wish {
   // No number up to the highest has too many digits for the limit, even once it's padded.
@@ -21,6 +46,8 @@ pub fn Wish.new(name: Str, max_length: Size) -> Wish {
   claim if spare > 0 {
     result.min_digits <= spare and result.highest + 1 == power_of_ten(min(spare, max_digits))
   }
+
+  claim result.is_for(name, max_length)
 
   (stem_bytes, typed) = endings.split(name)
   stem = name[..stem_bytes.size]
@@ -34,18 +61,34 @@ pub fn Wish.new(name: Str, max_length: Size) -> Wish {
 pub inline fn Wish.of_ascii(name: Str, typed: Ending, max_length: Size) -> Wish {
   spec spare = max_length - result.stem.size
 
+  proved require name.is_ascii() and is_ending_of(name, typed) and typed.digits < max_digits
   claim (result.highest >= 0) == (spare > 0)
   claim if spare > 0 {
     result.min_digits <= spare and result.highest + 1 == power_of_ten(min(spare, max_digits))
   }
 
+  claim result.is_for(name, max_length)
+
   stem = name[..name.size - typed.digits]
+  proof endings.ascii_adds_its_size([], stem)
+  proof if typed.digits > 0 {
+    endings.first_digit_counts_most(name[stem.size..])
+    endings.digits_read_back(name[stem.size..][1..])
+  }
+
   is_padded = (typed.digits > 0) & (typed.number < power_of_ten(max(typed.digits - 1, 0)))
   Wish.of_parts(stem, typed, is_padded, spare: max_length - stem.size)
 }
 
 inline fn Wish.of_parts(stem: Str, typed: Ending, is_padded: Bool, spare: Int) -> Wish {
+  proved require typed.digits > 0 or not is_padded
+
   room = spare.clamp(0, max_digits)
+  prove if room > 0 { digit_count(pow10(room) - 1) == room } by {
+    endings.count_is_at_most(pow10(room) - 1, room)
+    if room > 1 { endings.count_is_at_most(pow10(room) - 1, room - 1) }
+  }
+
   Wish {
     stem,
     number: if typed.digits > 0 { typed.number } else { none },
@@ -55,10 +98,20 @@ inline fn Wish.of_parts(stem: Str, typed: Ending, is_padded: Bool, spare: Int) -
 }
 
 pub inline fn Wish.digits_for(self, number: Int) -> DigitCount {
-  max(@min_digits, u64(number | 1).ilog10() + 1)
+  claim result == @width_of(number)
+
+  digits = u64(number | 1).ilog10() + 1
+  prove number | 1 == number - number % 2 + 1
+  proof endings.log_counts_digits(u64(number | 1))
+  prove digits == 1 or pow10(digits - 1) == 10 * pow10(digits - 2)
+  proof endings.count_is_at_most(number, digits)
+  proof if digits > 1 { endings.count_is_at_most(number, digits - 1) }
+  max(@min_digits, digits)
 }
 
 // Returns the lowest number that's written with this many digits.
 pub inline fn Wish.lowest_with(self, digits: DigitCount) -> Int {
+  claim result == if digits > @min_digits { pow10(digits - 1) } else { 0 }
+
   if digits > @min_digits { power_of_ten(digits - 1) } else { 0 }
 }

@@ -56,3 +56,8 @@ pub proof fn ascii_adds_its_size(text: [u8], ascii: [u8]) {
 
   if ascii.size > 0 { ascii_adds_its_size(text, ascii[..ascii.size - 1]) }
 }
+
+pub proof fn log_counts_digits(number: u64) {
+  require number > 0
+  claim pow10(number.ilog10()) <= number < pow10(number.ilog10() + 1) by { cases number.ilog10() }
+}
