@@ -4,8 +4,16 @@
 // search passes over 4,096 set bits with each word of that.
 
 import ./runs { Run }
+import ./words { is_set }
 
 pub data Bitmap { bits: [u8], summary: [u8] }
+
+// Whether each word that the summary calls full really is.
+pub spec fn Bitmap.is_sound(self) -> Bool {
+  every position in 0..512 * @summary.size {
+    if is_set(@summary, position / 64) { is_set(@bits, position) }
+  }
+}
 
 // A smaller bitmap can be scanned in a few dozen steps anyway.
 const min_summarized_size = 512
@@ -36,40 +44,126 @@ pub fn put(edit out: List<u8>, runs: [Run]) {
 
 // Returns the first clear position at or after the given one.
 pub fn Bitmap.gap_from(self, position: Int) -> Int {
-  if position < 0 { return position }
-  scan_up(@bits, position, index => scan_up(@summary, index, next => next))
+  claim result >= position and not is_set(@bits, result)
+  claim if @is_sound() {
+    every passed in position..result { is_set(@bits, passed) }
+  }
+
+  var at = position
+  loop {
+    invariant at >= position
+    invariant if @is_sound() {
+      every passed in position..at { is_set(@bits, passed) }
+    }
+
+    if at < 0 { return at }
+    gap = gap_in_word_from(@bits, at)
+    if gap / 64 == at / 64 { return gap }
+    at = 64 * scan_up(@summary, gap / 64)
+  }
 }
 
 // Returns the last clear position at or before the given one, which may be -1.
 pub fn Bitmap.gap_up_to(self, position: Int) -> Int {
-  scan_down(@bits, position, index => scan_down(@summary, index, next => next))
-}
-
-// `skip_full` is given the next word's index, and returns the first from there that may have a gap.
-inline fn scan_up(bits: [u8], position: Int, skip_full: fn(Int) -> Int) -> Int {
-  var index = position / 64
-  var gaps = ~word_at(bits, index) & (u64.max_value() <<% (position % 64))
-  while gaps == 0 {
-    index = skip_full(index + 1)
-    gaps = ~word_at(bits, index)
+  claim result <= position and not is_set(@bits, result)
+  claim if @is_sound() {
+    every passed in result + 1..position + 1 { is_set(@bits, passed) }
   }
 
-  index * 64 + gaps.trailing_zeros()
-}
+  var at = position
+  while at >= 0 {
+    invariant at <= position
+    invariant if @is_sound() {
+      every passed in at + 1..position + 1 { is_set(@bits, passed) }
+    }
 
-inline fn scan_down(bits: [u8], position: Int, skip_full: fn(Int) -> Int) -> Int {
-  if position < 0 { return position }
-  var index = position / 64
-  var gaps = ~word_at(bits, index) & (u64.max_value() >> (63 - position % 64))
-  while gaps == 0 {
-    index = skip_full(index - 1)
-    gaps = ~word_at(bits, index)
+    gap = gap_in_word_up_to(@bits, at)
+    if gap >= at / 64 * 64 { return gap }
+    at = 64 * scan_down(@summary, at / 64 - 1) + 63
   }
 
-  index * 64 + 63 - gaps.leading_zeros()
+  at
+}
+
+// These two do the same with no summary.
+inline fn scan_up(bits: [u8], position: Int) -> Int {
+  proved require position >= 0
+  claim result >= position and every passed in position..result { is_set(bits, passed) }
+
+  var at = position
+  loop {
+    invariant at >= position and every passed in position..at { is_set(bits, passed) }
+
+    gap = gap_in_word_from(bits, at)
+    if gap / 64 == at / 64 { return gap }
+    at = gap
+  }
+}
+
+inline fn scan_down(bits: [u8], position: Int) -> Int {
+  claim result <= position and every passed in result + 1..position + 1 { is_set(bits, passed) }
+
+  var at = position
+  while at >= 0 {
+    invariant at <= position and every passed in at + 1..position + 1 { is_set(bits, passed) }
+
+    gap = gap_in_word_up_to(bits, at)
+    if gap >= at / 64 * 64 { return gap }
+    at = gap
+  }
+
+  at
+}
+
+// If the position's word has no gap from there, returns the next word's start.
+inline fn gap_in_word_from(bits: [u8], position: Int) -> Int {
+  spec end = position / 64 * 64 + 64
+
+  proved require position >= 0
+  claim position <= result <= end and (result == end or not is_set(bits, result))
+  claim every passed in position..result { is_set(bits, passed) }
+
+  word = word_at(bits, position / 64)
+  gaps = ~word & (u64.max_value() <<% (position % 64))
+  prove every k in 0..64 {
+    has_bit(gaps, k) == (k >= position % 64 and not has_bit(word, k))
+  }
+
+  proof words.lowest_bit(gaps)
+  prove every passed in position..end - 64 + gaps.trailing_zeros() { is_set(bits, passed) } by {
+    prove has_bit(word, passed % 64)
+  }
+
+  position / 64 * 64 + gaps.trailing_zeros()
+}
+
+inline fn gap_in_word_up_to(bits: [u8], position: Int) -> Int {
+  spec start = position / 64 * 64
+
+  proved require position >= 0
+  claim start - 1 <= result <= position and (result < start or not is_set(bits, result))
+  claim every passed in result + 1..position + 1 { is_set(bits, passed) }
+
+  word = word_at(bits, position / 64)
+  gaps = ~word & (u64.max_value() >> (63 - position % 64))
+  prove every k in 0..64 {
+    has_bit(gaps, k) == (k <= position % 64 and not has_bit(word, k))
+  }
+
+  proof words.highest_bit(gaps)
+  prove every passed in start + 64 - gaps.leading_zeros()..position + 1 {
+    is_set(bits, passed)
+  } by {
+    prove has_bit(word, passed % 64)
+  }
+
+  position / 64 * 64 + 63 - gaps.leading_zeros()
 }
 
 fn word_at(bits: [u8], index: Int) -> u64 {
+  claim every k in 0..64 { has_bit(result, k) == is_set(bits, 64 * index + k) }
+
+  proof if 0 <= index * 8 < bits.size { words.word_has_bits(bits, index * 8) }
   if 0 <= index * 8 < bits.size { bits[index * 8..].load_le64_padded() } else { 0 }
 }
 

@@ -87,7 +87,7 @@ pub inline fn read(name: [u8]) -> PlainName? {
   prove stem_size == 0 or not folded_byte(name[stem_size - 1]).is_digit()
   prove written_start == 0 or not name[written_start - 1].is_digit()
   prove stem_size <= written_start
-  proof lowest_bit(written_digits)
+  proof words.lowest_bit(written_digits)
   prove (written_digits.trailing_zeros() < written_start)
     == any k in 0..written_start { name[k].is_digit() }
   digit_count = try PlainDigits.of(name.size - stem_size)

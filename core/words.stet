@@ -1,5 +1,7 @@
 // Helpers for working on eight bytes at once.
 
+part proofs/words
+
 import ./tables { tabulate }
 
 // The mask for a word's first bytes, by their count.
@@ -9,8 +11,14 @@ pub const byte_masks = tabulate([u64(0); 9], count => {
 
 pub inline fn low_bits(count: Int) -> u64 {
   require 0 <= count < 64
+  claim every k in 0..64 { has_bit(result, k) == (k < count) }
 
   (u64(1) << count) - 1
+}
+
+// Whether a bit is set, with the lowest first. Every position outside the bytes counts as clear.
+pub spec fn is_set(bytes: [u8], position: Int) -> Bool {
+  0 <= position < 8 * bytes.size and has_bit(bytes[position / 8], position % 8)
 }
 
 // Hashes two words. It isn't keyed, so whatever uses it has to stay fast when names collide.

@@ -58,8 +58,3 @@ proof fn rotating_drops_digits(values: u64, digits: [u8], count: Int) {
     cases count
   }
 }
-
-proof fn lowest_bit(bits: u64) {
-  claim bits.trailing_zeros() == 64 or has_bit(bits, bits.trailing_zeros())
-  claim every k in 0..64 { k >= bits.trailing_zeros() or not has_bit(bits, k) }
-}

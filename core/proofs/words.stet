@@ -1,0 +1,31 @@
+// Lemmas about the bits of a word.
+
+part of words
+
+// A word that's loaded from some bytes has their bits.
+pub proof fn word_has_bits(bytes: [u8], at: Int) {
+  require 0 <= at <= bytes.size
+  claim every k in 0..64 {
+    has_bit(bytes[at..].load_le64_padded(), k) == is_set(bytes, 8 * at + k)
+  } by {
+    byte_has_bits(bytes[at..].load_le64_padded(), k)
+    prove u8.wrap(bytes[at..].load_le64_padded() >> (8 * (k / 8)))
+      == (bytes[at..].get(k / 8) else 0)
+  }
+}
+
+pub proof fn byte_has_bits(word: u64, k: Int) {
+  require 0 <= k < 64
+  claim has_bit(word, k) == has_bit(u8.wrap(word >> (8 * (k / 8))), k % 8)
+}
+
+pub proof fn lowest_bit(bits: u64) {
+  claim bits.trailing_zeros() == 64 or has_bit(bits, bits.trailing_zeros())
+  claim every k in 0..64 { k >= bits.trailing_zeros() or not has_bit(bits, k) }
+}
+
+pub proof fn highest_bit(bits: u64) {
+  claim 0 <= bits.leading_zeros() <= 64
+  claim bits.leading_zeros() == 64 or has_bit(bits, 63 - bits.leading_zeros())
+  claim every k in 0..64 { k <= 63 - bits.leading_zeros() or not has_bit(bits, k) }
+}
