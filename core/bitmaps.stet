@@ -9,11 +9,13 @@ import ./words { is_set }
 pub data Bitmap { bits: [u8], summary: [u8] }
 
 // Whether each word that the summary calls full really is.
-pub spec fn Bitmap.is_sound(self) -> Bool {
-  every position in 0..512 * @summary.size {
-    if is_set(@summary, position / 64) { is_set(@bits, position) }
+pub spec fn is_summary_of(summary: [u8], bits: [u8]) -> Bool {
+  every position in 0..512 * summary.size {
+    if is_set(summary, position / 64) { is_set(bits, position) }
   }
 }
+
+pub spec fn Bitmap.is_sound(self) -> Bool { is_summary_of(@summary, @bits) }
 
 // A smaller bitmap can be scanned in a few dozen steps anyway.
 const min_summarized_size = 512

@@ -14,7 +14,7 @@ import leb128
 import ./bitmaps { Bitmap }
 import ./endings { DigitCount, max_digits, power_of_ten }
 import ./runs { Run }
-import ./words { byte_masks, low_bits }
+import ./words { byte_masks, is_set, low_bits }
 
 pub type Form = sparse | runs | bitmap
 
@@ -25,6 +25,53 @@ pub data EndingSet {
   count: Size,
   // This may run on past the set's end, so that an item can be read with one load of a word.
   body: [u8],
+}
+
+pub spec fn EndingSet.item_at(self, index: Int) -> Int {
+  opaque
+
+  claim result >= 0
+
+  size = item_sizes[@digits]
+  if 0 <= index and (index + 1) * size <= @body.size {
+    little_endian(@body[index * size..(index + 1) * size])
+  } else {
+    0
+  }
+}
+
+pub spec fn EndingSet.bits(self) -> [u8] {
+  @body[min(item_sizes[@digits], @body.size)..min(item_sizes[@digits] + @count, @body.size)]
+}
+
+// What a set means, in each of its forms.
+pub spec fn EndingSet.contains(self, number: Int) -> Bool {
+  match @form {
+    :sparse => any i in 0..@count { @item_at(i) == number }
+    :runs => any i in 0..@count { @item_at(2 * i) <= number <= @item_at(2 * i + 1) }
+    :bitmap => is_set(@bits(), number - @item_at(0))
+  }
+}
+
+// Whether a set is whole and in order, as every search of it supposes.
+pub spec fn EndingSet.is_sound(self) -> Bool {
+  size = item_sizes[@digits]
+  end = pow10(@digits)
+  match @form {
+    :sparse => @count * size <= @body.size and every j in 0..@count {
+      @item_at(j) < end and every i in 0..j { @item_at(i) - i <= @item_at(j) - j }
+    }
+    :runs => 2 * @count * size <= @body.size and every j in 0..@count {
+      @item_at(2 * j) <= @item_at(2 * j + 1) < end
+        and every i in 0..j { @item_at(2 * i + 1) + 1 < @item_at(2 * j) }
+    }
+    :bitmap => size + @count + bitmaps.summary_size(@count) <= @body.size
+      and @item_at(0) < end
+      and bitmaps.is_summary_of(
+        @body[size + @count..size + @count + bitmaps.summary_size(@count)],
+        @bits(),
+      )
+  }
 }
 
 pub fn empty(digits: DigitCount) -> EndingSet {
@@ -210,37 +257,64 @@ pub inline fn EndingSet.size(self) -> Int {
 }
 
 pub inline fn EndingSet.has(self, number: Int) -> Bool {
+  claim if @is_sound() { result == @contains(number) }
+
   if @count == 0 { return false }
   match @form {
-    :sparse => @item(last_passing(@count, i => @item(i) <= number)) == number
+    :sparse => @item(@last_up_to(number, stride: 1)) == number
     :runs => {
-      run = @run(last_passing(@count, i => @item(2 * i) <= number))
+      run = @run(@last_up_to(number, stride: 2))
       (run.first <= number) & (number <= run.last)
     }
     :bitmap => (@bitmap_bits(number - @item(0)) & 1) == 1
   }
 }
 
+pub spec fn EndingSet.has_window(self, bits: u64, number: Int) -> Bool {
+  every k in 0..64 {
+    has_bit(bits, k) == (k < window_size and @contains(number + k))
+  }
+}
+
 // Returns a bit for each number in the window that starts at this one, which is set if it's in the
 // set.
 pub inline fn EndingSet.bits_from(self, number: Int) -> u64 {
+  claim if @is_sound() { @has_window(result, number) }
+
   if @count == 0 { return 0 }
   var bits = u64(0)
   match @form {
     :sparse => {
-      var index = last_passing(@count, i => @item(i) < number)
+      var index = @last_up_to(number - 1, stride: 1)
       index += Int(@item(index) < number)
       while index < @count and @item(index) - number < window_size {
-        bits |= u64(1) << (@item(index) - number)
+        invariant 0 <= index <= @count
+        invariant if @is_sound() {
+          (index == @count or @item_at(index) >= number) and every k in 0..64 {
+            has_bit(bits, k)
+              == (k < window_size and any i in 0..index { @item_at(i) == number + k })
+          }
+        }
+
+        bits = with_bit(bits, @item(index) - number)
         index += 1
       }
     }
     :runs => {
-      var index = last_passing(@count, i => @item(2 * i) <= number)
+      var index = @last_up_to(number, stride: 2)
       while index < @count and @run(index).first - number < window_size {
+        invariant 0 <= index <= @count
+        invariant if @is_sound() {
+          every k in 0..64 {
+            has_bit(bits, k)
+              == (k < window_size
+                and any i in 0..index { @item_at(2 * i) <= number + k <= @item_at(2 * i + 1) })
+          }
+        }
+
         Run { first, last } = @run(index)
         end = (last + 1 - number).clamp(0, window_size)
-        bits |= low_bits(end) & ~low_bits(max(first - number, 0))
+        bits = with_bits(bits, max(first - number, 0), end)
         index += 1
       }
     }
@@ -250,22 +324,66 @@ pub inline fn EndingSet.bits_from(self, number: Int) -> u64 {
   bits
 }
 
+inline fn with_bit(bits: u64, position: Int) -> u64 {
+  claim every k in 0..64 { has_bit(result, k) == (has_bit(bits, k) or k == position) }
+
+  bits | (u64(1) << position)
+}
+
+inline fn with_bits(bits: u64, start: Int, end: Int) -> u64 {
+  claim every k in 0..64 { has_bit(result, k) == (has_bit(bits, k) or start <= k < end) }
+
+  bits | (low_bits(end) & ~low_bits(start))
+}
+
 // Returns a bitmap's window from a position, which may be outside it.
 inline fn EndingSet.bitmap_bits(self, position: Int) -> u64 {
+  claim if item_sizes[@digits] + @count <= @body.size {
+    every k in 0..64 {
+      has_bit(result, k) == (k < window_size and is_set(@bits(), position + k))
+    }
+  }
+
   start = position.clamp(0, 8 * @count)
-  word = @body[item_sizes[@digits] + start / 8..].load_le64_padded() >> (start % 8)
-  inside = word & low_bits(min(8 * @count - start, window_size))
-  (inside <<% (-position).clamp(0, window_size)) & low_bits(window_size)
+  word = @body[item_sizes[@digits] + start / 8..].load_le64_padded()
+  proof words.word_has_bits(@body, item_sizes[@digits] + start / 8)
+  part_of(word, start % 8, min(8 * @count - start, window_size), (-position).clamp(0, window_size))
+}
+
+// Returns a window that has some of a word's bits, from `start` on, at the position `to`.
+inline fn part_of(word: u64, start: Int, count: Int, to: Int) -> u64 {
+  proved require 0 <= start < 8 and 0 <= count <= window_size and 0 <= to <= window_size
+  claim every k in 0..64 {
+    has_bit(result, k)
+      == (k < window_size and 0 <= k - to < count and has_bit(word, start + k - to))
+  }
+
+  (((word >> start) & low_bits(count)) <<% to) & low_bits(window_size)
 }
 
 // Returns the lowest number that's not in the set and is at least the given one.
 pub fn EndingSet.gap_from(self, number: Int) -> Int {
+  claim if @is_sound() {
+    result >= number
+      and not @contains(result)
+      and every passed in number..result { @contains(passed) }
+  }
+
   match @form {
     :sparse => {
       index = @index_of(number) else return number
 
       // An item less its index counts the gaps below it, and is the same all through a run.
-      number + first_failing(index, @count, i => @item(i) - i == number - index) - index
+      end = first_failing(index, @count, i => @item(i) - i == number - index)
+      prove if @is_sound() {
+        every passed in number..number + end - index { @contains(passed) }
+      } by {
+        prove every passed in number..number + end - index {
+          @item_at(index + passed - number) == passed
+        }
+      }
+
+      number + end - index
     }
     :runs => if @run_around(number) is some(run) { run.last + 1 } else { number }
     :bitmap => @item(0) + @bitmap().gap_from(number - @item(0))
@@ -274,10 +392,25 @@ pub fn EndingSet.gap_from(self, number: Int) -> Int {
 
 // Returns the highest number that's not in the set and is at most the given one. It may be -1.
 pub fn EndingSet.gap_up_to(self, number: Int) -> Int {
+  claim if @is_sound() {
+    result <= number
+      and not @contains(result)
+      and every passed in result + 1..number + 1 { @contains(passed) }
+  }
+
   match @form {
     :sparse => {
       index = @index_of(number) else return number
-      @item(first_failing(0, index, i => @item(i) - i < number - index)) - 1
+      start = first_failing(0, index, i => @item(i) - i < number - index)
+      prove if @is_sound() {
+        every passed in @item_at(start)..number + 1 { @contains(passed) }
+      } by {
+        prove every passed in @item_at(start)..number + 1 {
+          @item_at(index + passed - number) == passed
+        }
+      }
+
+      @item(start) - 1
     }
     :runs => if @run_around(number) is some(run) { run.first - 1 } else { number }
     :bitmap => @item(0) + @bitmap().gap_up_to(number - @item(0))
@@ -285,11 +418,29 @@ pub fn EndingSet.gap_up_to(self, number: Int) -> Int {
 }
 
 fn EndingSet.index_of(self, number: Int) -> Int? {
+  claim if @is_sound() and @form is :sparse {
+    if result is some(index) {
+      0 <= index < @count and @item_at(index) == number
+    } else {
+      not @contains(number)
+    }
+  }
+
   index = first_failing(0, @count, i => @item(i) < number)
   if index < @count and @item(index) == number { index } else { none }
 }
 
 fn EndingSet.run_around(self, number: Int) -> Run? {
+  claim if @is_sound() and @form is :runs {
+    if result is some(run) {
+      run.first <= number <= run.last and any i in 0..@count {
+        run.first == @item_at(2 * i) and run.last == @item_at(2 * i + 1)
+      }
+    } else {
+      not @contains(number)
+    }
+  }
+
   index = first_failing(0, @count, i => @item(2 * i + 1) < number)
   if index == @count or @item(2 * index) > number { return none }
   @run(index)
@@ -299,10 +450,32 @@ inline fn EndingSet.run(self, index: Int) -> Run {
   Run { first: @item(2 * index), last: @item(2 * index + 1) }
 }
 
-pub inline fn EndingSet.item(self, index: Int) -> Int { Int(@raw_item(index)) }
+pub spec fn EndingSet.item_count(self) -> Int {
+  match @form {
+    :sparse => @count
+    :runs => 2 * @count
+    :bitmap => 1
+  }
+}
+
+pub inline fn EndingSet.item(self, index: Int) -> Int {
+  claim if 0 <= index < @item_count() and @is_sound() { result == @item_at(index) }
+
+  Int(@raw_item(index))
+}
 
 inline fn EndingSet.raw_item(self, index: Int) -> u64 {
+  claim if 0 <= index and (index + 1) * item_sizes[@digits] <= @body.size {
+    result == @item_at(index)
+  } by {
+    unfold @item_at(index)
+  }
+
   size = item_sizes[@digits]
+  proof if 0 <= index * size and index * size + size <= @body.size {
+    words.masked_load(@body[index * size..], size)
+  }
+
   @body[index * size..].load_le64_padded() & byte_masks[size]
 }
 
@@ -316,6 +489,9 @@ fn EndingSet.bitmap(self) -> Bitmap {
 inline fn first_failing(start: Int, end: Int, passes: fn(Int) -> Bool) -> Int {
   var low = start, high = end
   while low < high {
+    invariant if start <= end { start <= low <= high <= end }
+    invariant (low == start or passes(low - 1)) and (high == end or not passes(high))
+
     middle = low + (high - low) / 2
     if passes(middle) { low = middle + 1 } else { high = middle }
   }
@@ -323,13 +499,27 @@ inline fn first_failing(start: Int, end: Int, passes: fn(Int) -> Bool) -> Int {
   low
 }
 
-// Returns the last index below count that passes the test, or 0 if none does. Those that pass come
-// first. It has no branch on the test, which would be mispredicted half of the time.
-inline fn last_passing(count: Size, passes: fn(Int) -> Bool) -> Int {
-  var index = 0, left = count
+// Returns the last item or run that starts at or below the number, or 0 if none does. It has no
+// branch on the test, which would be mispredicted half of the time.
+inline fn EndingSet.last_up_to(self, number: Int, stride: Int) -> Int {
+  proved require @count > 0
+    and ((@form is :sparse and stride == 1) or (@form is :runs and stride == 2))
+  claim 0 <= result < @count
+  claim if @is_sound() {
+    (result == 0 or @item_at(stride * result) <= number)
+      and (result + 1 == @count or @item_at(stride * (result + 1)) > number)
+  }
+
+  var index = 0, left = @count
   while left > 1 {
+    invariant 0 <= index and left >= 1 and index + left <= @count
+    invariant if @is_sound() {
+      (index == 0 or @item_at(stride * index) <= number)
+        and (index + left == @count or @item_at(stride * (index + left)) > number)
+    }
+
     half = left / 2
-    index += half & -Int(passes(index + half))
+    index += half & -Int(@item(stride * (index + half)) <= number)
     left -= half
   }
 

@@ -29,3 +29,11 @@ pub proof fn highest_bit(bits: u64) {
   claim bits.leading_zeros() == 64 or has_bit(bits, 63 - bits.leading_zeros())
   claim every k in 0..64 { k <= 63 - bits.leading_zeros() or not has_bit(bits, k) }
 }
+
+pub proof fn masked_load(bytes: [u8], size: Int) {
+  require 0 <= size <= 8, size <= bytes.size
+  claim bytes.load_le64_padded() & byte_masks[size] == little_endian(bytes[..size]) by {
+    cases size
+    unfold little_endian(bytes[..size]) 9
+  }
+}
