@@ -44,6 +44,28 @@ pub fn put(edit out: List<u8>, runs: [Run]) {
   out.extend(summary)
 }
 
+// With a wrong summary, a search would pass over free endings.
+pub fn Bitmap.is_valid(self) -> Bool {
+  claim if result { @is_sound() }
+
+  for index in 0..8 * @summary.size {
+    invariant every position in 0..64 * index {
+      if is_set(@summary, position / 64) { is_set(@bits, position) }
+    }
+
+    is_called_full = (@summary[index / 8] >> (index % 8)) & 1 == 1
+    word = word_at(@bits, index)
+    if is_called_full and word != u64.max_value() { return false }
+    prove if is_called_full {
+      every position in 64 * index..64 * index + 64 { is_set(@bits, position) }
+    } by {
+      prove every position in 64 * index..64 * index + 64 { has_bit(word, position % 64) }
+    }
+  }
+
+  true
+}
+
 // Returns the first clear position at or after the given one.
 pub fn Bitmap.gap_from(self, position: Int) -> Int {
   claim result >= position and not is_set(@bits, result)

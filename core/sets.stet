@@ -155,33 +155,92 @@ fn body_size(form: Form, digits: DigitCount, count: Size) -> Int {
   }
 }
 
-// Reads the set at a position, and moves past it. Returns none if no whole set is there.
-pub inline fn read(bytes: [u8], edit at: Int) -> EndingSet? {
+// Returns the set that the bytes start with, or none if no whole set is there.
+pub inline fn first_in(bytes: [u8]) -> EndingSet? {
+  claim if result is some(set) {
+    set.count > 0
+      and set.body_size() <= set.body.size < bytes.size
+      and set.body == bytes[bytes.size - set.body.size..]
+  }
+
+  var at = 0
   packed = try leb128.read(bytes, edit at)
   kind = Int(packed % 64)
   digits = try DigitCount.of(kind / 3)
   form = Form.all[kind % 3]
   count = try Size.of(Int(packed / 64) + 1)
   body = bytes[at..]
-  size = body_size(form, digits, count)
-  if size > body.size { return none }
-  at += size
+  if body_size(form, digits, count) > body.size { return none }
   EndingSet { digits, form, count, body }
+}
+
+pub spec fn EndingSet.body_size(self) -> Int {
+  claim result >= 0
+
+  @item_count() * item_sizes[@digits]
+    + if @form is :bitmap { @count + bitmaps.summary_size(@count) } else { 0 }
+}
+
+// Returns the bytes after the set.
+pub inline fn EndingSet.rest(self) -> [u8] {
+  claim @body_size() <= @body.size and result == @body[@body_size()..]
+
+  @body[body_size(@form, @digits, @count)..]
+}
+
+// Whether the bytes are sound sets, each with more digits than the last.
+pub spec fn are_sound(bytes: [u8]) -> Bool { are_sound_from(bytes, 0) }
+
+pub spec fn are_sound_from(bytes: [u8], min_digits: Int) -> Bool {
+  decreases bytes.size
+
+  set = first_in(bytes) else return bytes.size == 0
+  set.digits >= min_digits
+    and set.is_sound()
+    and are_sound_from(set.body[set.body_size()..], set.digits + 1)
+}
+
+// Whether one of the sets in these bytes has the ending.
+pub spec fn have(bytes: [u8], digits: Int, number: Int) -> Bool {
+  decreases bytes.size
+
+  set = first_in(bytes) else return false
+  (set.digits == digits and set.contains(number))
+    or have(set.body[set.body_size()..], digits, number)
+}
+
+pub proof fn none_are_shorter(bytes: [u8], min_digits: Int) {
+  require are_sound_from(bytes, min_digits)
+  decreases bytes.size
+  claim every digits: Int {
+    every number: Int { digits >= min_digits or not have(bytes, digits, number) }
+  }
+
+  if first_in(bytes) is some(set) {
+    none_are_shorter(set.body[set.body_size()..], set.digits + 1)
+  }
 }
 
 // Whether the bytes are whole sets that can be searched, each with more digits than the last.
 pub fn are_valid(bytes: [u8]) -> Bool {
-  var at = 0, previous_digits = -1
-  while at < bytes.size {
-    set = read(bytes, edit at) else return false
-    if set.digits <= previous_digits or not set.is_valid() { return false }
-    previous_digits = set.digits
+  claim if result { are_sound(bytes) }
+
+  var rest = bytes, min_digits = 0
+  while not rest.is_empty() {
+    invariant if are_sound_from(rest, min_digits) { are_sound(bytes) }
+
+    set = first_in(rest) else return false
+    if set.digits < min_digits or not set.is_valid() { return false }
+    (rest, min_digits) = (set.rest(), set.digits + 1)
   }
 
   true
 }
 
 fn EndingSet.is_valid(self) -> Bool {
+  proved require @body_size() <= @body.size
+  claim if result { @is_sound() }
+
   item_count = match @form {
     :sparse => @count
     :runs => 2 * @count
@@ -190,22 +249,58 @@ fn EndingSet.is_valid(self) -> Bool {
 
   var lowest = 0
   for index in 0..item_count {
+    invariant every j in 0..index { @item_at(j) < pow10(@digits) }
+    invariant if @form is :sparse {
+      every j in 0..index {
+        @item_at(j) - j <= lowest - index and every i in 0..j { @item_at(i) - i <= @item_at(j) - j }
+      }
+    }
+
+    invariant if @form is :runs {
+      (index % 2 == 0 or @item_at(index - 1) == lowest)
+        and (every j in 0..index / 2 {
+          @item_at(2 * j) <= @item_at(2 * j + 1) and @item_at(2 * j + 1) + 1 < lowest
+        })
+        and every j in 0..(index + 1) / 2 {
+          every i in 0..j { @item_at(2 * i + 1) + 1 < @item_at(2 * j) }
+        }
+    }
+
     item = @raw_item(index)
+    prove item == @item_at(index)
     if item < u64(lowest) or item >= u64(power_of_ten(@digits)) { return false }
     lowest = Int(item) + if @form is :runs { 2 * (index % 2) } else { 1 }
   }
 
-  true
+  @form is not :bitmap or @bitmap().is_valid()
 }
 
 // Returns the set with this count of digits, from bytes that pass `are_valid`. If there's none, the
 // result is empty.
 pub fn find(bytes: [u8], digits: DigitCount) -> EndingSet {
-  var at = 0
-  while at < bytes.size {
-    set = read(bytes, edit at) else panic("a stem's sets are whole")
+  claim result.digits == digits
+  claim if are_sound(bytes) {
+    result.is_sound()
+      and every number: Int { result.contains(number) == have(bytes, digits, number) }
+  }
+
+  var rest = bytes
+  spec var min_digits = 0
+  while not rest.is_empty() {
+    invariant if are_sound(bytes) {
+      are_sound_from(rest, min_digits)
+        and every number: Int { have(rest, digits, number) == have(bytes, digits, number) }
+    }
+
+    set = first_in(rest) else panic("a stem's sets are whole")
+    proof if are_sound(bytes) {
+      none_are_shorter(set.body[set.body_size()..], set.digits + 1)
+    }
+
     if set.digits == digits { return set }
     if set.digits > digits { break }
+    rest = set.rest()
+    spec min_digits = set.digits + 1
   }
 
   empty(digits)
@@ -213,9 +308,11 @@ pub fn find(bytes: [u8], digits: DigitCount) -> EndingSet {
 
 // Calls visit with each set in bytes that pass `are_valid`.
 pub inline fn each_in(bytes: [u8], visit: fn(EndingSet)) {
-  var at = 0
-  while at < bytes.size {
-    visit(read(bytes, edit at) else panic("a stem's sets are whole"))
+  var rest = bytes
+  while not rest.is_empty() {
+    set = first_in(rest) else panic("a stem's sets are whole")
+    visit(set)
+    rest = set.rest()
   }
 }
 

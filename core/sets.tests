@@ -133,3 +133,10 @@ test "sets that couldn't be searched are refused" {
 
   expect not are_valid(bytes)
 }
+
+test "a summary that calls a word with a gap full is refused" {
+  var bytes = encoded_as(:bitmap, 5, List.filled_by(4096, i => i).filter(i => i != 4000))
+  expect are_valid(bytes) and bytes.last() == 0b1011_1111
+  bytes[bytes.size - 1] = 0xff
+  expect not are_valid(bytes)
+}
