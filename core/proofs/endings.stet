@@ -61,3 +61,27 @@ pub proof fn log_counts_digits(number: u64) {
   require number > 0
   claim pow10(number.ilog10()) <= number < pow10(number.ilog10() + 1) by { cases number.ilog10() }
 }
+
+pub proof fn digits_join(high: Int, high_count: Int, low: Int, low_count: Int) {
+  require high >= 0, high_count >= 0, low_count >= 0, 0 <= low < pow10(low_count)
+  decreases low_count
+  claim digits_of(high * pow10(low_count) + low, high_count + low_count)
+    == digits_of(high, high_count) + digits_of(low, low_count)
+
+  if low_count > 0 {
+    prove high * pow10(low_count) == 10 * (high * pow10(low_count - 1))
+    digits_join(high, high_count, low / 10, low_count - 1)
+  }
+}
+
+// Cuts a number's digits before its last few.
+pub proof fn digits_cut(number: Int, count: Int, low_count: Int) {
+  require 0 <= number < pow10(count), 0 <= low_count <= count
+  claim 0 <= number / pow10(low_count) < pow10(count - low_count)
+  claim digits_of(number, count)
+    == digits_of(number / pow10(low_count), count - low_count)
+      + digits_of(number % pow10(low_count), low_count)
+
+  pow10_of_sum(count - low_count, low_count)
+  digits_join(number / pow10(low_count), count - low_count, number % pow10(low_count), low_count)
+}
