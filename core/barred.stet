@@ -2,7 +2,7 @@
 // (Aho-Corasick). For an ending, the last three digits are looked up in a bitmap instead, which
 // answers for its neighbors too.
 
-part proofs/barred_tables
+part proofs/barred_nodes, proofs/barred_tables
 
 import ./endings { DigitCount, Ending, digits_of, power_of_ten }
 import ./folding
@@ -86,55 +86,161 @@ fn triple_at(at: Int) -> [Step; 3] {
 
 const triple_starts: [u8; 4] = [0, 1, 11, 111]
 
+// Whether these digits are one of the numbers.
+pub spec fn is_one_of(numbers: [Int], text: [u8]) -> Bool {
+  any number in numbers { text == signed_decimal(number) }
+}
+
 pub fn Matcher.new(numbers: [Int]) -> Matcher {
   require numbers.all(number => number >= 0)
+  claim result.is_for(numbers)
 
-  var nodes: List<Node> = [Node {}]
-  for number in numbers {
-    invariant stay_inside(nodes)
-
-    text = "{number}"
-    var state = start
-    for byte in text.bytes {
-      invariant stay_inside(nodes) and state < nodes.size
-
-      if nodes[state].next[byte - '0'] == start {
-        nodes[state].next[byte - '0'] = nodes.size
-        nodes.push(Node {})
-      }
-
-      state = nodes[state].next[byte - '0']
-    }
-
-    nodes[state].match_size = text.size
+  texts = numbers.map(number => "{number}")
+  prove every i in 0..texts.size { texts[i] == signed_decimal(numbers[i]) }
+  var labels: ProofOnly<List<List<u8>>> = proof_only([])
+  var nodes = trie_of(texts, edit labels)
+  prove are_labels(labels, numbers) and marks_numbers(nodes, labels, numbers) by {
+    trie_has_numbers(nodes, labels, texts, numbers)
   }
 
-  add_fallbacks(edit nodes)
+  add_fallbacks(edit nodes, labels, proof_only(numbers))
+  proof every_text_is_followed(nodes, labels, numbers)
   steps = tabulate_steps(nodes)
   Matcher { nodes, rows: tabulate_rows(steps), first_states: tabulate_first_states(steps), steps }
 }
 
-// Fills in the steps that a trie lacks. A state's fallback is the one for its digits without the
-// first, and going breadth first means that the fallback has always been filled in already.
-fn add_fallbacks(edit nodes: List<Node>) {
-  proved require stay_inside(nodes)
-  claim stay_inside(nodes)
-
-  var queue = Deque<(State, State)>()
-  for child in nodes[start].next {
-    if child != start { queue.push_back((child, start)) }
+// Adds all the first digits, and then all the second ones, so that shorter starts come first. A
+// state's label is the digits that lead to it.
+fn trie_of(texts: [Text], edit labels: ProofOnly<List<List<u8>>>) -> List<Node> {
+  proved require every text in texts { text.size > 0 }
+  claim is_trie(result, labels) and marks_texts(result, labels, texts)
+  claim every text in texts {
+    any state in 0..labels.size { labels[state] == text and result[state].match_size > 0 }
   }
 
-  while queue.pop_front() is some((state, fallback)) {
-    nodes[state].match_size = max(nodes[state].match_size, nodes[fallback].match_size)
+  var nodes: List<Node> = [Node {}], states = List.filled(texts.size, start)
+  labels = proof_only([[]])
+  longest = texts.map(text => text.size).max() else 0
+  prove every text in texts { text.size <= longest }
+  for depth in 0..longest {
+    invariant is_trie(nodes, labels)
+      and marks_texts(nodes, labels, texts)
+      and states.size == texts.size
+    invariant every label in labels { label.size <= depth }
+    invariant every i in 0..texts.size { has_reached(nodes, labels, states[i], texts[i], depth) }
+
+    for at, text in texts {
+      invariant is_trie(nodes, labels)
+        and marks_texts(nodes, labels, texts)
+        and states.size == texts.size
+      invariant every label in labels { label.size <= depth + 1 }
+      invariant every i in 0..texts.size {
+        has_reached(nodes, labels, states[i], texts[i], depth + Int(i < at))
+      }
+
+      byte = text.get(depth) else continue
+      prove labels[states[at]] + [byte] == text[..depth + 1]
+      states[at] = child_of(edit nodes, edit labels, states[at], byte)
+      if depth + 1 == text.size { nodes[states[at]].match_size = text.size }
+    }
+  }
+
+  prove every i in 0..texts.size {
+    labels[states[i]] == texts[i] and nodes[states[i]].match_size > 0
+  }
+
+  nodes
+}
+
+// Returns the state after one more digit, which it adds if it's new.
+inline fn child_of(
+  edit nodes: List<Node>,
+  edit labels: ProofOnly<List<List<u8>>>,
+  state: State,
+  byte: u8,
+) -> State {
+  proved require is_trie(nodes, labels) and state < nodes.size
+  proved require every label in labels { label.size <= labels[state].size + 1 }
+  claim is_trie(nodes, labels)
+    and 0 < result < nodes.size
+    and labels[result] == (old labels)[state] + [byte]
+  claim nodes.size == old nodes.size
+    or (nodes.size == old nodes.size + 1
+      and result == old nodes.size
+      and nodes[result].match_size == 0)
+  claim every s in 0..old nodes.size {
+    labels[s] == (old labels)[s] and nodes[s].match_size == (old nodes)[s].match_size
+  }
+
+  if nodes[state].next[byte - '0'] == start {
+    nodes[state].next[byte - '0'] = nodes.size
+    nodes.push(Node {})
+    labels = proof_only(labels + [labels[state] + [byte]])
+  }
+
+  nodes[state].next[byte - '0']
+}
+
+// Fills in the steps that a trie lacks. A state's fallback is the one for its digits without the
+// first. That's shorter, so it has always been filled in already.
+fn add_fallbacks(
+  edit nodes: List<Node>,
+  labels: ProofOnly<List<List<u8>>>,
+  numbers: ProofOnly<List<Int>>,
+) {
+  spec trie = old nodes
+
+  proved require is_trie(nodes, labels)
+    and are_labels(labels, numbers)
+    and marks_numbers(nodes, labels, numbers)
+  claim nodes.size == labels.size
+    and every state in 0..nodes.size { is_finished(nodes[state], labels, numbers, state) }
+
+  var fallbacks = List.filled(nodes.size, start)
+  proof start_is_finished(trie, labels, numbers)
+  for state in 1..nodes.size {
+    invariant nodes.size == trie.size and fallbacks.size == trie.size
+    invariant every s in 0..nodes.size {
+      if s < state { is_finished(nodes[s], labels, numbers, s) } else { nodes[s] == trie[s] }
+    }
+
+    invariant every s in 0..state {
+      every d in 0..10 { has_fallback(labels, fallbacks, trie[s].next[d]) }
+    }
+
+    fallback = fallbacks[state]
+    proof fallback_is_earlier(trie, labels, fallbacks, state)
+    other = nodes[fallback]
+    var node = nodes[state]
+    proof match_is_longest(trie, labels, numbers, state, fallback, other.match_size)
+    node.match_size = max(node.match_size, other.match_size)
     for digit in 0..10 {
-      (child, other) = (nodes[state].next[digit], nodes[fallback].next[digit])
+      invariant fallbacks.size == trie.size
+        and is_longest_number(numbers, labels[state], node.match_size)
+      invariant every d in 0..10 {
+        if d < digit {
+          is_longest_label(labels, labels[state] + [digit_byte(d)], node.next[d])
+        } else {
+          node.next[d] == trie[state].next[d]
+        }
+      }
+
+      invariant every s in 0..state + 1 {
+        every d in 0..10 {
+          (s == state and d >= digit) or has_fallback(labels, fallbacks, trie[s].next[d])
+        }
+      }
+
+      proof step_is_longest(trie, labels, state, fallback, digit, other.next[digit])
+      child = node.next[digit]
       if child == start {
-        nodes[state].next[digit] = other
+        node.next[digit] = other.next[digit]
       } else {
-        queue.push_back((child, other))
+        fallbacks[child] = other.next[digit]
       }
     }
+
+    nodes[state] = node
   }
 }
 
@@ -420,19 +526,51 @@ pub fn Matcher.finds_in(self, folded: [u8]) -> Bool {
 // If an ending completes a barred number, returns all the endings of its length that do so with the
 // same first digits. With 69 barred, that's 16900 to 16999 for 16942.
 pub fn Matcher.block_around(self, before: State, ending: Ending) -> Run? {
+  spec is_valid = ending.fits() and @has_state(before)
+
+  claim if is_valid { (result is not none) == @meets(before, ending.text()) }
+  claim if is_valid and result is some(block) {
+    0 <= block.first <= ending.number <= block.last < pow10(ending.digits)
+      and every number in block.first..block.last + 1 {
+        @meets(before, digits_of(number, ending.digits))
+      }
+  }
+
+  proof if @nodes.size == 1 { one_node_bars_nothing(self, ending.text()) }
   if @nodes.size == 1 { return none }
 
   var digits = [u8(0); endings.max_digits], rest = ending.number
   for place in 0..ending.digits {
+    invariant rest == ending.number / pow10(place)
+    invariant every done in 0..place { digits[done] == ending.number / pow10(done) % 10 }
+
+    proof endings.one_more_place(ending.number, place)
     digits[place] = u8(rest % 10)
     rest /= 10
   }
 
   var state = before
   for place in reverse 0..ending.digits {
+    invariant if is_valid {
+      state < @nodes.size
+        and state
+          == run(@steps, before, digits_of(ending.number / pow10(place), ending.digits - place))
+    }
+
+    proof endings.one_more_place(ending.number, place)
+    prove if is_valid {
+      run(@steps, before, digits_of(ending.number / pow10(place), ending.digits - place))
+        == step_of(@nodes, state, digits[place])
+    }
+
     state = @nodes[state].next[digits[place]]
     if @nodes[state].match_size > 0 {
+      proof if is_valid {
+        block_is_barred(self, before, ending.digits, ending.number, place)
+      }
+
       first = ending.number.round_down(power_of_ten(place))
+      prove first == ending.number / pow10(place) * pow10(place)
       return Run { first, last: first + power_of_ten(place) - 1 }
     }
   }
@@ -454,8 +592,16 @@ pub inline fn Matcher.bars(self, ending: Ending) -> Bool {
 
 // Whether every ending in the run has a barred number.
 pub inline fn Matcher.bars_all(self, digits: DigitCount, run: Run) -> Bool {
+  claim if result and run.last < pow10(digits) {
+    every number in run.first..run.last + 1 { @meets(start, digits_of(number, digits)) }
+  }
+
   var number = run.first
   while number <= run.last {
+    invariant if run.last < pow10(digits) {
+      every passed in run.first..number { @meets(start, digits_of(passed, digits)) }
+    }
+
     ending = Ending { digits, number }
     if not @bars(ending) { return false }
     block = @block_around(start, ending) else panic("the bits agree with the nodes")

@@ -3,7 +3,7 @@
 part of barred
 
 spec fn stay_inside(nodes: [Node]) -> Bool {
-  nodes.size > 0 and every state in 0..nodes.size {
+  nodes.size > 0 and nodes[start].match_size == 0 and every state in 0..nodes.size {
     every digit in 0..10 { nodes[state].next[digit] < nodes.size }
   }
 }
@@ -190,4 +190,36 @@ proof fn window_is_in_row(matcher: Matcher, before: Int, digits: Int, number: In
   }
 
   if digits >= 3 { pow10_of_sum(high, 3) } else { prove pow10(digits) <= 100 }
+}
+
+// Endings that begin with the same barred digits are all barred.
+proof fn block_is_barred(matcher: Matcher, before: Int, digits: Int, number: Int, place: Int) {
+  spec size = pow10(place)
+  spec first = number / size * size
+
+  require matcher.has_state(before), 0 <= place <= digits, 0 <= number < pow10(digits)
+  require matcher.meets(before, digits_of(number / size, digits - place))
+
+  claim 0 <= first <= number < first + size <= pow10(digits) by {
+    endings.digits_cut(number, digits, place)
+    pow10_of_sum(digits - place, place)
+  }
+
+  claim every other in first..first + size { matcher.meets(before, digits_of(other, digits)) } by {
+    endings.digits_join(number / size, digits - place, other - first, place)
+    runs_join(
+      matcher.steps,
+      before,
+      digits_of(number / size, digits - place),
+      digits_of(other - first, place),
+    )
+  }
+}
+
+proof fn one_node_bars_nothing(matcher: Matcher, text: [u8]) {
+  require matcher.nodes.size == 1
+  decreases text.size
+  claim run(matcher.steps, start, text) == start
+
+  if text.size > 0 { one_node_bars_nothing(matcher, text[..text.size - 1]) }
 }

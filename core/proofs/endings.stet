@@ -85,3 +85,8 @@ pub proof fn digits_cut(number: Int, count: Int, low_count: Int) {
   pow10_of_sum(count - low_count, low_count)
   digits_join(number / pow10(low_count), count - low_count, number % pow10(low_count), low_count)
 }
+
+pub proof fn one_more_place(number: Int, place: Int) {
+  require number >= 0, place >= 0
+  claim number / pow10(place + 1) == number / pow10(place) / 10
+}
