@@ -2,10 +2,10 @@
 // (Aho-Corasick). For an ending, the last three digits are looked up in a bitmap instead, which
 // answers for its neighbors too.
 
-part proofs/barred_nodes, proofs/barred_tables
+part proofs/barred_names, proofs/barred_nodes, proofs/barred_tables
 
 import ./endings { DigitCount, Ending, digits_of, power_of_ten }
-import ./folding
+import ./folding { fold_of, folded_byte, folded_bytes, visible_part }
 import ./runs { Run }
 import ./tables { tabulate }
 import ./words { are_same_outside, is_set }
@@ -493,15 +493,52 @@ inline fn Matcher.step_over_triple(self, before: State, digits: Int, number: Int
   @steps[@steps[@steps[before][first]][second]][third]
 }
 
+// Whether a name has a barred number, given its visible bytes before they're folded. That's when
+// some of them fold to the number's digits, and at least one of those was written as a digit.
+pub spec fn has_barred(numbers: [Int], written: [u8]) -> Bool {
+  decreases written.size
+
+  written.size > 0
+    and (ends_barred(numbers, written) or has_barred(numbers, written[..written.size - 1]))
+}
+
+pub spec fn ends_barred(numbers: [Int], written: [u8]) -> Bool {
+  any first in 0..written.size {
+    is_one_of(numbers, folded_bytes(written)[first..])
+      and any at in first..written.size { written[at].is_digit() }
+  }
+}
+
+// The state at the end of those bytes.
+pub spec fn Matcher.state_of(self, written: [u8]) -> Int { walk(@nodes, folded_bytes(written)) }
+
+// Whether this is the state at the end of a name, or none if the name has a barred number.
+pub spec fn Matcher.has_scanned(self, written: [u8], state: State?) -> Bool {
+  (state is none) == @flags(written) and if state is some(last) { last == @state_of(written) }
+}
+
 // Returns the state at the end of a name, or none if the name has a barred number. A letter can
 // stand for a digit, as in "42O", but letters alone aren't a number: barring 11 doesn't bar "Bill".
 pub fn Matcher.scan(self, name: Str) -> State? {
+  claim @has_scanned(visible_part(folding.latin_bytes(name)), result)
+
+  latin = folding.latin_bytes(name)
   var state = start, letters_since_digit = 0, is_barred = false
-  folding.each_folded(name, (byte, is_written_digit) => {
+  for at, written in latin {
+    spec before = visible_part(latin[..at])
+
+    invariant state == @state_of(before)
+      and letters_since_digit == letters_at_end(before)
+      and is_barred == @flags(before)
+
+    byte = folding.fold_byte(written)
+    if byte == 0 { continue }
+    prove visible_part(latin[..at + 1]) == before + [written]
+      and folded_bytes(before + [written]) == folded_bytes(before) + [byte]
     state = if byte.is_digit() { @nodes[state].next[byte - '0'] } else { start }
-    letters_since_digit = if is_written_digit { 0 } else { letters_since_digit + 1 }
+    letters_since_digit = if written.is_digit() { 0 } else { letters_since_digit + 1 }
     if @nodes[state].match_size > letters_since_digit { is_barred = true }
-  })
+  }
 
   if is_barred { none } else { state }
 }

@@ -8,6 +8,10 @@ expect not is_barred([11], "Bill") and is_barred([11], "Bil1") and is_barred([11
 expect is_barred([0], "Wolf0") and not is_barred([0], "Wolf")
 expect is_barred([12345, 23], "1234") and is_barred([1213], "121213")
 
+test "only what was written as a digit counts as one" {
+  expect not is_barred([each(1, 0, 10)], "Lo4m２") and is_barred([each(4, 2, 104)], "Lo4m２")
+}
+
 // With only three digits, the numbers often overlap each other.
 type Digit = Int where 0 <= it <= 2
 type Digits = List<Digit> where 1 <= it.size <= 4

@@ -7,6 +7,8 @@
 //
 // A saved snapshot holds folded names, so a change here needs a new version of its format.
 
+part proofs/folding
+
 import unicode
 
 // What a visible ASCII character folds to, if it joins nothing.
@@ -32,8 +34,32 @@ pub spec fn folds_bytewise(name: [u8]) -> Bool {
 
 pub spec fn folded_bytes(name: [u8]) -> [u8] { name.map(byte => folded_byte(byte)) }
 
+// Spaces and control characters are ignored.
+pub spec fn is_visible(byte: u8) -> Bool { byte > ' ' and byte != 0x7f }
+
+pub spec fn visible_part(latin: [u8]) -> [u8] {
+  decreases latin.size
+
+  byte = latin.last() else return []
+  visible_part(latin[..latin.size - 1]) + if is_visible(byte) { [byte] } else { [] }
+}
+
+// What a name folds to, given what `latin_bytes` makes of it.
+pub spec fn fold_of(latin: [u8]) -> [u8] {
+  decreases latin.size
+  claim result.size <= latin.size and every byte in result { byte != 0 }
+
+  byte = latin.last() else return []
+  before = fold_of(latin[..latin.size - 1])
+  if not is_visible(byte) { return before }
+  next = folded_byte(byte)
+  if not would_join(before.last() else 0, next) { return before + [next] }
+  before[..before.size - 1]
+    + if next == 'n' { ['m'] } else if next == 'v' { ['w'] } else { ['w', 'v'] }
+}
+
 pub fn fold(name: Str) -> List<u8> {
-  claim if folds_bytewise(name) { result == folded_bytes(name) }
+  claim result == fold_of(latin_bytes(name))
 
   var bytes = latin_bytes(name)
   fold_in_place(edit bytes)
@@ -44,21 +70,14 @@ pub fn fold(name: Str) -> List<u8> {
 pub fn fold_in_place(edit bytes: List<u8>) {
   spec typed = old bytes
 
-  claim if folds_bytewise(typed) { bytes == folded_bytes(typed) }
+  claim bytes == fold_of(typed)
 
   var size = 0, last = u8(0)
   for at in 0..bytes.size {
-    invariant bytes.size == typed.size and 0 <= size <= at
-    invariant if folds_bytewise(typed) {
-      size == at
-        and last == (if at == 0 { 0 } else { folded_byte(typed[at - 1]) })
-        and every k in 0..bytes.size {
-          bytes[k] == if k < at { folded_byte(typed[k]) } else { typed[k] }
-        }
-    }
+    invariant bytes.size == typed.size and 0 <= size <= at and bytes[at..] == typed[at..]
+    invariant bytes[..size] == fold_of(typed[..at]) and last == (bytes[..size].last() else 0)
 
-    prove if '!' <= bytes[at] <= '~' { byte_folds[bytes[at]] == folded_byte(bytes[at]) }
-    var byte = byte_folds[bytes[at]]
+    var byte = fold_byte(bytes[at])
     if byte == 0 { continue }
     if ((last == 'r') & (byte == 'n')) | ((last == 'v') & (byte == 'v')) {
       size -= 1
@@ -77,15 +96,13 @@ pub fn fold_in_place(edit bytes: List<u8>) {
   bytes.truncate(size)
 }
 
-// Calls visit with each folded byte before any pairs join, and with whether it was written as a
-// digit.
-pub inline fn each_folded(name: Str, visit: fn(u8, Bool)) {
-  for byte in latin_bytes(name) {
-    if byte_folds[byte] != 0 { visit(byte_folds[byte], byte.is_digit()) }
-  }
+// Returns what a byte folds to before any pairs join, or 0 if it's dropped.
+pub inline fn fold_byte(byte: u8) -> u8 {
+  claim result == if is_visible(byte) { folded_byte(byte) } else { 0 }
+
+  byte_folds[byte]
 }
 
-// What each byte folds to, or 0 if it's dropped.
 const byte_folds: List<u8> = List.filled_by(256, byte => match u8(byte).lower_ascii() {
   0..=' ' | 0x7f => 0
   'o' => '0'

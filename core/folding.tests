@@ -51,12 +51,6 @@ test "folding again changes nothing" (name: Text) {
   expect fold(try folded.utf8()) == folded
 }
 
-test "only what was written as a digit is reported as one" {
-  var digits = List<u8>()
-  each_folded("Lo4m２", (byte, is_written_digit) => if is_written_digit { digits.push(byte) })
-  expect digits == "42".bytes
-}
-
 // Piles and keys pad a stem with them.
 test "a folded name has no zero byte" (name: Text) { expect not fold("{name}\u{0}").has(0) }
 
