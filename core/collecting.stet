@@ -91,7 +91,7 @@ pub fn Collector.finish(take self, barred: Matcher) -> StemTable {
 
   var sections = List<Section>()
   for job in take jobs { sections.push(job.section) }
-  stems.join(sections)
+  stems.join(sections, sets.are_valid)
 }
 
 // A pile's pages are freed as they're read.

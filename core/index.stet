@@ -107,7 +107,7 @@ fn full_below(value: [u8], barred: Matcher) -> u16 {
 
 simd fn survey(table: StemTable, section: Size) -> Findings {
   var found = Findings {}
-  table.each_in(section, (stem, value, end) => {
+  table.each_in(section, (_, stem, value, end) => {
     key = stem.key
     marks_before = found.marks.size
     var endings = 0

@@ -26,7 +26,7 @@ fn index_of(names: [Name]) -> Index {
     writer.add(of_stem[0].0, value)
   }
 
-  Index(stems.join([writer.finish()]), Matcher([]))
+  Index(stems.join([writer.finish()], sets.are_valid), Matcher([]))
 }
 
 fn Index.has(self, stem: Stem, ending: Ending) -> Bool {

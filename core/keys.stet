@@ -5,20 +5,52 @@ import ./words
 // A stem's first 16 bytes, with zeros for any that it lacks, and a hash of all of it.
 pub data Key { low: u64, high: u64, hash: u64 }
 
-pub data Stem { bytes: [u8], key: Key }
+pub type Stem { pub readonly bytes: [u8], pub readonly key: Key }
+  claim @key == key_of(@bytes)
 
 pub const row_size = 32
 
-pub inline fn Stem.new(bytes: [u8]) -> Stem {
-  stem_of(bytes, at => bytes[min(at, bytes.size)..].load_le64_padded())
+pub inline fn Stem.new(bytes: [u8]) -> Stem { Stem { bytes, key: key_of(bytes) } }
+
+pub inline fn key_of(bytes: [u8]) -> Key {
+  claim result.low == padded_word(bytes, 0) and result.high == padded_word(bytes, 8)
+
+  key_from(bytes, at => padded_word(bytes, at))
+}
+
+pub inline fn padded_word(bytes: [u8], at: Size) -> u64 {
+  bytes[min(at, bytes.size)..].load_le64_padded()
 }
 
 // The same, for a stem that starts a row, with zeros after it as far as `row_size`.
 pub inline fn Stem.of_row(row: [u8], size: Size) -> Stem {
-  stem_of(row[..size], at => row.load_le64(at))
+  proved require size <= row.size
+    and row.size >= row_size
+    and every at in size..row_size { row[at] == 0 }
+  claim result.bytes == row[..size]
+
+  proof {
+    row_is_padded(row, size, 0)
+    row_is_padded(row, size, 8)
+    row_is_padded(row, size, 16)
+    row_is_padded(row, size, 24)
+  }
+
+  Stem { bytes: row[..size], key: key_from(row[..size], at => row.load_le64(at)) }
 }
 
-inline fn stem_of(bytes: [u8], word_at: fn(Int) -> u64) -> Stem {
+proof fn row_is_padded(row: [u8], size: Size, at: Size) {
+  require size <= row.size,
+    at + 8 <= row_size <= row.size,
+    every k in size..row_size { row[k] == 0 }
+  claim row.load_le64(at) == padded_word(row[..size], at)
+
+  prove every k in 0..8 {
+    u8.wrap(row.load_le64(at) >> (8 * k)) == u8.wrap(padded_word(row[..size], at) >> (8 * k))
+  }
+}
+
+inline fn key_from(bytes: [u8], word_at: fn(Size) -> u64) -> Key {
   (low, high) = (word_at(0), word_at(8))
   var hash = words.mix(
     low +% word_at(24) *% 0xc2b2_ae3d_27d4_eb4f,
@@ -26,5 +58,5 @@ inline fn stem_of(bytes: [u8], word_at: fn(Int) -> u64) -> Stem {
   )
 
   if bytes.size > row_size { hash = words.mix_bytes(hash, bytes[row_size..]) }
-  Stem { bytes, key: Key { low, high, hash } }
+  Key { low, high, hash }
 }

@@ -13,7 +13,7 @@ const bits_per_name = 32
 pub fn ReservedNames.new(take table: StemTable) -> ReservedNames {
   var count = 0
   for section in 0..table.section_ends.size {
-    table.each_in(section, (_, value, _) => {
+    table.each_in(section, (_, _, value, _) => {
       sets.each_in(value, set => count += min(set.size(), Size.largest() - count))
     })
   }
@@ -27,7 +27,7 @@ pub fn ReservedNames.new(take table: StemTable) -> ReservedNames {
 
   var filter = Filter(bits_per_name * count)
   for section in 0..table.section_ends.size {
-    table.each_in(section, (stem, value, _) => {
+    table.each_in(section, (_, stem, value, _) => {
       sets.each_in(value, set => set.each_run(run => {
         for number in run.first..=run.last {
           filter.add(mark_of(stem, Ending { digits: set.digits, number }))

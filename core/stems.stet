@@ -12,6 +12,8 @@
 // A table is made of sections, which can be written and checked on separate cores. Every 16th entry
 // of a section begins a block and shares nothing, so a search can start there.
 
+part proofs/stems
+
 import leb128
 import parallel
 
@@ -28,6 +30,22 @@ pub type StemTable {
   // The key of each group of blocks, and then of each group of those, until few are left.
   levels: List<List<SortKey>> = [],
 }
+  claim are_in_order(@bytes, @blocks, 0, @bytes.size)
+    and are_sections_of(@section_ends, @bytes, @bytes.size)
+  claim are_levels_of(@levels, @blocks.keys)
+
+// Whether an entry starts at this position.
+pub spec fn StemTable.has_entry(self, at: Int) -> Bool { is_entry(@bytes, at) }
+
+pub spec fn StemTable.stem_at(self, at: Int) -> [u8] { whole_stem(@bytes, at) }
+
+pub spec fn StemTable.value_at(self, at: Int) -> [u8] { value_in(@bytes, at) }
+
+pub spec fn StemTable.end_at(self, at: Int) -> Int { end_of(@bytes, at) }
+
+pub spec fn StemTable.section_start(self, section: Int) -> Int {
+  @section_ends.get(section - 1) else 0
+}
 
 // Where each block starts, and its first stem's sort key. These are kept apart, so that a binary
 // search only has to read the keys.
@@ -36,12 +54,13 @@ type Blocks { starts: List<Int> = [], keys: List<SortKey> = [] }
 // A stem's first 16 bytes. Where two keys differ, they're in the same order as their stems.
 type SortKey { high: u64, low: u64 }
 
-type Entry { shared: Size, rest: [u8], rest_start: Int, value: [u8] }
+type Entry { shared: Size, rest: [u8], rest_start: Int, value: [u8], end: Int }
 
 // The stem that a run of entries has come to, with zeros after it.
 type WholeStem { padded: List<u8> = [], size: Size = 0 }
+  claim @size <= @padded.size
 
-pub type Section { bytes: List<u8> = [], blocks: Blocks = Blocks {} }
+pub type Section { bytes: List<u8> = [] }
 
 pub type Writer { section: Section = Section {}, previous: List<u8> = [], count: Size = 0 }
 
@@ -50,13 +69,7 @@ pub fn Writer.new() -> Writer { Writer {} }
 pub fn Writer.add(edit self, stem: [u8], value: [u8]) {
   require @count == 0 or @previous.less(stem)
 
-  var shared = 0
-  if @count % block_size == 0 {
-    @section.blocks.add(@section.bytes.size, stem)
-  } else {
-    shared = stem.common_prefix(@previous).size
-  }
-
+  shared = if @count % block_size == 0 { 0 } else { stem.common_prefix(@previous).size }
   put_entry(edit @section.bytes, shared, stem[shared..], value)
   @previous.truncate(shared)
   @previous.extend(stem[shared..])
@@ -65,59 +78,115 @@ pub fn Writer.add(edit self, stem: [u8], value: [u8]) {
 
 pub fn Writer.finish(take self) -> Section { take @section }
 
-// Each section's stems have to come after those of the one before. Empty ones are left out.
-pub fn join(take sections: List<Section>) -> StemTable {
-  var table = StemTable {}
-  table.bytes.reserve_exact(sections.sum(section => section.bytes.size))
-  table.blocks.reserve(sections.sum(section => section.blocks.keys.size))
-  for section in take sections {
-    if section.bytes.is_empty() { continue }
-    table.blocks.extend(section.blocks, offset: table.bytes.size)
-    table.bytes.extend(section.bytes)
-    table.section_ends.push(table.bytes.size)
+// Each section's stems have to come after those of the one before. Empty ones are left out. The
+// table is checked as a saved one is, so a search never relies on how it was written.
+pub fn join(take sections: List<Section>, is_valid_value: pure fn([u8]) -> Bool) -> StemTable {
+  claim every at in 0..result.bytes.size {
+    if result.has_entry(at) { is_valid_value(result.value_at(at)) }
   }
 
-  table.levels = levels_above(table.blocks.keys)
-  table
+  var bytes = List<u8>(), section_ends = List<Size>()
+  bytes.reserve_exact(sections.sum(section => section.bytes.size))
+  for section in take sections {
+    if section.bytes.is_empty() { continue }
+    bytes.extend(section.bytes)
+    section_ends.push(bytes.size)
+  }
+
+  load(bytes, section_ends, is_valid_value) else panic("a new table is valid")
 }
 
 // Returns the table that has these bytes, or none if they aren't whole entries in order, with
 // values that pass the test.
 pub fn load(
-  bytes: [u8],
+  take bytes: List<u8>,
   section_ends: [Size],
   is_valid_value: pure fn([u8]) -> Bool,
 ) -> StemTable? {
+  claim if result is some(table) {
+    table.bytes == bytes and table.section_ends == section_ends and every at in 0..bytes.size {
+      if table.has_entry(at) { is_valid_value(table.value_at(at)) }
+    }
+  }
+
   if (section_ends.last() else 0) != bytes.size or not section_ends.is_sorted() { return none }
   checked = parallel.filled_by(section_ends.size, section => {
-    check_section(bytes[start_of(section_ends, section)..section_ends[section]], is_valid_value)
+    check_section(bytes, start_of(section_ends, section), section_ends[section], is_valid_value)
   })
 
-  var table = StemTable { bytes, section_ends }, previous = List<u8>()
-  table.blocks.reserve(checked.sum(found => found?.blocks.keys.size else 0))
+  var blocks = Blocks {}, previous = List<u8>()
+  blocks.reserve(checked.sum(found => found?.blocks.keys.size else 0))
   for section, found in checked {
-    CheckedSection { blocks, last_stem } = try found
-    first_block = table.blocks.keys.size
-    table.blocks.extend(blocks, offset: start_of(section_ends, section))
-    if section > 0 and not previous.less(table.first_stem(first_block)) { return none }
+    spec done = section_ends.get(section - 1) else 0
+
+    invariant done <= bytes.size
+      and entry_over(bytes, done) == done
+      and are_in_order(bytes, blocks, 0, done)
+    invariant are_sections_of(section_ends[..section], bytes, done)
+    invariant previous == stem_before(bytes, done)
+    invariant every at in 0..done {
+      if is_entry(bytes, at) { is_valid_value(value_in(bytes, at)) }
+    }
+
+    start = start_of(section_ends, section)
+    prove identical(found, check_section(bytes, start, section_ends[section], is_valid_value))
+    CheckedSection { blocks: more, last_stem } = try found
+    if section > 0 and not previous.less(first_stem(bytes, start)) { return none }
+    spec before = blocks
+    blocks.extend(more)
+    proof parts_join(bytes, before, more, blocks, start, section_ends[section])
     previous = last_stem
   }
 
-  table.levels = levels_above(table.blocks.keys)
-  table
+  levels = levels_above(blocks.keys)
+  StemTable { bytes, section_ends, blocks, levels }
 }
 
 type CheckedSection { blocks: Blocks, last_stem: List<u8> }
 
-simd fn check_section(bytes: [u8], is_valid_value: pure fn([u8]) -> Bool) -> CheckedSection? {
-  if bytes.is_empty() { return none }
-  var blocks = Blocks {}, stem = WholeStem {}, at = 0, count = 0
-  while at < bytes.size {
-    start = at
-    entry = try read_entry(bytes, edit at)
+simd fn check_section(
+  bytes: [u8],
+  start: Size,
+  end: Size,
+  is_valid_value: pure fn([u8]) -> Bool,
+) -> CheckedSection? {
+  // Only the check of the section before this one can tell whether an entry ends at `start`.
+  spec is_in_step = entry_over(bytes, start) == start
+
+  claim if is_in_step and result is some(found) {
+    start < end <= bytes.size
+      and entry_over(bytes, end) == end
+      and are_in_order(bytes, found.blocks, start, end)
+      and found.last_stem == stem_before(bytes, end)
+      and every at in start..end {
+        if is_entry(bytes, at) { is_valid_value(value_in(bytes, at)) }
+      }
+  }
+
+  if start >= end { return none }
+  var blocks = Blocks {}, stem = WholeStem {}, at: Int = start, count = 0
+  while at < end {
+    invariant start <= at
+      and count >= 0
+      and (count == 0) == (at == start)
+      and (count == 0 or at <= bytes.size)
+    invariant if is_in_step {
+      entry_over(bytes, at) == at
+        and are_in_order(bytes, blocks, start, at)
+        and (count == 0 or stem.bytes() == stem_before(bytes, at))
+    }
+
+    invariant if is_in_step {
+      every done in start..at {
+        if is_entry(bytes, done) { is_valid_value(value_in(bytes, done)) }
+      }
+    }
+
+    entry = try entry_at(bytes, at)
+    spec before = blocks
     if count % block_size == 0 {
       if entry.shared > 0 or (count > 0 and not stem.bytes().less(entry.rest)) { return none }
-      blocks.add(start, entry.rest)
+      blocks.add(at, entry.rest)
     } else {
       // It has to differ at once, since a search would miss a stem that doesn't share all it could.
       if entry.shared > stem.size or entry.rest.is_empty() { return none }
@@ -125,10 +194,20 @@ simd fn check_section(bytes: [u8], is_valid_value: pure fn([u8]) -> Bool) -> Che
     }
 
     if not is_valid_value(entry.value) { return none }
+    proof if is_in_step { next_entry(bytes, at) }
+    prove if is_in_step { are_in_order(bytes, blocks, start, entry.end) } by {
+      prove every b in 0..before.starts.size { blocks.starts[b] == before.starts[b] }
+      prove blocks.starts.has(at) == (count % block_size == 0)
+      prove is_in_order(bytes, blocks.starts, at, start)
+      prove every done in start..at { blocks.starts.has(done) == before.starts.has(done) }
+    }
+
     stem.move_to(entry, bytes)
+    at = entry.end
     count += 1
   }
 
+  if at != end { return none }
   CheckedSection { blocks, last_stem: copy stem.bytes() }
 }
 
@@ -136,6 +215,11 @@ fn WholeStem.bytes(self) -> [u8] { @padded[..@size] }
 
 // Nearly every copy here has a fixed size, so that it needn't branch on the entry's.
 inline fn WholeStem.move_to(edit self, entry: Entry, bytes: [u8]) {
+  proved require entry.shared <= @size and appears_at(bytes, entry.rest, entry.rest_start)
+  claim @padded[..@size] == (old @padded)[..entry.shared] + entry.rest
+  claim @padded.size >= @size + keys.row_size
+    and every at in @size..@size + keys.row_size { @padded[at] == 0 }
+
   @size = entry.shared + entry.rest.size
   if @padded.size < @size + keys.row_size { @padded.grow_to(@size + keys.row_size, 0) }
   if entry.rest.size <= 32 and bytes.slice(entry.rest_start, entry.rest_start + 32) is some(row) {
@@ -155,13 +239,23 @@ pub fn StemTable.size_of(self, section: Size) -> Int {
   @section_ends[section] - start_of(@section_ends, section)
 }
 
-// Calls visit with each stem of a section, its value, and where that ends in the table's bytes.
-pub inline fn StemTable.each_in(self, section: Size, visit: fn(Stem, [u8], Int)) {
+// Calls visit with each entry of a section: where it starts, its stem, its value and where it ends.
+pub inline fn StemTable.each_in(self, section: Size, visit: fn(Int, Stem, [u8], Int)) {
   var stem = WholeStem {}, at: Int = start_of(@section_ends, section)
-  while at < @section_ends[section] {
-    entry = read_entry(@bytes, edit at) else panic("a table's entries are whole")
+  end = @section_ends[section]
+  while at < end {
+    invariant @section_start(section) <= at <= end and entry_over(@bytes, at) == at
+    invariant at == @section_start(section) or stem.bytes() == stem_before(@bytes, at)
+
+    entry = entry_at(@bytes, at) else panic("a table's entries are whole")
+    proof next_entry(@bytes, at)
     stem.move_to(entry, @bytes)
-    visit(Stem.of_row(stem.padded, stem.size), entry.value, at)
+    prove @has_entry(at)
+      and stem.bytes() == @stem_at(at)
+      and entry.value == @value_at(at)
+      and entry.end == @end_at(at)
+    visit(at, Stem.of_row(stem.padded, stem.size), entry.value, entry.end)
+    at = entry.end
   }
 }
 
@@ -175,8 +269,8 @@ fn Blocks.add(edit self, start: Int, stem: [u8]) {
   @keys.push(sort_key(stem))
 }
 
-fn Blocks.extend(edit self, more: Blocks, offset: Size) {
-  for start in more.starts { @starts.push(offset + start) }
+fn Blocks.extend(edit self, more: Blocks) {
+  @starts.extend(more.starts)
   @keys.extend(more.keys)
 }
 
@@ -192,7 +286,8 @@ pub simd fn StemTable.get(self, stem: [u8]) -> [u8]? {
   // The entry before this one sorts below the stem, and has its first `matched` bytes.
   var at = @blocks.starts[block], matched = 0
   while at < end {
-    entry = read_entry(@bytes, edit at) else panic("a table's entries are whole")
+    entry = entry_at(@bytes, at) else panic("a table's entries are whole")
+    at = entry.end
     if entry.shared > matched { continue }
     if entry.shared < matched { return none }
 
@@ -241,7 +336,7 @@ inline fn StemTable.search_group(
     other = keys[position + half]
     var is_before = key.is_below(other)
     if key == other {
-      is_before = stem.less(@first_stem((position + half) * blocks_each))
+      is_before = stem.less(first_stem(@bytes, @blocks.starts[(position + half) * blocks_each]))
     }
 
     position += half * Int(not is_before)
@@ -252,8 +347,15 @@ inline fn StemTable.search_group(
 }
 
 fn levels_above(block_keys: [SortKey]) -> List<List<SortKey>> {
+  claim are_levels_of(result, block_keys)
+
   var levels = List<List<SortKey>>(), blocks_each = group_size
   while blocks_each < block_keys.size {
+    invariant blocks_each == span_of(levels.size + 1)
+    invariant every level in 0..levels.size {
+      is_level_of(levels[level], block_keys, span_of(level + 1))
+    }
+
     count = block_keys.size.ceil_div(blocks_each)
     levels.push(List.filled_by(count, at => block_keys[at * blocks_each]))
     blocks_each *= group_size
@@ -262,12 +364,14 @@ fn levels_above(block_keys: [SortKey]) -> List<List<SortKey>> {
   levels
 }
 
-fn StemTable.first_stem(self, block: Size) -> [u8] {
-  var at = @blocks.starts[block]
-  (read_entry(@bytes, edit at) else panic("a table's entries are whole")).rest
+// Returns the stem of an entry that starts a block.
+fn first_stem(bytes: [u8], start: Int) -> [u8] {
+  (entry_at(bytes, start) else panic("a table's entries are whole")).rest
 }
 
 fn sort_key(stem: [u8]) -> SortKey {
+  claim is_key_of(result, stem)
+
   SortKey {
     high: stem.load_le64_padded().swap_bytes(),
     low: stem[min(stem.size, 8)..].load_le64_padded().swap_bytes(),
@@ -289,8 +393,16 @@ fn put_entry(edit out: List<u8>, shared: Size, rest: [u8], value: [u8]) {
   out.extend(value)
 }
 
-// Reads the entry at a position, and moves past it. Returns none if no whole entry is there.
-inline fn read_entry(bytes: [u8], edit at: Int) -> Entry? {
+// Returns the entry at a position, or none if no whole entry is there.
+inline fn entry_at(bytes: [u8], start: Int) -> Entry? {
+  claim if result is some(entry) {
+    0 <= start < entry.end - entry.value.size
+      and entry.end <= bytes.size
+      and appears_at(bytes, entry.rest, entry.rest_start)
+      and entry.value == bytes[entry.end - entry.value.size..entry.end]
+  }
+
+  var at = start
   sizes = Int(try bytes.get(at))
   at += 1
   var shared = sizes / 16, rest_size = sizes % 16
@@ -302,8 +414,7 @@ inline fn read_entry(bytes: [u8], edit at: Int) -> Entry? {
   at += rest_size
   value_size = try read_size(bytes, edit at)
   value = try bytes.slice(at, at + value_size)
-  at += value_size
-  Entry { shared: try Size.of(shared), rest, rest_start, value }
+  Entry { shared: try Size.of(shared), rest, rest_start, value, end: at + value_size }
 }
 
 inline fn read_size(bytes: [u8], edit at: Int) -> Size? { Size.of(try leb128.read(bytes, edit at)) }

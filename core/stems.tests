@@ -3,11 +3,13 @@ import random
 // Each stem's value is the stem reversed. A section has up to 100 stems.
 fn table_of(stems: [List<u8>]) -> StemTable {
   sorted = Set.of(stems).keys().sorted()
-  join(sorted.chunks(100).map(chunk => {
+  sections = sorted.chunks(100).map(chunk => {
     var writer = Writer()
     for stem in chunk { writer.add(stem, stem.reversed()) }
     writer.finish()
-  }))
+  })
+
+  join(sections, _ => true)
 }
 
 fn load_section(bytes: [u8]) -> StemTable? { load(bytes, [bytes.size], _ => true) }

@@ -3,6 +3,7 @@
 
 import ./folding
 import ./piles
+import ./sets
 import ./stems { StemTable }
 
 data Entry { stem: List<u8>, value: List<u8> }
@@ -11,7 +12,7 @@ data Entry { stem: List<u8>, value: List<u8> }
 pub fn upgrade(old_table: StemTable) -> StemTable? {
   var entries = List<Entry>()
   for section in 0..old_table.section_ends.size {
-    old_table.each_in(section, (old_stem, value, _) => {
+    old_table.each_in(section, (_, old_stem, value, _) => {
       var stem = copy old_stem.bytes
       folding.fold_in_place(edit stem)
       entries.push(Entry { stem, value })
@@ -23,11 +24,13 @@ pub fn upgrade(old_table: StemTable) -> StemTable? {
     if entries[at - 1].stem == entries[at].stem { return none }
   }
 
-  stems.join(entries.chunks_by(entry => piles.prefix_of(entry.stem)).map(section => {
+  sections = entries.chunks_by(entry => piles.prefix_of(entry.stem)).map(section => {
     var writer = stems.Writer()
 
     // allow(slow-guard): it only compares the stem with the one before it.
     for entry in section { writer.add(entry.stem, entry.value) }
     writer.finish()
-  }))
+  })
+
+  stems.join(sections, sets.are_valid)
 }
