@@ -12,7 +12,7 @@
 // A table is made of sections, which can be written and checked on separate cores. Every 16th entry
 // of a section begins a block and shares nothing, so a search can start there.
 
-part proofs/stems
+part proofs/stem_search, proofs/stems
 
 import leb128
 import parallel
@@ -42,6 +42,22 @@ pub spec fn StemTable.stem_at(self, at: Int) -> [u8] { whole_stem(@bytes, at) }
 pub spec fn StemTable.value_at(self, at: Int) -> [u8] { value_in(@bytes, at) }
 
 pub spec fn StemTable.end_at(self, at: Int) -> Int { end_of(@bytes, at) }
+
+// A stem's value, found by looking at every entry. It's empty if the stem isn't there.
+pub spec fn StemTable.value_of(self, stem: [u8]) -> [u8] {
+  opaque
+
+  claim every at in 0..@bytes.size {
+    if @has_entry(at) and @stem_at(at) == stem { result == @value_at(at) }
+  } by {
+    no_stem_is_there_twice(self)
+  }
+
+  claim result.size == 0 or any at in 0..@bytes.size { @has_entry(at) and @stem_at(at) == stem }
+
+  found = range_list(0, @bytes.size).find_where(at => @has_entry(at) and @stem_at(at) == stem)
+  if found is some(at) { @value_at(at) } else { [] }
+}
 
 pub spec fn StemTable.section_start(self, section: Int) -> Int {
   @section_ends.get(section - 1) else 0
@@ -277,6 +293,17 @@ fn Blocks.extend(edit self, more: Blocks) {
 // Returns a stem's value, without putting together any of the stems that it passes.
 pub simd fn StemTable.get(self, stem: [u8]) -> [u8]? {
   from self
+  claim every at in 0..@bytes.size {
+    if @has_entry(at) and @stem_at(at) == stem { result == @value_at(at) }
+  }
+
+  claim if result is some(value) {
+    any at in 0..@bytes.size {
+      @has_entry(at) and @stem_at(at) == stem and value == @value_at(at)
+    }
+  }
+
+  claim (result else []) == @value_of(stem)
 
   block = try @block_for(stem)
   end = if block + 1 < @blocks.starts.size { @blocks.starts[block + 1] } else { @bytes.size }
@@ -285,15 +312,49 @@ pub simd fn StemTable.get(self, stem: [u8]) -> [u8]? {
 
   // The entry before this one sorts below the stem, and has its first `matched` bytes.
   var at = @blocks.starts[block], matched = 0
+  proof only_in_block(self, block, stem)
   while at < end {
+    invariant @blocks.starts[block] <= at <= end
+      and entry_over(@bytes, at) == at
+      and are_below(self, at, stem)
+    invariant if at == @blocks.starts[block] {
+      matched == 0
+    } else {
+      part_at(stem_before(@bytes, at), stem, matched)
+    }
+
     entry = entry_at(@bytes, at) else panic("a table's entries are whole")
+    spec start = at
+    spec whole = whole_stem(@bytes, at)
+    proof next_entry(@bytes, at)
+    proof later_stems_are_above(self, at)
+    prove at == @blocks.starts[block] or not @blocks.starts.has(at)
+    prove if at == @blocks.starts[block] {
+      entry.shared == 0
+    } else {
+      part_at(stem_before(@bytes, at), whole, entry.shared)
+    }
+
+    prove whole.size == entry.shared + entry.rest.size and whole[entry.shared..] == entry.rest
     at = entry.end
-    if entry.shared > matched { continue }
-    if entry.shared < matched { return none }
+    if entry.shared > matched {
+      prove part_at(whole, stem, matched)
+      proof parting_orders(whole, stem, matched)
+      continue
+    }
+
+    if entry.shared < matched {
+      proof parting_orders(stem, whole, entry.shared)
+      return none
+    }
 
     wanted = stem[matched..]
     same = wanted.common_prefix(entry.rest).size
+    prove whole[..matched + same] == stem[..matched + same]
+    proof less_past(whole, stem, matched + same)
+    proof less_past(stem, whole, matched + same)
     if same == wanted.size {
+      prove if same == entry.rest.size { @has_entry(start) and @stem_at(start) == stem }
       return if same == entry.rest.size { entry.value } else { none }
     }
 
@@ -306,11 +367,23 @@ pub simd fn StemTable.get(self, stem: [u8]) -> [u8]? {
 
 // Returns the only block that could have the stem, or none if there are no blocks.
 inline fn StemTable.block_for(self, stem: [u8]) -> Size? {
+  claim if result is some(block) {
+    block < @blocks.starts.size and is_between(self, block, block + 1, stem)
+  } else {
+    @bytes.size == 0
+  }
+
   key = sort_key(stem)
   if @blocks.keys.is_empty() { return none }
 
   var group = 0, blocks_each = group_size.pow(@levels.size)
-  for keys in reverse @levels {
+  proof span_is_power(@levels.size)
+  for level, keys in reverse @levels {
+    invariant blocks_each == span_of(level)
+      and 0 <= group
+      and group * span_of(level + 1) < @blocks.keys.size
+    invariant is_between(self, group * span_of(level + 1), (group + 1) * span_of(level + 1), stem)
+
     group = @search_group(keys, group, blocks_each, key, stem)
     blocks_each /= group_size
   }
@@ -329,14 +402,37 @@ inline fn StemTable.search_group(
   key: SortKey,
   stem: [u8],
 ) -> Size {
+  spec span = group_size * blocks_each
+
+  proved require blocks_each >= 1
+    and is_level_of(keys, @blocks.keys, blocks_each)
+    and is_key_of(key, stem)
+  proved require 0 <= group
+    and group * span < @blocks.keys.size
+    and is_between(self, group * span, (group + 1) * span, stem)
+  claim result * blocks_each < @blocks.keys.size
+    and is_between(self, result * blocks_each, (result + 1) * blocks_each, stem)
+
   var position = group * group_size, left = min(keys.size - position, group_size)
   for k in 0..group_size by 4 { keys.prefetch(position + k) }
   while left > 1 {
+    invariant 0 <= position and left >= 1 and position + left <= keys.size
+    invariant is_between(self, position * blocks_each, (position + left) * blocks_each, stem)
+
     half = left / 2
     other = keys[position + half]
+    spec middle = (position + half) * blocks_each
+    prove 0 < middle < @blocks.keys.size and other == @blocks.keys[middle]
+    proof keys_order_stems(key, stem, other, whole_stem(@bytes, @blocks.starts[middle]))
+    proof keys_order_stems(other, whole_stem(@bytes, @blocks.starts[middle]), key, stem)
     var is_before = key.is_below(other)
     if key == other {
       is_before = stem.less(first_stem(@bytes, @blocks.starts[(position + half) * blocks_each]))
+    }
+
+    prove is_before == starts_after(self, middle, stem)
+    proof if is_before {
+      later_blocks_start_after(self, middle, (position + left - half) * blocks_each, stem)
     }
 
     position += half * Int(not is_before)
