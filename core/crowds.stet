@@ -30,7 +30,7 @@ const max_listed_gap = 8
 pub fn Crowd.new(set: EndingSet, barred: Matcher) -> Crowd {
   end = power_of_ten(set.digits)
   var items = List.filled(margin, -1), wide_ends = List<Size>(), gap_start = 0
-  set.each_run(run => {
+  for run in set.runs() {
     add_gap(
       edit items,
       edit wide_ends,
@@ -39,7 +39,7 @@ pub fn Crowd.new(set: EndingSet, barred: Matcher) -> Crowd {
       barred,
     )
     gap_start = run.last + 1
-  })
+  }
 
   add_gap(edit items, edit wide_ends, set.digits, Run { first: gap_start, last: end - 1 }, barred)
   items.grow_by(margin, 2 * end + 1)

@@ -77,13 +77,13 @@ fn hash_stems(
     popular.set_key(slot, candidate.key)
     value = table.bytes[candidate.start..candidate.end]
     popular.set_full_below(slot, full_below(value, barred))
-    sets.each_in(value, set => {
+    for set in sets.all_in(value) {
       if set.digits <= max_short_digits {
         popular.add_short_set(slot, set)
       } else {
         popular.add_place(slot, set.digits, places.add(set, candidate.end - set.body.size, barred))
       }
-    })
+    }
   }
 
   popular
@@ -111,15 +111,15 @@ simd fn survey(table: StemTable, section: Size) -> Findings {
     key = stem.key
     marks_before = found.marks.size
     var endings = 0
-    sets.each_in(value, set => {
+    for set in sets.all_in(value) {
       endings += set.size()
-      if endings >= min_popular_endings { return }
-      set.each_run(
-        run => for thousand in run.first / 1000..=run.last / 1000 {
+      if endings >= min_popular_endings { continue }
+      for run in set.runs() {
+        for thousand in run.first / 1000..=run.last / 1000 {
           found.marks.push(mark_of(key, set.digits, thousand))
         }
-      )
-    })
+      }
+    }
 
     if endings >= min_popular_endings {
       found.marks.truncate(marks_before)

@@ -14,7 +14,7 @@ pub fn ReservedNames.new(take table: StemTable) -> ReservedNames {
   var count = 0
   for section in 0..table.section_ends.size {
     table.each_in(section, (_, _, value, _) => {
-      sets.each_in(value, set => count += min(set.size(), Size.largest() - count))
+      for set in sets.all_in(value) { count += min(set.size(), Size.largest() - count) }
     })
   }
 
@@ -28,11 +28,13 @@ pub fn ReservedNames.new(take table: StemTable) -> ReservedNames {
   var filter = Filter(bits_per_name * count)
   for section in 0..table.section_ends.size {
     table.each_in(section, (_, stem, value, _) => {
-      sets.each_in(value, set => set.each_run(run => {
-        for number in run.first..=run.last {
-          filter.add(mark_of(stem, Ending { digits: set.digits, number }))
+      for set in sets.all_in(value) {
+        for run in set.runs() {
+          for number in run.first..=run.last {
+            filter.add(mark_of(stem, Ending { digits: set.digits, number }))
+          }
         }
-      }))
+      }
     })
   }
 

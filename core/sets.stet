@@ -9,6 +9,8 @@
 //   2  bitmap   an item for the number that the first bit stands for, count bytes of bits, and
 //               their summary if they have one (bitmaps.stet)
 
+part listing
+
 import leb128
 
 import ./bitmaps { Bitmap }
@@ -306,41 +308,10 @@ pub fn find(bytes: [u8], digits: DigitCount) -> EndingSet {
   empty(digits)
 }
 
-// Calls visit with each set in bytes that pass `are_valid`.
-pub inline fn each_in(bytes: [u8], visit: fn(EndingSet)) {
-  var rest = bytes
-  while not rest.is_empty() {
-    set = first_in(rest) else panic("a stem's sets are whole")
-    visit(set)
-    rest = set.rest()
-  }
-}
-
-// Calls visit with runs that make up the set, in order. They may touch.
-pub inline fn EndingSet.each_run(self, visit: fn(Run)) {
-  match @form {
-    :sparse => for i in 0..@count { visit(Run { first: @item(i), last: @item(i) }) }
-    :runs => for i in 0..@count { visit(@run(i)) }
-    :bitmap => for position in 0..8 * @count by window_size {
-      // A forged bitmap could go on past the last ending of its length.
-      base = @item(0) + position
-      var bits =
-        @bitmap_bits(position) & low_bits((power_of_ten(@digits) - base).clamp(0, window_size))
-      while bits != 0 {
-        past_run = bits + (u64(1) << bits.trailing_zeros())
-        visit(Run {
-          first: base + bits.trailing_zeros(),
-          last: base + past_run.trailing_zeros() - 1,
-        })
-
-        bits &= past_run
-      }
-    }
-  }
-}
-
 // How many numbers the set has.
 pub inline fn EndingSet.size(self) -> Int {
+  claim if @is_sound() { result >= 0 }
+
   var size = 0
   match @form {
     :sparse => size = @count

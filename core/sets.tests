@@ -102,7 +102,10 @@ fn expect_right_gaps(digits: DigitCount, numbers: [Int], start: Int) {
     }
 
     var listed = List<Int>()
-    set.each_run(run => for number in run.first..=run.last { listed.push(number) })
+    for run in set.runs() {
+      for number in run.first..=run.last { listed.push(number) }
+    }
+
     expect listed == numbers and set.size() == numbers.size
   }
 }
