@@ -12,6 +12,7 @@ import unicode
 
 import ./core/barred { Matcher }
 import ./core/collecting { Collector }
+import ./core/contents { has_sound_sets }
 import ./core/endings { Ending }
 import ./core/folding { fold }
 import ./core/index { Index }
@@ -51,6 +52,8 @@ fn Snapshot.of(
   take unavailable: StemTable,
   take reserved: StemTable,
 ) -> Snapshot {
+  proved require has_sound_sets(unavailable) and has_sound_sets(reserved)
+
   barred = Matcher(rules.barred)
   Snapshot {
     rules,

@@ -88,6 +88,8 @@ fn read_contents(bytes: [u8], start: Int, is_old: Bool) -> Snapshot? {
 }
 
 fn read_table(bytes: [u8], edit at: Int, is_old: Bool) -> StemTable? {
+  claim if result is some(table) { has_sound_sets(table) }
+
   section_count = if is_old { 1 } else { try Size.of(try leb128.read(bytes, edit at)) }
   var section_ends = List<Size>(), size: Size = 0
   for _ in 0..section_count {

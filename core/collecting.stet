@@ -3,6 +3,7 @@
 import sorted/numbers
 
 import ./barred { Matcher }
+import ./contents { has_sound_sets }
 import ./endings { DigitCount, Ending, power_of_ten }
 import ./folding { fold }
 import ./piles { Page, Pile, Piles }
@@ -81,6 +82,8 @@ fn add_any(edit to: Piles, name: Str) {
 // those, so a stem that's otherwise full would be riddled with them, and a search would stop at
 // each.
 pub fn Collector.finish(take self, barred: Matcher) -> StemTable {
+  claim has_sound_sets(result)
+
   var collector = self, all_piles = List<Piles>(), jobs = List<Job>()
   collector.fold_batches()
   for lane in take collector.lanes { all_piles.push(lane.piles) }

@@ -6,13 +6,18 @@ import ./words
 pub data Key { low: u64, high: u64, hash: u64 }
 
 pub type Stem { pub readonly bytes: [u8], pub readonly key: Key }
-  claim @key == key_of(@bytes)
+  claim @key == key_for(@bytes)
+
+// The same as `key_of`, for a proof's bytes, which may be more than a list can hold.
+pub spec fn key_for(bytes: [u8]) -> Key { key_of(bytes[..min(bytes.size, 1 << 48)]) }
 
 pub const row_size = 32
 
 pub inline fn Stem.new(bytes: [u8]) -> Stem { Stem { bytes, key: key_of(bytes) } }
 
 pub inline fn key_of(bytes: [u8]) -> Key {
+  claim never panics
+  claim terminates
   claim result.low == padded_word(bytes, 0) and result.high == padded_word(bytes, 8)
 
   key_from(bytes, at => padded_word(bytes, at))

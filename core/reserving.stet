@@ -1,16 +1,50 @@
 // The table of reserved names, behind a filter that rules out nearly every other name.
 
-import ./endings { Ending, power_of_ten }
+import ./contents { has_name, has_sound_sets }
+import ./endings { DigitCount, Ending, Number, max_digits, power_of_ten }
 import ./filters { Filter, Mark }
-import ./keys { Stem }
-import ./sets
+import ./keys { Stem, key_for }
+import ./sets { EndingSet }
 import ./stems { StemTable }
 
 pub type ReservedNames { pub readonly table: StemTable, filter: Filter }
+  // The filter never hides a name that's in the table.
+  claim has_sound_sets(@table) and marks_entries(@filter, @table, @table.bytes.size)
+
+spec fn marks_entries(filter: Filter, table: StemTable, end: Int) -> Bool {
+  every at in 0..end {
+    if table.has_entry(at) {
+      marks_sets(filter, key_for(table.stem_at(at)).hash, table.value_at(at), max_digits + 1)
+    }
+  }
+}
+
+spec fn marks_sets(filter: Filter, hash: u64, value: [u8], end: Int) -> Bool {
+  every digits: DigitCount {
+    if digits < end { marks_numbers(filter, hash, value, digits, pow10(digits)) }
+  }
+}
+
+spec fn marks_numbers(
+  filter: Filter,
+  hash: u64,
+  value: [u8],
+  digits: DigitCount,
+  end: Int,
+) -> Bool {
+  every number: Number {
+    if number < end and sets.have(value, digits, number) {
+      filter.has(mark_of(hash, digits, number))
+    }
+  }
+}
 
 const bits_per_name = 32
 
 pub fn ReservedNames.new(take table: StemTable) -> ReservedNames {
+  proved require has_sound_sets(table)
+  claim result.table == table
+
   var count = 0
   for section in 0..table.section_ends.size {
     table.each_in(section, (_, _, value, _) => {
@@ -19,36 +53,72 @@ pub fn ReservedNames.new(take table: StemTable) -> ReservedNames {
   }
 
   // Long runs hold more names than it's worth marking, and then every name passes the filter.
-  if count > 8 * table.bytes.size {
-    var filter = Filter(0)
-    filter.fill(0)
-    return ReservedNames { table, filter }
-  }
+  if count > 8 * table.bytes.size { return ReservedNames { table, filter: Filter.full() } }
 
   var filter = Filter(bits_per_name * count)
   for section in 0..table.section_ends.size {
-    table.each_in(section, (_, stem, value, _) => {
-      for set in sets.all_in(value) {
-        for run in set.runs() {
-          for number in run.first..=run.last {
-            filter.add(mark_of(stem, Ending { digits: set.digits, number }))
-          }
-        }
-      }
+    invariant marks_entries(filter, table, table.section_start(section))
+
+    table.each_in(section, (at, stem, value, _) => {
+      invariant marks_entries(filter, table, at)
+
+      mark_sets(edit filter, stem.key.hash, value)
     })
   }
 
   ReservedNames { table, filter }
 }
 
+fn mark_sets(edit filter: Filter, hash: u64, value: [u8]) {
+  claim filter.keeps(old filter)
+  claim if sets.are_sound(value) { marks_sets(filter, hash, value, max_digits + 1) }
+
+  for set in sets.all_in(value) {
+    invariant _rest.bytes == value and filter.keeps(old filter)
+    invariant if sets.are_sound(value) { marks_sets(filter, hash, value, _rest.min_digits) }
+
+    mark_set(edit filter, hash, set)
+  }
+}
+
+fn mark_set(edit filter: Filter, hash: u64, set: EndingSet) {
+  claim filter.keeps(old filter)
+  claim if set.is_sound() { marks_set(filter, hash, set, pow10(set.digits)) }
+
+  for run in set.runs() {
+    invariant _rest.set == set and filter.keeps(old filter)
+    invariant if set.is_sound() { marks_set(filter, hash, set, _rest.done) }
+
+    for number in run.first..run.last + 1 {
+      invariant filter.keeps(old filter)
+      invariant if set.is_sound() { marks_set(filter, hash, set, number) }
+
+      filter.add(mark_of(hash, set.digits, number))
+    }
+  }
+}
+
+spec fn marks_set(filter: Filter, hash: u64, set: EndingSet, end: Int) -> Bool {
+  every number: Number {
+    if number < end and set.contains(number) { filter.has(mark_of(hash, set.digits, number)) }
+  }
+}
+
 pub inline fn ReservedNames.has(self, stem: Stem, ending: Ending) -> Bool {
-  @filter.may_have(mark_of(stem, ending)) and @search(stem.bytes, ending)
+  claim if ending.fits() {
+    result == has_name(@table, stem.bytes, ending.digits, ending.number)
+  }
+
+  @filter.may_have(mark_of(stem.key.hash, ending.digits, ending.number))
+    and @search(stem.bytes, ending)
 }
 
 fn ReservedNames.search(self, stem: [u8], ending: Ending) -> Bool {
+  claim result == has_name(@table, stem, ending.digits, ending.number)
+
   @table.get(stem) is some(value) and sets.find(value, ending.digits).has(ending.number)
 }
 
-inline fn mark_of(stem: Stem, ending: Ending) -> Mark {
-  stem.key.hash ^ (u64(power_of_ten(ending.digits) + ending.number) *% 0x9e37_79b9_7f4a_7c15)
+inline fn mark_of(hash: u64, digits: DigitCount, number: Number) -> Mark {
+  hash ^ (u64(power_of_ten(digits) + number) *% 0x9e37_79b9_7f4a_7c15)
 }

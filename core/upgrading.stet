@@ -1,6 +1,7 @@
 // Brings a table from version 1 of the saved format up to date. Its stems have rn for m and vv for
 // w, so they're folded and sorted again. Their sets stay as they are.
 
+import ./contents { has_sound_sets }
 import ./folding
 import ./piles
 import ./sets
@@ -10,6 +11,8 @@ data Entry { stem: List<u8>, value: List<u8> }
 
 // Returns none if two stems fold together, which only happens in a table that was forged.
 pub fn upgrade(old_table: StemTable) -> StemTable? {
+  claim if result is some(table) { has_sound_sets(table) }
+
   var entries = List<Entry>()
   for section in 0..old_table.section_ends.size {
     old_table.each_in(section, (_, old_stem, value, _) => {
