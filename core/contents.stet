@@ -1,5 +1,7 @@
 // Says which names a table has, for the claims of all that searches one.
 
+import ./barred { Matcher, start }
+import ./endings { digits_of }
 import ./sets
 import ./stems { StemTable }
 
@@ -11,4 +13,11 @@ pub spec fn has_sound_sets(table: StemTable) -> Bool {
 
 pub spec fn has_name(table: StemTable, stem: [u8], digits: Int, number: Int) -> Bool {
   sets.have(table.value_of(stem), digits, number)
+}
+
+// Whether an ending is neither in a stem's sets nor barred by its own digits.
+pub spec fn is_open(value: [u8], barred: Matcher, digits: Int, number: Int) -> Bool {
+  0 <= number < pow10(digits)
+    and not sets.have(value, digits, number)
+    and not barred.meets(start, digits_of(number, digits))
 }

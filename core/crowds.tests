@@ -1,11 +1,9 @@
 import random
 
-import ./sets
-
 fn crowd_of(runs: [Run], barred: [Int]) -> Crowd {
   var bytes = List<u8>()
   sets.put(edit bytes, 4, runs)
-  Crowd(sets.find(bytes, 4), Matcher(barred))
+  Crowd(bytes, 4, Matcher(barred))
 }
 
 test "narrow gaps are listed, barred ones are left out and wide ones have their edges" {

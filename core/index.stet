@@ -81,7 +81,11 @@ fn hash_stems(
       if set.digits <= max_short_digits {
         popular.add_short_set(slot, set)
       } else {
-        popular.add_place(slot, set.digits, places.add(set, candidate.end - set.body.size, barred))
+        popular.add_place(
+          slot,
+          set.digits,
+          places.add(value, set, candidate.end - set.body.size, barred),
+        )
       }
     }
   }

@@ -37,10 +37,12 @@ pub fn can_reach(end: Int) -> Bool { end <= u32.max_value() / 4 }
 pub fn Places.new() -> Places { Places {} }
 
 // `start` is where the set's body is in the table.
-pub fn Places.add(edit self, set: EndingSet, start: Int, barred: Matcher) -> Place {
+pub fn Places.add(edit self, value: [u8], set: EndingSet, start: Int, barred: Matcher) -> Place {
+  proved require sets.are_sound(value)
+
   place = Place { start: u32(start), shape: u32(4 * set.count + Int(set.form)) }
   if is_crowded(set) {
-    @crowds.push(CrowdedSet { place, crowd: Crowd(set, barred) })
+    @crowds.push(CrowdedSet { place, crowd: Crowd(value, set.digits, barred) })
     Place { start: u32(@crowds.size - 1), shape: crowded }
   } else if set.form is :sparse and set.count >= min_count_in_pieces and set.digits > 3 {
     @add_pieces(set, start)

@@ -196,6 +196,7 @@ pub spec fn are_sound(bytes: [u8]) -> Bool { are_sound_from(bytes, 0) }
 pub spec fn are_sound_from(bytes: [u8], min_digits: Int) -> Bool {
   decreases bytes.size
 
+  if bytes.size > Size.max_items() { return false }
   set = first_in(bytes) else return bytes.size == 0
   set.digits >= min_digits
     and set.is_sound()
@@ -206,6 +207,7 @@ pub spec fn are_sound_from(bytes: [u8], min_digits: Int) -> Bool {
 pub spec fn have(bytes: [u8], digits: Int, number: Int) -> Bool {
   decreases bytes.size
 
+  if bytes.size > Size.max_items() { return false }
   set = first_in(bytes) else return false
   (set.digits == digits and set.contains(number))
     or have(set.body[set.body_size()..], digits, number)
