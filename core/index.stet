@@ -84,7 +84,7 @@ fn hash_stems(
         popular.add_place(
           slot,
           set.digits,
-          places.add(value, set, candidate.end - set.body.size, barred),
+          places.add(proof_only(table.bytes), value, set, candidate.end - set.body.size, barred),
         )
       }
     }

@@ -22,6 +22,17 @@ pub spec fn EndingSet.is_in(self, bytes: [u8]) -> Bool {
   @is_sound() and every number: Int { @contains(number) == have(bytes, @digits, number) }
 }
 
+// Whether this set has only endings that those bytes have, and all of them in one thousand.
+pub spec fn EndingSet.is_near(self, bytes: [u8], thousand: Int) -> Bool {
+  @is_sound() and every number: Int {
+    if @contains(number) {
+      have(bytes, @digits, number)
+    } else {
+      number / 1000 != thousand or not have(bytes, @digits, number)
+    }
+  }
+}
+
 pub spec fn have_none(bytes: [u8], digits: Int) -> Bool {
   every number: Int { not have(bytes, digits, number) }
 }

@@ -1,5 +1,7 @@
 // Says in eight bytes where a set is in a table, and keeps the shortcuts into large sets.
 
+part proofs/places
+
 import ./barred { Matcher }
 import ./crowds { Crowd }
 import ./endings { DigitCount, Ending, power_of_ten }
@@ -37,15 +39,28 @@ pub fn can_reach(end: Int) -> Bool { end <= u32.max_value() / 4 }
 pub fn Places.new() -> Places { Places {} }
 
 // `start` is where the set's body is in the table.
-pub fn Places.add(edit self, value: [u8], set: EndingSet, start: Int, barred: Matcher) -> Place {
+pub fn Places.add(
+  edit self,
+  bytes: ProofOnly<List<u8>>,
+  value: [u8],
+  set: EndingSet,
+  start: Int,
+  barred: Matcher,
+) -> Place {
   proved require sets.are_sound(value)
+    and set.is_in(value)
+    and appears_at(bytes, set.body, start)
+    and bytes.size <= Size.max_items()
+    and set.body_size() <= set.body.size
+  claim @extends(old self) and @is_place_of(result, bytes, value, barred, set.digits)
 
   place = Place { start: u32(start), shape: u32(4 * set.count + Int(set.form)) }
+  proof place_has_set(place, bytes, set, value)
   if is_crowded(set) {
     @crowds.push(CrowdedSet { place, crowd: Crowd(value, set.digits, barred) })
     Place { start: u32(@crowds.size - 1), shape: crowded }
   } else if set.form is :sparse and set.count >= min_count_in_pieces and set.digits > 3 {
-    @add_pieces(set, start)
+    @add_pieces(bytes, proof_only(value), set, start)
   } else {
     place
   }
@@ -60,30 +75,69 @@ fn is_crowded(set: EndingSet) -> Bool {
   }
 }
 
-fn Places.add_pieces(edit self, set: EndingSet, start: Int) -> Place {
+fn Places.add_pieces(
+  edit self,
+  bytes: ProofOnly<List<u8>>,
+  value: ProofOnly<List<u8>>,
+  set: EndingSet,
+  start: Int,
+) -> Place {
+  proved require set.form is :sparse
+    and set.digits > 3
+    and set.is_in(value)
+    and appears_at(bytes, set.body, start)
+    and bytes.size <= Size.max_items()
+  claim @extends(old self)
+    and result.shape % 8 == in_pieces
+    and are_pieces_of(@pieces, result, bytes, value, set.digits)
+
   thousands = power_of_ten(set.digits - 3)
   shift = u64(thousands / (set.count / items_per_piece)).bit_width()
-  first_piece = @pieces.size
-  @pieces.grow_by(thousands.ceil_div(1 << shift) + 1, 0)
+  (first_piece, piece_count) = (@pieces.size, ((thousands - 1) >> shift) + 1)
+  var index = 0
+  spec var firsts = List<Int>()
+  for piece in 0..piece_count + 1 {
+    invariant @extends(old self) and @pieces.size == first_piece + piece and firsts.size == piece
+    invariant 0 <= index <= set.count
+      and every earlier in 0..index { piece_of(set.item_at(earlier), shift) < piece }
+    invariant every done in 0..piece {
+      starts_piece(set, shift, done, firsts[done])
+        and @pieces[first_piece + done] == start + firsts[done] * sets.item_size(set.digits)
+    }
 
-  // This counts the bytes in each piece, and then adds them up.
-  edit bounds = @pieces[first_piece..]
-  bounds[0] = u32(start)
-  for index in 0..set.count {
-    bounds[((set.item(index) / 1000) >> shift) + 1] += u32(sets.item_size(set.digits))
+    while index < set.count and (set.item(index) / 1000) >> shift < piece {
+      invariant 0 <= index <= set.count
+        and every earlier in 0..index { piece_of(set.item_at(earlier), shift) < piece }
+
+      index += 1
+    }
+
+    proof first_item_starts_piece(set, shift, piece, index)
+    @pieces.push(u32(start + index * sets.item_size(set.digits)))
+    spec firsts = firsts + [index]
   }
 
-  for piece in 1..bounds.size { bounds[piece] += bounds[piece - 1] }
+  prove every thousand in 0..thousands {
+    has_piece(@pieces, first_piece + (thousand >> shift), bytes, value, set.digits, thousand)
+  } by {
+    piece = thousand >> shift
+    prove piece <= (thousands - 1) >> shift
+    piece_has_thousand(bytes, value, set, start, shift, thousand, firsts[piece], firsts[piece + 1])
+  }
+
   Place { start: u32(first_piece), shape: in_pieces + 8 * u32(shift) }
 }
 
 pub inline fn Places.crowd_at(self, place: Place) -> read Crowd? {
+  claim result == @crowd_of(place)
+
   if place.shape == crowded { @crowds[place.start].crowd } else { none }
 }
 
 // Returns the set, or a piece of it that has all of this ending's thousand.
 pub inline fn Places.set_near(self, bytes: [u8], place: Place, ending: Ending) -> EndingSet {
   from bytes
+  claim result == @set_of(bytes, place, ending.digits, ending.number / 1000)
 
   digits = ending.digits
   if place.shape % 8 == in_pieces {
@@ -98,6 +152,9 @@ pub inline fn Places.set_near(self, bytes: [u8], place: Place, ending: Ending) -
   Place { start, shape } = if place.shape == crowded { @crowds[place.start].place } else { place }
   bytes.prefetch(start)
   bytes.prefetch(Int(start) + shape / 4 * 2)
-  form = if shape % 4 == 0 { Form.sparse } else if shape % 4 == 1 { :runs } else { :bitmap }
-  EndingSet { digits, form, count: shape / 4, body: bytes[start..] }
+  EndingSet { digits, form: form_of(shape), count: shape / 4, body: bytes[start..] }
+}
+
+inline fn form_of(shape: u32) -> Form {
+  if shape % 4 == 0 { :sparse } else if shape % 4 == 1 { :runs } else { :bitmap }
 }

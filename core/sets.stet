@@ -9,7 +9,7 @@
 //   2  bitmap   an item for the number that the first bit stands for, count bytes of bits, and
 //               their summary if they have one (bitmaps.stet)
 
-part listing
+part listing, proofs/sets
 
 import leb128
 
