@@ -40,12 +40,7 @@ pub type Verdict = too_long | blank | barred | reserved | taken | free
 pub type Builder { rules: Rules, unavailable: Collector, reserved: Collector }
 
 // The reserved names are in both tables, so that a search only has to look in one.
-pub type Snapshot {
-  pub readonly rules: Rules,
-  barred: Matcher,
-  unavailable: Index,
-  reserved: ReservedNames,
-}
+pub type Snapshot { pub readonly rules: Rules, unavailable: Index, reserved: ReservedNames }
 
 fn Snapshot.of(
   take rules: Rules,
@@ -54,14 +49,11 @@ fn Snapshot.of(
 ) -> Snapshot {
   proved require has_sound_sets(unavailable) and has_sound_sets(reserved)
 
-  barred = Matcher(rules.barred)
-  Snapshot {
-    rules,
-    unavailable: Index(unavailable, barred),
-    barred,
-    reserved: ReservedNames(reserved),
-  }
+  index = Index(unavailable, Matcher(rules.barred))
+  Snapshot { rules, unavailable: index, reserved: ReservedNames(reserved) }
 }
+
+inline fn Snapshot.barred(self) -> read Matcher { @unavailable.barred }
 
 pub fn Builder.new(take rules: Rules) -> Builder {
   Builder { unavailable: Collector(), reserved: Collector(), rules }
@@ -90,9 +82,9 @@ pub simd fn Snapshot.check(self, name: Str) -> Verdict {
   plain = plain_names.read(name) else return @check_any(name)
 
   // This has to come first, since whether the tables have a barred name doesn't say if it's taken.
-  is_allowed = not @barred.bars(plain.ending)
+  is_allowed = not @barred().bars(plain.ending)
   if plain.has_other_digits or not is_allowed {
-    if @barred.bars(plain.written) or @barred.scan(name) is none { return :barred }
+    if @barred().bars(plain.written) or @barred().scan(name) is none { return :barred }
   }
 
   @look_up(Stem.of_row(plain.stem, plain.stem_size), plain.ending, is_allowed)
@@ -100,10 +92,12 @@ pub simd fn Snapshot.check(self, name: Str) -> Verdict {
 
 // This and `suggest_any` take the names that aren't plain.
 simd fn Snapshot.check_any(self, name: Str) -> Verdict {
+  claim result != :too_long
+
   folded = fold(name)
   if folded.is_empty() { return :blank }
-  is_allowed = not @barred.finds_in(folded)
-  if not is_allowed and @barred.scan(name) is none { return :barred }
+  is_allowed = not @barred().finds_in(folded)
+  if not is_allowed and @barred().scan(name) is none { return :barred }
   (stem, ending) = endings.split(folded)
   @look_up(Stem(stem), ending, is_allowed)
 }
@@ -120,11 +114,11 @@ inline fn Snapshot.look_up(self, stem: Stem, ending: Ending, is_allowed: Bool) -
 pub simd fn Snapshot.suggest(self, name: Str, count: Size = 5) -> List<Text> {
   plain = plain_names.read(name) else return @suggest_any(name, count)
   finder = @unavailable.finder(Stem.of_row(plain.stem, plain.stem_size))
-  if plain.has_other_digits or @barred.bars(plain.letters) { return @suggest_any(name, count) }
+  if plain.has_other_digits or @barred().bars(plain.letters) { return @suggest_any(name, count) }
 
   wish = Wish.of_ascii(name, plain.written, @rules.max_length)
   row = spelling.row_of(plain.typed)
-  search = Search { wish, finder, letters: plain.letters, barred: @barred }
+  search = Search { wish, finder, letters: plain.letters, barred: @barred() }
   @list_free(search, count, ending => spelling.spell_plain(wish.stem, row, ending))
 }
 
@@ -134,11 +128,11 @@ simd fn Snapshot.suggest_any(self, name: Str, count: Size) -> List<Text> {
   folded = fold(wish.stem)
   if folded.is_empty() and wish.number is none { return [] }
   (stem, letters) = endings.split(folded)
-  var search = Search { wish, finder: @unavailable.finder(Stem(stem)), letters, barred: @barred }
+  var search = Search { wish, finder: @unavailable.finder(Stem(stem)), letters, barred: @barred() }
 
   // If the letters are as long as an ending can be, there may be more digits before them.
-  if @barred.finds_in(folded) or letters.digits == endings.max_digits {
-    search.scanned = @barred.scan(wish.stem) else return []
+  if @barred().finds_in(folded) or letters.digits == endings.max_digits {
+    search.scanned = @barred().scan(wish.stem) else return []
   }
 
   @list_free(search, count, ending => spelling.spell(wish.stem, ending))

@@ -21,7 +21,7 @@ pub type Crowd {
   wide_ends: List<Size>,
   shift: Int where 0 <= it < 64,
 }
-  claim are_in_order(@items, @wide_ends)
+  claim @items.first() == -1 and are_in_order(@items, @wide_ends)
   claim every cell in 0..@directory.size {
     @directory[cell] < @items.size
       and every at in 0..@directory[cell] { @items[at] < 2 * (cell << @shift) }
@@ -77,7 +77,8 @@ spec fn are_listed(
   digits: Int,
   done: Int,
 ) -> Bool {
-  are_in_order(items, wide_ends)
+  items.first() == -1
+    and are_in_order(items, wide_ends)
     and are_right(items, wide_ends, value, barred, digits)
     and items.last() is some(last)
     and last >> 1 < done
@@ -202,8 +203,8 @@ fn add_gap(
 // wide gap.
 pub inline fn Crowd.position_of(self, number: Int) -> Size? {
   claim if result is some(position) {
-    position < @items.size
-      and (position == 0 or @items[position - 1] >> 1 < number)
+    0 < position < @items.size
+      and @items[position - 1] >> 1 < number
       and (@items[position] == 2 * number or @items[position] >> 1 > number)
       and not @ends_wide_gap_at(position)
   }

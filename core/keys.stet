@@ -55,6 +55,44 @@ proof fn row_is_padded(row: [u8], size: Size, at: Size) {
   }
 }
 
+// Whether these are the first two words of a stem that could be asked for. Folding drops zero
+// bytes.
+pub spec fn spells(low: u64, high: u64, stem: [u8]) -> Bool {
+  (every byte in stem { byte != 0 }) and every k in 0..8 {
+    u8.wrap(low >> (8 * k)) == (stem.get(k) else 0)
+      and u8.wrap(high >> (8 * k)) == (stem.get(8 + k) else 0)
+  }
+}
+
+pub proof fn Stem.key_spells_it(self) {
+  require every byte in @bytes { byte != 0 }
+  claim spells(@key.low, @key.high, @bytes)
+}
+
+// Two words tell a stem from every other only if they end in a zero, and it has none itself.
+pub fn Stem.fits_in_key(self) -> Bool {
+  claim if result {
+    every other: List<u8> {
+      if spells(@key.low, @key.high, other) { other == @bytes }
+    }
+  }
+
+  proof if not @bytes.has(0) { @key_spells_it() }
+  prove if @bytes.size < 16 and not @bytes.has(0) {
+    every other: List<u8> {
+      if spells(@key.low, @key.high, other) { other == @bytes }
+    }
+  } by {
+    prove every other: List<u8> {
+      if spells(@key.low, @key.high, other) {
+        every k in 0..16 { (other.get(k) else 0) == (@bytes.get(k) else 0) }
+      }
+    }
+  }
+
+  @bytes.size < 16 and not @bytes.has(0)
+}
+
 inline fn key_from(bytes: [u8], word_at: fn(Size) -> u64) -> Key {
   (low, high) = (word_at(0), word_at(8))
   var hash = words.mix(

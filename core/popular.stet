@@ -5,7 +5,7 @@ import ./endings { DigitCount, Ending, max_digits, power_of_ten }
 import ./keys { Key }
 import ./places { Place, nowhere }
 import ./sets { EndingSet }
-import ./words
+import ./words { is_set }
 
 pub type PopularStems {
   // A byte of each stem's hash, in buckets of eight. A zero means that a slot is empty.
@@ -14,6 +14,55 @@ pub type PopularStems {
   // Each slot's position in `long_places`, whose first row is for the stems that have none.
   long_rows: List<u32>,
   long_places: List<[Place; long_count]> = [[nowhere; long_count]],
+}
+  claim @tags.size > 0 and @lines.size == 8 * @tags.size and @long_rows.size == @lines.size
+  claim @long_places.first() == [nowhere; long_count]
+    and every row in @long_rows { row < @long_places.size }
+
+// All that a slot holds.
+pub type PopularStem { line: Line, long_places: [Place; long_count] = [nowhere; long_count] }
+
+pub spec fn PopularStems.slot_count(self) -> Int { @lines.size }
+
+pub spec fn PopularStems.stem_in(self, slot: Int) -> PopularStem {
+  require 0 <= slot < @slot_count()
+
+  PopularStem { line: @lines[slot], long_places: @long_places[@long_rows[slot]] }
+}
+
+// Whether a search for this stem could take this slot for its own.
+pub spec fn PopularStem.is_for(self, stem: [u8]) -> Bool {
+  keys.spells(@line.low, @line.high, stem)
+}
+
+pub spec fn PopularStem.has_short(self, digits: Int, number: Int) -> Bool {
+  0 <= digits <= max_short_digits
+    and 0 <= number < pow10(digits)
+    and is_set(@line.short_endings, short_starts[digits] + number)
+}
+
+pub spec fn PopularStem.place_for(self, digits: Int) -> Place {
+  column = digits - max_short_digits - 1
+  @line.places.get(column) else @long_places.get(column - in_line_count) else nowhere
+}
+
+pub spec fn PopularStem.full_below(self) -> Int { @line.short_endings.load_le16(full_below_at) }
+
+// Whether the two differ only in their short endings' bits, and in `full_below`.
+pub spec fn PopularStem.has_places_of(self, other: PopularStem) -> Bool {
+  @line.places == other.line.places and @long_places == other.long_places and @has_key_of(other)
+}
+
+pub spec fn PopularStem.has_key_of(self, other: PopularStem) -> Bool {
+  @line.low == other.line.low and @line.high == other.line.high
+}
+
+pub spec fn PopularStem.has_shorts_of(self, other: PopularStem) -> Bool {
+  every digits in 0..max_short_digits + 1 {
+    every number in 0..100 {
+      @has_short(digits, number) == other.has_short(digits, number)
+    }
+  }
 }
 
 // Endings of up to this many digits are bits in a line.
@@ -24,8 +73,9 @@ const in_line_count = 4
 const long_count = max_digits - max_short_digits - in_line_count
 
 type Line {
+  // No folded stem has a zero byte before another byte, so none is taken for an empty line's.
   low: u64 = 0,
-  high: u64 = 0,
+  high: u64 = 1,
   short_endings: [u8; 16] = [0; 16],
   places: [Place; in_line_count] = [nowhere; in_line_count],
 }
@@ -37,6 +87,10 @@ const full_below_at = 14
 const stems_per_bucket = 5
 
 pub fn PopularStems.new(count: Size) -> PopularStems {
+  claim every slot in 0..result.slot_count() {
+    every stem: List<u8> { not result.stem_in(slot).is_for(stem) }
+  }
+
   buckets = count / stems_per_bucket + 1
   PopularStems {
     tags: List.filled(buckets, 0),
@@ -45,12 +99,11 @@ pub fn PopularStems.new(count: Size) -> PopularStems {
   }
 }
 
-// A line's 16 bytes tell a stem from every other only if they end in a zero, and it has none
-// itself.
-pub fn can_hold(stem: [u8]) -> Bool { stem.size < 16 and not stem.has(0) }
-
 // Returns the stem's slot, or none if its bucket is full or already has the same tag.
 pub fn PopularStems.claim_slot(edit self, key: Key) -> Size? {
+  claim @slot_count() == (old self).slot_count()
+    and every slot in 0..@slot_count() { @stem_in(slot) == (old self).stem_in(slot) }
+
   bucket = @bucket_for(key.hash)
   used = @tags[bucket].bit_width().ceil_div(8)
   if used == 8 or matches_in(@tags[bucket], key.hash) != 0 { return none }
@@ -60,37 +113,106 @@ pub fn PopularStems.claim_slot(edit self, key: Key) -> Size? {
 
 pub inline fn PopularStems.prefetch(self, slot: Size) { @lines.prefetch(slot) }
 
-pub fn PopularStems.set_key(edit self, slot: Size, key: Key) {
-  @lines[slot] = Line { low: key.low, high: key.high }
-}
+pub inline fn PopularStems.put(edit self, slot: Size, stem: PopularStem) {
+  claim @slot_count() == (old self).slot_count()
+  claim every other in 0..@slot_count() {
+    @stem_in(other) == if other == slot { stem } else { (old self).stem_in(other) }
+  }
 
-pub fn PopularStems.add_short_set(edit self, slot: Size, set: EndingSet) {
-  edit bytes = @lines[slot].short_endings
-  end = power_of_ten(set.digits)
-  for number in 0..end by 50 {
-    bits = set.bits_from(number) & words.low_bits(min(end, 50))
-    position = short_starts[set.digits] + number
-    at = min(position / 8, 8)
-    bytes.store_le64(at, bytes.load_le64(at) | (bits << (position - 8 * at)))
+  @lines[slot] = stem.line
+  @long_rows[slot] = 0
+  if stem.long_places != [nowhere; long_count] {
+    @long_rows[slot] = u32(@long_places.size)
+    @long_places.push(stem.long_places)
   }
 }
 
-pub fn PopularStems.add_place(edit self, slot: Size, digits: DigitCount, place: Place) {
+pub inline fn PopularStem.new(key: Key) -> PopularStem {
+  claim every stem: List<u8> { result.is_for(stem) == keys.spells(key.low, key.high, stem) }
+  claim every digits in 0..max_digits + 1 {
+    result.place_for(digits) == nowhere
+      and every number in 0..100 { not result.has_short(digits, number) }
+  }
+
+  PopularStem { line: Line { low: key.low, high: key.high } }
+}
+
+pub fn PopularStem.add_short_set(edit self, set: EndingSet) {
+  proved require set.digits <= max_short_digits and set.is_sound()
+  claim @has_places_of(old self)
+  claim every digits in 0..max_short_digits + 1 {
+    every number in 0..pow10(digits) {
+      @has_short(digits, number)
+        == ((old self).has_short(digits, number) or (digits == set.digits and set.contains(number)))
+    }
+  }
+
+  (first, end) = (Int(short_starts[set.digits]), power_of_ten(set.digits))
+  var number = 0
+  while number < end {
+    invariant (number == 0 or number == min(end, 50) or number == end) and @has_places_of(old self)
+    invariant every at in 0..128 {
+      is_set(@line.short_endings, at)
+        == (is_set((old @line).short_endings, at)
+          or (first <= at < first + number and set.contains(at - first)))
+    }
+
+    bits = set.bits_from(number)
+    prove every at in first + number..first + number + 50 {
+      has_bit(bits, at - first - number) == set.contains(at - first)
+    }
+
+    add_bits(edit @line.short_endings, first + number, bits, min(end, 50))
+    number += min(end, 50)
+  }
+}
+
+inline fn add_bits(edit bytes: [u8; 16], position: Int, bits: u64, count: Int) {
+  proved require 0 <= position < 64 and 0 <= count <= 50
+  claim every at in 0..128 {
+    is_set(bytes, at)
+      == (is_set(old bytes, at)
+        or (position <= at < position + count and has_bit(bits, at - position)))
+  }
+
+  word = words.load(bytes, position / 8)
+  added = word | ((bits & words.low_bits(count)) << (position % 8))
+  prove every k in 0..64 {
+    has_bit(added, k)
+      == (has_bit(word, k) or (0 <= k - position % 8 < count and has_bit(bits, k - position % 8)))
+  }
+
+  words.store(edit bytes, position / 8, added)
+}
+
+pub inline fn PopularStem.add_place(edit self, digits: DigitCount, place: Place) {
+  claim @has_key_of(old self) and @has_shorts_of(old self)
+  claim every other in 0..max_digits + 1 {
+    @place_for(other) == if other == digits { place } else { (old self).place_for(other) }
+  }
+
   column = digits - max_short_digits - 1
   if column < in_line_count {
-    @lines[slot].places[column] = place
-    return
+    @line.places[column] = place
+  } else {
+    @long_places[column - in_line_count] = place
   }
+}
 
-  if @long_rows[slot] == 0 {
-    @long_rows[slot] = u32(@long_places.size)
-    @long_places.push([nowhere; long_count])
-  }
+pub inline fn PopularStem.set_full_below(edit self, number: u16) {
+  claim @full_below() == number and @has_places_of(old self) and @has_shorts_of(old self)
 
-  @long_places[@long_rows[slot]][column - in_line_count] = place
+  @line.short_endings.store_le16(full_below_at, number)
 }
 
 pub inline fn PopularStems.slot_of(self, key: Key) -> Size? {
+  claim never panics
+  claim if result is some(slot) {
+    slot < @slot_count() and every stem: List<u8> {
+      @stem_in(slot).is_for(stem) == keys.spells(key.low, key.high, stem)
+    }
+  }
+
   bucket = @bucket_for(key.hash)
   matches = matches_in(@tags[bucket], key.hash)
   if matches == 0 { return none }
@@ -100,21 +222,35 @@ pub inline fn PopularStems.slot_of(self, key: Key) -> Size? {
 
 // Returns the bits from a short ending on. Those past the last of its length mean nothing.
 pub inline fn PopularStems.short_bits(self, slot: Size, ending: Ending) -> u64 {
+  claim slot < @slot_count() and every k in 0..56 {
+    if ending.number + k < pow10(ending.digits) {
+      has_bit(result, k) == @stem_in(slot).has_short(ending.digits, ending.number + k)
+    }
+  }
+
   position = short_starts[ending.digits] + ending.number
   at = min(position / 8, 8)
-  @lines[slot].short_endings.load_le64(at) >> (position - 8 * at)
+  word = words.load(@lines[slot].short_endings, at)
+  shift = position - 8 * at
+  prove if shift < 64 {
+    every k in 0..64 {
+      k + shift >= 64 or has_bit(word >> shift, k) == has_bit(word, k + shift)
+    }
+  }
+
+  word >> shift
 }
 
 // Every number below this one is taken or barred, if it's written with no leading zero.
 pub inline fn PopularStems.full_below(self, slot: Size) -> u16 {
+  claim slot < @slot_count() and result == @stem_in(slot).full_below()
+
   @lines[slot].short_endings.load_le16(full_below_at)
 }
 
-pub fn PopularStems.set_full_below(edit self, slot: Size, number: u16) {
-  @lines[slot].short_endings.store_le16(full_below_at, number)
-}
-
 pub inline fn PopularStems.place_of(self, slot: Size, digits: DigitCount) -> Place {
+  claim slot < @slot_count() and result == @stem_in(slot).place_for(digits)
+
   column = digits - max_short_digits - 1
   if column < in_line_count { return @lines[slot].places[column] }
   @long_places[@long_rows[slot]][column - in_line_count]

@@ -59,6 +59,15 @@ pub spec fn StemTable.value_of(self, stem: [u8]) -> [u8] {
   if found is some(at) { @value_at(at) } else { [] }
 }
 
+// The section that has the byte at a position.
+pub spec fn StemTable.section_over(self, at: Int) -> Int {
+  claim if 0 <= at < @bytes.size {
+    0 <= result < @section_ends.size and @section_start(result) <= at < @section_ends[result]
+  }
+
+  @section_ends.find_where(end => end > at) else 0
+}
+
 pub spec fn StemTable.section_start(self, section: Int) -> Int {
   @section_ends.get(section - 1) else 0
 }

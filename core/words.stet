@@ -16,6 +16,12 @@ pub inline fn low_bits(count: Int) -> u64 {
   (u64(1) << count) - 1
 }
 
+pub inline fn neither(a: u64, b: u64) -> u64 {
+  claim every k in 0..64 { has_bit(result, k) != (has_bit(a, k) or has_bit(b, k)) }
+
+  ~(a | b)
+}
+
 // Whether a bit is set, with the lowest first. Every position outside the bytes counts as clear.
 pub spec fn is_set(bytes: [u8], position: Int) -> Bool {
   0 <= position < 8 * bytes.size and has_bit(bytes[position / 8], position % 8)

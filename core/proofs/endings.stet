@@ -40,6 +40,14 @@ pub proof fn count_is_at_most(number: Int, digits: Int) {
   }
 }
 
+pub proof fn count_is(number: Int, digits: Int) {
+  require digits >= 1, number < pow10(digits), digits == 1 or number >= pow10(digits - 1)
+  claim digit_count(number) == digits
+
+  count_is_at_most(number, digits)
+  if digits > 1 { count_is_at_most(number, digits - 1) }
+}
+
 pub proof fn padding_gives_digits(number: Int, count: Int) {
   require count >= 1, 0 <= number < pow10(count)
   decreases count
