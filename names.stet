@@ -10,7 +10,7 @@ part saving
 
 import unicode
 
-import ./core/barred { Matcher }
+import ./core/barred { Matcher, State }
 import ./core/collecting { Collector }
 import ./core/contents { has_sound_sets }
 import ./core/endings { Ending }
@@ -118,7 +118,7 @@ pub simd fn Snapshot.suggest(self, name: Str, count: Size = 5) -> List<Text> {
 
   wish = Wish.of_ascii(name, plain.written, @rules.max_length)
   row = spelling.row_of(plain.typed)
-  search = Search { wish, finder, letters: plain.letters, barred: @barred() }
+  search = Search(wish, finder, plain.letters)
   @list_free(search, count, ending => spelling.spell_plain(wish.stem, row, ending))
 }
 
@@ -128,13 +128,15 @@ simd fn Snapshot.suggest_any(self, name: Str, count: Size) -> List<Text> {
   folded = fold(wish.stem)
   if folded.is_empty() and wish.number is none { return [] }
   (stem, letters) = endings.split(folded)
-  var search = Search { wish, finder: @unavailable.finder(Stem(stem)), letters, barred: @barred() }
+  finder = @unavailable.finder(Stem(stem))
 
   // If the letters are as long as an ending can be, there may be more digits before them.
+  var scanned: State? = none
   if @barred().finds_in(folded) or letters.digits == endings.max_digits {
-    search.scanned = @barred().scan(wish.stem) else return []
+    scanned = @barred().scan(wish.stem) else return []
   }
 
+  search = Search(wish, finder, letters, scanned)
   @list_free(search, count, ending => spelling.spell(wish.stem, ending))
 }
 

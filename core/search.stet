@@ -2,28 +2,63 @@
 // window of bits at a time, and jumps over each stretch of taken ones and each block of barred
 // ones.
 
-part nearby
+part nearby, proofs/search
 
 import ./barred { Matcher, State }
+import ./contents { has_name, is_open }
 import ./crowds { Crowd }
-import ./endings { DigitCount, Ending, max_digits, power_of_ten }
+import ./endings { DigitCount, Ending, digits_of, max_digits, power_of_ten }
+import ./goals { Goal }
 import ./index { Finder }
 import ./runs { Run }
 import ./sets { EndingSet, window_size }
 import ./wishes { Wish }
 import ./words { low_bits }
 
-pub data Search {
-  wish: Wish,
+pub type Search {
+  pub readonly wish: Wish,
   // The wish's stem folds to the finder's stem and then these digits. So "Bill" and two more digits
   // is "b" and a number from 11100 to 11199.
   finder: Finder,
   letters: Ending,
-  barred: read Matcher,
   // The matcher's state after the wish's stem, if it has been scanned. It has to be if the letters
   // spell a barred number by themselves, since a folded ending then seems barred when it isn't.
-  scanned: State? = none,
+  scanned: State?,
 }
+  claim @letters.fits() and can_start(@finder.index.barred, @letters, @scanned)
+  claim every method { @goal() == (old self).goal() and @scanned == old @scanned }
+
+pub spec fn can_start(matcher: Matcher, letters: Ending, scanned: State?) -> Bool {
+  if scanned is some(state) {
+    matcher.has_state(state)
+  } else {
+    not matcher.meets(barred.start, letters.text())
+  }
+}
+
+pub spec fn Search.goal(self) -> Goal {
+  (table, matcher) = (@finder.index.table, @finder.index.barred)
+  state = if @scanned is some(scanned) {
+    Int(scanned)
+  } else {
+    matcher.after(barred.start, @letters.text()) else 0
+  }
+
+  Goal { wish: @wish, stem: @finder.stem.bytes, letters: @letters, table, barred: matcher, state }
+}
+
+pub inline fn Search.new(
+  take wish: Wish,
+  take finder: Finder,
+  letters: Ending,
+  scanned: State? = none,
+) -> Search {
+  proved require letters.fits() and can_start(finder.index.barred, letters, scanned)
+
+  Search { wish, finder, letters, scanned }
+}
+
+inline fn Search.matcher(self) -> read Matcher { @finder.index.barred }
 
 // The next free numbers on one side of the target, each as twice its distance. The first that's odd
 // ends them, and says instead from what distance the side has to be searched again.
@@ -40,6 +75,10 @@ const exhausted: Side = [too_far; side_size]
 
 // Whether the wish's stem is a free name by itself. It's known not to be blank or barred.
 pub inline fn Search.is_stem_free(edit self, max_length: Size) -> Bool {
+  claim result
+    == ((@wish.highest >= 0 or @wish.stem.char_count() <= max_length)
+      and not has_name(@goal().table, @goal().stem, @letters.digits, @letters.number))
+
   (@wish.highest >= 0 or @wish.stem.char_count() <= max_length) and not @finder.has(@letters)
 }
 
@@ -192,7 +231,16 @@ inline fn Search.listed_below(
 
 // A popular stem has no short number left, and this spares finding that out for each length.
 inline fn Search.full_below(self) -> Int {
+  claim result >= 0
+  claim every number in 0..result { not @goal().is_free(number) } by {
+    unfold @goal().is_free(number)
+  }
+
   is_bare = @letters.digits == 0 and @wish.min_digits == 1 and @scanned is none
+  prove every digits in 0..max_digits + 1 { not is_bare or @goal().offset_for(digits) == 0 } by {
+    unfold @goal().offset_for(digits)
+  }
+
   if is_bare { @finder.full_below() } else { 0 }
 }
 
@@ -207,13 +255,38 @@ inline fn ceiling_of(number: Int, digits: DigitCount) -> Int {
 
 // Returns a bit for each number in a window, which is set if it's free.
 inline fn Search.free_bits(edit self, digits: DigitCount, start: Int, end: Int) -> u64 {
-  taken = if @letters.digits + digits <= max_digits {
-    @finder.bits_from(@folded_ending(digits, start))
-  } else {
-    @set_of_longer_stem(digits).bits_from(@offset_for(digits) + start)
+  spec goal = (old self).goal()
+
+  proved require goal.allows(digits) and goal.lowest_with(digits) <= start < end <= pow10(digits)
+  proved require end <= start + window_size and end <= start / 1000 * 1000 + 1000
+  claim every k in 0..64 {
+    has_bit(result, k) == (start + k < end and goal.is_free(start + k))
   }
 
-  ~(taken | @barred_bits(digits, start)) & low_bits(end - start)
+  taken = @taken_bits(digits, start)
+  free = words.neither(taken, @barred_bits(digits, start))
+  proof goal.one_length(digits)
+  prove every k in 0..64 {
+    has_bit(free & low_bits(end - start), k) == (has_bit(free, k) and k < end - start)
+  }
+
+  free & low_bits(end - start)
+}
+
+inline fn Search.taken_bits(edit self, digits: DigitCount, start: Int) -> u64 {
+  spec goal = (old self).goal()
+
+  proved require digits >= 1 and 0 <= start < pow10(digits)
+  claim every k in 0..window_size {
+    if is_in_window(digits, start, k) { has_bit(result, k) == goal.is_taken(digits, start + k) }
+  }
+
+  if @letters.digits + digits > max_digits {
+    return @set_of_longer_stem(digits).bits_from(@offset_for(digits) + start)
+  }
+
+  proof window_folds(goal, digits, start)
+  @finder.bits_from(@folded_ending(digits, start))
 }
 
 // Whether the letters and this many digits are one ending, which is barred only if the name is.
@@ -222,17 +295,38 @@ inline fn Search.folds_simply(self, digits: DigitCount) -> Bool {
 }
 
 inline fn Search.barred_bits(self, digits: DigitCount, start: Int) -> u64 {
-  if @folds_simply(digits) { return @barred.bits_for(@folded_ending(digits, start)) }
-  @barred.bits_from(@state_after_stem(), Ending { digits, number: start })
+  proved require digits >= 1 and 0 <= start < pow10(digits)
+  claim every k in 0..window_size {
+    if is_in_window(digits, start, k) { has_bit(result, k) == @goal().is_barred(digits, start + k) }
+  }
+
+  if @folds_simply(digits) {
+    proof window_folds(@goal(), digits, start)
+    proof letters_bar_alike(self, digits)
+    return @matcher().bits_for(@folded_ending(digits, start))
+  }
+
+  @matcher().bits_from(@state_after_stem(), Ending { digits, number: start })
 }
 
 inline fn Search.state_after_stem(self) -> State {
-  @scanned else @barred.state_after(@letters) else panic("barred letters have been scanned")
+  claim result == @goal().state and @matcher().has_state(result)
+
+  @scanned else @matcher().state_after(@letters) else panic("barred letters have been scanned")
 }
 
 // Returns a set of endings that are taken, which has all those in this number's thousand.
 inline fn Search.set_near(edit self, digits: DigitCount, number: Int) -> EndingSet {
+  spec goal = (old self).goal()
+
+  proved require digits >= 1 and 0 <= number < pow10(digits)
+  claim result.is_sound()
+  claim every other in 0..pow10(digits) {
+    if result.contains(goal.offset_for(digits) + other) { goal.is_taken(digits, other) }
+  }
+
   if @letters.digits + digits <= max_digits {
+    proof window_folds(goal, digits, number)
     @finder.set_near(@folded_ending(digits, number))
   } else {
     @set_of_longer_stem(digits)
@@ -241,11 +335,22 @@ inline fn Search.set_near(edit self, digits: DigitCount, number: Int) -> EndingS
 
 // Returns the block of barred endings around this one, if it's barred.
 inline fn Search.block_around(self, digits: DigitCount, number: Int) -> Run? {
+  proved require digits >= 1 and 0 <= number < pow10(digits)
+  claim if result is some(block) {
+    block.first <= number <= block.last
+      and every other in block.first..block.last + 1 { @goal().is_barred(digits, other) }
+  }
+
   if (@barred_bits(digits, number) & 1) == 0 { return none }
-  @barred.block_around(@state_after_stem(), Ending { digits, number })
+  @matcher().block_around(@state_after_stem(), Ending { digits, number })
 }
 
 inline fn Search.folded_ending(self, digits: DigitCount, number: Int) -> Ending {
+  claim result.digits == @letters.digits + digits
+      and result.number == @goal().offset_for(digits) + number by {
+    unfold @goal().offset_for(digits)
+  }
+
   Ending {
     digits: @letters.digits + digits,
     number: @letters.number * power_of_ten(digits) + number,
@@ -254,13 +359,27 @@ inline fn Search.folded_ending(self, digits: DigitCount, number: Int) -> Ending 
 
 // Where the wish's endings of one length start in their set.
 inline fn Search.offset_for(self, digits: DigitCount) -> Int {
+  claim result == @goal().offset_for(digits)
+
   if @letters.digits + digits <= max_digits { return @folded_ending(digits, 0).number }
+  prove @goal().offset_for(digits)
+      == @letters.number % pow10(max_digits - digits) * pow10(digits) by {
+    unfold @goal().offset_for(digits)
+  }
+
   @letters.number % power_of_ten(max_digits - digits) * power_of_ten(digits)
 }
 
 // If the letters' digits and these are too many for an ending, the first belong to the stem.
 fn Search.set_of_longer_stem(self, digits: DigitCount) -> EndingSet {
+  proved require @letters.digits + digits > max_digits
+  claim result.digits == max_digits
+    and result.is_in(@goal().table.value_of(@goal().stem_for(digits)))
+
+  proof endings.padding_gives_digits(@letters.number, @letters.digits)
   folded = concat([@finder.stem.bytes, @letters.number.zero_pad(@letters.digits)])
+  prove folded == @goal().stem + @letters.text()
   (stem, _) = endings.split(folded, added_zeros: digits)
+  prove stem.size == folded.size + digits - max_digits and stem == @goal().stem_for(digits)
   sets.find(@finder.index.table.get(stem) else [], max_digits)
 }

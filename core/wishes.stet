@@ -1,6 +1,8 @@
 // Reads the name that a player typed as a stem and the range of numbers that may follow it.
 
-import ./endings { DigitCount, Ending, Number, digit_count, is_ending_of, max_digits, power_of_ten }
+import ./endings {
+  DigitCount, Ending, Number, digit_count, digits_of, is_ending_of, max_digits, power_of_ten,
+}
 
 pub type Wish {
   // The name without its last digits, spelled as it was typed.
@@ -33,6 +35,17 @@ pub spec fn Wish.is_for(self, name: [u8], max_length: Int) -> Bool {
     })
     and @min_digits == (if is_padded and room > 0 { min(typed.size, room) } else { 1 })
     and @highest == (if room > 0 { pow10(room) - 1 } else { -1 })
+}
+
+// A number with a lower rank is suggested first: the closest, and the higher of a tie.
+pub spec fn Wish.rank_of(self, number: Int) -> Int {
+  target = @number else 1
+  if number >= target { 2 * (number - target) } else { 2 * (target - number) + 1 }
+}
+
+// The suggestion that has this number.
+pub spec fn Wish.name_with(self, number: Int) -> [u8] {
+  @stem + digits_of(number, @width_of(number))
 }
 
 // How many digits a number is written with.
