@@ -123,68 +123,174 @@ simd fn Search.each_at_any_distance(take self, count: Size, visit: fn(Ending)) {
 
 // Searches up from this number, until it finds a free one or a crowd's list.
 simd fn Search.side_from(edit self, first: Int, target: Int) -> Side {
+  spec goal = (old self).goal()
+
+  proved require 0 <= target <= first and first - target <= too_far >> 1
+  claim is_side(goal, result, target, 1) and resumes(goal, result[0], target, 1, first - target)
+
   var start = max(first, @full_below())
   while start <= @wish.highest {
+    invariant @goal() == goal
+      and @scanned == old @scanned
+      and start >= first
+      and are_gone(goal, first, start)
+
     digits = @wish.digits_for(start)
+    proof goal.width_is_allowed(start)
     if @in_crowd(digits, start) is some((crowd, position)) {
-      return @listed_above(crowd, position, digits, target)
+      side = @listed_above(crowd, position, digits, target, proof_only(start))
+      prove resumes(goal, side[0], target, 1, first - target)
+      return side
     }
 
     end = min(start + window_size, ceiling_of(start, digits))
     free = @free_bits(digits, start, end)
-    if free != 0 { return side_of(free, start - target, end - start) }
+    if free != 0 {
+      side = side_of(free, start - target, end - start)
+      proof window_is_side(goal, side, free, target, 1, start - target, end - start)
+      return side
+    }
 
-    offset = @offset_for(digits)
-    gap = @set_near(digits, start).gap_from(offset + end) - offset
-    past_barred = @block_around(digits, end - 1).map(block => block.last + 1) else end
-    start = min(max(gap, past_barred), power_of_ten(digits))
+    prove every number in start..end { not goal.is_free(number) } by {
+      prove not has_bit(free, number - start)
+    }
+
+    start = @skip_up(digits, start, end)
   }
 
   exhausted
 }
 
+// Returns where to go on from, after a window with no free number.
+inline fn Search.skip_up(edit self, digits: DigitCount, start: Int, end: Int) -> Int {
+  spec goal = (old self).goal()
+
+  proved require goal.allows(digits) and goal.lowest_with(digits) <= start < end <= pow10(digits)
+  claim result >= end and are_gone(goal, end, result)
+
+  offset = @offset_for(digits)
+  set = @set_near(digits, start)
+  gap = set.gap_from(offset + end) - offset
+  past_barred = if @block_around(digits, end - 1) is some(block) { block.last + 1 } else { end }
+  proof goal.one_length(digits)
+  prove every number in end..min(gap, pow10(digits)) { goal.is_taken(digits, number) } by {
+    prove set.contains(offset + number)
+  }
+
+  min(max(gap, past_barred), power_of_ten(digits))
+}
+
 // Searches down from this number, in the same way.
 simd fn Search.side_up_to(edit self, last: Int, target: Int) -> Side {
+  spec goal = (old self).goal()
+
+  proved require last < target < pow10(max_digits)
+    and last <= @wish.highest
+    and target - last <= too_far >> 1
+  claim is_side(goal, result, target, -1) and resumes(goal, result[0], target, -1, target - last)
+
   var end = last + 1
   while end > @full_below() {
+    invariant @goal() == goal
+      and @scanned == old @scanned
+      and end <= last + 1
+      and are_gone(goal, end, last + 1)
+
     digits = @wish.digits_for(end - 1)
+    proof goal.width_is_allowed(end - 1)
     if @in_crowd(digits, end - 1) is some((crowd, position)) {
       is_free = crowd.items[position] == 2 * (@offset_for(digits) + end - 1)
-      return @listed_below(crowd, position + Int(is_free), digits, target)
+      side = @listed_below(crowd, position + Int(is_free), digits, target, proof_only(end))
+      prove resumes(goal, side[0], target, -1, target - last)
+      return side
     }
 
     start = max(end - window_size, @floor_of(end - 1, digits))
     free = @free_bits(digits, start, end)
     if free != 0 {
-      return side_of(free.reverse_bits() >> (64 - (end - start)), target - end + 1, end - start)
+      downward = reversed(free, end - start)
+      side = side_of(downward, target - end + 1, end - start)
+      proof window_is_side(goal, side, downward, target, -1, target - end + 1, end - start)
+      return side
     }
 
-    offset = @offset_for(digits)
-    gap = @set_near(digits, start).gap_up_to(offset + start - 1) - offset
-    first_barred = @block_around(digits, start).map(block => block.first) else start
-    end = max(min(gap + 1, first_barred), @wish.lowest_with(digits))
+    prove every number in start..end { not goal.is_free(number) } by {
+      prove not has_bit(free, number - start)
+    }
+
+    end = @skip_down(digits, start)
   }
 
   exhausted
 }
 
+inline fn Search.skip_down(edit self, digits: DigitCount, start: Int) -> Int {
+  spec goal = (old self).goal()
+
+  proved require goal.allows(digits) and goal.lowest_with(digits) <= start < pow10(digits)
+  claim result <= start and are_gone(goal, result, start)
+
+  offset = @offset_for(digits)
+  set = @set_near(digits, start)
+  gap = set.gap_up_to(offset + start - 1) - offset
+  first_barred = if @block_around(digits, start) is some(block) { block.first } else { start }
+  proof goal.one_length(digits)
+  prove every number in max(gap + 1, 0)..start { goal.is_taken(digits, number) } by {
+    prove set.contains(offset + number)
+  }
+
+  max(min(gap + 1, first_barred), @wish.lowest_with(digits))
+}
+
+inline fn reversed(bits: u64, width: Int) -> u64 {
+  proved require 1 <= width <= window_size
+  claim every k in 0..64 {
+    has_bit(result, k) == (k < width and has_bit(bits, width - 1 - k))
+  }
+
+  bits.reverse_bits() >> (64 - width)
+}
+
 // The window's lowest bit is at the given distance, and its others lead away from the target.
 inline fn side_of(free: u64, distance: Int, width: Int) -> Side {
+  proved require 0 <= width <= window_size and every k in width..64 { not has_bit(free, k) }
+  claim lists_bits(result, side_size, free, distance, width)
+
   var side = exhausted, bits = free
   for k in 0..side_size {
-    step = (bits | (u64(1) << width)).trailing_zeros()
+    invariant lists_bits(side, k, free, distance, width)
+    invariant k == side_size or every at in 0..64 {
+      has_bit(bits, at) == (has_bit(free, at) and (k == 0 or distance + at > side[k - 1] >> 1))
+    }
+
+    step = first_or_width(bits, width)
     side[k] = 2 * (distance + step) + Int(bits == 0 or k == side_size - 1)
-    bits &= bits -% 1
+    bits = words.without_lowest(bits)
   }
 
   side
 }
 
+inline fn first_or_width(bits: u64, width: Int) -> Int {
+  proved require 0 <= width <= window_size
+    and every k in 0..64 { k < width or not has_bit(bits, k) }
+  claim if bits == 0 { result == width } else { result == bits.trailing_zeros() and result < width }
+
+  (bits | (u64(1) << width)).trailing_zeros()
+}
+
 // A crowd's list leaves out whatever is barred once it's folded, which may be too much.
 inline fn Search.in_crowd(self, digits: DigitCount, number: Int) -> (read Crowd, Size)? {
+  proved require @goal().allows(digits) and 0 <= number < pow10(digits)
+  claim if result is some((crowd, position)) {
+    lists_free(crowd, @goal(), digits)
+      and is_position_of(crowd, position, @goal().offset_for(digits) + number)
+  }
+
   if not @folds_simply(digits) { return none }
   ending = @folded_ending(digits, number)
   crowd = try @finder.crowd_for(ending.digits)
+  proof crowd_lists_free(self, crowd, digits)
   (crowd, try crowd.position_of(ending.number))
 }
 
@@ -195,17 +301,38 @@ inline fn Search.listed_above(
   position: Size,
   digits: DigitCount,
   target: Int,
+  start: ProofOnly<Int>,
 ) -> Side {
+  proved require lists_free(crowd, @goal(), digits)
+    and is_position_of(crowd, position, @goal().offset_for(digits) + start)
+  proved require @goal().lowest_with(digits) <= start < pow10(digits)
+  claim is_side(@goal(), result, target, 1)
+    and resumes(@goal(), result[0], target, 1, start - target)
+
   offset = @offset_for(digits)
   end = 2 * (offset + power_of_ten(digits))
   items = crowd.items[position..position + side_size]
   var side = exhausted
   for k in 0..side_size {
+    invariant every done in 0..k {
+      side[done] == (if items[done] < end { items[done] } else { end + 1 }) - 2 * (offset + target)
+    }
+
     side[k] = (if items[k] < end { items[k] } else { end + 1 }) - 2 * (offset + target)
   }
 
-  side[side_size - 1] |= 1
-  side
+  prove every k in 0..side_size {
+    side[k] >> 1 == min(number_at(crowd, offset, position + k), pow10(digits)) - target
+  }
+
+  prove every k in 0..side_size - 1 { goes_on(@goal(), side[k], side[k + 1], target, 1) } by {
+    prove has_neighbors(crowd, @goal(), digits, position + k)
+      and has_neighbors(crowd, @goal(), digits, position + k + 1)
+  }
+
+  prove has_neighbors(crowd, @goal(), digits, position)
+  prove resumes(@goal(), side[0], target, 1, start - target)
+  ended(side)
 }
 
 // Takes the items before a position.
@@ -215,18 +342,50 @@ inline fn Search.listed_below(
   position: Size,
   digits: DigitCount,
   target: Int,
+  end: ProofOnly<Int>,
 ) -> Side {
+  spec at_end = @goal().offset_for(digits) + end - 1
+
+  proved require lists_free(crowd, @goal(), digits)
+    and @goal().lowest_with(digits) < end <= pow10(digits)
+  proved require (crowd.items.get(position - 1) == 2 * at_end)
+    or (is_position_of(crowd, position, at_end) and crowd.items[position] != 2 * at_end)
+  claim is_side(@goal(), result, target, -1)
+    and resumes(@goal(), result[0], target, -1, target - end + 1)
+
   offset = @offset_for(digits)
   limit = 2 * (offset + @wish.lowest_with(digits)) - 1
   items = crowd.items[position - side_size..position]
   var side = exhausted
   for k in 0..side_size {
+    invariant every done in 0..k {
+      side[done] >> 1
+          == target
+            - max(number_at(crowd, offset, position - 1 - done), @goal().lowest_with(digits) - 1)
+        and side[done] & 1 == max(crowd.items[position - 1 - done], limit) & 1
+    }
+
     item = max(items[side_size - 1 - k], limit)
-    side[k] = 2 * (offset + target) - (item & ~1) + (item & 1)
+    side[k] = 2 * (offset + target - (item >> 1)) + (item & 1)
   }
 
-  side[side_size - 1] |= 1
-  side
+  prove every k in 0..side_size - 1 { goes_on(@goal(), side[k], side[k + 1], target, -1) } by {
+    prove has_neighbors(crowd, @goal(), digits, position - 1 - k)
+  }
+
+  prove position == crowd.items.size or has_neighbors(crowd, @goal(), digits, position)
+  prove resumes(@goal(), side[0], target, -1, target - end + 1)
+  ended(side)
+}
+
+// Makes a side's last entry one to search again from.
+inline fn ended(side: Side) -> Side {
+  claim result[side_size - 1] & 1 == 1 and result[side_size - 1] >> 1 == side[side_size - 1] >> 1
+  claim every k in 0..side_size - 1 { result[k] == side[k] }
+
+  var changed = side
+  changed[side_size - 1] |= 1
+  changed
 }
 
 // A popular stem has no short number left, and this spares finding that out for each length.

@@ -22,6 +22,16 @@ pub inline fn neither(a: u64, b: u64) -> u64 {
   ~(a | b)
 }
 
+pub inline fn without_lowest(bits: u64) -> u64 {
+  claim bits == 0 or has_bit(bits, bits.trailing_zeros())
+  claim every k in 0..64 { k >= bits.trailing_zeros() or not has_bit(bits, k) }
+  claim every k in 0..64 {
+    has_bit(result, k) == (has_bit(bits, k) and k > bits.trailing_zeros())
+  }
+
+  bits & (bits -% 1)
+}
+
 // Whether a bit is set, with the lowest first. Every position outside the bytes counts as clear.
 pub spec fn is_set(bytes: [u8], position: Int) -> Bool {
   0 <= position < 8 * bytes.size and has_bit(bytes[position / 8], position % 8)
