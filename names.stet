@@ -21,7 +21,7 @@ import ./core/plain_names
 import ./core/reserving { ReservedNames }
 import ./core/search { Search }
 import ./core/sets
-import ./core/spelling
+import ./core/spelling { Speller }
 import ./core/stems { StemTable }
 import ./core/wishes { Wish }
 
@@ -117,9 +117,9 @@ pub simd fn Snapshot.suggest(self, name: Str, count: Size = 5) -> List<Text> {
   if plain.has_other_digits or @barred().bars(plain.letters) { return @suggest_any(name, count) }
 
   wish = Wish.of_ascii(name, plain.written, @rules.max_length)
-  row = spelling.row_of(plain.typed)
+  speller = Speller.of_plain(wish.stem, plain.typed)
   search = Search(wish, finder, plain.letters)
-  @list_free(search, count, ending => spelling.spell_plain(wish.stem, row, ending))
+  @list_free(search, count, speller)
 }
 
 simd fn Snapshot.suggest_any(self, name: Str, count: Size) -> List<Text> {
@@ -137,14 +137,14 @@ simd fn Snapshot.suggest_any(self, name: Str, count: Size) -> List<Text> {
   }
 
   search = Search(wish, finder, letters, scanned)
-  @list_free(search, count, ending => spelling.spell(wish.stem, ending))
+  @list_free(search, count, Speller(wish.stem))
 }
 
 inline fn Snapshot.list_free(
   self,
   take search: Search,
   count: Size,
-  spell: fn(Ending) -> Text,
+  speller: Speller,
 ) -> List<Text> {
   var names = List<Text>()
 
@@ -154,6 +154,6 @@ inline fn Snapshot.list_free(
     names.push(search.wish.stem)
   }
 
-  search.each_closest(count - names.size, ending => names.push(spell(ending)))
+  _ = search.add_closest(count - names.size, speller, edit names)
   names
 }

@@ -76,6 +76,12 @@ pub spec fn Goal.are_closest(self, numbers: [Int], count: Int) -> Bool {
     })
 }
 
+// Whether the names are those for the numbers.
+pub spec fn Goal.spells(self, names: [Text], numbers: [Int]) -> Bool {
+  names.size == numbers.size
+    and every at in 0..numbers.size { names[at] == @wish.name_with(numbers[at]) }
+}
+
 // Whether this many digits fit in the length limit, and aren't fewer than the padding.
 pub spec fn Goal.allows(self, digits: Int) -> Bool {
   @wish.min_digits <= digits <= max_digits and pow10(digits) <= @wish.highest + 1
@@ -113,4 +119,16 @@ pub proof fn Goal.one_length(self, digits: Int) {
 pub proof fn Goal.fewer_still_lead(self, numbers: [Int], count: Int) {
   require @lead(numbers), 0 <= count <= numbers.size
   claim @lead(numbers[..count])
+}
+
+// The number to list next is the one with the lowest rank of those that are left.
+pub proof fn Goal.one_more_leads(self, numbers: [Int], next: Int) {
+  require @lead(numbers), @is_wanted(next), not numbers.has(next)
+  require every number: Int {
+    if @is_wanted(number) and not numbers.has(number) {
+      @wish.rank_of(next) <= @wish.rank_of(number)
+    }
+  }
+
+  claim @lead(numbers + [next])
 }

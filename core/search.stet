@@ -2,7 +2,7 @@
 // window of bits at a time, and jumps over each stretch of taken ones and each block of barred
 // ones.
 
-part nearby, proofs/search
+part nearby, proofs/nearby, proofs/search
 
 import ./barred { Matcher, State }
 import ./contents { has_name, is_open }
@@ -12,6 +12,7 @@ import ./goals { Goal }
 import ./index { Finder }
 import ./runs { Run }
 import ./sets { EndingSet, window_size }
+import ./spelling { Speller }
 import ./wishes { Wish }
 import ./words { low_bits }
 
@@ -82,43 +83,103 @@ pub inline fn Search.is_stem_free(edit self, max_length: Size) -> Bool {
   (@wish.highest >= 0 or @wish.stem.char_count() <= max_length) and not @finder.has(@letters)
 }
 
-// Calls visit with up to `count` free endings, closest first. Of two that are equally close, the
-// higher comes first. A wish with no number counts up from 1.
-pub inline fn Search.each_closest(take self, count: Size, visit: fn(Ending)) {
-  if @nearby(count) is some((digits, numbers)) {
-    for k in 0..count { visit(Ending { digits, number: numbers[k] }) }
-  } else {
-    // Only this copy has to be in memory.
-    Search { ..self }.each_at_any_distance(count, visit)
+// Adds up to `count` free names, closest first. Of two that are equally close, the higher comes
+// first. A wish with no number counts up from 1. Proofs are given the names' numbers.
+pub inline fn Search.add_closest(
+  take self,
+  count: Size,
+  speller: Speller,
+  edit names: List<Text>,
+) -> ProofOnly<List<Int>> {
+  spec goal = (old self).goal()
+
+  proved require speller.stem == @wish.stem
+  claim goal.are_closest(result, count)
+  claim (old names).is_prefix_of(names) and goal.spells(names[old names.size..], result)
+
+  // Only the copy has to be in memory.
+  (digits, numbers) =
+    @nearby(count) else return Search { ..self }.add_at_any_distance(count, speller, edit names)
+  for k in 0..count {
+    invariant (old names).is_prefix_of(names) and goal.spells(names[old names.size..], numbers[..k])
+
+    prove goal.is_wanted(numbers[..count][k])
+    proof goal.width_is_allowed(numbers[k])
+    names.push(speller.spell(Ending { digits, number: numbers[k] }))
   }
+
+  proof_only(numbers[..count])
 }
 
-simd fn Search.each_at_any_distance(take self, count: Size, visit: fn(Ending)) {
-  if @wish.highest < 0 { return }
+simd fn Search.add_at_any_distance(
+  take self,
+  count: Size,
+  speller: Speller,
+  edit names: List<Text>,
+) -> ProofOnly<List<Int>> {
+  spec goal = (old self).goal()
+
+  proved require speller.stem == @wish.stem
+  claim goal.are_closest(result, count)
+  claim (old names).is_prefix_of(names) and goal.spells(names[old names.size..], result)
+
+  if @wish.highest < 0 { return proof_only([]) }
   target = @wish.number else 1
   var above = unsearched(0), below = exhausted
   if @wish.number is not none { below = unsearched(max(target - @wish.highest, 1)) }
   var left = count, next_above = 0, next_below = 0
+  spec var numbers = List<Int>()
+  proof highest_is_a_number(goal)
   while left > 0 {
+    invariant @goal() == goal and 0 <= next_above < side_size and 0 <= next_below < side_size
+    invariant is_side(goal, above, target, 1) and is_side(goal, below, target, -1)
+    invariant @wish.number is not none or below == exhausted
+    invariant are_within(goal, numbers, above[next_above] >> 1, below[next_below] >> 1)
+    invariant goal.lead(numbers) and numbers.size + left == count
+    invariant (old names).is_prefix_of(names) and goal.spells(names[old names.size..], numbers)
+
     (up, down) = (above[next_above], below[next_below])
 
     // Which side is closer can't be predicted, so the common case doesn't branch on it.
     is_up = (up & ~1) <= down
+    prove is_up == (up >> 1 <= down >> 1)
     closest = if is_up { up } else { down }
     if (closest & 1) == 0 {
       number = target + (if is_up { up >> 1 } else { -(down >> 1) })
-      visit(Ending { digits: @wish.digits_for(number), number })
+      prove if is_up {
+        goes_on(goal, up, above[next_above + 1], target, 1)
+      } else {
+        goes_on(goal, down, below[next_below + 1], target, -1)
+      }
+
+      proof goal.width_is_allowed(number)
+      names.push(speller.spell(Ending { digits: @wish.digits_for(number), number }))
       next_above += Int(is_up)
       next_below += Int(not is_up)
       left -= 1
+      proof closest_is_next(
+        goal,
+        numbers,
+        up >> 1,
+        down >> 1,
+        above[next_above] >> 1,
+        below[next_below] >> 1,
+      )
+      spec numbers = numbers + [number]
     } else if closest == too_far {
-      return
+      prove every number: Int {
+        if goal.is_wanted(number) { numbers.has(number) }
+      }
+
+      break
     } else if is_up {
       (above, next_above) = (@side_from(target + up / 2, target), 0)
     } else {
       (below, next_below) = (@side_up_to(target - down / 2, target), 0)
     }
   }
+
+  proof_only(numbers)
 }
 
 // Searches up from this number, until it finds a free one or a crowd's list.

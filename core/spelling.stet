@@ -9,7 +9,29 @@ import ./tables { tabulate }
 const max_quick_digits = 8
 const row_size = plain_names.max_size
 
-pub fn spell(stem: Str, ending: Ending) -> Text {
+// Writes the suggestions for one stem. It's quicker if it has the row of a plain name.
+pub type Speller { pub readonly stem: Str, row: [Ascii; row_size]? }
+  claim if @row is some(row) {
+    @stem.size <= row_size and every k in 0..@stem.size { row[k] == @stem[k] }
+  }
+
+pub inline fn Speller.new(stem: Str) -> Speller { Speller { stem, row: none } }
+
+pub inline fn Speller.of_plain(stem: Str, typed: [u8; row_size]) -> Speller {
+  proved require stem.size <= row_size
+    and every k in 0..stem.size { typed[k] == stem[k] and stem[k] < 128 }
+  claim result.stem == stem
+
+  Speller { stem, row: row_of(typed) }
+}
+
+pub inline fn Speller.spell(self, ending: Ending) -> Text {
+  claim if ending.digits > 0 and ending.fits() { result == @stem + ending.text() }
+
+  if @row is some(row) { spell_plain(@stem, row, ending) } else { spell(@stem, ending) }
+}
+
+fn spell(stem: Str, ending: Ending) -> Text {
   claim if ending.digits > 0 and ending.fits() { result == stem + ending.text() }
 
   proof if ending.digits > 0 and ending.fits() {
@@ -24,7 +46,7 @@ pub fn spell(stem: Str, ending: Ending) -> Text {
 }
 
 // Returns the bytes of a plain name, for `spell_plain`.
-pub inline fn row_of(bytes: [u8; row_size]) -> [Ascii; row_size] {
+inline fn row_of(bytes: [u8; row_size]) -> [Ascii; row_size] {
   claim every k in 0..row_size { bytes[k] >= 128 or result[k] == bytes[k] }
 
   var row = [Ascii(0); row_size]
@@ -34,7 +56,7 @@ pub inline fn row_of(bytes: [u8; row_size]) -> [Ascii; row_size] {
 
 // The same as `spell`, for a stem that also starts the row. Every copy has a fixed size, so it
 // doesn't branch on the size of the stem or of the ending.
-pub inline fn spell_plain(stem: Str, row: [Ascii; row_size], ending: Ending) -> Text {
+inline fn spell_plain(stem: Str, row: [Ascii; row_size], ending: Ending) -> Text {
   proved require stem.size <= row_size and every k in 0..stem.size { row[k] == stem[k] }
   claim if ending.digits > 0 and ending.fits() { result == stem + ending.text() }
 

@@ -163,3 +163,46 @@ proof fn crowd_lists_free(search: Search, crowd: Crowd, digits: Int) {
       == is_open(value, goal.barred, goal.letters.digits + digits, goal.offset_for(digits) + number)
   }
 }
+
+proof fn highest_is_a_number(goal: Goal) {
+  claim goal.wish.highest < pow10(max_digits)
+
+  if goal.wish.highest >= 0 {
+    pow10_grows(endings.digit_count(goal.wish.highest), max_digits)
+  }
+}
+
+// Whether these are all the wanted numbers that are closer than each side's distance, and they all
+// come before whatever is at those distances.
+spec fn are_within(goal: Goal, numbers: [Int], up: Int, down: Int) -> Bool {
+  target = goal.wish.number else 1
+  up >= 0
+    and down >= max(target - goal.wish.highest, 1)
+    and (every number in numbers { goal.wish.rank_of(number) < min(2 * up, 2 * down + 1) })
+    and every number: Int {
+      if goal.is_wanted(number) and target - down < number < target + up { numbers.has(number) }
+    }
+}
+
+proof fn closest_is_next(
+  goal: Goal,
+  numbers: [Int],
+  up: Int,
+  down: Int,
+  next_up: Int,
+  next_down: Int,
+) {
+  spec target = goal.wish.number else 1
+  spec next = if up <= down { target + up } else { target - down }
+
+  require goal.lead(numbers), are_within(goal, numbers, up, down), goal.is_wanted(next)
+  require if up <= down {
+    next_down == down and next_up > up and are_gone(goal, next + 1, target + next_up)
+  } else {
+    next_up == up and next_down > down and are_gone(goal, target - next_down + 1, next)
+  }
+
+  claim goal.lead(numbers + [next]) and are_within(goal, numbers + [next], next_up, next_down)
+
+  goal.one_more_leads(numbers, next)
+}

@@ -37,3 +37,8 @@ pub proof fn masked_load(bytes: [u8], size: Int) {
     unfold little_endian(bytes[..size]) 9
   }
 }
+
+pub proof fn one_bit_fewer(bits: u64) {
+  claim (bits & (bits -% 1)).count_ones() == max(bits.count_ones() - 1, 0)
+    and (bits == 0) == (bits.count_ones() == 0)
+}
