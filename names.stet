@@ -6,18 +6,18 @@
 
 pub module
 
-part saving
+part promises, proofs/names, saving
 
 import unicode
 
-import ./core/barred { Matcher, State }
+import ./core/barred { Matcher, State, has_barred }
 import ./core/collecting { Collector }
-import ./core/contents { has_sound_sets }
-import ./core/endings { Ending }
-import ./core/folding { fold }
+import ./core/contents { has_folded, has_name, has_sound_sets }
+import ./core/endings { Ending, is_ending_of }
+import ./core/folding { fold, fold_of, latin_of, visible_part }
 import ./core/index { Index }
 import ./core/keys { Stem }
-import ./core/plain_names
+import ./core/plain_names { PlainName }
 import ./core/reserving { ReservedNames }
 import ./core/search { Search }
 import ./core/sets
@@ -41,6 +41,7 @@ pub type Builder { rules: Rules, unavailable: Collector, reserved: Collector }
 
 // The reserved names are in both tables, so that a search only has to look in one.
 pub type Snapshot { pub readonly rules: Rules, unavailable: Index, reserved: ReservedNames }
+  claim @unavailable.barred.is_for(@rules.barred)
 
 fn Snapshot.of(
   take rules: Rules,
@@ -77,9 +78,12 @@ pub fn Builder.finish(take self) -> Snapshot {
 
 pub simd fn Snapshot.check(self, name: Str) -> Verdict {
   claim (result == :too_long) == (name.char_count() > @rules.max_length)
+  claim result == :too_long or result == @verdict_for(name)
 
   if name.size > @rules.max_length and name.char_count() > @rules.max_length { return :too_long }
   plain = plain_names.read(name) else return @check_any(name)
+  proof plain_name_is_read(self, name, plain)
+  proof @unavailable.barred.flags_what_is_barred(@rules.barred, name)
 
   // This has to come first, since whether the tables have a barred name doesn't say if it's taken.
   is_allowed = not @barred().bars(plain.ending)
@@ -92,17 +96,30 @@ pub simd fn Snapshot.check(self, name: Str) -> Verdict {
 
 // This and `suggest_any` take the names that aren't plain.
 simd fn Snapshot.check_any(self, name: Str) -> Verdict {
-  claim result != :too_long
+  claim result == @verdict_for(name)
 
   folded = fold(name)
+  proof any_name_is_read(self, latin_of(name))
   if folded.is_empty() { return :blank }
   is_allowed = not @barred().finds_in(folded)
   if not is_allowed and @barred().scan(name) is none { return :barred }
   (stem, ending) = endings.split(folded)
+  proof name_is_split(self, folded, ending)
   @look_up(Stem(stem), ending, is_allowed)
 }
 
 inline fn Snapshot.look_up(self, stem: Stem, ending: Ending, is_allowed: Bool) -> Verdict {
+  proved require (every byte in stem.bytes { byte != 0 }) and ending.fits()
+  proved require not (is_allowed and @unavailable.barred.meets(barred.start, ending.text()))
+  claim result
+    == if not has_name(@unavailable.table, stem.bytes, ending.digits, ending.number) {
+      :free
+    } else if has_name(@reserved.table, stem.bytes, ending.digits, ending.number) {
+      :reserved
+    } else {
+      :taken
+    }
+
   var finder = @unavailable.finder(stem)
   is_unavailable = finder.has(ending, is_allowed)
   if @reserved.has(stem, ending) and is_unavailable { return :reserved }

@@ -520,7 +520,7 @@ pub spec fn Matcher.has_scanned(self, written: [u8], state: State?) -> Bool {
 // Returns the state at the end of a name, or none if the name has a barred number. A letter can
 // stand for a digit, as in "42O", but letters alone aren't a number: barring 11 doesn't bar "Bill".
 pub fn Matcher.scan(self, name: Str) -> State? {
-  claim @has_scanned(visible_part(folding.latin_bytes(name)), result)
+  claim @has_scanned(visible_part(folding.latin_of(name)), result)
 
   latin = folding.latin_bytes(name)
   var state = start, letters_since_digit = 0, is_barred = false

@@ -1,7 +1,7 @@
 // Says which names a table has, for the claims of all that searches one.
 
 import ./barred { Matcher, start }
-import ./endings { digits_of }
+import ./endings { Ending, digits_of, is_ending_of }
 import ./sets
 import ./stems { StemTable }
 
@@ -13,6 +13,27 @@ pub spec fn has_sound_sets(table: StemTable) -> Bool {
 
 pub spec fn has_name(table: StemTable, stem: [u8], digits: Int, number: Int) -> Bool {
   sets.have(table.value_of(stem), digits, number)
+}
+
+// Whether the table has a folded name, under that name's stem and ending.
+pub spec fn has_folded(table: StemTable, folded: [u8]) -> Bool {
+  opaque
+
+  any ending: Ending {
+    is_ending_of(folded, ending)
+      and has_name(table, folded[..folded.size - ending.digits], ending.digits, ending.number)
+  }
+}
+
+pub proof fn one_ending_decides(table: StemTable, folded: [u8], ending: Ending) {
+  require is_ending_of(folded, ending)
+  claim has_folded(table, folded)
+    == has_name(table, folded[..folded.size - ending.digits], ending.digits, ending.number)
+
+  unfold has_folded(table, folded)
+  prove every other: Ending {
+    if is_ending_of(folded, other) { other == ending }
+  }
 }
 
 // Whether an ending is neither in a stem's sets nor barred by its own digits.

@@ -44,7 +44,7 @@ pub spec fn visible_part(latin: [u8]) -> [u8] {
   visible_part(latin[..latin.size - 1]) + if is_visible(byte) { [byte] } else { [] }
 }
 
-// What a name folds to, given what `latin_bytes` makes of it.
+// What a name folds to, given what `latin_of` makes of it.
 pub spec fn fold_of(latin: [u8]) -> [u8] {
   decreases latin.size
   claim result.size <= latin.size and every byte in result { byte != 0 }
@@ -59,7 +59,7 @@ pub spec fn fold_of(latin: [u8]) -> [u8] {
 }
 
 pub fn fold(name: Str) -> List<u8> {
-  claim result == fold_of(latin_bytes(name))
+  claim result == fold_of(latin_of(name))
 
   var bytes = latin_bytes(name)
   fold_in_place(edit bytes)
@@ -110,13 +110,47 @@ const byte_folds: List<u8> = List.filled_by(256, byte => match u8(byte).lower_as
   else => u8(byte).lower_ascii()
 })
 
+// What a name is once its accents are dropped, and its lookalikes of ASCII replaced. Proofs know
+// only that this leaves ASCII as it is, and that digits at the end don't change what's before them.
+pub spec fn latin_of(name: [u8]) -> [u8] {
+  decreases name.size
+  claim if every byte in name { byte < 128 } { result == name }
+
+  if name.last() is some(byte) and byte.is_digit() {
+    return latin_of(name[..name.size - 1]) + [byte]
+  }
+
+  if every byte in name { byte < 128 } { return name }
+  if name.size <= Size.max_items() and is_utf8(name) { known_latin(name) else [] } else { [] }
+}
+
+// To a proof, this is none if the call wouldn't return.
+fn known_latin(text: Str) -> List<u8>? { latin_text(text) }
+
+pub fn latin_bytes(name: Str) -> List<u8> {
+  claim result == latin_of(name)
+
+  text = name.trim_end_chars(ascii_digits)
+  var latin = latin_text(text)
+  prove latin == latin_of(text) by { prove known_latin(text) == latin }
+  prove name == text + name.bytes[text.size..]
+  proof digits_latinize_apart(text, name.bytes[text.size..])
+  latin.extend(name.bytes[text.size..])
+  latin
+}
+
+const ascii_digits = ascii_set("0123456789")
+
+// Most endings fit in this much more room.
+const spare_room = 8
+
 // Returns what `latinize` does, apart from the case of ASCII letters. It takes the characters of
 // two bytes from a table, which covers Latin, Greek and Cyrillic.
-pub fn latin_bytes(name: Str) -> List<u8> {
+fn latin_text(name: Str) -> List<u8> {
   claim if name.is_ascii() { result == name }
 
   var latin = List<u8>(), at = 0
-  latin.reserve_exact(name.size)
+  latin.reserve_exact(name.size + spare_room)
   while at < name.size {
     invariant if name.is_ascii() { at <= name.size and latin == name[..at] }
 

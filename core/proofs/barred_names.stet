@@ -135,3 +135,40 @@ proof fn barred_part_bars(numbers: [Int], before: [u8], part: [u8]) {
     barred_part_bars(numbers, before, part[..part.size - 1])
   }
 }
+
+// A name stays barred whatever is added to it.
+pub proof fn barred_start_bars(numbers: [Int], written: [u8], more: [u8]) {
+  require has_barred(numbers, written)
+  decreases more.size
+  claim has_barred(numbers, written + more)
+
+  if more.size > 0 {
+    barred_start_bars(numbers, written, more[..more.size - 1])
+    prove (written + more)[..written.size + more.size - 1] == written + more[..more.size - 1]
+  }
+}
+
+// If a text meets no barred number, then nor does its last part.
+pub proof fn Matcher.last_part_meets_none(self, numbers: [Int], text: [u8], first: Int) {
+  require @is_for(numbers), 0 <= first <= text.size, not @meets(start, text)
+  decreases text.size
+  claim not @meets(start, text[first..])
+  claim @after(start, text[first..]) == walk(@nodes, text[first..])
+    and @after(start, text) == walk(@nodes, text)
+  claim if first == 0 or not text[first - 1].is_digit() {
+    @after(start, text[first..]) == @after(start, text)
+  }
+
+  if text.size > 0 {
+    @last_part_meets_none(numbers, text[..text.size - 1], min(first, text.size - 1))
+    unfold @is_for(numbers)
+    (whole, last) = (AnyText { bytes: text }, AnyText { bytes: text[first..] })
+    size = @nodes[walk(@nodes, last.bytes)].match_size
+    prove is_longest_number(numbers, whole.bytes, 0)
+      and is_longest_number(numbers, last.bytes, size)
+    prove last.bytes[last.bytes.size - size..] == text[text.size - size..] and size == 0
+    if first < text.size {
+      prove text[first..][..text.size - first - 1] == text[..text.size - 1][first..]
+    }
+  }
+}

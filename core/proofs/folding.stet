@@ -19,3 +19,14 @@ pub proof fn digits_fold_apart(latin: [u8], digits: [u8]) {
 
   if digits.size > 0 { digits_fold_apart(latin, digits[..digits.size - 1]) }
 }
+
+pub proof fn digits_latinize_apart(name: [u8], digits: [u8]) {
+  require every byte in digits { byte.is_digit() }
+  decreases digits.size
+  claim latin_of(name + digits) == latin_of(name) + digits
+
+  if digits.size > 0 {
+    digits_latinize_apart(name, digits[..digits.size - 1])
+    prove (name + digits)[..name.size + digits.size - 1] == name + digits[..digits.size - 1]
+  }
+}
