@@ -13,8 +13,9 @@ import unicode
 import ./core/barred { Matcher, State, has_barred }
 import ./core/collecting { Collector }
 import ./core/contents { has_folded, has_name, has_sound_sets }
-import ./core/endings { Ending, is_ending_of }
+import ./core/endings { Ending, digits_of, is_ending_of }
 import ./core/folding { fold, fold_of, latin_of, visible_part }
+import ./core/goals { Goal }
 import ./core/index { Index }
 import ./core/keys { Stem }
 import ./core/plain_names { PlainName }
@@ -129,48 +130,84 @@ inline fn Snapshot.look_up(self, stem: Stem, ending: Ending, is_allowed: Bool) -
 // Returns up to `count` free names that differ from this one only in their number, closest first.
 // If the name itself is free, it comes first. There are fewer only if the rules leave no more.
 pub simd fn Snapshot.suggest(self, name: Str, count: Size = 5) -> List<Text> {
+  claim @are_suggestions(result, Wish(unicode.trim(name), @rules.max_length), count)
+
   plain = plain_names.read(name) else return @suggest_any(name, count)
+  proof plain_name_is_read(self, name, plain)
+  proof plain_stem_is_read(self, name, plain)
   finder = @unavailable.finder(Stem.of_row(plain.stem, plain.stem_size))
   if plain.has_other_digits or @barred().bars(plain.letters) { return @suggest_any(name, count) }
 
   wish = Wish.of_ascii(name, plain.written, @rules.max_length)
+  prove unicode.trim(name) == name
+  proof wishes.a_name_has_one_wish(wish, Wish(name, @rules.max_length), name, @rules.max_length)
+  prove wish.stem == name.bytes[..name.size - plain.written.digits]
+    and latin_of(wish.stem) == wish.stem
   speller = Speller.of_plain(wish.stem, plain.typed)
-  search = Search(wish, finder, plain.letters)
-  @list_free(search, count, speller)
+  @list_free(Search(wish, finder, plain.letters), proof_only(name), count, speller)
 }
 
 simd fn Snapshot.suggest_any(self, name: Str, count: Size) -> List<Text> {
+  claim @are_suggestions(result, Wish(unicode.trim(name), @rules.max_length), count)
+
   // A phone's keyboard often adds a space, which mustn't hide the ending before it.
-  wish = Wish(unicode.trim(name), @rules.max_length)
+  trimmed = unicode.trim(name)
+  wish = Wish(trimmed, @rules.max_length)
   folded = fold(wish.stem)
   if folded.is_empty() and wish.number is none { return [] }
   (stem, letters) = endings.split(folded)
+  proof any_name_is_read(self, latin_of(wish.stem))
+  proof name_is_split(self, folded, letters)
   finder = @unavailable.finder(Stem(stem))
 
   // If the letters are as long as an ending can be, there may be more digits before them.
   var scanned: State? = none
   if @barred().finds_in(folded) or letters.digits == endings.max_digits {
-    scanned = @barred().scan(wish.stem) else return []
+    scanned = @barred().scan(wish.stem)
+    if scanned is none {
+      proof barred_stem_has_no_suggestions(self, wish, count)
+      return []
+    }
   }
 
-  search = Search(wish, finder, letters, scanned)
-  @list_free(search, count, Speller(wish.stem))
+  proof if scanned is not none {
+    @unavailable.barred.digits_add(visible_part(latin_of(wish.stem)), [])
+  }
+
+  @list_free(Search(wish, finder, letters, scanned), proof_only(trimmed), count, Speller(wish.stem))
 }
 
 inline fn Snapshot.list_free(
   self,
   take search: Search,
+  name: ProofOnly<List<u8>>,
   count: Size,
   speller: Speller,
 ) -> List<Text> {
+  spec goal = (old search).goal()
+
+  proved require is_goal_in(self, goal)
+    and goal.wish.is_for(name, @rules.max_length)
+    and speller.stem == goal.wish.stem
+  claim @are_suggestions(result, goal.wish, count)
+
   var names = List<Text>()
 
   // A fixed size is quicker to allocate, and the count may be far more than there are.
   names.reserve_exact(5)
+  proof goal_is_the_rules(self, goal, name)
   if count > 0 and search.wish.number is none and search.is_stem_free(@rules.max_length) {
     names.push(search.wish.stem)
   }
 
-  _ = search.add_closest(count - names.size, speller, edit names)
+  spec bare_count = names.size
+  _numbers = search.add_closest(count - names.size, speller, edit names)
+  prove @are_closest(_numbers, goal.wish, count - bare_count)
+  prove every at in bare_count..names.size {
+    names[at] == goal.wish.name_with(_numbers[at - bare_count])
+  } by {
+    prove names[at] == names[bare_count..][at - bare_count]
+  }
+
   names
 }

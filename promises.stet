@@ -12,3 +12,46 @@ spec fn Snapshot.verdict_for(self, name: [u8]) -> Verdict {
   if not has_folded(@unavailable.table, folded) { return :free }
   if has_folded(@reserved.table, folded) { :reserved } else { :taken }
 }
+
+spec fn Snapshot.is_free(self, name: [u8]) -> Bool {
+  name.char_count() <= @rules.max_length and @verdict_for(name) == :free
+}
+
+// A wish with no number counts up from 1.
+spec fn Snapshot.can_offer(self, wish: Wish, number: Int) -> Bool {
+  opaque
+
+  Int(wish.number is none) <= number < pow10(endings.max_digits)
+    and @is_free(wish.name_with(number))
+}
+
+// Whether these are the closest numbers that can be offered, in order. One is left out only if
+// there are already enough, and those are all closer.
+spec fn Snapshot.are_closest(self, numbers: [Int], wish: Wish, count: Int) -> Bool {
+  numbers.size <= count
+    and (every at in 0..numbers.size {
+      @can_offer(wish, numbers[at])
+        and every earlier in 0..at { wish.rank_of(numbers[earlier]) < wish.rank_of(numbers[at]) }
+    })
+    and every number: Int {
+      if @can_offer(wish, number) and not numbers.has(number) {
+        numbers.size == count
+          and every listed in numbers { wish.rank_of(listed) < wish.rank_of(number) }
+      }
+    }
+}
+
+// Whether these are the suggestions for a wish: its stem, if that's all of it and is free, and then
+// the names with the closest numbers. A blank name has none.
+spec fn Snapshot.are_suggestions(self, names: [Text], wish: Wish, count: Int) -> Bool {
+  if wish.number is none and @verdict_for(wish.stem) == :blank { return names.size == 0 }
+  bare_count = Int(count > 0 and wish.number is none and @is_free(wish.stem))
+  any numbers: List<Int> {
+    @are_closest(numbers, wish, count - bare_count)
+      and names.size == bare_count + numbers.size
+      and every at in 0..names.size {
+        names[at]
+          == if at < bare_count { wish.stem } else { wish.name_with(numbers[at - bare_count]) }
+      }
+  }
+}

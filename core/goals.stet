@@ -1,8 +1,8 @@
 // Says what a search has to find, for its claims. None of this is compiled.
 
 import ./barred { Matcher }
-import ./contents { has_name }
-import ./endings { Ending, digits_of, max_digits }
+import ./contents { has_folded, has_name }
+import ./endings { Ending, digits_of, is_ending_of, max_digits }
 import ./stems { StemTable }
 import ./wishes { Wish }
 
@@ -131,4 +131,34 @@ pub proof fn Goal.one_more_leads(self, numbers: [Int], next: Int) {
   }
 
   claim @lead(numbers + [next])
+}
+
+// An ending is taken just when the table has the whole folded name.
+pub proof fn Goal.whole_name_decides(self, digits: Int, number: Int) {
+  spec folded = @stem + @letters.text()
+
+  require is_ending_of(folded, @letters),
+    @letters.fits(),
+    1 <= digits <= max_digits,
+    0 <= number < pow10(digits)
+
+  claim @is_taken(digits, number) == has_folded(@table, folded + digits_of(number, digits))
+
+  (kept, whole) = (@kept(digits), folded + digits_of(number, digits))
+  (low, count) = (@letters.number % pow10(kept), @kept(digits) + digits)
+  unfold @offset_for(digits)
+  endings.digits_cut(@letters.number, @letters.digits, kept)
+  endings.digits_join(low, kept, number, digits)
+  pow10_of_sum(kept, digits)
+  pow10_grows(count, max_digits)
+  prove @offset_for(digits) + number == low * pow10(digits) + number
+    and low * pow10(digits) + number < pow10(count)
+  ending = Ending { digits: count, number: @offset_for(digits) + number }
+  prove @letters.text() == @letters.text()[..@letters.digits - kept] + digits_of(low, kept)
+  prove whole == @stem_for(digits) + ending.text()
+  endings.digits_have_their_value(ending.number, count)
+  prove whole[whole.size - count..] == ending.text()
+    and whole[..whole.size - count] == @stem_for(digits)
+  prove is_ending_of(whole, ending)
+  contents.one_ending_decides(@table, whole, ending)
 }

@@ -55,6 +55,15 @@ pub inline fn Search.new(
   scanned: State? = none,
 ) -> Search {
   proved require letters.fits() and can_start(finder.index.barred, letters, scanned)
+  claim result.wish == wish and result.goal().wish == wish and result.goal().letters == letters
+  claim result.goal().stem == finder.stem.bytes
+    and result.goal().table == finder.index.table
+    and result.goal().barred == finder.index.barred
+  claim if scanned is some(state) {
+    result.goal().state == state
+  } else {
+    finder.index.barred.after(barred.start, letters.text()) == result.goal().state
+  }
 
   Search { wish, finder, letters, scanned }
 }

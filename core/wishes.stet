@@ -61,6 +61,8 @@ pub fn Wish.new(name: Str, max_length: Size) -> Wish {
   }
 
   claim result.is_for(name, max_length)
+  claim never panics
+  claim terminates
 
   (stem_bytes, typed) = endings.split(name)
   stem = name[..stem_bytes.size]
@@ -127,4 +129,25 @@ pub inline fn Wish.lowest_with(self, digits: DigitCount) -> Int {
   claim result == if digits > @min_digits { pow10(digits - 1) } else { 0 }
 
   if digits > @min_digits { power_of_ten(digits - 1) } else { 0 }
+}
+
+pub proof fn a_name_has_one_wish(a: Wish, b: Wish, name: [u8], max_length: Int) {
+  require a.is_for(name, max_length), b.is_for(name, max_length)
+  claim a == b
+
+  prove every at in a.stem.size..name.size { name[at].is_digit() }
+  prove every at in b.stem.size..name.size { name[at].is_digit() }
+  prove a.stem.size == b.stem.size
+}
+
+// The numbers up to the highest are just those that fit in the length limit.
+pub proof fn Wish.fits_up_to_highest(self, name: [u8], max_length: Int, number: Int) {
+  require @is_for(name, max_length), number >= 0
+  claim (number <= @highest)
+    == (number < pow10(max_digits) and @name_with(number).char_count() <= max_length)
+
+  room = min(max_length - @stem.char_count(), max_digits)
+  endings.ascii_adds_its_size(@stem, digits_of(number, @width_of(number)))
+  endings.count_is_at_most(number, max_digits)
+  if room > 0 { endings.count_is_at_most(number, room) }
 }

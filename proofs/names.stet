@@ -101,3 +101,71 @@ proof fn plain_name_is_read(snapshot: Snapshot, name: [u8], plain: PlainName) {
     matcher.barred_digits_stay_barred(snapshot.rules.barred, before, digits)
   }
 }
+
+// Whether a search's goal has been worked out right from its wish, which isn't blank or barred.
+spec fn is_goal_in(snapshot: Snapshot, goal: Goal) -> Bool {
+  latin = latin_of(goal.wish.stem)
+  goal.table == snapshot.unavailable.table
+    and goal.barred == snapshot.unavailable.barred
+    and fold_of(latin) == goal.stem + goal.letters.text()
+    and is_ending_of(fold_of(latin), goal.letters)
+    and (fold_of(latin).size > 0 or goal.wish.number is not none)
+    and not goal.barred.flags(visible_part(latin))
+    and goal.state == goal.barred.state_of(visible_part(latin))
+}
+
+proof fn goal_is_the_rules(snapshot: Snapshot, goal: Goal, name: [u8]) {
+  spec wish = goal.wish
+
+  require is_goal_in(snapshot, goal), wish.is_for(name, snapshot.rules.max_length)
+
+  claim wish.number is not none or snapshot.verdict_for(wish.stem) != :blank
+  claim wish.number is not none
+    or (snapshot.verdict_for(wish.stem) == :free)
+      != has_name(goal.table, goal.stem, goal.letters.digits, goal.letters.number)
+  claim every number: Int { snapshot.can_offer(wish, number) == goal.is_wanted(number) } by {
+    unfold snapshot.can_offer(wish, number)
+    if number >= 0 {
+      wish.fits_up_to_highest(name, snapshot.rules.max_length, number)
+      if number <= wish.highest { number_is_free_alike(snapshot, goal, number) }
+    }
+  }
+
+  any_name_is_read(snapshot, latin_of(wish.stem))
+  name_is_split(snapshot, fold_of(latin_of(wish.stem)), goal.letters)
+  prove fold_of(latin_of(wish.stem))[..goal.stem.size] == goal.stem
+}
+
+proof fn number_is_free_alike(snapshot: Snapshot, goal: Goal, number: Int) {
+  require is_goal_in(snapshot, goal), 0 <= number <= goal.wish.highest
+  claim goal.is_free(number) == (snapshot.verdict_for(goal.wish.name_with(number)) == :free)
+
+  (latin, width) = (latin_of(goal.wish.stem), goal.wish.width_of(number))
+  digits = digits_of(number, width)
+  unfold goal.is_free(number)
+  goal.width_is_allowed(number)
+  folding.digits_latinize_apart(goal.wish.stem, digits)
+  folding.digits_fold_apart(latin, digits)
+  endings.a_name_is_its_parts(fold_of(latin), goal.letters)
+  goal.whole_name_decides(width, number)
+  goal.barred.digits_add(visible_part(latin), digits)
+  goal.barred.flags_what_is_barred(snapshot.rules.barred, visible_part(latin) + digits)
+}
+
+proof fn barred_stem_has_no_suggestions(snapshot: Snapshot, wish: Wish, count: Int) {
+  spec latin = latin_of(wish.stem)
+
+  require has_barred(snapshot.rules.barred, visible_part(latin)), count >= 0
+
+  claim snapshot.are_suggestions([], wish, count)
+
+  prove every number: Int { not snapshot.can_offer(wish, number) } by {
+    digits = digits_of(number, wish.width_of(number))
+    unfold snapshot.can_offer(wish, number)
+    folding.digits_latinize_apart(wish.stem, digits)
+    folding.digits_fold_apart(latin, digits)
+    barred.barred_start_bars(snapshot.rules.barred, visible_part(latin), digits)
+  }
+
+  prove snapshot.are_closest([], wish, count)
+}

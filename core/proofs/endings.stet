@@ -29,6 +29,14 @@ pub proof fn digits_read_back(digits: [u8]) {
   if digits.size > 0 { digits_read_back(digits[..digits.size - 1]) }
 }
 
+pub proof fn digits_have_their_value(number: Int, count: Int) {
+  require count >= 0, 0 <= number < pow10(count)
+  decreases count
+  claim value_of_digits(digits_of(number, count), 10) == number
+
+  if count > 0 { digits_have_their_value(number / 10, count - 1) }
+}
+
 pub proof fn count_is_at_most(number: Int, digits: Int) {
   require digits >= 1
   claim (digit_count(number) <= digits) == (number < pow10(digits))
