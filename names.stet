@@ -6,7 +6,7 @@
 
 pub module
 
-part promises, proofs/names, saving
+part harms, promises, proofs/names, saving
 
 import unicode
 

@@ -151,3 +151,15 @@ pub proof fn Wish.fits_up_to_highest(self, name: [u8], max_length: Int, number: 
   endings.count_is_at_most(number, max_digits)
   if room > 0 { endings.count_is_at_most(number, room) }
 }
+
+pub proof fn Wish.name_tells_number(self, number: Int) {
+  spec name = @name_with(number)
+
+  require number >= 0
+
+  claim name.size > @stem.size and value_of_digits(name[@stem.size..], 10) == number
+
+  pow10_grows(digit_count(number), @width_of(number))
+  endings.digits_have_their_value(number, @width_of(number))
+  prove name[@stem.size..] == digits_of(number, @width_of(number))
+}

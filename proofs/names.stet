@@ -169,3 +169,31 @@ proof fn barred_stem_has_no_suggestions(snapshot: Snapshot, wish: Wish, count: I
 
   prove snapshot.are_closest([], wish, count)
 }
+
+proof fn suggestions_are_free(snapshot: Snapshot, names: [Text], wish: Wish, count: Int) {
+  require snapshot.are_suggestions(names, wish, count)
+  claim every name in names { snapshot.is_free(name) }
+
+  prove every number: Int {
+    if snapshot.can_offer(wish, number) { snapshot.is_free(wish.name_with(number)) }
+  } by {
+    unfold snapshot.can_offer(wish, number)
+  }
+}
+
+proof fn suggestions_are_apart(snapshot: Snapshot, names: [Text], wish: Wish, count: Int) {
+  require snapshot.are_suggestions(names, wish, count), count >= 0
+  claim names.size <= count and every at in 0..names.size {
+    every earlier in 0..at { names[earlier] != names[at] }
+  }
+
+  prove every number: Int {
+    name = wish.name_with(number)
+    if snapshot.can_offer(wish, number) {
+      name.size > wish.stem.size and value_of_digits(name[wish.stem.size..], 10) == number
+    }
+  } by {
+    unfold snapshot.can_offer(wish, number)
+    if number >= 0 { wish.name_tells_number(number) }
+  }
+}

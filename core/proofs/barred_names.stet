@@ -172,3 +172,21 @@ pub proof fn Matcher.last_part_meets_none(self, numbers: [Int], text: [u8], firs
     }
   }
 }
+
+pub proof fn shown_number_bars(numbers: [Int], name: [u8], number: Int, at: Int) {
+  spec digits = signed_decimal(number)
+
+  require number >= 0, numbers.has(number), appears_at(name, digits, at)
+
+  claim has_barred(numbers, visible_part(name))
+
+  (before, after) = (name[..at], name[at + digits.size..])
+  prove digits.size > 0 and every byte in digits { byte.is_digit() }
+  prove folded_bytes(digits)[0..] == digits and is_one_of(numbers, digits)
+  prove ends_barred(numbers, digits)
+  barred_part_bars(numbers, visible_part(before), digits)
+  folding.digits_fold_apart(before, digits)
+  prove name == (before + digits) + after
+  folding.visible_parts_join(before + digits, after)
+  barred_start_bars(numbers, visible_part(before + digits), visible_part(after))
+}

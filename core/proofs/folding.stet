@@ -30,3 +30,10 @@ pub proof fn digits_latinize_apart(name: [u8], digits: [u8]) {
     prove (name + digits)[..name.size + digits.size - 1] == name + digits[..digits.size - 1]
   }
 }
+
+pub proof fn visible_parts_join(a: [u8], b: [u8]) {
+  decreases b.size
+  claim visible_part(a + b) == visible_part(a) + visible_part(b)
+
+  if b.size > 0 { visible_parts_join(a, b[..b.size - 1]) }
+}

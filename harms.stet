@@ -1,0 +1,57 @@
+// What must never happen to a player. These are claimed of the public calls, and not in terms of
+// promises.stet, so that a slip in how that words the rules would show up here.
+
+part of names
+
+// I'm never offered a name that a check would refuse, or one that's over the length limit.
+pub proof fn suggestions_can_be_had(snapshot: Snapshot, name: Str, count: Size) {
+  claim if snapshot.suggest(name, count) returns names {
+    every suggestion in names {
+      suggestion.char_count() <= snapshot.rules.max_length
+        and if snapshot.check(suggestion) returns verdict { verdict == :free }
+    }
+  }
+
+  if snapshot.suggest(name, count) returns names {
+    suggestions_are_free(
+      snapshot,
+      names,
+      Wish(unicode.trim(name), snapshot.rules.max_length),
+      count,
+    )
+  }
+}
+
+// I'm never offered the same name twice, or more names than I asked for.
+pub proof fn suggestions_differ(snapshot: Snapshot, name: Str, count: Size) {
+  spec names = snapshot.suggest(name, count)
+
+  claim names.size <= count and every at in 0..names.size {
+    every earlier in 0..at { names[earlier] != names[at] }
+  }
+
+  suggestions_are_apart(snapshot, names, Wish(unicode.trim(name), snapshot.rules.max_length), count)
+}
+
+// If a name is taken or reserved, then nothing that folds as it does is free.
+pub proof fn lookalikes_are_not_free(snapshot: Snapshot, name: Str, lookalike: Str) {
+  require fold_of(latin_of(lookalike)) == fold_of(latin_of(name))
+  claim if snapshot.check(name) returns verdict and snapshot.check(lookalike) returns other {
+    verdict is not :taken | :reserved or other != :free
+  }
+}
+
+// A free name in ASCII never shows a barred number. Other names are checked once they're in ASCII.
+pub proof fn free_names_show_no_barred_number(
+  snapshot: Snapshot,
+  name: Str,
+  number: BarredNumber,
+  at: Size,
+) {
+  require name.is_ascii(), snapshot.rules.barred.has(number)
+  claim if snapshot.check(name) == :free { not appears_at(name, signed_decimal(number), at) }
+
+  if appears_at(name, signed_decimal(number), at) {
+    barred.shown_number_bars(snapshot.rules.barred, name, number, at)
+  }
+}
