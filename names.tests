@@ -295,3 +295,17 @@ test "a forged bitmap that runs past the last ending is safe to load and search"
   expect snapshot.check("x{last}") == :reserved
   expect snapshot.suggest("x{last}", 1) == ["x{last - 1}"]
 }
+
+test "names that differ in one letter, wherever it is, are kept apart" {
+  for size in 1..=44 {
+    for at in 0..size {
+      (before, after) = ("x".repeat(at), "x".repeat(size - 1 - at))
+      taken = List.filled_by(20, i => "{before}{["a", "b"][i % 2]}{after}{i}")
+      snapshot = snapshot_of(taken.map(name => name[..]), max_length: 50)
+      for i in 0..20 {
+        expect (snapshot.check("{before}a{after}{i}") == :taken) == (i % 2 == 0)
+        expect (snapshot.check("{before}b{after}{i}") == :taken) == (i % 2 == 1)
+      }
+    }
+  }
+}

@@ -143,3 +143,15 @@ test "a summary that calls a word with a gap full is refused" {
   bytes[bytes.size - 1] = 0xff
   expect not are_valid(bytes)
 }
+
+test "a set with more numbers than two bytes can count is written whole" {
+  numbers = List.filled_by(100_000, i => i + i / 3)
+  bytes = encoded_as(each(Form.all), 6, numbers)
+  expect are_valid(bytes)
+  var listed = List<Int>()
+  for run in find(bytes, 6).runs() {
+    for number in run.first..=run.last { listed.push(number) }
+  }
+
+  expect listed == numbers
+}

@@ -18,3 +18,13 @@ test "tails are put in order, with the same ones marked" (seed: u64) {
     expect (ranked % 2 == 1) == (expected.get(at + 1) == expected[at])
   }
 }
+
+test "more tails than two bytes can count are put in order" {
+  var tails = Tails()
+  added = List.filled_by(70_000, i => copy "{i * 7919 % 70_000}".bytes)
+  for bytes in added {
+    tails.push(Tail { bytes, low: bytes.load_le64_padded(), high: 0 })
+  }
+
+  expect tails.sorted().map(ranked => copy tails.get(Int(ranked / 2))) == added.sorted()
+}
