@@ -50,6 +50,9 @@ fn Snapshot.of(
   take reserved: StemTable,
 ) -> Snapshot {
   proved require has_sound_sets(unavailable) and has_sound_sets(reserved)
+  claim result.rules == rules
+    and result.unavailable.table == unavailable
+    and result.reserved.table == reserved
 
   index = Index(unavailable, Matcher(rules.barred))
   Snapshot { rules, unavailable: index, reserved: ReservedNames(reserved) }
