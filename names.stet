@@ -136,7 +136,6 @@ pub simd fn Snapshot.suggest(self, name: Str, count: Size = 5) -> List<Text> {
   claim @are_suggestions(result, Wish(unicode.trim(name), @rules.max_length), count)
 
   plain = plain_names.read(name) else return @suggest_any(name, count)
-  proof plain_name_is_read(self, name, plain)
   proof plain_stem_is_read(self, name, plain)
   finder = @unavailable.finder(Stem.of_row(plain.stem, plain.stem_size))
   if plain.has_other_digits or @barred().bars(plain.letters) { return @suggest_any(name, count) }
@@ -144,8 +143,6 @@ pub simd fn Snapshot.suggest(self, name: Str, count: Size = 5) -> List<Text> {
   wish = Wish.of_ascii(name, plain.written, @rules.max_length)
   prove unicode.trim(name) == name
   proof wishes.a_name_has_one_wish(wish, Wish(name, @rules.max_length), name, @rules.max_length)
-  prove wish.stem == name.bytes[..name.size - plain.written.digits]
-    and latin_of(wish.stem) == wish.stem
   speller = Speller.of_plain(wish.stem, plain.typed)
   @list_free(Search(wish, finder, plain.letters), proof_only(name), count, speller)
 }
@@ -171,10 +168,6 @@ simd fn Snapshot.suggest_any(self, name: Str, count: Size) -> List<Text> {
       proof barred_stem_has_no_suggestions(self, wish, count)
       return []
     }
-  }
-
-  proof if scanned is not none {
-    @unavailable.barred.digits_add(visible_part(latin_of(wish.stem)), [])
   }
 
   @list_free(Search(wish, finder, letters, scanned), proof_only(trimmed), count, Speller(wish.stem))
@@ -206,11 +199,6 @@ inline fn Snapshot.list_free(
   spec bare_count = names.size
   _numbers = search.add_closest(count - names.size, speller, edit names)
   prove @are_closest(_numbers, goal.wish, count - bare_count)
-  prove every at in bare_count..names.size {
-    names[at] == goal.wish.name_with(_numbers[at - bare_count])
-  } by {
-    prove names[at] == names[bare_count..][at - bare_count]
-  }
 
   names
 }

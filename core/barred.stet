@@ -96,12 +96,8 @@ pub fn Matcher.new(numbers: [Int]) -> Matcher {
   claim result.is_for(numbers)
 
   texts = numbers.map(number => "{number}")
-  prove every i in 0..texts.size { texts[i] == signed_decimal(numbers[i]) }
   var labels: ProofOnly<List<List<u8>>> = proof_only([])
   var nodes = trie_of(texts, edit labels)
-  prove are_labels(labels, numbers) and marks_numbers(nodes, labels, numbers) by {
-    trie_has_numbers(nodes, labels, texts, numbers)
-  }
 
   add_fallbacks(edit nodes, labels, proof_only(numbers))
   proof every_text_is_followed(nodes, labels, numbers)
@@ -126,8 +122,6 @@ fn trie_of(texts: [Text], edit labels: ProofOnly<List<List<u8>>>) -> List<Node> 
     invariant is_trie(nodes, labels)
       and marks_texts(nodes, labels, texts)
       and states.size == texts.size
-    invariant every label in labels { label.size <= depth }
-    invariant every i in 0..texts.size { has_reached(nodes, labels, states[i], texts[i], depth) }
 
     for at, text in texts {
       invariant is_trie(nodes, labels)
@@ -139,14 +133,9 @@ fn trie_of(texts: [Text], edit labels: ProofOnly<List<List<u8>>>) -> List<Node> 
       }
 
       byte = text.get(depth) else continue
-      prove labels[states[at]] + [byte] == text[..depth + 1]
       states[at] = child_of(edit nodes, edit labels, states[at], byte)
       if depth + 1 == text.size { nodes[states[at]].match_size = text.size }
     }
-  }
-
-  prove every i in 0..texts.size {
-    labels[states[i]] == texts[i] and nodes[states[i]].match_size > 0
   }
 
   nodes
@@ -197,15 +186,9 @@ fn add_fallbacks(
     and every state in 0..nodes.size { is_finished(nodes[state], labels, numbers, state) }
 
   var fallbacks = List.filled(nodes.size, start)
-  proof start_is_finished(trie, labels, numbers)
   for state in 1..nodes.size {
-    invariant nodes.size == trie.size and fallbacks.size == trie.size
     invariant every s in 0..nodes.size {
       if s < state { is_finished(nodes[s], labels, numbers, s) } else { nodes[s] == trie[s] }
-    }
-
-    invariant every s in 0..state {
-      every d in 0..10 { has_fallback(labels, fallbacks, trie[s].next[d]) }
     }
 
     fallback = fallbacks[state]
@@ -215,8 +198,6 @@ fn add_fallbacks(
     proof match_is_longest(trie, labels, numbers, state, fallback, other.match_size)
     node.match_size = max(node.match_size, other.match_size)
     for digit in 0..10 {
-      invariant fallbacks.size == trie.size
-        and is_longest_number(numbers, labels[state], node.match_size)
       invariant every d in 0..10 {
         if d < digit {
           is_longest_label(labels, labels[state] + [digit_byte(d)], node.next[d])
@@ -250,15 +231,7 @@ fn tabulate_steps(nodes: [Node]) -> List<[State; 16]> {
 
   var steps = List<[State; 16]>.filled_by(nodes.size + 1, state => [state; 16])
   for state, node in nodes {
-    invariant steps.size == nodes.size + 1
-    invariant every s in 0..steps.size {
-      every d in 0..11 {
-        steps[s][d] == if s < state { step_of(nodes, s, d) } else { s }
-      }
-    }
-
     for digit, next in node.next {
-      invariant steps.size == nodes.size + 1
       invariant every s in 0..steps.size {
         every d in 0..11 {
           steps[s][d]
@@ -278,11 +251,7 @@ fn tabulate_first_states(steps: [[State; 16]]) -> List<State> {
 
   var states: List<State> = [start]
   states.reserve_exact(triples.steps.size - 1)
-  for shorter in 0..triple_starts[3] {
-    invariant states.size == 1 + 10 * shorter and lead_on(states, steps)
-
-    states.extend(steps[states[shorter]][..10])
-  }
+  for shorter in 0..triple_starts[3] { states.extend(steps[states[shorter]][..10]) }
 
   states
 }
@@ -295,10 +264,7 @@ fn tabulate_rows(steps: [[State; 16]]) -> List<u8> {
   rows[rows.size - row_size + row_starts[0] / 8] = 1
   prove every state in 0..steps.size { is_row_of(rows, steps, state, 0) }
   for digits in 1..4 {
-    invariant are_rows_of(rows, steps, digits - 1)
-
     for state in 0..steps.size {
-      invariant are_rows_of(rows, steps, digits - 1)
       invariant every earlier in 0..state { is_row_of(rows, steps, earlier, digits) }
 
       spec before = rows
@@ -324,15 +290,11 @@ inline fn fill_row(edit rows: [u8], step: [State; 16], state: State, digits: Dig
   for first in 0..10 {
     invariant position == row + first * size and is_pending(pending, rows, position)
     invariant are_same_outside(before, rows, row, position + 64)
-    invariant every d in 0..first {
-      is_copied(before, rows, bit_of(step[d], digits - 1), row + d * size, size)
-    }
 
     var done = 0
     while done < size {
       invariant done == 0 or done == width or done == size
       invariant position == row + first * size + done and is_pending(pending, rows, position)
-      invariant are_same_outside(before, rows, row, position + 64)
       invariant every d in 0..first {
         is_copied(before, rows, bit_of(step[d], digits - 1), row + d * size, size)
       }
@@ -340,25 +302,14 @@ inline fn fill_row(edit rows: [u8], step: [State; 16], state: State, digits: Dig
       invariant is_copied(before, rows, bit_of(step[first], digits - 1), row + first * size, done)
 
       bits = row_bits(rows, step[first], row_starts[digits - 1] + done)
-      spec earlier = rows
       put_bits(edit rows, position, edit pending, bits, width)
-      prove every d in 0..first {
-        is_copied(before, rows, bit_of(step[d], digits - 1), row + d * size, size)
-      } by {
-        prove is_copied(before, earlier, bit_of(step[d], digits - 1), row + d * size, size)
-        prove row + d * size + size <= position by { cases digits }
-      }
 
       prove every at in position..position + width {
         is_set(rows, at) == is_set(before, at - position + done + bit_of(step[first], digits - 1))
       } by {
-        prove is_set(earlier, at - position + done + bit_of(step[first], digits - 1))
-          == has_bit(bits, at - position)
         prove not row
-            <= at - position + done + bit_of(step[first], digits - 1)
-            < row + 10 * size + 64 by {
-          cases digits
-        }
+          <= at - position + done + bit_of(step[first], digits - 1)
+          < row + 10 * size + 64
       }
 
       position += width
@@ -376,20 +327,9 @@ inline fn put_bits(edit rows: [u8], position: Size, edit pending: u64, bits: u64
 
   spec before = rows
   word = pending | ((bits & words.low_bits(width)) << (position % 8))
-  prove every k in 0..64 {
-    has_bit(word, k)
-      == if k < position % 8 {
-        has_bit(pending, k)
-      } else {
-        k < position % 8 + width and has_bit(bits, k - position % 8)
-      }
-  }
 
   words.store(edit rows, position / 8, word)
   pending = word >> ((position % 8 + width) / 8 * 8)
-  prove every k in 0..64 {
-    has_bit(pending, k) == has_bit(word, k + (position % 8 + width) / 8 * 8)
-  }
 }
 
 inline fn row_bits(rows: [u8], state: State, position: Size) -> u64 {
@@ -398,9 +338,6 @@ inline fn row_bits(rows: [u8], state: State, position: Size) -> u64 {
   }
 
   word = words.load(rows, state * row_size + position / 8)
-  prove every k in 0..56 {
-    has_bit(word >> (position % 8), k) == has_bit(word, k + position % 8)
-  }
 
   word >> (position % 8)
 }
@@ -484,8 +421,6 @@ inline fn Matcher.step_over_triple(self, before: State, digits: Int, number: Int
   claim if 0 <= number < pow10(digits) {
     result == run(@steps, before, digits_of(number, digits))
   } by {
-    cases digits
-    unfold digits_of(number, digits) 4
     unfold run(@steps, before, digits_of(number, digits)) 4
   }
 
@@ -581,7 +516,6 @@ pub fn Matcher.block_around(self, before: State, ending: Ending) -> Run? {
     invariant rest == ending.number / pow10(place)
     invariant every done in 0..place { digits[done] == ending.number / pow10(done) % 10 }
 
-    proof endings.one_more_place(ending.number, place)
     digits[place] = u8(rest % 10)
     rest /= 10
   }
@@ -594,7 +528,6 @@ pub fn Matcher.block_around(self, before: State, ending: Ending) -> Run? {
           == run(@steps, before, digits_of(ending.number / pow10(place), ending.digits - place))
     }
 
-    proof endings.one_more_place(ending.number, place)
     prove if is_valid {
       run(@steps, before, digits_of(ending.number / pow10(place), ending.digits - place))
         == step_of(@nodes, state, digits[place])
@@ -635,10 +568,6 @@ pub inline fn Matcher.bars_all(self, digits: DigitCount, run: Run) -> Bool {
 
   var number = run.first
   while number <= run.last {
-    invariant if run.last < pow10(digits) {
-      every passed in run.first..number { @meets(start, digits_of(passed, digits)) }
-    }
-
     ending = Ending { digits, number }
     if not @bars(ending) { return false }
     block = @block_around(start, ending) else panic("the bits agree with the nodes")

@@ -56,11 +56,6 @@ pub fn Bitmap.is_valid(self) -> Bool {
     is_called_full = (@summary[index / 8] >> (index % 8)) & 1 == 1
     word = word_at(@bits, index)
     if is_called_full and word != u64.max_value() { return false }
-    prove if is_called_full {
-      every position in 64 * index..64 * index + 64 { is_set(@bits, position) }
-    } by {
-      prove every position in 64 * index..64 * index + 64 { has_bit(word, position % 64) }
-    }
   }
 
   true
@@ -75,11 +70,6 @@ pub fn Bitmap.gap_from(self, position: Int) -> Int {
 
   var at = position
   loop {
-    invariant at >= position
-    invariant if @is_sound() {
-      every passed in position..at { is_set(@bits, passed) }
-    }
-
     if at < 0 { return at }
     gap = gap_in_word_from(@bits, at)
     if gap / 64 == at / 64 { return gap }
@@ -96,7 +86,6 @@ pub fn Bitmap.gap_up_to(self, position: Int) -> Int {
 
   var at = position
   while at >= 0 {
-    invariant at <= position
     invariant if @is_sound() {
       every passed in at + 1..position + 1 { is_set(@bits, passed) }
     }
@@ -116,8 +105,6 @@ inline fn scan_up(bits: [u8], position: Int) -> Int {
 
   var at = position
   loop {
-    invariant at >= position and every passed in position..at { is_set(bits, passed) }
-
     gap = gap_in_word_from(bits, at)
     if gap / 64 == at / 64 { return gap }
     at = gap
@@ -129,8 +116,6 @@ inline fn scan_down(bits: [u8], position: Int) -> Int {
 
   var at = position
   while at >= 0 {
-    invariant at <= position and every passed in at + 1..position + 1 { is_set(bits, passed) }
-
     gap = gap_in_word_up_to(bits, at)
     if gap >= at / 64 * 64 { return gap }
     at = gap
@@ -149,14 +134,6 @@ inline fn gap_in_word_from(bits: [u8], position: Int) -> Int {
 
   word = word_at(bits, position / 64)
   gaps = ~word & (u64.max_value() <<% (position % 64))
-  prove every k in 0..64 {
-    has_bit(gaps, k) == (k >= position % 64 and not has_bit(word, k))
-  }
-
-  proof words.lowest_bit(gaps)
-  prove every passed in position..end - 64 + gaps.trailing_zeros() { is_set(bits, passed) } by {
-    prove has_bit(word, passed % 64)
-  }
 
   position / 64 * 64 + gaps.trailing_zeros()
 }
@@ -170,16 +147,8 @@ inline fn gap_in_word_up_to(bits: [u8], position: Int) -> Int {
 
   word = word_at(bits, position / 64)
   gaps = ~word & (u64.max_value() >> (63 - position % 64))
-  prove every k in 0..64 {
-    has_bit(gaps, k) == (k <= position % 64 and not has_bit(word, k))
-  }
 
   proof words.highest_bit(gaps)
-  prove every passed in start + 64 - gaps.leading_zeros()..position + 1 {
-    is_set(bits, passed)
-  } by {
-    prove has_bit(word, passed % 64)
-  }
 
   position / 64 * 64 + 63 - gaps.leading_zeros()
 }

@@ -25,17 +25,6 @@ pub spec fn has_folded(table: StemTable, folded: [u8]) -> Bool {
   }
 }
 
-pub proof fn one_ending_decides(table: StemTable, folded: [u8], ending: Ending) {
-  require is_ending_of(folded, ending)
-  claim has_folded(table, folded)
-    == has_name(table, folded[..folded.size - ending.digits], ending.digits, ending.number)
-
-  unfold has_folded(table, folded)
-  prove every other: Ending {
-    if is_ending_of(folded, other) { other == ending }
-  }
-}
-
 // Whether an ending is neither in a stem's sets nor barred by its own digits.
 pub spec fn is_open(value: [u8], barred: Matcher, digits: Int, number: Int) -> Bool {
   0 <= number < pow10(digits)

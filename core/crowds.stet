@@ -99,7 +99,6 @@ pub fn Crowd.new(value: [u8], digits: DigitCount, barred: Matcher) -> Crowd {
   var items = List.filled(margin, -1), wide_ends = List<Size>(), gap_start = 0
   for run in set.runs() {
     invariant _rest.set == set and gap_start == _rest.done and gap_start <= end
-    invariant are_listed(items, wide_ends, value, barred, digits, gap_start)
 
     add_gap(
       edit items,
@@ -137,20 +136,7 @@ fn directory_of(items: [Item], cells: Size, shift: Int) -> List<u32> {
   var directory = List<u32>(), position = 0
   directory.reserve_exact(cells)
   for cell in 0..cells {
-    invariant directory.size == cell
-      and position >= 0
-      and every at in 0..position { at < items.size and items[at] < 2 * (cell << shift) }
-    invariant every done in 0..cell {
-      directory[done] < items.size
-        and every at in 0..directory[done] { items[at] < 2 * (done << shift) }
-    }
-
-    while items[position] < 2 * (cell << shift) {
-      invariant position >= 0
-        and every at in 0..position { at < items.size and items[at] < 2 * (cell << shift) }
-
-      position += 1
-    }
+    while items[position] < 2 * (cell << shift) { position += 1 }
 
     directory.push(u32(position))
   }
@@ -194,7 +180,6 @@ fn add_gap(
   }
 
   items.truncate(size_before)
-  prove items == old items
   items.extend([2 * gap.first + 1, 2 * gap.last + 1])
   wide_ends.push(items.size - 1)
 }

@@ -77,9 +77,6 @@ pub fn split(name: [u8], added_zeros: DigitCount = 0) -> ([u8], Ending) {
 
   var stem_size = name.size, digits = added_zeros, number = 0
   while stem_size > 0 and digits < max_digits and name[stem_size - 1].is_digit() {
-    invariant 0 <= stem_size <= name.size and stem_size + digits == name.size + added_zeros
-    invariant number == value_of_digits(name[stem_size..], 10) * pow10(added_zeros)
-
     proof first_digit_counts_most(name[stem_size - 1..])
     proof pow10_of_sum(name.size - stem_size, added_zeros)
     number += Int(name[stem_size - 1] - '0') * power_of_ten(digits)

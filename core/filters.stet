@@ -34,7 +34,7 @@ pub fn Filter.new(bits: Size) -> Filter { Filter { words: List.filled(bits / 64 
 
 // Returns a filter that has every mark.
 pub fn Filter.full() -> Filter {
-  claim every mark: Mark { result.has(mark) } by { unfold result.has(mark) }
+  claim every mark: Mark { result.has(mark) }
 
   Filter { words: [u64.max_value()] }
 }
@@ -49,7 +49,6 @@ pub inline fn Filter.add(edit self, mark: Mark) {
     if before.has(other) { @has(other) }
   } by {
     unfold @has(other)
-    unfold before.has(other)
   }
 }
 
@@ -57,8 +56,6 @@ pub simd fn Filter.add_all(edit self, marks: [Mark]) {
   claim @keeps(old self) and every mark in marks { @has(mark) }
 
   for at, mark in marks {
-    invariant @keeps(old self) and every done in 0..at { @has(marks[done]) }
-
     if marks.get(at + 24) is some(later) { @prefetch(later) }
     @add(mark)
   }
@@ -74,7 +71,7 @@ pub fn Filter.fill(edit self, place: u64) {
 }
 
 pub inline fn Filter.may_have(self, mark: Mark) -> Bool {
-  claim result == @has(mark) by { unfold @has(mark) }
+  claim result == @has(mark)
 
   (~@words[@word_for(mark)] & bits_of(mark)) == 0
 }

@@ -132,8 +132,6 @@ pub fn latin_bytes(name: Str) -> List<u8> {
 
   text = name.trim_end_chars(ascii_digits)
   var latin = latin_text(text)
-  prove latin == latin_of(text) by { prove known_latin(text) == latin }
-  prove name == text + name.bytes[text.size..]
   proof digits_latinize_apart(text, name.bytes[text.size..])
   latin.extend(name.bytes[text.size..])
   latin
@@ -152,8 +150,6 @@ fn latin_text(name: Str) -> List<u8> {
   var latin = List<u8>(), at = 0
   latin.reserve_exact(name.size + spare_room)
   while at < name.size {
-    invariant if name.is_ascii() { at <= name.size and latin == name[..at] }
-
     byte = name[at]
     if byte < 0x80 {
       latin.push(byte)

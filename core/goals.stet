@@ -98,8 +98,6 @@ pub proof fn Goal.width_is_allowed(self, number: Int) {
 
   claim @allows(digits) and @lowest_with(digits) <= number < pow10(digits)
 
-  endings.count_is_at_most(number, endings.digit_count(@wish.highest))
-  pow10_grows(digits, endings.digit_count(@wish.highest))
   pow10_grows(endings.digit_count(number), digits)
 }
 
@@ -110,27 +108,9 @@ pub proof fn Goal.one_length(self, digits: Int) {
     @wish.width_of(number) == digits
       and @is_free(number) == (not @is_taken(digits, number) and not @is_barred(digits, number))
   } by {
-    unfold @is_free(number)
     endings.count_is_at_most(number, digits)
     if digits > 1 { endings.count_is_at_most(number, digits - 1) }
   }
-}
-
-pub proof fn Goal.fewer_still_lead(self, numbers: [Int], count: Int) {
-  require @lead(numbers), 0 <= count <= numbers.size
-  claim @lead(numbers[..count])
-}
-
-// The number to list next is the one with the lowest rank of those that are left.
-pub proof fn Goal.one_more_leads(self, numbers: [Int], next: Int) {
-  require @lead(numbers), @is_wanted(next), not numbers.has(next)
-  require every number: Int {
-    if @is_wanted(number) and not numbers.has(number) {
-      @wish.rank_of(next) <= @wish.rank_of(number)
-    }
-  }
-
-  claim @lead(numbers + [next])
 }
 
 // An ending is taken just when the table has the whole folded name.
@@ -146,19 +126,13 @@ pub proof fn Goal.whole_name_decides(self, digits: Int, number: Int) {
 
   (kept, whole) = (@kept(digits), folded + digits_of(number, digits))
   (low, count) = (@letters.number % pow10(kept), @kept(digits) + digits)
-  unfold @offset_for(digits)
   endings.digits_cut(@letters.number, @letters.digits, kept)
   endings.digits_join(low, kept, number, digits)
   pow10_of_sum(kept, digits)
   pow10_grows(count, max_digits)
-  prove @offset_for(digits) + number == low * pow10(digits) + number
-    and low * pow10(digits) + number < pow10(count)
   ending = Ending { digits: count, number: @offset_for(digits) + number }
-  prove @letters.text() == @letters.text()[..@letters.digits - kept] + digits_of(low, kept)
-  prove whole == @stem_for(digits) + ending.text()
   endings.digits_have_their_value(ending.number, count)
   prove whole[whole.size - count..] == ending.text()
     and whole[..whole.size - count] == @stem_for(digits)
   prove is_ending_of(whole, ending)
-  contents.one_ending_decides(@table, whole, ending)
 }

@@ -63,7 +63,6 @@ pub fn Index.new(take table: StemTable, take barred: Matcher) -> Index {
     every candidate in found.candidates { candidates.has(candidate) }
   }
 
-  prove every candidate in candidates { is_candidate_in(candidate, table) }
   var places = Places()
   (popular, marked) = parallel.both_complete(
     () => hash_stems(table, candidates, edit places, barred),
@@ -100,13 +99,7 @@ fn filter_of(findings: [Findings], candidate_count: Size) -> Filter {
   }
 
   var filter = Filter(bits_per_mark * (findings.sum(found => found.marks.size) + candidate_count))
-  for at, found in findings {
-    invariant every done in 0..at {
-      every mark in findings[done].marks { filter.has(mark) }
-    }
-
-    filter.add_all(found.marks)
-  }
+  for found in findings { filter.add_all(found.marks) }
 
   filter
 }
@@ -126,8 +119,6 @@ fn hash_stems(
   var slots = List<Size?>.filled(candidates.size, none)
   order.sort_by_int(at => -candidates[at].endings)
   for at in order {
-    invariant agree_with(popular, places, table, barred)
-
     if candidates[at].fits { slots[at] = popular.claim_slot(candidates[at].key) }
   }
 
@@ -167,21 +158,15 @@ inline fn gather(
 
   value = bytes[candidate.start..candidate.end]
   var stem = PopularStem(candidate.key)
-  spec blank = stem
   for set in sets.all_in(value) {
-    invariant _rest.bytes == value and places.extends(old places) and stem.has_key_of(blank)
     invariant has_shorts_below(stem, value, _rest.min_digits)
     invariant has_places_below(stem, places, bytes, value, barred, _rest.min_digits)
 
-    proof skip_lengths(places, bytes, value, barred)
     if set.digits <= max_short_digits {
       stem.add_short_set(set)
     } else {
-      spec earlier = places
-      spec before = stem
       start = candidate.end - set.body.size
       stem.add_place(set.digits, places.add(proof_only(bytes), value, set, start, barred))
-      proof stem_keeps_its_places(before, earlier, places, bytes, value, barred)
     }
   }
 
@@ -202,6 +187,7 @@ fn full_below(value: [u8], barred: Matcher) -> u16 {
 
     set = sets.find(value, digits)
     while start < endings.power_of_ten(digits) {
+      // Every number below `start` is taken or barred.
       invariant (if digits == 1 { 0 } else { pow10(digits - 1) }) <= start <= pow10(digits)
         and is_full_below(value, barred, start)
 
@@ -213,7 +199,6 @@ fn full_below(value: [u8], barred: Matcher) -> u16 {
         not is_open(value, barred, digit_count(number), number)
       } by {
         endings.count_is(number, digits)
-        prove not has_bit(free, number - start)
       }
 
       if first_free < end { return u16(first_free) }
@@ -266,7 +251,6 @@ inline fn mark_sets(edit marks: List<Mark>, key: Key, value: [u8]) -> Int {
   size_before = marks.size
   var endings = 0
   for set in sets.all_in(value) {
-    invariant _rest.bytes == value and (old marks).is_prefix_of(marks)
     invariant if sets.are_sound(value) and endings < min_popular_endings {
       lists_sets(marks, key, value, _rest.min_digits)
     }
@@ -284,11 +268,9 @@ inline fn mark_set(edit marks: List<Mark>, key: Key, set: EndingSet) {
   claim if set.is_sound() { lists_set(marks, key, set, pow10(set.digits)) }
 
   for run in set.runs() {
-    invariant _rest.set == set and (old marks).is_prefix_of(marks)
     invariant if set.is_sound() { lists_set(marks, key, set, _rest.done) }
 
     for thousand in run.first / 1000..run.last / 1000 + 1 {
-      invariant (old marks).is_prefix_of(marks)
       invariant if set.is_sound() {
         lists_set(marks, key, set, min(max(1000 * thousand, run.first), run.last + 1))
       }
@@ -372,7 +354,6 @@ pub inline fn Finder.bits_from(edit self, ending: Ending) -> u64 {
 pub inline fn Finder.full_below(self) -> Int {
   claim result >= 0 and is_full_below(@sets(), @index.barred, result)
 
-  proof finder_is_right(self)
   if @slot is some(slot) { @index.popular.full_below(slot) } else { 0 }
 }
 

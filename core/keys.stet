@@ -78,17 +78,6 @@ pub fn Stem.fits_in_key(self) -> Bool {
   }
 
   proof if not @bytes.has(0) { @key_spells_it() }
-  prove if @bytes.size < 16 and not @bytes.has(0) {
-    every other: List<u8> {
-      if spells(@key.low, @key.high, other) { other == @bytes }
-    }
-  } by {
-    prove every other: List<u8> {
-      if spells(@key.low, @key.high, other) {
-        every k in 0..16 { (other.get(k) else 0) == (@bytes.get(k) else 0) }
-      }
-    }
-  }
 
   @bytes.size < 16 and not @bytes.has(0)
 }

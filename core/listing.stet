@@ -139,7 +139,6 @@ inline fn EndingSet.bitmap_run_from(self, start: Int) -> Run? {
 
   var position = start
   while position < 8 * @count {
-    invariant position >= start
     invariant if @is_sound() {
       every number in base + start..base + position { not @contains(number) }
     }
@@ -147,11 +146,6 @@ inline fn EndingSet.bitmap_run_from(self, start: Int) -> Run? {
     bits = @bitmap_bits(position)
     skipped = bits.trailing_zeros()
     proof words.lowest_bit(bits)
-    prove if @is_sound() {
-      every number in base + position..base + position + window_size {
-        @contains(number) == has_bit(bits, number - base - position)
-      }
-    }
 
     if skipped >= window_size {
       position += window_size

@@ -27,7 +27,6 @@ inline fn Search.nearby(edit self, count: Size) -> (DigitCount, Nearby)? {
     @nearby_in_window(count, digits, target)
   }
 
-  proof if numbers is some(found) and goal.lead(found) { goal.fewer_still_lead(found, count) }
   (digits, try numbers)
 }
 
@@ -57,6 +56,8 @@ inline fn Search.nearby_in_crowd(
   proof items_are_in_a_row(crowd, goal, digits, position, listed)
   var numbers = [0; max_nearby], taken_above = 0
   for k in 0..max_nearby {
+    // The numbers so far are the closest, and every free one that's left lies at or past the next
+    // item on its side.
     invariant 0 <= taken_above <= k and are_nearest(goal, numbers[..k], digits)
     invariant k == max_nearby
       or are_within(
@@ -71,7 +72,6 @@ inline fn Search.nearby_in_crowd(
     spec before = numbers[..k]
     proof merging_leads(goal, digits, listed, before, taken_above)
     numbers[k] = ((if is_up { high } else { low }) >> 1) - offset
-    prove numbers[..k + 1] == before + [numbers[k]]
     taken_above += Int(is_up)
   }
 
@@ -82,11 +82,7 @@ inline fn are_all_even(items: [Int]) -> Bool {
   claim result == every k in 0..2 * max_nearby { items[k] & 1 == 0 }
 
   var all_bits = 0
-  for k in 0..2 * max_nearby {
-    invariant k <= items.size and (all_bits & 1 == 0) == every done in 0..k { items[done] & 1 == 0 }
-
-    all_bits |= items[k]
-  }
+  for k in 0..2 * max_nearby { all_bits |= items[k] }
 
   (all_bits & 1) == 0
 }
@@ -155,11 +151,7 @@ inline fn ranked_bits(free: u64, down: Int, sure: Int) -> u64 {
   }
 
   window = u32(free << (reach - down))
-  prove every k in 0..32 { has_bit(window, k) == has_bit(free, k - reach + down) }
   spread_out = by_distance(window)
-  prove every rank in 0..64 {
-    has_bit(spread_out & low_bits(sure), rank) == (rank < sure and has_bit(spread_out, rank))
-  }
 
   spread_out & low_bits(sure)
 }

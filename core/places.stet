@@ -98,19 +98,12 @@ fn Places.add_pieces(
   spec var firsts = List<Int>()
   for piece in 0..piece_count + 1 {
     invariant @extends(old self) and @pieces.size == first_piece + piece and firsts.size == piece
-    invariant 0 <= index <= set.count
-      and every earlier in 0..index { piece_of(set.item_at(earlier), shift) < piece }
     invariant every done in 0..piece {
       starts_piece(set, shift, done, firsts[done])
         and @pieces[first_piece + done] == start + firsts[done] * sets.item_size(set.digits)
     }
 
-    while index < set.count and (set.item(index) / 1000) >> shift < piece {
-      invariant 0 <= index <= set.count
-        and every earlier in 0..index { piece_of(set.item_at(earlier), shift) < piece }
-
-      index += 1
-    }
+    while index < set.count and (set.item(index) / 1000) >> shift < piece { index += 1 }
 
     proof first_item_starts_piece(set, shift, piece, index)
     @pieces.push(u32(start + index * sets.item_size(set.digits)))

@@ -72,22 +72,17 @@ pub inline fn read(name: [u8]) -> PlainName? {
   joined = (after_r & masks.bitmask_x32(k => folded[k] == 'n'))
     | (after_v & masks.bitmask_x32(k => (folded[k] | 1) == 'w'))
   if ((unseen | joined) & inside) != 0 { return none }
-  prove every k in 0..max_size { k >= name.size or '!' <= typed[k] <= '~' }
-  prove every k in 1..max_size { k >= name.size or not would_join(folded[k - 1], folded[k]) }
   prove folds_bytewise(name)
 
   digits = u64(masks.bitmask_x32(k => folded[k] -% '0' < 10))
   written_digits = u64(masks.bitmask_x32(k => typed[k] -% '0' < 10))
   stem_size = StemSize(start_of_last_run(digits, name.size))
   written_start = start_of_last_run(written_digits, name.size)
-  prove every k in 0..max_size { has_bit(digits, k) == folded[k].is_digit() }
   prove every k in 0..max_size { has_bit(written_digits, k) == typed[k].is_digit() }
   prove every k in stem_size..name.size { folded_byte(name[k]).is_digit() }
   prove every k in written_start..name.size { name[k].is_digit() }
   prove stem_size == 0 or not folded_byte(name[stem_size - 1]).is_digit()
   prove written_start == 0 or not name[written_start - 1].is_digit()
-  prove stem_size <= written_start
-  proof words.lowest_bit(written_digits)
   prove (written_digits.trailing_zeros() < written_start)
     == any k in 0..written_start { name[k].is_digit() }
   digit_count = try PlainDigits.of(name.size - stem_size)
@@ -100,11 +95,7 @@ pub inline fn read(name: [u8]) -> PlainName? {
 
   values = digit_values(last_word(name, typed))
   spec all_folded = folded_bytes(name)
-  prove holds_digits(values, all_folded[stem_size..])
-  prove holds_digits(values, name[written_start..])
   proof rotating_drops_digits(values, all_folded[stem_size..], written_count)
-  prove all_folded[stem_size..][..digit_count - written_count]
-    == all_folded[..written_start][stem_size..]
   proof digits_parse(values, all_folded[stem_size..])
   proof digits_parse(values, name[written_start..])
   proof digits_parse(
@@ -146,7 +137,6 @@ pub inline fn load_row(name: [u8]) -> [u8; max_size] {
 
     row.store_le64(at, word)
     prove every k in 0..8 { row[at + k] == byte_at(word, k) }
-    prove every k in at..at + 8 { k >= name.size or row[k] == name[k] } by { cases k - at }
   })
 
   row

@@ -158,9 +158,6 @@ pub fn PopularStem.add_short_set(edit self, set: EndingSet) {
     }
 
     bits = set.bits_from(number)
-    prove every at in first + number..first + number + 50 {
-      has_bit(bits, at - first - number) == set.contains(at - first)
-    }
 
     add_bits(edit @line.short_endings, first + number, bits, min(end, 50))
     number += min(end, 50)
@@ -177,10 +174,6 @@ inline fn add_bits(edit bytes: [u8; 16], position: Int, bits: u64, count: Int) {
 
   word = words.load(bytes, position / 8)
   added = word | ((bits & words.low_bits(count)) << (position % 8))
-  prove every k in 0..64 {
-    has_bit(added, k)
-      == (has_bit(word, k) or (0 <= k - position % 8 < count and has_bit(bits, k - position % 8)))
-  }
 
   words.store(edit bytes, position / 8, added)
 }
@@ -232,11 +225,6 @@ pub inline fn PopularStems.short_bits(self, slot: Size, ending: Ending) -> u64 {
   at = min(position / 8, 8)
   word = words.load(@lines[slot].short_endings, at)
   shift = position - 8 * at
-  prove if shift < 64 {
-    every k in 0..64 {
-      k + shift >= 64 or has_bit(word >> shift, k) == has_bit(word, k + shift)
-    }
-  }
 
   word >> shift
 }

@@ -74,7 +74,6 @@ fn mark_sets(edit filter: Filter, hash: u64, value: [u8]) {
   claim if sets.are_sound(value) { marks_sets(filter, hash, value, max_digits + 1) }
 
   for set in sets.all_in(value) {
-    invariant _rest.bytes == value and filter.keeps(old filter)
     invariant if sets.are_sound(value) { marks_sets(filter, hash, value, _rest.min_digits) }
 
     mark_set(edit filter, hash, set)
@@ -86,11 +85,9 @@ fn mark_set(edit filter: Filter, hash: u64, set: EndingSet) {
   claim if set.is_sound() { marks_set(filter, hash, set, pow10(set.digits)) }
 
   for run in set.runs() {
-    invariant _rest.set == set and filter.keeps(old filter)
     invariant if set.is_sound() { marks_set(filter, hash, set, _rest.done) }
 
     for number in run.first..run.last + 1 {
-      invariant filter.keeps(old filter)
       invariant if set.is_sound() { marks_set(filter, hash, set, number) }
 
       filter.add(mark_of(hash, set.digits, number))

@@ -110,9 +110,6 @@ pub inline fn Search.add_closest(
   (digits, numbers) =
     @nearby(count) else return Search { ..self }.add_at_any_distance(count, speller, edit names)
   for k in 0..count {
-    invariant (old names).is_prefix_of(names) and goal.spells(names[old names.size..], numbers[..k])
-
-    prove goal.is_wanted(numbers[..count][k])
     proof goal.width_is_allowed(numbers[k])
     names.push(speller.spell(Ending { digits, number: numbers[k] }))
   }
@@ -140,11 +137,12 @@ simd fn Search.add_at_any_distance(
   spec var numbers = List<Int>()
   proof highest_is_a_number(goal)
   while left > 0 {
-    invariant @goal() == goal and 0 <= next_above < side_size and 0 <= next_below < side_size
     invariant is_side(goal, above, target, 1) and is_side(goal, below, target, -1)
     invariant @wish.number is not none or below == exhausted
     invariant are_within(goal, numbers, above[next_above] >> 1, below[next_below] >> 1)
     invariant goal.lead(numbers) and numbers.size + left == count
+
+    // The names added so far are those numbers, spelled out.
     invariant (old names).is_prefix_of(names) and goal.spells(names[old names.size..], numbers)
 
     (up, down) = (above[next_above], below[next_below])
@@ -155,11 +153,6 @@ simd fn Search.add_at_any_distance(
     closest = if is_up { up } else { down }
     if (closest & 1) == 0 {
       number = target + (if is_up { up >> 1 } else { -(down >> 1) })
-      prove if is_up {
-        goes_on(goal, up, above[next_above + 1], target, 1)
-      } else {
-        goes_on(goal, down, below[next_below + 1], target, -1)
-      }
 
       proof goal.width_is_allowed(number)
       names.push(speller.spell(Ending { digits: @wish.digits_for(number), number }))
@@ -176,10 +169,6 @@ simd fn Search.add_at_any_distance(
       )
       spec numbers = numbers + [number]
     } else if closest == too_far {
-      prove every number: Int {
-        if goal.is_wanted(number) { numbers.has(number) }
-      }
-
       break
     } else if is_up {
       (above, next_above) = (@side_from(target + up / 2, target), 0)
@@ -209,7 +198,6 @@ simd fn Search.side_from(edit self, first: Int, target: Int) -> Side {
     proof goal.width_is_allowed(start)
     if @in_crowd(digits, start) is some((crowd, position)) {
       side = @listed_above(crowd, position, digits, target, proof_only(start))
-      prove resumes(goal, side[0], target, 1, first - target)
       return side
     }
 
@@ -217,12 +205,10 @@ simd fn Search.side_from(edit self, first: Int, target: Int) -> Side {
     free = @free_bits(digits, start, end)
     if free != 0 {
       side = side_of(free, start - target, end - start)
+
+      // The window's bits are just its free numbers, so the side skips none of them.
       proof window_is_side(goal, side, free, target, 1, start - target, end - start)
       return side
-    }
-
-    prove every number in start..end { not goal.is_free(number) } by {
-      prove not has_bit(free, number - start)
     }
 
     start = @skip_up(digits, start, end)
@@ -243,9 +229,6 @@ inline fn Search.skip_up(edit self, digits: DigitCount, start: Int, end: Int) ->
   gap = set.gap_from(offset + end) - offset
   past_barred = if @block_around(digits, end - 1) is some(block) { block.last + 1 } else { end }
   proof goal.one_length(digits)
-  prove every number in end..min(gap, pow10(digits)) { goal.is_taken(digits, number) } by {
-    prove set.contains(offset + number)
-  }
 
   min(max(gap, past_barred), power_of_ten(digits))
 }
@@ -271,7 +254,6 @@ simd fn Search.side_up_to(edit self, last: Int, target: Int) -> Side {
     if @in_crowd(digits, end - 1) is some((crowd, position)) {
       is_free = crowd.items[position] == 2 * (@offset_for(digits) + end - 1)
       side = @listed_below(crowd, position + Int(is_free), digits, target, proof_only(end))
-      prove resumes(goal, side[0], target, -1, target - last)
       return side
     }
 
@@ -282,10 +264,6 @@ simd fn Search.side_up_to(edit self, last: Int, target: Int) -> Side {
       side = side_of(downward, target - end + 1, end - start)
       proof window_is_side(goal, side, downward, target, -1, target - end + 1, end - start)
       return side
-    }
-
-    prove every number in start..end { not goal.is_free(number) } by {
-      prove not has_bit(free, number - start)
     }
 
     end = @skip_down(digits, start)
@@ -305,9 +283,6 @@ inline fn Search.skip_down(edit self, digits: DigitCount, start: Int) -> Int {
   gap = set.gap_up_to(offset + start - 1) - offset
   first_barred = if @block_around(digits, start) is some(block) { block.first } else { start }
   proof goal.one_length(digits)
-  prove every number in max(gap + 1, 0)..start { goal.is_taken(digits, number) } by {
-    prove set.contains(offset + number)
-  }
 
   max(min(gap + 1, first_barred), @wish.lowest_with(digits))
 }
@@ -400,8 +375,6 @@ inline fn Search.listed_above(
       and has_neighbors(crowd, @goal(), digits, position + k + 1)
   }
 
-  prove has_neighbors(crowd, @goal(), digits, position)
-  prove resumes(@goal(), side[0], target, 1, start - target)
   ended(side)
 }
 
@@ -443,8 +416,6 @@ inline fn Search.listed_below(
     prove has_neighbors(crowd, @goal(), digits, position - 1 - k)
   }
 
-  prove position == crowd.items.size or has_neighbors(crowd, @goal(), digits, position)
-  prove resumes(@goal(), side[0], target, -1, target - end + 1)
   ended(side)
 }
 
@@ -466,9 +437,7 @@ inline fn Search.full_below(self) -> Int {
   }
 
   is_bare = @letters.digits == 0 and @wish.min_digits == 1 and @scanned is none
-  prove every digits in 0..max_digits + 1 { not is_bare or @goal().offset_for(digits) == 0 } by {
-    unfold @goal().offset_for(digits)
-  }
+  prove every digits in 0..max_digits + 1 { not is_bare or @goal().offset_for(digits) == 0 }
 
   if is_bare { @finder.full_below() } else { 0 }
 }
@@ -495,9 +464,6 @@ inline fn Search.free_bits(edit self, digits: DigitCount, start: Int, end: Int) 
   taken = @taken_bits(digits, start)
   free = words.neither(taken, @barred_bits(digits, start))
   proof goal.one_length(digits)
-  prove every k in 0..64 {
-    has_bit(free & low_bits(end - start), k) == (has_bit(free, k) and k < end - start)
-  }
 
   free & low_bits(end - start)
 }
@@ -576,9 +542,7 @@ inline fn Search.block_around(self, digits: DigitCount, number: Int) -> Run? {
 
 inline fn Search.folded_ending(self, digits: DigitCount, number: Int) -> Ending {
   claim result.digits == @letters.digits + digits
-      and result.number == @goal().offset_for(digits) + number by {
-    unfold @goal().offset_for(digits)
-  }
+    and result.number == @goal().offset_for(digits) + number
 
   Ending {
     digits: @letters.digits + digits,
@@ -591,10 +555,6 @@ inline fn Search.offset_for(self, digits: DigitCount) -> Int {
   claim result == @goal().offset_for(digits)
 
   if @letters.digits + digits <= max_digits { return @folded_ending(digits, 0).number }
-  prove @goal().offset_for(digits)
-      == @letters.number % pow10(max_digits - digits) * pow10(digits) by {
-    unfold @goal().offset_for(digits)
-  }
 
   @letters.number % power_of_ten(max_digits - digits) * power_of_ten(digits)
 }
@@ -607,8 +567,6 @@ fn Search.set_of_longer_stem(self, digits: DigitCount) -> EndingSet {
 
   proof endings.padding_gives_digits(@letters.number, @letters.digits)
   folded = concat([@finder.stem.bytes, @letters.number.zero_pad(@letters.digits)])
-  prove folded == @goal().stem + @letters.text()
   (stem, _) = endings.split(folded, added_zeros: digits)
-  prove stem.size == folded.size + digits - max_digits and stem == @goal().stem_for(digits)
   sets.find(@finder.index.table.get(stem) else [], max_digits)
 }

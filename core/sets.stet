@@ -231,8 +231,6 @@ pub fn are_valid(bytes: [u8]) -> Bool {
 
   var rest = bytes, min_digits = 0
   while not rest.is_empty() {
-    invariant if are_sound_from(rest, min_digits) { are_sound(bytes) }
-
     set = first_in(rest) else return false
     if set.digits < min_digits or not set.is_valid() { return false }
     (rest, min_digits) = (set.rest(), set.digits + 1)
@@ -271,7 +269,6 @@ fn EndingSet.is_valid(self) -> Bool {
     }
 
     item = @raw_item(index)
-    prove item == @item_at(index)
     if item < u64(lowest) or item >= u64(power_of_ten(@digits)) { return false }
     lowest = Int(item) + if @form is :runs { 2 * (index % 2) } else { 1 }
   }
@@ -358,7 +355,6 @@ pub inline fn EndingSet.bits_from(self, number: Int) -> u64 {
       var index = @last_up_to(number - 1, stride: 1)
       index += Int(@item(index) < number)
       while index < @count and @item(index) - number < window_size {
-        invariant 0 <= index <= @count
         invariant if @is_sound() {
           (index == @count or @item_at(index) >= number) and every k in 0..64 {
             has_bit(bits, k)
@@ -373,7 +369,6 @@ pub inline fn EndingSet.bits_from(self, number: Int) -> u64 {
     :runs => {
       var index = @last_up_to(number, stride: 2)
       while index < @count and @run(index).first - number < window_size {
-        invariant 0 <= index <= @count
         invariant if @is_sound() {
           every k in 0..64 {
             has_bit(bits, k)
@@ -416,7 +411,6 @@ inline fn EndingSet.bitmap_bits(self, position: Int) -> u64 {
 
   start = position.clamp(0, 8 * @count)
   word = @body[item_sizes[@digits] + start / 8..].load_le64_padded()
-  proof words.word_has_bits(@body, item_sizes[@digits] + start / 8)
   part_of(word, start % 8, min(8 * @count - start, window_size), (-position).clamp(0, window_size))
 }
 
@@ -537,8 +531,6 @@ pub inline fn EndingSet.item(self, index: Int) -> Int {
 inline fn EndingSet.raw_item(self, index: Int) -> u64 {
   claim if 0 <= index and (index + 1) * item_sizes[@digits] <= @body.size {
     result == @item_at(index)
-  } by {
-    unfold @item_at(index)
   }
 
   size = item_sizes[@digits]

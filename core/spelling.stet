@@ -69,8 +69,6 @@ inline fn spell_plain(stem: Str, row: [Ascii; row_size], ending: Ending) -> Text
   for k in 0..max_quick_digits { digits[k] = u8.wrap(word >> (8 * k)) & 0x7f }
   prove every k in 0..max_quick_digits {
     k >= ending.digits or digits[k] == digit_at(ending.number, ending.digits - 1 - k)
-  } by {
-    cases ending.digits
   }
 
   proof each_digit(ending.number, ending.digits)

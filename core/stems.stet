@@ -208,7 +208,6 @@ simd fn check_section(
     }
 
     entry = try entry_at(bytes, at)
-    spec before = blocks
     if count % block_size == 0 {
       if entry.shared > 0 or (count > 0 and not stem.bytes().less(entry.rest)) { return none }
       blocks.add(at, entry.rest)
@@ -220,12 +219,6 @@ simd fn check_section(
 
     if not is_valid_value(entry.value) { return none }
     proof if is_in_step { next_entry(bytes, at) }
-    prove if is_in_step { are_in_order(bytes, blocks, start, entry.end) } by {
-      prove every b in 0..before.starts.size { blocks.starts[b] == before.starts[b] }
-      prove blocks.starts.has(at) == (count % block_size == 0)
-      prove is_in_order(bytes, blocks.starts, at, start)
-      prove every done in start..at { blocks.starts.has(done) == before.starts.has(done) }
-    }
 
     stem.move_to(entry, bytes)
     at = entry.end
@@ -337,7 +330,6 @@ pub simd fn StemTable.get(self, stem: [u8]) -> [u8]? {
     spec whole = whole_stem(@bytes, at)
     proof next_entry(@bytes, at)
     proof later_stems_are_above(self, at)
-    prove at == @blocks.starts[block] or not @blocks.starts.has(at)
     prove if at == @blocks.starts[block] {
       entry.shared == 0
     } else {
@@ -348,7 +340,6 @@ pub simd fn StemTable.get(self, stem: [u8]) -> [u8]? {
     at = entry.end
     if entry.shared > matched {
       prove part_at(whole, stem, matched)
-      proof parting_orders(whole, stem, matched)
       continue
     }
 
@@ -359,8 +350,6 @@ pub simd fn StemTable.get(self, stem: [u8]) -> [u8]? {
 
     wanted = stem[matched..]
     same = wanted.common_prefix(entry.rest).size
-    prove whole[..matched + same] == stem[..matched + same]
-    proof less_past(whole, stem, matched + same)
     proof less_past(stem, whole, matched + same)
     if same == wanted.size {
       prove if same == entry.rest.size { @has_entry(start) and @stem_at(start) == stem }
@@ -432,14 +421,12 @@ inline fn StemTable.search_group(
     other = keys[position + half]
     spec middle = (position + half) * blocks_each
     prove 0 < middle < @blocks.keys.size and other == @blocks.keys[middle]
-    proof keys_order_stems(key, stem, other, whole_stem(@bytes, @blocks.starts[middle]))
     proof keys_order_stems(other, whole_stem(@bytes, @blocks.starts[middle]), key, stem)
     var is_before = key.is_below(other)
     if key == other {
       is_before = stem.less(first_stem(@bytes, @blocks.starts[(position + half) * blocks_each]))
     }
 
-    prove is_before == starts_after(self, middle, stem)
     proof if is_before {
       later_blocks_start_after(self, middle, (position + left - half) * blocks_each, stem)
     }
@@ -457,9 +444,6 @@ fn levels_above(block_keys: [SortKey]) -> List<List<SortKey>> {
   var levels = List<List<SortKey>>(), blocks_each = group_size
   while blocks_each < block_keys.size {
     invariant blocks_each == span_of(levels.size + 1)
-    invariant every level in 0..levels.size {
-      is_level_of(levels[level], block_keys, span_of(level + 1))
-    }
 
     count = block_keys.size.ceil_div(blocks_each)
     levels.push(List.filled_by(count, at => block_keys[at * blocks_each]))

@@ -99,10 +99,6 @@ inline fn Wish.of_parts(stem: Str, typed: Ending, is_padded: Bool, spare: Int) -
   proved require typed.digits > 0 or not is_padded
 
   room = spare.clamp(0, max_digits)
-  prove if room > 0 { digit_count(pow10(room) - 1) == room } by {
-    endings.count_is_at_most(pow10(room) - 1, room)
-    if room > 1 { endings.count_is_at_most(pow10(room) - 1, room - 1) }
-  }
 
   Wish {
     stem,
@@ -116,9 +112,7 @@ pub inline fn Wish.digits_for(self, number: Int) -> DigitCount {
   claim result == @width_of(number)
 
   digits = u64(number | 1).ilog10() + 1
-  prove number | 1 == number - number % 2 + 1
   proof endings.log_counts_digits(u64(number | 1))
-  prove digits == 1 or pow10(digits - 1) == 10 * pow10(digits - 2)
   proof endings.count_is_at_most(number, digits)
   proof if digits > 1 { endings.count_is_at_most(number, digits - 1) }
   max(@min_digits, digits)
@@ -134,10 +128,6 @@ pub inline fn Wish.lowest_with(self, digits: DigitCount) -> Int {
 pub proof fn a_name_has_one_wish(a: Wish, b: Wish, name: [u8], max_length: Int) {
   require a.is_for(name, max_length), b.is_for(name, max_length)
   claim a == b
-
-  prove every at in a.stem.size..name.size { name[at].is_digit() }
-  prove every at in b.stem.size..name.size { name[at].is_digit() }
-  prove a.stem.size == b.stem.size
 }
 
 // The numbers up to the highest are just those that fit in the length limit.
@@ -146,10 +136,8 @@ pub proof fn Wish.fits_up_to_highest(self, name: [u8], max_length: Int, number: 
   claim (number <= @highest)
     == (number < pow10(max_digits) and @name_with(number).char_count() <= max_length)
 
-  room = min(max_length - @stem.char_count(), max_digits)
   endings.ascii_adds_its_size(@stem, digits_of(number, @width_of(number)))
   endings.count_is_at_most(number, max_digits)
-  if room > 0 { endings.count_is_at_most(number, room) }
 }
 
 pub proof fn Wish.name_tells_number(self, number: Int) {
@@ -159,7 +147,5 @@ pub proof fn Wish.name_tells_number(self, number: Int) {
 
   claim name.size > @stem.size and value_of_digits(name[@stem.size..], 10) == number
 
-  pow10_grows(digit_count(number), @width_of(number))
   endings.digits_have_their_value(number, @width_of(number))
-  prove name[@stem.size..] == digits_of(number, @width_of(number))
 }

@@ -23,8 +23,6 @@ pub inline fn neither(a: u64, b: u64) -> u64 {
 }
 
 pub inline fn without_lowest(bits: u64) -> u64 {
-  claim bits == 0 or has_bit(bits, bits.trailing_zeros())
-  claim every k in 0..64 { k >= bits.trailing_zeros() or not has_bit(bits, k) }
   claim every k in 0..64 {
     has_bit(result, k) == (has_bit(bits, k) and k > bits.trailing_zeros())
   }
@@ -54,7 +52,6 @@ pub inline fn store(edit bytes: [u8], at: Int, word: u64) {
   claim are_same_outside(old bytes, bytes, 8 * at, 8 * at + 64)
 
   bytes.store_le64(at, word)
-  prove word == bytes[at..].load_le64_padded()
   proof word_has_bits(bytes, at)
 }
 

@@ -20,8 +20,6 @@ proof fn name_is_split(snapshot: Snapshot, folded: [u8], ending: Ending) {
   }
 
   endings.a_name_is_its_parts(folded, ending)
-  contents.one_ending_decides(snapshot.unavailable.table, folded, ending)
-  contents.one_ending_decides(snapshot.reserved.table, folded, ending)
   if not matcher.meets(barred.start, folded) {
     matcher.last_part_meets_none(snapshot.rules.barred, folded, stem.size)
   }
@@ -58,9 +56,7 @@ proof fn plain_stem_is_read(snapshot: Snapshot, name: [u8], plain: PlainName) {
   }
 
   folding.plain_name_folds_bytewise(before)
-  prove fold_of(before) == folding.folded_bytes(name)[..before.size]
   name_is_split(snapshot, fold_of(before), plain.letters)
-  prove fold_of(before)[..plain.stem_size] == plain.stem[..plain.stem_size]
   if not plain.has_other_digits and not matcher.meets(barred.start, plain.letters.text()) {
     barred.letters_are_not_barred(snapshot.rules.barred, before)
     matcher.flags_what_is_barred(snapshot.rules.barred, before)
@@ -93,7 +89,6 @@ proof fn plain_name_is_read(snapshot: Snapshot, name: [u8], plain: PlainName) {
   endings.a_name_is_its_parts(name, plain.written)
   plain_stem_is_read(snapshot, name, plain)
   folding.digits_fold_apart(before, digits)
-  prove fold_of(name)[plain.stem_size..] == plain.letters.text() + digits
   matcher.texts_join(barred.start, plain.letters.text(), digits)
   matcher.flags_what_is_barred(snapshot.rules.barred, name)
   if not matcher.flags(before) { matcher.digits_add(before, digits) }
@@ -124,16 +119,11 @@ proof fn goal_is_the_rules(snapshot: Snapshot, goal: Goal, name: [u8]) {
     or (snapshot.verdict_for(wish.stem) == :free)
       != has_name(goal.table, goal.stem, goal.letters.digits, goal.letters.number)
   claim every number: Int { snapshot.can_offer(wish, number) == goal.is_wanted(number) } by {
-    unfold snapshot.can_offer(wish, number)
     if number >= 0 {
       wish.fits_up_to_highest(name, snapshot.rules.max_length, number)
       if number <= wish.highest { number_is_free_alike(snapshot, goal, number) }
     }
   }
-
-  any_name_is_read(snapshot, latin_of(wish.stem))
-  name_is_split(snapshot, fold_of(latin_of(wish.stem)), goal.letters)
-  prove fold_of(latin_of(wish.stem))[..goal.stem.size] == goal.stem
 }
 
 proof fn number_is_free_alike(snapshot: Snapshot, goal: Goal, number: Int) {
@@ -142,7 +132,6 @@ proof fn number_is_free_alike(snapshot: Snapshot, goal: Goal, number: Int) {
 
   (latin, width) = (latin_of(goal.wish.stem), goal.wish.width_of(number))
   digits = digits_of(number, width)
-  unfold goal.is_free(number)
   goal.width_is_allowed(number)
   folding.digits_latinize_apart(goal.wish.stem, digits)
   folding.digits_fold_apart(latin, digits)
@@ -161,7 +150,6 @@ proof fn barred_stem_has_no_suggestions(snapshot: Snapshot, wish: Wish, count: I
 
   prove every number: Int { not snapshot.can_offer(wish, number) } by {
     digits = digits_of(number, wish.width_of(number))
-    unfold snapshot.can_offer(wish, number)
     folding.digits_latinize_apart(wish.stem, digits)
     folding.digits_fold_apart(latin, digits)
     barred.barred_start_bars(snapshot.rules.barred, visible_part(latin), digits)
@@ -173,12 +161,6 @@ proof fn barred_stem_has_no_suggestions(snapshot: Snapshot, wish: Wish, count: I
 proof fn suggestions_are_free(snapshot: Snapshot, names: [Text], wish: Wish, count: Int) {
   require snapshot.are_suggestions(names, wish, count)
   claim every name in names { snapshot.is_free(name) }
-
-  prove every number: Int {
-    if snapshot.can_offer(wish, number) { snapshot.is_free(wish.name_with(number)) }
-  } by {
-    unfold snapshot.can_offer(wish, number)
-  }
 }
 
 proof fn suggestions_are_apart(snapshot: Snapshot, names: [Text], wish: Wish, count: Int) {
@@ -193,7 +175,6 @@ proof fn suggestions_are_apart(snapshot: Snapshot, names: [Text], wish: Wish, co
       name.size > wish.stem.size and value_of_digits(name[wish.stem.size..], 10) == number
     }
   } by {
-    unfold snapshot.can_offer(wish, number)
     if number >= 0 { wish.name_tells_number(number) }
   }
 }

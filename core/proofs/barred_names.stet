@@ -28,11 +28,9 @@ pub proof fn Matcher.flags_what_is_barred(self, numbers: [Int], written: [u8]) {
 
   if written.size > 0 {
     @flags_what_is_barred(numbers, written[..written.size - 1])
-    unfold @is_for(numbers)
     text = AnyText { bytes: folded_bytes(written) }
     size = @nodes[walk(@nodes, text.bytes)].match_size
     prove is_longest_number(numbers, text.bytes, size)
-    prove ends_barred(numbers, written) == (size > letters_at_end(written))
   }
 }
 
@@ -50,7 +48,6 @@ pub proof fn Matcher.digits_add(self, written: [u8], digits: [u8]) {
     before = digits[..digits.size - 1]
     @digits_add(written, before)
     prove written + digits == (written + before) + [byte]
-    prove folded_bytes(written + digits) == folded_bytes(written + before) + [byte]
   }
 }
 
@@ -76,14 +73,6 @@ pub proof fn Matcher.folded_name_is_enough(self, latin: [u8]) {
     folded = fold_of(before)
     if folding.is_visible(byte) {
       prove folded_bytes(written) == folded_bytes(visible_part(before)) + [folded_byte(byte)]
-      if folding.would_join(folded.last() else 0, folded_byte(byte)) {
-        kept = folded[..folded.size - 1]
-        runs_join(@steps, start, kept, fold_of(latin)[kept.size..])
-        prove fold_of(latin) == kept + fold_of(latin)[kept.size..]
-        prove run(@steps, start, fold_of(latin)) == start and not @meets(start, kept) by {
-          unfold run(@steps, run(@steps, start, kept), fold_of(latin)[kept.size..]) 3
-        }
-      }
     }
 
     prove not @meets(start, folded)
@@ -116,7 +105,6 @@ pub proof fn Matcher.barred_digits_stay_barred(self, numbers: [Int], written: [u
 
   @digits_add([], digits)
   @flags_what_is_barred(numbers, digits)
-  prove [] + digits == digits
   barred_part_bars(numbers, written, digits)
 }
 
@@ -125,15 +113,7 @@ proof fn barred_part_bars(numbers: [Int], before: [u8], part: [u8]) {
   decreases part.size
   claim has_barred(numbers, before + part)
 
-  if ends_barred(numbers, part) {
-    prove every first in 0..part.size {
-      folded_bytes(before + part)[before.size + first..] == folded_bytes(part)[first..]
-    }
-
-    prove every at in 0..part.size { (before + part)[before.size + at] == part[at] }
-  } else {
-    barred_part_bars(numbers, before, part[..part.size - 1])
-  }
+  if ends_barred(numbers, part) {} else { barred_part_bars(numbers, before, part[..part.size - 1]) }
 }
 
 // A name stays barred whatever is added to it.
@@ -142,10 +122,7 @@ pub proof fn barred_start_bars(numbers: [Int], written: [u8], more: [u8]) {
   decreases more.size
   claim has_barred(numbers, written + more)
 
-  if more.size > 0 {
-    barred_start_bars(numbers, written, more[..more.size - 1])
-    prove (written + more)[..written.size + more.size - 1] == written + more[..more.size - 1]
-  }
+  if more.size > 0 { barred_start_bars(numbers, written, more[..more.size - 1]) }
 }
 
 // If a text meets no barred number, then nor does its last part.
@@ -161,15 +138,11 @@ pub proof fn Matcher.last_part_meets_none(self, numbers: [Int], text: [u8], firs
 
   if text.size > 0 {
     @last_part_meets_none(numbers, text[..text.size - 1], min(first, text.size - 1))
-    unfold @is_for(numbers)
     (whole, last) = (AnyText { bytes: text }, AnyText { bytes: text[first..] })
     size = @nodes[walk(@nodes, last.bytes)].match_size
     prove is_longest_number(numbers, whole.bytes, 0)
       and is_longest_number(numbers, last.bytes, size)
     prove last.bytes[last.bytes.size - size..] == text[text.size - size..] and size == 0
-    if first < text.size {
-      prove text[first..][..text.size - first - 1] == text[..text.size - 1][first..]
-    }
   }
 }
 
@@ -181,12 +154,9 @@ pub proof fn shown_number_bars(numbers: [Int], name: [u8], number: Int, at: Int)
   claim has_barred(numbers, visible_part(name))
 
   (before, after) = (name[..at], name[at + digits.size..])
-  prove digits.size > 0 and every byte in digits { byte.is_digit() }
   prove folded_bytes(digits)[0..] == digits and is_one_of(numbers, digits)
   prove ends_barred(numbers, digits)
-  barred_part_bars(numbers, visible_part(before), digits)
   folding.digits_fold_apart(before, digits)
-  prove name == (before + digits) + after
   folding.visible_parts_join(before + digits, after)
   barred_start_bars(numbers, visible_part(before + digits), visible_part(after))
 }

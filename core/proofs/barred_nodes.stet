@@ -102,17 +102,6 @@ spec fn marks_numbers(nodes: [Node], labels: [List<u8>], numbers: [Int]) -> Bool
   }
 }
 
-proof fn trie_has_numbers(nodes: [Node], labels: [List<u8>], texts: [Text], numbers: [Int]) {
-  require texts.size == numbers.size,
-    every i in 0..texts.size { texts[i] == signed_decimal(numbers[i]) }
-  require are_ordered(labels), marks_texts(nodes, labels, texts)
-  require every text in texts {
-    any state in 0..labels.size { labels[state] == text and nodes[state].match_size > 0 }
-  }
-
-  claim are_labels(labels, numbers) and marks_numbers(nodes, labels, numbers)
-}
-
 spec fn is_finished(node: Node, labels: [List<u8>], numbers: [Int], state: Int) -> Bool {
   0 <= state < labels.size
     and is_longest_number(numbers, labels[state], node.match_size)
@@ -126,41 +115,6 @@ spec fn has_fallback(labels: [List<u8>], fallbacks: [State], state: Int) -> Bool
     or (0 < state < min(labels.size, fallbacks.size)
       and labels[state].size > 0
       and is_longest_label(labels, labels[state][1..], fallbacks[state]))
-}
-
-proof fn suffixes_nest(a: [u8], b: [u8], text: [u8]) {
-  require is_suffix(b, text), a.size <= b.size
-  claim is_suffix(a, text) == is_suffix(a, b)
-}
-
-proof fn suffix_grows(part: [u8], last: u8, text: [u8], byte: u8) {
-  claim is_suffix(part + [last], text + [byte]) == (is_suffix(part, text) and last == byte)
-}
-
-// The state after one more byte depends only on the label of the state before it.
-proof fn longest_label_grows(labels: [List<u8>], text: [u8], state: Int, byte: u8, next: Int) {
-  require are_ordered(labels),
-    is_longest_label(labels, text, state),
-    is_longest_label(labels, labels[state] + [byte], next)
-  claim is_longest_label(labels, text + [byte], next)
-
-  suffix_grows(labels[state], byte, text, byte)
-  suffixes_nest(labels[next], labels[state] + [byte], text + [byte])
-  prove every other in 1..labels.size {
-    if is_suffix(labels[other], text + [byte]) { labels[other].size <= labels[next].size }
-  } by {
-    prove every parent in 0..other {
-      every d in 0..10 {
-        if labels[other] == labels[parent] + [digit_byte(d)] {
-          labels[other].size <= labels[state].size + 1
-        }
-      }
-    } by {
-      suffix_grows(labels[parent], digit_byte(d), text, byte)
-    }
-
-    suffixes_nest(labels[other], labels[state] + [byte], text + [byte])
-  }
 }
 
 // So does the longest barred number, since each of those is a label.
@@ -177,19 +131,8 @@ proof fn longest_number_is_the_labels(
   claim is_longest_number(numbers, text, size)
 
   skipped = text.size - labels[state].size
-  prove text[text.size - size..] == labels[state][labels[state].size - size..]
   prove every at in 0..text.size - size { not is_one_of(numbers, text[at..]) } by {
-    prove any s in 0..labels.size { labels[s] == text[at..] and is_suffix(labels[s], text) }
-    prove at >= skipped
     prove text[at..] == labels[state][at - skipped..]
-  }
-}
-
-proof fn start_is_finished(trie: [Node], labels: [List<u8>], numbers: [Int]) {
-  require is_trie(trie, labels), marks_numbers(trie, labels, numbers)
-  claim is_finished(trie[start], labels, numbers, start)
-  claim every d in 0..10 {
-    trie[start].next[d] == start or labels[trie[start].next[d]].size == 1
   }
 }
 
@@ -200,12 +143,6 @@ proof fn fallback_is_earlier(trie: [Node], labels: [List<u8>], fallbacks: [State
   }
 
   claim has_fallback(labels, fallbacks, state) and fallbacks[state] < state
-
-  prove every s in 0..state {
-    every d in 0..10 {
-      if labels[state] == labels[s] + [digit_byte(d)] { trie[s].next[d] == state }
-    }
-  }
 }
 
 proof fn match_is_longest(
@@ -226,11 +163,6 @@ proof fn match_is_longest(
 
   label = labels[state]
   longest_number_is_the_labels(labels, numbers, label[1..], fallback, size)
-  prove every at in 1..label.size - size { not is_one_of(numbers, label[at..]) } by {
-    prove label[at..] == label[1..][at - 1..]
-  }
-
-  prove label[0..] == label and label[label.size - size..] == label[1..][label.size - 1 - size..]
 }
 
 proof fn step_is_longest(
@@ -254,16 +186,7 @@ proof fn step_is_longest(
       and labels[child].size > 0
       and is_longest_label(labels, labels[child][1..], other))
 
-  longest_label_grows(labels, labels[state][1..], fallback, digit_byte(digit), other)
-  prove labels[state][1..] + [digit_byte(digit)] == text[1..] and is_suffix(text[1..], text)
   prove is_child(labels, text, child)
-  prove every s in 0..labels.size {
-    if labels[s].size < text.size {
-      is_suffix(labels[s], text) == is_suffix(labels[s], text[1..])
-    }
-  } by {
-    suffixes_nest(labels[s], text[1..], text)
-  }
 }
 
 proof fn every_text_is_followed(nodes: [Node], labels: [List<u8>], numbers: [Int]) {
@@ -271,7 +194,6 @@ proof fn every_text_is_followed(nodes: [Node], labels: [List<u8>], numbers: [Int
   require every state in 0..nodes.size { is_finished(nodes[state], labels, numbers, state) }
   claim are_for(nodes, numbers)
 
-  prove stay_inside(nodes)
   prove every text: AnyText {
     is_longest_number(numbers, text.bytes, nodes[walk(nodes, text.bytes)].match_size)
   } by {
@@ -290,15 +212,6 @@ proof fn text_is_followed(nodes: [Node], labels: [List<u8>], numbers: [Int], tex
   if text.last() is some(byte) {
     before = text[..text.size - 1]
     text_is_followed(nodes, labels, numbers, before)
-    state = walk(nodes, before)
     prove text == before + [byte]
-    if byte.is_digit() {
-      prove digit_byte(byte - '0') == byte and is_finished(nodes[state], labels, numbers, state)
-      longest_label_grows(labels, before, state, byte, nodes[state].next[byte - '0'])
-    } else {
-      prove every s in 1..labels.size {
-        labels[s].size > 0 and labels[s][labels[s].size - 1].is_digit()
-      }
-    }
   }
 }

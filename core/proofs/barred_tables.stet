@@ -77,10 +77,7 @@ proof fn first_state_is_run(states: [State], steps: [[State; 16]], digits: Int, 
     0 <= number < pow10(digits)
   decreases digits
   claim triple_starts[digits] + number < states.size
-      and states[triple_starts[digits] + number]
-        == run(steps, start, digits_of(number, digits)) by {
-    cases digits
-  }
+    and states[triple_starts[digits] + number] == run(steps, start, digits_of(number, digits))
 
   if digits > 0 { first_state_is_run(states, steps, digits - 1, number / 10) }
 }
@@ -138,17 +135,7 @@ proof fn row_is_filled(before: [u8], rows: [u8], steps: [[State; 16]], state: In
   } by {
     endings.digits_cut(number, digits, digits - 1)
     runs_join(steps, state, digits_of(number / size, 1), digits_of(number % size, digits - 1))
-    prove run(steps, state, digits_of(number / size, 1)) == steps[state][number / size]
     prove is_row_of(before, steps, steps[state][number / size], digits - 1)
-    prove is_copied(
-      before,
-      rows,
-      bit_of(steps[state][number / size], digits - 1),
-      bit_of(state, digits) + number / size * size,
-      size,
-    )
-    prove is_set(rows, bit_of(state, digits) + number / size * size + number % size)
-      == is_set(before, bit_of(steps[state][number / size], digits - 1) + number % size)
   }
 
   prove every other in 0..steps.size {
@@ -157,8 +144,6 @@ proof fn row_is_filled(before: [u8], rows: [u8], steps: [[State; 16]], state: In
         is_row_of(rows, steps, other, count)
       }
     }
-  } by {
-    cases digits
   }
 }
 
@@ -177,7 +162,6 @@ proof fn window_is_in_row(matcher: Matcher, before: Int, digits: Int, number: In
     }
   } by {
     low = min(digits, 3)
-    prove pow10(low) == 1000 or (pow10(digits) <= 100 and low == digits)
     endings.digits_join(number / 1000, high, number % 1000 + k, low)
     runs_join(
       matcher.steps,
@@ -186,10 +170,7 @@ proof fn window_is_in_row(matcher: Matcher, before: Int, digits: Int, number: In
       digits_of(number % 1000 + k, low),
     )
     prove is_row_of(matcher.rows, matcher.steps, state, low)
-    prove row_starts[digits] == row_starts[low]
   }
-
-  if digits >= 3 { pow10_of_sum(high, 3) } else { prove pow10(digits) <= 100 }
 }
 
 // Endings that begin with the same barred digits are all barred.
@@ -201,7 +182,6 @@ proof fn block_is_barred(matcher: Matcher, before: Int, digits: Int, number: Int
   require matcher.meets(before, digits_of(number / size, digits - place))
 
   claim 0 <= first <= number < first + size <= pow10(digits) by {
-    endings.digits_cut(number, digits, place)
     pow10_of_sum(digits - place, place)
   }
 

@@ -40,20 +40,11 @@ pub proof fn digits_have_their_value(number: Int, count: Int) {
 pub proof fn count_is_at_most(number: Int, digits: Int) {
   require digits >= 1
   claim (digit_count(number) <= digits) == (number < pow10(digits))
-
-  if digit_count(number) <= digits {
-    pow10_grows(digit_count(number), digits)
-  } else {
-    pow10_grows(digits, digit_count(number) - 1)
-  }
 }
 
 pub proof fn count_is(number: Int, digits: Int) {
   require digits >= 1, number < pow10(digits), digits == 1 or number >= pow10(digits - 1)
   claim digit_count(number) == digits
-
-  count_is_at_most(number, digits)
-  if digits > 1 { count_is_at_most(number, digits - 1) }
 }
 
 pub proof fn padding_gives_digits(number: Int, count: Int) {
@@ -75,7 +66,7 @@ pub proof fn ascii_adds_its_size(text: [u8], ascii: [u8]) {
 
 pub proof fn log_counts_digits(number: u64) {
   require number > 0
-  claim pow10(number.ilog10()) <= number < pow10(number.ilog10() + 1) by { cases number.ilog10() }
+  claim pow10(number.ilog10()) <= number < pow10(number.ilog10() + 1)
 }
 
 pub proof fn digits_join(high: Int, high_count: Int, low: Int, low_count: Int) {
@@ -84,10 +75,7 @@ pub proof fn digits_join(high: Int, high_count: Int, low: Int, low_count: Int) {
   claim digits_of(high * pow10(low_count) + low, high_count + low_count)
     == digits_of(high, high_count) + digits_of(low, low_count)
 
-  if low_count > 0 {
-    prove high * pow10(low_count) == 10 * (high * pow10(low_count - 1))
-    digits_join(high, high_count, low / 10, low_count - 1)
-  }
+  if low_count > 0 { digits_join(high, high_count, low / 10, low_count - 1) }
 }
 
 // Cuts a number's digits before its last few.
@@ -100,9 +88,4 @@ pub proof fn digits_cut(number: Int, count: Int, low_count: Int) {
 
   pow10_of_sum(count - low_count, low_count)
   digits_join(number / pow10(low_count), count - low_count, number % pow10(low_count), low_count)
-}
-
-pub proof fn one_more_place(number: Int, place: Int) {
-  require number >= 0, place >= 0
-  claim number / pow10(place + 1) == number / pow10(place) / 10
 }

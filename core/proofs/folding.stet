@@ -25,10 +25,7 @@ pub proof fn digits_latinize_apart(name: [u8], digits: [u8]) {
   decreases digits.size
   claim latin_of(name + digits) == latin_of(name) + digits
 
-  if digits.size > 0 {
-    digits_latinize_apart(name, digits[..digits.size - 1])
-    prove (name + digits)[..name.size + digits.size - 1] == name + digits[..digits.size - 1]
-  }
+  if digits.size > 0 { digits_latinize_apart(name, digits[..digits.size - 1]) }
 }
 
 pub proof fn visible_parts_join(a: [u8], b: [u8]) {

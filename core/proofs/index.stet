@@ -62,26 +62,6 @@ pub spec fn is_full_below(value: [u8], barred: Matcher, end: Int) -> Bool {
 proof fn skip_lengths(places: Places, bytes: [u8], value: [u8], barred: Matcher) {
   claim every digits in 0..max_digits + 1 {
     if sets.have_none(value, digits) { places.is_place_of(nowhere, bytes, value, barred, digits) }
-  } by {
-    places.nowhere_has_nothing(bytes, value, barred, digits)
-  }
-}
-
-proof fn stem_keeps_its_places(
-  stem: PopularStem,
-  earlier: Places,
-  places: Places,
-  bytes: [u8],
-  value: [u8],
-  barred: Matcher,
-) {
-  require places.extends(earlier)
-  claim every digits in 0..max_digits + 1 {
-    if earlier.is_place_of(stem.place_for(digits), bytes, value, barred, digits) {
-      places.is_place_of(stem.place_for(digits), bytes, value, barred, digits)
-    }
-  } by {
-    places.keeps_place(earlier, stem.place_for(digits), bytes, value, barred, digits)
   }
 }
 
@@ -94,23 +74,6 @@ proof fn slots_keep_their_places(
 ) {
   require places.extends(earlier), agree_with(popular, earlier, table, barred)
   claim agree_with(popular, places, table, barred)
-
-  prove every slot in 0..popular.slot_count() {
-    every stem: List<u8> {
-      if popular.stem_in(slot).is_for(stem) {
-        describes(popular.stem_in(slot), places, table.bytes, table.value_of(stem), barred)
-      }
-    }
-  } by {
-    stem_keeps_its_places(
-      popular.stem_in(slot),
-      earlier,
-      places,
-      table.bytes,
-      table.value_of(stem),
-      barred,
-    )
-  }
 }
 
 // Whether the filter has the mark of every ending in a stem's sets.

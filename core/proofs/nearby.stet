@@ -73,20 +73,6 @@ proof fn merging_leads(goal: Goal, digits: Int, listed: [Int], numbers: [Int], a
       listed[high + Int(is_up)] - target,
       target - listed[low - Int(not is_up)],
     )
-
-  (up, down) = (listed[high] - target, target - listed[low])
-  if more.size == max_nearby {
-    closest_is_next(goal, numbers, up, down, up + Int(is_up), down + Int(not is_up))
-  } else {
-    closest_is_next(
-      goal,
-      numbers,
-      up,
-      down,
-      listed[high + Int(is_up)] - target,
-      target - listed[low - Int(not is_up)],
-    )
-  }
 }
 
 // How far from the target the number with a rank is.
@@ -159,15 +145,11 @@ proof fn lowest_rank_leads(
   claim are_nearest(goal, numbers + [next], digits)
     and are_ranked_below(goal, numbers + [next], rank + 1)
 
-  prove goal.wish.rank_of(next) == rank and goal.is_wanted(next)
   prove every number: Int {
     if goal.is_wanted(number) and passed <= goal.wish.rank_of(number) <= rank { number == next }
   } by {
     prove (goal.wish.number else 1) + step_for(goal.wish.rank_of(number)) == number
-    prove has_bit(ranked, goal.wish.rank_of(number))
   }
-
-  goal.one_more_leads(numbers, next)
 }
 
 proof fn byte_is_spread(byte: u8) {

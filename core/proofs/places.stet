@@ -98,19 +98,6 @@ pub spec fn Places.is_place_of(
     and @crowds[place.start].crowd.is_for(value, barred, digits)
 }
 
-pub proof fn Places.keeps_place(
-  self,
-  earlier: Places,
-  place: Place,
-  bytes: [u8],
-  value: [u8],
-  barred: Matcher,
-  digits: DigitCount,
-) {
-  require @extends(earlier), earlier.is_place_of(place, bytes, value, barred, digits)
-  claim @is_place_of(place, bytes, value, barred, digits)
-}
-
 pub proof fn Places.place_is_near(
   self,
   place: Place,
@@ -127,19 +114,6 @@ pub proof fn Places.place_is_near(
 
   claim set.digits == ending.digits and set.is_near(value, ending.number / 1000)
   claim if @crowd_of(place) is some(crowd) { crowd.is_for(value, barred, ending.digits) }
-
-  pow10_of_sum(ending.digits - 3, 3)
-}
-
-pub proof fn Places.nowhere_has_nothing(
-  self,
-  bytes: [u8],
-  value: [u8],
-  barred: Matcher,
-  digits: DigitCount,
-) {
-  require sets.have_none(value, digits)
-  claim @is_place_of(nowhere, bytes, value, barred, digits)
 }
 
 proof fn place_has_set(place: Place, bytes: [u8], set: EndingSet, value: [u8]) {
@@ -165,10 +139,6 @@ proof fn first_item_starts_piece(set: EndingSet, shift: Int, piece: Int, first: 
   require every at in 0..first { piece_of(set.item_at(at), shift) < piece }
   require first == set.count or piece_of(set.item_at(first), shift) >= piece
   claim starts_piece(set, shift, piece, first)
-
-  prove every at in first..set.count { piece_of(set.item_at(at), shift) >= piece } by {
-    prove set.item_at(at) / 1000 >= set.item_at(first) / 1000
-  }
 }
 
 proof fn piece_has_thousand(
@@ -197,15 +167,6 @@ proof fn piece_has_thousand(
     .is_near(value, thousand)
 
   piece = piece_set(bytes, u32(start + first * size), u32(start + end * size), set.digits)
-  prove first <= end by {
-    if end < set.count { prove piece_of(set.item_at(end), shift) >= thousand >> shift }
-  }
 
-  prove size >= 1 and piece.count == end - first
   sets.part_of_a_list(set, piece, first)
-  prove every at in 0..set.count {
-    if set.item_at(at) / 1000 == thousand { piece.contains(set.item_at(at)) }
-  } by {
-    prove first <= at < end and piece.item_at(at - first) == set.item_at(at)
-  }
 }

@@ -34,7 +34,6 @@ proof fn digits_parse(values: u64, digits: [u8]) {
   masking_clears_bytes(values, 8 - digits.size)
   prove every k in 0..8 { byte_at(ones, k) < 10 }
   prove value_of_word(ones) == value_of_digits(digits, 10) by {
-    cases digits.size
     unfold value_of_digits(digits, 10) 9
   }
 }
@@ -43,18 +42,10 @@ proof fn masking_clears_bytes(word: u64, count: Int) {
   require 0 <= count <= 8
   claim every k in 0..8 {
     byte_at(word & ~byte_masks[count], k) == if k < count { 0 } else { byte_at(word, k) }
-  } by {
-    cases count
   }
 }
 
 proof fn rotating_drops_digits(values: u64, digits: [u8], count: Int) {
   require holds_digits(values, digits), 0 <= count <= digits.size
   claim holds_digits(values.rotate_left(8 * count), digits[..digits.size - count])
-
-  prove every k in 0..8 {
-    k < count or byte_at(values.rotate_left(8 * count), k) == byte_at(values, k - count)
-  } by {
-    cases count
-  }
 }

@@ -22,14 +22,7 @@ proof fn window_folds(goal: Goal, digits: Int, start: Int) {
     if is_in_window(digits, start, k) { (offset + start) % 1000 + k < 1000 }
   }
 
-  unfold goal.offset_for(digits)
   pow10_of_sum(goal.letters.digits, digits)
-  if digits >= 3 {
-    pow10_of_sum(digits - 3, 3)
-    prove offset == 1000 * (goal.letters.number * pow10(digits - 3))
-  } else {
-    cases digits
-  }
 }
 
 // If the letters aren't barred, they and some digits are barred just when those digits would be
@@ -164,13 +157,7 @@ proof fn crowd_lists_free(search: Search, crowd: Crowd, digits: Int) {
   }
 }
 
-proof fn highest_is_a_number(goal: Goal) {
-  claim goal.wish.highest < pow10(max_digits)
-
-  if goal.wish.highest >= 0 {
-    pow10_grows(endings.digit_count(goal.wish.highest), max_digits)
-  }
-}
+proof fn highest_is_a_number(goal: Goal) { claim goal.wish.highest < pow10(max_digits) }
 
 // Whether these are all the wanted numbers that are closer than each side's distance, and they all
 // come before whatever is at those distances.
@@ -203,6 +190,4 @@ proof fn closest_is_next(
   }
 
   claim goal.lead(numbers + [next]) and are_within(goal, numbers + [next], next_up, next_down)
-
-  goal.one_more_leads(numbers, next)
 }

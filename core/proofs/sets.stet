@@ -7,19 +7,7 @@ pub proof fn later_bytes_change_nothing(set: EndingSet, other: EndingSet) {
   require set.is_sound(), set.body.is_prefix_of(other.body)
   claim other.is_sound() and every number: Int { other.contains(number) == set.contains(number) }
 
-  size = item_sizes[set.digits]
-  prove every at in 0..set.item_count() { other.item_at(at) == set.item_at(at) } by {
-    unfold other.item_at(at)
-    unfold set.item_at(at)
-    prove (at + 1) * size <= set.body.size
-    prove other.body[at * size..(at + 1) * size] == set.body[at * size..(at + 1) * size]
-  }
-
-  if set.form is :bitmap {
-    end = size + set.count + bitmaps.summary_size(set.count)
-    prove other.bits() == set.bits()
-      and other.body[size + set.count..end] == set.body[size + set.count..end]
-  }
+  prove every at in 0..set.item_count() { other.item_at(at) == set.item_at(at) }
 }
 
 pub proof fn part_of_a_list(set: EndingSet, piece: EndingSet, first: Int) {
@@ -33,12 +21,5 @@ pub proof fn part_of_a_list(set: EndingSet, piece: EndingSet, first: Int) {
   claim piece.is_sound()
     and every at in 0..piece.count { piece.item_at(at) == set.item_at(first + at) }
 
-  prove (first + piece.count) * size <= set.count * size
-  prove every at in 0..piece.count { piece.item_at(at) == set.item_at(first + at) } by {
-    unfold piece.item_at(at)
-    unfold set.item_at(first + at)
-    prove (first + at + 1) * size <= set.body.size
-    prove piece.body[at * size..(at + 1) * size]
-      == set.body[(first + at) * size..(first + at + 1) * size]
-  }
+  prove every at in 0..piece.count { piece.item_at(at) == set.item_at(first + at) }
 }

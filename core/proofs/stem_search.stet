@@ -22,8 +22,6 @@ spec fn are_below(table: StemTable, end: Int, stem: [u8]) -> Bool {
 proof fn parting_orders(first: [u8], second: [u8], size: Int) {
   require part_at(first, second, size)
   claim first.less(second)
-
-  less_past(first, second, size)
 }
 
 proof fn no_entry_is_inside(bytes: [u8], position: Int) {
@@ -95,8 +93,6 @@ proof fn only_in_block(table: StemTable, block: Int, stem: [u8]) {
   } by {
     stems_rise(table, at, table.blocks.starts[block])
   }
-
-  if end < table.bytes.size { later_stems_are_above(table, end) }
 }
 
 proof fn span_is_power(level: Int) {
@@ -114,21 +110,4 @@ proof fn keys_order_stems(key: SortKey, stem: [u8], other: SortKey, other_stem: 
 
   same = stem.common_prefix(other_stem).size
   less_past(stem, other_stem, same)
-  if not stem.less(other_stem) {
-    first_difference_decides(key.high, other.high)
-    first_difference_decides(key.low, other.low)
-    prove every k in 0..16 {
-      (stem.get(k) else 0) >= (other_stem.get(k) else 0)
-        or (k > same and (stem.get(same) else 0) > (other_stem.get(same) else 0))
-    }
-  }
-}
-
-proof fn first_difference_decides(a: u64, b: u64) {
-  claim if a < b {
-    any k in 0..8 {
-      byte_from_top(a, k) < byte_from_top(b, k)
-        and every j in 0..8 { j >= k or byte_from_top(a, j) == byte_from_top(b, j) }
-    }
-  }
 }

@@ -124,8 +124,6 @@ proof fn next_entry(bytes: [u8], at: Int) {
 
   claim every position in at..end { entry_over(bytes, position) == at }
   claim entry_over(bytes, end) == end and stem_before(bytes, end) == whole_stem(bytes, at)
-
-  prove every position in at..end { entry_over(bytes, position) == at }
 }
 
 proof fn parts_join(
@@ -142,8 +140,4 @@ proof fn parts_join(
   require both.starts == first.starts + second.starts, both.keys == first.keys + second.keys
   require middle == 0 or stem_before(bytes, middle).less(whole_stem(bytes, middle))
   claim are_in_order(bytes, both, 0, end)
-
-  prove every at in 0..end {
-    both.starts.has(at) == if at < middle { first.starts.has(at) } else { second.starts.has(at) }
-  }
 }

@@ -7,16 +7,7 @@ pub proof fn word_has_bits(bytes: [u8], at: Int) {
   require 0 <= at <= bytes.size
   claim every k in 0..64 {
     has_bit(bytes[at..].load_le64_padded(), k) == is_set(bytes, 8 * at + k)
-  } by {
-    byte_has_bits(bytes[at..].load_le64_padded(), k)
-    prove u8.wrap(bytes[at..].load_le64_padded() >> (8 * (k / 8)))
-      == (bytes[at..].get(k / 8) else 0)
   }
-}
-
-pub proof fn byte_has_bits(word: u64, k: Int) {
-  require 0 <= k < 64
-  claim has_bit(word, k) == has_bit(u8.wrap(word >> (8 * (k / 8))), k % 8)
 }
 
 pub proof fn lowest_bit(bits: u64) {
@@ -33,7 +24,6 @@ pub proof fn highest_bit(bits: u64) {
 pub proof fn masked_load(bytes: [u8], size: Int) {
   require 0 <= size <= 8, size <= bytes.size
   claim bytes.load_le64_padded() & byte_masks[size] == little_endian(bytes[..size]) by {
-    cases size
     unfold little_endian(bytes[..size]) 9
   }
 }
