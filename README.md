@@ -64,14 +64,33 @@ bench/main.stet times a large game: ten million made-up sign-ups, which take 132
 | Peak memory to build, besides the names | 150 MB | 890 MB |
 | Peak memory to load, besides the saved bytes | 75 MB | 41 MB |
 
+The proofs came after those runs. With the changes made for them, such as checking a table once it's built, the whole benchmark takes about 4% longer.
+
 bench/unusual.stet times tiny snapshots, full stems, other scripts and long names. Making, saving and loading a tiny snapshot takes about 18 µs, most of it for the tables of barred numbers.
 
 ## What's proved, and what's tested
-These are proved:
-- `check` says `:too_long` exactly when a name is over the limit.
-- Splitting a name that isn't plain puts each byte in the stem or counts it as a digit of the ending, so no leading zero is dropped. That the ending has the right value is only tested, and so is the vector code that splits plain names.
-- The highest number and the padding that a search is given fit in the length limit. That the search stays within them is only tested.
+### Proved
+These hold for every snapshot, whether it was built or loaded, and for every name. In them, a name is *held* if the snapshot's table has what it folds to.
 
-The rest is only tested, including the main promise that a suggestion is never taken, reserved, barred or too long. Checks and suggestions are compared with a plain model that tries every ending (tests/model.stet), in small crowded worlds, on names in several scripts, and with millions of names (test/). slow/large_game.stet does that for the benchmark's ten million, and takes a minute: `stet build slow/large_game.stet -o tmp/large_game && tmp/large_game`. Each form of set is compared with counting one by one.
+- **`check` gives the right verdict.** It says `:too_long`, `:blank` or `:barred` exactly when that's the first to apply. Otherwise it says `:free` exactly when the name isn't held, and `:reserved` for a held name exactly when the table of reserved names has it too.
+- **A suggestion can be had.** It fits the length limit, and `check` calls it free. So it isn't held, and has no barred number.
+- **The suggestions are the closest.** Each is the typed stem, and then a number with the typed padding. A bare stem that's free comes first. They're in order, with none repeated and no free one skipped, and the list is short only if no other ending of up to 18 digits is free.
+- **A lookalike isn't free.** If `check` calls a name taken or reserved, it calls nothing free that folds the same.
+- **A name keeps its leading zeros.** It's looked up by its stem and by its ending's length and value, which together give the folded name back. So holding `Bond07` doesn't hold `Bond7`.
 
-A snapshot's checksum and structure are checked each time that it's loaded. That catches accidents, but not someone who edits the names and the checksum on purpose.
+promises.stet words the verdicts and the suggestions in full, and harms.stet claims separately what must never happen to a player. The proofs cover the code that runs, with all its shortcuts: the vector code for plain names, the matcher of barred numbers, each form of set, the table's search, and the index's hash table, filters and lists of free endings. Their longer steps are in proofs/ and core/proofs/.
+
+### Where the proofs stop
+- **They start from what the tables hold.** That the builder puts in just the names that were added is only tested, and so is that saving, loading and upgrading keep them. So "a name that I added as taken is never offered" is proved only from the table onwards.
+- **What a table's bytes hold is defined by the code that reads one entry and one set's header** (`entry_at` in core/stems.stet, and `first_in` in core/sets.stet). That these read what the writers wrote is only tested.
+- **Turning other scripts, accents and styles into ASCII is only tested.** The proofs take over from that ASCII, and cover how its case and its lookalikes fold.
+- **They're about calls that return.** That `check` and `suggest` never panic or loop forever is only tested.
+
+### Checked at run time
+A snapshot's checksum is checked each time that it's loaded. The structure of its tables is checked then too, and also when it's built, where a bad table would panic. It's proved that a table which passes has all that the searches rely on. That a damaged file fails the checksum is only tested. It catches accidents, but not someone who edits the names and the checksum on purpose.
+
+### Tested
+- From adding names to the answers, the package is compared with a plain model that tries every ending (tests/model.stet): in small crowded worlds, on names in several scripts, and with millions of names (test/). slow/large_game.stet does that for the benchmark's ten million, and takes over a minute: `stet build slow/large_game.stet -o tmp/large_game && tmp/large_game`.
+- Those worlds, and the benchmark's game, are also written in version 1 of the format (tests/version_1.stet), loaded, and compared again. tests/saved/ has a file that each version really saved.
+- Every Unicode character's folding is compared with a plain version's (test/characters.stet).
+- The builder is given stems whose hashes collide, stems that differ in one letter, and very large piles and sets. Each form of set is compared with counting one by one.

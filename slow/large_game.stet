@@ -1,4 +1,4 @@
-// Checks the benchmark's game at its full size, which takes the model about a minute.
+// Checks the benchmark's game at its full size, which takes the model over a minute.
 
 import /tests/whole_game
 
