@@ -29,6 +29,15 @@ test "a lookalike is taken, even where it moves the start of the ending" {
   expect snapshot.check(each("Her7", "Hero07", "Wolf1", "Bil")) == :free
 }
 
+// An Arabic shadda is typed before its vowel, but Unicode's order puts it after.
+test "an invisible character between two marks doesn't make a new name" {
+  (before, after) = ("محم\u{651}", "\u{64e}د")
+  snapshot = snapshot_of([before + after])
+  disguised = before + each("\u{34f}", "\u{200b}", " ") + after
+  expect snapshot.check(disguised) == :taken
+  expect snapshot.suggest(disguised, 1) == ["{disguised}1"]
+}
+
 test "leading zeros make a different name" {
   names = ["Bond", "Bond0", "Bond00", "Bond7", "Bond07", "Bond007", "Bond0000000000000000007"]
   taken = names[each(0..7)]
