@@ -1,3 +1,5 @@
+import random
+
 expect fold("Dragon_42") == "drag0n_42".bytes
 expect fold("Willow") == "w1110w".bytes
 expect fold("Max Power") == "maxp0wer".bytes
@@ -81,4 +83,38 @@ test "joining pairs makes the same names alike as splitting m and w does" (strok
   split = name.replace("m", "rn").replace("w", "vv")
   expect fold(name) == fold(split)
   expect fold(name).replace("m", "rn").replace("w", "vv") == split.bytes
+}
+
+// These come from Unicode's tables, and not from the package's lists.
+fn chars_with(property: Str) -> List<Char> {
+  ranges = unicode.property_ranges(property) else panic("it's one of Unicode's properties")
+  var chars = List<Char>()
+  for range in ranges.chunks(2) {
+    for code in range[0]..=range[1] {
+      chars.push(Char.of(u32(code)) else panic("it's a character"))
+    }
+  }
+
+  chars
+}
+
+test "spaces, accents and invisible characters are ignored wherever they are" (seed: u64) {
+  var rng = random.new(seed)
+  accents: List<Char> = ['\u{301}', '\u{323}', '\u{345}', '\u{1abe}', '\u{20dd}', '\u{20e3}']
+  ignored = [chars_with("White_Space"), chars_with("Cc"), chars_with("DI"), accents]
+  shown = ["rnvwo7éßДη狼한ཱི゛".char_list(), chars_with("Mn"), chars_with("Mc")]
+  for _ in 0..50 {
+    var name = "", disguised = ""
+    for _ in 0..rng.below(8) {
+      char = try rng.choice(shown[rng.below(shown.size)])
+      name.push_char(char)
+      disguised.push_char(char)
+      if rng.chance(0.5) {
+        disguised.push_char(try rng.choice(ignored[rng.below(ignored.size)]))
+      }
+    }
+
+    expect fold(disguised) == fold(name)
+    expect fold(try fold(disguised).utf8()) == fold(name)
+  }
 }
