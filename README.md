@@ -25,7 +25,7 @@ fn main() {
 | `finish()` | Returns the snapshot, which never changes. |
 | `check(name)` | Returns the first that applies of `:too_long`, `:blank`, `:barred`, `:reserved`, `:taken` and `:free`. |
 | `suggest(name, count = 5)` | Returns the closest free names, spelled as the player typed them but for the number. |
-| `to_bytes()`, `Snapshot.from_bytes(bytes)` | Save and load it. Loading fails on damaged bytes. saving.stet has the format, which is at version 2. Version 1 still loads, more slowly, so save it again. |
+| `to_bytes()`, `Snapshot.from_bytes(bytes)` | Save and load it. Loading fails on damaged bytes. saving.stet has the format, which is at version 3. Versions 1 and 2 still load, more slowly, so save them again. |
 
 A snapshot doesn't know of later sign-ups, and suggesting a name doesn't hold it. So whatever registers a name still has to refuse a duplicate. The package doesn't limit which characters a name may have.
 

@@ -125,7 +125,7 @@ test "the saved format, worked by hand" {
   ace = concat([[0x03], "ace", [3, 0, 6, 7]])
   aces = concat([[0x31], "s", [1, 0]])
   gm = concat([[0x02], "gm", [1, 0]])
-  contents = concat(["NAMS", [2, 16, 1, 69, 2, 12, 5], ace, aces, gm, [1, 5], gm])
+  contents = concat(["NAMS", [3, 16, 1, 69, 2, 12, 5], ace, aces, gm, [1, 5], gm])
   expect bytes == with_checksum(contents)
 }
 
@@ -163,6 +163,24 @@ test "an empty snapshot of version 1 loads" {
   expect Snapshot.from_bytes(with_checksum(concat(["NAMS", [1, 32, 0, 0, 0]]))) == snapshot_of([])
 }
 
+// Version 2 of the package saved these, from the names in the next test.
+fn version_2_bytes() -> List<u8> {
+  hex = """
+    4e414d53021e014504070a1a0c0361636502063207d0b470616b306801000cd985d8add985d98ed991d8af020307
+    7591d98ed8af0343070809e0b89be0b988e0b8b90100010c09e0b89be0b988e0b8b9010022d8bdf1
+    """
+
+  codec.from_hex(hex.replace("\n", "")) else panic("it's hex")
+}
+
+test "a snapshot of version 2 loads as the one that its names make now" {
+  (plain, disguised) = ("محم\u{651}\u{64e}د", "محم\u{651}\u{34f}\u{64e}د")
+  taken = ["{plain}7", "{disguised}7", "{disguised}8", "Ace50", "Дракон"]
+  snapshot = Snapshot.from_bytes(version_2_bytes())
+  expect snapshot == snapshot_of(taken.map(name => name[..]), ["ป\u{e48}\u{200b}\u{e39}"], 30, [69])
+  expect snapshot.check("{plain}8") == :taken and snapshot.check("ป\u{e39}\u{e48}") == :reserved
+}
+
 test "version 1 never had two stems that fold together" {
   table = concat([[0x01], "m", [1, 0, 0x02], "rn", [1, 0]])
   expect Snapshot.from_bytes(with_checksum(concat([
@@ -185,7 +203,7 @@ test "any names can be saved, and their order doesn't matter" (taken: List<Text>
 test "other files and versions are named as such" {
   expect Snapshot.from_bytes("Wolf\nFox\n") fails :not_a_snapshot
   expect Snapshot.from_bytes(concat(["NAMS", [0]])) fails :unknown_version(0)
-  expect Snapshot.from_bytes(concat(["NAMS", [3]])) fails :unknown_version(3)
+  expect Snapshot.from_bytes(concat(["NAMS", [4]])) fails :unknown_version(4)
 }
 
 test "a snapshot that's cut short, added to or changed anywhere is refused" {
@@ -199,8 +217,8 @@ test "a snapshot that's cut short, added to or changed anywhere is refused" {
   }
 }
 
-test "a forged snapshot is either refused or safe to search" (mask: u8, is_old: Bool) {
-  bytes = if is_old { version_1_bytes() } else { varied_snapshot().to_bytes() }
+test "a forged snapshot is either refused or safe to search" (mask: u8) {
+  bytes = each(version_1_bytes(), version_2_bytes(), varied_snapshot().to_bytes())
   for at in 5..bytes.size - 4 {
     var contents = copy bytes[..bytes.size - 4]
     contents[at] ^= mask

@@ -9,8 +9,8 @@
 //   table     the same, for the reserved names alone
 //   4 bytes   the CRC-32C of all the above, little-endian
 //
-// Version 1 is still read. Its folding split m into rn and w into vv (core/upgrading.stet), and its
-// tables were a size and then one section, which could be empty.
+// Versions 1 and 2 are still read. They folded names in other ways (core/upgrading.stet), and
+// version 1's tables were a size and then one section, which could be empty.
 
 part of names
 
@@ -20,7 +20,7 @@ import leb128
 import ./core/upgrading
 
 const magic = "NAMS"
-const version: u8 = 2
+const version: u8 = 3
 
 pub type LoadError = not_a_snapshot | unknown_version(u8) | damaged
 
@@ -70,10 +70,10 @@ pub fn Snapshot.from_bytes(bytes: [u8]) -> Snapshot fails LoadError {
 
   end = bytes.size - 4
   if bytes.le32(end) != crc.crc32c(0, bytes[..end]) { fail :damaged }
-  read_contents(bytes[..end], magic.size + 1, is_old: found == 1) else fail :damaged
+  read_contents(bytes[..end], magic.size + 1, found) else fail :damaged
 }
 
-fn read_contents(bytes: [u8], start: Int, is_old: Bool) -> Snapshot? {
+fn read_contents(bytes: [u8], start: Int, saved_version: u8) -> Snapshot? {
   var at = start
   var rules = Rules { max_length: try Size.of(try leb128.read(bytes, edit at)) }
   barred_count = try Size.of(try leb128.read(bytes, edit at))
@@ -81,24 +81,27 @@ fn read_contents(bytes: [u8], start: Int, is_old: Bool) -> Snapshot? {
     rules.barred.push(try BarredNumber.of(try leb128.read(bytes, edit at)))
   }
 
-  unavailable = try read_table(bytes, edit at, is_old)
-  reserved = try read_table(bytes, edit at, is_old)
+  unavailable = try read_table(bytes, edit at, saved_version)
+  reserved = try read_table(bytes, edit at, saved_version)
   if at != bytes.size { return none }
   Snapshot.of(rules, unavailable, reserved)
 }
 
-fn read_table(bytes: [u8], edit at: Int, is_old: Bool) -> StemTable? {
+fn read_table(bytes: [u8], edit at: Int, saved_version: u8) -> StemTable? {
   claim if result is some(table) { has_sound_sets(table) }
 
-  section_count = if is_old { 1 } else { try Size.of(try leb128.read(bytes, edit at)) }
+  has_sections = saved_version > 1
+  section_count = if not has_sections { 1 } else { try Size.of(try leb128.read(bytes, edit at)) }
   var section_ends = List<Size>(), size: Size = 0
   for _ in 0..section_count {
     size = try Size.of(size + (try Size.of(try leb128.read(bytes, edit at))))
-    if size > 0 or not is_old { section_ends.push(size) }
+    if size > 0 or has_sections { section_ends.push(size) }
   }
 
   table_bytes = try bytes.slice(at, at + size)
   at += size
-  table = try stems.load(table_bytes, section_ends, sets.are_valid)
-  if is_old { upgrading.upgrade(table) } else { table }
+  var table = try stems.load(table_bytes, section_ends, sets.are_valid)
+  if saved_version <= 1 { table = try upgrading.from_version_1(table) }
+  if saved_version <= 2 { table = try upgrading.from_version_2(table) }
+  table
 }

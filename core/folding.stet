@@ -5,7 +5,8 @@
 // never join anything. The search for endings relies on that, since it folds a stem once and adds
 // digits.
 //
-// A saved snapshot holds folded names, so a change here needs a new version of its format.
+// A saved snapshot holds folded names, so a change here needs a new version of its format, and a
+// way to upgrade the older ones (upgrading.stet).
 
 part proofs/folding
 
@@ -142,8 +143,9 @@ const ascii_digits = ascii_set("0123456789")
 // Most endings fit in this much more room.
 const spare_room = 8
 
-// Returns what `latinize` does, apart from the case of ASCII letters. It takes the characters of
-// two bytes from a table, which covers Latin, Greek and Cyrillic.
+// Returns what `latinize` does, but may leave ASCII's capitals, spaces and control characters for
+// `fold_in_place`. It takes the characters of two bytes from a table, which covers Latin, Greek and
+// Cyrillic.
 fn latin_text(name: Str) -> List<u8> {
   claim if name.is_ascii() { result == name }
 
@@ -196,7 +198,8 @@ fn latinize(name: Str) -> Text {
     }
   }
 
-  latin
+  // What was dropped may have stood between two marks, and kept them from being put in order.
+  unicode.nfd(latin)
 }
 
 // Other marks are kept, since scripts such as Devanagari and Thai write their vowels with them.
@@ -204,10 +207,11 @@ fn is_accent(char: Char) -> Bool {
   Int(char) is 0x300..=0x36f | 0x1ab0..=0x1aff | 0x1dc0..=0x1dff | 0x20d0..=0x20ff | 0xfe20..=0xfe2f
 }
 
-// Most spaces have been decomposed to ASCII's by now. These are the rest, with the control
-// characters and the blank Braille cell.
+// The control characters, the spaces that are left once most have been decomposed to ASCII's, and
+// the blank Braille cell.
 fn is_invisible(char: Char) -> Bool {
-  Int(char) is 0x80..=0x9f | 0x1680 | 0x2028 | 0x2029 | 0x2800 or unicode.is_default_ignorable(char)
+  Int(char) is 0..=0x20 | 0x7f..=0x9f | 0x1680 | 0x2028 | 0x2029 | 0x2800
+    or unicode.is_default_ignorable(char)
 }
 
 fn ascii_lookalike(char: Char) -> Str? {

@@ -256,6 +256,43 @@ test "a world of any text that version 1 saved agrees with the model" (seed: u64
   }
 }
 
+// Older versions kept apart some stems that are made of these, and that now fold together.
+const disguises: List<Text> = [
+  "\u{5b0}",
+  "\u{5b1}",
+  "\u{5b1}\u{200b}\u{5b0}",
+  "\u{5b1}\u{5b0}",
+  " ",
+  "v",
+]
+
+test "stems that an older version kept apart share their endings once it's loaded" (seed: u64) {
+  set_time_limit(120s)
+  var rng = random.new(seed)
+  rules = Rules { ..random_rules(edit rng), max_length: 60 }
+  var model = Model(rules), taken = List<Text>(), reserved = List<Text>(), places = List<Place>()
+  center = varied_place(edit rng, "")
+  for _ in 0..20 {
+    stem = List.filled_by(1 + rng.below(2), _ => disguises[rng.below(disguises.size)]).join("")
+    place = if rng.chance(0.7) { Place { ..center, stem } } else { varied_place(edit rng, stem) }
+    (first, chance) = (rng.between(-50, 50), [0.05, 0.5, 1.0][rng.below(3)])
+    for step in first..first + rng.below(50) {
+      if rng.chance(chance) { taken.push(place.name(step)) }
+    }
+
+    reserved.push(place.name(rng.below(3)))
+    places.push(place)
+  }
+
+  for name in taken { model.add_taken(name) }
+  for name in reserved { model.add_reserved(name) }
+  snapshot = Snapshot.from_bytes(version_1.save_names(rules, taken, reserved))
+  expect Snapshot.from_bytes(snapshot.to_bytes()) == snapshot
+  for name in taken + reserved + List.filled_by(200, _ => name_near(edit rng, places)) {
+    expect snapshot.check(name) == model.check(name)
+  }
+}
+
 // The letters at the end of these stems make their endings a part of a longer one's set.
 test "crowded stems agree with the model" (seed: u64) {
   set_time_limit(120s)

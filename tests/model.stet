@@ -4,10 +4,9 @@
 import names { Rules, Verdict }
 import unicode
 
-import ./plain_folding { latinize }
+import ./plain_folding { latinize, latinize_as_of_old, unseen }
 
 const digits = ascii_set("0123456789")
-const unseen = ascii_set_where(byte => byte <= ' ' or byte == 0x7f)
 
 pub type Model {
   pub readonly rules: Rules,
@@ -64,13 +63,15 @@ pub fn Model.suggest(
   found
 }
 
-fn look_of(name: Str) -> Text {
-  with_digits(as_seen(name)).replace("m", "rn").replace("w", "vv")
-}
+fn look_of(name: Str) -> Text { with_strokes(as_seen(name)) }
+
+// What version 1 of the format folded a name to.
+pub fn old_look_of(name: Str) -> Text { with_strokes(latinize_as_of_old(name)) }
+
+fn with_strokes(seen: Str) -> Text { with_digits(seen).replace("m", "rn").replace("w", "vv") }
 
 fn as_seen(name: Str) -> Text {
-  latin = if name.is_ascii() { copy name } else { latinize(name) }
-  latin.split_in(unseen).join("")
+  if name.is_ascii() { name.split_in(unseen).join("") } else { latinize(name) }
 }
 
 fn with_digits(name: Str) -> Text {

@@ -3,9 +3,14 @@
 
 import unicode
 
+pub const unseen = ascii_set_where(byte => byte <= ' ' or byte == 0x7f)
+
 // Drops accents and invisible characters, and replaces what looks like ASCII with ASCII. Letters
 // that look like nothing in ASCII only lose their case.
-pub fn latinize(name: Str) -> Text {
+pub fn latinize(name: Str) -> Text { unicode.nfd(latinize_as_of_old(name)) }
+
+// The same, as versions 1 and 2 of the format did it.
+pub fn latinize_as_of_old(name: Str) -> Text {
   var latin = ""
   for char in unicode.nfkd(name).chars {
     if is_accent(char) or is_invisible(char) { continue }
@@ -18,7 +23,7 @@ pub fn latinize(name: Str) -> Text {
     }
   }
 
-  latin
+  latin.split_in(unseen).join("")
 }
 
 // Other marks are kept, since scripts such as Devanagari and Thai write their vowels with them.

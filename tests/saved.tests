@@ -8,6 +8,7 @@ import ./version_1
 
 const version_1_file: [u8] = embed "saved/version_1.bin"
 const version_2_file: [u8] = embed "saved/version_2.bin"
+const version_3_file: [u8] = embed "saved/version_3.bin"
 
 fn sample_model() -> Model {
   var model = Model(sample.rules)
@@ -17,7 +18,7 @@ fn sample_model() -> Model {
 }
 
 test "a file from each version gives the model's answers" {
-  snapshot = Snapshot.from_bytes(each(version_1_file, version_2_file))
+  snapshot = Snapshot.from_bytes(each(version_1_file, version_2_file, version_3_file))
   model = sample_model()
   for at, name in sample.taken() + sample.reserved() {
     expect snapshot.check(name) == model.check(name)
@@ -29,12 +30,12 @@ test "a file from each version gives the model's answers" {
 }
 
 // If this fails, files that are out there may be misread, so the format needs a new version.
-test "the same names still give version 2's file" {
+test "the same names still give version 3's file" {
   var builder = Builder(sample.rules)
   for name in sample.taken() { builder.add_taken(name) }
   for name in sample.reserved() { builder.add_reserved(name) }
-  expect builder.finish().to_bytes() == version_2_file
-  expect Snapshot.from_bytes(version_1_file).to_bytes() == version_2_file
+  expect builder.finish().to_bytes() == version_3_file
+  expect Snapshot.from_bytes(each(version_1_file, version_2_file)).to_bytes() == version_3_file
 }
 
 test "the tests' own writer of version 1 gives that version's file" {

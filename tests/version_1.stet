@@ -4,21 +4,33 @@
 
 import crc
 import leb128
+import names { Rules }
 
-import ./model { Model }
+import ./model { Model, old_look_of }
 
 data Name { stem: List<u8>, digits: Int, number: Int }
 data Run { first: Int, last: Int }
 
-pub fn save(model: Model) -> List<u8> {
+pub fn save(model: Model) -> List<u8> { save_looks(model.rules, model.taken, model.reserved) }
+
+// This also folds the names as version 1 did, which kept some apart that the model doesn't.
+pub fn save_names(rules: Rules, taken: [Text], reserved: [Text]) -> List<u8> {
+  save_looks(
+    rules,
+    Set.of(taken.map(name => old_look_of(name))),
+    Set.of(reserved.map(name => old_look_of(name))),
+  )
+}
+
+fn save_looks(rules: Rules, taken: Set<Text>, reserved: Set<Text>) -> List<u8> {
   var out = concat(["NAMS", [1]])
-  leb128.put(edit out, u64(model.rules.max_length))
-  leb128.put(edit out, u64(model.rules.barred.size))
-  for number in model.rules.barred { leb128.put(edit out, u64(number)) }
+  leb128.put(edit out, u64(rules.max_length))
+  leb128.put(edit out, u64(rules.barred.size))
+  for number in rules.barred { leb128.put(edit out, u64(number)) }
 
   // Letters could spell the other barred numbers.
-  barred = model.rules.barred.map(n => "{n}").filter(n => n.bytes.any(digit => digit > '1'))
-  for looks in [model.taken.union(model.reserved), model.reserved] {
+  barred = rules.barred.map(n => "{n}").filter(n => n.bytes.any(digit => digit > '1'))
+  for looks in [taken.union(reserved), reserved] {
     table = table_of(looks, barred)
     leb128.put(edit out, u64(table.size))
     out.extend(table)
