@@ -38,6 +38,14 @@ test "an invisible character between two marks doesn't make a new name" {
   expect snapshot.suggest(disguised, 1) == ["{disguised}1"]
 }
 
+test "white letters and digits on black are just another style" {
+  snapshot = snapshot_of(["Wolf12"], reserved: ["Admin"], barred: [69])
+  expect snapshot.check(each("Ⓐⓓⓜⓘⓝ", "🅐🅓🅜🅘🅝", "🅰🅳🅼🅸🅽")) == :reserved
+  expect snapshot.check(each("Wolf⑥⑨", "Wolf❻❾")) == :barred
+  expect snapshot.suggest("🅦🅞🅛🅕12", 1) == ["🅦🅞🅛🅕13"]
+  expect snapshot.suggest("Wolf❻9", 1) == ["Wolf❻10"]
+}
+
 test "leading zeros make a different name" {
   names = ["Bond", "Bond0", "Bond00", "Bond7", "Bond07", "Bond007", "Bond0000000000000000007"]
   taken = names[each(0..7)]
