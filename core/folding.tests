@@ -119,3 +119,38 @@ test "spaces, accents and invisible characters are ignored wherever they are" (s
     expect fold(try fold(disguised).utf8()) == fold(name)
   }
 }
+
+test "each style's whole alphabet folds as the plain one does" {
+  alphabet = each(
+    "ⓐⓑⓒⓓⓔⓕⓖⓗⓘⓙⓚⓛⓜⓝⓞⓟⓠⓡⓢⓣⓤⓥⓦⓧⓨⓩ",
+    "🅐🅑🅒🅓🅔🅕🅖🅗🅘🅙🅚🅛🅜🅝🅞🅟🅠🅡🅢🅣🅤🅥🅦🅧🅨🅩",
+    "🄰🄱🄲🄳🄴🄵🄶🄷🄸🄹🄺🄻🄼🄽🄾🄿🅀🅁🅂🅃🅄🅅🅆🅇🅈🅉",
+    "🅰🅱🅲🅳🅴🅵🅶🅷🅸🅹🅺🅻🅼🅽🅾🅿🆀🆁🆂🆃🆄🆅🆆🆇🆈🆉",
+    "ᴀʙᴄᴅᴇꜰɢʜɪᴊᴋʟᴍɴᴏᴘꞯʀꜱᴛᴜᴠᴡxʏᴢ",
+  )
+
+  expect fold(alphabet) == fold("abcdefghijklmnopqrstuvwxyz")
+}
+
+test "each style's numbers fold to their digits" {
+  (first, step, numbers) = each(
+    (0, 1, "⓪①②③④⑤⑥⑦⑧⑨⑩⑪⑫⑬⑭⑮⑯⑰⑱⑲⑳"),
+    (0, 1, "⓿❶❷❸❹❺❻❼❽❾❿⓫⓬⓭⓮⓯⓰⓱⓲⓳⓴"),
+    (0, 1, "🄋➀➁➂➃➄➅➆➇➈➉"),
+    (0, 1, "🄌➊➋➌➍➎➏➐➑➒➓"),
+    (1, 1, "⓵⓶⓷⓸⓹⓺⓻⓼⓽⓾"),
+    (10, 10, "㉈㉉㉊㉋㉌㉍㉎㉏"),
+  )
+
+  for at, char in numbers.char_list() { expect fold("{char}") == "{first + step * at}".bytes }
+}
+
+// A capital that belongs to no script can only be a style of some other letter.
+test "no style of capitals in Unicode is left as it is" {
+  for char in chars_with("Uppercase") {
+    if unicode.script(char) is :common {
+      folded = try fold("{char}").utf8()
+      expect folded.chars.all(plain => Int(plain) < 128 or unicode.script(plain) is not :common)
+    }
+  }
+}
