@@ -189,6 +189,20 @@ test "a snapshot of version 2 loads as the one that its names make now" {
   expect snapshot.check("{plain}8") == :taken and snapshot.check("ป\u{e39}\u{e48}") == :reserved
 }
 
+test "the styles that version 2 kept in a stem can become a part of its ending" {
+  // Version 2 saved these from the names below.
+  hex = """
+    4e414d53021e0145040b110f2a07686572f09f85be0203070477303166040302060d43e29db60203020478e293ac
+    0933555583747d6c76000f01f09f85a6f09f859ef09f859bf09f85950203013f02b0f09f85b3f09f85bcf09f85b8
+    f09f85bd010001180f05f09f85b0f09f85b3f09f85bcf09f85b8f09f85bd01006f260dc6
+    """
+
+  taken = ["🅦🅞🅛🅕1", "Wolf2", "Wolf❶2", "Wolf13", "Her🅾7", "x⓬33333333333333333"]
+  snapshot = Snapshot.from_bytes(try codec.from_hex(hex.replace("\n", "")))
+  expect snapshot == snapshot_of(taken, ["🅰🅳🅼🅸🅽"], 30, [69])
+  expect snapshot.check(each("Wolf1", "Wolf12", "Hero7", "x1233333333333333333")) == :taken
+}
+
 test "version 1 never had two stems that fold together" {
   table = concat([[0x01], "m", [1, 0, 0x02], "rn", [1, 0]])
   expect Snapshot.from_bytes(with_checksum(concat([

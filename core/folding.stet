@@ -190,8 +190,13 @@ fn latinize(name: Str) -> Text {
   for char in unicode.nfkd(name).chars {
     if is_accent(char) or is_invisible(char) { continue }
 
+    if circled_number(char) is some(number) {
+      latin.add_int(number)
+      continue
+    }
+
     // A capital's own shape counts first, since Greek Ν looks like N, but its ν looks like v.
-    caseless = unicode.fold_char(char)
+    caseless = letter_on_black(char) else unicode.fold_char(char)
     match (ascii_lookalike(char) else ascii_lookalike(caseless)) {
       some(text) => latin.add(text)
       none => latin.push_char(caseless)
@@ -214,6 +219,26 @@ fn is_invisible(char: Char) -> Bool {
     or unicode.is_default_ignorable(char)
 }
 
+// Unicode decomposes Ⓐ and ⑥, but not the styles here and in `circled_number`.
+fn letter_on_black(char: Char) -> Char? {
+  match char {
+    '🅐'..='🅩' => Char(u8(Int('a') + Int(char) - Int('🅐')))
+    '🅰'..='🆉' => Char(u8(Int('a') + Int(char) - Int('🅰')))
+    else => none
+  }
+}
+
+fn circled_number(char: Char) -> Int? {
+  match char {
+    '⓿' | '🄋' | '🄌' => 0
+    '⓵'..='⓾' => 1 + Int(char) - Int('⓵')
+    '❶'..='➓' => 1 + (Int(char) - Int('❶')) % 10  // There are three styles in a row.
+    '⓫'..='⓴' => 11 + Int(char) - Int('⓫')
+    '㉈'..='㉏' => 10 * (1 + Int(char) - Int('㉈'))
+    else => none
+  }
+}
+
 fn ascii_lookalike(char: Char) -> Str? {
   match char {
     'а' | 'α' | 'ɑ' | 'ᴀ' => "a"
@@ -232,7 +257,7 @@ fn ascii_lookalike(char: Char) -> Str? {
     'Ν' | 'η' | 'ո' | 'ɴ' => "n"
     'о' | 'ο' | 'օ' | 'ø' | 'ᴏ' => "o"
     'р' | 'ρ' | 'ᴘ' => "p"
-    'ԛ' => "q"
+    'ԛ' | 'ꞯ' => "q"
     'ʀ' => "r"
     'ѕ' | 'ꜱ' => "s"
     'т' | 'τ' | 'ŧ' | 'ᴛ' => "t"

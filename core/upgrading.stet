@@ -1,11 +1,11 @@
 // Brings a table from an older version of the saved format up to date, a version at a time.
 
 import ./contents { has_sound_sets }
-import ./endings { DigitCount }
+import ./endings { DigitCount, Ending }
 import ./folding
 import ./piles
 import ./runs { Run }
-import ./sets
+import ./sets { EndingSet }
 import ./stems { StemTable }
 
 data Entry { stem: List<u8>, value: List<u8> }
@@ -37,7 +37,12 @@ pub fn from_version_2(take old_table: StemTable) -> StemTable? {
 
   var moved = Map<List<u8>, List<Stretch>>()
   each_entry(old_table, (old_stem, value) => {
-    if refolded(old_stem) is some(stem) { add_stretches(edit moved.get_or_insert(stem, []), value) }
+    folded = refolded(old_stem) else return
+    for set in sets.all_in(value) {
+      // The stem may now end in digits, as "x❼" does. Those go before each of its endings.
+      (stem, lowest) = endings.split(folded, added_zeros: set.digits)
+      add_stretches(edit moved.get_or_insert(stem, []), set, lowest)
+    }
   })
 
   if moved.is_empty() { return old_table }
@@ -46,7 +51,9 @@ pub fn from_version_2(take old_table: StemTable) -> StemTable? {
   each_entry(old_table, (stem, value) => {
     if refolded(stem) is not none { return }
     if edit moved.get(stem) is some(stretches) {
-      add_stretches(edit stretches, value)
+      for set in sets.all_in(value) {
+        add_stretches(edit stretches, set, Ending { digits: set.digits, number: 0 })
+      }
     } else {
       entries.push(Entry { stem, value })
     }
@@ -63,9 +70,11 @@ fn refolded(stem: [u8]) -> List<u8>? {
   if folded == stem { none } else { folded }
 }
 
-fn add_stretches(edit stretches: List<Stretch>, value: [u8]) {
-  for set in sets.all_in(value) {
-    for run in set.runs() { stretches.push(Stretch { digits: set.digits, run }) }
+// Adds a set's endings. `lowest` is what its ending of all zeros becomes.
+fn add_stretches(edit stretches: List<Stretch>, set: EndingSet, lowest: Ending) {
+  for Run { first, last } in set.runs() {
+    run = Run { first: lowest.number + first, last: lowest.number + last }
+    stretches.push(Stretch { digits: lowest.digits, run })
   }
 }
 

@@ -132,6 +132,8 @@ const pieces: List<Text> = [
   "ß",
   "²",
   "７",
+  "❻",
+  "🅾",
   "狼",
   "😀",
   "\u{301}",
@@ -264,6 +266,11 @@ const disguises: List<Text> = [
   "\u{5b1}\u{5b0}",
   " ",
   "v",
+  "🅥",
+  "🅾",
+  "1",
+  "❶",
+  "⓫",
 ]
 
 test "stems that an older version kept apart share their endings once it's loaded" (seed: u64) {

@@ -7,7 +7,33 @@ pub const unseen = ascii_set_where(byte => byte <= ' ' or byte == 0x7f)
 
 // Drops accents and invisible characters, and replaces what looks like ASCII with ASCII. Letters
 // that look like nothing in ASCII only lose their case.
-pub fn latinize(name: Str) -> Text { unicode.nfd(latinize_as_of_old(name)) }
+pub fn latinize(name: Str) -> Text {
+  var latin = ""
+  for char in latinize_as_of_old(name).chars {
+    if styles.get(char) is some(plain) { latin.add(plain) } else { latin.push_char(char) }
+  }
+
+  unicode.nfd(latin)
+}
+
+// What the older versions left as they were, and what each stands for.
+const styles: Map<Char, Text> = all_styles()
+
+fn all_styles() -> Map<Char, Text> {
+  var plain = Map<Char, Text>()
+  plain['ꞯ'] = "q"
+  for alphabet in ["🅐🅑🅒🅓🅔🅕🅖🅗🅘🅙🅚🅛🅜🅝🅞🅟🅠🅡🅢🅣🅤🅥🅦🅧🅨🅩", "🅰🅱🅲🅳🅴🅵🅶🅷🅸🅹🅺🅻🅼🅽🅾🅿🆀🆁🆂🆃🆄🆅🆆🆇🆈🆉"] {
+    for at, char in alphabet.char_list() { plain[char] = "abcdefghijklmnopqrstuvwxyz"[at..at + 1] }
+  }
+
+  for from_zero in ["⓿❶❷❸❹❺❻❼❽❾❿⓫⓬⓭⓮⓯⓰⓱⓲⓳⓴", "🄋➀➁➂➃➄➅➆➇➈➉", "🄌➊➋➌➍➎➏➐➑➒➓"] {
+    for at, char in from_zero.char_list() { plain[char] = "{at}" }
+  }
+
+  for at, char in "⓵⓶⓷⓸⓹⓺⓻⓼⓽⓾".char_list() { plain[char] = "{at + 1}" }
+  for at, char in "㉈㉉㉊㉋㉌㉍㉎㉏".char_list() { plain[char] = "{at + 1}0" }
+  plain
+}
 
 // The same, as versions 1 and 2 of the format did it.
 pub fn latinize_as_of_old(name: Str) -> Text {
