@@ -3,7 +3,11 @@
 ## Open questions
 - **What does it mean to use a barred number?** We take the safer reading: its digits appear in a row anywhere in the name. So barring 88 also rules out `Wolf1988`. The other reading is that only the ending 88 itself is barred.
 - **Does reserving `Admin` reserve `Admin1`?** We say no, since the spec speaks of matching a reserved name. So `Admin1` can be suggested unless it's reserved too.
-- **Which letters are lookalikes?** The spec has no list. Ours is in README.md. It leaves out leetspeak, such as 3 for e and 5 for s.
+- **Which letters are lookalikes?** The spec has no list. Ours is in README.md. It leaves out leetspeak, such as 3 for e and 5 for s. It also leaves out flag letters (`🇦`), Cyrillic `п`, Lisu (`ꓮꓓꓟꓲꓠ`), decorating marks (`A҉d҉m҉i҉n҉`) and other scripts' digits, so those get past a reserved `Admin`, and `Wolf٦٩` gets past a barred 69.
+- **Should case count in Greek?** It does for three letters: Η, Ν and Υ count as H, N and Y, but η, ν and υ count as n, v and u. So `ΕΛΕΝΗ` is free when `Ελένη` is taken. Ignoring their case would let one of each pair pass for its Latin twin.
+- **Should a name that changes the direction of its text be refused?** We ignore such characters as invisible, and leave refusing them to the caller. So U+202E and then `nimdA` is free though it shows as `Admin`, and `Wolf`, U+202E and `96` can be suggested though it shows a barred 69.
+- **Should a short list be filled with endings of another padding, or with 0?** We say no. So with a limit of 6 and `Wolf` to `Wolf99` taken, `Wolf` has no suggestions, though `Wolf07` is free.
+- **Should a saved snapshot record its version of Unicode?** It doesn't, and folding uses the toolchain's tables, now 17.0. With later ones, a saved name that has a newly assigned character could fold another way and seem free, until the snapshot is built again from the names.
 - **Is there one set for each stem?** We keep one for each stem and length of ending, and each takes its own smallest form. With just one, a single `Wolf19840212` would keep all of Wolf's short endings out of a bitmap.
 
 ## Rules that must always hold
@@ -23,4 +27,4 @@
 - Only ASCII digits at the end of a typed name are varied. Other digits, such as `７`, stay, and the number goes after them.
 - Only the last 18 digits of an ending are varied.
 - If the typed ending is too long, suggestions start from the closest number that fits, with as much of its padding as fits.
-- Greek Η, Ν and Υ count as H, N and Y, but η, ν and υ count as n, v and u. So case matters for those three letters.
+- Marks that aren't accents, such as Arabic and Thai vowels, count. The order that they were typed in doesn't, where Unicode says that it looks the same.

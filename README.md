@@ -27,12 +27,12 @@ fn main() {
 | `suggest(name, count = 5)` | Returns the closest free names, spelled as the player typed them but for the number. |
 | `to_bytes()`, `Snapshot.from_bytes(bytes)` | Save and load it. Loading fails on damaged bytes. saving.stet has the format, which is at version 3. Versions 1 and 2 still load, more slowly, so save them again. |
 
-A snapshot doesn't know of later sign-ups, and suggesting a name doesn't hold it. So whatever registers a name still has to refuse a duplicate. The package doesn't limit which characters a name may have.
+A snapshot doesn't know of later sign-ups, and suggesting a name doesn't hold it. So whatever registers a name still has to refuse a duplicate. The package doesn't limit which characters a name may have. So refuse those that change the direction of text, such as U+202E, which makes `nimdA` show as `Admin`.
 
 demo/main.stet is a small sign-up screen: `stet build demo/main.stet -o tmp/demo && tmp/demo Wolf42`.
 
 ## Which names are the same
-- Case, accents, spaces and invisible characters are ignored, and so are styles such as `Ｗｏｌｆ` and `𝓦𝓸𝓵𝓯`.
+- Case, accents, spaces and invisible characters are ignored, and so are styles such as `Ｗｏｌｆ`, `𝓦𝓸𝓵𝓯` and `🅦🅞🅛🅕❼`. But case counts for Greek Η, Ν and Υ, so `ΕΛΕΝΗ` and `Ελένη` are two names.
 - `o` is `0`, and `i`, `l` and `|` are `1`. `m` is `rn`, and `w` is `vv`.
 - Common Cyrillic, Greek and other letters that look Latin count as Latin. The list is in core/folding.stet, and is shorter than Unicode's list of confusables.
 - Leading zeros count, so `Bond7`, `Bond07` and `Bond007` are three names.
@@ -44,7 +44,7 @@ demo/main.stet is a small sign-up screen: `stet build demo/main.stet -o tmp/demo
 - The stem is never shortened. If the rules leave too few endings, the list is short or empty.
 
 ## How it works
-A folded name is split into a stem and an ending. The stems are sorted, and stored in blocks of 16 with their shared beginnings removed. A stem's endings of each length become runs, a sparse list or a bitmap, whichever is smallest. A search reads the taken and the barred endings 56 at a time, and jumps to the next gap in those bytes directly.
+A folded name is split into a stem and an ending. The stems are sorted, and stored in blocks of 16 with their shared beginnings removed. A stem's endings of each length become runs, a sparse list or a bitmap, whichever is smallest. A search reads the taken and the barred endings 56 at a time, and jumps to the next gap in those bytes directly. A barred number of only 0s and 1s can leave it many gaps to stop at, and then suggestions for a stem with three million endings take up to 20 ms.
 
 The rest is for speed:
 - A plain name, of up to 32 ASCII characters, is folded and split at once with vector code (core/plain_names.stet). Any other takes a slower path.
@@ -74,14 +74,14 @@ These hold for every snapshot, whether it was built or loaded, and for every nam
 
 - **`check` gives the right verdict.** It says `:too_long`, `:blank` or `:barred` exactly when that's the first to apply. Otherwise it says `:free` exactly when the name isn't held, and `:reserved` for a held name exactly when the table of reserved names has it too.
 - **A suggestion can be had.** It fits the length limit, and `check` calls it free. So it isn't held, and has no barred number.
-- **The suggestions are the closest.** Each is the typed stem, and then a number with the typed padding. A bare stem that's free comes first. They're in order, with none repeated and no free one skipped, and the list is short only if no other ending of up to 18 digits is free.
+- **The suggestions are the closest.** Each is the typed stem, and then a number with the typed padding. A bare stem that's free comes first. They're in order, with none repeated and no free one skipped, and the list is short only if no other such name is free. Those have up to 18 digits, and count from 1 if no ending was typed. So `Wolf` can have no suggestions while `Wolf0` or `Wolf07` is free.
 - **A lookalike isn't free.** If `check` calls a name taken or reserved, it calls nothing free that folds the same.
 - **A name keeps its leading zeros.** It's looked up by its stem and by its ending's length and value, which together give the folded name back. So holding `Bond07` doesn't hold `Bond7`.
 
 promises.stet words the verdicts and the suggestions in full, and harms.stet claims separately what must never happen to a player. The proofs cover the code that runs, with all its shortcuts: the vector code for plain names, the matcher of barred numbers, each form of set, the table's search, and the index's hash table, filters and lists of free endings. Their longer steps are in proofs/ and core/proofs/.
 
 ### Where the proofs stop
-- **They start from what the tables hold.** That the builder puts in just the names that were added is only tested, and so is that saving, loading and upgrading keep them. So "a name that I added as taken is never offered" is proved only from the table onwards.
+- **They start from what the tables hold.** That the builder puts in just the names that were added is only tested, and so is that saving, loading and upgrading keep them, and that a snapshot has the rules that its builder was given. So "a name that I added as taken is never offered" is proved only from the table onwards.
 - **What a table's bytes hold is defined by the code that reads one entry and one set's header** (`entry_at` in core/stems.stet, and `first_in` in core/sets.stet). That these read what the writers wrote is only tested.
 - **Turning other scripts, accents and styles into ASCII is only tested.** The proofs take over from that ASCII, and cover how its case and its lookalikes fold.
 - **They're about calls that return.** That `check` and `suggest` never panic or loop forever is only tested.
@@ -91,6 +91,6 @@ A snapshot's checksum is checked each time that it's loaded. The structure of it
 
 ### Tested
 - From adding names to the answers, the package is compared with a plain model that tries every ending (tests/model.stet): in small crowded worlds, on names in several scripts, and with millions of names (test/). slow/large_game.stet does that for the benchmark's ten million, and takes over a minute: `stet build slow/large_game.stet -o tmp/large_game && tmp/large_game`.
-- Those worlds, and the benchmark's game, are also written in version 1 of the format (tests/version_1.stet), loaded, and compared again. tests/saved/ has a file that each version really saved.
-- Every Unicode character's folding is compared with a plain version's (test/characters.stet).
+- Those worlds, and the benchmark's game, are also written in version 1 of the format (tests/version_1.stet), loaded, and compared again. So are worlds whose lookalikes the older versions kept apart. tests/saved/ has a file that each version really saved.
+- Every Unicode character's folding is compared with a plain version's (test/characters.stet). That shares the package's list of lookalikes, so core/folding.tests separately tries whole alphabets of styles, and invisible characters among all of Unicode's marks.
 - The builder is given stems whose hashes collide, stems that differ in one letter, and very large piles and sets. Each form of set is compared with counting one by one.

@@ -131,7 +131,8 @@ inline fn Snapshot.look_up(self, stem: Stem, ending: Ending, is_allowed: Bool) -
 }
 
 // Returns up to `count` free names that differ from this one only in their number, closest first.
-// If the name itself is free, it comes first. There are fewer only if the rules leave no more.
+// If the name itself is free, it comes first. There are fewer only if no more are free with the
+// typed padding. A name with no number counts up from 1.
 pub simd fn Snapshot.suggest(self, name: Str, count: Size = 5) -> List<Text> {
   claim @are_suggestions(result, Wish(unicode.trim(name), @rules.max_length), count)
 
