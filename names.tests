@@ -46,6 +46,18 @@ test "white letters and digits on black are just another style" {
   expect snapshot.suggest("Wolf❻9", 1) == ["Wolf❻10"]
 }
 
+// The cases of disguises share these names.
+fn guarded_snapshot(more: [Str] = []) -> Snapshot {
+  snapshot_of(["Wolf7", "कमल", "Ελένη"] + more, ["Admin", "Админ"], max_length: 16, barred: [69])
+}
+
+test "a name that changes the direction of its text is refused, and has no suggestions" {
+  snapshot = guarded_snapshot()
+  name = each("\u{202e}nimdA", "Wolf\u{202e}96", "Wolf\u{200f}9\u{200f}6", "Wolf69\u{2066}")
+  expect snapshot.check(name) != :free
+  expect snapshot.suggest(name).is_empty()
+}
+
 test "leading zeros make a different name" {
   names = ["Bond", "Bond0", "Bond00", "Bond7", "Bond07", "Bond007", "Bond0000000000000000007"]
   taken = names[each(0..7)]
