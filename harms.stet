@@ -55,3 +55,28 @@ pub proof fn free_names_show_no_barred_number(
     barred.shown_number_bars(snapshot.rules.barred, name, number, at)
   }
 }
+
+// A name with one of Unicode's twelve direction controls is never called free, and never offered.
+pub proof fn direction_controls_are_refused(
+  snapshot: Snapshot,
+  name: Str,
+  wanted: Str,
+  count: Size,
+) {
+  require name.contains("\u{61c}")
+    or name.contains("\u{200e}")
+    or name.contains("\u{200f}")
+    or name.contains("\u{202a}")
+    or name.contains("\u{202b}")
+    or name.contains("\u{202c}")
+    or name.contains("\u{202d}")
+    or name.contains("\u{202e}")
+    or name.contains("\u{2066}")
+    or name.contains("\u{2067}")
+    or name.contains("\u{2068}")
+    or name.contains("\u{2069}")
+  claim if snapshot.check(name) returns verdict { verdict != :free }
+  claim if snapshot.suggest(wanted, count) returns names { not names.has(name) }
+
+  suggestions_can_be_had(snapshot, wanted, count)
+}
