@@ -5,7 +5,6 @@
 - **Does reserving `Admin` reserve `Admin1`?** We say no, since the spec speaks of matching a reserved name. So `Admin1` can be suggested unless it's reserved too.
 - **Which letters are lookalikes?** The spec has no list. Ours is in README.md. It leaves out leetspeak, such as 3 for e and 5 for s. It also leaves out flag letters (`🇦`), Cyrillic `п`, Lisu (`ꓮꓓꓟꓲꓠ`), decorating marks (`A҉d҉m҉i҉n҉`) and other scripts' digits, so those get past a reserved `Admin`, and `Wolf٦٩` gets past a barred 69.
 - **Should case count in Greek?** It does for three letters: Η, Ν and Υ count as H, N and Y, but η, ν and υ count as n, v and u. So `ΕΛΕΝΗ` is free when `Ελένη` is taken. Ignoring their case would let one of each pair pass for its Latin twin.
-- **Should a name that changes the direction of its text be refused?** We ignore such characters as invisible, and leave refusing them to the caller. So U+202E and then `nimdA` is free though it shows as `Admin`, and `Wolf`, U+202E and `96` can be suggested though it shows a barred 69.
 - **Should a short list be filled with endings of another padding, or with 0?** We say no. So with a limit of 6 and `Wolf` to `Wolf99` taken, `Wolf` has no suggestions, though `Wolf07` is free.
 - **Should a saved snapshot record its version of Unicode?** It doesn't, and folding uses the toolchain's tables, now 17.0. With later ones, a saved name that has a newly assigned character could fold another way and seem free, until the snapshot is built again from the names.
 - **Is there one set for each stem?** We keep one for each stem and length of ending, and each takes its own smallest form. With just one, a single `Wolf19840212` would keep all of Wolf's short endings out of a bitmap.
@@ -17,6 +16,7 @@
 4. I'm never offered a name with a barred number in it.
 5. I'm offered the closest free endings, with none skipped and none repeated.
 6. A saved snapshot gives the same answers once it's loaded, even if an earlier version saved it, and a damaged one is refused.
+7. A name with a direction control in it is never called free, and never offered.
 
 ## Other rules
 - The length limit counts Unicode code points as they were typed, before folding.

@@ -23,11 +23,13 @@ fn main() {
 | `Builder(rules)` | Starts a snapshot, with a length limit in characters and the barred numbers. |
 | `add_taken(name)`, `add_reserved(name)` | Add a name, in any order. Any text will do. |
 | `finish()` | Returns the snapshot, which never changes. |
-| `check(name)` | Returns the first that applies of `:too_long`, `:blank`, `:barred`, `:reserved`, `:taken` and `:free`. |
+| `check(name)` | Returns the first that applies of `:too_long`, `:blank`, `:misleading`, `:barred`, `:reserved`, `:taken` and `:free`. |
 | `suggest(name, count = 5)` | Returns the closest free names, spelled as the player typed them but for the number. |
 | `to_bytes()`, `Snapshot.from_bytes(bytes)` | Save and load it. Loading fails on damaged bytes. saving.stet has the format, which is at version 3. Versions 1 and 2 still load, more slowly, so save them again. |
 
-A snapshot doesn't know of later sign-ups, and suggesting a name doesn't hold it. So whatever registers a name still has to refuse a duplicate. The package doesn't limit which characters a name may have. So refuse those that change the direction of text, such as U+202E, which makes `nimdA` show as `Admin`.
+A snapshot doesn't know of later sign-ups, and suggesting a name doesn't hold it. So whatever registers a name still has to refuse a duplicate.
+
+A name is `:misleading`, and has no suggestions, if it has one of Unicode's twelve direction controls: U+061C, U+200E, U+200F, U+202A to U+202E, or U+2066 to U+2069. U+202E, for one, makes `nimdA` show as `Admin`. In a name that's added as taken or reserved, they're ignored. The package refuses no other characters.
 
 demo/main.stet is a small sign-up screen: `stet build demo/main.stet -o tmp/demo && tmp/demo Wolf42`.
 
@@ -72,9 +74,10 @@ bench/unusual.stet times tiny snapshots, full stems, other scripts and long name
 ### Proved
 These hold for every snapshot, whether it was built or loaded, and for every name. In them, a name is *held* if the snapshot's table has what it folds to.
 
-- **`check` gives the right verdict.** It says `:too_long`, `:blank` or `:barred` exactly when that's the first to apply. Otherwise it says `:free` exactly when the name isn't held, and `:reserved` for a held name exactly when the table of reserved names has it too.
+- **`check` gives the right verdict.** It says `:too_long`, `:blank`, `:misleading` or `:barred` exactly when that's the first to apply. Otherwise it says `:free` exactly when the name isn't held, and `:reserved` for a held name exactly when the table of reserved names has it too.
 - **A suggestion can be had.** It fits the length limit, and `check` calls it free. So it isn't held, and has no barred number.
 - **The suggestions are the closest.** Each is the typed stem, and then a number with the typed padding. A bare stem that's free comes first. They're in order, with none repeated and no free one skipped, and the list is short only if no other such name is free. Those have up to 18 digits, and count from 1 if no ending was typed. So `Wolf` can have no suggestions while `Wolf0` or `Wolf07` is free.
+- **A name with a direction control is never called free, and never offered.**
 - **A lookalike isn't free.** If `check` calls a name taken or reserved, it calls nothing free that folds the same.
 - **A name keeps its leading zeros.** It's looked up by its stem and by its ending's length and value, which together give the folded name back. So holding `Bond07` doesn't hold `Bond7`.
 

@@ -78,5 +78,14 @@ pub proof fn direction_controls_are_refused(
   claim if snapshot.check(name) returns verdict { verdict != :free }
   claim if snapshot.suggest(wanted, count) returns names { not names.has(name) }
 
-  suggestions_can_be_had(snapshot, wanted, count)
+  prove has_direction_control(name)
+
+  if snapshot.suggest(wanted, count) returns names {
+    suggestions_are_free(
+      snapshot,
+      names,
+      Wish(unicode.trim(wanted), snapshot.rules.max_length),
+      count,
+    )
+  }
 }

@@ -13,6 +13,7 @@ import unicode
 import ./core/barred { Matcher, State, has_barred }
 import ./core/collecting { Collector }
 import ./core/contents { has_folded, has_name, has_sound_sets }
+import ./core/directions { has_direction_control, is_misleading }
 import ./core/endings { Ending, digits_of, is_ending_of }
 import ./core/folding { fold, fold_of, latin_of, visible_part }
 import ./core/goals { Goal }
@@ -36,7 +37,8 @@ pub data Rules {
 }
 
 // Whether a name can be had. If there are several reasons why not, it's the first that's listed.
-pub type Verdict = too_long | blank | barred | reserved | taken | free
+// A misleading name has a character that changes the direction of text, such as U+202E.
+pub type Verdict = too_long | blank | misleading | barred | reserved | taken | free
 
 pub type Builder { rules: Rules, unavailable: Collector, reserved: Collector }
 
@@ -105,6 +107,7 @@ simd fn Snapshot.check_any(self, name: Str) -> Verdict {
   folded = fold(name)
   proof any_name_is_read(self, latin_of(name))
   if folded.is_empty() { return :blank }
+  if is_misleading(name) { return :misleading }
   is_allowed = not @barred().finds_in(folded)
   if not is_allowed and @barred().scan(name) is none { return :barred }
   (stem, ending) = endings.split(folded)
@@ -132,7 +135,7 @@ inline fn Snapshot.look_up(self, stem: Stem, ending: Ending, is_allowed: Bool) -
 
 // Returns up to `count` free names that differ from this one only in their number, closest first.
 // If the name itself is free, it comes first. There are fewer only if no more are free with the
-// typed padding. A name with no number counts up from 1.
+// typed padding. A name with no number counts up from 1, and a misleading one has none.
 pub simd fn Snapshot.suggest(self, name: Str, count: Size = 5) -> List<Text> {
   claim @are_suggestions(result, Wish(unicode.trim(name), @rules.max_length), count)
 
@@ -154,6 +157,11 @@ simd fn Snapshot.suggest_any(self, name: Str, count: Size) -> List<Text> {
   // A phone's keyboard often adds a space, which mustn't hide the ending before it.
   trimmed = unicode.trim(name)
   wish = Wish(trimmed, @rules.max_length)
+  if is_misleading(wish.stem) {
+    proof misleading_stem_has_no_suggestions(self, wish, count)
+    return []
+  }
+
   folded = fold(wish.stem)
   if folded.is_empty() and wish.number is none { return [] }
   (stem, letters) = endings.split(folded)

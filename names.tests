@@ -54,8 +54,22 @@ fn guarded_snapshot(more: [Str] = []) -> Snapshot {
 test "a name that changes the direction of its text is refused, and has no suggestions" {
   snapshot = guarded_snapshot()
   name = each("\u{202e}nimdA", "Wolf\u{202e}96", "Wolf\u{200f}9\u{200f}6", "Wolf69\u{2066}")
-  expect snapshot.check(name) != :free
+  expect snapshot.check(name) == :misleading
   expect snapshot.suggest(name).is_empty()
+}
+
+test "a name is too long or blank before it's misleading" {
+  snapshot = guarded_snapshot()
+  long = "\u{202e}" + "a".repeat(16)
+  expect snapshot.check("\u{202e}") == :blank and snapshot.check(long) == :too_long
+  expect snapshot.suggest(each("\u{202e}", long, "\u{202e}7", " x1234567890123456\u{61c} "))
+    .is_empty()
+}
+
+test "a direction control is ignored in a name that's added" {
+  snapshot = guarded_snapshot(["Fox\u{200e}3"])
+  expect snapshot.check("Fox3") == :taken and snapshot.suggest("Fox3", 2) == ["Fox4", "Fox2"]
+  expect snapshot_of([], reserved: ["\u{2067}Mod\u{2069}"]).check("Mod") == :reserved
 }
 
 test "leading zeros make a different name" {

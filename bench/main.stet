@@ -27,7 +27,7 @@ fn main() {
   snapshot = Snapshot.from_bytes(bytes)
   log_lap("load", edit lap)
 
-  var verdicts = [0; 6]
+  var verdicts = [0; 7]
   for name in checked { verdicts[Int(snapshot.check(name))] += 1 }
   log_lap("check", edit lap)
 

@@ -97,7 +97,8 @@ proof fn plain_name_is_read(snapshot: Snapshot, name: [u8], plain: PlainName) {
   }
 }
 
-// Whether a search's goal has been worked out right from its wish, which isn't blank or barred.
+// Whether a search's goal has been worked out right from its wish, which isn't blank,
+// misleading or barred.
 spec fn is_goal_in(snapshot: Snapshot, goal: Goal) -> Bool {
   latin = latin_of(goal.wish.stem)
   goal.table == snapshot.unavailable.table
@@ -105,6 +106,7 @@ spec fn is_goal_in(snapshot: Snapshot, goal: Goal) -> Bool {
     and fold_of(latin) == goal.stem + goal.letters.text()
     and is_ending_of(fold_of(latin), goal.letters)
     and (fold_of(latin).size > 0 or goal.wish.number is not none)
+    and not has_direction_control(goal.wish.stem)
     and not goal.barred.flags(visible_part(latin))
     and goal.state == goal.barred.state_of(visible_part(latin))
 }
@@ -133,6 +135,7 @@ proof fn number_is_free_alike(snapshot: Snapshot, goal: Goal, number: Int) {
   (latin, width) = (latin_of(goal.wish.stem), goal.wish.width_of(number))
   digits = digits_of(number, width)
   goal.width_is_allowed(number)
+  directions.digits_add_no_control(goal.wish.stem, digits)
   folding.digits_latinize_apart(goal.wish.stem, digits)
   folding.digits_fold_apart(latin, digits)
   endings.a_name_is_its_parts(fold_of(latin), goal.letters)
@@ -153,6 +156,17 @@ proof fn barred_stem_has_no_suggestions(snapshot: Snapshot, wish: Wish, count: I
     folding.digits_latinize_apart(wish.stem, digits)
     folding.digits_fold_apart(latin, digits)
     barred.barred_start_bars(snapshot.rules.barred, visible_part(latin), digits)
+  }
+
+  prove snapshot.are_closest([], wish, count)
+}
+
+proof fn misleading_stem_has_no_suggestions(snapshot: Snapshot, wish: Wish, count: Int) {
+  require has_direction_control(wish.stem), count >= 0
+  claim snapshot.are_suggestions([], wish, count)
+
+  prove every number: Int { not snapshot.can_offer(wish, number) } by {
+    directions.digits_add_no_control(wish.stem, digits_of(number, wish.width_of(number)))
   }
 
   prove snapshot.are_closest([], wish, count)

@@ -205,6 +205,7 @@ fn name_near(edit rng: Rng, places: [Place]) -> Text {
     1 => name.replace("M", "rn").replace("W", "vv")
     2 => name.replace("rn", "m").replace("vv", "w").replace("a", "á")
     3 => place.stem
+    4 => name.replace_first("a", "a\u{61c}").replace_first("1", "\u{202e}1")
     else => name
   }
 }

@@ -24,6 +24,7 @@ pub fn Model.check(self, name: Str) -> Verdict {
   if name.char_count() > @rules.max_length { return :too_long }
   look = look_of(name)
   if look.is_empty() { return :blank }
+  if name.chars.any(is_direction_control) { return :misleading }
   if @rules.barred.any(number => uses_number(name, "{number}")) { return :barred }
   if @reserved.has(look) { return :reserved }
   if @taken.has(look) { :taken } else { :free }
@@ -37,7 +38,7 @@ pub fn Model.suggest(
   max_tries: Size = Size.largest(),
 ) -> List<Text> {
   name = unicode.trim(untrimmed)
-  if look_of(name).is_empty() { return [] }
+  if look_of(name).is_empty() or name.chars.any(is_direction_control) { return [] }
   number_start = name.trim_end_chars(digits).size
   stem = name[..max(number_start, name.size - 18)]
   typed = name[stem.size..]
@@ -61,6 +62,10 @@ pub fn Model.suggest(
 
   found.truncate(count)
   found
+}
+
+fn is_direction_control(char: Char) -> Bool {
+  Int(char) is 0x61c | 0x200e | 0x200f | 0x202a..=0x202e | 0x2066..=0x2069
 }
 
 fn look_of(name: Str) -> Text { with_strokes(as_seen(name)) }

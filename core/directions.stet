@@ -1,0 +1,48 @@
+// Finds Unicode's direction controls, which make a name show in another order than it was typed in.
+// Folding drops them as invisible, so this looks at the name as it was typed.
+
+pub spec fn has_direction_control(name: [u8]) -> Bool {
+  any at in 0..name.size { is_control_at(name, at) }
+}
+
+spec fn is_control_at(name: [u8], at: Int) -> Bool {
+  appears_at(name, "\u{61c}", at)
+    or appears_at(name, "\u{200e}", at)
+    or appears_at(name, "\u{200f}", at)
+    or appears_at(name, "\u{202a}", at)
+    or appears_at(name, "\u{202b}", at)
+    or appears_at(name, "\u{202c}", at)
+    or appears_at(name, "\u{202d}", at)
+    or appears_at(name, "\u{202e}", at)
+    or appears_at(name, "\u{2066}", at)
+    or appears_at(name, "\u{2067}", at)
+    or appears_at(name, "\u{2068}", at)
+    or appears_at(name, "\u{2069}", at)
+}
+
+pub fn is_misleading(name: [u8]) -> Bool {
+  claim result == has_direction_control(name)
+
+  if name.is_ascii() { return false }
+  for at in 0..name.size {
+    invariant every earlier in 0..at { not is_control_at(name, earlier) }
+
+    if name[at..] is [0xd8, 0x9c, ..]
+        | [0xe2, 0x80, 0x8e | 0x8f | 0xaa..=0xae, ..]
+        | [0xe2, 0x81, 0xa6..=0xa9, ..] {
+      return true
+    }
+  }
+
+  false
+}
+
+// So a search only has to look at the stem.
+pub proof fn digits_add_no_control(stem: [u8], digits: [u8]) {
+  require every byte in digits { byte.is_digit() }
+  claim has_direction_control(stem + digits) == has_direction_control(stem)
+
+  prove every at in 0..stem.size + digits.size {
+    is_control_at(stem + digits, at) == is_control_at(stem, at)
+  }
+}
