@@ -73,6 +73,11 @@ fn look_of(name: Str) -> Text { with_strokes(as_seen(name)) }
 // What version 1 of the format folded a name to.
 pub fn old_look_of(name: Str) -> Text { with_strokes(latinize_as_of_old(name)) }
 
+// What version 3 did, which joins the strokes again.
+pub fn version_3_look_of(name: Str) -> Text {
+  with_strokes(latinize(name)).replace("rn", "m").replace("vv", "w")
+}
+
 fn with_strokes(seen: Str) -> Text { with_digits(seen).replace("m", "rn").replace("w", "vv") }
 
 fn as_seen(name: Str) -> Text {

@@ -5,6 +5,7 @@ import names { Builder, Snapshot }
 import ./model { Model }
 import ./saved/sample
 import ./version_1
+import ./version_3
 
 const version_1_file: [u8] = embed "saved/version_1.bin"
 const version_2_file: [u8] = embed "saved/version_2.bin"
@@ -40,6 +41,10 @@ test "the same names still give version 3's file" {
 
 test "the tests' own writer of version 1 gives that version's file" {
   expect version_1.save(sample_model()) == version_1_file
+}
+
+test "the tests' own writer of version 3 gives that version's file" {
+  expect version_3.save_names(sample.rules, sample.taken(), sample.reserved()) == version_3_file
 }
 
 test "a file of version 1 that's cut short or changed anywhere is refused" {

@@ -8,7 +8,7 @@ import names { Rules }
 
 import ./model { Model, old_look_of }
 
-data Name { stem: List<u8>, digits: Int, number: Int }
+pub data Name { stem: List<u8>, digits: Int, number: Int }
 data Run { first: Int, last: Int }
 
 pub fn save(model: Model) -> List<u8> { save_looks(model.rules, model.taken, model.reserved) }
@@ -23,15 +23,10 @@ pub fn save_names(rules: Rules, taken: [Text], reserved: [Text]) -> List<u8> {
 }
 
 fn save_looks(rules: Rules, taken: Set<Text>, reserved: Set<Text>) -> List<u8> {
-  var out = concat(["NAMS", [1]])
-  leb128.put(edit out, u64(rules.max_length))
-  leb128.put(edit out, u64(rules.barred.size))
-  for number in rules.barred { leb128.put(edit out, u64(number)) }
-
-  // Letters could spell the other barred numbers.
-  barred = rules.barred.map(n => "{n}").filter(n => n.bytes.any(digit => digit > '1'))
+  var out = header_of(1, rules)
+  barred = surely_barred(rules)
   for looks in [taken.union(reserved), reserved] {
-    table = table_of(looks, barred)
+    table = section_of(sorted_names(looks, barred), barred)
     leb128.put(edit out, u64(table.size))
     out.extend(table)
   }
@@ -39,10 +34,26 @@ fn save_looks(rules: Rules, taken: Set<Text>, reserved: Set<Text>) -> List<u8> {
   concat([out, crc.crc32c(0, out).le_bytes()])
 }
 
-fn table_of(looks: Set<Text>, barred: [Text]) -> List<u8> {
+pub fn header_of(version: u8, rules: Rules) -> List<u8> {
+  var out = concat(["NAMS", [version]])
+  leb128.put(edit out, u64(rules.max_length))
+  leb128.put(edit out, u64(rules.barred.size))
+  for number in rules.barred { leb128.put(edit out, u64(number)) }
+  out
+}
+
+// Letters could spell the other barred numbers.
+pub fn surely_barred(rules: Rules) -> List<Text> {
+  rules.barred.map(n => "{n}").filter(n => n.bytes.any(digit => digit > '1'))
+}
+
+pub fn sorted_names(looks: Set<Text>, barred: [Text]) -> List<Name> {
   var names = looks.map(split).filter(name => not is_barred(name.digits, name.number, barred))
   names.sort_by(name => (name.stem[..], name.digits, name.number))
+  names
+}
 
+pub fn section_of(names: [Name], barred: [Text]) -> List<u8> {
   var out = List<u8>(), previous = List<u8>()
   for at, of_stem in names.chunks_by(name => name.stem[..]) {
     stem = of_stem[0].stem

@@ -1,0 +1,25 @@
+// Folds and saves names as version 3 of the package did, and calls nothing of the real code's.
+// saved.tests compares it with a file that version 3 itself saved.
+
+import crc
+import leb128
+import names { Rules }
+
+import ./model { version_3_look_of }
+import ./version_1 { header_of, section_of, sorted_names, surely_barred }
+
+pub fn save_names(rules: Rules, taken: [Text], reserved: [Text]) -> List<u8> {
+  var out = header_of(3, rules)
+  barred = surely_barred(rules)
+  for typed in [taken + reserved, copy reserved] {
+    sections = sorted_names(Set.of(typed.map(name => version_3_look_of(name))), barred)
+      .chunks_by(name => name.stem.first_items(2))
+      .map(section => section_of(section, barred))
+
+    leb128.put(edit out, u64(sections.size))
+    for section in sections { leb128.put(edit out, u64(section.size)) }
+    for section in sections { out.extend(section) }
+  }
+
+  concat([out, crc.crc32c(0, out).le_bytes()])
+}
