@@ -72,6 +72,14 @@ test "a direction control is ignored in a name that's added" {
   expect snapshot_of([], reserved: ["\u{2067}Mod\u{2069}"]).check("Mod") == :reserved
 }
 
+test "a decorating mark doesn't make a new name, but a script's own vowel does" {
+  snapshot = guarded_snapshot()
+  name = each("A҉d҉m҉i҉n҉", "Ад҉мин", "Admin\u{e31}", "Admin\u{200b}\u{652}")
+  expect snapshot.check(name) == :reserved and not snapshot.suggest(name).has(name)
+  expect snapshot.check("Wolf6\u{0489}9") == :barred
+  expect snapshot.check("कमला") == :free
+}
+
 test "leading zeros make a different name" {
   names = ["Bond", "Bond0", "Bond00", "Bond7", "Bond07", "Bond007", "Bond0000000000000000007"]
   taken = names[each(0..7)]
