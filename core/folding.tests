@@ -1,5 +1,7 @@
 import random
 
+import /tests/properties { chars_with }
+
 expect fold("Dragon_42") == "drag0n_42".bytes
 expect fold("Willow") == "w1110w".bytes
 expect fold("Max Power") == "maxp0wer".bytes
@@ -86,19 +88,6 @@ test "joining pairs makes the same names alike as splitting m and w does" (strok
   expect fold(name).replace("m", "rn").replace("w", "vv") == split.bytes
 }
 
-// These come from Unicode's tables, and not from the package's lists.
-fn chars_with(property: Str) -> List<Char> {
-  ranges = unicode.property_ranges(property) else panic("it's one of Unicode's properties")
-  var chars = List<Char>()
-  for range in ranges.chunks(2) {
-    for code in range[0]..=range[1] {
-      chars.push(Char.of(u32(code)) else panic("it's a character"))
-    }
-  }
-
-  chars
-}
-
 test "spaces, accents and invisible characters are ignored wherever they are" (seed: u64) {
   var rng = random.new(seed)
   accents: List<Char> = ['\u{301}', '\u{323}', '\u{345}', '\u{1abe}', '\u{20dd}', '\u{20e3}']
@@ -152,5 +141,20 @@ test "no style of capitals in Unicode is left as it is" {
       folded = try fold("{char}").utf8()
       expect folded.chars.all(plain => Int(plain) < 128 or unicode.script(plain) is not :common)
     }
+  }
+}
+
+test "a mark that isn't an accent counts on any other character, and on none" {
+  for mark in ["\u{5b0}", "\u{652}", "\u{93e}", "\u{e31}", "\u{a670}"] {
+    for before in ["", " ", "क", "aд", "aд\u{200b}", "aд҉", "aक\u{93c}", "þ"] {
+      expect fold("{before}{mark}x") != fold("{before}x")
+    }
+  }
+}
+
+test "U+0483 to U+0489 are accents wherever they stand" {
+  for code in 0x483..=0x489 {
+    mark = try Char.of(u32(code))
+    expect fold("{mark}д{mark}狼{mark}क\u{93c}{mark}") == fold("д狼क\u{93c}")
   }
 }

@@ -1,0 +1,101 @@
+// Disguises names in every way that mustn't make a new one, and expects the plain name's verdict.
+// The disguises come from Unicode's tables and from the README, and not from the package's lists.
+
+import names { BarredNumber, Builder, Rules, Snapshot }
+import random { Rng }
+
+import ./properties { chars_with }
+import ./version_1
+import ./version_3
+
+const marks: List<Char> = chars_with("M")
+const ignored: List<Text> = [" ", "\u{a0}", "\u{200b}", "\u{34f}", "\u{301}", "\u{488}"]
+
+// The other ways to write each letter and digit.
+const lookalikes: Map<Char, List<Char>> = all_lookalikes()
+
+fn all_lookalikes() -> Map<Char, List<Char>> {
+  var others = Map<Char, List<Char>>()
+  for (plain, disguised) in [("aenowx69", "аéñøｗ×❻９")] {
+    for at, char in disguised.char_list() { others.get_or_insert(Char(plain[at]), []).push(char) }
+  }
+
+  others
+}
+
+fn pick<T: Copy>(edit rng: Rng, choices: [T]) -> T { choices[rng.below(choices.size)] }
+
+fn disguise(edit rng: Rng, name: Str) -> Text {
+  chance = pick(edit rng, [0.0, 0.2, 0.7])
+  var disguised = ""
+  for char in name.chars {
+    if lookalikes.get(char.lower_ascii()) is some(others) and rng.chance(chance) {
+      disguised.push_char(pick(edit rng, others))
+    } else {
+      disguised.push_char(char)
+    }
+
+    while rng.chance(chance / 2.0) {
+      if rng.chance(0.3) { disguised.add(pick(edit rng, ignored)) }
+      disguised.push_char(if Int(char) < 128 { pick(edit rng, marks) } else { '\u{489}' })
+    }
+  }
+
+  disguised
+}
+
+// Some of these join, some fold to digits, and some put a stem's digits beyond an ending's 18.
+const pieces: List<Text> = [
+  "r", "n", "m", "v", "w", "o", "I", "x", "Ace", "6", "9", "0", "_", "Д", "狼", "1234567012345",
+]
+
+fn plain_name(edit rng: Rng, stems: [Text]) -> Text {
+  stem = pick(edit rng, stems)
+  if rng.chance(0.1) { stem } else { stem + (55 + rng.below(60)).zero_pad(rng.below(4)) }
+}
+
+fn snapshot_of(rules: Rules, taken: [Text], reserved: [Text]) -> Snapshot {
+  var builder = Builder(rules)
+  for name in taken { builder.add_taken(name) }
+  for name in reserved { builder.add_reserved(name) }
+  builder.finish()
+}
+
+test "a disguise changes no verdict, whichever version saved the snapshot" (seed: u64) {
+  set_time_limit(120s)
+  var rng = random.new(seed)
+  barred: List<BarredNumber> =
+    List.filled_by(rng.below(4), _ => pick(edit rng, [69, 7, 101, 60, 96]))
+  rules = Rules { max_length: 1000, barred }
+  stems = List.filled_by(3, _ => List.filled_by(rng.below(4), _ => pick(edit rng, pieces)).join(""))
+  taken = List.filled_by(rng.below(200), _ => plain_name(edit rng, stems))
+  reserved = List.filled_by(rng.below(20), _ => plain_name(edit rng, stems))
+  plain = snapshot_of(rules, taken, reserved)
+
+  disguised_taken = taken.map(name => disguise(edit rng, name))
+  disguised_reserved = reserved.map(name => disguise(edit rng, name))
+  snapshots = [
+    snapshot_of(rules, disguised_taken, disguised_reserved),
+    Snapshot.from_bytes(version_1.save_names(rules, disguised_taken, disguised_reserved)),
+    Snapshot.from_bytes(version_3.save_names(rules, disguised_taken, disguised_reserved)),
+  ]
+
+  for snapshot in snapshots {
+    for name in taken + reserved + List.filled_by(50, _ => plain_name(edit rng, stems)) {
+      expect snapshot.check(disguise(edit rng, name)) == plain.check(name)
+    }
+
+    for name in List.filled_by(5, _ => plain_name(edit rng, stems)) {
+      expect snapshot.suggest(name) == plain.suggest(name)
+    }
+  }
+}
+
+test "no mark in Unicode frees a name" {
+  snapshot = snapshot_of(Rules { max_length: 16, barred: [69] }, ["Wolf7"], ["Admin"])
+  for mark in marks {
+    expect snapshot.check("A{mark}dmin") == :reserved
+    expect snapshot.check("Wolf7{mark}") == :taken
+    expect snapshot.check("Wolf6{mark}9") == :barred
+  }
+}
