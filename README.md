@@ -25,7 +25,7 @@ fn main() {
 | `finish()` | Returns the snapshot, which never changes. |
 | `check(name)` | Returns the first that applies of `:too_long`, `:blank`, `:misleading`, `:barred`, `:reserved`, `:taken` and `:free`. |
 | `suggest(name, count = 5)` | Returns the closest free names, spelled as the player typed them but for the number. |
-| `to_bytes()`, `Snapshot.from_bytes(bytes)` | Save and load it. Loading fails on damaged bytes. saving.stet has the format, which is at version 3. Versions 1 and 2 still load, more slowly, so save them again. |
+| `to_bytes()`, `Snapshot.from_bytes(bytes)` | Save and load it. Loading fails on damaged bytes. saving.stet has the format, which is at version 4. Versions 1 to 3 still load, more slowly, so save them again. |
 
 A snapshot doesn't know of later sign-ups, and suggesting a name doesn't hold it. So whatever registers a name still has to refuse a duplicate.
 
@@ -35,6 +35,7 @@ demo/main.stet is a small sign-up screen: `stet build demo/main.stet -o tmp/demo
 
 ## Which names are the same
 - Case, accents, spaces and invisible characters are ignored, and so are styles such as `Ｗｏｌｆ`, `𝓦𝓸𝓵𝓯` and `🅦🅞🅛🅕❼`. But case counts for Greek Η, Ν and Υ, so `ΕΛΕΝΗ` and `Ελένη` are two names.
+- Any mark on a character that folds to ASCII is an accent, so `Admin` with a Thai vowel on it is `Admin`. U+0483 to U+0489, as in `A҉d҉m҉i҉n҉`, are accents on any character.
 - `o` is `0`, and `i`, `l` and `|` are `1`. `m` is `rn`, and `w` is `vv`.
 - Common Cyrillic, Greek and other letters that look Latin count as Latin. The list is in core/folding.stet, and is shorter than Unicode's list of confusables.
 - Leading zeros count, so `Bond7`, `Bond07` and `Bond007` are three names.

@@ -9,7 +9,7 @@
 //   table     the same, for the reserved names alone
 //   4 bytes   the CRC-32C of all the above, little-endian
 //
-// Versions 1 and 2 are still read. They folded names in other ways (core/upgrading.stet), and
+// Versions 1 to 3 are still read. They folded names in other ways (core/upgrading.stet), and
 // version 1's tables were a size and then one section, which could be empty.
 
 part of names
@@ -20,7 +20,7 @@ import leb128
 import ./core/upgrading
 
 const magic = "NAMS"
-const version: u8 = 3
+const version: u8 = 4
 
 pub type LoadError = not_a_snapshot | unknown_version(u8) | damaged
 
@@ -102,6 +102,6 @@ fn read_table(bytes: [u8], edit at: Int, saved_version: u8) -> StemTable? {
   at += size
   var table = try stems.load(table_bytes, section_ends, sets.are_valid)
   if saved_version <= 1 { table = try upgrading.from_version_1(table) }
-  if saved_version <= 2 { table = try upgrading.from_version_2(table) }
+  if saved_version < version { table = try upgrading.refold(table) }
   table
 }

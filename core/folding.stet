@@ -176,12 +176,14 @@ type ShortLatin { size: u8, first: u8 = 0, second: u8 = 0 }
 const short_latins: List<ShortLatin> = List.filled_by(0x800, code => {
   latin = latinize(Text.from_chars([Char.of(u32(code)) else panic("these are all characters")]))
 
-  // A mark that's kept may change places with the marks around it.
+  // A mark that's kept alone is dropped on ASCII, and may change places with the marks around it.
   if latin.size > 2 or latin.chars.any(is_mark) { return ShortLatin { size: 3 } }
   ShortLatin { size: u8(latin.size), first: latin.get(0) else 0, second: latin.get(1) else 0 }
 })
 
-fn is_mark(char: Char) -> Bool { unicode.category(char).label.starts_with("M") }
+fn is_mark(char: Char) -> Bool {
+  unicode.category(char) is :nonspacing_mark | :spacing_mark | :enclosing_mark
+}
 
 // Drops accents and invisible characters, and replaces what looks like ASCII with ASCII. Letters
 // that look like nothing in ASCII only lose their case.
@@ -189,6 +191,14 @@ fn latinize(name: Str) -> Text {
   var latin = ""
   for char in unicode.nfkd(name).chars {
     if is_accent(char) or is_invisible(char) { continue }
+
+    if Int(char) < 0x80 {
+      latin.push_char(char.lower_ascii())
+      continue
+    }
+
+    // A mark on ASCII only decorates it. Since those are dropped, the last byte is what it's on.
+    if latin.bytes.last() is some(0..=0x7f) and is_mark(char) { continue }
 
     if circled_number(char) is some(number) {
       latin.add_int(number)
@@ -207,9 +217,11 @@ fn latinize(name: Str) -> Text {
   unicode.nfd(latin)
 }
 
-// Other marks are kept, since scripts such as Devanagari and Thai write their vowels with them.
+// These are accents on any character. Other marks can count, since scripts such as Devanagari and
+// Thai write their vowels with them.
 fn is_accent(char: Char) -> Bool {
-  Int(char) is 0x300..=0x36f | 0x1ab0..=0x1aff | 0x1dc0..=0x1dff | 0x20d0..=0x20ff | 0xfe20..=0xfe2f
+  Int(char) is 0x300..=0x36f | 0x483..=0x489 | 0x1ab0..=0x1aff | 0x1dc0..=0x1dff | 0x20d0..=0x20ff
+    | 0xfe20..=0xfe2f
 }
 
 // The control characters, the spaces that are left once most have been decomposed to ASCII's, and

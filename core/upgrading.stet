@@ -1,4 +1,4 @@
-// Brings a table from an older version of the saved format up to date, a version at a time.
+// Brings a table from an older version of the saved format up to date.
 
 import ./contents { has_sound_sets }
 import ./endings { DigitCount, Ending }
@@ -29,9 +29,10 @@ pub fn from_version_1(old_table: StemTable) -> StemTable? {
 // Some of a stem's endings of one length.
 data Stretch { digits: DigitCount, run: Run }
 
-// Version 2 kept some lookalikes apart, so a stem that isn't ASCII may now fold to another, which
-// gets its endings. Most tables have no such stem, and stay as they are.
-pub fn from_version_2(take old_table: StemTable) -> StemTable? {
+// The older versions kept some lookalikes apart, so a stem that isn't ASCII may now fold to
+// another, which gets its endings. A table with no such stem stays as it is. This relies on a name
+// folding just as what an older version made of it does.
+pub fn refold(take old_table: StemTable) -> StemTable? {
   proved require has_sound_sets(old_table)
   claim if result is some(table) { has_sound_sets(table) }
 

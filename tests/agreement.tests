@@ -139,6 +139,7 @@ const pieces: List<Text> = [
   "\u{301}",
   "\u{5b0}",
   "\u{5b1}",
+  "\u{489}",
   "\u{200b}",
   "\u{a0}",
   "Dragon",

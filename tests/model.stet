@@ -4,7 +4,7 @@
 import names { Rules, Verdict }
 import unicode
 
-import ./plain_folding { latinize, latinize_as_of_old, unseen }
+import ./plain_folding { latinize, latinize_as_of_old, latinize_as_version_3, unseen }
 
 const digits = ascii_set("0123456789")
 
@@ -75,7 +75,7 @@ pub fn old_look_of(name: Str) -> Text { with_strokes(latinize_as_of_old(name)) }
 
 // What version 3 did, which joins the strokes again.
 pub fn version_3_look_of(name: Str) -> Text {
-  with_strokes(latinize(name)).replace("rn", "m").replace("vv", "w")
+  with_strokes(latinize_as_version_3(name)).replace("rn", "m").replace("vv", "w")
 }
 
 fn with_strokes(seen: Str) -> Text { with_digits(seen).replace("m", "rn").replace("w", "vv") }

@@ -8,6 +8,21 @@ pub const unseen = ascii_set_where(byte => byte <= ' ' or byte == 0x7f)
 // Drops accents and invisible characters, and replaces what looks like ASCII with ASCII. Letters
 // that look like nothing in ASCII only lose their case.
 pub fn latinize(name: Str) -> Text {
+  var latin = "", is_on_ascii = false
+  for char in latinize_as_version_3(name).chars {
+    if not unicode.category(char).label.starts_with("M") {
+      latin.push_char(char)
+      is_on_ascii = Int(char) < 128
+    } else if not (is_on_ascii or 0x483 <= Int(char) <= 0x489) {
+      latin.push_char(char)
+    }
+  }
+
+  unicode.nfd(latin)
+}
+
+// The same, as version 3 of the format did it.
+pub fn latinize_as_version_3(name: Str) -> Text {
   var latin = ""
   for char in latinize_as_of_old(name).chars {
     if styles.get(char) is some(plain) { latin.add(plain) } else { latin.push_char(char) }
@@ -16,7 +31,7 @@ pub fn latinize(name: Str) -> Text {
   unicode.nfd(latin)
 }
 
-// What the older versions left as they were, and what each stands for.
+// What versions 1 and 2 left as they were, and what each stands for.
 const styles: Map<Char, Text> = all_styles()
 
 fn all_styles() -> Map<Char, Text> {
