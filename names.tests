@@ -80,6 +80,17 @@ test "a decorating mark doesn't make a new name, but a script's own vowel does" 
   expect snapshot.check("कमला") == :free
 }
 
+test "Cyrillic п, Lisu, Cherokee and flag letters count as the Latin ones that they look like" {
+  snapshot = guarded_snapshot()
+  name = each("Admiп", "ADMIП", "Adrпin", "ꓮꓓꓟꓲꓠ", "Ꭺdmin", "\u{ab7a}dmin", "🇦🇩🇲🇮🇳")
+  expect snapshot.check(name) == :reserved and not snapshot.suggest(name).has(name)
+  expect snapshot.check("ꓪꓳꓡꓝ7") == :taken
+}
+
+test "a reserved name with a number, leetspeak and Greek capitals are other names" {
+  expect guarded_snapshot().check(each("Admin1", "4dmin", "ΕΛΕΝΗ")) == :free
+}
+
 test "leading zeros make a different name" {
   names = ["Bond", "Bond0", "Bond00", "Bond7", "Bond07", "Bond007", "Bond0000000000000000007"]
   taken = names[each(0..7)]
