@@ -3,6 +3,7 @@
 
 import names { BarredNumber, Builder, Rules, Snapshot }
 import random { Rng }
+import unicode
 
 import ./properties { chars_with }
 import ./version_1
@@ -14,10 +15,22 @@ const ignored: List<Text> = [" ", "\u{a0}", "\u{200b}", "\u{34f}", "\u{301}", "\
 // The other ways to write each letter and digit.
 const lookalikes: Map<Char, List<Char>> = all_lookalikes()
 
+const alphabets: List<(Text, Text)> = [
+  ("aenowx69", "аéñøｗ×❻９"),
+  ("n", "п"),
+  ("abcdefghijklmnoprstuvwxyz", "ꓮꓐꓚꓓꓰꓝꓖꓧꓲꓙꓗꓡꓟꓠꓳꓑꓣꓢꓔꓴꓦꓪꓫꓬꓜ"),
+  ("abcdeghijklmprstvwyz", "ᎪᏴᏟᎠᎬᏀᎻᎥᎫᏦᏞᎷᏢᏒᏚᎢᏙᎳᎩᏃ"),
+  ("abcdefghijklmnopqrstuvwxyz", "🇦🇧🇨🇩🇪🇫🇬🇭🇮🇯🇰🇱🇲🇳🇴🇵🇶🇷🇸🇹🇺🇻🇼🇽🇾🇿"),
+]
+
 fn all_lookalikes() -> Map<Char, List<Char>> {
   var others = Map<Char, List<Char>>()
-  for (plain, disguised) in [("aenowx69", "аéñøｗ×❻９")] {
-    for at, char in disguised.char_list() { others.get_or_insert(Char(plain[at]), []).push(char) }
+  for (plain, disguised) in alphabets {
+    for at, char in disguised.char_list() {
+      edit of_plain = others.get_or_insert(Char(plain[at]), [])
+      of_plain.push_unique(unicode.lower_char(char))
+      of_plain.push_unique(unicode.upper_char(char))
+    }
   }
 
   others
@@ -97,5 +110,22 @@ test "no mark in Unicode frees a name" {
     expect snapshot.check("A{mark}dmin") == :reserved
     expect snapshot.check("Wolf7{mark}") == :taken
     expect snapshot.check("Wolf6{mark}9") == :barred
+  }
+}
+
+test "each lookalike, in either case, stands for its own letter or digit and no other" {
+  rules = Rules { max_length: 16 }
+  for plain, others in lookalikes {
+    snapshot = snapshot_of(rules, [], ["{plain}"])
+    for other_plain, its_others in lookalikes {
+      for other in its_others {
+        expect snapshot.check("{other}\u{e31}") == snapshot.check("{other_plain}")
+      }
+    }
+
+    for other in others {
+      saved = Snapshot.from_bytes(version_3.save_names(rules, [], ["{other}"]))
+      expect saved.check("{plain}") == :reserved
+    }
   }
 }
