@@ -3,7 +3,7 @@
 ## Open questions
 - **What does it mean to use a barred number?** We take the safer reading: its digits appear in a row anywhere in the name. So barring 88 also rules out `Wolf1988`. The other reading is that only the ending 88 itself is barred.
 - **Does reserving `Admin` reserve `Admin1`?** We say no, since the spec speaks of matching a reserved name. So `Admin1` can be suggested unless it's reserved too.
-- **Which letters are lookalikes?** The spec has no list. Ours is in README.md. It leaves out leetspeak, such as 3 for e and 5 for s. It also leaves out flag letters (`🇦`), Cyrillic `п`, Lisu (`ꓮꓓꓟꓲꓠ`) and other scripts' digits, so those get past a reserved `Admin`, and `Wolf٦٩` gets past a barred 69.
+- **Are other scripts' digits lookalikes?** We say no, so `Wolf٦٩` gets past a barred 69.
 - **Should case count in Greek?** It does for three letters: Η, Ν and Υ count as H, N and Y, but η, ν and υ count as n, v and u. So `ΕΛΕΝΗ` is free when `Ελένη` is taken. Ignoring their case would let one of each pair pass for its Latin twin.
 - **Should a short list be filled with endings of another padding, or with 0?** We say no. So with a limit of 6 and `Wolf` to `Wolf99` taken, `Wolf` has no suggestions, though `Wolf07` is free.
 - **Should a saved snapshot record its version of Unicode?** It doesn't, and folding uses the toolchain's tables, now 17.0. With later ones, a saved name that has a newly assigned character could fold another way and seem free, until the snapshot is built again from the names.

@@ -206,7 +206,7 @@ fn latinize(name: Str) -> Text {
     }
 
     // A capital's own shape counts first, since Greek Ν looks like N, but its ν looks like v.
-    caseless = letter_on_black(char) else unicode.fold_char(char)
+    caseless = enclosed_letter(char) else unicode.fold_char(char)
     match (ascii_lookalike(char) else ascii_lookalike(caseless)) {
       some(text) => latin.add(text)
       none => latin.push_char(caseless)
@@ -232,10 +232,11 @@ fn is_invisible(char: Char) -> Bool {
 }
 
 // Unicode decomposes Ⓐ and ⑥, but not the styles here and in `circled_number`.
-fn letter_on_black(char: Char) -> Char? {
+fn enclosed_letter(char: Char) -> Char? {
   match char {
     '🅐'..='🅩' => Char(u8(Int('a') + Int(char) - Int('🅐')))
     '🅰'..='🆉' => Char(u8(Int('a') + Int(char) - Int('🅰')))
+    '🇦'..='🇿' => Char(u8(Int('a') + Int(char) - Int('🇦')))  // Two of these can show as a flag.
     else => none
   }
 }
@@ -251,34 +252,36 @@ fn circled_number(char: Char) -> Int? {
   }
 }
 
+// A letter that's listed in the case that it folds to counts in both. For Cherokee, that's the
+// capital.
 fn ascii_lookalike(char: Char) -> Str? {
   match char {
-    'а' | 'α' | 'ɑ' | 'ᴀ' => "a"
-    'в' | 'ь' | 'β' | 'ʙ' => "b"
-    'с' | 'ᴄ' => "c"
-    'ԁ' | 'đ' | 'ð' | 'ᴅ' => "d"
-    'е' | 'ε' | 'ᴇ' => "e"
-    'ϝ' | 'ꜰ' => "f"
-    'ɡ' | 'ɢ' | 'ԍ' => "g"
-    'н' | 'һ' | 'Η' | 'ħ' | 'ʜ' => "h"
-    'і' | 'ι' | 'ı' | 'ɩ' | 'ɪ' => "i"
-    'ј' | 'ϳ' | 'ȷ' | 'ᴊ' => "j"
-    'к' | 'κ' | 'ᴋ' => "k"
-    'ӏ' | 'ł' | 'ǀ' | 'ʟ' => "l"
-    'м' | 'μ' | 'ᴍ' => "m"
-    'Ν' | 'η' | 'ո' | 'ɴ' => "n"
-    'о' | 'ο' | 'օ' | 'ø' | 'ᴏ' => "o"
-    'р' | 'ρ' | 'ᴘ' => "p"
+    'а' | 'α' | 'ɑ' | 'ᴀ' | 'ꓮ' | 'Ꭺ' => "a"
+    'в' | 'ь' | 'β' | 'ʙ' | 'ꓐ' | 'Ᏼ' => "b"
+    'с' | 'ᴄ' | 'ꓚ' | 'Ꮯ' => "c"
+    'ԁ' | 'đ' | 'ð' | 'ᴅ' | 'ꓓ' | 'Ꭰ' => "d"
+    'е' | 'ε' | 'ᴇ' | 'ꓰ' | 'Ꭼ' => "e"
+    'ϝ' | 'ꜰ' | 'ꓝ' => "f"
+    'ɡ' | 'ɢ' | 'ԍ' | 'ꓖ' | 'Ꮐ' => "g"
+    'н' | 'һ' | 'Η' | 'ħ' | 'ʜ' | 'ꓧ' | 'Ꮋ' => "h"
+    'і' | 'ι' | 'ı' | 'ɩ' | 'ɪ' | 'ꓲ' | 'Ꭵ' => "i"
+    'ј' | 'ϳ' | 'ȷ' | 'ᴊ' | 'ꓙ' | 'Ꭻ' => "j"
+    'к' | 'κ' | 'ᴋ' | 'ꓗ' | 'Ꮶ' => "k"
+    'ӏ' | 'ł' | 'ǀ' | 'ʟ' | 'ꓡ' | 'Ꮮ' => "l"
+    'м' | 'μ' | 'ᴍ' | 'ꓟ' | 'Ꮇ' => "m"
+    'Ν' | 'η' | 'ո' | 'ɴ' | 'п' | 'ꓠ' => "n"
+    'о' | 'ο' | 'օ' | 'ø' | 'ᴏ' | 'ꓳ' => "o"
+    'р' | 'ρ' | 'ᴘ' | 'ꓑ' | 'Ꮲ' => "p"
     'ԛ' | 'ꞯ' => "q"
-    'ʀ' => "r"
-    'ѕ' | 'ꜱ' => "s"
-    'т' | 'τ' | 'ŧ' | 'ᴛ' => "t"
-    'υ' | 'ս' | 'ᴜ' => "u"
-    'ν' | 'ѵ' | 'ᴠ' => "v"
-    'ԝ' | 'ѡ' | 'ω' | 'ᴡ' => "w"
-    'х' | 'χ' | '×' => "x"
-    'у' | 'ү' | 'Υ' | 'γ' | 'ʏ' => "y"
-    'ζ' | 'ᴢ' => "z"
+    'ʀ' | 'ꓣ' | 'Ꮢ' => "r"
+    'ѕ' | 'ꜱ' | 'ꓢ' | 'Ꮪ' => "s"
+    'т' | 'τ' | 'ŧ' | 'ᴛ' | 'ꓔ' | 'Ꭲ' => "t"
+    'υ' | 'ս' | 'ᴜ' | 'ꓴ' => "u"
+    'ν' | 'ѵ' | 'ᴠ' | 'ꓦ' | 'Ꮩ' => "v"
+    'ԝ' | 'ѡ' | 'ω' | 'ᴡ' | 'ꓪ' | 'Ꮃ' => "w"
+    'х' | 'χ' | '×' | 'ꓫ' => "x"
+    'у' | 'ү' | 'Υ' | 'γ' | 'ʏ' | 'ꓬ' | 'Ꭹ' => "y"
+    'ζ' | 'ᴢ' | 'ꓜ' | 'Ꮓ' => "z"
     'æ' | 'ӕ' => "ae"
     'œ' => "oe"
     'ß' => "ss"

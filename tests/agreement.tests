@@ -128,6 +128,8 @@ const pieces: List<Text> = [
   "Ñ",
   "о",
   "м",
+  "п",
+  "Ꮩ",
   "Д",
   "ß",
   "²",

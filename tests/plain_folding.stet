@@ -10,7 +10,10 @@ pub const unseen = ascii_set_where(byte => byte <= ' ' or byte == 0x7f)
 pub fn latinize(name: Str) -> Text {
   var latin = "", is_on_ascii = false
   for char in latinize_as_version_3(name).chars {
-    if not unicode.category(char).label.starts_with("M") {
+    if newer_lookalikes.get(char) is some(plain) {
+      latin.push_char(plain)
+      is_on_ascii = true
+    } else if not unicode.category(char).label.starts_with("M") {
       latin.push_char(char)
       is_on_ascii = Int(char) < 128
     } else if not (is_on_ascii or 0x483 <= Int(char) <= 0x489) {
@@ -19,6 +22,23 @@ pub fn latinize(name: Str) -> Text {
   }
 
   unicode.nfd(latin)
+}
+
+// What version 3 left as it was, in the case that it folded it to.
+const newer_lookalikes: Map<Char, Char> = all_newer_lookalikes()
+
+fn all_newer_lookalikes() -> Map<Char, Char> {
+  var plain = Map<Char, Char>()
+  for (alphabet, latin) in [
+    ("п", "n"),
+    ("ꓮꓐꓚꓓꓰꓝꓖꓧꓲꓙꓗꓡꓟꓠꓳꓑꓣꓢꓔꓴꓦꓪꓫꓬꓜ", "abcdefghijklmnoprstuvwxyz"),
+    ("ᎪᏴᏟᎠᎬᏀᎻᎥᎫᏦᏞᎷᏢᏒᏚᎢᏙᎳᎩᏃ", "abcdeghijklmprstvwyz"),
+    ("🇦🇧🇨🇩🇪🇫🇬🇭🇮🇯🇰🇱🇲🇳🇴🇵🇶🇷🇸🇹🇺🇻🇼🇽🇾🇿", "abcdefghijklmnopqrstuvwxyz"),
+  ] {
+    for at, char in alphabet.char_list() { plain[char] = Char(latin[at]) }
+  }
+
+  plain
 }
 
 // The same, as version 3 of the format did it.
