@@ -87,6 +87,13 @@ test "Cyrillic п, Lisu, Cherokee and flag letters count as the Latin ones that 
   expect snapshot.check("ꓪꓳꓡꓝ7") == :taken
 }
 
+test "another script's digit counts as its value, but only ASCII digits are varied" {
+  snapshot = guarded_snapshot()
+  expect snapshot.check(each("Wolf६९", "Wolf\u{666}\u{669}")) == :barred
+  expect snapshot.check("Wolf७") == :taken and snapshot.check("Wolf०७") == :free
+  expect snapshot.suggest("Wolf६9", 3) == ["Wolf६10", "Wolf६8", "Wolf६11"]
+}
+
 test "a reserved name with a number, leetspeak and Greek capitals are other names" {
   expect guarded_snapshot().check(each("Admin1", "4dmin", "ΕΛΕΝΗ")) == :free
 }
@@ -248,6 +255,26 @@ test "the styles that version 2 kept in a stem can become a part of its ending" 
   expect snapshot.check(each("Wolf1", "Wolf12", "Hero7", "x1233333333333333333")) == :taken
 }
 
+// Version 3 of the package saved these, from the names in the next test.
+fn version_3_bytes() -> List<u8> {
+  hex = """
+    4e414d530310014507080a0d090a080c0561646d316e01000761d0b46dd0b86801000364616e02030622d0bf0203
+    050665cebb65766e010006663078e0a5aa020302047730316602030709e0a495e0a4aee0a4b2010002080a056164
+    6d316e01000761d0b46dd0b868010057a7c6ec
+    """
+
+  codec.from_hex(hex.replace("\n", "")) else panic("it's hex")
+}
+
+test "a snapshot of version 3 loads as the one that its names make now" {
+  loaded = Snapshot.from_bytes(version_3_bytes())
+  snapshot = each(loaded, Snapshot.from_bytes(loaded.to_bytes()))
+  expect snapshot.check("Dan5") == :taken and snapshot.check("Fox42") == :taken
+  expect snapshot.check("Fox2") == :free
+  expect snapshot.suggest("Dan5", 3) == ["Dan4", "Dan7", "Dan3"]
+  expect snapshot == guarded_snapshot(["Daп5", "Dan6", "Fox४2"])
+}
+
 test "version 1 never had two stems that fold together" {
   table = concat([[0x01], "m", [1, 0, 0x02], "rn", [1, 0]])
   expect Snapshot.from_bytes(with_checksum(concat([
@@ -285,7 +312,8 @@ test "a snapshot that's cut short, added to or changed anywhere is refused" {
 }
 
 test "a forged snapshot is either refused or safe to search" (mask: u8) {
-  bytes = each(version_1_bytes(), version_2_bytes(), varied_snapshot().to_bytes())
+  bytes =
+    each(version_1_bytes(), version_2_bytes(), version_3_bytes(), varied_snapshot().to_bytes())
   for at in 5..bytes.size - 4 {
     var contents = copy bytes[..bytes.size - 4]
     contents[at] ^= mask
