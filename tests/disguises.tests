@@ -33,6 +33,9 @@ fn all_lookalikes() -> Map<Char, List<Char>> {
     }
   }
 
+  // Unicode promises that each script's digits are in a row, from 0 to 9.
+  for at, char in chars_with("Nd") { others.get_or_insert(Char('0' + u8(at % 10)), []).push(char) }
+
   others
 }
 
