@@ -38,6 +38,7 @@ demo/main.stet is a small sign-up screen: `stet build demo/main.stet -o tmp/demo
 - Any mark on a character that folds to ASCII is an accent, so `Admin` with a Thai vowel on it is `Admin`. U+0483 to U+0489, as in `A҉d҉m҉i҉n҉`, are accents on any character.
 - `o` is `0`, and `i`, `l` and `|` are `1`. `m` is `rn`, and `w` is `vv`.
 - Common Cyrillic, Greek, Lisu, Cherokee and other letters that look Latin count as Latin, and so do flag letters such as `🇦`. The list is in core/folding.stet. It's fixed, and shorter than Unicode's list of confusables. It leaves out leetspeak, so `4dmin` isn't `Admin`.
+- A decimal digit of any script counts as its value, so `Wolf७` is `Wolf7`.
 - Leading zeros count, so `Bond7`, `Bond07` and `Bond007` are three names.
 
 ## Which endings are suggested

@@ -200,7 +200,7 @@ fn latinize(name: Str) -> Text {
     // A mark on ASCII only decorates it. Since those are dropped, the last byte is what it's on.
     if latin.bytes.last() is some(0..=0x7f) and is_mark(char) { continue }
 
-    if circled_number(char) is some(number) {
+    if (unicode.digit_value(char) else circled_number(char)) is some(number) {
       latin.add_int(number)
       continue
     }

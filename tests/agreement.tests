@@ -134,6 +134,8 @@ const pieces: List<Text> = [
   "ß",
   "²",
   "７",
+  "६",
+  "\u{669}",
   "❻",
   "🅾",
   "狼",
@@ -275,6 +277,8 @@ const disguises: List<Text> = [
   "1",
   "❶",
   "⓫",
+  "१",
+  "\u{489}",
 ]
 
 test "stems that an older version kept apart share their endings once it's loaded" (seed: u64) {

@@ -3,6 +3,8 @@
 
 import unicode
 
+import ./properties { chars_with }
+
 pub const unseen = ascii_set_where(byte => byte <= ' ' or byte == 0x7f)
 
 // Drops accents and invisible characters, and replaces what looks like ASCII with ASCII. Letters
@@ -38,6 +40,7 @@ fn all_newer_lookalikes() -> Map<Char, Char> {
     for at, char in alphabet.char_list() { plain[char] = Char(latin[at]) }
   }
 
+  for at, char in chars_with("Nd") { plain[char] = Char('0' + u8(at % 10)) }
   plain
 }
 
