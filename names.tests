@@ -275,6 +275,18 @@ test "a snapshot of version 3 loads as the one that its names make now" {
   expect snapshot == guarded_snapshot(["Daп5", "Dan6", "Fox४2"])
 }
 
+test "upgrading leaves out the barred endings that it finds, and closes the gaps that they leave" {
+  // Version 3 saved these from the names below.
+  hex = """
+    4e414d530310014508080a09080d08120c0561646d316e01000761d0b46dd0b86801000665cebb65766e01000477
+    3031660203070478e0a5ac02030831ad0203000479e0a5ac020309047ae0a5aa02064431ac02030931ad02030009
+    e0a495e0a4aee0a4b2010002080a0561646d316e01000761d0b46dd0b86801005f48b8f6
+    """
+
+  taken = ["x६8", "x७0", "y६9", "z६9", "z७0", "z४68", "z४69"]
+  expect Snapshot.from_bytes(try codec.from_hex(hex.replace("\n", ""))) == guarded_snapshot(taken)
+}
+
 test "version 1 never had two stems that fold together" {
   table = concat([[0x01], "m", [1, 0, 0x02], "rn", [1, 0]])
   expect Snapshot.from_bytes(with_checksum(concat([

@@ -81,13 +81,13 @@ fn read_contents(bytes: [u8], start: Int, saved_version: u8) -> Snapshot? {
     rules.barred.push(try BarredNumber.of(try leb128.read(bytes, edit at)))
   }
 
-  unavailable = try read_table(bytes, edit at, saved_version)
-  reserved = try read_table(bytes, edit at, saved_version)
+  unavailable = try read_table(bytes, edit at, saved_version, rules)
+  reserved = try read_table(bytes, edit at, saved_version, rules)
   if at != bytes.size { return none }
   Snapshot.of(rules, unavailable, reserved)
 }
 
-fn read_table(bytes: [u8], edit at: Int, saved_version: u8) -> StemTable? {
+fn read_table(bytes: [u8], edit at: Int, saved_version: u8, rules: Rules) -> StemTable? {
   claim if result is some(table) { has_sound_sets(table) }
 
   has_sections = saved_version > 1
@@ -102,6 +102,9 @@ fn read_table(bytes: [u8], edit at: Int, saved_version: u8) -> StemTable? {
   at += size
   var table = try stems.load(table_bytes, section_ends, sets.are_valid)
   if saved_version <= 1 { table = try upgrading.from_version_1(table) }
-  if saved_version < version { table = try upgrading.refold(table) }
+  if saved_version < version {
+    table = try upgrading.refold(table, Matcher.for_folded_names(rules.barred))
+  }
+
   table
 }

@@ -1,5 +1,6 @@
 // Brings a table from an older version of the saved format up to date.
 
+import ./barred { Matcher, start }
 import ./contents { has_sound_sets }
 import ./endings { DigitCount, Ending }
 import ./folding
@@ -32,7 +33,9 @@ data Stretch { digits: DigitCount, run: Run }
 // The older versions kept some lookalikes apart, so a stem that isn't ASCII may now fold to
 // another, which gets its endings. A table with no such stem stays as it is. This relies on a name
 // folding just as what an older version made of it does.
-pub fn refold(take old_table: StemTable) -> StemTable? {
+//
+// `barred` has to come from `Matcher.for_folded_names`, as the builder's does.
+pub fn refold(take old_table: StemTable, barred: Matcher) -> StemTable? {
   proved require has_sound_sets(old_table)
   claim if result is some(table) { has_sound_sets(table) }
 
@@ -60,7 +63,11 @@ pub fn refold(take old_table: StemTable) -> StemTable? {
     }
   })
 
-  for stem, stretches in moved { entries.push(Entry { stem, value: sets_of(stretches) }) }
+  for stem, stretches in moved {
+    value = sets_of(stretches, barred)
+    if not value.is_empty() { entries.push(Entry { stem, value }) }
+  }
+
   table_of(entries)
 }
 
@@ -79,24 +86,44 @@ fn add_stretches(edit stretches: List<Stretch>, set: EndingSet, lowest: Ending) 
   }
 }
 
-// Returns the sets that have these endings, which may overlap and be in any order.
-fn sets_of(stretches: [Stretch]) -> List<u8> {
+// Returns the sets that have these endings, which may overlap and be in any order. As in a new
+// table, a barred ending is there only if it's in a wholly barred gap between two names.
+fn sets_of(stretches: [Stretch], barred: Matcher) -> List<u8> {
   in_order = stretches.sorted_by(stretch => (stretch.digits, stretch.run.first))
   var value = List<u8>()
   for of_length in in_order.chunks_by(stretch => stretch.digits) {
+    digits = of_length[0].digits
     var runs = List<Run>()
-    for Stretch { run, .. } in of_length {
-      if edit runs.last() is some(previous) and run.first <= previous.last + 1 {
+    for stretch in of_length {
+      run = without_barred_ends(stretch, barred) else continue
+      if edit runs.last() is some(previous)
+          and barred.bars_all(digits, Run { first: previous.last + 1, last: run.first - 1 }) {
         previous.last = max(previous.last, run.last)
       } else {
         runs.push(run)
       }
     }
 
-    sets.put(edit value, of_length[0].digits, runs)
+    if not runs.is_empty() { sets.put(edit value, digits, runs) }
   }
 
   value
+}
+
+// Returns none if every ending is barred.
+fn without_barred_ends(stretch: Stretch, barred: Matcher) -> Run? {
+  digits = stretch.digits
+  var first = stretch.run.first, last = stretch.run.last
+  while barred.block_around(start, Ending { digits, number: first }) is some(block) {
+    if block.last >= last { return none }
+    first = block.last + 1
+  }
+
+  while barred.block_around(start, Ending { digits, number: last }) is some(block) {
+    last = block.first - 1
+  }
+
+  Run { first, last }
 }
 
 inline fn each_entry(table: StemTable, visit: fn([u8], [u8])) {

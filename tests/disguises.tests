@@ -97,6 +97,7 @@ test "a disguise changes no verdict, whichever version saved the snapshot" (seed
   ]
 
   for snapshot in snapshots {
+    expect snapshot.to_bytes() == plain.to_bytes()
     for name in taken + reserved + List.filled_by(50, _ => plain_name(edit rng, stems)) {
       expect snapshot.check(disguise(edit rng, name)) == plain.check(name)
     }
