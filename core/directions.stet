@@ -23,7 +23,8 @@ spec fn is_control_at(name: [u8], at: Int) -> Bool {
 pub fn is_misleading(name: [u8]) -> Bool {
   claim result == has_direction_control(name)
 
-  if name.is_ascii() { return false }
+  // Each control has one of these bytes, and few names do.
+  if not name.has(0xe2) and not name.has(0x9c) { return false }
   for at in 0..name.size {
     invariant every earlier in 0..at { not is_control_at(name, earlier) }
 
