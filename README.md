@@ -29,16 +29,19 @@ fn main() {
 
 A snapshot doesn't know of later sign-ups, and suggesting a name doesn't hold it. So whatever registers a name still has to refuse a duplicate.
 
+A snapshot doesn't record its version of Unicode, which is the toolchain's (now 17.0). When that version changes, build the snapshot again from the names, or one with a newly assigned character could seem free.
+
 A name is `:misleading`, and has no suggestions, if it has one of Unicode's twelve direction controls: U+061C, U+200E, U+200F, U+202A to U+202E, or U+2066 to U+2069. U+202E, for one, makes `nimdA` show as `Admin`. In a name that's added as taken or reserved, they're ignored. The package refuses no other characters.
 
 demo/main.stet is a small sign-up screen: `stet build demo/main.stet -o tmp/demo && tmp/demo Wolf42`.
 
 ## Which names are the same
 - Case, accents, spaces and invisible characters are ignored, and so are styles such as `Ｗｏｌｆ`, `𝓦𝓸𝓵𝓯` and `🅦🅞🅛🅕❼`. But case counts for Greek Η, Ν and Υ, so `ΕΛΕΝΗ` and `Ελένη` are two names.
-- Any mark on a character that folds to ASCII is an accent, so `Admin` with a Thai vowel on it is `Admin`. U+0483 to U+0489, as in `A҉d҉m҉i҉n҉`, are accents on any character.
+- Any mark on a character that folds to ASCII is an accent, so `Admin` with a Thai vowel on it is `Admin`, while `कमल` and `कमला` are two names. U+0483 to U+0489, as in `A҉d҉m҉i҉n҉`, are accents on any character.
 - `o` is `0`, and `i`, `l` and `|` are `1`. `m` is `rn`, and `w` is `vv`.
 - Common Cyrillic, Greek, Lisu, Cherokee and other letters that look Latin count as Latin, and so do flag letters such as `🇦`. The list is in core/folding.stet. It's fixed, and shorter than Unicode's list of confusables. It leaves out leetspeak, so `4dmin` isn't `Admin`.
 - A decimal digit of any script counts as its value, so `Wolf७` is `Wolf7`.
+- Names are compared in the order that they were typed, also in scripts that run from right to left.
 - Leading zeros count, so `Bond7`, `Bond07` and `Bond007` are three names.
 
 ## Which endings are suggested
@@ -88,7 +91,7 @@ promises.stet words the verdicts and the suggestions in full, and harms.stet cla
 ### Where the proofs stop
 - **They start from what the tables hold.** That the builder puts in just the names that were added is only tested, and so is that saving, loading and upgrading keep them, and that a snapshot has the rules that its builder was given. So "a name that I added as taken is never offered" is proved only from the table onwards.
 - **What a table's bytes hold is defined by the code that reads one entry and one set's header** (`entry_at` in core/stems.stet, and `first_in` in core/sets.stet). That these read what the writers wrote is only tested.
-- **Turning other scripts, accents and styles into ASCII is only tested.** The proofs take over from that ASCII, and cover how its case and its lookalikes fold.
+- **Turning other scripts, marks, digits and styles into ASCII is only tested.** So it's only tested that such a disguise doesn't make a name free. The proofs take over from that ASCII, and cover how its case and its lookalikes fold.
 - **They're about calls that return.** That `check` and `suggest` never panic or loop forever is only tested.
 
 ### Checked at run time
@@ -97,5 +100,6 @@ A snapshot's checksum is checked each time that it's loaded. The structure of it
 ### Tested
 - From adding names to the answers, the package is compared with a plain model that tries every ending (tests/model.stet): in small crowded worlds, on names in several scripts, and with millions of names (test/). slow/large_game.stet does that for the benchmark's ten million, and takes over a minute: `stet build slow/large_game.stet -o tmp/large_game && tmp/large_game`.
 - Those worlds, and the benchmark's game, are also written in version 1 of the format (tests/version_1.stet), loaded, and compared again. So are worlds whose lookalikes the older versions kept apart. tests/saved/ has a file that each version really saved.
+- Names are disguised with any of Unicode's marks and digits, and with the Lisu, Cherokee and flag alphabets, and have to keep their verdicts (tests/disguises.tests). Snapshots of those names in versions 1 and 3 have to load as the very one that the plain names build.
 - Every Unicode character's folding is compared with a plain version's (test/characters.stet). That shares the package's list of lookalikes, so core/folding.tests separately tries whole alphabets of styles, and invisible characters among all of Unicode's marks.
 - The builder is given stems whose hashes collide, stems that differ in one letter, and very large piles and sets. Each form of set is compared with counting one by one.
