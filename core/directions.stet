@@ -42,8 +42,4 @@ pub fn is_misleading(name: [u8]) -> Bool {
 pub proof fn digits_add_no_control(stem: [u8], digits: [u8]) {
   require every byte in digits { byte.is_digit() }
   claim has_direction_control(stem + digits) == has_direction_control(stem)
-
-  prove every at in 0..stem.size + digits.size {
-    is_control_at(stem + digits, at) == is_control_at(stem, at)
-  }
 }

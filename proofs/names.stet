@@ -166,6 +166,7 @@ proof fn misleading_stem_has_no_suggestions(snapshot: Snapshot, wish: Wish, coun
   claim snapshot.are_suggestions([], wish, count)
 
   prove every number: Int { not snapshot.can_offer(wish, number) } by {
+    // Every name that could be offered still has the stem's control.
     directions.digits_add_no_control(wish.stem, digits_of(number, wish.width_of(number)))
   }
 
