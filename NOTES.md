@@ -1,8 +1,7 @@
 # Notes
 
 ## Open questions
-- **Is a mark an accent on a Latin letter that doesn't fold to ASCII, such as `þ`, `ŋ` or `ə`?** We say no, since the rule for marks names only characters that fold to ASCII. So rule 8 is about A to Z and what folds to them, and `Þor` with a Thai vowel on its `Þ` is free when `Þor` is taken.
-- **Should a mark at the very start of a name count?** It's on no character, so we say that it does. So U+0E31 and then `Admin` is free.
+None.
 
 ## Rules that must always hold
 1. I'm never offered a name that's taken or reserved, or that looks like one, and a check never calls such a name free.
@@ -13,6 +12,9 @@
 6. A saved snapshot gives the same answers once it's loaded, and a damaged one is refused. One that an earlier version saved follows all of today's rules, as if it had been built from the same names.
 7. A name with a direction control in it is never called free, and never offered.
 8. Putting marks on the Latin letters or the digits of a name, or swapping them for their lookalikes, never makes a taken, reserved or barred name free.
+9. After any changes, the answers and the saved bytes are those of a snapshot built afresh from the names that are then taken and reserved.
+10. No two sign-ups or renames get the same name, or lookalikes, unless it was released in between.
+11. An update is applied whole, or else it's refused and changes nothing.
 
 ## Other rules
 - The length limit counts Unicode code points as they were typed, before folding.
@@ -28,6 +30,15 @@
 - Only the last 18 digits of an ending are varied.
 - If the typed ending is too long, suggestions start from the closest number that fits, with as much of its padding as fits.
 - A mark is on the nearest character before it that is neither a mark nor ignored. One that isn't an accent, such as an Arabic or Thai vowel, counts if that character doesn't fold to ASCII, or if there's none. The order that such marks were typed in doesn't count, where Unicode says that it looks the same.
+- So a mark on a Latin letter that doesn't fold to ASCII, such as `þ`, `ŋ` or `ə`, can make a new name, and rule 8 is about A to Z and what folds to them. `Þor` with a Thai vowel on its `Þ` is free when `Þor` is taken.
+- Such a mark also counts at the very start of a name, so U+0E31 and then `Admin` is free.
 - A character that stands for several is taken apart first, so a mark on `½` is on its `2`.
 - There's one set for each stem and length of ending, and each takes its own smallest form. So a single `Wolf19840212` doesn't keep Wolf's short endings out of a bitmap.
 - A snapshot doesn't record its version of Unicode.
+- Every change goes by lookalikes, and only a sign-up or a rename's new name has to follow the rules. So a name that's too long, blank or misleading can be added, released or unreserved.
+- Adding a reserved name as taken leaves it reserved, and so does releasing it or renaming from it.
+- A rename to a lookalike of the old name is free if that name was taken, and not reserved.
+- An update fits just the copies that would save the same bytes as its source would have before its changes. So the barred numbers have to be listed in the same order, and an update whose changes cancel out can be applied twice.
+- An update is called damaged before it's asked whether it fits, and so are any bytes that aren't an update.
+- The changes that a copy applies are in the next update that it writes. Saving doesn't affect that update.
+- Two names have the same key exactly when they count as the same, whatever the rules say of them.
