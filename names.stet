@@ -40,6 +40,13 @@ pub data Rules {
 // A misleading name has a character that changes the direction of text, such as U+202E.
 pub type Verdict = too_long | blank | misleading | barred | reserved | taken | free
 
+// Returns text that's equal exactly when two names count as the same. It isn't meant to be shown.
+pub fn key_of(name: Str) -> Text {
+  claim result == fold_of(latin_of(name))
+
+  fold(name).into_text() else panic("folding keeps each character whole")
+}
+
 pub type Builder { rules: Rules, unavailable: Collector, reserved: Collector }
 
 // The reserved names are in both tables, so that a search only has to look in one.

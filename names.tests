@@ -105,6 +105,16 @@ test "leading zeros make a different name" {
   for name in names { expect (snapshot.check(name) == :taken) == (name == taken) }
 }
 
+test "lookalikes have one key, and leading zeros make another" {
+  expect key_of(each("W0lfIO", "Ｗólf 10")) == key_of("Wolf10")
+  expect Set.of([key_of("Bond7"), key_of("Bond07"), key_of("Bond007")]).size == 3
+}
+
+test "any text has a key, which is that of the name that it takes" (name: Text, other: Text) {
+  expect (key_of(name) == key_of(other))
+    == (snapshot_of([name]).to_bytes() == snapshot_of([other]).to_bytes())
+}
+
 test "the length limit counts characters as they were typed" {
   snapshot = snapshot_of(["Wolf123"], max_length: 6)
   expect snapshot.check(each("Wolf12", "mmmmmm", "Дракон")) == :free

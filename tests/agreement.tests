@@ -1,9 +1,9 @@
 // Compares the package with the plain model, in small and crowded worlds.
 
-import names { BarredNumber, Builder, Rules, Snapshot }
+import names { BarredNumber, Builder, Rules, Snapshot, key_of }
 import random { Rng }
 
-import ./model { Model }
+import ./model { Model, look_of }
 import ./version_1
 
 // Many of these look alike, or end in letters that look like digits.
@@ -223,6 +223,14 @@ test "checks of any text agree with the model" (seed: u64) {
     name = name_near(edit rng, places)
     expect snapshot.check(name) == model.check(name)
   }
+}
+
+test "two names have the same key just when they look the same to the model" (seed: u64) {
+  var rng = random.new(seed)
+  typed = List.filled_by(300, _ => varied_stem(edit rng))
+  pair_count = Set.of(typed.map(name => (key_of(name), look_of(name)))).size
+  expect Set.of(typed.map(name => key_of(name))).size == pair_count
+  expect Set.of(typed.map(name => look_of(name))).size == pair_count
 }
 
 test "suggestions for any text agree with the model, as far as it looks" (seed: u64) {

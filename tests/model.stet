@@ -68,7 +68,7 @@ fn is_direction_control(char: Char) -> Bool {
   Int(char) is 0x61c | 0x200e | 0x200f | 0x202a..=0x202e | 0x2066..=0x2069
 }
 
-fn look_of(name: Str) -> Text { with_strokes(as_seen(name)) }
+pub fn look_of(name: Str) -> Text { with_strokes(as_seen(name)) }
 
 // What version 1 of the format folded a name to.
 pub fn old_look_of(name: Str) -> Text { with_strokes(latinize_as_of_old(name)) }
