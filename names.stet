@@ -2,11 +2,11 @@
 //
 // Add the taken and reserved names to a Builder, and finish it to get a Snapshot. That can check a
 // name, or suggest the closest free ones. Names that look alike, such as "Wolf10" and "W0IfIO",
-// count as the same name.
+// count as the same name. Open a snapshot to keep it up to date as players come and go.
 
 pub module
 
-part harms, promises, proofs/names, saving
+part changing, harms, promises, proofs/names, saving
 
 import unicode
 

@@ -1,6 +1,6 @@
 // Compares the package with the plain model, in small and crowded worlds.
 
-import names { BarredNumber, Builder, Rules, Snapshot, key_of }
+import names { BarredNumber, Builder, OpenSnapshot, Rules, Snapshot, key_of }
 import random { Rng }
 
 import ./model { Model, look_of }
@@ -341,5 +341,53 @@ test "crowded stems agree with the model" (seed: u64) {
     suggestions = snapshot.suggest(name, 12)
     expect suggestions.starts_with(model.suggest(name, 12, max_tries: 1500))
     expect suggestions.all(suggestion => snapshot.check(suggestion) == :free)
+  }
+}
+
+// Makes one change of any kind to both. A rename goes from `other` to `name`.
+fn change(edit rng: Rng, edit open: OpenSnapshot, edit model: Model, name: Str, other: Str) {
+  match rng.below(8) {
+    0 | 1 => expect open.sign_up(name) == model.sign_up(name)
+    2 => expect open.rename(other, name) == model.rename(other, name)
+    3 => {
+      open.add_taken(name)
+      model.add_taken(name)
+    }
+    4 => {
+      open.add_reserved(name)
+      model.add_reserved(name)
+    }
+    5 => {
+      open.unreserve(name)
+      model.unreserve(name)
+    }
+    else => {
+      open.release(name)
+      model.release(name)
+    }
+  }
+}
+
+test "a crowded world agrees with the model as it changes" (seed: u64) {
+  set_time_limit(120s)
+  var rng = random.new(seed)
+  (snapshot, before) = random_world(edit rng)
+  var open = snapshot.open(), model = before
+  for _ in 0..400 {
+    (name, other) = (random_name(edit rng), random_name(edit rng))
+    change(edit rng, edit open, edit model, name, other)
+    expect open.check(name) == model.check(name) and open.check(other) == model.check(other)
+  }
+}
+
+test "a world of any text agrees with the model as it changes" (seed: u64) {
+  set_time_limit(120s)
+  var rng = random.new(seed)
+  (snapshot, before, places) = varied_world(edit rng)
+  var open = snapshot.open(), model = before
+  for _ in 0..150 {
+    (name, other) = (name_near(edit rng, places), name_near(edit rng, places))
+    change(edit rng, edit open, edit model, name, other)
+    expect open.check(name) == model.check(name) and open.check(other) == model.check(other)
   }
 }

@@ -20,6 +20,26 @@ pub fn Model.add_taken(edit self, name: Str) { @taken.add(look_of(name)) }
 
 pub fn Model.add_reserved(edit self, name: Str) { @reserved.add(look_of(name)) }
 
+pub fn Model.sign_up(edit self, name: Str) -> Verdict {
+  verdict = @check(name)
+  if verdict == :free { @add_taken(name) }
+  verdict
+}
+
+pub fn Model.release(edit self, name: Str) { @taken.swap_remove(look_of(name)) }
+
+pub fn Model.unreserve(edit self, name: Str) {
+  if @reserved.swap_remove(look_of(name)) { @add_taken(name) }
+}
+
+pub fn Model.rename(edit self, old_name: Str, new_name: Str) -> Verdict {
+  was_taken = @taken.has(look_of(old_name))
+  @release(old_name)
+  verdict = @sign_up(new_name)
+  if verdict != :free and was_taken { @add_taken(old_name) }
+  verdict
+}
+
 pub fn Model.check(self, name: Str) -> Verdict {
   if name.char_count() > @rules.max_length { return :too_long }
   look = look_of(name)

@@ -1,0 +1,87 @@
+// A snapshot that's open for changes. The one that it was opened from stays as it is, and the names
+// that have changed since are kept beside it.
+
+part of names
+
+pub type OpenSnapshot {
+  base: Snapshot,
+  // Each folded name whose status isn't the one that the base gives it.
+  changed: Map<List<u8>, Status> = Map(),
+}
+
+// A name that the rules forbid has a status too, though a check never shows it.
+table Status | verdict: Verdict {
+  free       | :free
+  taken      | :taken
+  reserved   | :reserved
+}
+
+// Opens the snapshot for changes. Every change goes by lookalikes, as a check does.
+pub fn Snapshot.open(take self) -> OpenSnapshot { OpenSnapshot { base: self } }
+
+pub fn OpenSnapshot.check(self, name: Str) -> Verdict {
+  verdict = @base.check(name)
+  if verdict is not :reserved | :taken | :free { return verdict }
+  @changed.get(fold(name))?.verdict else verdict
+}
+
+// Returns the verdict that the name had, and takes it only if that was `:free`.
+pub fn OpenSnapshot.sign_up(edit self, name: Str) -> Verdict {
+  verdict = @check(name)
+  if verdict == :free { @add_taken(name) }
+  verdict
+}
+
+// Adds a name that a player has, which needn't follow the rules. A reserved name stays reserved.
+pub fn OpenSnapshot.add_taken(edit self, name: Str) { @move(fold(name), from: :free, to: :taken) }
+
+// Adds a name that no player may have, whether or not one has it already.
+pub fn OpenSnapshot.add_reserved(edit self, name: Str) { @set(fold(name), :reserved) }
+
+// Makes a name no longer taken, however many players have it or its lookalikes. A reserved name
+// stays reserved.
+pub fn OpenSnapshot.release(edit self, name: Str) { @move(fold(name), from: :taken, to: :free) }
+
+// Turns a reserved name into a taken one, since a player may have it.
+pub fn OpenSnapshot.unreserve(edit self, name: Str) {
+  @move(fold(name), from: :reserved, to: :taken)
+}
+
+// Releases the old name and signs up the new one, and returns that sign-up's verdict. If that isn't
+// `:free`, nothing changes. The old name needn't be taken, or follow the rules.
+pub fn OpenSnapshot.rename(edit self, old_name: Str, new_name: Str) -> Verdict {
+  verdict = @check(new_name)
+  if verdict == :taken and fold(new_name) == fold(old_name) { return :free }
+  if verdict == :free {
+    @release(old_name)
+    @add_taken(new_name)
+  }
+
+  verdict
+}
+
+// Changes a folded name's status only if it has the given one.
+fn OpenSnapshot.move(edit self, folded: [u8], from: Status, to: Status) {
+  if @status(folded) == from { @set(folded, to) }
+}
+
+fn OpenSnapshot.set(edit self, folded: [u8], status: Status) {
+  if status == @base.status(folded) {
+    @changed.swap_remove(folded)
+  } else {
+    @changed[folded] = status
+  }
+}
+
+fn OpenSnapshot.status(self, folded: [u8]) -> Status {
+  @changed.get(folded) else @base.status(folded)
+}
+
+simd fn Snapshot.status(self, folded: [u8]) -> Status {
+  (stem, ending) = endings.split(folded)
+  match @look_up(Stem(stem), ending, is_allowed: false) {
+    :reserved => :reserved
+    :taken => :taken
+    else => :free
+  }
+}
