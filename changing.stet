@@ -3,10 +3,14 @@
 
 part of names
 
+import ./core/vacancies { Vacancies }
+
 pub type OpenSnapshot {
   base: Snapshot,
   // Each folded name whose status isn't the one that the base gives it.
   changed: Map<List<u8>, Status> = Map(),
+  // The same changes, arranged for finding suggestions.
+  vacancies: Vacancies = Vacancies(),
 }
 
 // A name that the rules forbid has a status too, though a check never shows it.
@@ -23,6 +27,24 @@ pub fn OpenSnapshot.check(self, name: Str) -> Verdict {
   verdict = @base.check(name)
   if verdict is not :reserved | :taken | :free { return verdict }
   @changed.get(fold(name))?.verdict else verdict
+}
+
+// Returns what `Snapshot.suggest` would, for the names that are now taken and reserved.
+pub fn OpenSnapshot.suggest(self, name: Str, count: Size = 5) -> List<Text> {
+  wish = Wish(unicode.trim(name), @base.rules.max_length)
+  folded = fold(wish.stem)
+  if folded.is_empty() and wish.number is none { return [] }
+  if is_misleading(wish.stem) or @base.barred().scan(wish.stem) is none { return [] }
+
+  var names = List<Text>()
+  if count > 0 and wish.number is none and @check(wish.stem) == :free { names.push(wish.stem) }
+  for number in @vacancies.closest(@base.unavailable, wish, folded, count - names.size) {
+    suggestion = Speller(wish.stem).spell(Ending { digits: wish.digits_for(number), number })
+    if @check(suggestion) != :free { panic("a vacancy is a free name") }
+    names.push(suggestion)
+  }
+
+  names
 }
 
 // Returns the verdict that the name had, and takes it only if that was `:free`.
@@ -71,6 +93,9 @@ fn OpenSnapshot.set(edit self, folded: [u8], status: Status) {
   } else {
     @changed[folded] = status
   }
+
+  (stem, ending) = endings.split(folded)
+  @vacancies.set(@base.unavailable, stem, ending, is_held: status != :free)
 }
 
 fn OpenSnapshot.status(self, folded: [u8]) -> Status {

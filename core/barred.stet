@@ -478,6 +478,14 @@ pub fn Matcher.scan(self, name: Str) -> State? {
   if is_barred { none } else { state }
 }
 
+// Returns the state after one more folded byte. It goes on past a barred number.
+pub inline fn Matcher.follow(self, state: State, byte: u8) -> State {
+  if byte.is_digit() { @nodes[state].next[byte - '0'] } else { start }
+}
+
+// Whether a barred number ends at the byte that led to this state.
+pub inline fn Matcher.ends_number(self, state: State) -> Bool { @nodes[state].match_size > 0 }
+
 // Whether a folded name has a barred number's digits. They may all have been letters, which only
 // `scan` can tell.
 pub fn Matcher.finds_in(self, folded: [u8]) -> Bool {

@@ -373,10 +373,11 @@ test "a crowded world agrees with the model as it changes" (seed: u64) {
   var rng = random.new(seed)
   (snapshot, before) = random_world(edit rng)
   var open = snapshot.open(), model = before
-  for _ in 0..400 {
+  for round in 0..400 {
     (name, other) = (random_name(edit rng), random_name(edit rng))
     change(edit rng, edit open, edit model, name, other)
     expect open.check(name) == model.check(name) and open.check(other) == model.check(other)
+    if round % 40 == 0 { expect open.suggest(name) == model.suggest(name, 5) }
   }
 }
 
@@ -389,5 +390,44 @@ test "a world of any text agrees with the model as it changes" (seed: u64) {
     (name, other) = (name_near(edit rng, places), name_near(edit rng, places))
     change(edit rng, edit open, edit model, name, other)
     expect open.check(name) == model.check(name) and open.check(other) == model.check(other)
+  }
+}
+
+fn build(rules: Rules, taken: [Text]) -> Snapshot {
+  var builder = Builder(rules)
+  for name in taken { builder.add_taken(name) }
+  builder.finish()
+}
+
+// Players take up the suggestions until whole blocks of endings are full, and then some leave.
+test "suggestions stay those of a new snapshot, as stems fill and empty" (seed: u64) {
+  set_time_limit(120s)
+  var rng = random.new(seed)
+  rules = Rules { ..random_rules(edit rng), max_length: [4, 6, 60][rng.below(3)] }
+  base = if rng.chance(0.5) { "x" } else { varied_stem(edit rng) }
+  center = if rng.chance(0.5) {
+    Place { stem: "", number: 50, width: 1 }
+  } else {
+    varied_place(edit rng, "")
+  }
+
+  places = ["", "o", "l", "lol", "6o"].map(letters => Place { ..center, stem: base + letters })
+  var taken = List.filled_by(rng.below(300), _ => name_near(edit rng, places))
+  var open = build(rules, taken).open()
+  for _ in 0..8 {
+    for name in open.suggest(name_near(edit rng, places), rng.below(150)) {
+      expect open.sign_up(name) == :free
+      taken.push(name)
+    }
+
+    leaving = Set.of(taken.filter(_ => rng.chance(0.02)).map(name => look_of(name)))
+    for name in taken.filter(name => leaving.has(look_of(name))) { open.release(name) }
+    taken.retain(name => not leaving.has(look_of(name)))
+
+    fresh = build(rules, taken)
+    for _ in 0..10 {
+      (name, count) = (name_near(edit rng, places), [0, 1, 5, 30][rng.below(4)])
+      expect open.suggest(name, count) == fresh.suggest(name, count)
+    }
   }
 }

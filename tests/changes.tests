@@ -1,7 +1,7 @@
 // Changes a snapshot that has been saved, loaded and opened.
 
 import cores
-import names { OpenSnapshot }
+import names { OpenSnapshot, Rules }
 
 import ./wolves
 
@@ -12,6 +12,7 @@ test "a sign-up returns the verdict that the name had, and takes only a free one
   expect open.sign_up("Wolf69") == :barred and open.sign_up("\u{202e}Fox") == :misleading
   expect open.sign_up("F o x" + " ".repeat(12)) == :too_long and open.sign_up(" ") == :blank
   expect open.check("Fox") == :free
+  expect open.suggest("Wolf68", 3) == ["Wolf71", "Wolf65", "Wolf72"]
 }
 
 test "a release goes by lookalikes, and frees no other name" {
@@ -20,6 +21,7 @@ test "a release goes by lookalikes, and frees no other name" {
   open.release("Bond07")
   expect open.check("Wolf68") == :free and open.check("Wolf69") == :barred
   expect open.check("Bond7") == :taken and open.check("Bond007") == :taken
+  expect open.suggest("Wolf70", 3) == ["Wolf71", "Wolf72", "Wolf68"]
 }
 
 test "a reserved name has to be unreserved before it can be released" {
@@ -58,6 +60,35 @@ test "a name that breaks the rules can be added, released and renamed from" {
   expect open.rename(name, "Fox3") == :free and open.check("Fox3") == :taken
   open.release(name)
   expect open.check("Fox3") == :free
+}
+
+test "a name that's released from a full stem is offered from any distance" {
+  var open = wolves.opened(List.filled_by(1500, number => "Ace{number}"))
+  for number in 1500..2100 { _ = open.sign_up("Ace{number}") }
+  released = each(7, 68, 70, 999, 1000, 1499, 1500, 1999)
+  open.release("Ace{released}")
+  expect open.suggest("Ace1", 2) == ["Ace{released}", "Ace2100"]
+  expect open.suggest("Ace2050", 3000).has("Ace{released}")
+  expect open.sign_up("Ace{released}") == :free and open.suggest("Ace1", 1) == ["Ace2100"]
+}
+
+// "Bill" and a digit is b1110 to b1119, all of which would be barred if they were typed so.
+test "an ending that's barred only when it's typed in digits is still offered in letters" {
+  var open = wolves.opened(["Bill"], Rules { max_length: 5, barred: [11] })
+  for number in 1000..1220 { _ = open.sign_up("b{number}") }
+  expect open.suggest("b1105", 1) == ["b999"] and open.suggest("Bill", 2) == ["Bill2", "Bill3"]
+  for number in 0..10 { _ = open.sign_up("Bill{number}") }
+  expect open.suggest("Bill").is_empty()
+  open.release("b1115")
+  expect open.suggest("Bill") == ["Bill5"] and open.suggest("b1105", 1) == ["b999"]
+}
+
+test "the end of a stem can start a barred number, once there are over 18 digits" {
+  zeros = "0".repeat(17)
+  var open = wolves.opened([], Rules { max_length: 30, barred: [69] })
+  expect open.sign_up("x68{"9".repeat(17)}") == :free
+  expect open.suggest("x69{zeros}", 1) == ["x68{"9".repeat(16)}8"]
+  expect open.suggest("x59{zeros}", 1) == ["x59{zeros}"]
 }
 
 locked port Server = OpenSnapshot { sign_up }
