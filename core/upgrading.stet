@@ -1,10 +1,10 @@
 // Brings a table from an older version of the saved format up to date.
 
-import ./barred { Matcher, start }
+import ./barred { Matcher }
 import ./contents { has_sound_sets }
-import ./endings { DigitCount, Ending }
+import ./endings { Ending }
 import ./folding
-import ./piles
+import ./repacking { Stretch, TableWriter, each_entry, sets_of }
 import ./runs { Run }
 import ./sets { EndingSet }
 import ./stems { StemTable }
@@ -26,9 +26,6 @@ pub fn from_version_1(old_table: StemTable) -> StemTable? {
 
   table_of(entries)
 }
-
-// Some of a stem's endings of one length.
-data Stretch { digits: DigitCount, run: Run }
 
 // The older versions kept some lookalikes apart, so a stem that isn't ASCII may now fold to
 // another, which gets its endings. A table with no such stem stays as it is. This relies on a name
@@ -86,52 +83,6 @@ fn add_stretches(edit stretches: List<Stretch>, set: EndingSet, lowest: Ending) 
   }
 }
 
-// Returns the sets that have these endings, which may overlap and be in any order. As in a new
-// table, a barred ending is there only if it's in a wholly barred gap between two names.
-fn sets_of(stretches: [Stretch], barred: Matcher) -> List<u8> {
-  in_order = stretches.sorted_by(stretch => (stretch.digits, stretch.run.first))
-  var value = List<u8>()
-  for of_length in in_order.chunks_by(stretch => stretch.digits) {
-    digits = of_length[0].digits
-    var runs = List<Run>()
-    for stretch in of_length {
-      run = without_barred_ends(stretch, barred) else continue
-      if edit runs.last() is some(previous)
-          and barred.bars_all(digits, Run { first: previous.last + 1, last: run.first - 1 }) {
-        previous.last = max(previous.last, run.last)
-      } else {
-        runs.push(run)
-      }
-    }
-
-    if not runs.is_empty() { sets.put(edit value, digits, runs) }
-  }
-
-  value
-}
-
-// Returns none if every ending is barred.
-fn without_barred_ends(stretch: Stretch, barred: Matcher) -> Run? {
-  digits = stretch.digits
-  var first = stretch.run.first, last = stretch.run.last
-  while barred.block_around(start, Ending { digits, number: first }) is some(block) {
-    if block.last >= last { return none }
-    first = block.last + 1
-  }
-
-  while barred.block_around(start, Ending { digits, number: last }) is some(block) {
-    last = block.first - 1
-  }
-
-  Run { first, last }
-}
-
-inline fn each_entry(table: StemTable, visit: fn([u8], [u8])) {
-  for section in 0..table.section_ends.size {
-    table.each_in(section, (_, stem, value, _) => visit(stem.bytes, value))
-  }
-}
-
 // Returns none if two entries have the same stem.
 fn table_of(take unsorted: List<Entry>) -> StemTable? {
   claim if result is some(table) { has_sound_sets(table) }
@@ -142,13 +93,7 @@ fn table_of(take unsorted: List<Entry>) -> StemTable? {
     if entries[at - 1].stem == entries[at].stem { return none }
   }
 
-  sections = entries.chunks_by(entry => piles.prefix_of(entry.stem)).map(section => {
-    var writer = stems.Writer()
-
-    // allow(slow-guard): it only compares the stem with the one before it.
-    for entry in section { writer.add(entry.stem, entry.value) }
-    writer.finish()
-  })
-
-  stems.join(sections, sets.are_valid)
+  var writer = TableWriter()
+  for entry in entries { writer.add(entry.stem, entry.value) }
+  writer.finish()
 }

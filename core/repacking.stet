@@ -1,0 +1,88 @@
+// Packs a table's names again, into the very bytes that the builder would give them.
+
+import ./barred { Matcher, start }
+import ./contents { has_sound_sets }
+import ./endings { DigitCount, Ending }
+import ./piles
+import ./runs { Run }
+import ./sets
+import ./stems { Section, StemTable }
+
+// Some of a stem's endings of one length.
+pub data Stretch { digits: DigitCount, run: Run }
+
+// Returns the sets that have these endings, which may overlap and be in any order. As in a new
+// table, a barred ending is there only if it's in a wholly barred gap between two names.
+pub fn sets_of(stretches: [Stretch], barred: Matcher) -> List<u8> {
+  in_order = stretches.sorted_by(stretch => (stretch.digits, stretch.run.first))
+  var value = List<u8>()
+  for of_length in in_order.chunks_by(stretch => stretch.digits) {
+    digits = of_length[0].digits
+    var runs = List<Run>()
+    for stretch in of_length {
+      run = without_barred_ends(stretch, barred) else continue
+      if edit runs.last() is some(previous)
+          and barred.bars_all(digits, Run { first: previous.last + 1, last: run.first - 1 }) {
+        previous.last = max(previous.last, run.last)
+      } else {
+        runs.push(run)
+      }
+    }
+
+    if not runs.is_empty() { sets.put(edit value, digits, runs) }
+  }
+
+  value
+}
+
+// Returns none if every ending is barred.
+fn without_barred_ends(stretch: Stretch, barred: Matcher) -> Run? {
+  digits = stretch.digits
+  var first = stretch.run.first, last = stretch.run.last
+  while barred.block_around(start, Ending { digits, number: first }) is some(block) {
+    if block.last >= last { return none }
+    first = block.last + 1
+  }
+
+  while barred.block_around(start, Ending { digits, number: last }) is some(block) {
+    last = block.first - 1
+  }
+
+  Run { first, last }
+}
+
+pub inline fn each_entry(table: StemTable, visit: fn([u8], [u8])) {
+  for section in 0..table.section_ends.size {
+    table.each_in(section, (_, stem, value, _) => visit(stem.bytes, value))
+  }
+}
+
+// Starts a section for each new prefix, as the builder does for each pile.
+pub type TableWriter {
+  sections: List<Section> = [],
+  writer: stems.Writer = stems.Writer(),
+  prefix: u16 = 0,
+}
+
+pub fn TableWriter.new() -> TableWriter { TableWriter {} }
+
+// The stems have to come in order.
+pub fn TableWriter.add(edit self, stem: [u8], value: [u8]) {
+  if piles.prefix_of(stem) != @prefix { @end_section() }
+  @prefix = piles.prefix_of(stem)
+
+  // allow(slow-guard): it only compares the stem with the one before it.
+  @writer.add(stem, value)
+}
+
+fn TableWriter.end_section(edit self) {
+  @sections.push(replace(edit @writer, stems.Writer()).finish())
+}
+
+pub fn TableWriter.finish(take self) -> StemTable {
+  claim has_sound_sets(result)
+
+  var last = self
+  last.end_section()
+  stems.join(take last.sections, sets.are_valid)
+}
