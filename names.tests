@@ -346,6 +346,35 @@ test "a forged snapshot is either refused or safe to search" (mask: u8) {
   }
 }
 
+// Version 3 left an upgraded stem's barred endings in, and its barred gaps open.
+fn loosely_packed_bytes() -> List<u8> {
+  x = concat([[0x01], "x", [3, 64 + 6, 68, 70]])
+  y = concat([[0x01], "y", [2, 6, 69]])
+  with_checksum(concat(["NAMS", [3, 32, 1, 69, 2, 6, 5], x, y, [0]]))
+}
+
+test "an open snapshot is saved as the builder would pack it, however it was packed before" {
+  (loose, built) =
+    (Snapshot.from_bytes(loosely_packed_bytes()), snapshot_of(["x68", "x70"], barred: [69]))
+  expect loose != built and loose.open().to_bytes() == built.to_bytes()
+}
+
+test "a forged snapshot that loads is safe to change and save" (mask: u8) {
+  set_time_limit(120s)
+  bytes = varied_snapshot().to_bytes()
+  for at in 5..bytes.size - 4 {
+    var contents = copy bytes[..bytes.size - 4]
+    contents[at] ^= mask
+    var open = (Snapshot.from_bytes(with_checksum(contents)) catch :damaged { continue }).open()
+    for name in ["Ace50", "Ace130", "a7x", "Admin"] {
+      open.release(name)
+      for suggestion in open.suggest(name, 2) { expect open.sign_up(suggestion) == :free }
+    }
+
+    expect Snapshot.from_bytes(open.to_bytes()) succeeds
+  }
+}
+
 test "a stem that's full but for its barred numbers is one run" {
   var builder = Builder(Rules { max_length: 8, barred: [69] })
   for number in 1000..10_000 {

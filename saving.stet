@@ -17,10 +17,12 @@ part of names
 import crc
 import leb128
 
+import ./core/repacking { Change }
 import ./core/upgrading
 
 const magic = "NAMS"
 const version: u8 = 4
+const checksum_size = 4
 
 pub type LoadError = not_a_snapshot | unknown_version(u8) | damaged
 
@@ -35,19 +37,42 @@ LoadError is Shown {
 }
 
 // The same rules and names always give the same bytes, whatever order the names were added in.
-pub fn Snapshot.to_bytes(self) -> List<u8> {
-  var out = concat([magic, [version]])
+pub fn Snapshot.to_bytes(self) -> List<u8> { bytes_of(@rules, @unavailable.table, @reserved.table) }
+
+// Returns the bytes of a snapshot built from the names that are now taken and reserved.
+pub fn OpenSnapshot.to_bytes(self) -> List<u8> {
+  var unavailable = List<Change>(), reserved = List<Change>()
+  for folded, status in @changed {
+    (stem, ending) = endings.split(folded)
+    unavailable.push(Change { stem, ending, is_held: status != :free })
+    reserved.push(Change { stem, ending, is_held: status == :reserved })
+  }
+
+  surely_barred = Matcher.for_folded_names(@base.rules.barred)
+  bytes_of(
+    @base.rules,
+    repacking.with_changes(@base.unavailable.table, unavailable, surely_barred),
+    repacking.with_changes(@base.reserved.table, reserved, surely_barred),
+  )
+}
+
+fn bytes_of(rules: Rules, unavailable: StemTable, reserved: StemTable) -> List<u8> {
+  var out = header_of(rules)
 
   // With room for all of it, the large table is copied only once.
-  header_size = leb128.max_size * (@rules.barred.size + 3)
-  out.reserve_exact(header_size + room_for(@unavailable.table) + room_for(@reserved.table))
+  out.reserve_exact(room_for(unavailable) + room_for(reserved) + checksum_size)
 
-  leb128.put(edit out, u64(@rules.max_length))
-  leb128.put(edit out, u64(@rules.barred.size))
-  for number in @rules.barred { leb128.put(edit out, u64(number)) }
-  put_table(edit out, @unavailable.table)
-  put_table(edit out, @reserved.table)
+  put_table(edit out, unavailable)
+  put_table(edit out, reserved)
   out.put_le32(crc.crc32c(0, out))
+  out
+}
+
+fn header_of(rules: Rules) -> List<u8> {
+  var out = concat([magic, [version]])
+  leb128.put(edit out, u64(rules.max_length))
+  leb128.put(edit out, u64(rules.barred.size))
+  for number in rules.barred { leb128.put(edit out, u64(number)) }
   out
 }
 
@@ -68,7 +93,7 @@ pub fn Snapshot.from_bytes(bytes: [u8]) -> Snapshot fails LoadError {
   found = after_magic.first() else fail :damaged
   if not 1 <= found <= version { fail :unknown_version(found) }
 
-  end = bytes.size - 4
+  end = bytes.size - checksum_size
   if bytes.le32(end) != crc.crc32c(0, bytes[..end]) { fail :damaged }
   read_contents(bytes[..end], magic.size + 1, found) else fail :damaged
 }

@@ -8,6 +8,80 @@ import ./runs { Run }
 import ./sets
 import ./stems { Section, StemTable }
 
+// Puts a name in a table, or takes it out.
+pub data Change { stem: [u8], ending: Ending, is_held: Bool }
+
+// Returns the table with these changes, of which no two are to one name. Every stem is packed
+// again, since a version 2 file that version 3 saved again can have sets that the builder wouldn't
+// write.
+//
+// `barred` has to come from `Matcher.for_folded_names`, as the builder's does.
+pub fn with_changes(table: StemTable, changes: [Change], barred: Matcher) -> StemTable {
+  in_order = changes.sorted_by(change => (change.stem, change.ending.digits, change.ending.number))
+  by_stem = in_order.chunks_by(change => change.stem)
+  var writer = TableWriter(), done = 0
+  each_entry(table, (stem, value) => {
+    while by_stem.get(done) is some(of_stem) and of_stem[0].stem.less(stem) {
+      add_changed(edit writer, of_stem[0].stem, [], of_stem, barred)
+      done += 1
+    }
+
+    if by_stem.get(done) is some(of_stem) and of_stem[0].stem == stem {
+      add_changed(edit writer, stem, value, of_stem, barred)
+      done += 1
+    } else {
+      add_changed(edit writer, stem, value, [], barred)
+    }
+  })
+
+  for of_stem in by_stem[done..] {
+    add_changed(edit writer, of_stem[0].stem, [], of_stem, barred)
+  }
+
+  writer.finish()
+}
+
+// Cuts each changed ending out of a stem's runs, and puts back those that are held. The changes
+// have to be in order.
+fn add_changed(
+  edit writer: TableWriter,
+  stem: [u8],
+  value: [u8],
+  changes: [Change],
+  barred: Matcher,
+) {
+  var stretches = List<Stretch>(), done = 0
+  for set in sets.all_in(value) {
+    digits = set.digits
+    for run in set.runs() {
+      var first = run.first
+      while changes.get(done)?.ending is some(cut)
+          and (cut.digits, cut.number) <= (digits, run.last) {
+        done += 1
+        if cut.digits < digits or cut.number < first { continue }
+        if first < cut.number {
+          stretches.push(Stretch { digits, run: Run { first, last: cut.number - 1 } })
+        }
+
+        first = cut.number + 1
+      }
+
+      if first <= run.last {
+        stretches.push(Stretch { digits, run: Run { ..run, first } })
+      }
+    }
+  }
+
+  for Change { ending: Ending { digits, number }, is_held, .. } in changes {
+    if is_held {
+      stretches.push(Stretch { digits, run: Run { first: number, last: number } })
+    }
+  }
+
+  packed = sets_of(stretches, barred)
+  if not packed.is_empty() { writer.add(stem, packed) }
+}
+
 // Some of a stem's endings of one length.
 pub data Stretch { digits: DigitCount, run: Run }
 

@@ -368,6 +368,13 @@ fn change(edit rng: Rng, edit open: OpenSnapshot, edit model: Model, name: Str, 
   }
 }
 
+fn built_from(model: Model) -> Snapshot {
+  var builder = Builder(model.rules)
+  for look in model.taken { builder.add_taken(look) }
+  for look in model.reserved { builder.add_reserved(look) }
+  builder.finish()
+}
+
 test "a crowded world agrees with the model as it changes" (seed: u64) {
   set_time_limit(120s)
   var rng = random.new(seed)
@@ -379,6 +386,8 @@ test "a crowded world agrees with the model as it changes" (seed: u64) {
     expect open.check(name) == model.check(name) and open.check(other) == model.check(other)
     if round % 40 == 0 { expect open.suggest(name) == model.suggest(name, 5) }
   }
+
+  expect open.to_bytes() == built_from(model).to_bytes()
 }
 
 test "a world of any text agrees with the model as it changes" (seed: u64) {
@@ -390,6 +399,13 @@ test "a world of any text agrees with the model as it changes" (seed: u64) {
     (name, other) = (name_near(edit rng, places), name_near(edit rng, places))
     change(edit rng, edit open, edit model, name, other)
     expect open.check(name) == model.check(name) and open.check(other) == model.check(other)
+  }
+
+  fresh = built_from(model)
+  expect open.to_bytes() == fresh.to_bytes()
+  for _ in 0..30 {
+    name = name_near(edit rng, places)
+    expect open.suggest(name) == fresh.suggest(name)
   }
 }
 
@@ -425,6 +441,7 @@ test "suggestions stay those of a new snapshot, as stems fill and empty" (seed: 
     taken.retain(name => not leaving.has(look_of(name)))
 
     fresh = build(rules, taken)
+    expect open.to_bytes() == fresh.to_bytes()
     for _ in 0..10 {
       (name, count) = (name_near(edit rng, places), [0, 1, 5, 30][rng.below(4)])
       expect open.suggest(name, count) == fresh.suggest(name, count)

@@ -1,7 +1,7 @@
 // Changes a snapshot that has been saved, loaded and opened.
 
 import cores
-import names { OpenSnapshot, Rules }
+import names { OpenSnapshot, Rules, Snapshot }
 
 import ./wolves
 
@@ -22,6 +22,7 @@ test "a release goes by lookalikes, and frees no other name" {
   expect open.check("Wolf68") == :free and open.check("Wolf69") == :barred
   expect open.check("Bond7") == :taken and open.check("Bond007") == :taken
   expect open.suggest("Wolf70", 3) == ["Wolf71", "Wolf72", "Wolf68"]
+  expect open.to_bytes() == wolves.saved(["Wolf67", "Wolf70", "Bond7", "Bond007"])
 }
 
 test "a reserved name has to be unreserved before it can be released" {
@@ -89,6 +90,28 @@ test "the end of a stem can start a barred number, once there are over 18 digits
   expect open.sign_up("x68{"9".repeat(17)}") == :free
   expect open.suggest("x69{zeros}", 1) == ["x68{"9".repeat(16)}8"]
   expect open.suggest("x59{zeros}", 1) == ["x59{zeros}"]
+}
+
+test "a barred gap is saved as closed just while there's a name on each side" {
+  var open = wolves.opened([])
+  for name in ["x68999", "x69500", "x70000"] { open.add_taken(name) }
+  expect open.to_bytes() == wolves.saved(["x68999", "x70000"])
+
+  var again = Snapshot.from_bytes(open.to_bytes()).open()
+  again.release("x69500")
+  expect again.to_bytes() == open.to_bytes()
+  again.release("x70000")
+  expect again.to_bytes() == wolves.saved(["x68999"])
+}
+
+test "any text can be added and released" (names: List<Text>, rules: Rules) {
+  var open = wolves.opened([], rules)
+  for name in names { open.add_taken(name) }
+  expect open.to_bytes() == wolves.saved(names, rules)
+
+  open = Snapshot.from_bytes(open.to_bytes()).open()
+  for name in names { open.release(name) }
+  expect open.to_bytes() == wolves.saved([], rules)
 }
 
 locked port Server = OpenSnapshot { sign_up }

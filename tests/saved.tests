@@ -42,6 +42,23 @@ test "the same names still give version 4's file" {
     == version_4_file
 }
 
+test "a file from each version can be changed, and saved as its names would be now" {
+  var open =
+    Snapshot.from_bytes(each(version_1_file, version_2_file, version_3_file, version_4_file)).open()
+  expect open.to_bytes() == version_4_file
+
+  var builder = Builder(sample.rules)
+  for name in sample.reserved() { builder.add_reserved(name) }
+  for name in sample.taken() { open.release(name) }
+  for at, name in sample.taken() + ["Wolf1200", "Newcomer"] {
+    if at % 7 == 0 { continue }
+    open.add_taken(name)
+    builder.add_taken(name)
+  }
+
+  expect open.to_bytes() == builder.finish().to_bytes()
+}
+
 test "the tests' own writer of version 1 gives that version's file" {
   expect version_1.save(sample_model()) == version_1_file
 }
