@@ -3,14 +3,18 @@
 
 part of names
 
+import ./core/fingerprints { Fingerprint, Role }
 import ./core/vacancies { Vacancies }
 
 pub type OpenSnapshot {
   base: Snapshot,
+  surely_barred: Matcher,
   // Each folded name whose status isn't the one that the base gives it.
   changed: Map<List<u8>, Status> = Map(),
   // The same changes, arranged for finding suggestions.
   vacancies: Vacancies = Vacancies(),
+  // This is the same in all the copies that would save the same bytes.
+  fingerprint: Fingerprint,
 }
 
 // A name that the rules forbid has a status too, though a check never shows it.
@@ -20,8 +24,20 @@ table Status | verdict: Verdict {
   reserved   | :reserved
 }
 
+table is_in(status: Status, role: Role) -> Bool {
+  :free  | _         => false
+  :taken | :reserved => false
+  _      | _         => true
+}
+
 // Opens the snapshot for changes. Every change goes by lookalikes, as a check does.
-pub fn Snapshot.open(take self) -> OpenSnapshot { OpenSnapshot { base: self } }
+pub fn Snapshot.open(take self) -> OpenSnapshot {
+  surely_barred = Matcher.for_folded_names(@rules.barred)
+  var fingerprint = fingerprints.of_bytes(header_of(@rules))
+  fingerprint.add(fingerprints.of_table(@unavailable.table, :unavailable, surely_barred))
+  fingerprint.add(fingerprints.of_table(@reserved.table, :reserved, surely_barred))
+  OpenSnapshot { base: self, surely_barred, fingerprint }
+}
 
 pub fn OpenSnapshot.check(self, name: Str) -> Verdict {
   verdict = @base.check(name)
@@ -88,6 +104,7 @@ fn OpenSnapshot.move(edit self, folded: [u8], from: Status, to: Status) {
 }
 
 fn OpenSnapshot.set(edit self, folded: [u8], status: Status) {
+  before = @status(folded)
   if status == @base.status(folded) {
     @changed.swap_remove(folded)
   } else {
@@ -96,6 +113,11 @@ fn OpenSnapshot.set(edit self, folded: [u8], status: Status) {
 
   (stem, ending) = endings.split(folded)
   @vacancies.set(@base.unavailable, stem, ending, is_held: status != :free)
+  for role in Role.all {
+    share = fingerprints.of_name(stem, ending, role, @surely_barred)
+    if is_in(before, role) { @fingerprint.subtract(share) }
+    if is_in(status, role) { @fingerprint.add(share) }
+  }
 }
 
 fn OpenSnapshot.status(self, folded: [u8]) -> Status {

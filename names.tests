@@ -357,6 +357,33 @@ test "an open snapshot is saved as the builder would pack it, however it was pac
   (loose, built) =
     (Snapshot.from_bytes(loosely_packed_bytes()), snapshot_of(["x68", "x70"], barred: [69]))
   expect loose != built and loose.open().to_bytes() == built.to_bytes()
+  expect loose.open().fingerprint == built.open().fingerprint
+}
+
+test "copies have one fingerprint just when they'd save the same bytes, however they got there" {
+  set_time_limit(120s)
+  barred: List<BarredNumber> = [each(69, 9), 11]
+  names = ["x68", "x69", "x70", "x99", "x11", "x070", "x", "y70"]
+  var pairs = Set<(List<u8>, Fingerprint)>()
+  for start in [
+    snapshot_of([], barred: barred),
+    snapshot_of(names, ["x68", "x70"], barred: barred),
+  ] {
+    for chosen in 0..512 {
+      var open = start.open()
+      for at, name in names {
+        open.unreserve(name)
+        if (chosen >> at) & 1 == 1 { open.add_taken(name) } else { open.release(name) }
+      }
+
+      if chosen >= 256 { open.add_reserved("x70") }
+      expect Snapshot.from_bytes(open.to_bytes()).open().fingerprint == open.fingerprint
+      pairs.add((open.to_bytes(), open.fingerprint))
+    }
+  }
+
+  expect Set.of(pairs.map(pair => pair.0)).size == pairs.size
+  expect Set.of(pairs.map(pair => pair.1)).size == pairs.size
 }
 
 test "a forged snapshot that loads is safe to change and save" (mask: u8) {

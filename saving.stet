@@ -44,15 +44,14 @@ pub fn OpenSnapshot.to_bytes(self) -> List<u8> {
   var unavailable = List<Change>(), reserved = List<Change>()
   for folded, status in @changed {
     (stem, ending) = endings.split(folded)
-    unavailable.push(Change { stem, ending, is_held: status != :free })
-    reserved.push(Change { stem, ending, is_held: status == :reserved })
+    unavailable.push(Change { stem, ending, is_held: is_in(status, :unavailable) })
+    reserved.push(Change { stem, ending, is_held: is_in(status, :reserved) })
   }
 
-  surely_barred = Matcher.for_folded_names(@base.rules.barred)
   bytes_of(
     @base.rules,
-    repacking.with_changes(@base.unavailable.table, unavailable, surely_barred),
-    repacking.with_changes(@base.reserved.table, reserved, surely_barred),
+    repacking.with_changes(@base.unavailable.table, unavailable, @surely_barred),
+    repacking.with_changes(@base.reserved.table, reserved, @surely_barred),
   )
 }
 
