@@ -15,9 +15,11 @@ pub type OpenSnapshot {
   vacancies: Vacancies = Vacancies(),
   // This is the same in all the copies that would save the same bytes.
   fingerprint: Fingerprint,
+  checkpoint: Checkpoint,
 }
 
-// A name that the rules forbid has a status too, though a check never shows it.
+// A name that the rules forbid has a status too, though a check never shows it. Updates rely on the
+// order of these.
 table Status | verdict: Verdict {
   free       | :free
   taken      | :taken
@@ -36,7 +38,7 @@ pub fn Snapshot.open(take self) -> OpenSnapshot {
   var fingerprint = fingerprints.of_bytes(header_of(@rules))
   fingerprint.add(fingerprints.of_table(@unavailable.table, :unavailable, surely_barred))
   fingerprint.add(fingerprints.of_table(@reserved.table, :reserved, surely_barred))
-  OpenSnapshot { base: self, surely_barred, fingerprint }
+  OpenSnapshot { base: self, surely_barred, fingerprint, checkpoint: Checkpoint { fingerprint } }
 }
 
 pub fn OpenSnapshot.check(self, name: Str) -> Verdict {
@@ -105,6 +107,10 @@ fn OpenSnapshot.move(edit self, folded: [u8], from: Status, to: Status) {
 
 fn OpenSnapshot.set(edit self, folded: [u8], status: Status) {
   before = @status(folded)
+  if @checkpoint.statuses.get_or_insert(folded, before) == status {
+    @checkpoint.statuses.swap_remove(folded)
+  }
+
   if status == @base.status(folded) {
     @changed.swap_remove(folded)
   } else {

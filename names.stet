@@ -6,7 +6,7 @@
 
 pub module
 
-part changing, harms, promises, proofs/names, saving
+part changing, harms, promises, proofs/names, saving, updating
 
 import unicode
 

@@ -448,3 +448,31 @@ test "suggestions stay those of a new snapshot, as stems fill and empty" (seed: 
     }
   }
 }
+
+test "screens keep in step with a server, whichever snapshot they start from" (seed: u64) {
+  set_time_limit(120s)
+  var rng = random.new(seed)
+  (snapshot, before) = random_world(edit rng)
+  var server = snapshot.open(), model = before, screens: List<OpenSnapshot> = [copy server]
+  for _ in 0..6 {
+    behind = Snapshot.from_bytes(server.to_bytes())
+    screens.push(behind.open())
+    touched = List.filled_by(rng.below([3, 60][rng.below(2)]), _ => random_name(edit rng))
+    for name in touched {
+      change(edit rng, edit server, edit model, name, random_name(edit rng))
+    }
+
+    (update, saved) = (server.write_update(), built_from(model).to_bytes())
+    for edit screen in screens {
+      screen.apply_update(update)
+      expect screen.to_bytes() == saved
+      expect touched.all(name => screen.check(name) == model.check(name))
+      expect touched.all(name => screen.suggest(name) == server.suggest(name))
+      if saved == behind.to_bytes() {
+        screen.apply_update(update)
+      } else {
+        expect screen.apply_update(update) fails :does_not_fit
+      }
+    }
+  }
+}
