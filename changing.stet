@@ -12,7 +12,7 @@ pub type OpenSnapshot {
   // Each folded name whose status isn't the one that the base gives it.
   changed: Map<List<u8>, Status> = Map(),
   // The same changes, arranged for finding suggestions.
-  vacancies: Vacancies = Vacancies(),
+  vacancies: Vacancies,
   // This is the same in all the copies that would save the same bytes.
   fingerprint: Fingerprint,
   checkpoint: Checkpoint,
@@ -38,7 +38,14 @@ pub fn Snapshot.open(take self) -> OpenSnapshot {
   var fingerprint = fingerprints.of_bytes(header_of(@rules))
   fingerprint.add(fingerprints.of_table(@unavailable.table, :unavailable, surely_barred))
   fingerprint.add(fingerprints.of_table(@reserved.table, :reserved, surely_barred))
-  OpenSnapshot { base: self, surely_barred, fingerprint, checkpoint: Checkpoint { fingerprint } }
+  vacancies = Vacancies(@unavailable)
+  OpenSnapshot {
+    base: self,
+    surely_barred,
+    vacancies,
+    fingerprint,
+    checkpoint: Checkpoint { fingerprint },
+  }
 }
 
 pub fn OpenSnapshot.check(self, name: Str) -> Verdict {

@@ -8,9 +8,10 @@
 // A barred number that ends in the digits that a block's endings share doesn't make it full, since
 // those may have been typed as letters: barring 11 doesn't bar "Bill5".
 
-import ./barred { State }
+import ./barred { Matcher, State }
 import ./endings { DigitCount, Ending, power_of_ten }
 import ./index { Index }
+import ./repacking { each_entry }
 import ./runs { Run }
 import ./sets { EndingSet }
 import ./wishes { Wish }
@@ -28,7 +29,34 @@ const no_marks = Marks()
 // Every call has to be given the same index.
 pub type Vacancies { stems: Map<List<u8>, Marks> = Map() }
 
-pub fn Vacancies.new() -> Vacancies { Vacancies {} }
+// A table can't close a gap that's barred by a number of only 0s and 1s, so this marks the blocks
+// that are full but for those.
+pub fn Vacancies.new(index: Index) -> Vacancies {
+  var vacancies = Vacancies {}
+  each_entry(index.table, (stem, value) => {
+    for set in sets.all_in(value) {
+      gaps = barred_gaps(set, index.barred)
+      if gaps.is_empty() { continue }
+      edit marks = vacancies.stems.get_or_insert_by(stem, () => Marks())
+      Tree(index, stem, set.digits).refresh(edit marks, gaps)
+      if marks.is_empty() { vacancies.stems.swap_remove(stem) }
+    }
+  })
+
+  vacancies
+}
+
+// Returns the first ending of each gap between two runs that's wholly barred.
+fn barred_gaps(set: EndingSet, matcher: Matcher) -> List<Int> {
+  var gaps = List<Int>(), previous: Run? = none
+  for run in set.runs() {
+    before = replace(edit previous, run) else continue
+    gap = Run { first: before.last + 1, last: run.first - 1 }
+    if gap.first <= gap.last and matcher.bars_all(set.digits, gap) { gaps.push(gap.first) }
+  }
+
+  gaps
+}
 
 // Records whether a name is now held, which is to say taken or reserved.
 pub fn Vacancies.set(edit self, index: Index, stem: [u8], ending: Ending, is_held: Bool) {
