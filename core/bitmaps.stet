@@ -77,6 +77,19 @@ pub fn Bitmap.gap_from(self, position: Int) -> Int {
   }
 }
 
+// Whether every position in a run is set. It doesn't look past the run, as `gap_from` would.
+pub fn Bitmap.has_all(self, run: Run) -> Bool {
+  require run.first <= run.last
+
+  if run.first < 0 { return false }
+  start = Bitmap {
+    bits: @bits.first_items(run.last / 8 + 1),
+    summary: @summary.first_items(run.last / 512 + 1),
+  }
+
+  start.gap_from(run.first) > run.last
+}
+
 // Returns the last clear position at or before the given one, which may be -1.
 pub fn Bitmap.gap_up_to(self, position: Int) -> Int {
   claim result <= position and not is_set(@bits, result)

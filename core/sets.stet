@@ -454,6 +454,12 @@ pub fn EndingSet.gap_from(self, number: Int) -> Int {
   }
 }
 
+// Whether the set has every number of a run that isn't empty.
+pub fn EndingSet.has_all(self, run: Run) -> Bool {
+  if @form is not :bitmap { return @gap_from(run.first) > run.last }
+  @bitmap().has_all(Run { first: run.first - @item(0), last: run.last - @item(0) })
+}
+
 // Returns the highest number that's not in the set and is at most the given one. It may be -1.
 pub fn EndingSet.gap_up_to(self, number: Int) -> Int {
   claim if @is_sound() {

@@ -93,6 +93,9 @@ fn expect_right_gaps(digits: DigitCount, numbers: [Int], start: Int) {
     for number in reverse start..end {
       if not members.has(number) { gap = number }
       expect set.gap_from(number) == gap
+      expect gap == number or set.has_all(Run { first: number, last: (number + gap - 1) / 2 })
+      expect gap == number or set.has_all(Run { first: number, last: gap - 1 })
+      expect not set.has_all(Run { first: number, last: gap })
     }
 
     var window = u64(0)

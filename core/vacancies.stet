@@ -193,7 +193,7 @@ fn Tree.first_in_parts(
   none
 }
 
-fn Tree.has_all(self, block: Block) -> Bool { @set.gap_from(block.first) > block.numbers().last }
+fn Tree.has_all(self, block: Block) -> Bool { @set.has_all(block.numbers()) }
 
 fn Tree.mark(self, edit marks: Marks, block: Block, is_full: Bool) {
   if is_full == @has_all(block) { marks.swap_remove(block) } else { marks[block] = is_full }

@@ -1,10 +1,10 @@
-// Has 100,000 players ask for a stem that a million have already, and then as many leave it.
+// Has 100,000 players ask for a stem that millions have already, and then as many leave it.
 
 import names { BarredNumber, Builder, OpenSnapshot, Rules, Snapshot }
 
 const player_count = 100_000
 
-// Each part takes about a second. A search that stopped at every gap would take many minutes.
+// Each part takes a second or two. A search that stopped at every gap would take many minutes.
 const time_limit = 30s
 
 fn main() {
@@ -17,6 +17,7 @@ fn main() {
   come_and_go("Ace", [69, 101])
   come_and_go("Bill", [11])
   come_and_go("Ace", List.filled_by(10, digit => 10 + digit))
+  release_from_bitmap()
 }
 
 // The stem has each ending from 1 to a million that the rules allow.
@@ -60,4 +61,21 @@ fn come_and_go(stem: Str, barred: [BarredNumber]) {
   }
 
   if open.to_bytes() != saved { panic("the releases didn't undo the sign-ups") }
+}
+
+// Nine million endings in a row and then a patchy million make one bitmap, with a very long run.
+fn release_from_bitmap() {
+  var builder = Builder(Rules { max_length: 16 })
+  for number in 0..10_000_000 {
+    if number < 9_000_000 or number % 2 == 0 { builder.add_taken("Ace{number}") }
+  }
+
+  var open = builder.finish().open()
+  deadline = Clock.monotonic() + time_limit
+  for step in 0..player_count {
+    name = "Ace{8_000_000 - 3 * step}"
+    open.release(name)
+    if open.suggest("Ace5000000")[0] != name { panic("{name} isn't offered once it's released") }
+    if Clock.monotonic() > deadline { panic("releasing from a bitmap is too slow") }
+  }
 }
