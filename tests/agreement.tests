@@ -5,6 +5,7 @@ import random { Rng }
 
 import ./model { Model, look_of }
 import ./version_1
+import ./whole_game { built_from }
 
 // Many of these look alike, or end in letters that look like digits.
 const stems: List<Text> = ["", "x", "X", "xo", "xl", "xI", "xlo", "x ", "x6_", "m", "rn", "o", "l"]
@@ -366,13 +367,6 @@ fn change(edit rng: Rng, edit open: OpenSnapshot, edit model: Model, name: Str, 
       model.release(name)
     }
   }
-}
-
-fn built_from(model: Model) -> Snapshot {
-  var builder = Builder(model.rules)
-  for look in model.taken { builder.add_taken(look) }
-  for look in model.reserved { builder.add_reserved(look) }
-  builder.finish()
 }
 
 test "a crowded world agrees with the model as it changes" (seed: u64) {

@@ -1,7 +1,8 @@
 // Builds the benchmark's game, with its accents and its crowded stems, saves and loads it, and
 // compares its answers with the plain model's. It also loads that game as version 1 saved it.
+// Then players come and go, and updates keep that older copy in step.
 
-import names { Builder, Snapshot }
+import names { Builder, OpenSnapshot, Snapshot }
 
 import /bench/game
 
@@ -41,4 +42,42 @@ pub fn compare_with_model(game_size: Size) {
       panic("the suggestions for {name} differ")
     }
   }
+
+  var server = snapshot.open(), screen = upgraded.open()
+  for at, wanted in game.requests(game_size / 100, game_size, seed: 5).chunks(1000) {
+    come_and_go(edit server, edit model, wanted, leaving: taken[200 * at..200 * (at + 1)])
+    update = server.write_update()
+    if update.size >= 50_000 { panic("an update has grown to {update.size} bytes") }
+    screen.apply_update(update)
+  }
+
+  fresh = built_from(model)
+  if server.to_bytes() != fresh.to_bytes() { panic("the server doesn't save the model's names") }
+  if screen.to_bytes() != fresh.to_bytes() { panic("the screen doesn't save the model's names") }
+  for name in game.requests(game_size / 100, game_size, seed: 6) {
+    if screen.check(name) != fresh.check(name) or screen.suggest(name) != fresh.suggest(name) {
+      panic("the screen's answers for {name} aren't a new snapshot's")
+    }
+  }
+}
+
+fn come_and_go(edit server: OpenSnapshot, edit model: Model, wanted: [Text], leaving: [Text]) {
+  for name in wanted {
+    [first] = server.suggest(name, 1) else continue
+    if server.sign_up(first) != :free or model.sign_up(first) != :free {
+      panic("{first} was offered, but isn't free")
+    }
+  }
+
+  for name in leaving {
+    server.release(name)
+    model.release(name)
+  }
+}
+
+pub fn built_from(model: Model) -> Snapshot {
+  var builder = Builder(model.rules)
+  for look in model.taken { builder.add_taken(look) }
+  for look in model.reserved { builder.add_reserved(look) }
+  builder.finish()
 }
