@@ -34,6 +34,9 @@ table is_in(status: Status, role: Role) -> Bool {
 
 // Opens the snapshot for changes. Every change goes by lookalikes, as a check does.
 pub fn Snapshot.open(take self) -> OpenSnapshot {
+  claim result.base == old self
+  claim every key: List<u8> { result.status_of(key) == (old self).status_of(key) }
+
   surely_barred = Matcher.for_folded_names(@rules.barred)
   var fingerprint = fingerprints.of_bytes(header_of(@rules))
   fingerprint.add(fingerprints.of_table(@unavailable.table, :unavailable, surely_barred))
@@ -49,6 +52,8 @@ pub fn Snapshot.open(take self) -> OpenSnapshot {
 }
 
 pub fn OpenSnapshot.check(self, name: Str) -> Verdict {
+  claim result == @verdict_for(name)
+
   verdict = @base.check(name)
   if verdict is not :reserved | :taken | :free { return verdict }
   @changed.get(fold(name))?.verdict else verdict
@@ -56,6 +61,8 @@ pub fn OpenSnapshot.check(self, name: Str) -> Verdict {
 
 // Returns what `Snapshot.suggest` would, for the names that are now taken and reserved.
 pub fn OpenSnapshot.suggest(self, name: Str, count: Size = 5) -> List<Text> {
+  claim result.size <= count and every suggestion in result { @verdict_for(suggestion) == :free }
+
   wish = Wish(unicode.trim(name), @base.rules.max_length)
   folded = fold(wish.stem)
   if folded.is_empty() and wish.number is none { return [] }
@@ -74,29 +81,76 @@ pub fn OpenSnapshot.suggest(self, name: Str, count: Size = 5) -> List<Text> {
 
 // Returns the verdict that the name had, and takes it only if that was `:free`.
 pub fn OpenSnapshot.sign_up(edit self, name: Str) -> Verdict {
+  claim result == (old self).verdict_for(name)
+  claim if result == :free {
+    @follows(old self, key_for(name), :taken)
+  } else {
+    identical(self, old self)
+  }
+
   verdict = @check(name)
   if verdict == :free { @add_taken(name) }
   verdict
 }
 
 // Adds a name that a player has, which needn't follow the rules. A reserved name stays reserved.
-pub fn OpenSnapshot.add_taken(edit self, name: Str) { @move(fold(name), from: :free, to: :taken) }
+pub fn OpenSnapshot.add_taken(edit self, name: Str) {
+  claim @follows(old self, key_for(name), (old self).moved(key_for(name), from: :free, to: :taken))
+
+  @move(fold(name), from: :free, to: :taken)
+}
 
 // Adds a name that no player may have, whether or not one has it already.
-pub fn OpenSnapshot.add_reserved(edit self, name: Str) { @set(fold(name), :reserved) }
+pub fn OpenSnapshot.add_reserved(edit self, name: Str) {
+  claim @follows(old self, key_for(name), :reserved)
+
+  @set(fold(name), :reserved)
+}
 
 // Makes a name no longer taken, however many players have it or its lookalikes. A reserved name
 // stays reserved.
-pub fn OpenSnapshot.release(edit self, name: Str) { @move(fold(name), from: :taken, to: :free) }
+pub fn OpenSnapshot.release(edit self, name: Str) {
+  claim @follows(old self, key_for(name), (old self).moved(key_for(name), from: :taken, to: :free))
+
+  @move(fold(name), from: :taken, to: :free)
+}
 
 // Turns a reserved name into a taken one, since a player may have it.
 pub fn OpenSnapshot.unreserve(edit self, name: Str) {
+  claim @follows(
+    old self,
+    key_for(name),
+    (old self).moved(key_for(name), from: :reserved, to: :taken),
+  )
+
   @move(fold(name), from: :reserved, to: :taken)
 }
 
 // Releases the old name and signs up the new one, and returns that sign-up's verdict. If that isn't
 // `:free`, nothing changes. The old name needn't be taken, or follow the rules.
 pub fn OpenSnapshot.rename(edit self, old_name: Str, new_name: Str) -> Verdict {
+  spec old_key = key_for(old_name)
+  spec new_key = key_for(new_name)
+  spec released = (old self).moved(old_key, from: :taken, to: :free)
+
+  claim result == (old self).verdict_with(
+    new_name,
+    if new_key == old_key { released } else { (old self).status_of(new_key) },
+  )
+  claim result == :free or identical(self, old self)
+  claim if result == :free {
+    @base == old @base and every key: List<u8> {
+      @status_of(key)
+        == if key == new_key {
+          :taken
+        } else if key == old_key {
+          released
+        } else {
+          (old self).status_of(key)
+        }
+    }
+  }
+
   verdict = @check(new_name)
   if verdict == :taken and fold(new_name) == fold(old_name) { return :free }
   if verdict == :free {
@@ -109,10 +163,16 @@ pub fn OpenSnapshot.rename(edit self, old_name: Str, new_name: Str) -> Verdict {
 
 // Changes a folded name's status only if it has the given one.
 fn OpenSnapshot.move(edit self, folded: [u8], from: Status, to: Status) {
+  proved require every byte in folded { byte != 0 }
+  claim @follows(old self, folded, (old self).moved(folded, from, to))
+
   if @status(folded) == from { @set(folded, to) }
 }
 
 fn OpenSnapshot.set(edit self, folded: [u8], status: Status) {
+  proved require every byte in folded { byte != 0 }
+  claim @follows(old self, folded, status)
+
   before = @status(folded)
   if @checkpoint.statuses.get_or_insert(folded, before) == status {
     @checkpoint.statuses.swap_remove(folded)
@@ -134,11 +194,18 @@ fn OpenSnapshot.set(edit self, folded: [u8], status: Status) {
 }
 
 fn OpenSnapshot.status(self, folded: [u8]) -> Status {
+  proved require every byte in folded { byte != 0 }
+  claim result == @status_of(folded)
+
   @changed.get(folded) else @base.status(folded)
 }
 
 simd fn Snapshot.status(self, folded: [u8]) -> Status {
+  proved require every byte in folded { byte != 0 }
+  claim result == @status_of(folded)
+
   (stem, ending) = endings.split(folded)
+  proof name_is_split(self, folded, ending)
   match @look_up(Stem(stem), ending, is_allowed: false) {
     :reserved => :reserved
     :taken => :taken

@@ -1,5 +1,5 @@
-// Says what a snapshot's answers have to be, for the claims in names.stet. None of this is
-// compiled.
+// Says what a snapshot's answers have to be, for the claims in names.stet and changing.stet. None
+// of this is compiled.
 
 part of names
 
@@ -55,4 +55,43 @@ spec fn Snapshot.are_suggestions(self, names: [Text], wish: Wish, count: Int) ->
           == if at < bare_count { wish.stem } else { wish.name_with(numbers[at - bare_count]) }
       }
   }
+}
+
+spec fn key_for(name: [u8]) -> [u8] { fold_of(latin_of(name)) }
+
+spec fn Snapshot.status_of(self, key: [u8]) -> Status {
+  if not has_folded(@unavailable.table, key) { return :free }
+  if has_folded(@reserved.table, key) { :reserved } else { :taken }
+}
+
+spec fn OpenSnapshot.status_of(self, key: [u8]) -> Status {
+  @changed.get(key) else @base.status_of(key)
+}
+
+// The verdict for a name with this status, by the rules of the snapshot that was opened.
+spec fn OpenSnapshot.verdict_with(self, name: [u8], status: Status) -> Verdict {
+  if name.char_count() > @base.rules.max_length { return :too_long }
+  at_opening = @base.verdict_for(name)
+  if at_opening is :blank | :misleading | :barred { return at_opening }
+  match status {
+    :free => :free
+    :taken => :taken
+    :reserved => :reserved
+  }
+}
+
+spec fn OpenSnapshot.verdict_for(self, name: [u8]) -> Verdict {
+  @verdict_with(name, @status_of(key_for(name)))
+}
+
+// Whether this is an earlier snapshot with one key's status set, and with no other change.
+spec fn OpenSnapshot.follows(self, before: OpenSnapshot, key: [u8], status: Status) -> Bool {
+  @base == before.base and every other: List<u8> {
+    @status_of(other) == if other == key { status } else { before.status_of(other) }
+  }
+}
+
+// A key's status once it has gone from one to another, which leaves the third as it is.
+spec fn OpenSnapshot.moved(self, key: [u8], from: Status, to: Status) -> Status {
+  if @status_of(key) == from { to } else { @status_of(key) }
 }

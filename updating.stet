@@ -31,10 +31,15 @@ type Checkpoint {
   // The status that it gave each folded name that now has another.
   statuses: Map<List<u8>, Status> = Map(),
 }
+  claim every folded, _ in @statuses {
+    every byte in folded { byte != 0 }
+  }
 
 // Returns the changes since the snapshot was opened or last wrote an update, including those that
 // it applied. They aren't written again, so keep the bytes until every screen has them.
 pub fn OpenSnapshot.write_update(edit self) -> List<u8> {
+  claim @base == old @base and every key: List<u8> { @status_of(key) == (old self).status_of(key) }
+
   since = replace(edit @checkpoint, Checkpoint { fingerprint: @fingerprint })
   var out = concat([update_magic, [version]])
   out.put_le64(since.fingerprint.low)
@@ -53,12 +58,22 @@ pub fn OpenSnapshot.write_update(edit self) -> List<u8> {
 // Makes all of an update's changes, or else fails and makes none. An update fits just the copies
 // that would save the same bytes as its source would have before those changes.
 pub fn OpenSnapshot.apply_update(edit self, bytes: [u8]) fails UpdateError {
+  claim if fails { identical(self, old self) }
+  claim if succeeds {
+    @base == old @base and every key: List<u8> {
+      @status_of(key) == (read_update(bytes).changes.get(key) else (old self).status_of(key))
+    }
+  }
+
   update = read_update(bytes)
   if update.fingerprint != @fingerprint { fail :does_not_fit }
-  for (folded, status) in update.changes { @set(folded, status) }
+  for folded, status in update.changes { @set(folded, status) }
 }
 
-type Update { fingerprint: Fingerprint, changes: List<([u8], Status)> }
+type Update { fingerprint: Fingerprint, changes: Map<List<u8>, Status> }
+  claim every folded, _ in @changes {
+    every byte in folded { byte != 0 }
+  }
 
 // The checksum comes first, so that a damaged version isn't taken for another one.
 fn read_update(bytes: [u8]) -> Update fails UpdateError {
@@ -73,7 +88,7 @@ fn read_update(bytes: [u8]) -> Update fails UpdateError {
 
 fn read_changes(bytes: [u8]) -> Update? {
   fingerprint = Fingerprint { low: try bytes.le64(0), high: try bytes.le64(8) }
-  var at = 16, changes = List<([u8], Status)>()
+  var at = 16, changes = Map<List<u8>, Status>()
   count = try Size.of(try leb128.read(bytes, edit at))
   for _ in 0..count {
     status = try Status.all.get(try bytes.get(at))
@@ -84,7 +99,7 @@ fn read_changes(bytes: [u8]) -> Update? {
 
     // Folding drops zero bytes, and a search for a stem relies on that.
     if folded.has(0) { return none }
-    changes.push((folded, status))
+    changes[folded] = status
   }
 
   if at != bytes.size { return none }

@@ -70,6 +70,8 @@ pub fn Vacancies.set(edit self, index: Index, stem: [u8], ending: Ending, is_hel
 // Returns up to `count` free numbers for a wish whose stem isn't barred, and folds to `folded`. The
 // closest come first, and the higher of a tie. A wish with no number counts up from 1.
 pub fn Vacancies.closest(self, index: Index, wish: Wish, folded: [u8], count: Size) -> List<Int> {
+  claim result.size <= count
+
   target = wish.number else 1
   var numbers = List<Int>(), above = @next(index, wish, folded, target, :up), below: Int? = none
   if wish.number is not none {
@@ -167,6 +169,7 @@ fn Tree.first_free(
   if block.varying == 0 {
     block.first
   } else {
+    // allow(may-not-terminate): each level has one varying digit fewer, of at most 18.
     @first_in_parts(marks, block, state, wanted, direction)
   }
 }
