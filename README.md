@@ -1,5 +1,5 @@
 # names
-A compact snapshot of taken player names, for a sign-up screen. It checks a name, with lookalikes folded together, and finds the closest free number endings without trying them one by one.
+A compact snapshot of taken player names, for a sign-up screen. It checks a name, with lookalikes folded together, and finds the closest free number endings without trying them one by one. It can be kept up to date as players come and go.
 
 Add it to a program with `stet add DIR game/names`, where DIR is this folder.
 
@@ -26,14 +26,60 @@ fn main() {
 | `check(name)` | Returns the first that applies of `:too_long`, `:blank`, `:misleading`, `:barred`, `:reserved`, `:taken` and `:free`. |
 | `suggest(name, count = 5)` | Returns the closest free names, spelled as the player typed them but for the number. |
 | `to_bytes()`, `Snapshot.from_bytes(bytes)` | Save and load it. Loading fails on damaged bytes. saving.stet has the format, which is at version 4. Versions 1 to 3 still load, more slowly, so save them again. |
+| `open()` | Returns an `OpenSnapshot`, which takes the changes below. |
+| `names.key_of(name)` | Returns text that's equal exactly when two names count as the same. |
 
-A snapshot doesn't know of later sign-ups, and suggesting a name doesn't hold it. So whatever registers a name still has to refuse a duplicate.
+Suggesting a name doesn't hold it, and a screen may be behind. So a name is a player's only once the server's `sign_up` or `rename` has returned `:free`.
 
-A snapshot doesn't record its version of Unicode, which is the toolchain's (now 17.0). When that version changes, build the snapshot again from the names, or one with a newly assigned character could seem free.
+A snapshot doesn't record its version of Unicode, which is the toolchain's (now 17.0). When that version changes, build the snapshot again from the names, or one with a newly assigned character could seem free. Work out any stored keys again too, and also when the format's version changes.
 
 A name is `:misleading`, and has no suggestions, if it has one of Unicode's twelve direction controls: U+061C, U+200E, U+200F, U+202A to U+202E, or U+2066 to U+2069. U+202E, for one, makes `nimdA` show as `Admin`. In a name that's added as taken or reserved, they're ignored. The package refuses no other characters.
 
 demo/main.stet is a small sign-up screen: `stet build demo/main.stet -o tmp/demo && tmp/demo Wolf42`.
+
+## Keeping it up to date
+Any snapshot can be opened for changes, without its list of names. Here a server takes the sign-ups, and sends a screen small updates.
+
+```stet
+import game/names { Builder, Rules, Snapshot }
+
+fn main() {
+  var builder = Builder(Rules { max_length: 16 })
+  builder.add_taken("Wolf68")
+  var server = builder.finish().open()
+  var screen = Snapshot.from_bytes(server.to_bytes()).open()
+
+  Console.print("{server.sign_up("Wolf69")} {server.sign_up("W0IF69")}")  // free taken
+  server.release("Wolf68")
+  update = server.write_update()  // Send this to every screen.
+
+  screen.apply_update(update) catch _ {
+    // It's damaged, or the screen has missed one. Start again from what the server saved just after
+    // its latest update.
+    screen = Snapshot.from_bytes(server.to_bytes()).open()
+  }
+
+  Console.print(screen.suggest("Wolf69", 2).join(" "))  // Wolf70 Wolf68
+}
+```
+
+| Call | What it does |
+|-|-|
+| `check(name)`, `suggest(name, count = 5)` | Answer as a snapshot does, and follow each change at once. |
+| `sign_up(name)` | Returns the verdict that the name had, and takes it only if that was `:free`. |
+| `add_taken(name)`, `add_reserved(name)` | Add any text, as when building. |
+| `release(name)` | Makes a name no longer taken. A reserved name stays reserved. |
+| `unreserve(name)` | Turns a reserved name into a taken one, since a player may hold it. |
+| `rename(old_name, new_name)` | Releases the old name and signs up the new, and returns that sign-up's verdict. If that isn't `:free`, nothing changes. |
+| `to_bytes()` | Saves an ordinary snapshot, with the bytes that building it from the names would give. |
+| `write_update()` | Returns the changes since it was opened or last wrote an update, including any that it applied. Saving doesn't affect that. updating.stet has the format. |
+| `apply_update(bytes)` | Makes all of an update's changes, or else fails with `:damaged` or `:does_not_fit` and makes none. |
+
+- Every change goes by lookalikes. The length limit and the barred numbers stay as they were.
+- An update fits just the copies that would save the same bytes as its source would have before those changes. So for a new screen, save just after writing an update, and send it the updates from the next on.
+- Let one copy take all the sign-ups. If several cores share it, put it behind a `locked port`, as tests/changes.tests does.
+- **A snapshot doesn't count a name's holders,** and two old accounts may be lookalikes. So store `names.key_of(name)` with each account, and release a name only when the last account with its key has gone. A rename releases the old name too, so while another account has that key, call `sign_up` with the new name instead.
+- Each changed name takes a few hundred bytes of memory. To get those back, write an update, save, and open what was saved. The screens can carry on as they were.
 
 ## Which names are the same
 - Case, accents, spaces and invisible characters are ignored, and so are styles such as `Ｗｏｌｆ`, `𝓦𝓸𝓵𝓯` and `🅦🅞🅛🅕❼`. But case counts for Greek Η, Ν and Υ, so `ΕΛΕΝΗ` and `Ελένη` are two names.
@@ -75,9 +121,24 @@ The proofs came after those runs. With the changes made for them, such as checki
 
 bench/unusual.stet times tiny snapshots, full stems, other scripts and long names. Making, saving and loading a tiny snapshot takes about 18 µs, most of it for the tables of barred numbers.
 
+### Changes
+An open snapshot leaves its tables as they are, and keeps the names that have changed beside them (changing.stet). It has a search of its own, which marks each block of 10, 100 or more endings as it fills, and passes over those (core/vacancies.stet). An update says which copies it fits by a 128-bit fingerprint of the rules and the names, which follows each change (core/fingerprints.stet).
+
+bench/changes.stet times these on the same ten million names and the same machine.
+
+| | Time |
+|-|-|
+| Opening | 0.2 s |
+| 100,000 sign-ups or releases, each after five suggestions, for ordinary names or all for one stem | 0.6 to 1.7 s |
+| Writing an update of 1,000 sign-ups, which takes 14 KB | 0.1 ms |
+| Applying it | 4 ms |
+| Saving, which packs every stem again on one core | 1.4 s |
+
+The slowest case that we found is one stem with all ten million names in a bitmap, where the 100,000 take up to 3 s.
+
 ## What's proved, and what's tested
 ### Proved
-These hold for every snapshot, whether it was built or loaded, and for every name. In them, a name is *held* if the snapshot's table has what it folds to.
+These hold for every `Snapshot`, whether it was built or loaded, and for every name. In them, a name is *held* if the snapshot's table has what it folds to.
 
 - **`check` gives the right verdict.** It says `:too_long`, `:blank`, `:misleading` or `:barred` exactly when that's the first to apply. Otherwise it says `:free` exactly when the name isn't held, and `:reserved` for a held name exactly when the table of reserved names has it too.
 - **A suggestion can be had.** It fits the length limit, and `check` calls it free. So it isn't held, and has no barred number.
@@ -88,18 +149,33 @@ These hold for every snapshot, whether it was built or loaded, and for every nam
 
 promises.stet words the verdicts and the suggestions in full, and harms.stet claims separately what must never happen to a player. The proofs cover the code that runs, with all its shortcuts: the vector code for plain names, the matcher of barred numbers, each form of set, the table's search, and the index's hash table, filters and lists of free endings. Their longer steps are in proofs/ and core/proofs/.
 
+These hold for every `OpenSnapshot`, where each key is free, taken or reserved. It starts as the tables have it.
+
+- **`check` follows the changes.** It gives the first rule that the name breaks, or else what its key now is.
+- **Signing up, adding, releasing, unreserving and renaming do just what their table says,** and leave every other key as it was. A sign-up or a rename that isn't `:free` changes nothing, and writing an update changes no key.
+- **No name is given twice.** Once a sign-up or a rename has got a name, no other gets it or a lookalike, whatever other changes are made to that copy, until it's released. That leaves out applying an update, which may release it.
+- **A reserved name stays reserved** through those changes, until it's unreserved.
+- **An update is applied whole, or changes nothing.** If it's accepted, each key that was read from it becomes what it says, and no other changes.
+- **`key_of` gives what a name folds to,** which is what checks and changes go by.
+
+proved.stet has the two that are about a series of calls.
+
 ### Where the proofs stop
 - **They start from what the tables hold.** That the builder puts in just the names that were added is only tested, and so is that saving, loading and upgrading keep them, and that a snapshot has the rules that its builder was given. So "a name that I added as taken is never offered" is proved only from the table onwards.
 - **What a table's bytes hold is defined by the code that reads one entry and one set's header** (`entry_at` in core/stems.stet, and `first_in` in core/sets.stet). That these read what the writers wrote is only tested.
 - **Turning other scripts, marks, digits and styles into ASCII is only tested.** So it's only tested that such a disguise doesn't make a name free. The proofs take over from that ASCII, and cover how its case and its lookalikes fold.
-- **They're about calls that return.** That `check` and `suggest` never panic or loop forever is only tested.
+- **For an open snapshot, they leave out the search, saving and most of updates.** It's only tested that its suggestions are the closest, that it saves the bytes of a new snapshot, that an update holds just its source's changes, and that it fits just the right copies.
+- **They're about calls that return.** That no call panics or loops forever is only tested.
 
 ### Checked at run time
 A snapshot's checksum is checked each time that it's loaded. The structure of its tables is checked then too, and also when it's built, where a bad table would panic. It's proved that a table which passes has all that the searches rely on. That a damaged file fails the checksum is only tested. It catches accidents, but not someone who edits the names and the checksum on purpose.
 
+An update's checksum and fingerprint are checked each time that it's applied, and they too are only meant to catch accidents. Each suggestion from an open snapshot is checked to be free before it's returned, and one that wasn't would panic.
+
 ### Tested
 - From adding names to the answers, the package is compared with a plain model that tries every ending (tests/model.stet): in small crowded worlds, on names in several scripts, and with millions of names (test/). slow/large_game.stet does that for the benchmark's ten million, and takes over a minute: `stet build slow/large_game.stet -o tmp/large_game && tmp/large_game`.
 - Those worlds, and the benchmark's game, are also written in version 1 of the format (tests/version_1.stet), loaded, and compared again. So are worlds whose lookalikes the older versions kept apart. tests/saved/ has a file that each version really saved.
+- Those worlds and the game are also opened and changed, and updates carry the changes to other copies. Their answers and saved bytes are compared with the model's and a new snapshot's. test/one_stem.stet has 100,000 players come and go on one crowded stem, against a time limit.
 - Names are disguised with any of Unicode's marks and digits, and with the Lisu, Cherokee and flag alphabets, and have to keep their verdicts (tests/disguises.tests). Snapshots of those names in versions 1 and 3 have to load as the very one that the plain names build.
 - Every Unicode character's folding is compared with a plain version's (test/characters.stet). That shares the package's list of lookalikes, so core/folding.tests separately tries whole alphabets of styles, and invisible characters among all of Unicode's marks.
 - The builder is given stems whose hashes collide, stems that differ in one letter, and very large piles and sets. Each form of set is compared with counting one by one.
