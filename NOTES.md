@@ -1,7 +1,8 @@
 # Notes
 
 ## Open questions
-None.
+- A shorter stem can lead to a name that's in the list already, or to a lookalike of one: `Wol1` and then `Wo11`. The ticket asks for all of a stem's free endings, but rule 5 says that none is repeated. So only the first is offered. Should a lookalike be offered too?
+- If a name ends in more than 18 digits, the earlier ones are a part of its stem, as they are without shortening. So shortening drops them first. Should the player keep all of such a number instead?
 
 ## Rules that must always hold
 1. I'm never offered a name that's taken or reserved, or that looks like one, and a check never calls such a name free.
@@ -15,6 +16,8 @@ None.
 9. After any changes, the answers and the saved bytes are those of a snapshot built afresh from the names that are then taken and reserved.
 10. No two sign-ups or renames get the same name, or lookalikes, unless it was released in between.
 11. An update is applied whole, or else it's refused and changes nothing.
+12. A list with shortening always begins with the list that I'd get without it.
+13. With shortening too, an open snapshot gives me the same list as one built afresh from its names.
 
 ## Other rules
 - The length limit counts Unicode code points as they were typed, before folding.
@@ -24,11 +27,15 @@ None.
 - A name with a barred number before its ending, such as `x69x`, has no suggestions.
 - Reserving a name reserves that name alone. So `Admin1` can be suggested unless it's reserved too.
 - Case counts for Greek Η, Ν and Υ. They count as H, N and Y, but η, ν and υ count as n, v and u.
-- A short list isn't filled with another padding, or with 0. So with a limit of 6 and `Wolf` to `Wolf99` taken, `Wolf` has no suggestions, though `Wolf07` is free.
+- A short list isn't filled with another padding, or with 0. So with a limit of 6 and `Wolf` to `Wolf99` taken, `Wolf` has no suggestions without shortening, though `Wolf07` is free.
 - Suggestions drop the spaces around a name.
 - Only ASCII digits at the end of a typed name are varied. Other digits, such as `７` and `७`, stay, and the number goes after them.
 - Only the last 18 digits of an ending are varied.
 - If the typed ending is too long, suggestions start from the closest number that fits, with as much of its padding as fits.
+- With shortening, a short list goes on with each shorter stem's free endings in turn, in the usual order. A shorter stem is never blank or without a number, and has to leave room for the whole typed ending.
+- Each step of shortening drops the stem's last character, the marks on it, and any spaces that this leaves at the end. A space or an invisible character counts as a character, unless it's between another and its mark. So `Wolf 42` is shortened to `Wolf42` first.
+- Digits that shortening leaves at the end of a stem stay, and the number goes after them. So `R2D5` leads to `R25` and `R26`.
+- Shortening doesn't help a name that's blank or misleading, or whose typed stem has a barred number, even in the part that would be dropped.
 - A mark is on the nearest character before it that is neither a mark nor ignored. One that isn't an accent, such as an Arabic or Thai vowel, counts if that character doesn't fold to ASCII, or if there's none. The order that such marks were typed in doesn't count, where Unicode says that it looks the same.
 - So a mark on a Latin letter that doesn't fold to ASCII, such as `þ`, `ŋ` or `ə`, can make a new name, and rule 8 is about A to Z and what folds to them. `Þor` with a Thai vowel on its `Þ` is free when `Þor` is taken.
 - Such a mark also counts at the very start of a name, so U+0E31 and then `Admin` is free.
