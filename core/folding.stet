@@ -181,7 +181,7 @@ const short_latins: List<ShortLatin> = List.filled_by(0x800, code => {
   ShortLatin { size: u8(latin.size), first: latin.get(0) else 0, second: latin.get(1) else 0 }
 })
 
-fn is_mark(char: Char) -> Bool {
+pub fn is_mark(char: Char) -> Bool {
   unicode.category(char) is :nonspacing_mark | :spacing_mark | :enclosing_mark
 }
 

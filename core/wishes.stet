@@ -108,6 +108,15 @@ inline fn Wish.of_parts(stem: Str, typed: Ending, is_padded: Bool, spare: Int) -
   }
 }
 
+// The same number and padding after another stem, which has to leave room for that padding.
+pub fn Wish.with_stem(self, stem: Str, max_length: Size) -> Wish {
+  from stem
+  require stem.char_count() + @min_digits <= max_length
+
+  room = min(max_length - stem.char_count(), max_digits)
+  Wish { stem, number: @number, min_digits: @min_digits, highest: power_of_ten(room) - 1 }
+}
+
 pub inline fn Wish.digits_for(self, number: Int) -> DigitCount {
   claim result == @width_of(number)
 
