@@ -6,7 +6,7 @@
 
 pub module
 
-part changing, harms, promises, proofs/names, saving, updating
+part changing, filling, harms, promises, proofs/names, saving, updating
 
 import unicode
 
@@ -164,13 +164,39 @@ simd fn Snapshot.suggest_any(self, name: Str, count: Size) -> List<Text> {
   // A phone's keyboard often adds a space, which mustn't hide the ending before it.
   trimmed = unicode.trim(name)
   wish = Wish(trimmed, @rules.max_length)
-  if is_misleading(wish.stem) {
-    proof misleading_stem_has_no_suggestions(self, wish, count)
+  folded = fold(wish.stem)
+  if folded.is_empty() and wish.number is none { return [] }
+  search = @search_for(wish, folded) else {
+    proof if has_direction_control(wish.stem) {
+      misleading_stem_has_no_suggestions(self, wish, count)
+    } else {
+      barred_stem_has_no_suggestions(self, wish, count)
+    }
+
     return []
   }
 
+  @list_free(search, proof_only(trimmed), count, Speller(wish.stem))
+}
+
+// Returns what `suggest` does, and if those are too few, goes on with the free endings of shorter
+// and shorter stems. Each of those has a number, and leaves room for the whole typed ending. So
+// "NightStormRanger" can lead to "NightStormRange1".
+pub fn Snapshot.suggest_with_shortening(self, name: Str, count: Size = 5) -> List<Text> {
+  @fill_by_shortening(@suggest(name, count), name, count, wish => @suggest_numbered(wish, count))
+}
+
+simd fn Snapshot.suggest_numbered(self, wish: Wish, count: Size) -> List<Text> {
   folded = fold(wish.stem)
-  if folded.is_empty() and wish.number is none { return [] }
+  search = @search_for(wish, folded) else return []
+  var names = List<Text>()
+  _ = search.add_closest(count, Speller(wish.stem), edit names)
+  names
+}
+
+// Returns none if the wish's stem is misleading or barred. `folded` is what that stem folds to.
+inline fn Snapshot.search_for(self, wish: Wish, folded: [u8]) -> Search? {
+  if is_misleading(wish.stem) { return none }
   (stem, letters) = endings.split(folded)
   proof any_name_is_read(self, latin_of(wish.stem))
   proof name_is_split(self, folded, letters)
@@ -180,13 +206,10 @@ simd fn Snapshot.suggest_any(self, name: Str, count: Size) -> List<Text> {
   var scanned: State? = none
   if @barred().finds_in(folded) or letters.digits == endings.max_digits {
     scanned = @barred().scan(wish.stem)
-    if scanned is none {
-      proof barred_stem_has_no_suggestions(self, wish, count)
-      return []
-    }
+    if scanned is none { return none }
   }
 
-  @list_free(Search(wish, finder, letters, scanned), proof_only(trimmed), count, Speller(wish.stem))
+  Search(wish, finder, letters, scanned)
 }
 
 inline fn Snapshot.list_free(

@@ -248,6 +248,37 @@ test "suggestions for any text agree with the model, as far as it looks" (seed: 
   }
 }
 
+test "shortening agrees with the model in a crowded world" (seed: u64) {
+  set_time_limit(120s)
+  var rng = random.new(seed)
+  (snapshot, model) = random_world(edit rng)
+  for _ in 0..10 {
+    name = stems[rng.below(stems.size)] + random_name(edit rng)
+    count = [0, 1, 5, 40][rng.below(4)]
+    expect snapshot.suggest_with_shortening(name, count)
+      == model.suggest_with_shortening(name, count)
+  }
+}
+
+// The limit is near the name's length, and players keep taking most of what they're offered.
+test "shortening any text agrees with the model, as its stems fill" (seed: u64) {
+  set_time_limit(120s)
+  var rng = random.new(seed)
+  stem = List.filled_by(1 + rng.below(5), _ => pieces[rng.below(pieces.size)]).join("")
+  name = stem + ["", "", "0", "7", "10", "07", "99", "007"][rng.below(8)]
+  rules = Rules { ..random_rules(edit rng), max_length: 2 + rng.below(4) }
+  var builder = Builder(rules), model = Model(rules)
+  for _ in 0..5 {
+    (snapshot, count) = (builder.finish(), [1, 5, 30][rng.below(3)])
+    suggestions = snapshot.suggest_with_shortening(name, count)
+    expect suggestions == model.suggest_with_shortening(name, count)
+    for suggestion in suggestions.filter(_ => rng.chance(0.8)) {
+      builder.add_taken(suggestion)
+      model.add_taken(suggestion)
+    }
+  }
+}
+
 test "a crowded world that version 1 saved agrees with the model" (seed: u64) {
   set_time_limit(120s)
   var rng = random.new(seed)

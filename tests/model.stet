@@ -59,16 +59,64 @@ pub fn Model.suggest(
 ) -> List<Text> {
   name = unicode.trim(untrimmed)
   if look_of(name).is_empty() or name.chars.any(is_direction_control) { return [] }
+  (stem, typed, is_padded) = parts_of(name)
+  var found = List<Text>()
+  if typed.is_empty() and @check(name) == :free { found.push(name) }
+  found += @numbered(stem, typed, is_padded, count - found.size, max_tries)
+  found.truncate(count)
+  found
+}
+
+// Tries every place where the stem can be cut, and every ending after it.
+pub fn Model.suggest_with_shortening(self, untrimmed: Str, count: Size) -> List<Text> {
+  name = unicode.trim(untrimmed)
+  (stem, typed, is_padded) = parts_of(name)
+  if name.chars.any(is_direction_control) { return [] }
+  if @rules.barred.any(number => uses_number(stem, "{number}")) { return [] }
+
+  var found = @suggest(name, count)
+  chars = stem.char_list()
+  for size in reverse 1..chars.size {
+    shorter = Text.from_chars(chars[..size])
+    if found.size == count or look_of(shorter).is_empty() { break }
+    if chars[size - 1].is_space() or size + typed.size > @rules.max_length { continue }
+
+    // A cut mustn't part a character from a mark that's on it.
+    next = chars[size..].first_where(char => is_mark(char) or not look_of("{char}").is_empty())
+    if next is some(char) and is_mark(char) { continue }
+
+    listed = Set.of(found.map(suggestion => look_of(suggestion)))
+    found += @numbered(shorter, typed, is_padded, count + listed.size, Size.largest())
+      .filter(candidate => not listed.has(look_of(candidate)))
+    found.truncate(count)
+  }
+
+  found
+}
+
+// Returns a name's stem and its typed ending, and whether that ending keeps its length.
+fn parts_of(name: Str) -> (Str, Str, Bool) {
   number_start = name.trim_end_chars(digits).size
   stem = name[..max(number_start, name.size - 18)]
   typed = name[stem.size..]
+  (stem, typed, typed.starts_with("0") or stem.size > number_start)
+}
+
+// Returns at least `count` free names with a number after the stem, if it finds that many.
+fn Model.numbered(
+  self,
+  stem: Str,
+  typed: Str,
+  is_padded: Bool,
+  count: Int,
+  max_tries: Size,
+) -> List<Text> {
   room = min(@rules.max_length - stem.char_count(), 18)
-  width = if typed.starts_with("0") or stem.size > number_start { min(typed.size, room) } else { 1 }
+  width = if is_padded { min(typed.size, room) } else { 1 }
   wanted = typed.to_int() else 0
   highest = if room > 0 { 10.pow(room) - 1 } else { -1 }
 
   var found = List<Text>()
-  if typed.is_empty() and @check(name) == :free { found.push(name) }
   var distance = max(wanted - highest, if typed.is_empty() { 1 } else { 0 })
   farthest = min(max(wanted, highest), distance + max_tries)
   while found.size < count and distance <= farthest {
@@ -80,9 +128,10 @@ pub fn Model.suggest(
     distance += 1
   }
 
-  found.truncate(count)
   found
 }
+
+fn is_mark(char: Char) -> Bool { unicode.category(char).label.starts_with("M") }
 
 fn is_direction_control(char: Char) -> Bool {
   Int(char) is 0x61c | 0x200e | 0x200f | 0x202a..=0x202e | 0x2066..=0x2069

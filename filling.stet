@@ -1,0 +1,33 @@
+// Fills a short list of suggestions with those for shorter stems, whether or not the snapshot is
+// open.
+
+part of names
+
+import ./core/shortening { ShorterWishes }
+
+// `suggest_numbered` has to return a wish's closest `count` free names that end in a number.
+inline fn Snapshot.fill_by_shortening(
+  self,
+  take names: List<Text>,
+  name: Str,
+  count: Size,
+  suggest_numbered: fn(Wish) -> List<Text>,
+) -> List<Text> {
+  if names.size == count { return names }
+  shorter = ShorterWishes(unicode.trim(name), @rules.max_length)
+  if is_misleading(shorter.typed.stem) or @barred().scan(shorter.typed.stem) is none {
+    return names
+  }
+
+  // Two stems can lead to one name, as "Wol" and "Wo" do to "Wol1" and "Wo11". Each name in the
+  // list rules out at most one of a stem's, so `count` of those are enough.
+  var keys = Set.of(names.map(listed => fold(listed)))
+  for wish in shorter {
+    for suggestion in take suggest_numbered(wish) {
+      if keys.add(fold(suggestion)) { names.push(suggestion) }
+      if names.size == count { return names }
+    }
+  }
+
+  names
+}

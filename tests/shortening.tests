@@ -1,0 +1,115 @@
+// Asks for suggestions with shortening.
+
+import names { Builder, Rules, Snapshot }
+
+const rules = Rules { max_length: 16, barred: [69] }
+
+fn rangers(taken: [Text] = [], reserved: [Text] = [], max_length: Size = 16) -> Snapshot {
+  var builder = Builder(Rules { ..rules, max_length })
+  builder.add_taken("NightStormRanger")
+  builder.add_taken("Wolf68")
+  for name in taken { builder.add_taken(name) }
+  for name in reserved { builder.add_reserved(name) }
+  builder.finish()
+}
+
+fn shortened(snapshot: Snapshot, name: Str, count: Size = 5) -> List<Text> {
+  snapshot.suggest_with_shortening(name, count)
+}
+
+fn numbered(stem: Str, first: Int, last: Int) -> List<Text> {
+  List.filled_by(last - first + 1, step => "{stem}{first + step}")
+}
+
+test "a name that fills the limit is shortened only if that's asked for, and needed" {
+  snapshot = rangers()
+  expect shortened(snapshot, "NightStormRanger", 3)
+    == ["NightStormRange1", "NightStormRange2", "NightStormRange3"]
+  expect snapshot.suggest("NightStormRanger", 3).is_empty()
+  expect shortened(snapshot, "Wolf68", 3) == ["Wolf67", "Wolf70", "Wolf66"]
+  expect snapshot.suggest("Wolf68", 3) == ["Wolf67", "Wolf70", "Wolf66"]
+  expect shortened(snapshot, "NightStormRanger", 0).is_empty()
+}
+
+test "another character is dropped once a stem's endings run out" {
+  snapshot = rangers(numbered("NightStormRange", 1, 7), reserved: ["NightStormRang1"])
+  expect shortened(snapshot, "NightStormRanger")
+    == numbered("NightStormRange", 8, 9) + numbered("NightStormRang", 2, 4)
+}
+
+test "the whole typed ending is kept, with its padding" {
+  snapshot = rangers()
+  expect shortened(snapshot, "NightStormRanger42", 3)
+    == ["NightStormRang42", "NightStormRang43", "NightStormRang41"]
+  expect shortened(snapshot, " NightStormRanger007 ", 3)
+    == ["NightStormRan007", "NightStormRan008", "NightStormRan006"]
+}
+
+test "the suggestions without shortening come first, even if they've lost a digit" {
+  snapshot = rangers(numbered("NightStormRange", 0, 8))
+  expect shortened(snapshot, "NightStormRange42", 2) == ["NightStormRange9", "NightStormRang42"]
+}
+
+test "marks and spaces are dropped with the last character" {
+  taken: List<Text> = ["NightStormRang X", "NightStormRange\u{301}"]
+  expect shortened(rangers(taken), each(taken), 2) == ["NightStormRang1", "NightStormRang2"]
+}
+
+test "a stem is never blank, and never offered without a number" {
+  expect shortened(rangers(["Ab"], max_length: 2), "Ab", 12) == numbered("A", 1, 9)
+  expect shortened(rangers(["Ab"], max_length: 2), "Ab", Size.largest()) == numbered("A", 1, 9)
+  expect shortened(rangers(["A"], max_length: 1), "A").is_empty()
+  expect shortened(rangers(max_length: 2), "\u{200b}Ab").is_empty()
+}
+
+test "a name that's far too long is shortened" {
+  expect shortened(rangers(), "x".repeat(100_000), 1) == ["x".repeat(15) + "1"]
+}
+
+test "a blank, misleading or barred name isn't mended by shortening it" {
+  name = each(
+    "",
+    "\u{200b}".repeat(20),
+    "Night69StormRanger",
+    "NightStormRanger69x",
+    "NightStormRanger\u{202e}",
+    "NightStormRanger\u{202e}7",
+  )
+
+  expect shortened(rangers(), name).is_empty()
+}
+
+test "digits that are left at the end of a stem aren't varied, but can start a barred number" {
+  expect shortened(rangers(max_length: 3), "R2D5", 3) == ["R25", "R26", "R24"]
+  expect shortened(rangers(max_length: 3), "R6D9", 2) == ["R68", "R67"]
+  expect shortened(rangers(), "NightStormRanger69", 2) == ["NightStormRang70", "NightStormRang68"]
+}
+
+test "all but the last 18 digits of an ending are shortened with the stem" {
+  ending = "0".repeat(17)
+  expect shortened(rangers(max_length: 22), "Fox1{"2".repeat(20)}{ending}7", 2)
+    == ["Fox1{ending}7", "Fox1{ending}8"]
+}
+
+test "a name that two stems lead to is offered once, and so are lookalikes" {
+  expect shortened(rangers(), "NightStormRangel", 2) == ["NightStormRangel", "NightStormRange2"]
+  expect shortened(rangers(["Wolf"], max_length: 4), "Wolf", 20)
+    == numbered("Wol", 1, 9) + numbered("Wo", 1, 10) + ["Wo20"]
+  expect shortened(rangers(["R2D"], max_length: 3), "R2D", 30)
+    == numbered("R2", 1, 9) + numbered("R", 1, 20) + ["R30"]
+}
+
+// This looks at the harm and not at the model.
+test "any name's suggestions can all be signed up, and start with those without shortening" (
+  stem: Text,
+  number: u64?,
+  limit: u8,
+  count: u8,
+) {
+  name = stem + (number.map(n => "{n}") else "")
+  snapshot = rangers([name], max_length: limit % 24)
+  suggestions = shortened(snapshot, name, count)
+  expect suggestions.size <= count and suggestions.starts_with(snapshot.suggest(name, count))
+  var open = snapshot.open()
+  for suggestion in suggestions { expect open.sign_up(suggestion) == :free }
+}
