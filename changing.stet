@@ -70,13 +70,26 @@ pub fn OpenSnapshot.suggest(self, name: Str, count: Size = 5) -> List<Text> {
 
   var names = List<Text>()
   if count > 0 and wish.number is none and @check(wish.stem) == :free { names.push(wish.stem) }
-  for number in @vacancies.closest(@base.unavailable, wish, folded, count - names.size) {
+  @add_closest(wish, folded, count - names.size, edit names)
+  names
+}
+
+// Returns what `Snapshot.suggest_with_shortening` would, in the same way.
+pub fn OpenSnapshot.suggest_with_shortening(self, name: Str, count: Size = 5) -> List<Text> {
+  @base.fill_by_shortening(@suggest(name, count), name, count, wish => {
+    var names = List<Text>()
+    @add_closest(wish, fold(wish.stem), count, edit names)
+    names
+  })
+}
+
+// Adds up to `count` free names for a wish whose stem isn't refused, and folds to `folded`.
+fn OpenSnapshot.add_closest(self, wish: Wish, folded: [u8], count: Size, edit names: List<Text>) {
+  for number in @vacancies.closest(@base.unavailable, wish, folded, count) {
     suggestion = Speller(wish.stem).spell(Ending { digits: wish.digits_for(number), number })
     if @check(suggestion) != :free { panic("a vacancy is a free name") }
     names.push(suggestion)
   }
-
-  names
 }
 
 // Returns the verdict that the name had, and takes it only if that was `:free`.

@@ -267,12 +267,14 @@ test "shortening any text agrees with the model, as its stems fill" (seed: u64) 
   stem = List.filled_by(1 + rng.below(5), _ => pieces[rng.below(pieces.size)]).join("")
   name = stem + ["", "", "0", "7", "10", "07", "99", "007"][rng.below(8)]
   rules = Rules { ..random_rules(edit rng), max_length: 2 + rng.below(4) }
-  var builder = Builder(rules), model = Model(rules)
+  var builder = Builder(rules), model = Model(rules), open = builder.finish().open()
   for _ in 0..5 {
     (snapshot, count) = (builder.finish(), [1, 5, 30][rng.below(3)])
     suggestions = snapshot.suggest_with_shortening(name, count)
     expect suggestions == model.suggest_with_shortening(name, count)
+    expect open.suggest_with_shortening(name, count) == suggestions
     for suggestion in suggestions.filter(_ => rng.chance(0.8)) {
+      expect open.sign_up(suggestion) == :free
       builder.add_taken(suggestion)
       model.add_taken(suggestion)
     }
@@ -409,7 +411,11 @@ test "a crowded world agrees with the model as it changes" (seed: u64) {
     (name, other) = (random_name(edit rng), random_name(edit rng))
     change(edit rng, edit open, edit model, name, other)
     expect open.check(name) == model.check(name) and open.check(other) == model.check(other)
-    if round % 40 == 0 { expect open.suggest(name) == model.suggest(name, 5) }
+    if round % 40 == 0 {
+      expect open.suggest(name) == model.suggest(name, 5)
+      expect open.suggest_with_shortening(name + other)
+        == model.suggest_with_shortening(name + other, 5)
+    }
   }
 
   expect open.to_bytes() == built_from(model).to_bytes()
@@ -431,6 +437,7 @@ test "a world of any text agrees with the model as it changes" (seed: u64) {
   for _ in 0..30 {
     name = name_near(edit rng, places)
     expect open.suggest(name) == fresh.suggest(name)
+    expect open.suggest_with_shortening(name, 30) == fresh.suggest_with_shortening(name, 30)
   }
 }
 
@@ -470,6 +477,7 @@ test "suggestions stay those of a new snapshot, as stems fill and empty" (seed: 
     for _ in 0..10 {
       (name, count) = (name_near(edit rng, places), [0, 1, 5, 30][rng.below(4)])
       expect open.suggest(name, count) == fresh.suggest(name, count)
+      expect open.suggest_with_shortening(name, count) == fresh.suggest_with_shortening(name, count)
     }
   }
 }

@@ -13,8 +13,11 @@ fn rangers(taken: [Text] = [], reserved: [Text] = [], max_length: Size = 16) -> 
   builder.finish()
 }
 
+// Each case is also tried once the snapshot is open.
 fn shortened(snapshot: Snapshot, name: Str, count: Size = 5) -> List<Text> {
-  snapshot.suggest_with_shortening(name, count)
+  suggestions = snapshot.suggest_with_shortening(name, count)
+  expect snapshot.open().suggest_with_shortening(name, count) == suggestions
+  suggestions
 }
 
 fn numbered(stem: Str, first: Int, last: Int) -> List<Text> {
@@ -35,6 +38,15 @@ test "another character is dropped once a stem's endings run out" {
   snapshot = rangers(numbered("NightStormRange", 1, 7), reserved: ["NightStormRang1"])
   expect shortened(snapshot, "NightStormRanger")
     == numbered("NightStormRange", 8, 9) + numbered("NightStormRang", 2, 4)
+}
+
+test "an open snapshot's shortened names follow its changes" {
+  var open = rangers().open()
+  expect open.sign_up("NightStormRange1") == :free
+  expect open.suggest_with_shortening("NightStormRanger", 2) == numbered("NightStormRange", 2, 3)
+  open.release("NightStormRanger")
+  expect open.suggest_with_shortening("NightStormRanger", 3)
+    == ["NightStormRanger", "NightStormRange2", "NightStormRange3"]
 }
 
 test "the whole typed ending is kept, with its padding" {
