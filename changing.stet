@@ -76,6 +76,10 @@ pub fn OpenSnapshot.suggest(self, name: Str, count: Size = 5) -> List<Text> {
 
 // Returns what `Snapshot.suggest_with_shortening` would, in the same way.
 pub fn OpenSnapshot.suggest_with_shortening(self, name: Str, count: Size = 5) -> List<Text> {
+  claim @suggest(name, count).is_prefix_of(result) and result.size <= count
+  claim every suggestion in result { @verdict_for(suggestion) == :free }
+  claim are_new_from(result, @suggest(name, count).size)
+
   @base.fill_by_shortening(@suggest(name, count), name, count, wish => {
     var names = List<Text>()
     @add_closest(wish, fold(wish.stem), count, edit names)
@@ -85,6 +89,9 @@ pub fn OpenSnapshot.suggest_with_shortening(self, name: Str, count: Size = 5) ->
 
 // Adds up to `count` free names for a wish whose stem isn't refused, and folds to `folded`.
 fn OpenSnapshot.add_closest(self, wish: Wish, folded: [u8], count: Size, edit names: List<Text>) {
+  claim (old names).is_prefix_of(names) and names.size <= old names.size + count
+  claim every at in old names.size..names.size { @verdict_for(names[at]) == :free }
+
   for number in @vacancies.closest(@base.unavailable, wish, folded, count) {
     suggestion = Speller(wish.stem).spell(Ending { digits: wish.digits_for(number), number })
     if @check(suggestion) != :free { panic("a vacancy is a free name") }

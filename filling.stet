@@ -22,8 +22,15 @@ inline fn Snapshot.fill_by_shortening(
   // Two stems can lead to one name, as "Wol" and "Wo" do to "Wol1" and "Wo11". Each name in the
   // list rules out at most one of a stem's, so `count` of those are enough.
   var keys = Set.of(names.map(listed => fold(listed)))
+  spec first = names.size
   for wish in shorter {
+    invariant names.size >= first and are_new_from(names, first)
+    invariant every listed in names { keys.has(key_for(listed)) }
+
     for suggestion in take suggest_numbered(wish) {
+      invariant names.size >= first and are_new_from(names, first)
+      invariant every listed in names { keys.has(key_for(listed)) }
+
       if keys.add(fold(suggestion)) { names.push(suggestion) }
       if names.size == count { return names }
     }

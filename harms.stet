@@ -33,6 +33,27 @@ pub proof fn suggestions_differ(snapshot: Snapshot, name: Str, count: Size) {
   suggestions_are_apart(snapshot, names, Wish(unicode.trim(name), snapshot.rules.max_length), count)
 }
 
+// Shortening never costs me a suggestion, or offers me one that's refused, too long or repeated.
+pub proof fn shortening_does_no_harm(snapshot: Snapshot, name: Str, count: Size) {
+  spec names = snapshot.suggest_with_shortening(name, count)
+
+  claim if snapshot.suggest_with_shortening(name, count) returns longer
+      and snapshot.suggest(name, count) returns plain {
+    plain.is_prefix_of(longer)
+  }
+
+  claim every suggestion in names {
+    suggestion.char_count() <= snapshot.rules.max_length
+      and if snapshot.check(suggestion) returns verdict { verdict == :free }
+  }
+
+  claim every at in 0..names.size {
+    every earlier in 0..at { names[earlier] != names[at] }
+  }
+
+  suggestions_differ(snapshot, name, count)
+}
+
 // If a name is taken or reserved, then nothing that folds as it does is free.
 pub proof fn lookalikes_are_not_free(snapshot: Snapshot, name: Str, lookalike: Str) {
   require fold_of(latin_of(lookalike)) == fold_of(latin_of(name))

@@ -155,15 +155,14 @@ pub simd fn Snapshot.suggest(self, name: Str, count: Size = 5) -> List<Text> {
   prove unicode.trim(name) == name
   proof wishes.a_name_has_one_wish(wish, Wish(name, @rules.max_length), name, @rules.max_length)
   speller = Speller.of_plain(wish.stem, plain.typed)
-  @list_free(Search(wish, finder, plain.letters), proof_only(name), count, speller)
+  @list_free(Search(wish, finder, plain.letters), count, speller)
 }
 
 simd fn Snapshot.suggest_any(self, name: Str, count: Size) -> List<Text> {
   claim @are_suggestions(result, Wish(unicode.trim(name), @rules.max_length), count)
 
   // A phone's keyboard often adds a space, which mustn't hide the ending before it.
-  trimmed = unicode.trim(name)
-  wish = Wish(trimmed, @rules.max_length)
+  wish = Wish(unicode.trim(name), @rules.max_length)
   folded = fold(wish.stem)
   if folded.is_empty() and wish.number is none { return [] }
   search = @search_for(wish, folded) else {
@@ -176,26 +175,49 @@ simd fn Snapshot.suggest_any(self, name: Str, count: Size) -> List<Text> {
     return []
   }
 
-  @list_free(search, proof_only(trimmed), count, Speller(wish.stem))
+  @list_free(search, count, Speller(wish.stem))
 }
 
 // Returns what `suggest` does, and if those are too few, goes on with the free endings of shorter
 // and shorter stems. Each of those has a number, and leaves room for the whole typed ending. So
 // "NightStormRanger" can lead to "NightStormRange1".
 pub fn Snapshot.suggest_with_shortening(self, name: Str, count: Size = 5) -> List<Text> {
+  claim @suggest(name, count).is_prefix_of(result) and result.size <= count
+  claim every suggestion in result { @is_free(suggestion) }
+  claim are_new_from(result, @suggest(name, count).size)
+
+  proof suggestions_are_free(
+    self,
+    @suggest(name, count),
+    Wish(unicode.trim(name), @rules.max_length),
+    count,
+  )
   @fill_by_shortening(@suggest(name, count), name, count, wish => @suggest_numbered(wish, count))
 }
 
 simd fn Snapshot.suggest_numbered(self, wish: Wish, count: Size) -> List<Text> {
+  proved require wish.has_limit(@rules.max_length) and key_for(wish.stem).size > 0
+  claim every name in result { @is_free(name) }
+
   folded = fold(wish.stem)
   search = @search_for(wish, folded) else return []
+  spec goal = search.goal()
+  proof goal_is_the_rules(self, goal)
   var names = List<Text>()
-  _ = search.add_closest(count, Speller(wish.stem), edit names)
+  _numbers = search.add_closest(count, Speller(wish.stem), edit names)
+  prove @are_closest(_numbers, wish, count)
   names
 }
 
 // Returns none if the wish's stem is misleading or barred. `folded` is what that stem folds to.
 inline fn Snapshot.search_for(self, wish: Wish, folded: [u8]) -> Search? {
+  proved require folded == key_for(wish.stem) and (folded.size > 0 or wish.number is not none)
+  claim if result is some(search) {
+    search.wish == wish and is_goal_in(self, search.goal())
+  } else {
+    has_direction_control(wish.stem) or has_barred(@rules.barred, visible_part(latin_of(wish.stem)))
+  }
+
   if is_misleading(wish.stem) { return none }
   (stem, letters) = endings.split(folded)
   proof any_name_is_read(self, latin_of(wish.stem))
@@ -215,14 +237,13 @@ inline fn Snapshot.search_for(self, wish: Wish, folded: [u8]) -> Search? {
 inline fn Snapshot.list_free(
   self,
   take search: Search,
-  name: ProofOnly<List<u8>>,
   count: Size,
   speller: Speller,
 ) -> List<Text> {
   spec goal = (old search).goal()
 
   proved require is_goal_in(self, goal)
-    and goal.wish.is_for(name, @rules.max_length)
+    and goal.wish.has_limit(@rules.max_length)
     and speller.stem == goal.wish.stem
   claim @are_suggestions(result, goal.wish, count)
 
@@ -230,7 +251,7 @@ inline fn Snapshot.list_free(
 
   // A fixed size is quicker to allocate, and the count may be far more than there are.
   names.reserve_exact(5)
-  proof goal_is_the_rules(self, goal, name)
+  proof goal_is_the_rules(self, goal)
   if count > 0 and search.wish.number is none and search.is_stem_free(@rules.max_length) {
     names.push(search.wish.stem)
   }

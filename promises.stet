@@ -59,6 +59,13 @@ spec fn Snapshot.are_suggestions(self, names: [Text], wish: Wish, count: Int) ->
 
 spec fn key_for(name: [u8]) -> [u8] { fold_of(latin_of(name)) }
 
+// Whether no name from this position on is an earlier one, or a lookalike of one.
+spec fn are_new_from(names: [Text], first: Size) -> Bool {
+  every at in first..names.size {
+    every earlier in 0..at { key_for(names[earlier]) != key_for(names[at]) }
+  }
+}
+
 spec fn Snapshot.status_of(self, key: [u8]) -> Status {
   if not has_folded(@unavailable.table, key) { return :free }
   if has_folded(@reserved.table, key) { :reserved } else { :taken }

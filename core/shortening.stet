@@ -2,7 +2,7 @@
 
 import unicode
 
-import ./folding { fold, is_mark }
+import ./folding { fold, fold_of, is_mark, latin_of }
 import ./wishes { Wish }
 
 // Gives a wish for each shorter stem that isn't blank and leaves room for the whole typed ending.
@@ -22,6 +22,11 @@ pub fn ShorterWishes.new(name: Str, max_length: Size) -> ShorterWishes {
 
 pub ShorterWishes is Iterator {
   fn next(edit self) -> Wish? {
+    claim @typed == old @typed and @max_length == old @max_length
+    claim if result is some(wish) {
+      wish.has_limit(@max_length) and fold_of(latin_of(wish.stem)).size > 0
+    }
+
     // Counting the characters of each stem in turn would be slow for a very long name.
     ending_size = @typed.digits_for(@typed.number else 1)
     fitting_size = @stem.first_chars(@max_length - ending_size).size

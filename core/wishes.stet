@@ -34,7 +34,13 @@ pub spec fn Wish.is_for(self, name: [u8], max_length: Int) -> Bool {
       typed.size == 0
     })
     and @min_digits == (if is_padded and room > 0 { min(typed.size, room) } else { 1 })
-    and @highest == (if room > 0 { pow10(room) - 1 } else { -1 })
+    and @has_limit(max_length)
+}
+
+// Whether the highest number fills the room that the stem leaves.
+pub spec fn Wish.has_limit(self, max_length: Int) -> Bool {
+  room = min(max_length - @stem.char_count(), max_digits)
+  @highest == if room > 0 { pow10(room) - 1 } else { -1 }
 }
 
 // A number with a lower rank is suggested first: the closest, and the higher of a tie.
@@ -112,6 +118,8 @@ inline fn Wish.of_parts(stem: Str, typed: Ending, is_padded: Bool, spare: Int) -
 pub fn Wish.with_stem(self, stem: Str, max_length: Size) -> Wish {
   from stem
   require stem.char_count() + @min_digits <= max_length
+  claim result.stem == stem and result.has_limit(max_length)
+  claim result.number == @number and result.min_digits == @min_digits
 
   room = min(max_length - stem.char_count(), max_digits)
   Wish { stem, number: @number, min_digits: @min_digits, highest: power_of_ten(room) - 1 }
@@ -140,8 +148,8 @@ pub proof fn a_name_has_one_wish(a: Wish, b: Wish, name: [u8], max_length: Int) 
 }
 
 // The numbers up to the highest are just those that fit in the length limit.
-pub proof fn Wish.fits_up_to_highest(self, name: [u8], max_length: Int, number: Int) {
-  require @is_for(name, max_length), number >= 0
+pub proof fn Wish.fits_up_to_highest(self, max_length: Int, number: Int) {
+  require @has_limit(max_length), number >= 0
   claim (number <= @highest)
     == (number < pow10(max_digits) and @name_with(number).char_count() <= max_length)
 

@@ -111,10 +111,10 @@ spec fn is_goal_in(snapshot: Snapshot, goal: Goal) -> Bool {
     and goal.state == goal.barred.state_of(visible_part(latin))
 }
 
-proof fn goal_is_the_rules(snapshot: Snapshot, goal: Goal, name: [u8]) {
+proof fn goal_is_the_rules(snapshot: Snapshot, goal: Goal) {
   spec wish = goal.wish
 
-  require is_goal_in(snapshot, goal), wish.is_for(name, snapshot.rules.max_length)
+  require is_goal_in(snapshot, goal), wish.has_limit(snapshot.rules.max_length)
 
   claim wish.number is not none or snapshot.verdict_for(wish.stem) != :blank
   claim wish.number is not none
@@ -122,7 +122,7 @@ proof fn goal_is_the_rules(snapshot: Snapshot, goal: Goal, name: [u8]) {
       != has_name(goal.table, goal.stem, goal.letters.digits, goal.letters.number)
   claim every number: Int { snapshot.can_offer(wish, number) == goal.is_wanted(number) } by {
     if number >= 0 {
-      wish.fits_up_to_highest(name, snapshot.rules.max_length, number)
+      wish.fits_up_to_highest(snapshot.rules.max_length, number)
       if number <= wish.highest { number_is_free_alike(snapshot, goal, number) }
     }
   }
