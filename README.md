@@ -8,13 +8,17 @@ import game/names { Builder, Rules, Snapshot }
 
 fn main() {
   var builder = Builder(Rules { max_length: 16, barred: [69, 420] })
-  for name in ["Wolf67", "Wolf68", "Wolf70"] { builder.add_taken(name) }
+  for name in ["Wolf67", "Wolf68", "Wolf70", "NightStormRanger"] { builder.add_taken(name) }
   builder.add_reserved("Admin")
   bytes = builder.finish().to_bytes()  // Save these, or send them to the screen.
 
   snapshot = Snapshot.from_bytes(bytes)
   Console.print("{snapshot.check("W0IF68")}")  // taken
   Console.print(snapshot.suggest("Wolf68", 3).join(" "))  // Wolf66 Wolf71 Wolf65
+
+  // This name fills the limit, so a number only fits once it's shortened.
+  others = snapshot.suggest_with_shortening("NightStormRanger", 2)
+  Console.print(others.join(" "))  // NightStormRange1 NightStormRange2
 }
 ```
 
@@ -25,6 +29,7 @@ fn main() {
 | `finish()` | Returns the snapshot, which never changes. |
 | `check(name)` | Returns the first that applies of `:too_long`, `:blank`, `:misleading`, `:barred`, `:reserved`, `:taken` and `:free`. |
 | `suggest(name, count = 5)` | Returns the closest free names, spelled as the player typed them but for the number. |
+| `suggest_with_shortening(name, count = 5)` | Returns the same, and if those are too few, goes on with shorter stems. |
 | `to_bytes()`, `Snapshot.from_bytes(bytes)` | Save and load it. Loading fails on damaged bytes. saving.stet has the format, which is at version 4. Versions 1 to 3 still load, more slowly, so save them again. |
 | `open()` | Returns an `OpenSnapshot`, which takes the changes below. |
 | `names.key_of(name)` | Returns text that's equal exactly when two names count as the same. |
@@ -65,7 +70,7 @@ fn main() {
 
 | Call | What it does |
 |-|-|
-| `check(name)`, `suggest(name, count = 5)` | Answer as a snapshot does, and follow each change at once. |
+| `check`, `suggest`, `suggest_with_shortening` | Answer as a snapshot does, and follow each change at once. |
 | `sign_up(name)` | Returns the verdict that the name had, and takes it only if that was `:free`. |
 | `add_taken(name)`, `add_reserved(name)` | Add any text, as when building. |
 | `release(name)` | Makes a name no longer taken. A reserved name stays reserved. |
@@ -94,7 +99,14 @@ fn main() {
 - The closest numbers come first, and the higher of a tie. A free name is its own first suggestion. A name with no ending counts up from 1.
 - Zero padding is kept, so `Bond007` leads to `Bond008` and `Bond006`.
 - No name has a barred number's digits in a row, so barring 69 also rules out `Wolf069` and `Wolf1690`.
-- The stem is never shortened. If the rules leave too few endings, the list is short or empty.
+- `suggest` never shortens the stem. If the rules leave too few endings, the list is short or empty.
+
+`suggest_with_shortening` starts with that list. While it's short, it drops the stem's last character, with any marks on it and any spaces that this leaves at the end, and goes on with all of that stem's free endings in the same order.
+- A shorter stem is never blank, and is never offered without a number.
+- It has to leave room for the whole typed ending. So with a limit of 16, `NightStormRanger007` leads to `NightStormRan007`.
+- A name that's in the list already isn't offered again, and nor is a lookalike. So `Wo11` is left out after `Wol1`.
+- A name that's blank or misleading, or whose typed stem has a barred number, still has no suggestions.
+- A name that's too long is shortened in the same way, which takes about 2 ms for 100,000 letters. Each stem that's tried is read afresh, so a limit in the tens of thousands, with rules that bar every ending, can take seconds.
 
 ## How it works
 A folded name is split into a stem and an ending. The stems are sorted, and stored in blocks of 16 with their shared beginnings removed. A stem's endings of each length become runs, a sparse list or a bitmap, whichever is smallest. A search reads the taken and the barred endings 56 at a time, and jumps to the next gap in those bytes directly. A barred number of only 0s and 1s can leave it many gaps to stop at, and then suggestions for a stem with three million endings take up to 20 ms.
@@ -143,6 +155,7 @@ These hold for every `Snapshot`, whether it was built or loaded, and for every n
 - **`check` gives the right verdict.** It says `:too_long`, `:blank`, `:misleading` or `:barred` exactly when that's the first to apply. Otherwise it says `:free` exactly when the name isn't held, and `:reserved` for a held name exactly when the table of reserved names has it too.
 - **A suggestion can be had.** It fits the length limit, and `check` calls it free. So it isn't held, and has no barred number.
 - **The suggestions are the closest.** Each is the typed stem, and then a number with the typed padding. A bare stem that's free comes first. They're in order, with none repeated and no free one skipped, and the list is short only if no other such name is free. Those have up to 18 digits, and count from 1 if no ending was typed. So `Wolf` can have no suggestions while `Wolf0` or `Wolf07` is free.
+- **A list with shortening begins with the list without it.** Each name that it adds can be had too, and isn't an earlier one in the list or a lookalike of one.
 - **A name with a direction control is never called free, and never offered.**
 - **A lookalike isn't free.** If `check` calls a name taken or reserved, it calls nothing free that folds the same.
 - **A name keeps its leading zeros.** It's looked up by its stem and by its ending's length and value, which together give the folded name back. So holding `Bond07` doesn't hold `Bond7`.
@@ -156,6 +169,7 @@ These hold for every `OpenSnapshot`, where each key is free, taken or reserved. 
 - **No name is given twice.** Once a sign-up or a rename has got a name, no other gets it or a lookalike, whatever other changes are made to that copy, until it's released. That leaves out applying an update, which may release it.
 - **A reserved name stays reserved** through those changes, until it's unreserved.
 - **An update is applied whole, or changes nothing.** If it's accepted, each key that was read from it becomes what it says, and no other changes.
+- **A list with shortening begins with the list without it,** and adds no name that's an earlier one in the list or a lookalike of one.
 - **`key_of` gives what a name folds to,** which is what checks and changes go by.
 
 proved.stet has the two that are about a series of calls.
@@ -165,6 +179,7 @@ proved.stet has the two that are about a series of calls.
 - **What a table's bytes hold is defined by the code that reads one entry and one set's header** (`entry_at` in core/stems.stet, and `first_in` in core/sets.stet). That these read what the writers wrote is only tested.
 - **Turning other scripts, marks, digits and styles into ASCII is only tested.** So it's only tested that such a disguise doesn't make a name free. The proofs take over from that ASCII, and cover how its case and its lookalikes fold.
 - **For an open snapshot, they leave out the search, saving and most of updates.** It's only tested that its suggestions are the closest, that it saves the bytes of a new snapshot, that an update holds just its source's changes, and that it fits just the right copies.
+- **They don't say which names shortening adds.** It's only tested that it tries the right stems, offers their closest endings with none skipped, and gives the same list whether or not the snapshot is open.
 - **They're about calls that return.** That no call panics or loops forever is only tested.
 
 ### Checked at run time
@@ -176,6 +191,7 @@ An update's checksum and fingerprint are checked each time that it's applied, an
 - From adding names to the answers, the package is compared with a plain model that tries every ending (tests/model.stet): in small crowded worlds, on names in several scripts, and with millions of names (test/). slow/large_game.stet does that for the benchmark's ten million, and takes over a minute: `stet build slow/large_game.stet -o tmp/large_game && tmp/large_game`.
 - Those worlds, and the benchmark's game, are also written in version 1 of the format (tests/version_1.stet), loaded, and compared again. So are worlds whose lookalikes the older versions kept apart. tests/saved/ has a file that each version really saved.
 - Those worlds and the game are also opened and changed, and updates carry the changes to other copies. Their answers and saved bytes are compared with the model's and a new snapshot's. test/one_stem.stet has 100,000 players come and go on one crowded stem, against a time limit.
+- Shortening is compared with the model in those small worlds, as they fill and change, and with a million names and a limit of 12. test/shortening.stet also shortens names of a million characters, against a time limit.
 - Names are disguised with any of Unicode's marks and digits, and with the Lisu, Cherokee and flag alphabets, and have to keep their verdicts (tests/disguises.tests). Snapshots of those names in versions 1 and 3 have to load as the very one that the plain names build.
 - Every Unicode character's folding is compared with a plain version's (test/characters.stet). That shares the package's list of lookalikes, so core/folding.tests separately tries whole alphabets of styles, and invisible characters among all of Unicode's marks.
 - The builder is given stems whose hashes collide, stems that differ in one letter, and very large piles and sets. Each form of set is compared with counting one by one.
