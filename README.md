@@ -150,11 +150,11 @@ The slowest case that we found is one stem with all ten million names in a bitma
 
 ## What's proved, and what's tested
 ### Proved
-These hold for every `Snapshot`, whether it was built or loaded, and for every name. In them, a name is *held* if the snapshot's table has what it folds to.
+These hold for every `Snapshot`, whether it was built or loaded, and for every name. A snapshot stores names, once they're folded, in two tables: one of all that are taken or reserved, and one of just the reserved. A name is *held* if the first has it.
 
 - **`check` gives the right verdict.** It says `:too_long`, `:blank`, `:misleading` or `:barred` exactly when that's the first to apply. Otherwise it says `:free` exactly when the name isn't held, and `:reserved` for a held name exactly when the table of reserved names has it too.
-- **A suggestion can be had.** It fits the length limit, and `check` calls it free. So it isn't held, and has no barred number.
-- **The suggestions are the closest.** Each is the typed stem, and then a number with the typed padding. A bare stem that's free comes first. They're in order, with none repeated and no free one skipped, and the list is short only if no other such name is free. Those have up to 18 digits, and count from 1 if no ending was typed. So `Wolf` can have no suggestions while `Wolf0` or `Wolf07` is free.
+- **A suggestion can be had.** It fits the length limit, and `check` calls it free. So it isn't held, and has no barred number. Letters alone don't count as one, so barring 11 rules out `Fox11` and `Fox1l`, but not `Foxll`.
+- **The suggestions are the closest.** Each is the typed stem and a number of up to 18 digits, with as much of the typed padding as fits. If no ending was typed, the name itself comes first if it's free, and the numbers count from 1. They're in order, with none repeated and no free one skipped. The list is short only if no other such name is free, or the typed name is blank. So `Wolf` can have no suggestions while `Wolf0` or `Wolf07` is free.
 - **A list with shortening begins with the list without it.** Each name that it adds can be had too, and isn't an earlier one in the list or a lookalike of one.
 - **A name with a direction control is never called free, and never offered.**
 - **A lookalike isn't free.** If `check` calls a name taken or reserved, it calls nothing free that folds the same.
@@ -162,24 +162,24 @@ These hold for every `Snapshot`, whether it was built or loaded, and for every n
 
 promises.stet words the verdicts and the suggestions in full, and harms.stet claims separately what must never happen to a player. The proofs cover the code that runs, with all its shortcuts: the vector code for plain names, the matcher of barred numbers, each form of set, the table's search, and the index's hash table, filters and lists of free endings. Their longer steps are in proofs/ and core/proofs/.
 
-These hold for every `OpenSnapshot`, where each key is free, taken or reserved. It starts as the tables have it.
+These hold for every `OpenSnapshot`. In it, a name and its lookalikes are together free, taken or reserved, and opening a snapshot doesn't change which.
 
-- **`check` follows the changes.** It gives the first rule that the name breaks, or else what its key now is.
-- **Signing up, adding, releasing, unreserving and renaming do just what their table says,** and leave every other key as it was. A sign-up or a rename that isn't `:free` changes nothing, and writing an update changes no key.
-- **No name is given twice.** Once a sign-up or a rename has got a name, no other gets it or a lookalike, whatever other changes are made to that copy, until it's released. That leaves out applying an update, which may release it.
-- **A reserved name stays reserved** through those changes, until it's unreserved.
-- **An update is applied whole, or changes nothing.** If it's accepted, each key that was read from it becomes what it says, and no other changes.
+- **`check` follows the changes.** It gives the first rule that the name breaks, or else says whether it's now free, taken or reserved.
+- **Signing up, adding, releasing, unreserving and renaming do just what the list of calls above says,** and leave every other name as it was. A sign-up or a rename that isn't `:free` changes nothing, and writing an update changes no name.
+- **No name is given twice.** Once a sign-up or a rename has got a name, no other gets it or a lookalike until it's released. The package doesn't know whose name it is, so any `release` of it or a lookalike releases it, and so does a rename from either.
+- **A reserved name stays reserved** until it or a lookalike is unreserved.
+- **An update is applied whole, or changes nothing.** If it's accepted, each name that it lists becomes free, taken or reserved as it says, and no other name changes.
 - **A list with shortening begins with the list without it,** and adds no name that's an earlier one in the list or a lookalike of one.
 - **`key_of` gives what a name folds to,** which is what checks and changes go by.
 
-proved.stet has the two that are about a series of calls.
+That no name is given twice, and that a reserved one stays reserved, are in proved.stet. Both are about one copy while it stays open and applies no update, since an update may release or unreserve a name. That they last through saving and opening again is only tested.
 
 ### Where the proofs stop
 - **They start from what the tables hold.** That the builder puts in just the names that were added is only tested, and so is that saving, loading and upgrading keep them, and that a snapshot has the rules that its builder was given. So "a name that I added as taken is never offered" is proved only from the table onwards.
 - **What a table's bytes hold is defined by the code that reads one entry and one set's header** (`entry_at` in core/stems.stet, and `first_in` in core/sets.stet). That these read what the writers wrote is only tested.
-- **Turning other scripts, marks, digits and styles into ASCII is only tested.** So it's only tested that such a disguise doesn't make a name free. The proofs take over from that ASCII, and cover how its case and its lookalikes fold.
-- **For an open snapshot, they leave out the search, saving and most of updates.** It's only tested that its suggestions are the closest, that it saves the bytes of a new snapshot, that an update holds just its source's changes, and that it fits just the right copies.
-- **They don't say which names shortening adds.** It's only tested that it tries the right stems, offers their closest endings with none skipped, and gives the same list whether or not the snapshot is open.
+- **Folding is proved only for ASCII.** What becomes of any other character is only tested: other scripts and their case, marks, digits, styles and invisible characters. So such a disguise could make a name free, and REVIEWS.md lists some invisible characters that do. The proofs take over once those characters have been replaced or dropped.
+- **For an open snapshot, they leave out the search, saving and most of updates.** It's only tested that its suggestions are the closest, that it saves the bytes of a new snapshot, that an update is read as just the changes that its source made, and that it fits just the right copies.
+- **They don't say which names shortening adds, or that it adds any.** It's only tested that it tries the right stems, offers their closest endings with none skipped, and gives the same list whether or not the snapshot is open.
 - **They're about calls that return.** That no call panics or loops forever is only tested.
 
 ### Checked at run time
