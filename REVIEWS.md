@@ -36,3 +36,21 @@ All of it was through a separate program that added the package with `stet add`.
 - Every Unicode character was folded, and compared with its other cases and normal forms. Besides Η, Ν and Υ, case counts only for the iota subscript of ancient Greek (`ᾳ` and `ΑΙ`).
 - Ten million endings on one stem, under many lists of barred numbers, took at most 20 ms for five suggestions. 100,000 players who each took the first shortened name took under 2 s. Names of 100,000 characters took at most 0.25 s with a limit of up to 1,000. The slow case that README.md names took 5 s.
 - Both examples in README.md print what they say.
+
+## 2027-01-09, at 93327cb
+A second look at the same code, where the review above didn't look. No new bug was found. The one above is still there, and U+13431 to U+1343F get past `Admin` as U+13430 does.
+
+### For the owner to decide
+README.md or NOTES.md allows each of these, but they could hurt a player. Each was tried, with a limit of 16.
+- **Should a name with a control character be `:misleading`?** Folding drops the character, but not what it hides. With `Admin` reserved and 69 barred, `x\bAdmin`, `x\rAdmin`, `Admin\e[m` and `Wolf6x\b9` are free, and are offered. A terminal shows them as `Admin` and `Wolf69`, and the demo prints them unchanged. Also free are `Admin\0x`, which is `Admin` to code that reads a C string, and `x\nAdmin`, which starts a new line of a chat or a log with `Admin`. README.md only says that the package refuses no other characters.
+- **Should an update's fingerprint hold against names that a player chose?** README.md says that it's only meant to catch accidents, but a player needs no access to the bytes to fool it. A few seconds' search found `?kdɐþvፔ:㼽}` and `_^c15w,jፔ:4q0g`, which are both free. A player signs up the first, and a screen applies that update. The player renames to the second, and the screen misses the update that has just that change. It should refuse the next one, as it does after a rename from `Wolf` to `Otter`. It accepts that and later ones, and goes on calling the second name free and offering it. The harm is small, since only those two names are wrong, and the server still calls the second one taken.
+- **Should an invisible character after the number hide it?** A pasted name can end in U+200B, written here as ·. With `Wolf68` taken, `Wolf68·` is taken too, but leads to `Wolf68·1` and `Wolf68·2`, and not to `Wolf67` and `Wolf70`. With 69 barred, `Wolf69·` has no suggestions. A space in that place is dropped, and gives the closest numbers.
+
+### What was tried
+All of it was through programs and copies of the package that aren't committed.
+- **Crowded worlds that keep changing.** 3,400 random worlds had up to seven stretches of up to 30,000 endings, from 1% to wholly taken, at the edges of a length or a barred block. Whole stretches were then taken, released, reserved and renamed. In 28 million answers, the verdicts agreed with a new model's, and the server's and a screen's lists and bytes agreed with a new build's.
+- **Other targets.** 274,000 answers, keys, updates and saved snapshots were the same in JavaScript, without AVX-512, in a development build and on one core. The project's tests pass as Wasm, but for the one with several cores, which doesn't run there.
+- **Upgrading, character by character.** Real builds of versions 1 to 3 saved each of 49,456 characters in nine settings, such as between `r` and `n`, between two marks and before 18 digits. That's every assigned one but Han, Tangut and private use. Each file loaded with a new build's verdicts, and saved its bytes without being opened.
+- **Sizes past the code's own thresholds.** 20 million stems with the same first six characters, and a table of 1.2 GB, gave the right verdict for every name, and saved the same bytes once opened.
+- **Long use.** Five million sign-ups and releases, with 6,400 updates, stayed within 13 MB and left the screen in step. A million changed names took 290 bytes each.
+- **Slow input.** Names of one to three million characters, such as marks out of order, took at most about 1 s a call. With up to 100,000 barred numbers, 50 suggestions took at most 0.14 s.
