@@ -110,3 +110,27 @@ pub proof fn direction_controls_are_refused(
     )
   }
 }
+
+// A name with a control character, or one that separates lines or paragraphs, is never called free
+// and never offered, by any call. It has no suggestions of its own either.
+pub proof fn control_characters_are_refused(
+  snapshot: Snapshot,
+  open: OpenSnapshot,
+  name: Str,
+  at: Size,
+  wanted: Str,
+  count: Size,
+) {
+  require at < name.size
+  require name[at] is 0x00..=0x1f | 0x7f
+    or name.bytes[at..] is [0xc2, 0x80..=0x9f, ..]  // U+0080 to U+009F
+    or name.contains("\u{2028}")
+    or name.contains("\u{2029}")
+  claim if snapshot.check(name) returns verdict { verdict != :free }
+  claim if open.check(name) returns verdict { verdict != :free }
+  claim if snapshot.suggest(wanted, count) returns names { not names.has(name) }
+  claim if open.suggest(wanted, count) returns names { not names.has(name) }
+  claim if snapshot.suggest_with_shortening(wanted, count) returns names { not names.has(name) }
+  claim if open.suggest_with_shortening(wanted, count) returns names { not names.has(name) }
+  claim if snapshot.suggest(name, count) returns names { names.is_empty() }
+}
