@@ -11,7 +11,7 @@
 4. I'm never offered a name with a barred number in it.
 5. I'm offered the closest free endings, with none skipped and none repeated.
 6. A saved snapshot gives the same answers once it's loaded, and a damaged one is refused. One that an earlier version saved follows all of today's rules, as if it had been built from the same names.
-7. A name with a direction control in it is never called free, and never offered.
+7. A name with a control character or a direction control in it is never called free, and never offered.
 8. Putting marks on the Latin letters or the digits of a name, or swapping them for their lookalikes, never makes a taken, reserved or barred name free.
 9. After any changes, the answers and the saved bytes are those of a snapshot built afresh from the names that are then taken and reserved.
 10. No two sign-ups or renames get the same name, or lookalikes, unless it was released in between.
@@ -28,7 +28,7 @@
 - Reserving a name reserves that name alone. So `Admin1` can be suggested unless it's reserved too.
 - Case counts for Greek Η, Ν and Υ. They count as H, N and Y, but η, ν and υ count as n, v and u.
 - A short list isn't filled with another padding, or with 0. So with a limit of 6 and `Wolf` to `Wolf99` taken, `Wolf` has no suggestions without shortening, though `Wolf07` is free.
-- Suggestions drop the spaces around a name.
+- Suggestions drop the spaces around a name. A tab or a line break there isn't dropped, so that name has none.
 - Only ASCII digits at the end of a typed name are varied. Other digits, such as `７` and `७`, stay, and the number goes after them.
 - Only the last 18 digits of an ending are varied.
 - If the typed ending is too long, suggestions start from the closest number that fits, with as much of its padding as fits.

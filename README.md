@@ -38,7 +38,11 @@ Suggesting a name doesn't hold it, and a screen may be behind. So a name is a pl
 
 A snapshot doesn't record its version of Unicode, which is the toolchain's (now 17.0). When that version changes, build the snapshot again from the names, or one with a newly assigned character could seem free. Work out any stored keys again too, and also when the format's version changes.
 
-A name is `:misleading`, and has no suggestions, if it has one of Unicode's twelve direction controls: U+061C, U+200E, U+200F, U+202A to U+202E, or U+2066 to U+2069. U+202E, for one, makes `nimdA` show as `Admin`. In a name that's added as taken or reserved, they're ignored. The package refuses no other characters.
+A name is `:misleading`, and has no suggestions, if it has one of these anywhere in it:
+- A control character or a line break: U+0000 to U+001F, U+007F to U+009F, U+2028 or U+2029. A terminal shows `x`, a backspace and `Admin` as `Admin`. A tab or a newline at the end counts too, so take the line's end off a name that you read.
+- One of Unicode's twelve direction controls: U+061C, U+200E, U+200F, U+202A to U+202E, or U+2066 to U+2069. U+202E, for one, makes `nimdA` show as `Admin`.
+
+In a name that's added as taken or reserved, they're ignored. The package refuses no other characters.
 
 demo/main.stet is a small sign-up screen: `stet build demo/main.stet -o tmp/demo && tmp/demo Wolf42`.
 
@@ -156,7 +160,7 @@ These hold for every `Snapshot`, whether it was built or loaded, and for every n
 - **A suggestion can be had.** It fits the length limit, and `check` calls it free. So it isn't held, and has no barred number. Letters alone don't count as one, so barring 11 rules out `Fox11` and `Fox1l`, but not `Foxll`.
 - **The suggestions are the closest.** Each is the typed stem and a number of up to 18 digits, with as much of the typed padding as fits. If no ending was typed, the name itself comes first if it's free, and the numbers count from 1. They're in order, with none repeated and no free one skipped. The list is short only if no other such name is free, or the typed name is blank. So `Wolf` can have no suggestions while `Wolf0` or `Wolf07` is free.
 - **A list with shortening begins with the list without it.** Each name that it adds can be had too, and isn't an earlier one in the list or a lookalike of one.
-- **A name with a direction control is never called free, and never offered.**
+- **A name with a control character, a line break or a direction control is never called free, and never offered.**
 - **A lookalike isn't free.** If `check` calls a name taken or reserved, it calls nothing free that folds the same.
 - **A name keeps its leading zeros.** It's looked up by its stem and by its ending's length and value, which together give the folded name back. So holding `Bond07` doesn't hold `Bond7`.
 

@@ -63,7 +63,7 @@ pub fn OpenSnapshot.check(self, name: Str) -> Verdict {
 pub fn OpenSnapshot.suggest(self, name: Str, count: Size = 5) -> List<Text> {
   claim result.size <= count and every suggestion in result { @verdict_for(suggestion) == :free }
 
-  wish = Wish(unicode.trim(name), @base.rules.max_length)
+  wish = Wish(trim(name), @base.rules.max_length)
   folded = fold(wish.stem)
   if folded.is_empty() and wish.number is none { return [] }
   if is_misleading(wish.stem) or @base.barred().scan(wish.stem) is none { return [] }

@@ -14,7 +14,7 @@ inline fn Snapshot.fill_by_shortening(
   suggest_numbered: fn(Wish) -> List<Text>,
 ) -> List<Text> {
   if names.size == count { return names }
-  shorter = ShorterWishes(unicode.trim(name), @rules.max_length)
+  shorter = ShorterWishes(trim(name), @rules.max_length)
   if is_misleading(shorter.typed.stem) or @barred().scan(shorter.typed.stem) is none {
     return names
   }

@@ -13,12 +13,7 @@ pub proof fn suggestions_can_be_had(snapshot: Snapshot, name: Str, count: Size) 
   }
 
   if snapshot.suggest(name, count) returns names {
-    suggestions_are_free(
-      snapshot,
-      names,
-      Wish(unicode.trim(name), snapshot.rules.max_length),
-      count,
-    )
+    suggestions_are_free(snapshot, names, Wish(trim(name), snapshot.rules.max_length), count)
   }
 }
 
@@ -30,7 +25,7 @@ pub proof fn suggestions_differ(snapshot: Snapshot, name: Str, count: Size) {
     every earlier in 0..at { names[earlier] != names[at] }
   }
 
-  suggestions_are_apart(snapshot, names, Wish(unicode.trim(name), snapshot.rules.max_length), count)
+  suggestions_are_apart(snapshot, names, Wish(trim(name), snapshot.rules.max_length), count)
 }
 
 // Shortening never costs me a suggestion, or offers me one that's refused, too long or repeated.
@@ -99,15 +94,10 @@ pub proof fn direction_controls_are_refused(
   claim if snapshot.check(name) returns verdict { verdict != :free }
   claim if snapshot.suggest(wanted, count) returns names { not names.has(name) }
 
-  prove has_direction_control(name)
+  prove has_control(name)
 
   if snapshot.suggest(wanted, count) returns names {
-    suggestions_are_free(
-      snapshot,
-      names,
-      Wish(unicode.trim(wanted), snapshot.rules.max_length),
-      count,
-    )
+    suggestions_are_free(snapshot, names, Wish(trim(wanted), snapshot.rules.max_length), count)
   }
 }
 
@@ -133,4 +123,14 @@ pub proof fn control_characters_are_refused(
   claim if snapshot.suggest_with_shortening(wanted, count) returns names { not names.has(name) }
   claim if open.suggest_with_shortening(wanted, count) returns names { not names.has(name) }
   claim if snapshot.suggest(name, count) returns names { names.is_empty() }
+
+  prove has_control(name)
+
+  if snapshot.suggest(wanted, count) returns names {
+    suggestions_are_free(snapshot, names, Wish(trim(wanted), snapshot.rules.max_length), count)
+  }
+
+  if snapshot.suggest(name, count) returns names {
+    misleading_name_has_no_suggestions(snapshot, name, names, count)
+  }
 }

@@ -8,12 +8,10 @@ pub module
 
 part changing, filling, harms, promises, proofs/names, saving, updating
 
-import unicode
-
 import ./core/barred { Matcher, State, has_barred }
 import ./core/collecting { Collector }
 import ./core/contents { has_folded, has_name, has_sound_sets }
-import ./core/directions { has_direction_control, is_misleading }
+import ./core/controls { has_control, is_misleading }
 import ./core/endings { Ending, digits_of, is_ending_of }
 import ./core/folding { fold, fold_of, latin_of, visible_part }
 import ./core/goals { Goal }
@@ -25,6 +23,7 @@ import ./core/search { Search }
 import ./core/sets
 import ./core/spelling { Speller }
 import ./core/stems { StemTable }
+import ./core/trimming { trim }
 import ./core/wishes { Wish }
 
 pub type BarredNumber = Int where it >= 0
@@ -37,7 +36,8 @@ pub data Rules {
 }
 
 // Whether a name can be had. If there are several reasons why not, it's the first that's listed.
-// A misleading name has a character that changes the direction of text, such as U+202E.
+// A misleading name has a control character, such as a backspace or a newline, or one that changes
+// the direction of text, such as U+202E.
 pub type Verdict = too_long | blank | misleading | barred | reserved | taken | free
 
 // Returns text that's equal exactly when two names count as the same. It isn't meant to be shown.
@@ -144,7 +144,7 @@ inline fn Snapshot.look_up(self, stem: Stem, ending: Ending, is_allowed: Bool) -
 // If the name itself is free, it comes first. There are fewer only if no more are free with the
 // typed padding. A name with no number counts up from 1, and a misleading one has none.
 pub simd fn Snapshot.suggest(self, name: Str, count: Size = 5) -> List<Text> {
-  claim @are_suggestions(result, Wish(unicode.trim(name), @rules.max_length), count)
+  claim @are_suggestions(result, Wish(trim(name), @rules.max_length), count)
 
   plain = plain_names.read(name) else return @suggest_any(name, count)
   proof plain_stem_is_read(self, name, plain)
@@ -152,21 +152,20 @@ pub simd fn Snapshot.suggest(self, name: Str, count: Size = 5) -> List<Text> {
   if plain.has_other_digits or @barred().bars(plain.letters) { return @suggest_any(name, count) }
 
   wish = Wish.of_ascii(name, plain.written, @rules.max_length)
-  prove unicode.trim(name) == name
+  prove trim(name) == name
   proof wishes.a_name_has_one_wish(wish, Wish(name, @rules.max_length), name, @rules.max_length)
   speller = Speller.of_plain(wish.stem, plain.typed)
   @list_free(Search(wish, finder, plain.letters), count, speller)
 }
 
 simd fn Snapshot.suggest_any(self, name: Str, count: Size) -> List<Text> {
-  claim @are_suggestions(result, Wish(unicode.trim(name), @rules.max_length), count)
+  claim @are_suggestions(result, Wish(trim(name), @rules.max_length), count)
 
-  // A phone's keyboard often adds a space, which mustn't hide the ending before it.
-  wish = Wish(unicode.trim(name), @rules.max_length)
+  wish = Wish(trim(name), @rules.max_length)
   folded = fold(wish.stem)
   if folded.is_empty() and wish.number is none { return [] }
   search = @search_for(wish, folded) else {
-    proof if has_direction_control(wish.stem) {
+    proof if has_control(wish.stem) {
       misleading_stem_has_no_suggestions(self, wish, count)
     } else {
       barred_stem_has_no_suggestions(self, wish, count)
@@ -189,7 +188,7 @@ pub fn Snapshot.suggest_with_shortening(self, name: Str, count: Size = 5) -> Lis
   proof suggestions_are_free(
     self,
     @suggest(name, count),
-    Wish(unicode.trim(name), @rules.max_length),
+    Wish(trim(name), @rules.max_length),
     count,
   )
   @fill_by_shortening(@suggest(name, count), name, count, wish => @suggest_numbered(wish, count))
@@ -215,7 +214,7 @@ inline fn Snapshot.search_for(self, wish: Wish, folded: [u8]) -> Search? {
   claim if result is some(search) {
     search.wish == wish and is_goal_in(self, search.goal())
   } else {
-    has_direction_control(wish.stem) or has_barred(@rules.barred, visible_part(latin_of(wish.stem)))
+    has_control(wish.stem) or has_barred(@rules.barred, visible_part(latin_of(wish.stem)))
   }
 
   if is_misleading(wish.stem) { return none }

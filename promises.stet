@@ -8,7 +8,7 @@ spec fn Snapshot.verdict_for(self, name: [u8]) -> Verdict {
   latin = latin_of(name)
   folded = fold_of(latin)
   if folded.size == 0 { return :blank }
-  if has_direction_control(name) { return :misleading }
+  if has_control(name) { return :misleading }
   if has_barred(@rules.barred, visible_part(latin)) { return :barred }
   if not has_folded(@unavailable.table, folded) { return :free }
   if has_folded(@reserved.table, folded) { :reserved } else { :taken }

@@ -29,7 +29,7 @@ fn reply(snapshot: Snapshot, name: Str) -> Text {
   problem = match snapshot.check(name) {
     :free => return "{name} is free."
     :blank => return "Please type a name."
-    :misleading => return "A name can't change the direction of its text."
+    :misleading => return "A name can't have a control character."
     :reserved => return "{name} is reserved."
     :too_long => "is too long"
     :barred => "has a number that isn't allowed"

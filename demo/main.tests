@@ -7,5 +7,6 @@ test "the screen says what's wrong with a name, and offers others" {
     == "Ace69 has a number that isn't allowed. Try Ace68, Ace71, Ace67."
   expect reply(snapshot, "Hippopotamuses") == "Hippopotamuses is too long."
   expect reply(snapshot, " ") == "Please type a name."
-  expect reply(snapshot, "\u{202e}nimdA") == "A name can't change the direction of its text."
+  expect reply(snapshot, each("\u{202e}nimdA", "x\u{8}Admin"))
+    == "A name can't have a control character."
 }

@@ -106,7 +106,7 @@ spec fn is_goal_in(snapshot: Snapshot, goal: Goal) -> Bool {
     and fold_of(latin) == goal.stem + goal.letters.text()
     and is_ending_of(fold_of(latin), goal.letters)
     and (fold_of(latin).size > 0 or goal.wish.number is not none)
-    and not has_direction_control(goal.wish.stem)
+    and not has_control(goal.wish.stem)
     and not goal.barred.flags(visible_part(latin))
     and goal.state == goal.barred.state_of(visible_part(latin))
 }
@@ -135,7 +135,7 @@ proof fn number_is_free_alike(snapshot: Snapshot, goal: Goal, number: Int) {
   (latin, width) = (latin_of(goal.wish.stem), goal.wish.width_of(number))
   digits = digits_of(number, width)
   goal.width_is_allowed(number)
-  directions.digits_add_no_control(goal.wish.stem, digits)
+  controls.digits_add_no_control(goal.wish.stem, digits)
   folding.digits_latinize_apart(goal.wish.stem, digits)
   folding.digits_fold_apart(latin, digits)
   endings.a_name_is_its_parts(fold_of(latin), goal.letters)
@@ -162,15 +162,33 @@ proof fn barred_stem_has_no_suggestions(snapshot: Snapshot, wish: Wish, count: I
 }
 
 proof fn misleading_stem_has_no_suggestions(snapshot: Snapshot, wish: Wish, count: Int) {
-  require has_direction_control(wish.stem), count >= 0
+  require has_control(wish.stem), count >= 0
   claim snapshot.are_suggestions([], wish, count)
 
   prove every number: Int { not snapshot.can_offer(wish, number) } by {
     // Every name that could be offered still has the stem's control.
-    directions.digits_add_no_control(wish.stem, digits_of(number, wish.width_of(number)))
+    controls.digits_add_no_control(wish.stem, digits_of(number, wish.width_of(number)))
   }
 
   prove snapshot.are_closest([], wish, count)
+}
+
+proof fn misleading_name_has_no_suggestions(
+  snapshot: Snapshot,
+  name: Str,
+  names: [Text],
+  count: Int,
+) {
+  spec wish = Wish(name, snapshot.rules.max_length)
+
+  require has_control(name), snapshot.are_suggestions(names, wish, count)
+
+  claim names.is_empty()
+
+  controls.digits_add_no_control(wish.stem, name.bytes[wish.stem.size..])
+  prove every number: Int { not snapshot.can_offer(wish, number) } by {
+    controls.digits_add_no_control(wish.stem, digits_of(number, wish.width_of(number)))
+  }
 }
 
 proof fn suggestions_are_free(snapshot: Snapshot, names: [Text], wish: Wish, count: Int) {

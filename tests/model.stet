@@ -44,7 +44,7 @@ pub fn Model.check(self, name: Str) -> Verdict {
   if name.char_count() > @rules.max_length { return :too_long }
   look = look_of(name)
   if look.is_empty() { return :blank }
-  if name.chars.any(is_direction_control) { return :misleading }
+  if name.chars.any(is_control) { return :misleading }
   if @rules.barred.any(number => uses_number(name, "{number}")) { return :barred }
   if @reserved.has(look) { return :reserved }
   if @taken.has(look) { :taken } else { :free }
@@ -58,7 +58,7 @@ pub fn Model.suggest(
   max_tries: Size = Size.largest(),
 ) -> List<Text> {
   name = unicode.trim(untrimmed)
-  if look_of(name).is_empty() or name.chars.any(is_direction_control) { return [] }
+  if look_of(name).is_empty() or untrimmed.chars.any(is_control) { return [] }
   (stem, typed, is_padded) = parts_of(name)
   var found = List<Text>()
   if typed.is_empty() and @check(name) == :free { found.push(name) }
@@ -71,7 +71,7 @@ pub fn Model.suggest(
 pub fn Model.suggest_with_shortening(self, untrimmed: Str, count: Size) -> List<Text> {
   name = unicode.trim(untrimmed)
   (stem, typed, is_padded) = parts_of(name)
-  if name.chars.any(is_direction_control) { return [] }
+  if untrimmed.chars.any(is_control) { return [] }
   if @rules.barred.any(number => uses_number(stem, "{number}")) { return [] }
 
   var found = @suggest(name, count)
@@ -133,8 +133,9 @@ fn Model.numbered(
 
 fn is_mark(char: Char) -> Bool { unicode.category(char).label.starts_with("M") }
 
-fn is_direction_control(char: Char) -> Bool {
-  Int(char) is 0x61c | 0x200e | 0x200f | 0x202a..=0x202e | 0x2066..=0x2069
+fn is_control(char: Char) -> Bool {
+  Int(char) is 0..=0x1f | 0x7f..=0x9f | 0x2028 | 0x2029
+    or Int(char) is 0x61c | 0x200e | 0x200f | 0x202a..=0x202e | 0x2066..=0x2069
 }
 
 pub fn look_of(name: Str) -> Text { with_strokes(as_seen(name)) }
