@@ -1,6 +1,7 @@
 // Names with characters that don't show.
 
-import names { Snapshot, Verdict }
+import codec
+import names { Builder, Snapshot, Verdict, key_of }
 
 import ./wolves
 
@@ -56,4 +57,31 @@ test "a control character is ignored in a name that's added" {
   open.add_taken("Fo\u{8}x")
   open.add_reserved("Mod\n")
   expect open.check("Fox") == :taken and open.check("Mod") == :reserved
+}
+
+test "a format character, U+FFFC or U+1D159 doesn't make a new name" {
+  unseen = each("\u{fff9}\u{fffa}\u{fffb}\u{fffc}\u{600}\u{13430}\u{1343f}\u{1d159}".char_list())
+  snapshot = snapshot_with()
+  expect checked(snapshot, "Admin{unseen}") == :reserved
+  expect key_of("Admin{unseen}") == key_of("Admin")
+  expect checked(snapshot, "Wolf{unseen}7") == :taken
+  expect checked(snapshot, "Wolf6{unseen}9") == :barred
+  expect checked(snapshot, "{unseen}") == :blank
+  expect suggested(snapshot, "Wolf{unseen}7", 1) == ["Wolf{unseen}8"]
+}
+
+test "the invisible characters that version 4 kept are ignored once its snapshot is loaded" {
+  // Version 4 saved these from the names below.
+  hex = """
+    4e414d530410014504080b0b0a0561646d316e01000766307835efbfb902030708676172efbfbc6e650100047730
+    3166040307064402080b0561646d316e010008676172efbfbc6e6501005d3cec26
+    """
+
+  var builder = Builder(wolves.rules)
+  for name in ["Wolf7", "Wolf68", "Fox5\u{fff9}7"] { builder.add_taken(name) }
+  for name in ["Admin", "Gar\u{fffc}ne"] { builder.add_reserved(name) }
+
+  loaded = Snapshot.from_bytes(try codec.from_hex(hex.replace("\n", "")))
+  expect checked(loaded, "Fox57") == :taken and checked(loaded, "Game") == :reserved
+  expect loaded.to_bytes() == builder.finish().to_bytes()
 }
