@@ -91,7 +91,13 @@ test "joining pairs makes the same names alike as splitting m and w does" (strok
 test "spaces, accents and invisible characters are ignored wherever they are" (seed: u64) {
   var rng = random.new(seed)
   accents: List<Char> = ['\u{301}', '\u{323}', '\u{345}', '\u{1abe}', '\u{20dd}', '\u{20e3}']
-  ignored = [chars_with("White_Space"), chars_with("Cc"), chars_with("DI"), accents]
+  ignored = [
+    chars_with("White_Space"),
+    chars_with("Cc"),
+    chars_with("DI"),
+    chars_with("Cf"),
+    accents,
+  ]
   shown = ["rnvwo7éßДη狼한ཱི゛".char_list(), chars_with("Mn"), chars_with("Mc")]
   for _ in 0..50 {
     var name = "", disguised = ""

@@ -146,6 +146,8 @@ const pieces: List<Text> = [
   "\u{5b1}",
   "\u{489}",
   "\u{200b}",
+  "\u{600}",
+  "\u{fffc}",
   "\u{a0}",
   "Dragon",
   "TheGreatest",

@@ -8,9 +8,23 @@ import unicode
 import ./properties { chars_with }
 import ./version_1
 import ./version_3
+import ./version_4
 
 const marks: List<Char> = chars_with("M")
 const ignored: List<Text> = [" ", "\u{a0}", "\u{200b}", "\u{34f}", "\u{301}", "\u{488}"]
+
+// Each kind of invisible character, but for those that make a name misleading.
+const invisibles: List<List<Char>> = [
+  but_directions(chars_with("DI")),
+  but_directions(chars_with("Cf")),
+  chars_with("Zs"),
+  ['\u{2800}', '\u{fffc}', '\u{1d159}'],
+]
+
+fn but_directions(chars: [Char]) -> List<Char> {
+  directions = chars_with("Bidi_Control")
+  chars.filter(char => not directions.has(char))
+}
 
 // The other ways to write each letter and digit.
 const lookalikes: Map<Char, List<Char>> = all_lookalikes()
@@ -45,6 +59,7 @@ fn disguise(edit rng: Rng, name: Str) -> Text {
   chance = pick(edit rng, [0.0, 0.2, 0.7])
   var disguised = ""
   for char in name.chars {
+    disguised.add(some_invisibles(edit rng, chance / 3.0))
     if lookalikes.get(char.lower_ascii()) is some(others) and rng.chance(chance) {
       disguised.push_char(pick(edit rng, others))
     } else {
@@ -53,11 +68,22 @@ fn disguise(edit rng: Rng, name: Str) -> Text {
 
     while rng.chance(chance / 2.0) {
       if rng.chance(0.3) { disguised.add(pick(edit rng, ignored)) }
+      disguised.add(some_invisibles(edit rng, 0.2))
       disguised.push_char(if Int(char) < 128 { pick(edit rng, marks) } else { '\u{489}' })
     }
   }
 
-  disguised
+  disguised + some_invisibles(edit rng, chance / 3.0)
+}
+
+fn some_invisibles(edit rng: Rng, chance: F64) -> Text {
+  var text = ""
+  while rng.chance(chance) {
+    kind = rng.below(invisibles.size)
+    text.push_char(pick(edit rng, invisibles[kind]))
+  }
+
+  text
 }
 
 // Some of these join, some fold to digits, and some put a stem's digits beyond an ending's 18.
@@ -94,6 +120,7 @@ test "a disguise changes no verdict, whichever version saved the snapshot" (seed
     snapshot_of(rules, disguised_taken, disguised_reserved),
     Snapshot.from_bytes(version_1.save_names(rules, disguised_taken, disguised_reserved)),
     Snapshot.from_bytes(version_3.save_names(rules, disguised_taken, disguised_reserved)),
+    Snapshot.from_bytes(version_4.save_names(rules, disguised_taken, disguised_reserved)),
   ]
 
   for snapshot in snapshots {
@@ -114,6 +141,17 @@ test "no mark in Unicode frees a name" {
     expect snapshot.check("A{mark}dmin") == :reserved
     expect snapshot.check("Wolf7{mark}") == :taken
     expect snapshot.check("Wolf6{mark}9") == :barred
+  }
+}
+
+test "no invisible character frees a name, wherever it's put" {
+  snapshot = snapshot_of(Rules { max_length: 16, barred: [69] }, ["Wolf7", "कुल"], ["Admin"])
+  name = each("Adrnin", "Wolf7", "Wolf69", "कुल")
+  for at in 0..=name.char_count() {
+    before = name.first_chars(at)
+    for char in invisibles.join([]) {
+      expect snapshot.check("{before}{char}{name[before.size..]}") == snapshot.check(name)
+    }
   }
 }
 

@@ -4,7 +4,9 @@
 import names { Rules, Verdict }
 import unicode
 
-import ./plain_folding { latinize, latinize_as_of_old, latinize_as_version_3, unseen }
+import ./plain_folding {
+  latinize, latinize_as_of_old, latinize_as_version_3, latinize_as_version_4, unseen,
+}
 
 const digits = ascii_set("0123456789")
 
@@ -143,10 +145,12 @@ pub fn look_of(name: Str) -> Text { with_strokes(as_seen(name)) }
 // What version 1 of the format folded a name to.
 pub fn old_look_of(name: Str) -> Text { with_strokes(latinize_as_of_old(name)) }
 
-// What version 3 did, which joins the strokes again.
-pub fn version_3_look_of(name: Str) -> Text {
-  with_strokes(latinize_as_version_3(name)).replace("rn", "m").replace("vv", "w")
-}
+// What versions 3 and 4 did, which join the strokes again.
+pub fn version_3_look_of(name: Str) -> Text { with_joins(latinize_as_version_3(name)) }
+
+pub fn version_4_look_of(name: Str) -> Text { with_joins(latinize_as_version_4(name)) }
+
+fn with_joins(seen: Str) -> Text { with_strokes(seen).replace("rn", "m").replace("vv", "w") }
 
 fn with_strokes(seen: Str) -> Text { with_digits(seen).replace("m", "rn").replace("w", "vv") }
 

@@ -10,6 +10,15 @@ pub const unseen = ascii_set_where(byte => byte <= ' ' or byte == 0x7f)
 // Drops accents and invisible characters, and replaces what looks like ASCII with ASCII. Letters
 // that look like nothing in ASCII only lose their case.
 pub fn latinize(name: Str) -> Text {
+  latinize_as_version_4(Text.from_chars(name.chars.filter(char => not is_newly_invisible(char))))
+}
+
+fn is_newly_invisible(char: Char) -> Bool {
+  unicode.category(char).label == "Cf" or Int(char) is 0xfffc | 0x1d159
+}
+
+// The same, as version 4 of the format did it.
+pub fn latinize_as_version_4(name: Str) -> Text {
   var latin = "", is_on_ascii = false
   for char in latinize_as_version_3(name).chars {
     if newer_lookalikes.get(char) is some(plain) {

@@ -6,6 +6,7 @@ import ./model { Model }
 import ./saved/sample
 import ./version_1
 import ./version_3
+import ./version_4
 
 const version_1_file: [u8] = embed "saved/version_1.bin"
 const version_2_file: [u8] = embed "saved/version_2.bin"
@@ -65,6 +66,10 @@ test "the tests' own writer of version 1 gives that version's file" {
 
 test "the tests' own writer of version 3 gives that version's file" {
   expect version_3.save_names(sample.rules, sample.taken(), sample.reserved()) == version_3_file
+}
+
+test "the tests' own writer of version 4 gives that version's file" {
+  expect version_4.save_names(sample.rules, sample.taken(), sample.reserved()) == version_4_file
 }
 
 test "a file of version 1 that's cut short or changed anywhere is refused" {

@@ -9,10 +9,21 @@ import ./model { version_3_look_of }
 import ./version_1 { header_of, section_of, sorted_names, surely_barred }
 
 pub fn save_names(rules: Rules, taken: [Text], reserved: [Text]) -> List<u8> {
-  var out = header_of(3, rules)
+  save_as(3, rules, taken, reserved, version_3_look_of)
+}
+
+// Version 4 has the same layout, and only folds in another way.
+pub fn save_as(
+  version: u8,
+  rules: Rules,
+  taken: [Text],
+  reserved: [Text],
+  look_of: fn(Str) -> Text,
+) -> List<u8> {
+  var out = header_of(version, rules)
   barred = surely_barred(rules)
   for typed in [taken + reserved, copy reserved] {
-    sections = sorted_names(Set.of(typed.map(name => version_3_look_of(name))), barred)
+    sections = sorted_names(Set.of(typed.map(name => look_of(name))), barred)
       .chunks_by(name => name.stem.first_items(2))
       .map(section => section_of(section, barred))
 
