@@ -18,6 +18,7 @@
 11. An update is applied whole, or else it's refused and changes nothing.
 12. A list with shortening always begins with the list that I'd get without it.
 13. With shortening too, an open snapshot gives me the same list as one built afresh from its names.
+14. Putting invisible characters into a taken, reserved or barred name never makes it free.
 
 ## Other rules
 - The length limit counts Unicode code points as they were typed, before folding.

@@ -30,7 +30,7 @@ fn main() {
 | `check(name)` | Returns the first that applies of `:too_long`, `:blank`, `:misleading`, `:barred`, `:reserved`, `:taken` and `:free`. |
 | `suggest(name, count = 5)` | Returns the closest free names, spelled as the player typed them but for the number. |
 | `suggest_with_shortening(name, count = 5)` | Returns the same, and if those are too few, goes on with shorter stems. |
-| `to_bytes()`, `Snapshot.from_bytes(bytes)` | Save and load it. Loading fails on damaged bytes. saving.stet has the format, which is at version 4. Versions 1 to 3 still load, more slowly, so save them again. |
+| `to_bytes()`, `Snapshot.from_bytes(bytes)` | Save and load it. Loading fails on damaged bytes. saving.stet has the format, which is at version 5. Versions 1 to 4 still load, more slowly, so save them again. |
 | `open()` | Returns an `OpenSnapshot`, which takes the changes below. |
 | `names.key_of(name)` | Returns text that's equal exactly when two names count as the same. |
 
@@ -92,6 +92,7 @@ fn main() {
 
 ## Which names are the same
 - Case, accents, spaces and invisible characters are ignored, and so are styles such as `Ｗｏｌｆ`, `𝓦𝓸𝓵𝓯` and `🅦🅞🅛🅕❼`. But case counts for Greek Η, Ν and Υ, so `ΕΛΕΝΗ` and `Ελένη` are two names.
+- The invisible characters are just these: the control characters (category Cc), U+2028 and U+2029, all the format characters (Cf), those that Unicode calls default ignorable, such as variation selectors and Hangul fillers, and U+2800, U+FFFC and U+1D159. Some fonts do show a few of them. Those that make a name misleading still do.
 - Any mark on a character that folds to ASCII is an accent, so `Admin` with a Thai vowel on it is `Admin`, while `कमल` and `कमला` are two names. U+0483 to U+0489, as in `A҉d҉m҉i҉n҉`, are accents on any character.
 - `o` is `0`, and `i`, `l` and `|` are `1`. `m` is `rn`, and `w` is `vv`.
 - Common Cyrillic, Greek, Lisu, Cherokee and other letters that look Latin count as Latin, and so do flag letters such as `🇦`. The list is in core/folding.stet. It's fixed, and shorter than Unicode's list of confusables. It leaves out leetspeak, so `4dmin` isn't `Admin`.
@@ -181,7 +182,7 @@ That no name is given twice, and that a reserved one stays reserved, are in prov
 ### Where the proofs stop
 - **They start from what the tables hold.** That the builder puts in just the names that were added is only tested, and so is that saving, loading and upgrading keep them, and that a snapshot has the rules that its builder was given. So "a name that I added as taken is never offered" is proved only from the table onwards.
 - **What a table's bytes hold is defined by the code that reads one entry and one set's header** (`entry_at` in core/stems.stet, and `first_in` in core/sets.stet). That these read what the writers wrote is only tested.
-- **Folding is proved only for ASCII.** What becomes of any other character is only tested: other scripts and their case, marks, digits, styles and invisible characters. So such a disguise could make a name free, and REVIEWS.md lists some invisible characters that do. The proofs take over once those characters have been replaced or dropped.
+- **Folding is proved only for ASCII.** What becomes of any other character is only tested: other scripts and their case, marks, digits, styles and invisible characters. So no proof says that such a disguise can't make a name free. The proofs take over once those characters have been replaced or dropped.
 - **For an open snapshot, they leave out the search, saving and most of updates.** It's only tested that its suggestions are the closest, that it saves the bytes of a new snapshot, that an update is read as just the changes that its source made, and that it fits just the right copies.
 - **They don't say which names shortening adds, or that it adds any.** It's only tested that it tries the right stems, offers their closest endings with none skipped, and gives the same list whether or not the snapshot is open.
 - **They're about calls that return.** That no call panics or loops forever is only tested.
@@ -196,6 +197,6 @@ An update's checksum and fingerprint are checked each time that it's applied, an
 - Those worlds, and the benchmark's game, are also written in version 1 of the format (tests/version_1.stet), loaded, and compared again. So are worlds whose lookalikes the older versions kept apart. tests/saved/ has a file that each version really saved.
 - Those worlds and the game are also opened and changed, and updates carry the changes to other copies. Their answers and saved bytes are compared with the model's and a new snapshot's. test/one_stem.stet has 100,000 players come and go on one crowded stem, against a time limit.
 - Shortening is compared with the model in those small worlds, as they fill and change, and with a million names and a limit of 12. test/shortening.stet also shortens names of a million characters, against a time limit.
-- Names are disguised with any of Unicode's marks and digits, and with the Lisu, Cherokee and flag alphabets, and have to keep their verdicts (tests/disguises.tests). Snapshots of those names in versions 1 and 3 have to load as the very one that the plain names build.
+- Names are disguised with any of Unicode's marks, digits and invisible characters, and with the Lisu, Cherokee and flag alphabets, and have to keep their verdicts (tests/disguises.tests). Snapshots of those names in versions 1, 3 and 4 have to load as the very one that the plain names build.
 - Every Unicode character's folding is compared with a plain version's (test/characters.stet). That shares the package's list of lookalikes, so core/folding.tests separately tries whole alphabets of styles, and invisible characters among all of Unicode's marks.
 - The builder is given stems whose hashes collide, stems that differ in one letter, and very large piles and sets. Each form of set is compared with counting one by one.

@@ -195,7 +195,7 @@ test "the saved format, worked by hand" {
   ace = concat([[0x03], "ace", [3, 0, 6, 7]])
   aces = concat([[0x31], "s", [1, 0]])
   gm = concat([[0x02], "gm", [1, 0]])
-  contents = concat(["NAMS", [4, 16, 1, 69, 2, 12, 5], ace, aces, gm, [1, 5], gm])
+  contents = concat(["NAMS", [5, 16, 1, 69, 2, 12, 5], ace, aces, gm, [1, 5], gm])
   expect bytes == with_checksum(contents)
 }
 
@@ -319,7 +319,7 @@ test "any names can be saved, and their order doesn't matter" (taken: List<Text>
 test "other files and versions are named as such" {
   expect Snapshot.from_bytes("Wolf\nFox\n") fails :not_a_snapshot
   expect Snapshot.from_bytes(concat(["NAMS", [0]])) fails :unknown_version(0)
-  expect Snapshot.from_bytes(concat(["NAMS", [5]])) fails :unknown_version(5)
+  expect Snapshot.from_bytes(concat(["NAMS", [6]])) fails :unknown_version(6)
 }
 
 test "a snapshot that's cut short, added to or changed anywhere is refused" {

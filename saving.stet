@@ -9,7 +9,7 @@
 //   table     the same, for the reserved names alone
 //   4 bytes   the CRC-32C of all the above, little-endian
 //
-// Versions 1 to 3 are still read. They folded names in other ways (core/upgrading.stet), and
+// Versions 1 to 4 are still read. They folded names in other ways (core/upgrading.stet), and
 // version 1's tables were a size and then one section, which could be empty.
 
 part of names
@@ -21,7 +21,7 @@ import ./core/repacking { Change }
 import ./core/upgrading
 
 const magic = "NAMS"
-const version: u8 = 4
+const version: u8 = 5
 const checksum_size = 4
 
 pub type LoadError = not_a_snapshot | unknown_version(u8) | damaged

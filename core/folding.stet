@@ -190,12 +190,12 @@ pub fn is_mark(char: Char) -> Bool {
 fn latinize(name: Str) -> Text {
   var latin = ""
   for char in unicode.nfkd(name).chars {
-    if is_accent(char) or is_invisible(char) { continue }
-
-    if Int(char) < 0x80 {
+    if char is '!'..='~' {
       latin.push_char(char.lower_ascii())
       continue
     }
+
+    if is_accent(char) or is_invisible(char) { continue }
 
     // A mark on ASCII only decorates it. Since those are dropped, the last byte is what it's on.
     if latin.bytes.last() is some(0..=0x7f) and is_mark(char) { continue }
@@ -224,11 +224,13 @@ fn is_accent(char: Char) -> Bool {
     | 0xfe20..=0xfe2f
 }
 
-// The control characters, the spaces that are left once most have been decomposed to ASCII's, and
-// the blank Braille cell.
+// Spaces count too, and so does every format character, though some fonts show a few of them. The
+// last three are the blank Braille cell, the stand-in for an object and the null notehead.
 fn is_invisible(char: Char) -> Bool {
-  Int(char) is 0..=0x20 | 0x7f..=0x9f | 0x1680 | 0x2028 | 0x2029 | 0x2800
+  unicode.category(char) is :control | :format | :space_separator | :line_separator
+      | :paragraph_separator
     or unicode.is_default_ignorable(char)
+    or Int(char) is 0x2800 | 0xfffc | 0x1d159
 }
 
 // Unicode decomposes Ⓐ and ⑥, but not the styles here and in `circled_number`.

@@ -12,6 +12,7 @@ const version_1_file: [u8] = embed "saved/version_1.bin"
 const version_2_file: [u8] = embed "saved/version_2.bin"
 const version_3_file: [u8] = embed "saved/version_3.bin"
 const version_4_file: [u8] = embed "saved/version_4.bin"
+const version_5_file: [u8] = embed "saved/version_5.bin"
 
 fn sample_model() -> Model {
   var model = Model(sample.rules)
@@ -21,8 +22,9 @@ fn sample_model() -> Model {
 }
 
 test "a file from each version gives the model's answers" {
-  snapshot =
-    Snapshot.from_bytes(each(version_1_file, version_2_file, version_3_file, version_4_file))
+  snapshot = Snapshot.from_bytes(
+    each(version_1_file, version_2_file, version_3_file, version_4_file, version_5_file)
+  )
   model = sample_model()
   for at, name in sample.taken() + sample.reserved() {
     expect snapshot.check(name) == model.check(name)
@@ -34,19 +36,21 @@ test "a file from each version gives the model's answers" {
 }
 
 // If this fails, files that are out there may be misread, so the format needs a new version.
-test "the same names still give version 4's file" {
+test "the same names still give version 5's file" {
   var builder = Builder(sample.rules)
   for name in sample.taken() { builder.add_taken(name) }
   for name in sample.reserved() { builder.add_reserved(name) }
-  expect builder.finish().to_bytes() == version_4_file
-  expect Snapshot.from_bytes(each(version_1_file, version_2_file, version_3_file)).to_bytes()
-    == version_4_file
+  expect builder.finish().to_bytes() == version_5_file
+  expect Snapshot.from_bytes(each(version_1_file, version_2_file, version_3_file, version_4_file))
+      .to_bytes()
+    == version_5_file
 }
 
 test "a file from each version can be changed, and saved as its names would be now" {
-  var open =
-    Snapshot.from_bytes(each(version_1_file, version_2_file, version_3_file, version_4_file)).open()
-  expect open.to_bytes() == version_4_file
+  var open = Snapshot.from_bytes(
+    each(version_1_file, version_2_file, version_3_file, version_4_file, version_5_file)
+  ).open()
+  expect open.to_bytes() == version_5_file
 
   var builder = Builder(sample.rules)
   for name in sample.reserved() { builder.add_reserved(name) }

@@ -117,14 +117,14 @@ fn with_checksum(contents: [u8]) -> List<u8> {
 
 // If this fails, a screen and a server of different builds won't keep in step.
 test "the format of an update, worked by hand but for its fingerprint" {
-  fingerprint = try codec.from_hex("357f70380b77848a3961c6b9b5a630ee")
-  expect first_update() == with_checksum(concat(["NAMU", [4], fingerprint, [1, 1, 4], "f0x1"]))
+  fingerprint = try codec.from_hex("e2832231af9ab4cdec49c2817312f6b9")
+  expect first_update() == with_checksum(concat(["NAMU", [5], fingerprint, [1, 1, 4], "f0x1"]))
 }
 
 test "an update from another version doesn't fit" {
   var contents = first_update(), screen = wolves.opened()
   contents.truncate(contents.size - 4)
-  contents[4] = 5
+  contents[4] = each(4, 6)
   expect screen.apply_update(with_checksum(contents)) fails :does_not_fit
 }
 
