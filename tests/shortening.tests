@@ -67,6 +67,25 @@ test "marks and spaces are dropped with the last character" {
   expect shortened(rangers(taken), each(taken), 2) == ["NightStormRang1", "NightStormRang2"]
 }
 
+test "an emoji is dropped whole" {
+  (name, stem) = each(
+    ("NightStormRang🇺🇸", "NightStormRang"),
+    ("NightStormRang👍🏽", "NightStormRang"),
+    ("NightStormRa🇺🇸🇩🇪", "NightStormRa🇺🇸"),
+    ("NightStormRan\u{1f468}\u{200d}\u{1f469}\u{200d}\u{1f467}", "NightStormRan"),
+  )
+
+  expect shortened(rangers([name]), name, 2) == numbered(stem, 1, 2)
+}
+
+test "a name that's one emoji can't be shortened" {
+  expect shortened(rangers(["🇺🇸"], max_length: 2), "🇺🇸", 2).is_empty()
+}
+
+test "a long row of flags is cut between two of them" {
+  expect shortened(rangers(), "🇺🇸".repeat(50_000), 1) == ["🇺🇸".repeat(7) + "1"]
+}
+
 test "a stem is never blank, and never offered without a number" {
   expect shortened(rangers(["Ab"], max_length: 2), "Ab", 12) == numbered("A", 1, 9)
   expect shortened(rangers(["Ab"], max_length: 2), "Ab", Size.largest()) == numbered("A", 1, 9)
