@@ -141,6 +141,12 @@ const pieces: List<Text> = [
   "🅾",
   "狼",
   "😀",
+  "🏽",
+  "🇺",
+  "🇺🇸",
+  "👩\u{200d}",
+  "क्",
+  "\u{1100}\u{1161}",
   "\u{301}",
   "\u{5b0}",
   "\u{5b1}",

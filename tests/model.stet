@@ -78,12 +78,19 @@ pub fn Model.suggest_with_shortening(self, untrimmed: Str, count: Size) -> List<
 
   var found = @suggest(name, count)
   chars = stem.char_list()
+  var whole_sizes = Set<Int>(), seen = 0
+  for grapheme in unicode.graphemes(name) {
+    seen += grapheme.char_count()
+    whole_sizes.add(seen)
+  }
+
   for size in reverse 1..chars.size {
     shorter = Text.from_chars(chars[..size])
     if found.size == count or look_of(shorter).is_empty() { break }
     if chars[size - 1].is_space() or size + typed.size > @rules.max_length { continue }
 
-    // A cut mustn't part a character from a mark that's on it.
+    // A cut mustn't split what shows as one character, or part one from a mark that's on it.
+    if not whole_sizes.has(size) { continue }
     next = chars[size..].first_where(char => is_mark(char) or not look_of("{char}").is_empty())
     if next is some(char) and is_mark(char) { continue }
 

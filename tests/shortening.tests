@@ -1,6 +1,9 @@
 // Asks for suggestions with shortening.
 
 import names { Builder, Rules, Snapshot }
+import random { Rng }
+
+import ./properties { chars_with }
 
 const rules = Rules { max_length: 16, barred: [69] }
 
@@ -143,4 +146,45 @@ test "any name's suggestions can all be signed up, and start with those without 
   expect suggestions.size <= count and suggestions.starts_with(snapshot.suggest(name, count))
   var open = snapshot.open()
   for suggestion in suggestions { expect open.sign_up(suggestion) == :free }
+}
+
+const pictures: List<Char> = chars_with("Extended_Pictographic")
+const people: List<Char> = chars_with("Emoji_Modifier_Base")
+const skin_tones: List<Char> = chars_with("Emoji_Modifier")
+const flag_letters: List<Char> = chars_with("Regional_Indicator")
+
+fn one_of(edit rng: Rng, chars: [Char]) -> Text { "{chars[rng.below(chars.size)]}" }
+
+fn picture(edit rng: Rng) -> Text {
+  match rng.below(3) {
+    0 => one_of(edit rng, pictures)
+    1 => one_of(edit rng, pictures) + "\u{fe0f}"
+    else => one_of(edit rng, people) + one_of(edit rng, skin_tones)
+  }
+}
+
+// A letter, or an emoji of any of Unicode's kinds.
+fn symbol(edit rng: Rng) -> Text {
+  match rng.below(5) {
+    0 => "x"
+    1 => "#\u{fe0f}\u{20e3}"
+    2 => one_of(edit rng, flag_letters) + one_of(edit rng, flag_letters)
+    3 => "🏴\u{e0067}\u{e0062}\u{e0077}\u{e006c}\u{e0073}\u{e007f}"
+    else => List.filled_by(1 + rng.below(4), _ => picture(edit rng)).join("\u{200d}")
+  }
+}
+
+// This knows where each emoji ends because it made them. With only 9s allowed, a list is short
+// enough to show every stem.
+test "a name is cut between each two of its emoji, and never inside one" (seed: u64) {
+  var rng = random.new(seed)
+  symbols = List.filled_by(1 + rng.below(8), _ => symbol(edit rng))
+  name = symbols.join("")
+  max_length = rng.below(name.char_count() + 1)
+  snapshot = Builder(Rules { max_length, barred: [0, 1, 2, 3, 4, 5, 6, 7, 8] }).finish()
+  stems = shortened(snapshot, name, Size.largest())
+    .filter(suggestion => suggestion != name)
+    .map(suggestion => "{suggestion.trim_end_chars("9")}")
+  whole = List.filled_by(symbols.size - 1, at => symbols[..at + 1].join(""))
+  expect Set.of(stems) == Set.of(whole.filter(stem => stem.char_count() < max_length))
 }
