@@ -19,6 +19,7 @@
 12. A list with shortening always begins with the list that I'd get without it.
 13. With shortening too, an open snapshot gives me the same list as one built afresh from its names.
 14. Putting invisible characters into a taken, reserved or barred name never makes it free.
+15. Shortening never leaves me part of an emoji.
 
 ## Other rules
 - The length limit counts Unicode code points as they were typed, before folding.
@@ -34,7 +35,7 @@
 - Only the last 18 digits of an ending are varied.
 - If the typed ending is too long, suggestions start from the closest number that fits, with as much of its padding as fits.
 - With shortening, a short list goes on with each shorter stem's free endings in turn, in the usual order. A shorter stem is never blank or without a number, and has to leave room for the whole typed ending.
-- Each step of shortening drops the stem's last character, the marks on it, and any spaces that this leaves at the end. A space or an invisible character counts as a character, unless it's between another and its mark. So `Wolf 42` is shortened to `Wolf42` first.
+- Each step of shortening drops the stem's last character, the marks on it, and any spaces that this leaves at the end. A space or an invisible character counts as a character, unless it's between another and its mark. So `Wolf 42` is shortened to `Wolf42` first. A step that ends inside a grapheme cluster is passed over, in any script, so a conjunct such as `क्ष` goes whole too.
 - Digits that shortening leaves at the end of a stem stay, and the number goes after them. So `R2D5` leads to `R25` and `R26`.
 - Shortening doesn't help a name that's blank or misleading, or whose typed stem has a barred number, even in the part that would be dropped.
 - A mark is on the nearest character before it that is neither a mark nor ignored. One that isn't an accent, such as an Arabic or Thai vowel, counts if that character doesn't fold to ASCII, or if there's none. The order that such marks were typed in doesn't count, where Unicode says that it looks the same.

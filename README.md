@@ -108,6 +108,7 @@ fn main() {
 
 `suggest_with_shortening` starts with that list. While it's short, it drops the stem's last character, with any marks on it and any spaces that this leaves at the end, and goes on with all of that stem's free endings in the same order.
 - A shorter stem is never blank, and is never offered without a number.
+- It never ends inside what Unicode counts as one character on screen (an extended grapheme cluster), though the limit counts code points. So `NightStormRang🇺🇸` leads to `NightStormRang1`.
 - It has to leave room for the whole typed ending. So with a limit of 16, `NightStormRanger007` leads to `NightStormRan007`.
 - A name that's in the list already isn't offered again, and nor is a lookalike. So `Wo11` is left out after `Wol1`.
 - A name that's blank or misleading, or whose typed stem has a barred number, still has no suggestions.
@@ -184,7 +185,7 @@ That no name is given twice, and that a reserved one stays reserved, are in prov
 - **What a table's bytes hold is defined by the code that reads one entry and one set's header** (`entry_at` in core/stems.stet, and `first_in` in core/sets.stet). That these read what the writers wrote is only tested.
 - **Folding is proved only for ASCII.** What becomes of any other character is only tested: other scripts and their case, marks, digits, styles and invisible characters. So no proof says that such a disguise can't make a name free. The proofs take over once those characters have been replaced or dropped.
 - **For an open snapshot, they leave out the search, saving and most of updates.** It's only tested that its suggestions are the closest, that it saves the bytes of a new snapshot, that an update is read as just the changes that its source made, and that it fits just the right copies.
-- **They don't say which names shortening adds, or that it adds any.** It's only tested that it tries the right stems, offers their closest endings with none skipped, and gives the same list whether or not the snapshot is open.
+- **They don't say which names shortening adds, or that it adds any.** It's only tested that it tries the right stems, keeps emoji whole, offers their closest endings with none skipped, and gives the same list whether or not the snapshot is open.
 - **They're about calls that return.** That no call panics or loops forever is only tested.
 
 ### Checked at run time
@@ -196,7 +197,7 @@ An update's checksum and fingerprint are checked each time that it's applied, an
 - From adding names to the answers, the package is compared with a plain model that tries every ending (tests/model.stet): in small crowded worlds, on names in several scripts, and with millions of names (test/). slow/large_game.stet does that for the benchmark's ten million, and takes over a minute: `stet build slow/large_game.stet -o tmp/large_game && tmp/large_game`.
 - Those worlds, and the benchmark's game, are also written in version 1 of the format (tests/version_1.stet), loaded, and compared again. So are worlds whose lookalikes the older versions kept apart. tests/saved/ has a file that each version really saved.
 - Those worlds and the game are also opened and changed, and updates carry the changes to other copies. Their answers and saved bytes are compared with the model's and a new snapshot's. test/one_stem.stet has 100,000 players come and go on one crowded stem, against a time limit.
-- Shortening is compared with the model in those small worlds, as they fill and change, and with a million names and a limit of 12. test/shortening.stet also shortens names of a million characters, against a time limit.
+- Shortening is compared with the model in those small worlds, as they fill and change, and with a million names and a limit of 12. Names that are made of every kind of emoji have to be cut just between those. test/shortening.stet also shortens names of a million characters, against a time limit.
 - Names are disguised with any of Unicode's marks, digits and invisible characters, and with the Lisu, Cherokee and flag alphabets, and have to keep their verdicts (tests/disguises.tests). Snapshots of those names in versions 1, 3 and 4 have to load as the very one that the plain names build.
 - Every Unicode character's folding is compared with a plain version's (test/characters.stet). That shares the package's list of lookalikes, so core/folding.tests separately tries whole alphabets of styles, and invisible characters among all of Unicode's marks.
 - The builder is given stems whose hashes collide, stems that differ in one letter, and very large piles and sets. Each form of set is compared with counting one by one.

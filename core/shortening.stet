@@ -6,7 +6,7 @@ import ./folding { fold, fold_of, is_mark, latin_of }
 import ./wishes { Wish }
 
 // Gives a wish for each shorter stem that isn't blank and leaves room for the whole typed ending.
-// The longest comes first.
+// The longest comes first, and none ends inside a grapheme cluster.
 pub type ShorterWishes {
   // The name as it was typed, with all its padding.
   pub readonly typed: Wish,
@@ -29,9 +29,16 @@ pub ShorterWishes is Iterator {
 
     // Counting the characters of each stem in turn would be slow for a very long name.
     ending_size = @typed.digits_for(@typed.number else 1)
-    fitting_size = @stem.first_chars(@max_length - ending_size).size
-    @stem = without_last(@stem)
-    while @stem.size > fitting_size { @stem = without_last(@stem) }
+    var largest_size = @stem.first_chars(@max_length - ending_size).size
+    loop {
+      @stem = without_last(@stem)
+      if @stem.size > largest_size { continue }
+
+      // A cut inside what shows as one character could leave half a flag.
+      largest_size = unicode.grapheme_start(@typed.stem, @stem.size)
+      if largest_size == @stem.size { break }
+    }
+
     if fold(@stem).is_empty() { none } else { @typed.with_stem(@stem, @max_length) }
   }
 }

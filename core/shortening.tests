@@ -20,6 +20,11 @@ test "a character's marks go with it, even past what's ignored" {
   expect stems_of("Ab\u{200b}") == ["Ab", "A"]
 }
 
+test "a cut inside what shows as one character is passed over" {
+  whole = each("b\u{200d}", "क्षा", "\u{1100}\u{1161}", "\u{600}b", "\u{600} b\u{200b}\u{301}")
+  expect stems_of("A{whole}c") == ["A{whole}", "A"]
+}
+
 test "a stem is passed over unless the whole typed ending fits, or one digit if there's none" {
   expect stems_of("Otters", max_length: 4) == ["Ott", "Ot", "O"]
   expect stems_of("Otter42", max_length: 4) == ["Ot", "O"]

@@ -19,6 +19,8 @@ fn main() {
   shorten("Wolf" + "\u{5b1}\u{5b0}".repeat(many), "Wol1")
   shorten("Wolf" + "\u{200b}".repeat(many) + "\u{301}", "Wol1")
   shorten("Wolf" + " ".repeat(many) + "x", "Wolf1")
+  shorten("🇺🇸".repeat(many), "🇺🇸".repeat(5) + "1")
+  shorten("Wolf" + "👩\u{200d}".repeat(many), "Wolf1")
   shorten("7".repeat(many) + "x", "777777777771")
 }
 
