@@ -85,3 +85,18 @@ test "the invisible characters that version 4 kept are ignored once its snapshot
   expect checked(loaded, "Fox57") == :taken and checked(loaded, "Game") == :reserved
   expect loaded.to_bytes() == builder.finish().to_bytes()
 }
+
+test "spaces and invisible characters after the number don't hide it" {
+  snapshot = snapshot_with()
+  expect suggested(snapshot, "Wolf68\u{200b}", 2) == ["Wolf67", "Wolf70"]
+  expect suggested(snapshot, "Wolf69\u{200b} \u{fff9}", 2) == ["Wolf70", "Wolf71"]
+  expect suggested(snapshot, "Bond007\u{2060}", 2) == ["Bond007", "Bond008"]
+  expect suggested(snapshot, "Wolf68" + each("\u{200e}", "\u{200b}\t", "\u{0}"), 2).is_empty()
+}
+
+test "any other name keeps its invisible characters" {
+  snapshot = snapshot_with()
+  free = each("Fox❤\u{fe0f}", "Fox1\u{fe0f}\u{20e3}", "Fox７\u{200b}", "R2D\u{200b}")
+  expect suggested(snapshot, free, 2) == [free, "{free}1"]
+  expect suggested(snapshot, "Wolf68\u{301}", 2) == ["Wolf68\u{301}1", "Wolf68\u{301}2"]
+}
