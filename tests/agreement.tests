@@ -214,13 +214,14 @@ fn name_near(edit rng: Rng, places: [Place]) -> Text {
   place = places[rng.below(places.size)]
   reach = [3, 50, 250][rng.below(3)]
   name = place.name(rng.between(-reach, reach))
-  match rng.below(10) {
+  match rng.below(12) {
     0 => name.replace_first("0", "O").replace_first("1", "l")
     1 => name.replace("M", "rn").replace("W", "vv")
     2 => name.replace("rn", "m").replace("vv", "w").replace("a", "á")
     3 => place.stem
     4 => name.replace_first("a", "a\u{61c}").replace_first("1", "\u{202e}1")
     5 => name + ["\t", "\r\n", "\u{85}", "\u{2029}", " "][rng.below(5)]
+    6 => name + ["\u{200b}", " \u{fe0f}", "\u{fffc}\u{a0}", "\u{301}\u{200b}", "´"][rng.below(5)]
     else => name
   }
 }

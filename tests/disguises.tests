@@ -155,6 +155,22 @@ test "no invisible character frees a name, wherever it's put" {
   }
 }
 
+test "nothing invisible after a name's number changes its suggestions" (seed: u64) {
+  var rng = random.new(seed)
+  stems = List.filled_by(3, _ => List.filled_by(rng.below(4), _ => pick(edit rng, pieces)).join(""))
+  taken = List.filled_by(50, _ => plain_name(edit rng, stems))
+  snapshot = snapshot_of(Rules { max_length: rng.below(24), barred: [69] }, taken, [])
+  open = snapshot.open()
+  for _ in 0..10 {
+    name = disguise(edit rng, pick(edit rng, stems)) + rng.below(120).zero_pad(rng.below(4))
+    pasted = name + some_invisibles(edit rng, 0.8)
+    expect snapshot.suggest(pasted) == snapshot.suggest(name)
+    expect open.suggest(pasted) == snapshot.suggest(name)
+    expect snapshot.suggest_with_shortening(pasted) == snapshot.suggest_with_shortening(name)
+    expect open.suggest_with_shortening(pasted) == snapshot.suggest_with_shortening(name)
+  }
+}
+
 test "each lookalike, in either case, stands for its own letter or digit and no other" {
   rules = Rules { max_length: 16 }
   for plain, others in lookalikes {

@@ -5,7 +5,8 @@ import names { Rules, Verdict }
 import unicode
 
 import ./plain_folding {
-  latinize, latinize_as_of_old, latinize_as_version_3, latinize_as_version_4, unseen,
+  is_space_or_invisible, latinize, latinize_as_of_old, latinize_as_version_3, latinize_as_version_4,
+  unseen,
 }
 
 const digits = ascii_set("0123456789")
@@ -59,7 +60,7 @@ pub fn Model.suggest(
   count: Size,
   max_tries: Size = Size.largest(),
 ) -> List<Text> {
-  name = unicode.trim(untrimmed)
+  name = trim(untrimmed)
   if look_of(name).is_empty() or untrimmed.chars.any(is_control) { return [] }
   (stem, typed, is_padded) = parts_of(name)
   var found = List<Text>()
@@ -71,7 +72,7 @@ pub fn Model.suggest(
 
 // Tries every place where the stem can be cut, and every ending after it.
 pub fn Model.suggest_with_shortening(self, untrimmed: Str, count: Size) -> List<Text> {
-  name = unicode.trim(untrimmed)
+  name = trim(untrimmed)
   (stem, typed, is_padded) = parts_of(name)
   if untrimmed.chars.any(is_control) { return [] }
   if @rules.barred.any(number => uses_number(stem, "{number}")) { return [] }
@@ -101,6 +102,15 @@ pub fn Model.suggest_with_shortening(self, untrimmed: Str, count: Size) -> List<
   }
 
   found
+}
+
+fn trim(name: Str) -> Str {
+  if name.bytes.find_last_where(byte => byte.is_digit()) is some(last)
+      and name[last + 1..].chars.all(is_space_or_invisible) {
+    return unicode.trim(name[..last + 1])
+  }
+
+  unicode.trim(name)
 }
 
 // Returns a name's stem and its typed ending, and whether that ending keeps its length.

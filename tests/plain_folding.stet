@@ -13,6 +13,10 @@ pub fn latinize(name: Str) -> Text {
   latinize_as_version_4(Text.from_chars(name.chars.filter(char => not is_newly_invisible(char))))
 }
 
+pub fn is_space_or_invisible(char: Char) -> Bool {
+  char.is_space() or is_invisible(char) or is_newly_invisible(char)
+}
+
 fn is_newly_invisible(char: Char) -> Bool {
   unicode.category(char).label == "Cf" or Int(char) is 0xfffc | 0x1d159
 }
