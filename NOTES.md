@@ -30,7 +30,6 @@
 - Reserving a name reserves that name alone. So `Admin1` can be suggested unless it's reserved too.
 - Case counts for Greek Η, Ν and Υ. They count as H, N and Y, but η, ν and υ count as n, v and u.
 - A short list isn't filled with another padding, or with 0. So with a limit of 6 and `Wolf` to `Wolf99` taken, `Wolf` has no suggestions without shortening, though `Wolf07` is free.
-- Suggestions drop the spaces around a name. A tab or a line break there isn't dropped, so that name has none.
 - Only ASCII digits at the end of a typed name are varied. Other digits, such as `７` and `७`, stay, and the number goes after them.
 - Only the last 18 digits of an ending are varied.
 - If the typed ending is too long, suggestions start from the closest number that fits, with as much of its padding as fits.

@@ -102,6 +102,7 @@ fn main() {
 
 ## Which endings are suggested
 - The closest numbers come first, and the higher of a tie. A free name is its own first suggestion. A name with no ending counts up from 1.
+- Spaces around the name are dropped. Where only spaces and invisible characters follow its last ASCII digit, those are too, so `Wolf68` and a pasted U+200B leads to `Wolf67`. Any other name keeps its invisible characters, which emoji need.
 - Zero padding is kept, so `Bond007` leads to `Bond008` and `Bond006`.
 - No name has a barred number's digits in a row, so barring 69 also rules out `Wolf069` and `Wolf1690`.
 - `suggest` never shortens the stem. If the rules leave too few endings, the list is short or empty.
@@ -184,6 +185,7 @@ That no name is given twice, and that a reserved one stays reserved, are in prov
 - **They start from what the tables hold.** That the builder puts in just the names that were added is only tested, and so is that saving, loading and upgrading keep them, and that a snapshot has the rules that its builder was given. So "a name that I added as taken is never offered" is proved only from the table onwards.
 - **What a table's bytes hold is defined by the code that reads one entry and one set's header** (`entry_at` in core/stems.stet, and `first_in` in core/sets.stet). That these read what the writers wrote is only tested.
 - **Folding is proved only for ASCII.** What becomes of any other character is only tested: other scripts and their case, marks, digits, styles and invisible characters. So no proof says that such a disguise can't make a name free. The proofs take over once those characters have been replaced or dropped.
+- **They take a typed name once its spaces and invisible end have been dropped** (core/trimming.stet). It's proved that nothing is dropped from a name in visible ASCII or from a misleading one. What's dropped from any other is only tested.
 - **For an open snapshot, they leave out the search, saving and most of updates.** It's only tested that its suggestions are the closest, that it saves the bytes of a new snapshot, that an update is read as just the changes that its source made, and that it fits just the right copies.
 - **They don't say which names shortening adds, or that it adds any.** It's only tested that it tries the right stems, keeps emoji whole, offers their closest endings with none skipped, and gives the same list whether or not the snapshot is open.
 - **They're about calls that return.** That no call panics or loops forever is only tested.

@@ -226,7 +226,7 @@ fn is_accent(char: Char) -> Bool {
 
 // Spaces count too, and so does every format character, though some fonts show a few of them. The
 // last three are the blank Braille cell, the stand-in for an object and the null notehead.
-fn is_invisible(char: Char) -> Bool {
+pub fn is_invisible(char: Char) -> Bool {
   unicode.category(char) is :control | :format | :space_separator | :line_separator
       | :paragraph_separator
     or unicode.is_default_ignorable(char)
