@@ -39,6 +39,25 @@ test "updates are applied in order, from the start or from a later snapshot" {
   expect last.check("Wolf68") == :free
 }
 
+test "a screen notices that it missed a rename, even between names that a player chose" {
+  (first, second) = each(("Wolf", "Otter"), ("?kdɐþvፔ:㼽}", "_^c15w,jፔ:4q0g"))
+  var server = wolves.opened(["Wolf7", "Wolf68"]), screen = wolves.opened(["Wolf7", "Wolf68"])
+  expect server.sign_up(first) == :free
+  a = server.write_update()
+  expect server.rename(first, second) == :free
+  b = server.write_update()
+  expect server.sign_up("Fox") == :free
+  c = server.write_update()
+
+  screen.apply_update(a)
+  expect screen.apply_update(c) fails :does_not_fit
+  expect screen.check("Fox") == :free
+  screen.apply_update(b)
+  screen.apply_update(c)
+  expect screen.check(first) == :free
+  expect screen.check(second) == :taken and screen.check("Fox") == :taken
+}
+
 test "a copy with other rules refuses an update" {
   var screen = wolves.opened(
     game_rules: each(
