@@ -141,7 +141,7 @@ The proofs came after those runs. With the changes made for them, such as checki
 bench/unusual.stet times tiny snapshots, full stems, other scripts and long names. Making, saving and loading a tiny snapshot takes about 18 µs, most of it for the tables of barred numbers.
 
 ### Changes
-An open snapshot leaves its tables as they are, and keeps the names that have changed beside them (changing.stet). It has a search of its own, which marks each block of 10, 100 or more endings as it fills, and passes over those (core/vacancies.stet). An update says which copies it fits by a 128-bit fingerprint of the rules and the names, which follows each change (core/fingerprints.stet).
+An open snapshot leaves its tables as they are, and keeps the names that have changed beside them (changing.stet). It has a search of its own, which marks each block of 10, 100 or more endings as it fills, and passes over those (core/vacancies.stet). An update says which copies it fits by a 256-bit fingerprint of the rules and the names. That's a sum of SHA-256 hashes, so it can follow each change (core/fingerprints.stet).
 
 bench/changes.stet times these on the same ten million names and the same machine.
 
@@ -193,7 +193,9 @@ That no name is given twice, and that a reserved one stays reserved, are in prov
 ### Checked at run time
 A snapshot's checksum is checked each time that it's loaded. The structure of its tables is checked then too, and also when it's built, where a bad table would panic. It's proved that a table which passes has all that the searches rely on. That a damaged file fails the checksum is only tested. It catches accidents, but not someone who edits the names and the checksum on purpose.
 
-An update's checksum and fingerprint are checked each time that it's applied, and they too are only meant to catch accidents. Each suggestion from an open snapshot is checked to be free before it's returned, and one that wasn't would panic.
+An update's checksum and fingerprint are checked each time that it's applied. Neither stops someone who can edit the update, so send it by a way that you trust. To hide one missed sign-up or rename from the fingerprint, a player would have to work out about 2^128 hashes, which is out of reach. **The limit that remains is that it's a sum,** so many names can be chosen to cancel out. By the generalized birthday attack, that takes about 2^55 hashes for 16 names, 2^43 for 64, and fewer for more. A screen would have to miss the changes to just those names, and no others. It would then be wrong about only those, and the server would still be right. These are estimates, and aren't proved.
+
+Each suggestion from an open snapshot is checked to be free before it's returned, and one that wasn't would panic.
 
 ### Tested
 - From adding names to the answers, the package is compared with a plain model that tries every ending (tests/model.stet): in small crowded worlds, on names in several scripts, and with millions of names (test/). slow/large_game.stet does that for the benchmark's ten million, and takes over a minute: `stet build slow/large_game.stet -o tmp/large_game && tmp/large_game`.

@@ -207,9 +207,9 @@ fn OpenSnapshot.set(edit self, folded: [u8], status: Status) {
   (stem, ending) = endings.split(folded)
   @vacancies.set(@base.unavailable, stem, ending, is_held: status != :free)
   for role in Role.all {
+    if is_in(before, role) == is_in(status, role) { continue }
     share = fingerprints.of_name(stem, ending, role, @surely_barred)
-    if is_in(before, role) { @fingerprint.subtract(share) }
-    if is_in(status, role) { @fingerprint.add(share) }
+    if is_in(status, role) { @fingerprint.add(share) } else { @fingerprint.subtract(share) }
   }
 }
 

@@ -3,7 +3,7 @@
 //
 //   4 bytes   "NAMU"
 //   1 byte    the version, as in a saved snapshot
-//   16 bytes  the source's fingerprint before the changes (core/fingerprints.stet), low half first
+//   32 bytes  the source's fingerprint before the changes (core/fingerprints.stet)
 //   number    how many names have changed, and then for each:
 //     1 byte    its status now: 0 for free, 1 for taken and 2 for reserved
 //     number    the size of the folded name
@@ -41,9 +41,7 @@ pub fn OpenSnapshot.write_update(edit self) -> List<u8> {
   claim @base == old @base and every key: List<u8> { @status_of(key) == (old self).status_of(key) }
 
   since = replace(edit @checkpoint, Checkpoint { fingerprint: @fingerprint })
-  var out = concat([update_magic, [version]])
-  out.put_le64(since.fingerprint.low)
-  out.put_le64(since.fingerprint.high)
+  var out = concat([update_magic, [version], since.fingerprint.to_bytes()])
   leb128.put(edit out, u64(since.statuses.size))
   for folded, _ in since.statuses {
     out.push(u8(Int(@status(folded))))
@@ -87,8 +85,8 @@ fn read_update(bytes: [u8]) -> Update fails UpdateError {
 }
 
 fn read_changes(bytes: [u8]) -> Update? {
-  fingerprint = Fingerprint { low: try bytes.le64(0), high: try bytes.le64(8) }
-  var at = 16, changes = Map<List<u8>, Status>()
+  fingerprint = Fingerprint.from_bytes(try bytes.slice(0, fingerprints.size))
+  var at = fingerprints.size, changes = Map<List<u8>, Status>()
   count = try Size.of(try leb128.read(bytes, edit at))
   for _ in 0..count {
     status = try Status.all.get(try bytes.get(at))

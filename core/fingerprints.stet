@@ -4,10 +4,14 @@
 // name's share is the hash of the next ending that isn't barred, less the hash of its own. So a
 // whole run takes two hashes, and a barred ending counts for nothing, whether or not it's stored.
 //
+// Players choose the names, so the hash is SHA-256 and the sum keeps all its bits. Finding two
+// names with the same share is then out of reach, though finding dozens whose shares cancel out
+// isn't.
+//
 // Updates hold fingerprints, so a change here needs a new version of the format.
 
 import parallel
-import xxh
+import sha256 { Sha256 }
 
 import ./barred { Matcher, start }
 import ./endings { DigitCount, Ending, power_of_ten }
@@ -15,16 +19,28 @@ import ./runs { Run }
 import ./sets
 import ./stems { StemTable }
 
-// It tells accidents apart, but not names that someone chose to collide.
-pub data Fingerprint { low: u64 = 0, high: u64 = 0 }
+pub const size = 32
 
-// Keeps a name's share in one table from cancelling out its share in the other.
-pub table Role | seed: Fingerprint {
-  unavailable  | Fingerprint { low: 1, high: 2 }
-  reserved     | Fingerprint { low: 3, high: 4 }
+// Each word is added up by itself.
+pub type Fingerprint { words: [u64; size / 8] = [0; size / 8] }
+
+pub fn Fingerprint.from_bytes(bytes: [u8]) -> Fingerprint {
+  require bytes.size == size
+
+  var loaded = Fingerprint {}
+  for at in 0..size / 8 { loaded.words[at] = bytes.load_le64(8 * at) }
+  loaded
 }
 
-pub fn of_bytes(bytes: [u8]) -> Fingerprint { hash(bytes, Fingerprint { low: 5, high: 6 }) }
+pub fn Fingerprint.to_bytes(self) -> List<u8> { @words.flat_map(word => word.le_bytes()) }
+
+// Keeps a name's share in one table from cancelling out its share in the other.
+pub table Role | tag: u8 {
+  unavailable  | 1
+  reserved     | 2
+}
+
+pub fn of_bytes(bytes: [u8]) -> Fingerprint { hash(seed_of(0, []), bytes) }
 
 // `barred` has to come from `Matcher.for_folded_names`, here and in `of_name`.
 pub fn of_table(table: StemTable, role: Role, barred: Matcher) -> Fingerprint {
@@ -42,7 +58,7 @@ pub fn of_table(table: StemTable, role: Role, barred: Matcher) -> Fingerprint {
 fn of_section(table: StemTable, section: Size, role: Role, barred: Matcher) -> Fingerprint {
   var total = Fingerprint {}
   table.each_in(section, (_, stem, value, _) => {
-    seed = hash(stem.bytes, role.seed)
+    seed = seed_of(role.tag, stem.bytes)
     for set in sets.all_in(value) {
       for run in set.runs() { total.add(of_run(seed, set.digits, run, barred)) }
     }
@@ -53,22 +69,17 @@ fn of_section(table: StemTable, section: Size, role: Role, barred: Matcher) -> F
 
 pub fn of_name(stem: [u8], ending: Ending, role: Role, barred: Matcher) -> Fingerprint {
   run = Run { first: ending.number, last: ending.number }
-  of_run(hash(stem, role.seed), ending.digits, run, barred)
+  of_run(seed_of(role.tag, stem), ending.digits, run, barred)
 }
 
-fn of_run(seed: Fingerprint, digits: DigitCount, run: Run, barred: Matcher) -> Fingerprint {
+fn of_run(seed: Sha256, digits: DigitCount, run: Run, barred: Matcher) -> Fingerprint {
   var share = of_next_allowed(seed, digits, run.last + 1, barred)
   share.subtract(of_next_allowed(seed, digits, run.first, barred))
   share
 }
 
 // Hashes the first ending from this one on that isn't barred, or else the end of that length's.
-fn of_next_allowed(
-  seed: Fingerprint,
-  digits: DigitCount,
-  from: Int,
-  barred: Matcher,
-) -> Fingerprint {
+fn of_next_allowed(seed: Sha256, digits: DigitCount, from: Int, barred: Matcher) -> Fingerprint {
   var number = from
   while number < power_of_ten(digits) and barred.bars(Ending { digits, number }) {
     block = barred.block_around(start, Ending { digits, number })
@@ -76,17 +87,24 @@ fn of_next_allowed(
     number = block.last + 1
   }
 
-  hash(u64(power_of_ten(digits) + number).le_bytes(), seed)
+  hash(seed, u64(power_of_ten(digits) + number).le_bytes())
 }
 
-inline fn hash(bytes: [u8], seed: Fingerprint) -> Fingerprint {
-  Fingerprint { low: xxh.xxh64(bytes, seed.low), high: xxh.xxh64(bytes, seed.high) }
+fn seed_of(tag: u8, stem: [u8]) -> Sha256 {
+  var seed = Sha256()
+  seed.add([tag])
+  seed.add(stem)
+  seed
+}
+
+inline fn hash(seed: Sha256, rest: [u8]) -> Fingerprint {
+  Fingerprint.from_bytes(seed.digest_with(rest))
 }
 
 pub fn Fingerprint.add(edit self, other: Fingerprint) {
-  (@low, @high) = (@low +% other.low, @high +% other.high)
+  for at, word in other.words { @words[at] = @words[at] +% word }
 }
 
 pub fn Fingerprint.subtract(edit self, other: Fingerprint) {
-  (@low, @high) = (@low -% other.low, @high -% other.high)
+  for at, word in other.words { @words[at] = @words[at] -% word }
 }

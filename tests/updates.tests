@@ -134,9 +134,11 @@ fn with_checksum(contents: [u8]) -> List<u8> {
   concat([contents, crc.crc32c(0, contents).le_bytes()])
 }
 
-// If this fails, a screen and a server of different builds won't keep in step.
-test "the format of an update, worked by hand but for its fingerprint" {
-  fingerprint = try codec.from_hex("e2832231af9ab4cdec49c2817312f6b9")
+// If this fails, a screen and a server of different builds won't keep in step. The fingerprint was
+// added up a name at a time, with another program's SHA-256.
+test "the format of an update, worked by hand" {
+  fingerprint =
+    try codec.from_hex("5c9c6095a6b448be539fde9ae8535317e40059de3a59b3bc2fd51ab5a5ee1395")
   expect first_update() == with_checksum(concat(["NAMU", [5], fingerprint, [1, 1, 4], "f0x1"]))
 }
 
