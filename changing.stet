@@ -3,6 +3,8 @@
 
 part of names
 
+import parallel
+
 import ./core/fingerprints { Fingerprint, Role }
 import ./core/vacancies { Vacancies }
 
@@ -38,10 +40,8 @@ pub fn Snapshot.open(take self) -> OpenSnapshot {
   claim every key: List<u8> { result.status_of(key) == (old self).status_of(key) }
 
   surely_barred = Matcher.for_folded_names(@rules.barred)
-  var fingerprint = fingerprints.of_bytes(header_of(@rules))
-  fingerprint.add(fingerprints.of_table(@unavailable.table, :unavailable, surely_barred))
-  fingerprint.add(fingerprints.of_table(@reserved.table, :reserved, surely_barred))
-  vacancies = Vacancies(@unavailable)
+  (fingerprint, vacancies) =
+    parallel.both_complete(() => @fingerprint(surely_barred), () => Vacancies(@unavailable))
   OpenSnapshot {
     base: self,
     surely_barred,
@@ -49,6 +49,13 @@ pub fn Snapshot.open(take self) -> OpenSnapshot {
     fingerprint,
     checkpoint: Checkpoint { fingerprint },
   }
+}
+
+fn Snapshot.fingerprint(self, surely_barred: Matcher) -> Fingerprint {
+  var total = fingerprints.of_bytes(header_of(@rules))
+  total.add(fingerprints.of_table(@unavailable.table, :unavailable, surely_barred))
+  total.add(fingerprints.of_table(@reserved.table, :reserved, surely_barred))
+  total
 }
 
 pub fn OpenSnapshot.check(self, name: Str) -> Verdict {
