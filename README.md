@@ -147,13 +147,13 @@ bench/changes.stet times these on the same ten million names and the same machin
 
 | | Time |
 |-|-|
-| Opening | 0.2 s |
+| Opening, most of which is hashing | 0.26 s, or 0.8 s on one core |
 | 100,000 sign-ups or releases, each after five suggestions, for ordinary names or all for one stem | 0.6 to 1.7 s |
 | Writing an update of 1,000 sign-ups, which takes 14 KB | 0.1 ms |
 | Applying it | 4 ms |
 | Saving, which packs every stem again on one core | 1.4 s |
 
-The slowest case that we found is one stem with all ten million names in a bitmap, where the 100,000 take up to 3 s.
+The slowest case that we found is one stem with all ten million names in a bitmap, where the 100,000 take up to 3 s. This machine has instructions for SHA-256, and opening is slower on one that doesn't.
 
 ## What's proved, and what's tested
 ### Proved

@@ -44,23 +44,34 @@ pub fn of_bytes(bytes: [u8]) -> Fingerprint { hash(seed_of(0, []), bytes) }
 
 // `barred` has to come from `Matcher.for_folded_names`, here and in `of_name`.
 pub fn of_table(table: StemTable, role: Role, barred: Matcher) -> Fingerprint {
-  var total = Fingerprint {}
-  for part in parallel.filled_by(
-    table.section_ends.size,
-    at => of_section(table, at, role, barred),
-  ) {
-    total.add(part)
+  var jobs = List<Job>()
+  for section in 0..table.section_ends.size {
+    step = 1 + table.size_of(section) * max_extra_jobs / max(table.bytes.size, large_table_size)
+    for first in 0..step { jobs.push(Job { section, first, step }) }
   }
 
+  var total = Fingerprint {}
+  for part in parallel.map(jobs, job => of_job(table, job, role, barred)) { total.add(part) }
   total
 }
 
-fn of_section(table: StemTable, section: Size, role: Role, barred: Matcher) -> Fingerprint {
-  var total = Fingerprint {}
-  table.each_in(section, (_, stem, value, _) => {
+// One in every `step` of a section's runs, from `first` on. This lets cores share a section that
+// has most of a large table's names. Each job still reads all of its section, so only a few are
+// added.
+data Job { section: Size, first: Int, step: Int }
+
+const max_extra_jobs = 3
+const large_table_size = 10_000
+
+fn of_job(table: StemTable, job: Job, role: Role, barred: Matcher) -> Fingerprint {
+  var total = Fingerprint {}, seen = 0
+  table.each_in(job.section, (_, stem, value, _) => {
     seed = seed_of(role.tag, stem.bytes)
     for set in sets.all_in(value) {
-      for run in set.runs() { total.add(of_run(seed, set.digits, run, barred)) }
+      for run in set.runs() {
+        if seen % job.step == job.first { total.add(of_run(seed, set.digits, run, barred)) }
+        seen += 1
+      }
     }
   })
 

@@ -58,6 +58,17 @@ test "a screen notices that it missed a rename, even between names that a player
   expect screen.check(second) == :taken and screen.check("Fox") == :taken
 }
 
+// Opening deals the endings of so large a stem out to several cores.
+test "a screen fits a server that got its many names one at a time" {
+  var server = wolves.opened()
+  for step in 0..each(2000, 4001, 9002) { server.add_taken("Player{step * 7919}") }
+  _ = server.write_update()
+  var screen = Snapshot.from_bytes(server.to_bytes()).open()
+  _ = server.sign_up("Fox")
+  screen.apply_update(server.write_update())
+  expect screen.check("Fox") == :taken
+}
+
 test "a copy with other rules refuses an update" {
   var screen = wolves.opened(
     game_rules: each(
