@@ -86,12 +86,13 @@ fn main() {
 
 - Every change goes by lookalikes. The length limit and the barred numbers stay as they were.
 - An update fits just the copies that would save the same bytes as its source would have before those changes. So for a new screen, save just after writing an update, and send it the updates from the next on.
+- **Apply each update once, in order.** An old one fits again if the names are back as they were, and would undo what has happened since.
 - Let one copy take all the sign-ups. If several cores share it, put it behind a `locked port`, as tests/changes.tests does.
 - **A snapshot doesn't count a name's holders,** and two old accounts may be lookalikes. So store `names.key_of(name)` with each account, and release a name only when the last account with its key has gone. A rename releases the old name too, so while another account has that key, call `sign_up` with the new name instead.
 - Each changed name takes a few hundred bytes of memory. To get those back, write an update, save, and open what was saved. The screens can carry on as they were.
 
 ## Which names are the same
-- Case, accents, spaces and invisible characters are ignored, and so are styles such as `Ｗｏｌｆ`, `𝓦𝓸𝓵𝓯` and `🅦🅞🅛🅕❼`. But case counts for Greek Η, Ν and Υ, so `ΕΛΕΝΗ` and `Ελένη` are two names.
+- Case, accents, spaces and invisible characters are ignored, and so are styles such as `Ｗｏｌｆ`, `𝓦𝓸𝓵𝓯` and `🅦🅞🅛🅕❼`. But case counts for Greek Η, Ν and Υ, so `ΕΛΕΝΗ` and `Ελένη` are two names, and letters and digits in parentheses, such as `⒜`, aren't a style.
 - The invisible characters are just these: the control characters (category Cc), U+2028 and U+2029, all the format characters (Cf), those that Unicode calls default ignorable, such as variation selectors and Hangul fillers, and U+2800, U+FFFC and U+1D159. Some fonts do show a few of them. Those that make a name misleading still do.
 - Any mark on a character that folds to ASCII is an accent, so `Admin` with a Thai vowel on it is `Admin`, while `कमल` and `कमला` are two names. U+0483 to U+0489, as in `A҉d҉m҉i҉n҉`, are accents on any character.
 - `o` is `0`, and `i`, `l` and `|` are `1`. `m` is `rn`, and `w` is `vv`.
