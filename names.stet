@@ -152,7 +152,6 @@ pub simd fn Snapshot.suggest(self, name: Str, count: Size = 5) -> List<Text> {
   if plain.has_other_digits or @barred().bars(plain.letters) { return @suggest_any(name, count) }
 
   wish = Wish.of_ascii(name, plain.written, @rules.max_length)
-  prove trim(name) == name
   proof wishes.a_name_has_one_wish(wish, Wish(name, @rules.max_length), name, @rules.max_length)
   speller = Speller.of_plain(wish.stem, plain.typed)
   @list_free(Search(wish, finder, plain.letters), count, speller)

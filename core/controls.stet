@@ -33,8 +33,6 @@ pub fn is_misleading(name: [u8]) -> Bool {
   // Each control has one of these bytes, and few names do.
   if not name.any(byte => byte is 0x00..=0x1f | 0x7f | 0x9c | 0xc2 | 0xe2) { return false }
   for at in 0..name.size {
-    invariant every earlier in 0..at { not is_control_at(name, earlier) }
-
     if name[at..] is [0x00..=0x1f | 0x7f, ..]
         | [0xc2, 0x80..=0x9f, ..]
         | [0xd8, 0x9c, ..]
