@@ -85,7 +85,7 @@ fn main() {
 | `apply_update(bytes)` | Makes all of an update's changes, or else fails with `:damaged` or `:does_not_fit` and makes none. |
 
 - Every change goes by lookalikes. The length limit and the barred numbers stay as they were.
-- An update fits just the copies that would save the same bytes as its source would have before those changes. So for a new screen, save just after writing an update, and send it the updates from the next on.
+- An update fits just the copies that would save the same bytes as its source would have before those changes. So for a new screen, save just after writing an update, and send it the updates from the next on. An update that another version of the format wrote never fits.
 - **Apply each update once, in order.** An old one fits again if the names are back as they were, and would undo what has happened since.
 - Let one copy take all the sign-ups. If several cores share it, put it behind a `locked port`, as tests/changes.tests does.
 - **A snapshot doesn't count a name's holders,** and two old accounts may be lookalikes. So store `names.key_of(name)` with each account, and release a name only when the last account with its key has gone. A rename releases the old name too, so while another account has that key, call `sign_up` with the new name instead.
@@ -186,7 +186,7 @@ That no name is given twice, and that a reserved one stays reserved, are in prov
 - **They start from what the tables hold.** That the builder puts in just the names that were added is only tested, and so is that saving, loading and upgrading keep them, and that a snapshot has the rules that its builder was given. So "a name that I added as taken is never offered" is proved only from the table onwards.
 - **What a table's bytes hold is defined by the code that reads one entry and one set's header** (`entry_at` in core/stems.stet, and `first_in` in core/sets.stet). That these read what the writers wrote is only tested.
 - **Folding is proved only for ASCII.** What becomes of any other character is only tested: other scripts and their case, marks, digits, styles and invisible characters. So no proof says that such a disguise can't make a name free. The proofs take over once those characters have been replaced or dropped.
-- **They take a typed name once its spaces and invisible end have been dropped** (core/trimming.stet). It's proved that nothing is dropped from a name in visible ASCII or from a misleading one. What's dropped from any other is only tested.
+- **For suggestions, they take a name once the spaces around it and any invisible end have been dropped** (core/trimming.stet). It's proved that nothing is dropped from a name in visible ASCII or from a misleading one. What's dropped from any other is only tested.
 - **For an open snapshot, they leave out the search, saving and most of updates.** It's only tested that its suggestions are the closest, that it saves the bytes of a new snapshot, that an update is read as just the changes that its source made, and that it fits just the right copies.
 - **They don't say which names shortening adds, or that it adds any.** It's only tested that it tries the right stems, keeps emoji whole, offers their closest endings with none skipped, and gives the same list whether or not the snapshot is open.
 - **They're about calls that return.** That no call panics or loops forever is only tested.
