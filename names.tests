@@ -1,16 +1,6 @@
 import codec
 
-fn snapshot_of(
-  taken: [Str],
-  reserved: [Str] = [],
-  max_length: Size = 32,
-  barred: [BarredNumber] = [],
-) -> Snapshot {
-  var builder = Builder(Rules { max_length, barred })
-  for name in taken { builder.add_taken(name) }
-  for name in reserved { builder.add_reserved(name) }
-  builder.finish()
-}
+import ./tests/snapshots { numbered, roomy, snapshot_of }
 
 test "a check tells taken, reserved and free names apart" {
   snapshot = snapshot_of(["Wolf", "Wolf7", "Wolf7", "Admin", "42"], reserved: ["Admin"])
@@ -39,7 +29,7 @@ test "an invisible character between two marks doesn't make a new name" {
 }
 
 test "white letters and digits on black are just another style" {
-  snapshot = snapshot_of(["Wolf12"], reserved: ["Admin"], barred: [69])
+  snapshot = snapshot_of(["Wolf12"], reserved: ["Admin"], rules: Rules { ..roomy, barred: [69] })
   expect snapshot.check(each("Ⓐⓓⓜⓘⓝ", "🅐🅓🅜🅘🅝", "🅰🅳🅼🅸🅽")) == :reserved
   expect snapshot.check(each("Wolf⑥⑨", "Wolf❻❾")) == :barred
   expect snapshot.suggest("🅦🅞🅛🅕12", 1) == ["🅦🅞🅛🅕13"]
@@ -47,8 +37,11 @@ test "white letters and digits on black are just another style" {
 }
 
 // The cases of disguises share these names.
-fn guarded_snapshot(more: [Str] = []) -> Snapshot {
-  snapshot_of(["Wolf7", "कमल", "Ελένη"] + more, ["Admin", "Админ"], max_length: 16, barred: [69])
+fn guarded_snapshot(more: [Text] = []) -> Snapshot {
+  snapshot_of(["Wolf7", "कमल", "Ελένη"] + more, ["Admin", "Админ"], Rules {
+    max_length: 16,
+    barred: [69],
+  })
 }
 
 test "a name that changes the direction of its text is refused, and has no suggestions" {
@@ -116,13 +109,13 @@ test "any text has a key, which is that of the name that it takes" (name: Text, 
 }
 
 test "the length limit counts characters as they were typed" {
-  snapshot = snapshot_of(["Wolf123"], max_length: 6)
+  snapshot = snapshot_of(["Wolf123"], rules: Rules { max_length: 6 })
   expect snapshot.check(each("Wolf12", "mmmmmm", "Дракон")) == :free
   expect snapshot.check(each("Wolf123", "Дракон1", "Wolf 12")) == :too_long
 }
 
 test "a name with a barred number is refused, whether or not it's taken" {
-  snapshot = snapshot_of(["Wolf69"], barred: [69, 420])
+  snapshot = snapshot_of(["Wolf69"], rules: Rules { ..roomy, barred: [69, 420] })
   expect snapshot.check(each("Wolf69", "Wolf069", "69Wolf", "Wolf42O")) == :barred
   expect snapshot.check("Wolf42") == :free
 }
@@ -147,7 +140,7 @@ test "suggestions keep leading zeros" {
 }
 
 test "suggestions fit the length limit" {
-  snapshot = snapshot_of(["Wolf99"], max_length: 6)
+  snapshot = snapshot_of(["Wolf99"], rules: Rules { max_length: 6 })
   expect snapshot.suggest("Wolf99", 2) == ["Wolf98", "Wolf97"]
   expect snapshot.suggest("Wolf2027", 2) == ["Wolf98", "Wolf97"]
   expect snapshot.suggest("Bond007", 2) == ["Bond07", "Bond08"]
@@ -157,12 +150,14 @@ test "suggestions fit the length limit" {
 }
 
 test "suggestions jump over barred numbers" {
-  snapshot = snapshot_of([], barred: [69, 1488])
+  snapshot = snapshot_of([], rules: Rules { ..roomy, barred: [69, 1488] })
   expect snapshot.suggest("x69500000000", 2) == ["x70000000000", "x70000000001"]
   expect snapshot.suggest("x69400000000", 1) == ["x68999999999"]
   expect snapshot.suggest("Bill488", 2) == ["Bill489", "Bill487"]
   expect snapshot.suggest("x69x").is_empty()
-  expect snapshot_of([], barred: List.filled_by(10, digit => digit)).suggest("x5").is_empty()
+  expect snapshot_of([], rules: Rules { ..roomy, barred: List.filled_by(10, digit => digit) })
+    .suggest("x5")
+    .is_empty()
 }
 
 test "a blank name has no suggestions, but a bare number does" {
@@ -179,19 +174,17 @@ test "only the last 18 digits of an ending vary" {
 }
 
 // It has several blocks of stems, a long stem, and each form of set.
-fn varied_snapshot(more: [Str] = []) -> Snapshot {
-  var builder = Builder(Rules { max_length: 30, barred: [69, 1488] })
-  for i in 0..20 { builder.add_taken("a{i}x") }
-  for i in 0..100 { builder.add_taken("Ace{i}") }
-  for i in 0..30 { builder.add_taken("Ace{100 + 3 * i}") }
-  builder.add_taken("TheLongestNameOfAll007")
-  for name in more { builder.add_taken(name) }
-  builder.add_reserved("Admin")
-  builder.finish()
+fn varied_snapshot(more: [Text] = []) -> Snapshot {
+  taken = List.filled_by(20, i => "a{i}x")
+    + numbered("Ace", 0, 99)
+    + List.filled_by(30, i => "Ace{100 + 3 * i}")
+    + ["TheLongestNameOfAll007"]
+  snapshot_of(taken + more, ["Admin"], Rules { max_length: 30, barred: [69, 1488] })
 }
 
 test "the saved format, worked by hand" {
-  bytes = snapshot_of(["Ace", "Ace07", "Aces"], ["Gm"], max_length: 16, barred: [69]).to_bytes()
+  bytes =
+    snapshot_of(["Ace", "Ace07", "Aces"], ["Gm"], Rules { max_length: 16, barred: [69] }).to_bytes()
   ace = concat([[0x03], "ace", [3, 0, 6, 7]])
   aces = concat([[0x31], "s", [1, 0]])
   gm = concat([[0x02], "gm", [1, 0]])
@@ -223,7 +216,7 @@ fn version_1_bytes() -> List<u8> {
 }
 
 test "a snapshot of version 1 loads as the one that its names make now" {
-  more = ["Max", "Rat", "Nora5", "Ruby", "Vex", "Wolf7", "Vvw", "Zoë", "Дракон", "42"]
+  more: List<Text> = ["Max", "Rat", "Nora5", "Ruby", "Vex", "Wolf7", "Vvw", "Zoë", "Дракон", "42"]
   snapshot = Snapshot.from_bytes(version_1_bytes())
   expect snapshot == varied_snapshot(more)
   expect more.all(name => snapshot.check(name) == :taken) and snapshot.check("Adrnin") == :reserved
@@ -247,7 +240,8 @@ test "a snapshot of version 2 loads as the one that its names make now" {
   (plain, disguised) = ("محم\u{651}\u{64e}د", "محم\u{651}\u{34f}\u{64e}د")
   taken = ["{plain}7", "{disguised}7", "{disguised}8", "Ace50", "Дракон"]
   snapshot = Snapshot.from_bytes(version_2_bytes())
-  expect snapshot == snapshot_of(taken.map(name => name[..]), ["ป\u{e48}\u{200b}\u{e39}"], 30, [69])
+  expect snapshot
+    == snapshot_of(taken, ["ป\u{e48}\u{200b}\u{e39}"], Rules { max_length: 30, barred: [69] })
   expect snapshot.check("{plain}8") == :taken and snapshot.check("ป\u{e39}\u{e48}") == :reserved
 }
 
@@ -259,9 +253,9 @@ test "the styles that version 2 kept in a stem can become a part of its ending" 
     f09f85bd010001180f05f09f85b0f09f85b3f09f85bcf09f85b8f09f85bd01006f260dc6
     """
 
-  taken = ["🅦🅞🅛🅕1", "Wolf2", "Wolf❶2", "Wolf13", "Her🅾7", "x⓬33333333333333333"]
+  taken: List<Text> = ["🅦🅞🅛🅕1", "Wolf2", "Wolf❶2", "Wolf13", "Her🅾7", "x⓬33333333333333333"]
   snapshot = Snapshot.from_bytes(try codec.from_hex(hex.replace("\n", "")))
-  expect snapshot == snapshot_of(taken, ["🅰🅳🅼🅸🅽"], 30, [69])
+  expect snapshot == snapshot_of(taken, ["🅰🅳🅼🅸🅽"], Rules { max_length: 30, barred: [69] })
   expect snapshot.check(each("Wolf1", "Wolf12", "Hero7", "x1233333333333333333")) == :taken
 }
 
@@ -293,7 +287,7 @@ test "upgrading leaves out the barred endings that it finds, and closes the gaps
     e0a495e0a4aee0a4b2010002080a0561646d316e01000761d0b46dd0b86801005f48b8f6
     """
 
-  taken = ["x६8", "x७0", "y६9", "z६9", "z७0", "z४68", "z४69"]
+  taken: List<Text> = ["x६8", "x७0", "y६9", "z६9", "z७0", "z४68", "z४69"]
   expect Snapshot.from_bytes(try codec.from_hex(hex.replace("\n", ""))) == guarded_snapshot(taken)
 }
 
@@ -308,11 +302,8 @@ test "version 1 never had two stems that fold together" {
 }
 
 test "any names can be saved, and their order doesn't matter" (taken: List<Text>, rules: Rules) {
-  var forward = Builder(rules), backward = Builder(rules)
-  for name in taken { forward.add_taken(name) }
-  for name in reverse taken { backward.add_taken(name) }
-  loaded = Snapshot.from_bytes(forward.finish().to_bytes())
-  expect loaded == backward.finish()
+  loaded = Snapshot.from_bytes(snapshot_of(taken, [], rules).to_bytes())
+  expect loaded == snapshot_of(taken.reversed(), [], rules)
   expect taken.all(name => loaded.check(name) != :free)
 }
 
@@ -354,21 +345,20 @@ fn loosely_packed_bytes() -> List<u8> {
 }
 
 test "an open snapshot is saved as the builder would pack it, however it was packed before" {
-  (loose, built) =
-    (Snapshot.from_bytes(loosely_packed_bytes()), snapshot_of(["x68", "x70"], barred: [69]))
+  (loose, built) = (
+    Snapshot.from_bytes(loosely_packed_bytes()),
+    snapshot_of(["x68", "x70"], rules: Rules { ..roomy, barred: [69] }),
+  )
   expect loose != built and loose.open().to_bytes() == built.to_bytes()
   expect loose.open().fingerprint == built.open().fingerprint
 }
 
 test "copies have one fingerprint just when they'd save the same bytes, however they got there" {
   set_time_limit(120s)
-  barred: List<BarredNumber> = [each(69, 9), 11]
-  names = ["x68", "x69", "x70", "x99", "x11", "x070", "x", "y70"]
+  rules = Rules { ..roomy, barred: [each(69, 9), 11] }
+  names: List<Text> = ["x68", "x69", "x70", "x99", "x11", "x070", "x", "y70"]
   var pairs = Set<(List<u8>, Fingerprint)>()
-  for start in [
-    snapshot_of([], barred: barred),
-    snapshot_of(names, ["x68", "x70"], barred: barred),
-  ] {
+  for start in [snapshot_of([], [], rules), snapshot_of(names, ["x68", "x70"], rules)] {
     for chosen in 0..512 {
       var open = start.open()
       for at, name in names {
@@ -403,29 +393,26 @@ test "a forged snapshot that loads is safe to change and save" (mask: u8) {
 }
 
 test "a stem that's full but for its barred numbers is one run" {
-  var builder = Builder(Rules { max_length: 8, barred: [69] })
-  for number in 1000..10_000 {
-    if not "{number}".contains("69") { builder.add_taken("x{number}") }
-  }
-
-  snapshot = builder.finish()
+  taken = numbered("x", 1000, 9999).filter(name => not name.contains("69"))
+  snapshot = snapshot_of(taken, rules: Rules { max_length: 8, barred: [69] })
   expect snapshot.unavailable.table.get("x").map(value => value.size) == 5
   expect snapshot.check("x1069") == :barred
   expect snapshot.suggest("x5500", 3) == ["x10000", "x10001", "x999"]
 }
 
 test "a barred gap doesn't take a name that spells it in letters" {
-  snapshot = snapshot_of(["B10", "B12"], barred: [11])
+  snapshot = snapshot_of(["B10", "B12"], rules: Rules { ..roomy, barred: [11] })
   expect snapshot.check("B11") == :barred and snapshot.check("Bil") == :free
 }
 
 test "a name with a barred ending takes no room" {
-  expect snapshot_of(["x5", "x69001", "x69800", "y69"], barred: [69]).to_bytes()
-    == snapshot_of(["x5"], barred: [69]).to_bytes()
+  expect snapshot_of(["x5", "x69001", "x69800", "y69"], rules: Rules { ..roomy, barred: [69] })
+      .to_bytes()
+    == snapshot_of(["x5"], rules: Rules { ..roomy, barred: [69] }).to_bytes()
 }
 
 test "stems that begin with each other are kept apart" {
-  taken = ["a!", "a9", "a", "a99x", "aa", "a!5", "a_", "aя1"]
+  taken: List<Text> = ["a!", "a9", "a", "a99x", "aa", "a!5", "a_", "aя1"]
   snapshot = snapshot_of(taken)
   expect taken.all(name => snapshot.check(name) == :taken)
   expect snapshot.check(each("a5", "a!9", "a99", "aя")) == :free
@@ -437,20 +424,13 @@ test "spaces around a name don't reach its suggestions" {
 }
 
 test "a stem that the builder forgets between its names still has one entry" {
-  var builder = Builder(Rules { max_length: 9 })
-  for round in 0..3 {
-    for i in 0..500 { builder.add_taken("ab{i}x{round}") }
-  }
-
-  snapshot = Snapshot.from_bytes(builder.finish().to_bytes())
+  taken = [0, 1, 2].flat_map(round => List.filled_by(500, i => "ab{i}x{round}"))
+  snapshot = Snapshot.from_bytes(snapshot_of(taken, rules: Rules { max_length: 9 }).to_bytes())
   for i in 0..500 { expect snapshot.suggest("ab{i}x0", 1) == ["ab{i}x3"] }
 }
 
 test "a long run of reserved names is told from the taken ones beside it" {
-  var builder = Builder(Rules { max_length: 12 })
-  for number in 1000..2000 { builder.add_reserved("Mod{number}") }
-  builder.add_taken("Mod2000")
-  snapshot = builder.finish()
+  snapshot = snapshot_of(["Mod2000"], numbered("Mod", 1000, 1999), Rules { max_length: 12 })
   expect snapshot.check(each("Mod1000", "Mod1999")) == :reserved
   expect snapshot.check("Mod2000") == :taken and snapshot.check("Mod999") == :free
 }
@@ -458,29 +438,21 @@ test "a long run of reserved names is told from the taken ones beside it" {
 test "names that fill every lane's batch, and more, are all kept" {
   set_time_limit(120s)
   names = List.filled_by(50_000, i => "{["Ace", "Zoë", "Ax"][i % 3]}_of_the_long_names_{i}")
-  var builder = Builder(Rules { max_length: 32 })
-  for name in names { builder.add_taken(name) }
-  snapshot = builder.finish()
+  snapshot = snapshot_of(names)
   expect names.all(name => snapshot.check(name) == :taken)
   expect snapshot.check("Ace_of_the_long_names_1") == :free
 }
 
 // "xl" and two digits is x100 to x199, so x200 being free says nothing of "xl100".
 test "a free ending just past a wish's part of a crowd isn't offered" {
-  var builder = Builder(Rules { max_length: 9 })
-  for number in 100..900 {
-    if number != 200 { builder.add_taken("x{number}") }
-  }
-
-  builder.add_taken("xl100")
-  expect builder.finish().suggest("xl95", 1) == ["xl101"]
+  taken = numbered("x", 100, 199) + numbered("x", 201, 899) + ["xl100"]
+  expect snapshot_of(taken, rules: Rules { max_length: 9 }).suggest("xl95", 1) == ["xl101"]
 }
 
 test "the first free number is found, however many short ones are taken" {
   taken = each(9, 10, 68, 100, 999, 1050, 10_000, 10_001)
-  var builder = Builder(Rules { max_length: 9, barred: [69, 101] })
-  for number in 0..taken { builder.add_taken("x{number}") }
-  snapshot = builder.finish()
+  rules = Rules { max_length: 9, barred: [69, 101] }
+  snapshot = snapshot_of(numbered("x", 0, taken - 1), [], rules)
   expect snapshot.suggest(each("x5", "x8"), 1) == ["x{taken}"]
   expect snapshot.suggest("x{taken + 3}", 40).has("x{taken}")
   expect snapshot.suggest("x005", 6)[5] == "x008" and snapshot.suggest("xo5", 6)[5] == "xo8"
@@ -501,7 +473,7 @@ test "names that differ in one letter, wherever it is, are kept apart" {
     for at in 0..size {
       (before, after) = ("x".repeat(at), "x".repeat(size - 1 - at))
       taken = List.filled_by(20, i => "{before}{["a", "b"][i % 2]}{after}{i}")
-      snapshot = snapshot_of(taken.map(name => name[..]), max_length: 50)
+      snapshot = snapshot_of(taken, rules: Rules { max_length: 50 })
       for i in 0..20 {
         expect (snapshot.check("{before}a{after}{i}") == :taken) == (i % 2 == 0)
         expect (snapshot.check("{before}b{after}{i}") == :taken) == (i % 2 == 1)

@@ -1,26 +1,17 @@
 // Builds a snapshot of three million made-up names, saves and loads it, and compares its answers
 // with the plain model's.
 
-import names { Builder, Rules, Snapshot }
+import names { Rules, Snapshot }
 
 import /bench/made_up
 import /tests/model { Model }
+import /tests/snapshots { snapshot_of }
 
 fn main() {
   rules = Rules { max_length: 18, barred: [69, 101, 420, 1488] }
-  var builder = Builder(rules), model = Model(rules)
-  taken = made_up.names(3_000_000, seed: 1)
-  for name in taken {
-    builder.add_taken(name)
-    model.add_taken(name)
-  }
-
-  for name in made_up.names(1000, seed: 2) {
-    builder.add_reserved(name)
-    model.add_reserved(name)
-  }
-
-  bytes = builder.finish().to_bytes()
+  (taken, reserved) = (made_up.names(3_000_000, seed: 1), made_up.names(1000, seed: 2))
+  model = Model.of(taken, reserved, rules)
+  bytes = snapshot_of(taken, reserved, rules).to_bytes()
   if bytes.size > 5 * taken.size { panic("the snapshot has grown to {bytes.size} bytes") }
   snapshot = Snapshot.from_bytes(bytes)
 

@@ -2,6 +2,8 @@
 
 import names { BarredNumber, Builder, OpenSnapshot, Rules, Snapshot }
 
+import /tests/snapshots { numbered, snapshot_of }
+
 const player_count = 100_000
 
 // Each part takes a second or two. A search that stopped at every gap would take many minutes.
@@ -22,14 +24,10 @@ fn main() {
 
 // The stem has each ending from 1 to a million that the rules allow.
 fn opened(stem: Str, barred: [BarredNumber]) -> OpenSnapshot {
-  var builder = Builder(Rules { max_length: 16, barred })
-  empty = Builder(Rules { max_length: 16, barred }).finish()
-  builder.add_reserved("Admin")
-  for number in 1..=1_000_000 {
-    if empty.check("{stem}{number}") == :free { builder.add_taken("{stem}{number}") }
-  }
-
-  Snapshot.from_bytes(builder.finish().to_bytes()).open()
+  rules = Rules { max_length: 16, barred }
+  empty = snapshot_of([], [], rules)
+  taken = numbered(stem, 1, 1_000_000).filter(name => empty.check(name) == :free)
+  Snapshot.from_bytes(snapshot_of(taken, ["Admin"], rules).to_bytes()).open()
 }
 
 fn sign_up_all(edit open: OpenSnapshot, wanted: Str) -> List<Text> {

@@ -1,9 +1,10 @@
 // Asks for suggestions with shortening in a game of a million names, and for very long names.
 
-import names { Builder, Rules }
+import names { Rules }
 
 import /bench/made_up
 import /tests/model { Model }
+import /tests/snapshots { snapshot_of }
 
 const rules = Rules { max_length: 12, barred: [69, 101] }
 
@@ -25,15 +26,9 @@ fn main() {
 }
 
 fn compare_with_model() {
-  var builder = Builder(rules), model = Model(rules)
   taken = made_up.names(1_000_000, seed: 1)
-  for name in taken {
-    builder.add_taken(name)
-    model.add_taken(name)
-  }
-
-  snapshot = builder.finish()
-  var open = Builder(rules).finish().open()
+  (snapshot, model) = (snapshot_of(taken, [], rules), Model.of(taken, [], rules))
+  var open = snapshot_of([], [], rules).open()
   for name in taken { open.add_taken(name) }
   for name in taken[..10_000] {
     suggestions = snapshot.suggest_with_shortening(name)
@@ -44,7 +39,7 @@ fn compare_with_model() {
 }
 
 fn shorten(name: Str, expected: Str) {
-  snapshot = Builder(rules).finish()
+  snapshot = snapshot_of([], [], rules)
   deadline = Clock.monotonic() + time_limit
   if snapshot.suggest_with_shortening(name, 1) != [expected]
       or snapshot.open().suggest_with_shortening(name, 1) != [expected] {

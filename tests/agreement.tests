@@ -4,8 +4,8 @@ import names { BarredNumber, Builder, OpenSnapshot, Rules, Snapshot, key_of }
 import random { Rng }
 
 import ./model { Model, look_of }
+import ./snapshots { built_from, snapshot_of }
 import ./version_1
-import ./whole_game { built_from }
 
 // Many of these look alike, or end in letters that look like digits.
 const stems: List<Text> = ["", "x", "X", "xo", "xl", "xI", "xlo", "x ", "x6_", "m", "rn", "o", "l"]
@@ -337,7 +337,7 @@ test "stems that an older version kept apart share their endings once it's loade
   set_time_limit(120s)
   var rng = random.new(seed)
   rules = Rules { ..random_rules(edit rng), max_length: 60 }
-  var model = Model(rules), taken = List<Text>(), reserved = List<Text>(), places = List<Place>()
+  var taken = List<Text>(), reserved = List<Text>(), places = List<Place>()
   center = varied_place(edit rng, "")
   for _ in 0..20 {
     stem = List.filled_by(1 + rng.below(2), _ => disguises[rng.below(disguises.size)]).join("")
@@ -351,8 +351,7 @@ test "stems that an older version kept apart share their endings once it's loade
     places.push(place)
   }
 
-  for name in taken { model.add_taken(name) }
-  for name in reserved { model.add_reserved(name) }
+  model = Model.of(taken, reserved, rules)
   snapshot = Snapshot.from_bytes(version_1.save_names(rules, taken, reserved))
   expect Snapshot.from_bytes(snapshot.to_bytes()) == snapshot
   for name in taken + reserved + List.filled_by(200, _ => name_near(edit rng, places)) {
@@ -451,12 +450,6 @@ test "a world of any text agrees with the model as it changes" (seed: u64) {
   }
 }
 
-fn build(rules: Rules, taken: [Text]) -> Snapshot {
-  var builder = Builder(rules)
-  for name in taken { builder.add_taken(name) }
-  builder.finish()
-}
-
 // Players take up the suggestions until whole blocks of endings are full, and then some leave.
 test "suggestions stay those of a new snapshot, as stems fill and empty" (seed: u64) {
   set_time_limit(120s)
@@ -471,7 +464,7 @@ test "suggestions stay those of a new snapshot, as stems fill and empty" (seed: 
 
   places = ["", "o", "l", "lol", "6o"].map(letters => Place { ..center, stem: base + letters })
   var taken = List.filled_by(rng.below(300), _ => name_near(edit rng, places))
-  var open = build(rules, taken).open()
+  var open = snapshot_of(taken, [], rules).open()
   for _ in 0..8 {
     for name in open.suggest(name_near(edit rng, places), rng.below(150)) {
       expect open.sign_up(name) == :free
@@ -482,7 +475,7 @@ test "suggestions stay those of a new snapshot, as stems fill and empty" (seed: 
     for name in taken.filter(name => leaving.has(look_of(name))) { open.release(name) }
     taken.retain(name => not leaving.has(look_of(name)))
 
-    fresh = build(rules, taken)
+    fresh = snapshot_of(taken, [], rules)
     expect open.to_bytes() == fresh.to_bytes()
     for _ in 0..10 {
       (name, count) = (name_near(edit rng, places), [0, 1, 5, 30][rng.below(4)])

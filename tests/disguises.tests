@@ -1,11 +1,12 @@
 // Disguises names in every way that mustn't make a new one, and expects the plain name's verdict.
 // The disguises come from Unicode's tables and from the README, and not from the package's lists.
 
-import names { BarredNumber, Builder, Rules, Snapshot }
+import names { BarredNumber, Rules, Snapshot }
 import random { Rng }
 import unicode
 
 import ./properties { chars_with }
+import ./snapshots { snapshot_of }
 import ./version_1
 import ./version_3
 import ./version_4
@@ -96,13 +97,6 @@ fn plain_name(edit rng: Rng, stems: [Text]) -> Text {
   if rng.chance(0.1) { stem } else { stem + (55 + rng.below(60)).zero_pad(rng.below(4)) }
 }
 
-fn snapshot_of(rules: Rules, taken: [Text], reserved: [Text]) -> Snapshot {
-  var builder = Builder(rules)
-  for name in taken { builder.add_taken(name) }
-  for name in reserved { builder.add_reserved(name) }
-  builder.finish()
-}
-
 test "a disguise changes no verdict, whichever version saved the snapshot" (seed: u64) {
   set_time_limit(120s)
   var rng = random.new(seed)
@@ -112,12 +106,12 @@ test "a disguise changes no verdict, whichever version saved the snapshot" (seed
   stems = List.filled_by(3, _ => List.filled_by(rng.below(4), _ => pick(edit rng, pieces)).join(""))
   taken = List.filled_by(rng.below(200), _ => plain_name(edit rng, stems))
   reserved = List.filled_by(rng.below(20), _ => plain_name(edit rng, stems))
-  plain = snapshot_of(rules, taken, reserved)
+  plain = snapshot_of(taken, reserved, rules)
 
   disguised_taken = taken.map(name => disguise(edit rng, name))
   disguised_reserved = reserved.map(name => disguise(edit rng, name))
   snapshots = [
-    snapshot_of(rules, disguised_taken, disguised_reserved),
+    snapshot_of(disguised_taken, disguised_reserved, rules),
     Snapshot.from_bytes(version_1.save_names(rules, disguised_taken, disguised_reserved)),
     Snapshot.from_bytes(version_3.save_names(rules, disguised_taken, disguised_reserved)),
     Snapshot.from_bytes(version_4.save_names(rules, disguised_taken, disguised_reserved)),
@@ -136,7 +130,7 @@ test "a disguise changes no verdict, whichever version saved the snapshot" (seed
 }
 
 test "no mark in Unicode frees a name" {
-  snapshot = snapshot_of(Rules { max_length: 16, barred: [69] }, ["Wolf7"], ["Admin"])
+  snapshot = snapshot_of(["Wolf7"], ["Admin"], Rules { max_length: 16, barred: [69] })
   for mark in marks {
     expect snapshot.check("A{mark}dmin") == :reserved
     expect snapshot.check("Wolf7{mark}") == :taken
@@ -145,7 +139,7 @@ test "no mark in Unicode frees a name" {
 }
 
 test "no invisible character frees a name, wherever it's put" {
-  snapshot = snapshot_of(Rules { max_length: 16, barred: [69] }, ["Wolf7", "कुल"], ["Admin"])
+  snapshot = snapshot_of(["Wolf7", "कुल"], ["Admin"], Rules { max_length: 16, barred: [69] })
   name = each("Adrnin", "Wolf7", "Wolf69", "कुल")
   for at in 0..=name.char_count() {
     before = name.first_chars(at)
@@ -159,7 +153,7 @@ test "nothing invisible after a name's number changes its suggestions" (seed: u6
   var rng = random.new(seed)
   stems = List.filled_by(3, _ => List.filled_by(rng.below(4), _ => pick(edit rng, pieces)).join(""))
   taken = List.filled_by(50, _ => plain_name(edit rng, stems))
-  snapshot = snapshot_of(Rules { max_length: rng.below(24), barred: [69] }, taken, [])
+  snapshot = snapshot_of(taken, [], Rules { max_length: rng.below(24), barred: [69] })
   open = snapshot.open()
   for _ in 0..10 {
     name = disguise(edit rng, pick(edit rng, stems)) + rng.below(120).zero_pad(rng.below(4))
@@ -174,7 +168,7 @@ test "nothing invisible after a name's number changes its suggestions" (seed: u6
 test "each lookalike, in either case, stands for its own letter or digit and no other" {
   rules = Rules { max_length: 16 }
   for plain, others in lookalikes {
-    snapshot = snapshot_of(rules, [], ["{plain}"])
+    snapshot = snapshot_of([], ["{plain}"], rules)
     for other_plain, its_others in lookalikes {
       for other in its_others {
         expect snapshot.check("{other}\u{e31}") == snapshot.check("{other_plain}")

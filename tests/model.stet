@@ -19,6 +19,13 @@ pub type Model {
 
 pub fn Model.new(take rules: Rules) -> Model { Model { rules } }
 
+pub fn Model.of(taken: [Text], reserved: [Text], rules: Rules) -> Model {
+  var model = Model(rules)
+  for name in taken { model.add_taken(name) }
+  for name in reserved { model.add_reserved(name) }
+  model
+}
+
 pub fn Model.add_taken(edit self, name: Str) { @taken.add(look_of(name)) }
 
 pub fn Model.add_reserved(edit self, name: Str) { @reserved.add(look_of(name)) }

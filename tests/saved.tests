@@ -1,9 +1,10 @@
 // Loads files that each version of the package really saved.
 
-import names { Builder, Snapshot }
+import names { Snapshot }
 
 import ./model { Model }
 import ./saved/sample
+import ./snapshots { snapshot_of }
 import ./version_1
 import ./version_3
 import ./version_4
@@ -14,12 +15,7 @@ const version_3_file: [u8] = embed "saved/version_3.bin"
 const version_4_file: [u8] = embed "saved/version_4.bin"
 const version_5_file: [u8] = embed "saved/version_5.bin"
 
-fn sample_model() -> Model {
-  var model = Model(sample.rules)
-  for name in sample.taken() { model.add_taken(name) }
-  for name in sample.reserved() { model.add_reserved(name) }
-  model
-}
+fn sample_model() -> Model { Model.of(sample.taken(), sample.reserved(), sample.rules) }
 
 test "a file from each version gives the model's answers" {
   snapshot = Snapshot.from_bytes(
@@ -37,10 +33,7 @@ test "a file from each version gives the model's answers" {
 
 // If this fails, files that are out there may be misread, so the format needs a new version.
 test "the same names still give version 5's file" {
-  var builder = Builder(sample.rules)
-  for name in sample.taken() { builder.add_taken(name) }
-  for name in sample.reserved() { builder.add_reserved(name) }
-  expect builder.finish().to_bytes() == version_5_file
+  expect snapshot_of(sample.taken(), sample.reserved(), sample.rules).to_bytes() == version_5_file
   expect Snapshot.from_bytes(each(version_1_file, version_2_file, version_3_file, version_4_file))
       .to_bytes()
     == version_5_file
@@ -52,16 +45,15 @@ test "a file from each version can be changed, and saved as its names would be n
   ).open()
   expect open.to_bytes() == version_5_file
 
-  var builder = Builder(sample.rules)
-  for name in sample.reserved() { builder.add_reserved(name) }
+  var added = List<Text>()
   for name in sample.taken() { open.release(name) }
   for at, name in sample.taken() + ["Wolf1200", "Newcomer"] {
     if at % 7 == 0 { continue }
     open.add_taken(name)
-    builder.add_taken(name)
+    added.push(name)
   }
 
-  expect open.to_bytes() == builder.finish().to_bytes()
+  expect open.to_bytes() == snapshot_of(added, sample.reserved(), sample.rules).to_bytes()
 }
 
 test "the tests' own writer of version 1 gives that version's file" {

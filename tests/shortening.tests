@@ -1,19 +1,13 @@
 // Asks for suggestions with shortening.
 
-import names { Builder, Rules, Snapshot }
+import names { Rules, Snapshot }
 import random { Rng }
 
 import ./properties { chars_with }
-
-const rules = Rules { max_length: 16, barred: [69] }
+import ./snapshots { numbered, snapshot_of }
 
 fn rangers(taken: [Text] = [], reserved: [Text] = [], max_length: Size = 16) -> Snapshot {
-  var builder = Builder(Rules { ..rules, max_length })
-  builder.add_taken("NightStormRanger")
-  builder.add_taken("Wolf68")
-  for name in taken { builder.add_taken(name) }
-  for name in reserved { builder.add_reserved(name) }
-  builder.finish()
+  snapshot_of(["NightStormRanger", "Wolf68"] + taken, reserved, Rules { max_length, barred: [69] })
 }
 
 // Each case is also tried once the snapshot is open.
@@ -21,10 +15,6 @@ fn shortened(snapshot: Snapshot, name: Str, count: Size = 5) -> List<Text> {
   suggestions = snapshot.suggest_with_shortening(name, count)
   expect snapshot.open().suggest_with_shortening(name, count) == suggestions
   suggestions
-}
-
-fn numbered(stem: Str, first: Int, last: Int) -> List<Text> {
-  List.filled_by(last - first + 1, step => "{stem}{first + step}")
 }
 
 test "a name that fills the limit is shortened only if that's asked for, and needed" {
@@ -181,7 +171,7 @@ test "a name is cut between each two of its emoji, and never inside one" (seed: 
   symbols = List.filled_by(1 + rng.below(8), _ => symbol(edit rng))
   name = symbols.join("")
   max_length = rng.below(name.char_count() + 1)
-  snapshot = Builder(Rules { max_length, barred: [0, 1, 2, 3, 4, 5, 6, 7, 8] }).finish()
+  snapshot = snapshot_of([], rules: Rules { max_length, barred: [0, 1, 2, 3, 4, 5, 6, 7, 8] })
   stems = shortened(snapshot, name, Size.largest())
     .filter(suggestion => suggestion != name)
     .map(suggestion => "{suggestion.trim_end_chars("9")}")

@@ -1,8 +1,9 @@
 // Names with characters that don't show.
 
 import codec
-import names { Builder, Snapshot, Verdict, key_of }
+import names { Snapshot, Verdict, key_of }
 
+import ./snapshots { snapshot_of }
 import ./wolves
 
 fn snapshot_with(more: [Text] = []) -> Snapshot {
@@ -77,13 +78,11 @@ test "the invisible characters that version 4 kept are ignored once its snapshot
     3166040307064402080b0561646d316e010008676172efbfbc6e6501005d3cec26
     """
 
-  var builder = Builder(wolves.rules)
-  for name in ["Wolf7", "Wolf68", "Fox5\u{fff9}7"] { builder.add_taken(name) }
-  for name in ["Admin", "Gar\u{fffc}ne"] { builder.add_reserved(name) }
-
+  built =
+    snapshot_of(["Wolf7", "Wolf68", "Fox5\u{fff9}7"], ["Admin", "Gar\u{fffc}ne"], wolves.rules)
   loaded = Snapshot.from_bytes(try codec.from_hex(hex.replace("\n", "")))
   expect checked(loaded, "Fox57") == :taken and checked(loaded, "Game") == :reserved
-  expect loaded.to_bytes() == builder.finish().to_bytes()
+  expect loaded.to_bytes() == built.to_bytes()
 }
 
 test "spaces and invisible characters after the number don't hide it" {

@@ -2,27 +2,18 @@
 // compares its answers with the plain model's. It also loads that game as version 1 saved it.
 // Then players come and go, and updates keep that older copy in step.
 
-import names { Builder, OpenSnapshot, Snapshot }
+import names { OpenSnapshot, Snapshot }
 
 import /bench/game
 
 import ./model { Model }
+import ./snapshots { built_from, snapshot_of }
 import ./version_1
 
 pub fn compare_with_model(game_size: Size) {
-  var builder = Builder(game.rules), model = Model(game.rules)
-  taken = game.sign_ups(game_size, seed: 1)
-  for name in taken {
-    builder.add_taken(name)
-    model.add_taken(name)
-  }
-
-  for name in game.reserved_names(seed: 2) {
-    builder.add_reserved(name)
-    model.add_reserved(name)
-  }
-
-  snapshot = Snapshot.from_bytes(builder.finish().to_bytes())
+  (taken, reserved) = (game.sign_ups(game_size, seed: 1), game.reserved_names(seed: 2))
+  var model = Model.of(taken, reserved, game.rules)
+  snapshot = Snapshot.from_bytes(snapshot_of(taken, reserved, game.rules).to_bytes())
   upgraded = Snapshot.from_bytes(version_1.save(model))
   for name in taken {
     if snapshot.check(name) == :free { panic("{name} was lost") }
@@ -73,11 +64,4 @@ fn come_and_go(edit server: OpenSnapshot, edit model: Model, wanted: [Text], lea
     server.release(name)
     model.release(name)
   }
-}
-
-pub fn built_from(model: Model) -> Snapshot {
-  var builder = Builder(model.rules)
-  for look in model.taken { builder.add_taken(look) }
-  for look in model.reserved { builder.add_reserved(look) }
-  builder.finish()
 }
