@@ -1,5 +1,4 @@
-import codec
-
+import ./tests/helpers { from_hex, with_checksum }
 import ./tests/snapshots { numbered, roomy, snapshot_of }
 
 test "a check tells taken, reserved and free names apart" {
@@ -192,10 +191,6 @@ test "the saved format, worked by hand" {
   expect bytes == with_checksum(contents)
 }
 
-fn with_checksum(contents: [u8]) -> List<u8> {
-  concat([contents, crc.crc32c(0, contents).le_bytes()])
-}
-
 test "a loaded snapshot is the one that was saved" {
   expect Snapshot.from_bytes(varied_snapshot().to_bytes()) == varied_snapshot()
   expect Snapshot.from_bytes(snapshot_of([]).to_bytes()) == snapshot_of([])
@@ -212,7 +207,7 @@ fn version_1_bytes() -> List<u8> {
     70616b3068010009066164726e316e010053f8b276
     """
 
-  codec.from_hex(hex.replace("\n", "")) else panic("it's hex")
+  from_hex(hex)
 }
 
 test "a snapshot of version 1 loads as the one that its names make now" {
@@ -233,7 +228,7 @@ fn version_2_bytes() -> List<u8> {
     7591d98ed8af0343070809e0b89be0b988e0b8b90100010c09e0b89be0b988e0b8b9010022d8bdf1
     """
 
-  codec.from_hex(hex.replace("\n", "")) else panic("it's hex")
+  from_hex(hex)
 }
 
 test "a snapshot of version 2 loads as the one that its names make now" {
@@ -254,7 +249,7 @@ test "the styles that version 2 kept in a stem can become a part of its ending" 
     """
 
   taken: List<Text> = ["🅦🅞🅛🅕1", "Wolf2", "Wolf❶2", "Wolf13", "Her🅾7", "x⓬33333333333333333"]
-  snapshot = Snapshot.from_bytes(try codec.from_hex(hex.replace("\n", "")))
+  snapshot = Snapshot.from_bytes(from_hex(hex))
   expect snapshot == snapshot_of(taken, ["🅰🅳🅼🅸🅽"], Rules { max_length: 30, barred: [69] })
   expect snapshot.check(each("Wolf1", "Wolf12", "Hero7", "x1233333333333333333")) == :taken
 }
@@ -267,7 +262,7 @@ fn version_3_bytes() -> List<u8> {
     6d316e01000761d0b46dd0b868010057a7c6ec
     """
 
-  codec.from_hex(hex.replace("\n", "")) else panic("it's hex")
+  from_hex(hex)
 }
 
 test "a snapshot of version 3 loads as the one that its names make now" {
@@ -288,7 +283,7 @@ test "upgrading leaves out the barred endings that it finds, and closes the gaps
     """
 
   taken: List<Text> = ["x६8", "x७0", "y६9", "z६9", "z७0", "z४68", "z४69"]
-  expect Snapshot.from_bytes(try codec.from_hex(hex.replace("\n", ""))) == guarded_snapshot(taken)
+  expect Snapshot.from_bytes(from_hex(hex)) == guarded_snapshot(taken)
 }
 
 test "version 1 never had two stems that fold together" {

@@ -3,6 +3,7 @@
 import names { Rules, Snapshot }
 import random { Rng }
 
+import ./helpers { ask }
 import ./properties { chars_with }
 import ./snapshots { numbered, snapshot_of }
 
@@ -10,26 +11,19 @@ fn rangers(taken: [Text] = [], reserved: [Text] = [], max_length: Size = 16) -> 
   snapshot_of(["NightStormRanger", "Wolf68"] + taken, reserved, Rules { max_length, barred: [69] })
 }
 
-// Each case is also tried once the snapshot is open.
-fn shortened(snapshot: Snapshot, name: Str, count: Size = 5) -> List<Text> {
-  suggestions = snapshot.suggest_with_shortening(name, count)
-  expect snapshot.open().suggest_with_shortening(name, count) == suggestions
-  suggestions
-}
-
 test "a name that fills the limit is shortened only if that's asked for, and needed" {
   snapshot = rangers()
-  expect shortened(snapshot, "NightStormRanger", 3)
+  expect ask(snapshot, "NightStormRanger", 3).shortened
     == ["NightStormRange1", "NightStormRange2", "NightStormRange3"]
   expect snapshot.suggest("NightStormRanger", 3).is_empty()
-  expect shortened(snapshot, "Wolf68", 3) == ["Wolf67", "Wolf70", "Wolf66"]
+  expect ask(snapshot, "Wolf68", 3).shortened == ["Wolf67", "Wolf70", "Wolf66"]
   expect snapshot.suggest("Wolf68", 3) == ["Wolf67", "Wolf70", "Wolf66"]
-  expect shortened(snapshot, "NightStormRanger", 0).is_empty()
+  expect ask(snapshot, "NightStormRanger", 0).shortened.is_empty()
 }
 
 test "another character is dropped once a stem's endings run out" {
   snapshot = rangers(numbered("NightStormRange", 1, 7), reserved: ["NightStormRang1"])
-  expect shortened(snapshot, "NightStormRanger")
+  expect ask(snapshot, "NightStormRanger").shortened
     == numbered("NightStormRange", 8, 9) + numbered("NightStormRang", 2, 4)
 }
 
@@ -44,20 +38,20 @@ test "an open snapshot's shortened names follow its changes" {
 
 test "the whole typed ending is kept, with its padding" {
   snapshot = rangers()
-  expect shortened(snapshot, "NightStormRanger42", 3)
+  expect ask(snapshot, "NightStormRanger42", 3).shortened
     == ["NightStormRang42", "NightStormRang43", "NightStormRang41"]
-  expect shortened(snapshot, " NightStormRanger007 ", 3)
+  expect ask(snapshot, " NightStormRanger007 ", 3).shortened
     == ["NightStormRan007", "NightStormRan008", "NightStormRan006"]
 }
 
 test "the suggestions without shortening come first, even if they've lost a digit" {
   snapshot = rangers(numbered("NightStormRange", 0, 8))
-  expect shortened(snapshot, "NightStormRange42", 2) == ["NightStormRange9", "NightStormRang42"]
+  expect ask(snapshot, "NightStormRange42", 2).shortened == ["NightStormRange9", "NightStormRang42"]
 }
 
 test "marks and spaces are dropped with the last character" {
   taken: List<Text> = ["NightStormRang X", "NightStormRange\u{301}"]
-  expect shortened(rangers(taken), each(taken), 2) == ["NightStormRang1", "NightStormRang2"]
+  expect ask(rangers(taken), each(taken), 2).shortened == ["NightStormRang1", "NightStormRang2"]
 }
 
 test "an emoji is dropped whole" {
@@ -68,26 +62,26 @@ test "an emoji is dropped whole" {
     ("NightStormRan\u{1f468}\u{200d}\u{1f469}\u{200d}\u{1f467}", "NightStormRan"),
   )
 
-  expect shortened(rangers([name]), name, 2) == numbered(stem, 1, 2)
+  expect ask(rangers([name]), name, 2).shortened == numbered(stem, 1, 2)
 }
 
 test "a name that's one emoji can't be shortened" {
-  expect shortened(rangers(["🇺🇸"], max_length: 2), "🇺🇸", 2).is_empty()
+  expect ask(rangers(["🇺🇸"], max_length: 2), "🇺🇸", 2).shortened.is_empty()
 }
 
 test "a long row of flags is cut between two of them" {
-  expect shortened(rangers(), "🇺🇸".repeat(50_000), 1) == ["🇺🇸".repeat(7) + "1"]
+  expect ask(rangers(), "🇺🇸".repeat(50_000), 1).shortened == ["🇺🇸".repeat(7) + "1"]
 }
 
 test "a stem is never blank, and never offered without a number" {
-  expect shortened(rangers(["Ab"], max_length: 2), "Ab", 12) == numbered("A", 1, 9)
-  expect shortened(rangers(["Ab"], max_length: 2), "Ab", Size.largest()) == numbered("A", 1, 9)
-  expect shortened(rangers(["A"], max_length: 1), "A").is_empty()
-  expect shortened(rangers(max_length: 2), "\u{200b}Ab").is_empty()
+  expect ask(rangers(["Ab"], max_length: 2), "Ab", 12).shortened == numbered("A", 1, 9)
+  expect ask(rangers(["Ab"], max_length: 2), "Ab", Size.largest()).shortened == numbered("A", 1, 9)
+  expect ask(rangers(["A"], max_length: 1), "A").shortened.is_empty()
+  expect ask(rangers(max_length: 2), "\u{200b}Ab").shortened.is_empty()
 }
 
 test "a name that's far too long is shortened" {
-  expect shortened(rangers(), "x".repeat(100_000), 1) == ["x".repeat(15) + "1"]
+  expect ask(rangers(), "x".repeat(100_000), 1).shortened == ["x".repeat(15) + "1"]
 }
 
 test "a blank, misleading or barred name isn't mended by shortening it" {
@@ -100,26 +94,27 @@ test "a blank, misleading or barred name isn't mended by shortening it" {
     "NightStormRanger\u{202e}7",
   )
 
-  expect shortened(rangers(), name).is_empty()
+  expect ask(rangers(), name).shortened.is_empty()
 }
 
 test "digits that are left at the end of a stem aren't varied, but can start a barred number" {
-  expect shortened(rangers(max_length: 3), "R2D5", 3) == ["R25", "R26", "R24"]
-  expect shortened(rangers(max_length: 3), "R6D9", 2) == ["R68", "R67"]
-  expect shortened(rangers(), "NightStormRanger69", 2) == ["NightStormRang70", "NightStormRang68"]
+  expect ask(rangers(max_length: 3), "R2D5", 3).shortened == ["R25", "R26", "R24"]
+  expect ask(rangers(max_length: 3), "R6D9", 2).shortened == ["R68", "R67"]
+  expect ask(rangers(), "NightStormRanger69", 2).shortened
+    == ["NightStormRang70", "NightStormRang68"]
 }
 
 test "all but the last 18 digits of an ending are shortened with the stem" {
   ending = "0".repeat(17)
-  expect shortened(rangers(max_length: 22), "Fox1{"2".repeat(20)}{ending}7", 2)
+  expect ask(rangers(max_length: 22), "Fox1{"2".repeat(20)}{ending}7", 2).shortened
     == ["Fox1{ending}7", "Fox1{ending}8"]
 }
 
 test "a name that two stems lead to is offered once, and so are lookalikes" {
-  expect shortened(rangers(), "NightStormRangel", 2) == ["NightStormRangel", "NightStormRange2"]
-  expect shortened(rangers(["Wolf"], max_length: 4), "Wolf", 20)
+  expect ask(rangers(), "NightStormRangel", 2).shortened == ["NightStormRangel", "NightStormRange2"]
+  expect ask(rangers(["Wolf"], max_length: 4), "Wolf", 20).shortened
     == numbered("Wol", 1, 9) + numbered("Wo", 1, 10) + ["Wo20"]
-  expect shortened(rangers(["R2D"], max_length: 3), "R2D", 30)
+  expect ask(rangers(["R2D"], max_length: 3), "R2D", 30).shortened
     == numbered("R2", 1, 9) + numbered("R", 1, 20) + ["R30"]
 }
 
@@ -132,7 +127,7 @@ test "any name's suggestions can all be signed up, and start with those without 
 ) {
   name = stem + (number.map(n => "{n}") else "")
   snapshot = rangers([name], max_length: limit % 24)
-  suggestions = shortened(snapshot, name, count)
+  suggestions = ask(snapshot, name, count).shortened
   expect suggestions.size <= count and suggestions.starts_with(snapshot.suggest(name, count))
   var open = snapshot.open()
   for suggestion in suggestions { expect open.sign_up(suggestion) == :free }
@@ -172,7 +167,7 @@ test "a name is cut between each two of its emoji, and never inside one" (seed: 
   name = symbols.join("")
   max_length = rng.below(name.char_count() + 1)
   snapshot = snapshot_of([], rules: Rules { max_length, barred: [0, 1, 2, 3, 4, 5, 6, 7, 8] })
-  stems = shortened(snapshot, name, Size.largest())
+  stems = ask(snapshot, name, Size.largest()).shortened
     .filter(suggestion => suggestion != name)
     .map(suggestion => "{suggestion.trim_end_chars("9")}")
   whole = List.filled_by(symbols.size - 1, at => symbols[..at + 1].join(""))

@@ -1,28 +1,13 @@
 // Names with characters that don't show.
 
-import codec
-import names { Snapshot, Verdict, key_of }
+import names { Snapshot, key_of }
 
+import ./helpers { ask, from_hex }
 import ./snapshots { snapshot_of }
 import ./wolves
 
 fn snapshot_with(more: [Text] = []) -> Snapshot {
   Snapshot.from_bytes(wolves.saved(["Wolf7", "Wolf68"] + more)) catch e { panic("{e}") }
-}
-
-// This and `suggested` also try each case once the snapshot is open.
-fn checked(snapshot: Snapshot, name: Str) -> Verdict {
-  expect snapshot.open().check(name) == snapshot.check(name)
-  snapshot.check(name)
-}
-
-// None of these lists is short for want of room, so shortening adds nothing.
-fn suggested(snapshot: Snapshot, name: Str, count: Size) -> List<Text> {
-  (suggestions, open) = (snapshot.suggest(name, count), snapshot.open())
-  expect open.suggest(name, count) == suggestions
-  expect snapshot.suggest_with_shortening(name, count) == suggestions
-  expect open.suggest_with_shortening(name, count) == suggestions
-  suggestions
 }
 
 test "a name with a control character is misleading, and has no suggestions" {
@@ -38,8 +23,8 @@ test "a name with a control character is misleading, and has no suggestions" {
   )
 
   snapshot = snapshot_with()
-  expect checked(snapshot, name) == :misleading
-  expect suggested(snapshot, name, 5).is_empty()
+  expect ask(snapshot, name).verdict == :misleading
+  expect ask(snapshot, name, 5).either_way().is_empty()
 
   var open = snapshot.open()
   expect open.sign_up(name) == :misleading and open.rename("Wolf68", name) == :misleading
@@ -47,12 +32,12 @@ test "a name with a control character is misleading, and has no suggestions" {
 }
 
 test "a tab alone is blank, and a space isn't a control character" {
-  expect checked(snapshot_with(), "\t") == :blank
-  expect checked(snapshot_with(), "Red Fox") == :free
+  expect ask(snapshot_with(), "\t").verdict == :blank
+  expect ask(snapshot_with(), "Red Fox").verdict == :free
 }
 
 test "a control character is ignored in a name that's added" {
-  expect checked(snapshot_with(["Fo\u{8}x"]), "Fox") == :taken
+  expect ask(snapshot_with(["Fo\u{8}x"]), "Fox").verdict == :taken
 
   var open = snapshot_with().open()
   open.add_taken("Fo\u{8}x")
@@ -63,12 +48,12 @@ test "a control character is ignored in a name that's added" {
 test "a format character, U+FFFC or U+1D159 doesn't make a new name" {
   unseen = each("\u{fff9}\u{fffa}\u{fffb}\u{fffc}\u{600}\u{13430}\u{1343f}\u{1d159}".char_list())
   snapshot = snapshot_with()
-  expect checked(snapshot, "Admin{unseen}") == :reserved
+  expect ask(snapshot, "Admin{unseen}").verdict == :reserved
   expect key_of("Admin{unseen}") == key_of("Admin")
-  expect checked(snapshot, "Wolf{unseen}7") == :taken
-  expect checked(snapshot, "Wolf6{unseen}9") == :barred
-  expect checked(snapshot, "{unseen}") == :blank
-  expect suggested(snapshot, "Wolf{unseen}7", 1) == ["Wolf{unseen}8"]
+  expect ask(snapshot, "Wolf{unseen}7").verdict == :taken
+  expect ask(snapshot, "Wolf6{unseen}9").verdict == :barred
+  expect ask(snapshot, "{unseen}").verdict == :blank
+  expect ask(snapshot, "Wolf{unseen}7", 1).either_way() == ["Wolf{unseen}8"]
 }
 
 test "the invisible characters that version 4 kept are ignored once its snapshot is loaded" {
@@ -80,22 +65,24 @@ test "the invisible characters that version 4 kept are ignored once its snapshot
 
   built =
     snapshot_of(["Wolf7", "Wolf68", "Fox5\u{fff9}7"], ["Admin", "Gar\u{fffc}ne"], wolves.rules)
-  loaded = Snapshot.from_bytes(try codec.from_hex(hex.replace("\n", "")))
-  expect checked(loaded, "Fox57") == :taken and checked(loaded, "Game") == :reserved
+  loaded = Snapshot.from_bytes(from_hex(hex))
+  expect ask(loaded, "Fox57").verdict == :taken and ask(loaded, "Game").verdict == :reserved
   expect loaded.to_bytes() == built.to_bytes()
 }
 
 test "spaces and invisible characters after the number don't hide it" {
   snapshot = snapshot_with()
-  expect suggested(snapshot, "Wolf68\u{200b}", 2) == ["Wolf67", "Wolf70"]
-  expect suggested(snapshot, "Wolf69\u{200b} \u{fff9}", 2) == ["Wolf70", "Wolf71"]
-  expect suggested(snapshot, "Bond007\u{2060}", 2) == ["Bond007", "Bond008"]
-  expect suggested(snapshot, "Wolf68" + each("\u{200e}", "\u{200b}\t", "\u{0}"), 2).is_empty()
+  expect ask(snapshot, "Wolf68\u{200b}", 2).either_way() == ["Wolf67", "Wolf70"]
+  expect ask(snapshot, "Wolf69\u{200b} \u{fff9}", 2).either_way() == ["Wolf70", "Wolf71"]
+  expect ask(snapshot, "Bond007\u{2060}", 2).either_way() == ["Bond007", "Bond008"]
+  expect ask(snapshot, "Wolf68" + each("\u{200e}", "\u{200b}\t", "\u{0}"), 2)
+    .either_way()
+    .is_empty()
 }
 
 test "any other name keeps its invisible characters" {
   snapshot = snapshot_with()
   free = each("Fox❤\u{fe0f}", "Fox1\u{fe0f}\u{20e3}", "Fox７\u{200b}", "R2D\u{200b}")
-  expect suggested(snapshot, free, 2) == [free, "{free}1"]
-  expect suggested(snapshot, "Wolf68\u{301}", 2) == ["Wolf68\u{301}1", "Wolf68\u{301}2"]
+  expect ask(snapshot, free, 2).either_way() == [free, "{free}1"]
+  expect ask(snapshot, "Wolf68\u{301}", 2).either_way() == ["Wolf68\u{301}1", "Wolf68\u{301}2"]
 }

@@ -1,9 +1,8 @@
 // Keeps screens in step with a server.
 
-import codec
-import crc
 import names { Rules, Snapshot }
 
+import ./helpers { from_hex, with_checksum }
 import ./wolves
 
 // The update of a server that has signed up Fox1, and nothing else.
@@ -141,15 +140,10 @@ test "the changes that a copy applies are in its own next update" {
   expect screen.check("Fox1") == :taken and screen.check("Mod") == :reserved
 }
 
-fn with_checksum(contents: [u8]) -> List<u8> {
-  concat([contents, crc.crc32c(0, contents).le_bytes()])
-}
-
 // If this fails, a screen and a server of different builds won't keep in step. The fingerprint was
 // added up a name at a time, with another program's SHA-256.
 test "the format of an update, worked by hand" {
-  fingerprint =
-    try codec.from_hex("5c9c6095a6b448be539fde9ae8535317e40059de3a59b3bc2fd51ab5a5ee1395")
+  fingerprint = from_hex("5c9c6095a6b448be539fde9ae8535317e40059de3a59b3bc2fd51ab5a5ee1395")
   expect first_update() == with_checksum(concat(["NAMU", [5], fingerprint, [1, 1, 4], "f0x1"]))
 }
 
