@@ -1,4 +1,4 @@
-import ./tests/helpers { from_hex, with_checksum }
+import ./tests/helpers { guarded_snapshot, with_checksum }
 import ./tests/snapshots { numbered, roomy, snapshot_of }
 
 test "a check tells taken, reserved and free names apart" {
@@ -33,14 +33,6 @@ test "white letters and digits on black are just another style" {
   expect snapshot.check(each("Wolf⑥⑨", "Wolf❻❾")) == :barred
   expect snapshot.suggest("🅦🅞🅛🅕12", 1) == ["🅦🅞🅛🅕13"]
   expect snapshot.suggest("Wolf❻9", 1) == ["Wolf❻10"]
-}
-
-// The cases of disguises share these names.
-fn guarded_snapshot(more: [Text] = []) -> Snapshot {
-  snapshot_of(["Wolf7", "कमल", "Ελένη"] + more, ["Admin", "Админ"], Rules {
-    max_length: 16,
-    barred: [69],
-  })
 }
 
 test "a name that changes the direction of its text is refused, and has no suggestions" {
@@ -172,166 +164,6 @@ test "only the last 18 digits of an ending vary" {
   expect snapshot.suggest("Bill{nines}", 1) == ["Bill{nines[1..]}8"]
 }
 
-// It has several blocks of stems, a long stem, and each form of set.
-fn varied_snapshot(more: [Text] = []) -> Snapshot {
-  taken = List.filled_by(20, i => "a{i}x")
-    + numbered("Ace", 0, 99)
-    + List.filled_by(30, i => "Ace{100 + 3 * i}")
-    + ["TheLongestNameOfAll007"]
-  snapshot_of(taken + more, ["Admin"], Rules { max_length: 30, barred: [69, 1488] })
-}
-
-test "the saved format, worked by hand" {
-  bytes =
-    snapshot_of(["Ace", "Ace07", "Aces"], ["Gm"], Rules { max_length: 16, barred: [69] }).to_bytes()
-  ace = concat([[0x03], "ace", [3, 0, 6, 7]])
-  aces = concat([[0x31], "s", [1, 0]])
-  gm = concat([[0x02], "gm", [1, 0]])
-  contents = concat(["NAMS", [5, 16, 1, 69, 2, 12, 5], ace, aces, gm, [1, 5], gm])
-  expect bytes == with_checksum(contents)
-}
-
-test "a loaded snapshot is the one that was saved" {
-  expect Snapshot.from_bytes(varied_snapshot().to_bytes()) == varied_snapshot()
-  expect Snapshot.from_bytes(snapshot_of([]).to_bytes()) == snapshot_of([])
-}
-
-// Version 1 of the package saved these, from the names in the next test.
-fn version_1_bytes() -> List<u8> {
-  hex = """
-    4e414d53011e0245d00be1010002062a036130780100133130780100223178010022327801002233780100223478
-    01002235780100223678010022377801002238780100223978010021780100123278010012337801001234780100
-    036135780100123678010012377801001238780100123978010012636515040009070a638b056400499224499224
-    49920449921564726e316e0100046e307261020305037261740100136e617801001375627901000f037468653130
-    6e676573746e61726e65306661040fff2a0003766578010014763031660203072276760100037a3065010007d0b4
-    70616b3068010009066164726e316e010053f8b276
-    """
-
-  from_hex(hex)
-}
-
-test "a snapshot of version 1 loads as the one that its names make now" {
-  more: List<Text> = ["Max", "Rat", "Nora5", "Ruby", "Vex", "Wolf7", "Vvw", "Zoë", "Дракон", "42"]
-  snapshot = Snapshot.from_bytes(version_1_bytes())
-  expect snapshot == varied_snapshot(more)
-  expect more.all(name => snapshot.check(name) == :taken) and snapshot.check("Adrnin") == :reserved
-}
-
-test "an empty snapshot of version 1 loads" {
-  expect Snapshot.from_bytes(with_checksum(concat(["NAMS", [1, 32, 0, 0, 0]]))) == snapshot_of([])
-}
-
-// Version 2 of the package saved these, from the names in the next test.
-fn version_2_bytes() -> List<u8> {
-  hex = """
-    4e414d53021e014504070a1a0c0361636502063207d0b470616b306801000cd985d8add985d98ed991d8af020307
-    7591d98ed8af0343070809e0b89be0b988e0b8b90100010c09e0b89be0b988e0b8b9010022d8bdf1
-    """
-
-  from_hex(hex)
-}
-
-test "a snapshot of version 2 loads as the one that its names make now" {
-  (plain, disguised) = ("محم\u{651}\u{64e}د", "محم\u{651}\u{34f}\u{64e}د")
-  taken = ["{plain}7", "{disguised}7", "{disguised}8", "Ace50", "Дракон"]
-  snapshot = Snapshot.from_bytes(version_2_bytes())
-  expect snapshot
-    == snapshot_of(taken, ["ป\u{e48}\u{200b}\u{e39}"], Rules { max_length: 30, barred: [69] })
-  expect snapshot.check("{plain}8") == :taken and snapshot.check("ป\u{e39}\u{e48}") == :reserved
-}
-
-test "the styles that version 2 kept in a stem can become a part of its ending" {
-  // Version 2 saved these from the names below.
-  hex = """
-    4e414d53021e0145040b110f2a07686572f09f85be0203070477303166040302060d43e29db60203020478e293ac
-    0933555583747d6c76000f01f09f85a6f09f859ef09f859bf09f85950203013f02b0f09f85b3f09f85bcf09f85b8
-    f09f85bd010001180f05f09f85b0f09f85b3f09f85bcf09f85b8f09f85bd01006f260dc6
-    """
-
-  taken: List<Text> = ["🅦🅞🅛🅕1", "Wolf2", "Wolf❶2", "Wolf13", "Her🅾7", "x⓬33333333333333333"]
-  snapshot = Snapshot.from_bytes(from_hex(hex))
-  expect snapshot == snapshot_of(taken, ["🅰🅳🅼🅸🅽"], Rules { max_length: 30, barred: [69] })
-  expect snapshot.check(each("Wolf1", "Wolf12", "Hero7", "x1233333333333333333")) == :taken
-}
-
-// Version 3 of the package saved these, from the names in the next test.
-fn version_3_bytes() -> List<u8> {
-  hex = """
-    4e414d530310014507080a0d090a080c0561646d316e01000761d0b46dd0b86801000364616e02030622d0bf0203
-    050665cebb65766e010006663078e0a5aa020302047730316602030709e0a495e0a4aee0a4b2010002080a056164
-    6d316e01000761d0b46dd0b868010057a7c6ec
-    """
-
-  from_hex(hex)
-}
-
-test "a snapshot of version 3 loads as the one that its names make now" {
-  loaded = Snapshot.from_bytes(version_3_bytes())
-  snapshot = each(loaded, Snapshot.from_bytes(loaded.to_bytes()))
-  expect snapshot.check("Dan5") == :taken and snapshot.check("Fox42") == :taken
-  expect snapshot.check("Fox2") == :free
-  expect snapshot.suggest("Dan5", 3) == ["Dan4", "Dan7", "Dan3"]
-  expect snapshot == guarded_snapshot(["Daп5", "Dan6", "Fox४2"])
-}
-
-test "upgrading leaves out the barred endings that it finds, and closes the gaps that they leave" {
-  // Version 3 saved these from the names below.
-  hex = """
-    4e414d530310014508080a09080d08120c0561646d316e01000761d0b46dd0b86801000665cebb65766e01000477
-    3031660203070478e0a5ac02030831ad0203000479e0a5ac020309047ae0a5aa02064431ac02030931ad02030009
-    e0a495e0a4aee0a4b2010002080a0561646d316e01000761d0b46dd0b86801005f48b8f6
-    """
-
-  taken: List<Text> = ["x६8", "x७0", "y६9", "z६9", "z७0", "z४68", "z४69"]
-  expect Snapshot.from_bytes(from_hex(hex)) == guarded_snapshot(taken)
-}
-
-test "version 1 never had two stems that fold together" {
-  table = concat([[0x01], "m", [1, 0, 0x02], "rn", [1, 0]])
-  expect Snapshot.from_bytes(with_checksum(concat([
-    "NAMS",
-    [1, 9, 0, 9],
-    table,
-    [0],
-  ]))) fails :damaged
-}
-
-test "any names can be saved, and their order doesn't matter" (taken: List<Text>, rules: Rules) {
-  loaded = Snapshot.from_bytes(snapshot_of(taken, [], rules).to_bytes())
-  expect loaded == snapshot_of(taken.reversed(), [], rules)
-  expect taken.all(name => loaded.check(name) != :free)
-}
-
-test "other files and versions are named as such" {
-  expect Snapshot.from_bytes("Wolf\nFox\n") fails :not_a_snapshot
-  expect Snapshot.from_bytes(concat(["NAMS", [0]])) fails :unknown_version(0)
-  expect Snapshot.from_bytes(concat(["NAMS", [6]])) fails :unknown_version(6)
-}
-
-test "a snapshot that's cut short, added to or changed anywhere is refused" {
-  bytes = varied_snapshot().to_bytes()
-  for size in 4..bytes.size { expect Snapshot.from_bytes(bytes[..size]) fails :damaged }
-  expect Snapshot.from_bytes(with_checksum(bytes)) fails :damaged
-  for at in 5..bytes.size {
-    var changed = copy bytes
-    changed[at] ^= u8(1) << (at % 8)
-    expect Snapshot.from_bytes(changed) fails :damaged
-  }
-}
-
-test "a forged snapshot is either refused or safe to search" (mask: u8) {
-  bytes =
-    each(version_1_bytes(), version_2_bytes(), version_3_bytes(), varied_snapshot().to_bytes())
-  for at in 5..bytes.size - 4 {
-    var contents = copy bytes[..bytes.size - 4]
-    contents[at] ^= mask
-    snapshot = Snapshot.from_bytes(with_checksum(contents)) catch :damaged { continue }
-    for name in ["Ace", "Ace50", "Ace130", "a7x", "Admin", "TheLongestNameOfAll007"] {
-      expect snapshot.suggest(name).all(suggestion => snapshot.check(suggestion) == :free)
-    }
-  }
-}
-
 // Version 3 left an upgraded stem's barred endings in, and its barred gaps open.
 fn loosely_packed_bytes() -> List<u8> {
   x = concat([[0x01], "x", [3, 64 + 6, 68, 70]])
@@ -369,22 +201,6 @@ test "copies have one fingerprint just when they'd save the same bytes, however 
 
   expect Set.of(pairs.map(pair => pair.0)).size == pairs.size
   expect Set.of(pairs.map(pair => pair.1)).size == pairs.size
-}
-
-test "a forged snapshot that loads is safe to change and save" (mask: u8) {
-  set_time_limit(120s)
-  bytes = varied_snapshot().to_bytes()
-  for at in 5..bytes.size - 4 {
-    var contents = copy bytes[..bytes.size - 4]
-    contents[at] ^= mask
-    var open = (Snapshot.from_bytes(with_checksum(contents)) catch :damaged { continue }).open()
-    for name in ["Ace50", "Ace130", "a7x", "Admin"] {
-      open.release(name)
-      for suggestion in open.suggest(name, 2) { expect open.sign_up(suggestion) == :free }
-    }
-
-    expect Snapshot.from_bytes(open.to_bytes()) succeeds
-  }
 }
 
 test "a stem that's full but for its barred numbers is one run" {
@@ -451,16 +267,6 @@ test "the first free number is found, however many short ones are taken" {
   expect snapshot.suggest(each("x5", "x8"), 1) == ["x{taken}"]
   expect snapshot.suggest("x{taken + 3}", 40).has("x{taken}")
   expect snapshot.suggest("x005", 6)[5] == "x008" and snapshot.suggest("xo5", 6)[5] == "xo8"
-}
-
-test "a forged bitmap that runs past the last ending is safe to load and search" {
-  last = 999_999_999_999_999_999
-  set = concat([[0xb8, 0x10], u64(last).le_bytes(), List.filled(33, u8(0xff))])
-  section = concat([[0x01], "x", [u8(set.size)], set])
-  table = concat([[1, u8(section.size)], section])
-  snapshot = Snapshot.from_bytes(with_checksum(concat(["NAMS", [2, 30, 0], table, table])))
-  expect snapshot.check("x{last}") == :reserved
-  expect snapshot.suggest("x{last}", 1) == ["x{last - 1}"]
 }
 
 test "names that differ in one letter, wherever it is, are kept apart" {

@@ -2,7 +2,26 @@
 
 import codec
 import crc
-import names { Snapshot, Verdict }
+import names { Rules, Snapshot, Verdict }
+
+import ./snapshots { numbered, snapshot_of }
+
+// The cases of disguises share these names.
+pub fn guarded_snapshot(more: [Text] = []) -> Snapshot {
+  snapshot_of(["Wolf7", "कमल", "Ελένη"] + more, ["Admin", "Админ"], Rules {
+    max_length: 16,
+    barred: [69],
+  })
+}
+
+// It has several blocks of stems, a long stem, and each form of set.
+pub fn varied_snapshot(more: [Text] = []) -> Snapshot {
+  taken = List.filled_by(20, i => "a{i}x")
+    + numbered("Ace", 0, 99)
+    + List.filled_by(30, i => "Ace{100 + 3 * i}")
+    + ["TheLongestNameOfAll007"]
+  snapshot_of(taken + more, ["Admin"], Rules { max_length: 30, barred: [69, 1488] })
+}
 
 pub data Answers { verdict: Verdict, unshortened: List<Text>, shortened: List<Text> }
 

@@ -2,8 +2,7 @@
 
 import names { Snapshot, key_of }
 
-import ./helpers { ask, from_hex }
-import ./snapshots { snapshot_of }
+import ./helpers { ask }
 import ./wolves
 
 fn snapshot_with(more: [Text] = []) -> Snapshot {
@@ -54,20 +53,6 @@ test "a format character, U+FFFC or U+1D159 doesn't make a new name" {
   expect ask(snapshot, "Wolf6{unseen}9").verdict == :barred
   expect ask(snapshot, "{unseen}").verdict == :blank
   expect ask(snapshot, "Wolf{unseen}7", 1).either_way() == ["Wolf{unseen}8"]
-}
-
-test "the invisible characters that version 4 kept are ignored once its snapshot is loaded" {
-  // Version 4 saved these from the names below.
-  hex = """
-    4e414d530410014504080b0b0a0561646d316e01000766307835efbfb902030708676172efbfbc6e650100047730
-    3166040307064402080b0561646d316e010008676172efbfbc6e6501005d3cec26
-    """
-
-  built =
-    snapshot_of(["Wolf7", "Wolf68", "Fox5\u{fff9}7"], ["Admin", "Gar\u{fffc}ne"], wolves.rules)
-  loaded = Snapshot.from_bytes(from_hex(hex))
-  expect ask(loaded, "Fox57").verdict == :taken and ask(loaded, "Game").verdict == :reserved
-  expect loaded.to_bytes() == built.to_bytes()
 }
 
 test "spaces and invisible characters after the number don't hide it" {

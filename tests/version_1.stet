@@ -1,6 +1,6 @@
 // Saves a model's names as version 1 of the package did. It calls nothing of the real code's, so a
-// change there can't make an old snapshot seem to load right. saved.tests compares it with a file
-// that version 1 itself saved.
+// change there can't make an old snapshot seem to load right. versions.tests compares it with a
+// file that version 1 itself saved.
 
 import crc
 import leb128

@@ -1,5 +1,5 @@
 // Folds and saves names as version 3 of the package did, and calls nothing of the real code's.
-// saved.tests compares it with a file that version 3 itself saved.
+// versions.tests compares it with a file that version 3 itself saved.
 
 import crc
 import leb128

@@ -1,5 +1,5 @@
 // Folds and saves names as version 4 of the package did, and calls nothing of the real code's.
-// saved.tests compares it with a file that version 4 itself saved.
+// versions.tests compares it with a file that version 4 itself saved.
 
 import names { Rules }
 
