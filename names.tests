@@ -1,4 +1,6 @@
-import ./tests/helpers { guarded_snapshot, with_checksum }
+// Cases of checks and suggestions. tests/ has a file for each other subject.
+
+import ./tests/helpers { with_checksum }
 import ./tests/snapshots { numbered, roomy, snapshot_of }
 
 test "a check tells taken, reserved and free names apart" {
@@ -11,93 +13,6 @@ test "a check tells taken, reserved and free names apart" {
 }
 
 test "an empty snapshot has every name free" { expect snapshot_of([]).check("Wolf") == :free }
-
-test "a lookalike is taken, even where it moves the start of the ending" {
-  snapshot = snapshot_of(["Hero7", "WolfIO", "Bi11"])
-  expect snapshot.check(each("Her07", "Неrо7", "wolf10", "vvolf1o", "Bill")) == :taken
-  expect snapshot.check(each("Her7", "Hero07", "Wolf1", "Bil")) == :free
-}
-
-// An Arabic shadda is typed before its vowel, but Unicode's order puts it after.
-test "an invisible character between two marks doesn't make a new name" {
-  (before, after) = ("محم\u{651}", "\u{64e}د")
-  snapshot = snapshot_of([before + after])
-  disguised = before + each("\u{34f}", "\u{200b}", " ") + after
-  expect snapshot.check(disguised) == :taken
-  expect snapshot.suggest(disguised, 1) == ["{disguised}1"]
-}
-
-test "white letters and digits on black are just another style" {
-  snapshot = snapshot_of(["Wolf12"], reserved: ["Admin"], rules: Rules { ..roomy, barred: [69] })
-  expect snapshot.check(each("Ⓐⓓⓜⓘⓝ", "🅐🅓🅜🅘🅝", "🅰🅳🅼🅸🅽")) == :reserved
-  expect snapshot.check(each("Wolf⑥⑨", "Wolf❻❾")) == :barred
-  expect snapshot.suggest("🅦🅞🅛🅕12", 1) == ["🅦🅞🅛🅕13"]
-  expect snapshot.suggest("Wolf❻9", 1) == ["Wolf❻10"]
-}
-
-test "a name that changes the direction of its text is refused, and has no suggestions" {
-  snapshot = guarded_snapshot()
-  name = each("\u{202e}nimdA", "Wolf\u{202e}96", "Wolf\u{200f}9\u{200f}6", "Wolf69\u{2066}")
-  expect snapshot.check(name) == :misleading
-  expect snapshot.suggest(name).is_empty()
-}
-
-test "a name is too long or blank before it's misleading" {
-  snapshot = guarded_snapshot()
-  long = "\u{202e}" + "a".repeat(16)
-  expect snapshot.check("\u{202e}") == :blank and snapshot.check(long) == :too_long
-  expect snapshot.suggest(each("\u{202e}", long, "\u{202e}7", " x1234567890123456\u{61c} "))
-    .is_empty()
-}
-
-test "a direction control is ignored in a name that's added" {
-  snapshot = guarded_snapshot(["Fox\u{200e}3"])
-  expect snapshot.check("Fox3") == :taken and snapshot.suggest("Fox3", 2) == ["Fox4", "Fox2"]
-  expect snapshot_of([], reserved: ["\u{2067}Mod\u{2069}"]).check("Mod") == :reserved
-}
-
-test "a decorating mark doesn't make a new name, but a script's own vowel does" {
-  snapshot = guarded_snapshot()
-  name = each("A҉d҉m҉i҉n҉", "Ад҉мин", "Admin\u{e31}", "Admin\u{200b}\u{652}")
-  expect snapshot.check(name) == :reserved and not snapshot.suggest(name).has(name)
-  expect snapshot.check("Wolf6\u{0489}9") == :barred
-  expect snapshot.check("कमला") == :free
-}
-
-test "Cyrillic п, Lisu, Cherokee and flag letters count as the Latin ones that they look like" {
-  snapshot = guarded_snapshot()
-  name = each("Admiп", "ADMIП", "Adrпin", "ꓮꓓꓟꓲꓠ", "Ꭺdmin", "\u{ab7a}dmin", "🇦🇩🇲🇮🇳")
-  expect snapshot.check(name) == :reserved and not snapshot.suggest(name).has(name)
-  expect snapshot.check("ꓪꓳꓡꓝ7") == :taken
-}
-
-test "another script's digit counts as its value, but only ASCII digits are varied" {
-  snapshot = guarded_snapshot()
-  expect snapshot.check(each("Wolf६९", "Wolf\u{666}\u{669}")) == :barred
-  expect snapshot.check("Wolf७") == :taken and snapshot.check("Wolf०७") == :free
-  expect snapshot.suggest("Wolf६9", 3) == ["Wolf६10", "Wolf६8", "Wolf६11"]
-}
-
-test "a reserved name with a number, leetspeak and Greek capitals are other names" {
-  expect guarded_snapshot().check(each("Admin1", "4dmin", "ΕΛΕΝΗ")) == :free
-}
-
-test "leading zeros make a different name" {
-  names = ["Bond", "Bond0", "Bond00", "Bond7", "Bond07", "Bond007", "Bond0000000000000000007"]
-  taken = names[each(0..7)]
-  snapshot = snapshot_of([taken])
-  for name in names { expect (snapshot.check(name) == :taken) == (name == taken) }
-}
-
-test "lookalikes have one key, and leading zeros make another" {
-  expect key_of(each("W0lfIO", "Ｗólf 10")) == key_of("Wolf10")
-  expect Set.of([key_of("Bond7"), key_of("Bond07"), key_of("Bond007")]).size == 3
-}
-
-test "any text has a key, which is that of the name that it takes" (name: Text, other: Text) {
-  expect (key_of(name) == key_of(other))
-    == (snapshot_of([name]).to_bytes() == snapshot_of([other]).to_bytes())
-}
 
 test "the length limit counts characters as they were typed" {
   snapshot = snapshot_of(["Wolf123"], rules: Rules { max_length: 6 })
@@ -164,6 +79,36 @@ test "only the last 18 digits of an ending vary" {
   expect snapshot.suggest("Bill{nines}", 1) == ["Bill{nines[1..]}8"]
 }
 
+test "spaces around a name don't reach its suggestions" {
+  expect snapshot_of(["Wolf12"]).suggest(" Wolf12\u{a0} ", 2) == ["Wolf13", "Wolf11"]
+  expect snapshot_of([]).suggest("Wolf ", 2) == ["Wolf", "Wolf1"]
+}
+
+// "xl" and two digits is x100 to x199, so x200 being free says nothing of "xl100".
+test "a free ending just past a wish's part of a crowd isn't offered" {
+  taken = numbered("x", 100, 199) + numbered("x", 201, 899) + ["xl100"]
+  expect snapshot_of(taken, rules: Rules { max_length: 9 }).suggest("xl95", 1) == ["xl101"]
+}
+
+test "the first free number is found, however many short ones are taken" {
+  taken = each(9, 10, 68, 100, 999, 1050, 10_000, 10_001)
+  rules = Rules { max_length: 9, barred: [69, 101] }
+  snapshot = snapshot_of(numbered("x", 0, taken - 1), [], rules)
+  expect snapshot.suggest(each("x5", "x8"), 1) == ["x{taken}"]
+  expect snapshot.suggest("x{taken + 3}", 40).has("x{taken}")
+  expect snapshot.suggest("x005", 6)[5] == "x008" and snapshot.suggest("xo5", 6)[5] == "xo8"
+}
+
+// The rest are here because they read private fields.
+
+test "a stem that's full but for its barred numbers is one run" {
+  taken = numbered("x", 1000, 9999).filter(name => not name.contains("69"))
+  snapshot = snapshot_of(taken, rules: Rules { max_length: 8, barred: [69] })
+  expect snapshot.unavailable.table.get("x").map(value => value.size) == 5
+  expect snapshot.check("x1069") == :barred
+  expect snapshot.suggest("x5500", 3) == ["x10000", "x10001", "x999"]
+}
+
 // Version 3 left an upgraded stem's barred endings in, and its barred gaps open.
 fn loosely_packed_bytes() -> List<u8> {
   x = concat([[0x01], "x", [3, 64 + 6, 68, 70]])
@@ -201,84 +146,4 @@ test "copies have one fingerprint just when they'd save the same bytes, however 
 
   expect Set.of(pairs.map(pair => pair.0)).size == pairs.size
   expect Set.of(pairs.map(pair => pair.1)).size == pairs.size
-}
-
-test "a stem that's full but for its barred numbers is one run" {
-  taken = numbered("x", 1000, 9999).filter(name => not name.contains("69"))
-  snapshot = snapshot_of(taken, rules: Rules { max_length: 8, barred: [69] })
-  expect snapshot.unavailable.table.get("x").map(value => value.size) == 5
-  expect snapshot.check("x1069") == :barred
-  expect snapshot.suggest("x5500", 3) == ["x10000", "x10001", "x999"]
-}
-
-test "a barred gap doesn't take a name that spells it in letters" {
-  snapshot = snapshot_of(["B10", "B12"], rules: Rules { ..roomy, barred: [11] })
-  expect snapshot.check("B11") == :barred and snapshot.check("Bil") == :free
-}
-
-test "a name with a barred ending takes no room" {
-  expect snapshot_of(["x5", "x69001", "x69800", "y69"], rules: Rules { ..roomy, barred: [69] })
-      .to_bytes()
-    == snapshot_of(["x5"], rules: Rules { ..roomy, barred: [69] }).to_bytes()
-}
-
-test "stems that begin with each other are kept apart" {
-  taken: List<Text> = ["a!", "a9", "a", "a99x", "aa", "a!5", "a_", "aя1"]
-  snapshot = snapshot_of(taken)
-  expect taken.all(name => snapshot.check(name) == :taken)
-  expect snapshot.check(each("a5", "a!9", "a99", "aя")) == :free
-}
-
-test "spaces around a name don't reach its suggestions" {
-  expect snapshot_of(["Wolf12"]).suggest(" Wolf12\u{a0} ", 2) == ["Wolf13", "Wolf11"]
-  expect snapshot_of([]).suggest("Wolf ", 2) == ["Wolf", "Wolf1"]
-}
-
-test "a stem that the builder forgets between its names still has one entry" {
-  taken = [0, 1, 2].flat_map(round => List.filled_by(500, i => "ab{i}x{round}"))
-  snapshot = Snapshot.from_bytes(snapshot_of(taken, rules: Rules { max_length: 9 }).to_bytes())
-  for i in 0..500 { expect snapshot.suggest("ab{i}x0", 1) == ["ab{i}x3"] }
-}
-
-test "a long run of reserved names is told from the taken ones beside it" {
-  snapshot = snapshot_of(["Mod2000"], numbered("Mod", 1000, 1999), Rules { max_length: 12 })
-  expect snapshot.check(each("Mod1000", "Mod1999")) == :reserved
-  expect snapshot.check("Mod2000") == :taken and snapshot.check("Mod999") == :free
-}
-
-test "names that fill every lane's batch, and more, are all kept" {
-  set_time_limit(120s)
-  names = List.filled_by(50_000, i => "{["Ace", "Zoë", "Ax"][i % 3]}_of_the_long_names_{i}")
-  snapshot = snapshot_of(names)
-  expect names.all(name => snapshot.check(name) == :taken)
-  expect snapshot.check("Ace_of_the_long_names_1") == :free
-}
-
-// "xl" and two digits is x100 to x199, so x200 being free says nothing of "xl100".
-test "a free ending just past a wish's part of a crowd isn't offered" {
-  taken = numbered("x", 100, 199) + numbered("x", 201, 899) + ["xl100"]
-  expect snapshot_of(taken, rules: Rules { max_length: 9 }).suggest("xl95", 1) == ["xl101"]
-}
-
-test "the first free number is found, however many short ones are taken" {
-  taken = each(9, 10, 68, 100, 999, 1050, 10_000, 10_001)
-  rules = Rules { max_length: 9, barred: [69, 101] }
-  snapshot = snapshot_of(numbered("x", 0, taken - 1), [], rules)
-  expect snapshot.suggest(each("x5", "x8"), 1) == ["x{taken}"]
-  expect snapshot.suggest("x{taken + 3}", 40).has("x{taken}")
-  expect snapshot.suggest("x005", 6)[5] == "x008" and snapshot.suggest("xo5", 6)[5] == "xo8"
-}
-
-test "names that differ in one letter, wherever it is, are kept apart" {
-  for size in 1..=44 {
-    for at in 0..size {
-      (before, after) = ("x".repeat(at), "x".repeat(size - 1 - at))
-      taken = List.filled_by(20, i => "{before}{["a", "b"][i % 2]}{after}{i}")
-      snapshot = snapshot_of(taken, rules: Rules { max_length: 50 })
-      for i in 0..20 {
-        expect (snapshot.check("{before}a{after}{i}") == :taken) == (i % 2 == 0)
-        expect (snapshot.check("{before}b{after}{i}") == :taken) == (i % 2 == 1)
-      }
-    }
-  }
 }

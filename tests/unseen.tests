@@ -2,7 +2,8 @@
 
 import names { Snapshot, key_of }
 
-import ./helpers { ask }
+import ./helpers { ask, guarded_snapshot }
+import ./snapshots { snapshot_of }
 import ./wolves
 
 fn snapshot_with(more: [Text] = []) -> Snapshot {
@@ -70,4 +71,34 @@ test "any other name keeps its invisible characters" {
   free = each("Fox❤\u{fe0f}", "Fox1\u{fe0f}\u{20e3}", "Fox７\u{200b}", "R2D\u{200b}")
   expect ask(snapshot, free, 2).either_way() == [free, "{free}1"]
   expect ask(snapshot, "Wolf68\u{301}", 2).either_way() == ["Wolf68\u{301}1", "Wolf68\u{301}2"]
+}
+
+// An Arabic shadda is typed before its vowel, but Unicode's order puts it after.
+test "an invisible character between two marks doesn't make a new name" {
+  (before, after) = ("محم\u{651}", "\u{64e}د")
+  snapshot = snapshot_of([before + after])
+  disguised = before + each("\u{34f}", "\u{200b}", " ") + after
+  expect snapshot.check(disguised) == :taken
+  expect snapshot.suggest(disguised, 1) == ["{disguised}1"]
+}
+
+test "a name that changes the direction of its text is refused, and has no suggestions" {
+  snapshot = guarded_snapshot()
+  name = each("\u{202e}nimdA", "Wolf\u{202e}96", "Wolf\u{200f}9\u{200f}6", "Wolf69\u{2066}")
+  expect snapshot.check(name) == :misleading
+  expect snapshot.suggest(name).is_empty()
+}
+
+test "a name is too long or blank before it's misleading" {
+  snapshot = guarded_snapshot()
+  long = "\u{202e}" + "a".repeat(16)
+  expect snapshot.check("\u{202e}") == :blank and snapshot.check(long) == :too_long
+  expect snapshot.suggest(each("\u{202e}", long, "\u{202e}7", " x1234567890123456\u{61c} "))
+    .is_empty()
+}
+
+test "a direction control is ignored in a name that's added" {
+  snapshot = guarded_snapshot(["Fox\u{200e}3"])
+  expect snapshot.check("Fox3") == :taken and snapshot.suggest("Fox3", 2) == ["Fox4", "Fox2"]
+  expect snapshot_of([], reserved: ["\u{2067}Mod\u{2069}"]).check("Mod") == :reserved
 }
