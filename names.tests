@@ -1,6 +1,6 @@
 // Cases of checks and suggestions. tests/ has a file for each other subject.
 
-import ./tests/helpers { with_checksum }
+import ./tests/helpers { ask, with_checksum }
 import ./tests/snapshots { numbered, roomy, snapshot_of }
 
 test "a check tells taken, reserved and free names apart" {
@@ -64,6 +64,15 @@ test "suggestions jump over barred numbers" {
   expect snapshot_of([], rules: Rules { ..roomy, barred: List.filled_by(10, digit => digit) })
     .suggest("x5")
     .is_empty()
+}
+
+test "letters alone don't make a barred number, but one digit among them does" {
+  snapshot = snapshot_of([], ["Admin"], Rules { max_length: 16, barred: [11] })
+  expect ask(snapshot, each("Foxll", "FoxII")).verdict == :free
+  expect ask(snapshot, each("Fox1l", "Foxl1")).verdict == :barred
+  expect ask(snapshot, "Foxll", 3).either_way() == ["Foxll", "Foxll2", "Foxll3"]
+  expect ask(snapshot, "Foxl1", 3).either_way() == ["Foxl2", "Foxl0", "Foxl3"]
+  expect ask(snapshot, "Fox1l5", 3).either_way().is_empty()
 }
 
 test "a blank name has no suggestions, but a bare number does" {

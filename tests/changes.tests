@@ -52,6 +52,13 @@ test "a rename releases the old name only if the new one can be had" {
   expect open.rename("Nobody", "Bond7") == :taken and open.check("Nobody") == :free
 }
 
+test "a rename frees the old name, however many accounts had it or a lookalike" {
+  var open = wolves.opened(["Wolf", "W0lf"])
+  expect open.rename("Wolf", "Fox") == :free and open.check("W0lf") == :free
+  expect open.sign_up("WOLF") == :free
+  expect open.sign_up("Wolf") == :taken
+}
+
 test "a name that breaks the rules can be added, released and renamed from" {
   var open = wolves.opened()
   name = each("Fox\u{200e}3", "Fox3" + " ".repeat(16))

@@ -2,7 +2,7 @@
 
 import names { Rules, key_of }
 
-import ./helpers { guarded_snapshot }
+import ./helpers { ask, guarded_snapshot }
 import ./snapshots { roomy, snapshot_of }
 
 test "a lookalike is taken, even where it moves the start of the ending" {
@@ -43,6 +43,12 @@ test "another script's digit counts as its value, but only ASCII digits are vari
 
 test "a reserved name with a number, leetspeak and Greek capitals are other names" {
   expect guarded_snapshot().check(each("Admin1", "4dmin", "ΕΛΕΝΗ")) == :free
+}
+
+test "parentheses aren't a style, and a vowel counts on a letter that isn't ASCII, or on none" {
+  snapshot = snapshot_of(["Þor"], ["Admin"], Rules { max_length: 16, barred: [69] })
+  expect ask(snapshot, each("⒜⒟⒨⒤⒩", "Fox⑹⑼", "\u{e31}Admin", "Þ\u{e31}or")).verdict == :free
+  expect ask(snapshot, "Þo\u{e31}r").verdict == :taken
 }
 
 test "leading zeros make a different name" {

@@ -27,6 +27,15 @@ test "another character is dropped once a stem's endings run out" {
     == numbered("NightStormRange", 8, 9) + numbered("NightStormRang", 2, 4)
 }
 
+test "a full stem is shortened, and isn't filled up with another padding" {
+  taken = numbered("Wolf", 0, 99) + ["Wolf"]
+  snapshot = snapshot_of(taken, ["Admin"], Rules { max_length: 6, barred: [69] })
+  expect ask(snapshot, "Wolf07").verdict == :free
+  expect ask(snapshot, each("Wolf", "Wolf42"), 3).unshortened.is_empty()
+  expect ask(snapshot, "Wolf", 3).shortened == ["Wol1", "Wol2", "Wol3"]
+  expect ask(snapshot, "Wolf42", 3).shortened == ["Wol42", "Wol43", "Wol41"]
+}
+
 test "an open snapshot's shortened names follow its changes" {
   var open = rangers().open()
   expect open.sign_up("NightStormRange1") == :free

@@ -1,9 +1,9 @@
 // Names with characters that don't show.
 
-import names { Snapshot, key_of }
+import names { Rules, Snapshot, key_of }
 
 import ./helpers { ask, guarded_snapshot }
-import ./snapshots { snapshot_of }
+import ./snapshots { numbered, snapshot_of }
 import ./wolves
 
 fn snapshot_with(more: [Text] = []) -> Snapshot {
@@ -64,6 +64,21 @@ test "spaces and invisible characters after the number don't hide it" {
   expect ask(snapshot, "Wolf68" + each("\u{200e}", "\u{200b}\t", "\u{0}"), 2)
     .either_way()
     .is_empty()
+}
+
+test "an invisible character before a bare number takes up room, but one after it doesn't" {
+  snapshot = snapshot_of(numbered("", 0, 8), ["Admin"], Rules { max_length: 1, barred: [69] })
+  expect ask(snapshot, each("7", " 7\u{200b}"), 3).either_way() == ["9"]
+  expect ask(snapshot, "\u{200b}7", 3).either_way().is_empty()
+}
+
+test "a name with an invisible end is shortened, unless it's misleading or its stem is barred" {
+  snapshot = snapshot_of([], ["Admin"], wolves.rules)
+  answers = ask(snapshot, "NightStormRanger42\u{200b}", 3)
+  expect answers.unshortened.is_empty()
+  expect answers.shortened == ["NightStormRang42", "NightStormRang43", "NightStormRang41"]
+  refused = each("NightStormRanger42\u{200b}\r", "NightStormRanger6\u{200b}9x")
+  expect ask(snapshot, refused, 3).either_way().is_empty()
 }
 
 test "any other name keeps its invisible characters" {

@@ -38,6 +38,21 @@ test "updates are applied in order, from the start or from a later snapshot" {
   expect last.check("Wolf68") == :free
 }
 
+test "an old update fits again if the names are back as they were, and then the next one doesn't" {
+  var server = wolves.opened(["Wolf"]), screen = wolves.opened(["Wolf"])
+  server.release("Wolf")
+  a = server.write_update()
+  expect server.sign_up("Wolf") == :free
+  b = server.write_update()
+  expect server.sign_up("Fox") == :free
+  c = server.write_update()
+
+  for update in [a, b, a] { screen.apply_update(update) }
+  expect screen.check("Wolf") == :free
+  expect screen.apply_update(c) fails :does_not_fit
+  expect screen.check("Fox") == :free
+}
+
 test "a screen notices that it missed a rename, even between names that a player chose" {
   (first, second) = each(("Wolf", "Otter"), ("?kdɐþvፔ:㼽}", "_^c15w,jፔ:4q0g"))
   var server = wolves.opened(["Wolf7", "Wolf68"]), screen = wolves.opened(["Wolf7", "Wolf68"])
@@ -78,6 +93,19 @@ test "a copy with other rules refuses an update" {
   )
 
   expect screen.apply_update(first_update()) fails :does_not_fit
+}
+
+test "a copy has to list the barred numbers in the same order" {
+  rules = Rules { max_length: 16, barred: [69, 420] }
+  var server = wolves.opened([], rules), screen = wolves.opened([], rules)
+  expect server.sign_up("Fox") == :free
+  update = server.write_update()
+  screen.apply_update(update)
+  expect screen.check("Fox") == :taken
+
+  var other = wolves.opened([], Rules { ..rules, barred: [420, 69] })
+  expect other.apply_update(update) fails :does_not_fit
+  expect other.check("Fox") == :free
 }
 
 test "a copy with other names refuses an update, until it has the same ones again" {
