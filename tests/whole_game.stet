@@ -6,6 +6,7 @@ import names { OpenSnapshot, Snapshot }
 
 import /bench/game
 
+import ./large_worlds { compare_answers }
 import ./model { Model }
 import ./snapshots { built_from, snapshot_of }
 import ./version_1
@@ -14,23 +15,19 @@ pub fn compare_with_model(game_size: Size) {
   (taken, reserved) = (game.sign_ups(game_size, seed: 1), game.reserved_names(seed: 2))
   var model = Model.of(taken, reserved, game.rules)
   snapshot = Snapshot.from_bytes(snapshot_of(taken, reserved, game.rules).to_bytes())
+  to_check = game.requests(game_size / 20, game_size, seed: 3)
+  to_suggest = game.requests(game_size / 5000, game_size, seed: 4)
+  compare_answers(snapshot, model, taken, to_check, to_suggest)
+
   upgraded = Snapshot.from_bytes(version_1.save(model))
   for name in taken {
-    if snapshot.check(name) == :free { panic("{name} was lost") }
     if upgraded.check(name) == :free { panic("{name} was lost in upgrading") }
   }
 
-  for name in game.requests(game_size / 20, game_size, seed: 3) {
-    if snapshot.check(name) != model.check(name) { panic("the checks of {name} differ") }
+  for name in to_check {
     if upgraded.check(name) != snapshot.check(name)
         or upgraded.suggest(name) != snapshot.suggest(name) {
       panic("upgrading changed the answers for {name}")
-    }
-  }
-
-  for name in game.requests(game_size / 5000, game_size, seed: 4) {
-    if snapshot.suggest(name) != model.suggest(name, 5) {
-      panic("the suggestions for {name} differ")
     }
   }
 
