@@ -1,17 +1,35 @@
 // Compares how every character is put into ASCII with the model's own list: alone, between letters
 // and marks, and before digits. No proof covers that step.
+//
+// Upgrading relies on a name folding just as what an older version made of it does, so that's
+// checked here too.
 
 import /core/folding
+import /tests/old_folding
 import /tests/plain_folding
 
 fn main() {
   for code in 0..=0x10_ffff {
     char = Char.of(u32(code)) else continue
     for name in ["{char}", "é{char}\u{5b0}x", "д\u{5b1}{char}\u{5b0}", "{char}07"] {
-      seen = folding.latin_bytes(name).filter(byte => not plain_folding.unseen.has(byte))
-      if seen.lower_ascii() != plain_folding.latinize(name).bytes {
+      expected = plain_folding.latinize(name)
+      if latinized(name) != expected.bytes {
         panic("U+{code.hex(4)} isn't folded as the model folds it")
+      }
+
+      for saved in [
+        old_folding.latinize_as_version_1(name),
+        old_folding.latinize_as_version_3(name),
+        old_folding.latinize_as_version_4(name),
+      ] {
+        if latinized(saved) != expected.bytes {
+          panic("U+{code.hex(4)} isn't upgraded as it's folded")
+        }
       }
     }
   }
+}
+
+fn latinized(name: Str) -> List<u8> {
+  folding.latin_bytes(name).filter(byte => not plain_folding.unseen.has(byte)).lower_ascii()
 }

@@ -3,7 +3,8 @@
 import names { BarredNumber, Builder, OpenSnapshot, Rules, Snapshot, key_of }
 import random { Rng }
 
-import ./model { Model, look_of }
+import ./model { Model }
+import ./plain_folding { look_of }
 import ./snapshots { built_from, snapshot_of }
 import ./version_1
 

@@ -4,10 +4,7 @@
 import names { Rules, Verdict }
 import unicode
 
-import ./plain_folding {
-  is_space_or_invisible, latinize, latinize_as_of_old, latinize_as_version_3, latinize_as_version_4,
-  unseen,
-}
+import ./plain_folding { as_seen, is_mark, is_space_or_invisible, look_of, with_digits }
 
 const digits = ascii_set("0123456789")
 
@@ -157,33 +154,9 @@ fn Model.numbered(
   found
 }
 
-fn is_mark(char: Char) -> Bool { unicode.category(char).label.starts_with("M") }
-
 fn is_control(char: Char) -> Bool {
   Int(char) is 0..=0x1f | 0x7f..=0x9f | 0x2028 | 0x2029
     or Int(char) is 0x61c | 0x200e | 0x200f | 0x202a..=0x202e | 0x2066..=0x2069
-}
-
-pub fn look_of(name: Str) -> Text { with_strokes(as_seen(name)) }
-
-// What version 1 of the format folded a name to.
-pub fn old_look_of(name: Str) -> Text { with_strokes(latinize_as_of_old(name)) }
-
-// What versions 3 and 4 did, which join the strokes again.
-pub fn version_3_look_of(name: Str) -> Text { with_joins(latinize_as_version_3(name)) }
-
-pub fn version_4_look_of(name: Str) -> Text { with_joins(latinize_as_version_4(name)) }
-
-fn with_joins(seen: Str) -> Text { with_strokes(seen).replace("rn", "m").replace("vv", "w") }
-
-fn with_strokes(seen: Str) -> Text { with_digits(seen).replace("m", "rn").replace("w", "vv") }
-
-fn as_seen(name: Str) -> Text {
-  if name.is_ascii() { name.split_in(unseen).join("") } else { latinize(name) }
-}
-
-fn with_digits(name: Str) -> Text {
-  name.lower_ascii().replace("o", "0").replace("i", "1").replace("l", "1").replace("|", "1")
 }
 
 fn uses_number(name: Str, number: Str) -> Bool {

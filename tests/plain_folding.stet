@@ -1,5 +1,5 @@
-// The model's folding of what isn't ASCII. It's a copy on purpose: saved snapshots hold folded
-// names, so a change to the package's own list should fail a test.
+// How the model folds a name today. It's a copy on purpose: saved snapshots hold folded names, so a
+// change to the package's own lists should fail a test. old_folding.stet has the earlier versions.
 
 import unicode
 
@@ -7,73 +7,68 @@ import ./properties { chars_with }
 
 pub const unseen = ascii_set_where(byte => byte <= ' ' or byte == 0x7f)
 
-// Drops accents and invisible characters, and replaces what looks like ASCII with ASCII. Letters
-// that look like nothing in ASCII only lose their case.
+// Two names count as the same just when they have the same look.
+pub fn look_of(name: Str) -> Text {
+  with_digits(as_seen(name)).replace("m", "rn").replace("w", "vv")
+}
+
+pub fn with_digits(seen: Str) -> Text {
+  seen.lower_ascii().replace("o", "0").replace("i", "1").replace("l", "1").replace("|", "1")
+}
+
+// The same as `latinize` but for case, and quicker for a name in ASCII.
+pub fn as_seen(name: Str) -> Text {
+  if name.is_ascii() { name.split_in(unseen).join("") } else { latinize(name) }
+}
+
+// Drops spaces, accents and invisible characters, and replaces what looks like ASCII with ASCII.
+// Letters that look like nothing in ASCII only lose their case.
 pub fn latinize(name: Str) -> Text {
-  latinize_as_version_4(Text.from_chars(name.chars.filter(char => not is_newly_invisible(char))))
+  var latin = "", is_on_ascii = false
+  for char in unicode.nfkd(name).chars {
+    if is_space_or_invisible(char) or is_accent(char) { continue }
+    if is_mark(char) {
+      if not is_on_ascii { latin.push_char(char) }
+      continue
+    }
+
+    // A capital's own shape counts first, since Greek Ν looks like N, but its ν looks like v.
+    caseless = unicode.fold_char(char)
+    plain = in_ascii.get(char) else in_ascii.get(caseless) else "{caseless}"
+    latin.add(plain)
+    is_on_ascii = plain.is_ascii()
+  }
+
+  unicode.nfd(latin)
 }
 
 pub fn is_space_or_invisible(char: Char) -> Bool {
-  char.is_space() or is_invisible(char) or is_newly_invisible(char)
+  char.is_space()
+    or unicode.is_default_ignorable(char)
+    or unicode.category(char).label == "Cf"
+    or Int(char) is 0..=0x1f | 0x7f..=0x9f | 0x2800 | 0xfffc | 0x1d159
 }
 
-fn is_newly_invisible(char: Char) -> Bool {
-  unicode.category(char).label == "Cf" or Int(char) is 0xfffc | 0x1d159
+pub fn is_mark(char: Char) -> Bool { unicode.category(char).label.starts_with("M") }
+
+// Other marks can count, since scripts such as Devanagari and Thai write their vowels with them.
+fn is_accent(char: Char) -> Bool {
+  Int(char) is 0x300..=0x36f | 0x483..=0x489 | 0x1ab0..=0x1aff | 0x1dc0..=0x1dff | 0x20d0..=0x20ff
+    | 0xfe20..=0xfe2f
 }
 
-// The same, as version 4 of the format did it.
-pub fn latinize_as_version_4(name: Str) -> Text {
-  var latin = "", is_on_ascii = false
-  for char in latinize_as_version_3(name).chars {
-    if newer_lookalikes.get(char) is some(plain) {
-      latin.push_char(plain)
-      is_on_ascii = true
-    } else if not unicode.category(char).label.starts_with("M") {
-      latin.push_char(char)
-      is_on_ascii = Int(char) < 128
-    } else if not (is_on_ascii or 0x483 <= Int(char) <= 0x489) {
-      latin.push_char(char)
-    }
-  }
+// What each lookalike, style and digit stands for, where Unicode doesn't decompose it.
+const in_ascii: Map<Char, Text> = all_in_ascii()
 
-  unicode.nfd(latin)
-}
-
-// What version 3 left as it was, in the case that it folded it to.
-const newer_lookalikes: Map<Char, Char> = all_newer_lookalikes()
-
-fn all_newer_lookalikes() -> Map<Char, Char> {
-  var plain = Map<Char, Char>()
-  for (alphabet, latin) in [
-    ("п", "n"),
-    ("ꓮꓐꓚꓓꓰꓝꓖꓧꓲꓙꓗꓡꓟꓠꓳꓑꓣꓢꓔꓴꓦꓪꓫꓬꓜ", "abcdefghijklmnoprstuvwxyz"),
-    ("ᎪᏴᏟᎠᎬᏀᎻᎥᎫᏦᏞᎷᏢᏒᏚᎢᏙᎳᎩᏃ", "abcdeghijklmprstvwyz"),
-    ("🇦🇧🇨🇩🇪🇫🇬🇭🇮🇯🇰🇱🇲🇳🇴🇵🇶🇷🇸🇹🇺🇻🇼🇽🇾🇿", "abcdefghijklmnopqrstuvwxyz"),
-  ] {
-    for at, char in alphabet.char_list() { plain[char] = Char(latin[at]) }
-  }
-
-  for at, char in chars_with("Nd") { plain[char] = Char('0' + u8(at % 10)) }
-  plain
-}
-
-// The same, as version 3 of the format did it.
-pub fn latinize_as_version_3(name: Str) -> Text {
-  var latin = ""
-  for char in latinize_as_of_old(name).chars {
-    if styles.get(char) is some(plain) { latin.add(plain) } else { latin.push_char(char) }
-  }
-
-  unicode.nfd(latin)
-}
-
-// What versions 1 and 2 left as they were, and what each stands for.
-const styles: Map<Char, Text> = all_styles()
-
-fn all_styles() -> Map<Char, Text> {
+fn all_in_ascii() -> Map<Char, Text> {
   var plain = Map<Char, Text>()
-  plain['ꞯ'] = "q"
-  for alphabet in ["🅐🅑🅒🅓🅔🅕🅖🅗🅘🅙🅚🅛🅜🅝🅞🅟🅠🅡🅢🅣🅤🅥🅦🅧🅨🅩", "🅰🅱🅲🅳🅴🅵🅶🅷🅸🅹🅺🅻🅼🅽🅾🅿🆀🆁🆂🆃🆄🆅🆆🆇🆈🆉"] {
+  for (ascii, others) in lookalikes {
+    for char in others.chars { plain[char] = ascii }
+  }
+
+  for alphabet in [
+    "🅐🅑🅒🅓🅔🅕🅖🅗🅘🅙🅚🅛🅜🅝🅞🅟🅠🅡🅢🅣🅤🅥🅦🅧🅨🅩", "🅰🅱🅲🅳🅴🅵🅶🅷🅸🅹🅺🅻🅼🅽🅾🅿🆀🆁🆂🆃🆄🆅🆆🆇🆈🆉", "🇦🇧🇨🇩🇪🇫🇬🇭🇮🇯🇰🇱🇲🇳🇴🇵🇶🇷🇸🇹🇺🇻🇼🇽🇾🇿",
+  ] {
     for at, char in alphabet.char_list() { plain[char] = "abcdefghijklmnopqrstuvwxyz"[at..at + 1] }
   }
 
@@ -83,70 +78,40 @@ fn all_styles() -> Map<Char, Text> {
 
   for at, char in "⓵⓶⓷⓸⓹⓺⓻⓼⓽⓾".char_list() { plain[char] = "{at + 1}" }
   for at, char in "㉈㉉㉊㉋㉌㉍㉎㉏".char_list() { plain[char] = "{at + 1}0" }
+  for at, char in chars_with("Nd") { plain[char] = "{at % 10}" }
   plain
 }
 
-// The same, as versions 1 and 2 of the format did it.
-pub fn latinize_as_of_old(name: Str) -> Text {
-  var latin = ""
-  for char in unicode.nfkd(name).chars {
-    if is_accent(char) or is_invisible(char) { continue }
-
-    // A capital's own shape counts first, since Greek Ν looks like N, but its ν looks like v.
-    caseless = unicode.fold_char(char)
-    match (ascii_lookalike(char) else ascii_lookalike(caseless)) {
-      some(text) => latin.add(text)
-      none => latin.push_char(caseless)
-    }
-  }
-
-  latin.split_in(unseen).join("")
-}
-
-// Other marks are kept, since scripts such as Devanagari and Thai write their vowels with them.
-fn is_accent(char: Char) -> Bool {
-  Int(char) is 0x300..=0x36f | 0x1ab0..=0x1aff | 0x1dc0..=0x1dff | 0x20d0..=0x20ff | 0xfe20..=0xfe2f
-}
-
-// Most spaces have been decomposed to ASCII's by now. These are the rest, with the control
-// characters and the blank Braille cell.
-fn is_invisible(char: Char) -> Bool {
-  Int(char) is 0x80..=0x9f | 0x1680 | 0x2028 | 0x2029 | 0x2800 or unicode.is_default_ignorable(char)
-}
-
-fn ascii_lookalike(char: Char) -> Str? {
-  match char {
-    'а' | 'α' | 'ɑ' | 'ᴀ' => "a"
-    'в' | 'ь' | 'β' | 'ʙ' => "b"
-    'с' | 'ᴄ' => "c"
-    'ԁ' | 'đ' | 'ð' | 'ᴅ' => "d"
-    'е' | 'ε' | 'ᴇ' => "e"
-    'ϝ' | 'ꜰ' => "f"
-    'ɡ' | 'ɢ' | 'ԍ' => "g"
-    'н' | 'һ' | 'Η' | 'ħ' | 'ʜ' => "h"
-    'і' | 'ι' | 'ı' | 'ɩ' | 'ɪ' => "i"
-    'ј' | 'ϳ' | 'ȷ' | 'ᴊ' => "j"
-    'к' | 'κ' | 'ᴋ' => "k"
-    'ӏ' | 'ł' | 'ǀ' | 'ʟ' => "l"
-    'м' | 'μ' | 'ᴍ' => "m"
-    'Ν' | 'η' | 'ո' | 'ɴ' => "n"
-    'о' | 'ο' | 'օ' | 'ø' | 'ᴏ' => "o"
-    'р' | 'ρ' | 'ᴘ' => "p"
-    'ԛ' => "q"
-    'ʀ' => "r"
-    'ѕ' | 'ꜱ' => "s"
-    'т' | 'τ' | 'ŧ' | 'ᴛ' => "t"
-    'υ' | 'ս' | 'ᴜ' => "u"
-    'ν' | 'ѵ' | 'ᴠ' => "v"
-    'ԝ' | 'ѡ' | 'ω' | 'ᴡ' => "w"
-    'х' | 'χ' | '×' => "x"
-    'у' | 'ү' | 'Υ' | 'γ' | 'ʏ' => "y"
-    'ζ' | 'ᴢ' => "z"
-    'æ' | 'ӕ' => "ae"
-    'œ' => "oe"
-    'ß' => "ss"
-    '‐' | '‒' | '–' | '—' | '−' => "-"
-    '‘' | '’' | 'ʼ' => "'"
-    else => none
-  }
-}
+const lookalikes: List<(Text, Text)> = [
+  ("a", "аαɑᴀꓮᎪ"),
+  ("b", "вьβʙꓐᏴ"),
+  ("c", "сᴄꓚᏟ"),
+  ("d", "ԁđðᴅꓓᎠ"),
+  ("e", "еεᴇꓰᎬ"),
+  ("f", "ϝꜰꓝ"),
+  ("g", "ɡɢԍꓖᏀ"),
+  ("h", "нһΗħʜꓧᎻ"),
+  ("i", "іιıɩɪꓲᎥ"),
+  ("j", "јϳȷᴊꓙᎫ"),
+  ("k", "кκᴋꓗᏦ"),
+  ("l", "ӏłǀʟꓡᏞ"),
+  ("m", "мμᴍꓟᎷ"),
+  ("n", "Νηոɴпꓠ"),
+  ("o", "оοօøᴏꓳ"),
+  ("p", "рρᴘꓑᏢ"),
+  ("q", "ԛꞯ"),
+  ("r", "ʀꓣᏒ"),
+  ("s", "ѕꜱꓢᏚ"),
+  ("t", "тτŧᴛꓔᎢ"),
+  ("u", "υսᴜꓴ"),
+  ("v", "νѵᴠꓦᏙ"),
+  ("w", "ԝѡωᴡꓪᎳ"),
+  ("x", "хχ×ꓫ"),
+  ("y", "уүΥγʏꓬᎩ"),
+  ("z", "ζᴢꓜᏃ"),
+  ("ae", "æӕ"),
+  ("oe", "œ"),
+  ("ss", "ß"),
+  ("-", "‐‒–—−"),
+  ("'", "‘’ʼ"),
+]

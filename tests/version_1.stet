@@ -6,7 +6,8 @@ import crc
 import leb128
 import names { Rules }
 
-import ./model { Model, old_look_of }
+import ./model { Model }
+import ./old_folding { version_1_look_of }
 
 pub data Name { stem: List<u8>, digits: Int, number: Int }
 data Run { first: Int, last: Int }
@@ -17,8 +18,8 @@ pub fn save(model: Model) -> List<u8> { save_looks(model.rules, model.taken, mod
 pub fn save_names(rules: Rules, taken: [Text], reserved: [Text]) -> List<u8> {
   save_looks(
     rules,
-    Set.of(taken.map(name => old_look_of(name))),
-    Set.of(reserved.map(name => old_look_of(name))),
+    Set.of(taken.map(name => version_1_look_of(name))),
+    Set.of(reserved.map(name => version_1_look_of(name))),
   )
 }
 

@@ -5,7 +5,7 @@ import crc
 import leb128
 import names { Rules }
 
-import ./model { version_3_look_of }
+import ./old_folding { version_3_look_of }
 import ./version_1 { header_of, section_of, sorted_names, surely_barred }
 
 pub fn save_names(rules: Rules, taken: [Text], reserved: [Text]) -> List<u8> {

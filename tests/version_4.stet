@@ -3,7 +3,7 @@
 
 import names { Rules }
 
-import ./model { version_4_look_of }
+import ./old_folding { version_4_look_of }
 import ./version_3
 
 pub fn save_names(rules: Rules, taken: [Text], reserved: [Text]) -> List<u8> {
