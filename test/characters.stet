@@ -17,12 +17,8 @@ fn main() {
         panic("U+{code.hex(4)} isn't folded as the model folds it")
       }
 
-      for saved in [
-        old_folding.latinize_as_version_1(name),
-        old_folding.latinize_as_version_3(name),
-        old_folding.latinize_as_version_4(name),
-      ] {
-        if latinized(saved) != expected.bytes {
+      for version in old_folding.Version.all {
+        if latinized(version.latinize(name)) != expected.bytes {
           panic("U+{code.hex(4)} isn't upgraded as it's folded")
         }
       }

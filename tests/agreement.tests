@@ -4,9 +4,9 @@ import names { BarredNumber, Builder, OpenSnapshot, Rules, Snapshot, key_of }
 import random { Rng }
 
 import ./model { Model }
+import ./old_formats
 import ./plain_folding { look_of }
 import ./snapshots { built_from, snapshot_of }
-import ./version_1
 
 // Many of these look alike, or end in letters that look like digits.
 const stems: List<Text> = ["", "x", "X", "xo", "xl", "xI", "xlo", "x ", "x6_", "m", "rn", "o", "l"]
@@ -296,7 +296,7 @@ test "a crowded world that version 1 saved agrees with the model" (seed: u64) {
   set_time_limit(120s)
   var rng = random.new(seed)
   (_, model) = random_world(edit rng)
-  snapshot = Snapshot.from_bytes(version_1.save(model))
+  snapshot = Snapshot.from_bytes(old_formats.save_as_version_1(model))
   for round in 0..200 {
     name = random_name(edit rng)
     expect snapshot.check(name) == model.check(name)
@@ -308,7 +308,7 @@ test "a world of any text that version 1 saved agrees with the model" (seed: u64
   set_time_limit(120s)
   var rng = random.new(seed)
   (built, model, places) = varied_world(edit rng)
-  snapshot = Snapshot.from_bytes(version_1.save(model))
+  snapshot = Snapshot.from_bytes(old_formats.save_as_version_1(model))
   expect Snapshot.from_bytes(snapshot.to_bytes()) == snapshot
   for _ in 0..100 {
     name = name_near(edit rng, places)
@@ -353,7 +353,7 @@ test "stems that an older version kept apart share their endings once it's loade
   }
 
   model = Model.of(taken, reserved, rules)
-  snapshot = Snapshot.from_bytes(version_1.save_names(rules, taken, reserved))
+  snapshot = Snapshot.from_bytes(old_formats.save(:version_1, taken, reserved, rules))
   expect Snapshot.from_bytes(snapshot.to_bytes()) == snapshot
   for name in taken + reserved + List.filled_by(200, _ => name_near(edit rng, places)) {
     expect snapshot.check(name) == model.check(name)

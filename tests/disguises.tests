@@ -5,11 +5,9 @@ import names { BarredNumber, Rules, Snapshot }
 import random { Rng }
 import unicode
 
+import ./old_formats
 import ./properties { chars_with }
 import ./snapshots { snapshot_of }
-import ./version_1
-import ./version_3
-import ./version_4
 
 const marks: List<Char> = chars_with("M")
 const ignored: List<Text> = [" ", "\u{a0}", "\u{200b}", "\u{34f}", "\u{301}", "\u{488}"]
@@ -112,9 +110,9 @@ test "a disguise changes no verdict, whichever version saved the snapshot" (seed
   disguised_reserved = reserved.map(name => disguise(edit rng, name))
   snapshots = [
     snapshot_of(disguised_taken, disguised_reserved, rules),
-    Snapshot.from_bytes(version_1.save_names(rules, disguised_taken, disguised_reserved)),
-    Snapshot.from_bytes(version_3.save_names(rules, disguised_taken, disguised_reserved)),
-    Snapshot.from_bytes(version_4.save_names(rules, disguised_taken, disguised_reserved)),
+    Snapshot.from_bytes(old_formats.save(:version_1, disguised_taken, disguised_reserved, rules)),
+    Snapshot.from_bytes(old_formats.save(:version_3, disguised_taken, disguised_reserved, rules)),
+    Snapshot.from_bytes(old_formats.save(:version_4, disguised_taken, disguised_reserved, rules)),
   ]
 
   for snapshot in snapshots {
@@ -176,7 +174,7 @@ test "each lookalike, in either case, stands for its own letter or digit and no 
     }
 
     for other in others {
-      saved = Snapshot.from_bytes(version_3.save_names(rules, [], ["{other}"]))
+      saved = Snapshot.from_bytes(old_formats.save(:version_3, [], ["{other}"], rules))
       expect saved.check("{plain}") == :reserved
     }
   }

@@ -7,12 +7,25 @@ import ./properties { chars_with }
 
 const unseen = ascii_set_where(byte => byte <= ' ' or byte == 0x7f)
 
-// Version 1 split each m and w into its strokes, and later ones join those again.
-pub fn version_1_look_of(name: Str) -> Text { with_strokes(latinize_as_version_1(name)) }
+// Version 2 isn't here, since it only joined version 1's strokes again, and had version 3's layout.
+pub table Version | number: u8 {
+  version_1       | 1
+  version_3       | 3
+  version_4       | 4
+}
 
-pub fn version_3_look_of(name: Str) -> Text { with_joins(latinize_as_version_3(name)) }
+// Version 1 split each m and w into its strokes.
+pub fn Version.look_of(self, name: Str) -> Text {
+  if self == :version_1 { with_strokes(@latinize(name)) } else { with_joins(@latinize(name)) }
+}
 
-pub fn version_4_look_of(name: Str) -> Text { with_joins(latinize_as_version_4(name)) }
+pub fn Version.latinize(self, name: Str) -> Text {
+  match self {
+    :version_1 => latinize_as_version_1(name)
+    :version_3 => latinize_as_version_3(name)
+    :version_4 => latinize_as_version_4(name)
+  }
+}
 
 fn with_joins(seen: Str) -> Text { with_strokes(seen).replace("rn", "m").replace("vv", "w") }
 
@@ -23,7 +36,7 @@ fn with_digits(seen: Str) -> Text {
 }
 
 // Version 4 added more lookalikes and the digits of every script, and dropped the marks on ASCII.
-pub fn latinize_as_version_4(name: Str) -> Text {
+fn latinize_as_version_4(name: Str) -> Text {
   var latin = "", is_on_ascii = false
   for char in latinize_as_version_3(name).chars {
     if version_4_lookalikes.get(char) is some(plain) {
@@ -59,7 +72,7 @@ fn all_version_4_lookalikes() -> Map<Char, Char> {
 }
 
 // Version 3 added more styles, and put the marks in order.
-pub fn latinize_as_version_3(name: Str) -> Text {
+fn latinize_as_version_3(name: Str) -> Text {
   var latin = ""
   for char in latinize_as_version_1(name).chars {
     if styles.get(char) is some(plain) { latin.add(plain) } else { latin.push_char(char) }
@@ -87,8 +100,7 @@ fn all_styles() -> Map<Char, Text> {
   plain
 }
 
-// Version 2 did this in the same way.
-pub fn latinize_as_version_1(name: Str) -> Text {
+fn latinize_as_version_1(name: Str) -> Text {
   var latin = ""
   for char in unicode.nfkd(name).chars {
     if is_accent(char) or is_invisible(char) { continue }

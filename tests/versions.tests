@@ -5,11 +5,9 @@ import names { Rules, Snapshot }
 
 import ./helpers { ask, from_hex, guarded_snapshot, varied_snapshot, with_checksum }
 import ./model { Model }
+import ./old_formats
 import ./saved/sample
 import ./snapshots { snapshot_of }
-import ./version_1
-import ./version_3
-import ./version_4
 
 const version_1_file: [u8] = embed "saved/version_1.bin"
 const version_2_file: [u8] = embed "saved/version_2.bin"
@@ -59,15 +57,17 @@ test "a file from each version can be changed, and saved as its names would be n
 }
 
 test "the tests' own writer of version 1 gives that version's file" {
-  expect version_1.save(sample_model()) == version_1_file
+  expect old_formats.save_as_version_1(sample_model()) == version_1_file
 }
 
 test "the tests' own writer of version 3 gives that version's file" {
-  expect version_3.save_names(sample.rules, sample.taken(), sample.reserved()) == version_3_file
+  expect old_formats.save(:version_3, sample.taken(), sample.reserved(), sample.rules)
+    == version_3_file
 }
 
 test "the tests' own writer of version 4 gives that version's file" {
-  expect version_4.save_names(sample.rules, sample.taken(), sample.reserved()) == version_4_file
+  expect old_formats.save(:version_4, sample.taken(), sample.reserved(), sample.rules)
+    == version_4_file
 }
 
 test "a file of version 1 that's cut short or changed anywhere is refused" {

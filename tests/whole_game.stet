@@ -8,8 +8,8 @@ import /bench/game
 
 import ./large_worlds { compare_answers }
 import ./model { Model }
+import ./old_formats
 import ./snapshots { built_from, snapshot_of }
-import ./version_1
 
 pub fn compare_with_model(game_size: Size) {
   (taken, reserved) = (game.sign_ups(game_size, seed: 1), game.reserved_names(seed: 2))
@@ -19,7 +19,7 @@ pub fn compare_with_model(game_size: Size) {
   to_suggest = game.requests(game_size / 5000, game_size, seed: 4)
   compare_answers(snapshot, model, taken, to_check, to_suggest)
 
-  upgraded = Snapshot.from_bytes(version_1.save(model))
+  upgraded = Snapshot.from_bytes(old_formats.save_as_version_1(model))
   for name in taken {
     if upgraded.check(name) == :free { panic("{name} was lost in upgrading") }
   }

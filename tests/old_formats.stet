@@ -1,41 +1,67 @@
-// Saves a model's names as version 1 of the package did. It calls nothing of the real code's, so a
-// change there can't make an old snapshot seem to load right. versions.tests compares it with a
-// file that version 1 itself saved.
+// Saves names as the earlier versions of the package did. It calls nothing of the real code's, so a
+// change there can't make an old snapshot seem to load right. versions.tests compares it with files
+// that those versions themselves saved.
 
 import crc
 import leb128
 import names { Rules }
 
 import ./model { Model }
-import ./old_folding { version_1_look_of }
+import ./old_folding { Version }
 
-pub data Name { stem: List<u8>, digits: Int, number: Int }
+data Name { stem: List<u8>, digits: Int, number: Int }
 data Run { first: Int, last: Int }
 
-pub fn save(model: Model) -> List<u8> { save_looks(model.rules, model.taken, model.reserved) }
-
-// This also folds the names as version 1 did, which kept some apart that the model doesn't.
-pub fn save_names(rules: Rules, taken: [Text], reserved: [Text]) -> List<u8> {
+// This folds the names as that version did, which kept some apart that the model doesn't.
+pub fn save(version: Version, taken: [Text], reserved: [Text], rules: Rules) -> List<u8> {
   save_looks(
+    version,
+    Set.of(taken.map(name => version.look_of(name))),
+    Set.of(reserved.map(name => version.look_of(name))),
     rules,
-    Set.of(taken.map(name => version_1_look_of(name))),
-    Set.of(reserved.map(name => version_1_look_of(name))),
   )
 }
 
-fn save_looks(rules: Rules, taken: Set<Text>, reserved: Set<Text>) -> List<u8> {
-  var out = header_of(1, rules)
+// The model's looks split m and w as version 1's did, so they needn't be folded again.
+pub fn save_as_version_1(model: Model) -> List<u8> {
+  save_looks(:version_1, model.taken, model.reserved, model.rules)
+}
+
+fn save_looks(version: Version, taken: Set<Text>, reserved: Set<Text>, rules: Rules) -> List<u8> {
+  var out = header_of(version.number, rules)
   barred = surely_barred(rules)
   for looks in [taken.union(reserved), reserved] {
-    table = section_of(sorted_names(looks, barred), barred)
-    leb128.put(edit out, u64(table.size))
-    out.extend(table)
+    names = sorted_names(looks, barred)
+    out.extend(
+      if version == :version_1 {
+        whole_table(names, barred)
+      } else {
+        table_in_sections(names, barred)
+      }
+    )
   }
 
   concat([out, crc.crc32c(0, out).le_bytes()])
 }
 
-pub fn header_of(version: u8, rules: Rules) -> List<u8> {
+fn whole_table(names: [Name], barred: [Text]) -> List<u8> {
+  var out = List<u8>()
+  section = section_of(names, barred)
+  leb128.put(edit out, u64(section.size))
+  concat([out, section])
+}
+
+fn table_in_sections(names: [Name], barred: [Text]) -> List<u8> {
+  var out = List<u8>()
+  sections =
+    names.chunks_by(name => name.stem.first_items(2)).map(section => section_of(section, barred))
+  leb128.put(edit out, u64(sections.size))
+  for section in sections { leb128.put(edit out, u64(section.size)) }
+  for section in sections { out.extend(section) }
+  out
+}
+
+fn header_of(version: u8, rules: Rules) -> List<u8> {
   var out = concat(["NAMS", [version]])
   leb128.put(edit out, u64(rules.max_length))
   leb128.put(edit out, u64(rules.barred.size))
@@ -44,17 +70,17 @@ pub fn header_of(version: u8, rules: Rules) -> List<u8> {
 }
 
 // Letters could spell the other barred numbers.
-pub fn surely_barred(rules: Rules) -> List<Text> {
+fn surely_barred(rules: Rules) -> List<Text> {
   rules.barred.map(n => "{n}").filter(n => n.bytes.any(digit => digit > '1'))
 }
 
-pub fn sorted_names(looks: Set<Text>, barred: [Text]) -> List<Name> {
+fn sorted_names(looks: Set<Text>, barred: [Text]) -> List<Name> {
   var names = looks.map(split).filter(name => not is_barred(name.digits, name.number, barred))
   names.sort_by(name => (name.stem[..], name.digits, name.number))
   names
 }
 
-pub fn section_of(names: [Name], barred: [Text]) -> List<u8> {
+fn section_of(names: [Name], barred: [Text]) -> List<u8> {
   var out = List<u8>(), previous = List<u8>()
   for at, of_stem in names.chunks_by(name => name.stem[..]) {
     stem = of_stem[0].stem
@@ -86,7 +112,8 @@ fn is_barred(digits: Int, number: Int, barred: [Text]) -> Bool {
   digits > 0 and barred.any(text => number.zero_pad(digits).contains(text))
 }
 
-// Version 1 closed a barred gap of any width, but a wider one would take too long to look through.
+// Each version closed a barred gap of any width, but a wider one would take too long to look
+// through.
 const max_closed_gap = 2000
 
 fn smallest_set(names: [Name], barred: [Text]) -> List<u8> {
