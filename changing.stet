@@ -70,14 +70,20 @@ pub fn OpenSnapshot.check(self, name: Str) -> Verdict {
 pub fn OpenSnapshot.suggest(self, name: Str, count: Size = 5) -> List<Text> {
   claim result.size <= count and every suggestion in result { @verdict_for(suggestion) == :free }
 
-  wish = Wish(trim(name), @base.rules.max_length)
-  folded = fold(wish.stem)
-  if folded.is_empty() and wish.number is none { return [] }
-  if is_misleading(wish.stem) or @base.barred().scan(wish.stem) is none { return [] }
+  @suggest_unless_refused(name, count) else []
+}
 
+// Returns none if the name gets no suggestions, even with shortening.
+fn OpenSnapshot.suggest_unless_refused(self, name: Str, count: Size) -> List<Text>? {
+  claim if result is some(names) {
+    names.size <= count and every suggestion in names { @verdict_for(suggestion) == :free }
+  }
+
+  vetted = try vet(name, @base.rules.max_length, @base.barred())
+  wish = vetted.wish
   var names = List<Text>()
   if count > 0 and wish.number is none and @check(wish.stem) == :free { names.push(wish.stem) }
-  @add_closest(wish, folded, count - names.size, edit names)
+  @add_closest(wish, vetted.folded, count - names.size, edit names)
   names
 }
 
@@ -87,7 +93,8 @@ pub fn OpenSnapshot.suggest_with_shortening(self, name: Str, count: Size = 5) ->
   claim every suggestion in result { @verdict_for(suggestion) == :free }
   claim are_new_from(result, @suggest(name, count).size)
 
-  @base.fill_by_shortening(@suggest(name, count), name, count, wish => {
+  unshortened = @suggest_unless_refused(name, count) else return []
+  @base.fill_by_shortening(unshortened, name, count, wish => {
     var names = List<Text>()
     @add_closest(wish, fold(wish.stem), count, edit names)
     names

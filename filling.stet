@@ -5,6 +5,7 @@ part of names
 
 import ./core/shortening { ShorterWishes }
 
+// This is only for a name that has passed `vet`, since shortening could hide why one didn't.
 // `suggest_numbered` has to return a wish's closest `count` free names that end in a number.
 inline fn Snapshot.fill_by_shortening(
   self,
@@ -15,9 +16,6 @@ inline fn Snapshot.fill_by_shortening(
 ) -> List<Text> {
   if names.size == count { return names }
   shorter = ShorterWishes(trim(name), @rules.max_length)
-  if is_misleading(shorter.typed.stem) or @barred().scan(shorter.typed.stem) is none {
-    return names
-  }
 
   // Two stems can lead to one name, as "Wol" and "Wo" do to "Wol1" and "Wo11". Each name in the
   // list rules out at most one of a stem's, so `count` of those are enough.

@@ -8,7 +8,7 @@ pub module
 
 part changing, filling, harms, promises, proofs/names, saving, updating
 
-import ./core/barred { Matcher, State, has_barred }
+import ./core/barred { Matcher, has_barred }
 import ./core/collecting { Collector }
 import ./core/contents { has_folded, has_name, has_sound_sets }
 import ./core/controls { has_control, is_misleading }
@@ -24,6 +24,7 @@ import ./core/sets
 import ./core/spelling { Speller }
 import ./core/stems { StemTable }
 import ./core/trimming { trim }
+import ./core/vetting { VettedWish, vet, vet_wish }
 import ./core/wishes { Wish }
 
 pub type BarredNumber = Int where it >= 0
@@ -146,6 +147,15 @@ inline fn Snapshot.look_up(self, stem: Stem, ending: Ending, is_allowed: Bool) -
 pub simd fn Snapshot.suggest(self, name: Str, count: Size = 5) -> List<Text> {
   claim @are_suggestions(result, Wish(trim(name), @rules.max_length), count)
 
+  @suggest_unless_refused(name, count) else []
+}
+
+// Returns none if the name gets no suggestions, even with shortening.
+inline fn Snapshot.suggest_unless_refused(self, name: Str, count: Size) -> List<Text>? {
+  claim @are_suggestions(result else [], Wish(trim(name), @rules.max_length), count)
+
+  // Only `vet` refuses a name. A plain one whose stem can't have a barred number is sure to pass
+  // it.
   plain = plain_names.read(name) else return @suggest_any(name, count)
   proof plain_stem_is_read(self, name, plain)
   finder = @unavailable.finder(Stem.of_row(plain.stem, plain.stem_size))
@@ -157,48 +167,36 @@ pub simd fn Snapshot.suggest(self, name: Str, count: Size = 5) -> List<Text> {
   @list_free(Search(wish, finder, plain.letters), count, speller)
 }
 
-simd fn Snapshot.suggest_any(self, name: Str, count: Size) -> List<Text> {
-  claim @are_suggestions(result, Wish(trim(name), @rules.max_length), count)
+simd fn Snapshot.suggest_any(self, name: Str, count: Size) -> List<Text>? {
+  claim @are_suggestions(result else [], Wish(trim(name), @rules.max_length), count)
 
-  wish = Wish(trim(name), @rules.max_length)
-  folded = fold(wish.stem)
-  if folded.is_empty() and wish.number is none { return [] }
-  search = @search_for(wish, folded) else {
-    proof if has_control(wish.stem) {
-      misleading_stem_has_no_suggestions(self, wish, count)
-    } else {
-      barred_stem_has_no_suggestions(self, wish, count)
-    }
-
-    return []
+  vetted = vet(name, @rules.max_length, @barred()) else {
+    proof refused_wish_has_no_suggestions(self, Wish(trim(name), @rules.max_length), count)
+    return none
   }
 
-  @list_free(search, count, Speller(wish.stem))
+  @list_free(@search_for(vetted), count, Speller(vetted.wish.stem))
 }
 
 // Returns what `suggest` does, and if those are too few, goes on with the free endings of shorter
 // and shorter stems. Each of those has a number, and leaves room for the whole typed ending. So
 // "NightStormRanger" can lead to "NightStormRange1".
-pub fn Snapshot.suggest_with_shortening(self, name: Str, count: Size = 5) -> List<Text> {
+pub simd fn Snapshot.suggest_with_shortening(self, name: Str, count: Size = 5) -> List<Text> {
   claim @suggest(name, count).is_prefix_of(result) and result.size <= count
   claim every suggestion in result { @is_free(suggestion) }
   claim are_new_from(result, @suggest(name, count).size)
 
-  proof suggestions_are_free(
-    self,
-    @suggest(name, count),
-    Wish(trim(name), @rules.max_length),
-    count,
-  )
-  @fill_by_shortening(@suggest(name, count), name, count, wish => @suggest_numbered(wish, count))
+  names = @suggest_unless_refused(name, count) else return []
+  proof suggestions_are_free(self, names, Wish(trim(name), @rules.max_length), count)
+  @fill_by_shortening(names, name, count, wish => @suggest_numbered(wish, count))
 }
 
 simd fn Snapshot.suggest_numbered(self, wish: Wish, count: Size) -> List<Text> {
-  proved require wish.has_limit(@rules.max_length) and key_for(wish.stem).size > 0
+  proved require wish.has_limit(@rules.max_length)
   claim every name in result { @is_free(name) }
 
-  folded = fold(wish.stem)
-  search = @search_for(wish, folded) else return []
+  vetted = vet_wish(wish, @barred()) else return []
+  search = @search_for(vetted)
   spec goal = search.goal()
   proof goal_is_the_rules(self, goal)
   var names = List<Text>()
@@ -207,29 +205,14 @@ simd fn Snapshot.suggest_numbered(self, wish: Wish, count: Size) -> List<Text> {
   names
 }
 
-// Returns none if the wish's stem is misleading or barred. `folded` is what that stem folds to.
-inline fn Snapshot.search_for(self, wish: Wish, folded: [u8]) -> Search? {
-  proved require folded == key_for(wish.stem) and (folded.size > 0 or wish.number is not none)
-  claim if result is some(search) {
-    search.wish == wish and is_goal_in(self, search.goal())
-  } else {
-    has_control(wish.stem) or has_barred(@rules.barred, visible_part(latin_of(wish.stem)))
-  }
+inline fn Snapshot.search_for(self, vetted: VettedWish) -> Search {
+  proved require vetted.is_for(@unavailable.barred)
+  claim result.wish == vetted.wish and is_goal_in(self, result.goal())
 
-  if is_misleading(wish.stem) { return none }
-  (stem, letters) = endings.split(folded)
-  proof any_name_is_read(self, latin_of(wish.stem))
-  proof name_is_split(self, folded, letters)
-  finder = @unavailable.finder(Stem(stem))
-
-  // If the letters are as long as an ending can be, there may be more digits before them.
-  var scanned: State? = none
-  if @barred().finds_in(folded) or letters.digits == endings.max_digits {
-    scanned = @barred().scan(wish.stem)
-    if scanned is none { return none }
-  }
-
-  Search(wish, finder, letters, scanned)
+  proof any_name_is_read(self, latin_of(vetted.wish.stem))
+  proof name_is_split(self, vetted.folded, vetted.letters)
+  stem = Stem(vetted.folded[..vetted.folded.size - vetted.letters.digits])
+  Search(vetted.wish, @unavailable.finder(stem), vetted.letters, vetted.scanned)
 }
 
 inline fn Snapshot.list_free(

@@ -105,9 +105,7 @@ spec fn is_goal_in(snapshot: Snapshot, goal: Goal) -> Bool {
     and goal.barred == snapshot.unavailable.barred
     and fold_of(latin) == goal.stem + goal.letters.text()
     and is_ending_of(fold_of(latin), goal.letters)
-    and (fold_of(latin).size > 0 or goal.wish.number is not none)
-    and not has_control(goal.wish.stem)
-    and not goal.barred.flags(visible_part(latin))
+    and vetting.gets_suggestions(goal.wish, goal.barred)
     and goal.state == goal.barred.state_of(visible_part(latin))
 }
 
@@ -142,6 +140,21 @@ proof fn number_is_free_alike(snapshot: Snapshot, goal: Goal, number: Int) {
   goal.whole_name_decides(width, number)
   goal.barred.digits_add(visible_part(latin), digits)
   goal.barred.flags_what_is_barred(snapshot.rules.barred, visible_part(latin) + digits)
+}
+
+proof fn refused_wish_has_no_suggestions(snapshot: Snapshot, wish: Wish, count: Int) {
+  spec written = visible_part(latin_of(wish.stem))
+
+  require not vetting.gets_suggestions(wish, snapshot.unavailable.barred), count >= 0
+
+  claim snapshot.are_suggestions([], wish, count)
+
+  snapshot.unavailable.barred.flags_what_is_barred(snapshot.rules.barred, written)
+  if has_control(wish.stem) {
+    misleading_stem_has_no_suggestions(snapshot, wish, count)
+  } else if has_barred(snapshot.rules.barred, written) {
+    barred_stem_has_no_suggestions(snapshot, wish, count)
+  }
 }
 
 proof fn barred_stem_has_no_suggestions(snapshot: Snapshot, wish: Wish, count: Int) {
