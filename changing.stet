@@ -10,7 +10,7 @@ import ./core/vacancies { Vacancies }
 
 pub type OpenSnapshot {
   base: Snapshot,
-  surely_barred: Matcher,
+  surely_barred: SurelyBarred,
   // Each folded name whose status isn't the one that the base gives it.
   changed: Map<List<u8>, Status> = Map(),
   // The same changes, arranged for finding suggestions.
@@ -39,7 +39,7 @@ pub fn Snapshot.open(take self) -> OpenSnapshot {
   claim result.base == old self
   claim every key: List<u8> { result.status_of(key) == (old self).status_of(key) }
 
-  surely_barred = Matcher.for_folded_names(@rules.barred)
+  surely_barred = SurelyBarred(@rules.barred)
   (fingerprint, vacancies) =
     parallel.both_complete(() => @fingerprint(surely_barred), () => Vacancies(@unavailable))
   OpenSnapshot {
@@ -51,7 +51,7 @@ pub fn Snapshot.open(take self) -> OpenSnapshot {
   }
 }
 
-fn Snapshot.fingerprint(self, surely_barred: Matcher) -> Fingerprint {
+fn Snapshot.fingerprint(self, surely_barred: SurelyBarred) -> Fingerprint {
   var total = fingerprints.of_bytes(header_of(@rules))
   total.add(fingerprints.of_table(@unavailable.table, :unavailable, surely_barred))
   total.add(fingerprints.of_table(@reserved.table, :reserved, surely_barred))

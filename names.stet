@@ -23,6 +23,7 @@ import ./core/search { Search }
 import ./core/sets
 import ./core/spelling { Speller }
 import ./core/stems { StemTable }
+import ./core/surely_barred { SurelyBarred }
 import ./core/trimming { trim }
 import ./core/vetting { VettedWish, vet, vet_wish }
 import ./core/wishes { Wish }
@@ -86,7 +87,7 @@ pub fn Builder.add_reserved(edit self, name: Str) {
 
 pub fn Builder.finish(take self) -> Snapshot {
   Builder { rules, unavailable, reserved } = take self
-  surely_barred = Matcher.for_folded_names(rules.barred)
+  surely_barred = SurelyBarred(rules.barred)
   Snapshot.of(rules, unavailable.finish(surely_barred), reserved.finish(surely_barred))
 }
 

@@ -127,7 +127,7 @@ fn read_table(bytes: [u8], edit at: Int, saved_version: u8, rules: Rules) -> Ste
   var table = try stems.load(table_bytes, section_ends, sets.are_valid)
   if saved_version <= 1 { table = try upgrading.from_version_1(table) }
   if saved_version < version {
-    table = try upgrading.refold(table, Matcher.for_folded_names(rules.barred))
+    table = try upgrading.refold(table, SurelyBarred(rules.barred))
   }
 
   table

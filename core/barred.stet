@@ -556,12 +556,6 @@ pub fn Matcher.block_around(self, before: State, ending: Ending) -> Run? {
   none
 }
 
-// Returns a matcher for the barred numbers that letters can't spell, which are those with a digit
-// over 1. If a folded name has one of them, then it's barred however it was written.
-pub fn Matcher.for_folded_names(numbers: [Int]) -> Matcher {
-  Matcher(numbers.filter(number => "{number}".bytes.any(digit => digit > '1')))
-}
-
 pub inline fn Matcher.bars(self, ending: Ending) -> Bool {
   claim if ending.fits() { result == @meets(start, ending.text()) }
 

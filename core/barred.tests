@@ -31,12 +31,11 @@ test "a block has the endings that are barred by the same first digits" {
     == Run { first: 90, last: 99 }
 }
 
-test "a run is barred only if all of it is, however it's written" {
-  matcher = Matcher.for_folded_names([69, 70, 11])
+test "a run is barred only if all of it is" {
+  matcher = Matcher([69, 70])
   expect matcher.bars_all(3, Run { first: 690, last: 709 })
   expect not matcher.bars_all(3, Run { first: 689, last: 709 })
   expect not matcher.bars_all(3, Run { first: 690, last: 710 })
-  expect not matcher.bars_all(2, Run { first: 11, last: 11 })
 }
 
 test "the bits agree with scanning each name" (

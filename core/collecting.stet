@@ -2,7 +2,6 @@
 
 import sorted/numbers
 
-import ./barred { Matcher }
 import ./contents { has_sound_sets }
 import ./endings { DigitCount, Ending, power_of_ten }
 import ./folding { fold }
@@ -11,6 +10,7 @@ import ./plain_names
 import ./runs { Run }
 import ./sets
 import ./stems { Section, StemTable }
+import ./surely_barred { SurelyBarred }
 import ./tails { Tails }
 import ./words
 
@@ -75,13 +75,9 @@ fn add_any(edit to: Piles, name: Str) {
   to.add(stem, ending)
 }
 
-// `barred` has to come from `Matcher.for_folded_names`. A name with a barred ending is left out,
-// since it's refused whether or not it's taken.
-//
-// The table also has the endings in any gap between two names that's wholly barred. Nobody can take
-// those, so a stem that's otherwise full would be riddled with them, and a search would stop at
-// each.
-pub fn Collector.finish(take self, barred: Matcher) -> StemTable {
+// A name with a barred ending is left out, since it's refused whether or not it's taken. But the
+// table has the endings in any gap between two names that's wholly barred (`close_gap`).
+pub fn Collector.finish(take self, surely_barred: SurelyBarred) -> StemTable {
   claim has_sound_sets(result)
 
   var collector = self, all_piles = List<Piles>(), jobs = List<Job>()
@@ -89,7 +85,8 @@ pub fn Collector.finish(take self, barred: Matcher) -> StemTable {
   for lane in take collector.lanes { all_piles.push(lane.piles) }
   for pile in take piles.merge(all_piles) { jobs.push(Job { pile }) }
   jobs.parallel_each((_, edit job) => {
-    job.section = pack(job.pile.prefix, group_by_stem(job.pile.pages.take(), barred), barred)
+    job.section =
+      pack(job.pile.prefix, group_by_stem(job.pile.pages.take(), surely_barred), surely_barred)
   })
 
   var sections = List<Section>()
@@ -109,7 +106,7 @@ fn code_of(ending: Ending) -> Code { power_of_ten(ending.digits) + ending.number
 type Groups { tails: Tails = Tails(), endings: List<Endings> = [], lists: List<List<Int>> = [] }
 type Endings = one(Code) | listed(Size)
 
-simd fn pack(prefix: u16, take groups: Groups, barred: Matcher) -> Section {
+simd fn pack(prefix: u16, take groups: Groups, surely_barred: SurelyBarred) -> Section {
   Groups { tails, endings: all_endings, lists: all_lists } = take groups
   var lists = all_lists, writer = stems.Writer()
   var stem = List<u8>(), value = List<u8>(), codes = List<Int>(), scratch = List<Run>()
@@ -133,7 +130,7 @@ simd fn pack(prefix: u16, take groups: Groups, barred: Matcher) -> Section {
 
     if ranked % 2 == 1 { continue }
     if codes.size > 1 { numbers.sort_ints(edit codes) }
-    put_sets(edit value, codes, barred, edit scratch)
+    put_sets(edit value, codes, surely_barred, edit scratch)
     stem.extend(tails.get(group))
 
     // allow(slow-guard): it only compares the stem with the one before it.
@@ -154,14 +151,14 @@ const max_recent_bits = 13
 
 // Gathers the endings of each stem that comes again while it's still remembered. So a popular stem
 // has few groups, and any stem may have several.
-simd fn group_by_stem(take pages: List<Page>, barred: Matcher) -> Groups {
+simd fn group_by_stem(take pages: List<Page>, surely_barred: SurelyBarred) -> Groups {
   bits = u64(pages.sum(page => page.used) / 16).bit_width().clamp(1, max_recent_bits)
   var groups = Groups {}, recents = List.filled(1 << bits, Recent {})
   for page in take pages {
     var at = 0
     while at < page.used {
       (tail, ending) = page.read(edit at)
-      if barred.bars(ending) { continue }
+      if surely_barred.bars(ending) { continue }
       code = code_of(ending)
 
       // With its top bit set, a hash can't be taken for the words of a short tail.
@@ -193,8 +190,15 @@ simd fn group_by_stem(take pages: List<Page>, barred: Matcher) -> Groups {
   groups
 }
 
-// Appends a set for each length of ending that one stem's sorted codes have.
-inline fn put_sets(edit out: List<u8>, codes: [Int], barred: Matcher, edit scratch: List<Run>) {
+// Appends a set for each length of ending that one stem's sorted codes have. This is
+// `repacking.sets_of` for single endings that are in order and aren't barred, so it needn't sort or
+// trim them, or allocate for each stem.
+inline fn put_sets(
+  edit out: List<u8>,
+  codes: [Int],
+  surely_barred: SurelyBarred,
+  edit scratch: List<Run>,
+) {
   var at = 0
   while at < codes.size {
     digits = DigitCount(u64(codes[at]).ilog10())
@@ -203,12 +207,12 @@ inline fn put_sets(edit out: List<u8>, codes: [Int], barred: Matcher, edit scrat
     at += 1
     while at < codes.size and codes[at] < 2 * zero {
       number = codes[at] - zero
-      if not barred.bars_all(digits, Run { first: run.last + 1, last: number - 1 }) {
+      next = Run { first: number, last: number }
+      if not surely_barred.close_gap(digits, edit run, next) {
         scratch.push(run)
-        run.first = number
+        run = next
       }
 
-      run.last = number
       at += 1
     }
 

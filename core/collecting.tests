@@ -11,7 +11,7 @@ test "stems whose hashes collide stay apart" {
     collector.lanes[0].piles.add(stem, Ending { digits, number: 0 })
   }
 
-  table = collector.finish(Matcher([]))
+  table = collector.finish(SurelyBarred([]))
   for (stem, lengths) in [(first, [0, 3][..]), (second, [1][..]), (start, [2][..])] {
     value = try table.get(stem)
     for digits in 0..4 {

@@ -13,11 +13,11 @@
 import parallel
 import sha256 { Sha256 }
 
-import ./barred { Matcher, start }
 import ./endings { DigitCount, Ending, power_of_ten }
 import ./runs { Run }
 import ./sets
 import ./stems { StemTable }
+import ./surely_barred { SurelyBarred }
 
 pub const size = 32
 
@@ -42,8 +42,7 @@ pub table Role | tag: u8 {
 
 pub fn of_bytes(bytes: [u8]) -> Fingerprint { hash(seed_of(0, []), bytes) }
 
-// `barred` has to come from `Matcher.for_folded_names`, here and in `of_name`.
-pub fn of_table(table: StemTable, role: Role, barred: Matcher) -> Fingerprint {
+pub fn of_table(table: StemTable, role: Role, surely_barred: SurelyBarred) -> Fingerprint {
   var jobs = List<Job>()
   for section in 0..table.section_ends.size {
     step = 1 + table.size_of(section) * max_extra_jobs / max(table.bytes.size, large_table_size)
@@ -51,7 +50,7 @@ pub fn of_table(table: StemTable, role: Role, barred: Matcher) -> Fingerprint {
   }
 
   var total = Fingerprint {}
-  for part in parallel.map(jobs, job => of_job(table, job, role, barred)) { total.add(part) }
+  for part in parallel.map(jobs, job => of_job(table, job, role, surely_barred)) { total.add(part) }
   total
 }
 
@@ -63,13 +62,13 @@ data Job { section: Size, first: Int, step: Int }
 const max_extra_jobs = 3
 const large_table_size = 10_000
 
-fn of_job(table: StemTable, job: Job, role: Role, barred: Matcher) -> Fingerprint {
+fn of_job(table: StemTable, job: Job, role: Role, surely_barred: SurelyBarred) -> Fingerprint {
   var total = Fingerprint {}, seen = 0
   table.each_in(job.section, (_, stem, value, _) => {
     seed = seed_of(role.tag, stem.bytes)
     for set in sets.all_in(value) {
       for run in set.runs() {
-        if seen % job.step == job.first { total.add(of_run(seed, set.digits, run, barred)) }
+        if seen % job.step == job.first { total.add(of_run(seed, set.digits, run, surely_barred)) }
         seen += 1
       }
     }
@@ -78,22 +77,27 @@ fn of_job(table: StemTable, job: Job, role: Role, barred: Matcher) -> Fingerprin
   total
 }
 
-pub fn of_name(stem: [u8], ending: Ending, role: Role, barred: Matcher) -> Fingerprint {
+pub fn of_name(stem: [u8], ending: Ending, role: Role, surely_barred: SurelyBarred) -> Fingerprint {
   run = Run { first: ending.number, last: ending.number }
-  of_run(seed_of(role.tag, stem), ending.digits, run, barred)
+  of_run(seed_of(role.tag, stem), ending.digits, run, surely_barred)
 }
 
-fn of_run(seed: Sha256, digits: DigitCount, run: Run, barred: Matcher) -> Fingerprint {
-  var share = of_next_allowed(seed, digits, run.last + 1, barred)
-  share.subtract(of_next_allowed(seed, digits, run.first, barred))
+fn of_run(seed: Sha256, digits: DigitCount, run: Run, surely_barred: SurelyBarred) -> Fingerprint {
+  var share = of_next_allowed(seed, digits, run.last + 1, surely_barred)
+  share.subtract(of_next_allowed(seed, digits, run.first, surely_barred))
   share
 }
 
 // Hashes the first ending from this one on that isn't barred, or else the end of that length's.
-fn of_next_allowed(seed: Sha256, digits: DigitCount, from: Int, barred: Matcher) -> Fingerprint {
+fn of_next_allowed(
+  seed: Sha256,
+  digits: DigitCount,
+  from: Int,
+  surely_barred: SurelyBarred,
+) -> Fingerprint {
   var number = from
-  while number < power_of_ten(digits) and barred.bars(Ending { digits, number }) {
-    block = barred.block_around(start, Ending { digits, number })
+  while number < power_of_ten(digits) and surely_barred.bars(Ending { digits, number }) {
+    block = surely_barred.block_around(Ending { digits, number })
       else panic("the bits agree with the nodes")
     number = block.last + 1
   }

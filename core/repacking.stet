@@ -1,12 +1,12 @@
 // Packs a table's names again, into the very bytes that the builder would give them.
 
-import ./barred { Matcher, start }
 import ./contents { has_sound_sets }
 import ./endings { DigitCount, Ending }
 import ./piles
 import ./runs { Run }
 import ./sets
 import ./stems { Section, StemTable }
+import ./surely_barred { SurelyBarred }
 
 // Puts a name in a table, or takes it out.
 pub data Change { stem: [u8], ending: Ending, is_held: Bool }
@@ -14,28 +14,26 @@ pub data Change { stem: [u8], ending: Ending, is_held: Bool }
 // Returns the table with these changes, of which no two are to one name. Every stem is packed
 // again, since a version 2 file that version 3 saved again can have sets that the builder wouldn't
 // write.
-//
-// `barred` has to come from `Matcher.for_folded_names`, as the builder's does.
-pub fn with_changes(table: StemTable, changes: [Change], barred: Matcher) -> StemTable {
+pub fn with_changes(table: StemTable, changes: [Change], surely_barred: SurelyBarred) -> StemTable {
   in_order = changes.sorted_by(change => (change.stem, change.ending.digits, change.ending.number))
   by_stem = in_order.chunks_by(change => change.stem)
   var writer = TableWriter(), done = 0
   each_entry(table, (stem, value) => {
     while by_stem.get(done) is some(of_stem) and of_stem[0].stem.less(stem) {
-      add_changed(edit writer, of_stem[0].stem, [], of_stem, barred)
+      add_changed(edit writer, of_stem[0].stem, [], of_stem, surely_barred)
       done += 1
     }
 
     if by_stem.get(done) is some(of_stem) and of_stem[0].stem == stem {
-      add_changed(edit writer, stem, value, of_stem, barred)
+      add_changed(edit writer, stem, value, of_stem, surely_barred)
       done += 1
     } else {
-      add_changed(edit writer, stem, value, [], barred)
+      add_changed(edit writer, stem, value, [], surely_barred)
     }
   })
 
   for of_stem in by_stem[done..] {
-    add_changed(edit writer, of_stem[0].stem, [], of_stem, barred)
+    add_changed(edit writer, of_stem[0].stem, [], of_stem, surely_barred)
   }
 
   writer.finish()
@@ -48,7 +46,7 @@ fn add_changed(
   stem: [u8],
   value: [u8],
   changes: [Change],
-  barred: Matcher,
+  surely_barred: SurelyBarred,
 ) {
   var stretches = List<Stretch>(), done = 0
   for set in sets.all_in(value) {
@@ -78,7 +76,7 @@ fn add_changed(
     }
   }
 
-  packed = sets_of(stretches, barred)
+  packed = sets_of(stretches, surely_barred)
   if not packed.is_empty() { writer.add(stem, packed) }
 }
 
@@ -87,20 +85,20 @@ pub data Stretch { digits: DigitCount, run: Run }
 
 // Returns the sets that have these endings, which may overlap and be in any order. As in a new
 // table, a barred ending is there only if it's in a wholly barred gap between two names.
-pub fn sets_of(stretches: [Stretch], barred: Matcher) -> List<u8> {
+pub fn sets_of(stretches: [Stretch], surely_barred: SurelyBarred) -> List<u8> {
   in_order = stretches.sorted_by(stretch => (stretch.digits, stretch.run.first))
   var value = List<u8>()
   for of_length in in_order.chunks_by(stretch => stretch.digits) {
     digits = of_length[0].digits
     var runs = List<Run>()
     for stretch in of_length {
-      run = without_barred_ends(stretch, barred) else continue
+      run = without_barred_ends(stretch, surely_barred) else continue
       if edit runs.last() is some(previous)
-          and barred.bars_all(digits, Run { first: previous.last + 1, last: run.first - 1 }) {
-        previous.last = max(previous.last, run.last)
-      } else {
-        runs.push(run)
+          and surely_barred.close_gap(digits, edit previous, run) {
+        continue
       }
+
+      runs.push(run)
     }
 
     if not runs.is_empty() { sets.put(edit value, digits, runs) }
@@ -110,15 +108,15 @@ pub fn sets_of(stretches: [Stretch], barred: Matcher) -> List<u8> {
 }
 
 // Returns none if every ending is barred.
-fn without_barred_ends(stretch: Stretch, barred: Matcher) -> Run? {
+fn without_barred_ends(stretch: Stretch, surely_barred: SurelyBarred) -> Run? {
   digits = stretch.digits
   var first = stretch.run.first, last = stretch.run.last
-  while barred.block_around(start, Ending { digits, number: first }) is some(block) {
+  while surely_barred.block_around(Ending { digits, number: first }) is some(block) {
     if block.last >= last { return none }
     first = block.last + 1
   }
 
-  while barred.block_around(start, Ending { digits, number: last }) is some(block) {
+  while surely_barred.block_around(Ending { digits, number: last }) is some(block) {
     last = block.first - 1
   }
 

@@ -1,6 +1,5 @@
 // Brings a table from an older version of the saved format up to date.
 
-import ./barred { Matcher }
 import ./contents { has_sound_sets }
 import ./endings { Ending }
 import ./folding
@@ -8,6 +7,7 @@ import ./repacking { Stretch, TableWriter, each_entry, sets_of }
 import ./runs { Run }
 import ./sets { EndingSet }
 import ./stems { StemTable }
+import ./surely_barred { SurelyBarred }
 
 data Entry { stem: List<u8>, value: List<u8> }
 
@@ -30,9 +30,7 @@ pub fn from_version_1(old_table: StemTable) -> StemTable? {
 // The older versions kept some lookalikes apart, so a stem that isn't ASCII may now fold to
 // another, which gets its endings. A table with no such stem stays as it is. This relies on a name
 // folding just as what an older version made of it does.
-//
-// `barred` has to come from `Matcher.for_folded_names`, as the builder's does.
-pub fn refold(take old_table: StemTable, barred: Matcher) -> StemTable? {
+pub fn refold(take old_table: StemTable, surely_barred: SurelyBarred) -> StemTable? {
   proved require has_sound_sets(old_table)
   claim if result is some(table) { has_sound_sets(table) }
 
@@ -61,7 +59,7 @@ pub fn refold(take old_table: StemTable, barred: Matcher) -> StemTable? {
   })
 
   for stem, stretches in moved {
-    value = sets_of(stretches, barred)
+    value = sets_of(stretches, surely_barred)
     if not value.is_empty() { entries.push(Entry { stem, value }) }
   }
 
