@@ -18,7 +18,7 @@ pub fn with_changes(table: StemTable, changes: [Change], surely_barred: SurelyBa
   in_order = changes.sorted_by(change => (change.stem, change.ending.digits, change.ending.number))
   by_stem = in_order.chunks_by(change => change.stem)
   var writer = TableWriter(), done = 0
-  each_entry(table, (stem, value) => {
+  table.each_entry((stem, value) => {
     while by_stem.get(done) is some(of_stem) and of_stem[0].stem.less(stem) {
       add_changed(edit writer, of_stem[0].stem, [], of_stem, surely_barred)
       done += 1
@@ -121,12 +121,6 @@ fn without_barred_ends(stretch: Stretch, surely_barred: SurelyBarred) -> Run? {
   }
 
   Run { first, last }
-}
-
-pub inline fn each_entry(table: StemTable, visit: fn([u8], [u8])) {
-  for section in 0..table.section_ends.size {
-    table.each_in(section, (_, stem, value, _) => visit(stem.bytes, value))
-  }
 }
 
 // Starts a section for each new prefix, as the builder does for each pile.

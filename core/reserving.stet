@@ -46,11 +46,9 @@ pub fn ReservedNames.new(take table: StemTable) -> ReservedNames {
   claim result.table == table
 
   var count = 0
-  for section in 0..table.section_ends.size {
-    table.each_in(section, (_, _, value, _) => {
-      for set in sets.all_in(value) { count += min(set.size(), Size.largest() - count) }
-    })
-  }
+  table.each_entry((_, value) => {
+    for set in sets.all_in(value) { count += min(set.size(), Size.largest() - count) }
+  })
 
   // Long runs hold more names than it's worth marking, and then every name passes the filter.
   if count > 8 * table.bytes.size { return ReservedNames { table, filter: Filter.full() } }

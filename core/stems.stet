@@ -257,6 +257,13 @@ pub fn StemTable.size_of(self, section: Size) -> Int {
   @section_ends[section] - start_of(@section_ends, section)
 }
 
+// Calls visit with each stem and its value, in order.
+pub inline fn StemTable.each_entry(self, visit: fn([u8], [u8])) {
+  for section in 0..@section_ends.size {
+    @each_in(section, (_, stem, value, _) => visit(stem.bytes, value))
+  }
+}
+
 // Calls visit with each entry of a section: where it starts, its stem, its value and where it ends.
 pub inline fn StemTable.each_in(self, section: Size, visit: fn(Int, Stem, [u8], Int)) {
   var stem = WholeStem {}, at: Int = start_of(@section_ends, section)

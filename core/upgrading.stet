@@ -3,7 +3,7 @@
 import ./contents { has_sound_sets }
 import ./endings { Ending }
 import ./folding
-import ./repacking { Stretch, TableWriter, each_entry, sets_of }
+import ./repacking { Stretch, TableWriter, sets_of }
 import ./runs { Run }
 import ./sets { EndingSet }
 import ./stems { StemTable }
@@ -18,7 +18,7 @@ pub fn from_version_1(old_table: StemTable) -> StemTable? {
   claim if result is some(table) { has_sound_sets(table) }
 
   var entries = List<Entry>()
-  each_entry(old_table, (old_stem, value) => {
+  old_table.each_entry((old_stem, value) => {
     var stem = copy old_stem
     folding.fold_in_place(edit stem)
     entries.push(Entry { stem, value })
@@ -35,7 +35,7 @@ pub fn refold(take old_table: StemTable, surely_barred: SurelyBarred) -> StemTab
   claim if result is some(table) { has_sound_sets(table) }
 
   var moved = Map<List<u8>, List<Stretch>>()
-  each_entry(old_table, (old_stem, value) => {
+  old_table.each_entry((old_stem, value) => {
     folded = refolded(old_stem) else return
     for set in sets.all_in(value) {
       // The stem may now end in digits, as "x❼" does. Those go before each of its endings.
@@ -47,7 +47,7 @@ pub fn refold(take old_table: StemTable, surely_barred: SurelyBarred) -> StemTab
   if moved.is_empty() { return old_table }
 
   var entries = List<Entry>()
-  each_entry(old_table, (stem, value) => {
+  old_table.each_entry((stem, value) => {
     if refolded(stem) is not none { return }
     if edit moved.get(stem) is some(stretches) {
       for set in sets.all_in(value) {

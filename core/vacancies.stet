@@ -11,7 +11,6 @@
 import ./barred { Matcher, State }
 import ./endings { DigitCount, Ending, power_of_ten }
 import ./index { Index }
-import ./repacking { each_entry }
 import ./runs { Run }
 import ./sets { EndingSet }
 import ./wishes { Wish }
@@ -33,7 +32,7 @@ pub type Vacancies { stems: Map<List<u8>, Marks> = Map() }
 // that are full but for those.
 pub fn Vacancies.new(index: Index) -> Vacancies {
   var vacancies = Vacancies {}
-  each_entry(index.table, (stem, value) => {
+  index.table.each_entry((stem, value) => {
     for set in sets.all_in(value) {
       gaps = barred_gaps(set, index.barred)
       if gaps.is_empty() { continue }
