@@ -16,7 +16,7 @@ import ./core/endings { Ending, digits_of, is_ending_of }
 import ./core/folding { fold, fold_of, latin_of, visible_part }
 import ./core/goals { Goal }
 import ./core/index { Index }
-import ./core/keys { Stem }
+import ./core/signatures { Stem }
 import ./core/plain_names { PlainName }
 import ./core/reserving { ReservedNames }
 import ./core/search { Search }

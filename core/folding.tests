@@ -55,7 +55,7 @@ test "folding again changes nothing" (name: Text) {
   expect fold(try folded.utf8()) == folded
 }
 
-// Piles and keys pad a stem with them.
+// Piles and signatures pad a stem with them.
 test "a folded name has no zero byte" (name: Text) { expect not fold("{name}\u{0}").has(0) }
 
 test "the table agrees with latinizing, beside letters and marks" {

@@ -15,7 +15,7 @@ import ./contents { has_sound_sets, is_open }
 import ./crowds { Crowd }
 import ./endings { DigitCount, Ending, Number, digit_count, max_digits }
 import ./filters { Filter, Mark }
-import ./keys { Key, Stem, key_for }
+import ./signatures { Signature, Stem, signature_for }
 import ./places { Places, nowhere }
 import ./popular { PopularStem, PopularStems, max_short_digits }
 import ./sets { EndingSet }
@@ -34,9 +34,9 @@ pub type Index {
   claim agree_with(@popular, @places, @table, @barred)
   // The filter never hides a name whose stem has no slot.
   claim every at in 0..@table.bytes.size {
-    key = key_for(@table.stem_at(at))
-    if @table.has_entry(at) and @popular.slot_of(key) is none {
-      passes(@rare, key, @table.value_at(at))
+    signature = signature_for(@table.stem_at(at))
+    if @table.has_entry(at) and @popular.slot_of(signature) is none {
+      passes(@rare, signature, @table.value_at(at))
     }
   }
 
@@ -47,7 +47,7 @@ const bits_per_mark = 10
 type Findings { marks: List<Mark> = [], candidates: List<Candidate> = [] }
 
 // A stem with many endings, and where its sets are in the table.
-type Candidate { key: Key, endings: Int, fits: Bool, start: Int, end: Int }
+type Candidate { signature: Signature, endings: Int, fits: Bool, start: Int, end: Int }
 
 pub fn Index.new(take table: StemTable, take barred: Matcher) -> Index {
   proved require has_sound_sets(table)
@@ -74,20 +74,22 @@ pub fn Index.new(take table: StemTable, take barred: Matcher) -> Index {
   for at, candidate in candidates {
     invariant rare.keeps(unfilled)
     invariant every done in 0..at {
-      if popular.slot_of(candidates[done].key) is none { lets_through(rare, candidates[done].key) }
+      if popular.slot_of(candidates[done].signature) is none {
+        lets_through(rare, candidates[done].signature)
+      }
     }
 
-    if popular.slot_of(candidate.key) is none { rare.fill(candidate.key.hash) }
+    if popular.slot_of(candidate.signature) is none { rare.fill(candidate.signature.hash) }
   }
 
   prove every at in 0..table.bytes.size {
-    key = key_for(table.stem_at(at))
-    if table.has_entry(at) and popular.slot_of(key) is none {
-      passes(rare, key, table.value_at(at))
+    signature = signature_for(table.stem_at(at))
+    if table.has_entry(at) and popular.slot_of(signature) is none {
+      passes(rare, signature, table.value_at(at))
     }
   } by {
     section = table.section_over(at)
-    prove is_covered(findings[section], key_for(table.stem_at(at)), table.value_at(at))
+    prove is_covered(findings[section], signature_for(table.stem_at(at)), table.value_at(at))
   }
 
   Index { table, barred, popular, places, rare }
@@ -119,7 +121,7 @@ fn hash_stems(
   var slots = List<Size?>.filled(candidates.size, none)
   order.sort_by_int(at => -candidates[at].endings)
   for at in order {
-    if candidates[at].fits { slots[at] = popular.claim_slot(candidates[at].key) }
+    if candidates[at].fits { slots[at] = popular.claim_slot(candidates[at].signature) }
   }
 
   for at, candidate in candidates {
@@ -153,11 +155,12 @@ inline fn gather(
   claim places.extends(old places)
     and describes(result, places, bytes, bytes[candidate.start..candidate.end], barred)
   claim every stem: List<u8> {
-    result.is_for(stem) == keys.spells(candidate.key.low, candidate.key.high, stem)
+    result.is_for(stem)
+      == signatures.spells(candidate.signature.low, candidate.signature.high, stem)
   }
 
   value = bytes[candidate.start..candidate.end]
-  var stem = PopularStem(candidate.key)
+  var stem = PopularStem(candidate.signature)
   for set in sets.all_in(value) {
     invariant has_shorts_below(stem, value, _rest.min_digits)
     invariant has_places_below(stem, places, bytes, value, barred, _rest.min_digits)
@@ -220,10 +223,17 @@ simd fn survey(table: StemTable, section: Size) -> Findings {
     invariant if has_sound_sets(table) { covers(found, table, table.section_start(section), at) }
 
     spec before = found
-    endings = mark_sets(edit found.marks, stem.key, value)
+    endings = mark_sets(edit found.marks, stem.signature, value)
     if endings >= min_popular_endings {
-      fits = stem.fits_in_key() and places.can_reach(end)
-      candidate = Candidate { key: stem.key, endings, fits, start: end - value.size, end }
+      fits = stem.fits_in_signature() and places.can_reach(end)
+      candidate = Candidate {
+        signature: stem.signature,
+        endings,
+        fits,
+        start: end - value.size,
+        end,
+      }
+
       prove if has_sound_sets(table)
           and table.has_entry(at)
           and stem.bytes == table.stem_at(at)
@@ -242,48 +252,48 @@ simd fn survey(table: StemTable, section: Size) -> Findings {
 }
 
 // Returns how many endings a stem has, and adds their marks if those are few.
-inline fn mark_sets(edit marks: List<Mark>, key: Key, value: [u8]) -> Int {
+inline fn mark_sets(edit marks: List<Mark>, signature: Signature, value: [u8]) -> Int {
   claim (old marks).is_prefix_of(marks)
   claim if sets.are_sound(value) and result < min_popular_endings {
-    lists_sets(marks, key, value, max_digits + 1)
+    lists_sets(marks, signature, value, max_digits + 1)
   }
 
   size_before = marks.size
   var endings = 0
   for set in sets.all_in(value) {
     invariant if sets.are_sound(value) and endings < min_popular_endings {
-      lists_sets(marks, key, value, _rest.min_digits)
+      lists_sets(marks, signature, value, _rest.min_digits)
     }
 
     endings += set.size()
-    if endings < min_popular_endings { mark_set(edit marks, key, set) }
+    if endings < min_popular_endings { mark_set(edit marks, signature, set) }
   }
 
   if endings >= min_popular_endings { marks.truncate(size_before) }
   endings
 }
 
-inline fn mark_set(edit marks: List<Mark>, key: Key, set: EndingSet) {
+inline fn mark_set(edit marks: List<Mark>, signature: Signature, set: EndingSet) {
   claim (old marks).is_prefix_of(marks) and every mark in old marks { marks.has(mark) }
-  claim if set.is_sound() { lists_set(marks, key, set, pow10(set.digits)) }
+  claim if set.is_sound() { lists_set(marks, signature, set, pow10(set.digits)) }
 
   for run in set.runs() {
-    invariant if set.is_sound() { lists_set(marks, key, set, _rest.done) }
+    invariant if set.is_sound() { lists_set(marks, signature, set, _rest.done) }
 
     for thousand in run.first / 1000..run.last / 1000 + 1 {
       invariant if set.is_sound() {
-        lists_set(marks, key, set, min(max(1000 * thousand, run.first), run.last + 1))
+        lists_set(marks, signature, set, min(max(1000 * thousand, run.first), run.last + 1))
       }
 
-      marks.push(mark_of(key, set.digits, thousand))
+      marks.push(mark_of(signature, set.digits, thousand))
     }
   }
 }
 
-inline fn mark_of(key: Key, digits: DigitCount, thousand: Int) -> Mark {
-  claim filters.place_of(result) == filters.place_of(key.hash)
+inline fn mark_of(signature: Signature, digits: DigitCount, thousand: Int) -> Mark {
+  claim filters.place_of(result) == filters.place_of(signature.hash)
 
-  filters.mark_of(key.hash, u64.wrap(thousand *% 32 +% digits))
+  filters.mark_of(signature.hash, u64.wrap(thousand *% 32 +% digits))
 }
 
 // Answers questions about one stem's endings.
@@ -294,7 +304,7 @@ pub type Finder {
   // The stem's sets, once the table has had to be searched.
   value: [u8]? = none,
 }
-  claim @slot == @index.popular.slot_of(@stem.key) and every byte in @stem.bytes { byte != 0 }
+  claim @slot == @index.popular.slot_of(@stem.signature) and every byte in @stem.bytes { byte != 0 }
   claim if @value is some(value) { value == @index.table.value_of(@stem.bytes) }
 
 // The stem's sets, as the table has them.
@@ -304,8 +314,8 @@ pub inline fn Index.finder(self, stem: Stem) -> Finder {
   proved require every byte in stem.bytes { byte != 0 }
   claim result.index == self and result.stem == stem
 
-  @rare.prefetch(stem.key.hash)
-  Finder { index: self, stem, slot: @popular.slot_of(stem.key) }
+  @rare.prefetch(stem.signature.hash)
+  Finder { index: self, stem, slot: @popular.slot_of(stem.signature) }
 }
 
 // It's quicker if the ending is known to have no barred number's digits.
@@ -394,7 +404,7 @@ pub inline fn Finder.set_near(edit self, ending: Ending) -> EndingSet {
     return @index.places.set_near(@index.table.bytes, place, ending)
   }
 
-  if not @index.rare.may_have(mark_of(@stem.key, ending.digits, ending.number / 1000)) {
+  if not @index.rare.may_have(mark_of(@stem.signature, ending.digits, ending.number / 1000)) {
     return sets.empty(ending.digits)
   }
 

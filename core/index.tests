@@ -74,14 +74,14 @@ test "stems that crowd one bucket are still found" {
   buckets = 30 / 5 + 1
   crowding = List
     .filled_by(400, i => "s{i}_")
-    .filter(stem => { Stem(stem).key.hash.mul_high(u64(buckets)) == 0 })[..30]
+    .filter(stem => { Stem(stem).signature.hash.mul_high(u64(buckets)) == 0 })[..30]
     .list()
 
   index = index_of(crowding.flat_map(stem => List.filled_by(20, number => {
     (copy stem.bytes, Ending { digits: 4, number })
   })))
 
-  expect crowding.count(stem => index.popular.slot_of(Stem(stem).key) is none) >= 22
+  expect crowding.count(stem => index.popular.slot_of(Stem(stem).signature) is none) >= 22
   for stem in crowding {
     expect index.has(Stem(stem), Ending { digits: 4, number: 19 })
     expect not index.has(Stem(stem), Ending { digits: 4, number: 20 })

@@ -2,7 +2,7 @@
 // endings and the places of most of its other sets.
 
 import ./endings { DigitCount, Ending, max_digits, power_of_ten }
-import ./keys { Key }
+import ./signatures { Signature }
 import ./places { Place, nowhere }
 import ./sets { EndingSet }
 import ./words { is_set }
@@ -32,7 +32,7 @@ pub spec fn PopularStems.stem_in(self, slot: Int) -> PopularStem {
 
 // Whether a search for this stem could take this slot for its own.
 pub spec fn PopularStem.is_for(self, stem: [u8]) -> Bool {
-  keys.spells(@line.low, @line.high, stem)
+  signatures.spells(@line.low, @line.high, stem)
 }
 
 pub spec fn PopularStem.has_short(self, digits: Int, number: Int) -> Bool {
@@ -50,10 +50,12 @@ pub spec fn PopularStem.full_below(self) -> Int { @line.short_endings.load_le16(
 
 // Whether the two differ only in their short endings' bits, and in `full_below`.
 pub spec fn PopularStem.has_places_of(self, other: PopularStem) -> Bool {
-  @line.places == other.line.places and @long_places == other.long_places and @has_key_of(other)
+  @line.places == other.line.places
+    and @long_places == other.long_places
+    and @has_signature_of(other)
 }
 
-pub spec fn PopularStem.has_key_of(self, other: PopularStem) -> Bool {
+pub spec fn PopularStem.has_signature_of(self, other: PopularStem) -> Bool {
   @line.low == other.line.low and @line.high == other.line.high
 }
 
@@ -100,14 +102,14 @@ pub fn PopularStems.new(count: Size) -> PopularStems {
 }
 
 // Returns the stem's slot, or none if its bucket is full or already has the same tag.
-pub fn PopularStems.claim_slot(edit self, key: Key) -> Size? {
+pub fn PopularStems.claim_slot(edit self, signature: Signature) -> Size? {
   claim @slot_count() == (old self).slot_count()
     and every slot in 0..@slot_count() { @stem_in(slot) == (old self).stem_in(slot) }
 
-  bucket = @bucket_for(key.hash)
+  bucket = @bucket_for(signature.hash)
   used = @tags[bucket].bit_width().ceil_div(8)
-  if used == 8 or matches_in(@tags[bucket], key.hash) != 0 { return none }
-  @tags[bucket] |= tag_of(key.hash) << (8 * used)
+  if used == 8 or matches_in(@tags[bucket], signature.hash) != 0 { return none }
+  @tags[bucket] |= tag_of(signature.hash) << (8 * used)
   8 * bucket + used
 }
 
@@ -127,14 +129,17 @@ pub inline fn PopularStems.put(edit self, slot: Size, stem: PopularStem) {
   }
 }
 
-pub inline fn PopularStem.new(key: Key) -> PopularStem {
-  claim every stem: List<u8> { result.is_for(stem) == keys.spells(key.low, key.high, stem) }
+pub inline fn PopularStem.new(signature: Signature) -> PopularStem {
+  claim every stem: List<u8> {
+    result.is_for(stem) == signatures.spells(signature.low, signature.high, stem)
+  }
+
   claim every digits in 0..max_digits + 1 {
     result.place_for(digits) == nowhere
       and every number in 0..100 { not result.has_short(digits, number) }
   }
 
-  PopularStem { line: Line { low: key.low, high: key.high } }
+  PopularStem { line: Line { low: signature.low, high: signature.high } }
 }
 
 pub fn PopularStem.add_short_set(edit self, set: EndingSet) {
@@ -179,7 +184,7 @@ inline fn add_bits(edit bytes: [u8; 16], position: Int, bits: u64, count: Int) {
 }
 
 pub inline fn PopularStem.add_place(edit self, digits: DigitCount, place: Place) {
-  claim @has_key_of(old self) and @has_shorts_of(old self)
+  claim @has_signature_of(old self) and @has_shorts_of(old self)
   claim every other in 0..max_digits + 1 {
     @place_for(other) == if other == digits { place } else { (old self).place_for(other) }
   }
@@ -198,19 +203,23 @@ pub inline fn PopularStem.set_full_below(edit self, number: u16) {
   @line.short_endings.store_le16(full_below_at, number)
 }
 
-pub inline fn PopularStems.slot_of(self, key: Key) -> Size? {
+pub inline fn PopularStems.slot_of(self, signature: Signature) -> Size? {
   claim never panics
   claim if result is some(slot) {
     slot < @slot_count() and every stem: List<u8> {
-      @stem_in(slot).is_for(stem) == keys.spells(key.low, key.high, stem)
+      @stem_in(slot).is_for(stem) == signatures.spells(signature.low, signature.high, stem)
     }
   }
 
-  bucket = @bucket_for(key.hash)
-  matches = matches_in(@tags[bucket], key.hash)
+  bucket = @bucket_for(signature.hash)
+  matches = matches_in(@tags[bucket], signature.hash)
   if matches == 0 { return none }
   slot = 8 * bucket + matches.trailing_zeros() / 8
-  if @lines[slot].low == key.low and @lines[slot].high == key.high { slot } else { none }
+  if @lines[slot].low == signature.low and @lines[slot].high == signature.high {
+    slot
+  } else {
+    none
+  }
 }
 
 // Returns the bits from a short ending on. Those past the last of its length mean nothing.

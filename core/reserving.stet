@@ -3,7 +3,7 @@
 import ./contents { has_name, has_sound_sets }
 import ./endings { DigitCount, Ending, Number, max_digits, power_of_ten }
 import ./filters { Filter, Mark }
-import ./keys { Stem, key_for }
+import ./signatures { Stem, signature_for }
 import ./sets { EndingSet }
 import ./stems { StemTable }
 
@@ -14,7 +14,7 @@ pub type ReservedNames { pub readonly table: StemTable, filter: Filter }
 spec fn marks_entries(filter: Filter, table: StemTable, end: Int) -> Bool {
   every at in 0..end {
     if table.has_entry(at) {
-      marks_sets(filter, key_for(table.stem_at(at)).hash, table.value_at(at), max_digits + 1)
+      marks_sets(filter, signature_for(table.stem_at(at)).hash, table.value_at(at), max_digits + 1)
     }
   }
 }
@@ -60,7 +60,7 @@ pub fn ReservedNames.new(take table: StemTable) -> ReservedNames {
     table.each_in(section, (at, stem, value, _) => {
       invariant marks_entries(filter, table, at)
 
-      mark_sets(edit filter, stem.key.hash, value)
+      mark_sets(edit filter, stem.signature.hash, value)
     })
   }
 
@@ -104,7 +104,7 @@ pub inline fn ReservedNames.has(self, stem: Stem, ending: Ending) -> Bool {
     result == has_name(@table, stem.bytes, ending.digits, ending.number)
   }
 
-  @filter.may_have(mark_of(stem.key.hash, ending.digits, ending.number))
+  @filter.may_have(mark_of(stem.signature.hash, ending.digits, ending.number))
     and @search(stem.bytes, ending)
 }
 

@@ -17,7 +17,7 @@ part proofs/stem_search, proofs/stems
 import leb128
 import parallel
 
-import ./keys { Stem }
+import ./signatures { Stem }
 
 const block_size = 16
 const long_size = 15
@@ -235,18 +235,18 @@ fn WholeStem.bytes(self) -> [u8] { @padded[..@size] }
 inline fn WholeStem.move_to(edit self, entry: Entry, bytes: [u8]) {
   proved require entry.shared <= @size and appears_at(bytes, entry.rest, entry.rest_start)
   claim @padded[..@size] == (old @padded)[..entry.shared] + entry.rest
-  claim @padded.size >= @size + keys.row_size
-    and every at in @size..@size + keys.row_size { @padded[at] == 0 }
+  claim @padded.size >= @size + signatures.row_size
+    and every at in @size..@size + signatures.row_size { @padded[at] == 0 }
 
   @size = entry.shared + entry.rest.size
-  if @padded.size < @size + keys.row_size { @padded.grow_to(@size + keys.row_size, 0) }
+  if @padded.size < @size + signatures.row_size { @padded.grow_to(@size + signatures.row_size, 0) }
   if entry.rest.size <= 32 and bytes.slice(entry.rest_start, entry.rest_start + 32) is some(row) {
     @padded[entry.shared..entry.shared + 32].copy_from(row)
   } else {
     @padded[entry.shared..@size].copy_from(entry.rest)
   }
 
-  @padded[@size..@size + keys.row_size].fill(0)
+  @padded[@size..@size + signatures.row_size].fill(0)
 }
 
 fn start_of(section_ends: [Size], section: Size) -> Size {
@@ -411,7 +411,7 @@ inline fn StemTable.search_group(
 
   proved require blocks_each >= 1
     and is_level_of(keys, @blocks.keys, blocks_each)
-    and is_key_of(key, stem)
+    and is_sort_key_of(key, stem)
   proved require 0 <= group
     and group * span < @blocks.keys.size
     and is_between(self, group * span, (group + 1) * span, stem)
@@ -466,7 +466,7 @@ fn first_stem(bytes: [u8], start: Int) -> [u8] {
 }
 
 fn sort_key(stem: [u8]) -> SortKey {
-  claim is_key_of(result, stem)
+  claim is_sort_key_of(result, stem)
 
   SortKey {
     high: stem.load_le64_padded().swap_bytes(),

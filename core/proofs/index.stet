@@ -77,53 +77,55 @@ proof fn slots_keep_their_places(
 }
 
 // Whether the filter has the mark of every ending in a stem's sets.
-spec fn passes(filter: Filter, key: Key, value: [u8]) -> Bool {
+spec fn passes(filter: Filter, signature: Signature, value: [u8]) -> Bool {
   every digits: DigitCount {
     every number: Number {
       if number < pow10(digits) and sets.have(value, digits, number) {
-        filter.has(mark_of(key, digits, number / 1000))
+        filter.has(mark_of(signature, digits, number / 1000))
       }
     }
   }
 }
 
-spec fn lets_through(filter: Filter, key: Key) -> Bool {
+spec fn lets_through(filter: Filter, signature: Signature) -> Bool {
   every mark: Mark {
-    if filters.place_of(mark) == filters.place_of(key.hash) { filter.has(mark) }
+    if filters.place_of(mark) == filters.place_of(signature.hash) { filter.has(mark) }
   }
 }
 
-spec fn lists_sets(marks: [Mark], key: Key, value: [u8], end: Int) -> Bool {
+spec fn lists_sets(marks: [Mark], signature: Signature, value: [u8], end: Int) -> Bool {
   every digits: DigitCount {
     every number: Number {
       if digits < end and number < pow10(digits) and sets.have(value, digits, number) {
-        marks.has(mark_of(key, digits, number / 1000))
+        marks.has(mark_of(signature, digits, number / 1000))
       }
     }
   }
 }
 
-spec fn lists_set(marks: [Mark], key: Key, set: EndingSet, end: Int) -> Bool {
+spec fn lists_set(marks: [Mark], signature: Signature, set: EndingSet, end: Int) -> Bool {
   every number: Number {
-    if number < end and set.contains(number) { marks.has(mark_of(key, set.digits, number / 1000)) }
+    if number < end and set.contains(number) {
+      marks.has(mark_of(signature, set.digits, number / 1000))
+    }
   }
 }
 
-// If a candidate fits in a slot, any stem that its key could be taken for has its sets.
+// If a candidate fits in a slot, any stem that its signature could be taken for has its sets.
 spec fn is_candidate_in(candidate: Candidate, table: StemTable) -> Bool {
   not candidate.fits
     or (0 <= candidate.start <= candidate.end <= table.bytes.size
       and sets.are_sound(table.bytes[candidate.start..candidate.end])
       and every stem: List<u8> {
-        if keys.spells(candidate.key.low, candidate.key.high, stem) {
+        if signatures.spells(candidate.signature.low, candidate.signature.high, stem) {
           table.value_of(stem) == table.bytes[candidate.start..candidate.end]
         }
       })
 }
 
-spec fn is_covered(found: Findings, key: Key, value: [u8]) -> Bool {
-  lists_sets(found.marks, key, value, max_digits + 1)
-    or any candidate in found.candidates { candidate.key == key }
+spec fn is_covered(found: Findings, signature: Signature, value: [u8]) -> Bool {
+  lists_sets(found.marks, signature, value, max_digits + 1)
+    or any candidate in found.candidates { candidate.signature == signature }
 }
 
 // Whether each entry in a range is a candidate, or else has all its marks.
@@ -131,7 +133,7 @@ spec fn covers(found: Findings, table: StemTable, start: Int, end: Int) -> Bool 
   (every candidate in found.candidates { is_candidate_in(candidate, table) })
     and every at in start..end {
       if table.has_entry(at) {
-        is_covered(found, key_for(table.stem_at(at)), table.value_at(at))
+        is_covered(found, signature_for(table.stem_at(at)), table.value_at(at))
       }
     }
 }
@@ -156,8 +158,8 @@ proof fn finder_is_right(finder: Finder) {
         index.barred,
       )
   } else {
-    passes(index.rare, finder.stem.key, finder.sets())
+    passes(index.rare, finder.stem.signature, finder.sets())
   }
 
-  finder.stem.key_spells_it()
+  finder.stem.signature_spells_it()
 }

@@ -102,8 +102,8 @@ proof fn span_is_power(level: Int) {
 
 // Where two keys differ, they're in the same order as their stems.
 proof fn keys_order_stems(key: SortKey, stem: [u8], other: SortKey, other_stem: [u8]) {
-  require is_key_of(key, stem),
-    is_key_of(other, other_stem),
+  require is_sort_key_of(key, stem),
+    is_sort_key_of(other, other_stem),
     stem.size <= 1 << 48,
     other_stem.size <= 1 << 48
   claim if key.is_below(other) { stem.less(other_stem) }

@@ -67,7 +67,7 @@ spec fn are_in_order(bytes: [u8], blocks: Blocks, start: Int, end: Int) -> Bool 
     and (every b in 0..blocks.starts.size {
       start <= blocks.starts[b] < end
         and is_entry(bytes, blocks.starts[b])
-        and is_key_of(blocks.keys[b], whole_stem(bytes, blocks.starts[b]))
+        and is_sort_key_of(blocks.keys[b], whole_stem(bytes, blocks.starts[b]))
         and every earlier in 0..b { blocks.starts[earlier] < blocks.starts[b] }
     })
     and every at in start..end {
@@ -75,7 +75,7 @@ spec fn are_in_order(bytes: [u8], blocks: Blocks, start: Int, end: Int) -> Bool 
     }
 }
 
-spec fn is_key_of(key: SortKey, stem: [u8]) -> Bool {
+spec fn is_sort_key_of(key: SortKey, stem: [u8]) -> Bool {
   every k in 0..8 {
     byte_from_top(key.high, k) == (stem.get(k) else 0)
       and byte_from_top(key.low, k) == (stem.get(8 + k) else 0)

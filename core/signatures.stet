@@ -3,24 +3,26 @@
 import ./words
 
 // A stem's first 16 bytes, with zeros for any that it lacks, and a hash of all of it.
-pub data Key { low: u64, high: u64, hash: u64 }
+pub data Signature { low: u64, high: u64, hash: u64 }
 
-pub type Stem { pub readonly bytes: [u8], pub readonly key: Key }
-  claim @key == key_for(@bytes)
+pub type Stem { pub readonly bytes: [u8], pub readonly signature: Signature }
+  claim @signature == signature_for(@bytes)
 
-// The same as `key_of`, for a proof's bytes, which may be more than a list can hold.
-pub spec fn key_for(bytes: [u8]) -> Key { key_of(bytes[..min(bytes.size, 1 << 48)]) }
+// The same as `signature_of`, for a proof's bytes, which may be more than a list can hold.
+pub spec fn signature_for(bytes: [u8]) -> Signature {
+  signature_of(bytes[..min(bytes.size, 1 << 48)])
+}
 
 pub const row_size = 32
 
-pub inline fn Stem.new(bytes: [u8]) -> Stem { Stem { bytes, key: key_of(bytes) } }
+pub inline fn Stem.new(bytes: [u8]) -> Stem { Stem { bytes, signature: signature_of(bytes) } }
 
-pub inline fn key_of(bytes: [u8]) -> Key {
+pub inline fn signature_of(bytes: [u8]) -> Signature {
   claim never panics
   claim terminates
   claim result.low == padded_word(bytes, 0) and result.high == padded_word(bytes, 8)
 
-  key_from(bytes, at => padded_word(bytes, at))
+  signature_from(bytes, at => padded_word(bytes, at))
 }
 
 pub inline fn padded_word(bytes: [u8], at: Size) -> u64 {
@@ -41,7 +43,7 @@ pub inline fn Stem.of_row(row: [u8], size: Size) -> Stem {
     row_is_padded(row, size, 24)
   }
 
-  Stem { bytes: row[..size], key: key_from(row[..size], at => row.load_le64(at)) }
+  Stem { bytes: row[..size], signature: signature_from(row[..size], at => row.load_le64(at)) }
 }
 
 proof fn row_is_padded(row: [u8], size: Size, at: Size) {
@@ -64,25 +66,25 @@ pub spec fn spells(low: u64, high: u64, stem: [u8]) -> Bool {
   }
 }
 
-pub proof fn Stem.key_spells_it(self) {
+pub proof fn Stem.signature_spells_it(self) {
   require every byte in @bytes { byte != 0 }
-  claim spells(@key.low, @key.high, @bytes)
+  claim spells(@signature.low, @signature.high, @bytes)
 }
 
 // Two words tell a stem from every other only if they end in a zero, and it has none itself.
-pub fn Stem.fits_in_key(self) -> Bool {
+pub fn Stem.fits_in_signature(self) -> Bool {
   claim if result {
     every other: List<u8> {
-      if spells(@key.low, @key.high, other) { other == @bytes }
+      if spells(@signature.low, @signature.high, other) { other == @bytes }
     }
   }
 
-  proof if not @bytes.has(0) { @key_spells_it() }
+  proof if not @bytes.has(0) { @signature_spells_it() }
 
   @bytes.size < 16 and not @bytes.has(0)
 }
 
-inline fn key_from(bytes: [u8], word_at: fn(Size) -> u64) -> Key {
+inline fn signature_from(bytes: [u8], word_at: fn(Size) -> u64) -> Signature {
   (low, high) = (word_at(0), word_at(8))
   var hash = words.mix(
     low +% word_at(24) *% 0xc2b2_ae3d_27d4_eb4f,
@@ -90,5 +92,5 @@ inline fn key_from(bytes: [u8], word_at: fn(Size) -> u64) -> Key {
   )
 
   if bytes.size > row_size { hash = words.mix_bytes(hash, bytes[row_size..]) }
-  Key { low, high, hash }
+  Signature { low, high, hash }
 }
