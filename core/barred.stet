@@ -109,7 +109,7 @@ pub fn Matcher.new(numbers: [Int]) -> Matcher {
 // state's label is the digits that lead to it.
 fn trie_of(texts: [Text], edit labels: ProofOnly<List<List<u8>>>) -> List<Node> {
   proved require every text in texts { text.size > 0 }
-  claim is_trie(result, labels) and marks_texts(result, labels, texts)
+  claim is_trie(result, labels) and matches_only_texts(result, labels, texts)
   claim every text in texts {
     any state in 0..labels.size { labels[state] == text and result[state].match_size > 0 }
   }
@@ -120,12 +120,12 @@ fn trie_of(texts: [Text], edit labels: ProofOnly<List<List<u8>>>) -> List<Node> 
   prove every text in texts { text.size <= longest }
   for depth in 0..longest {
     invariant is_trie(nodes, labels)
-      and marks_texts(nodes, labels, texts)
+      and matches_only_texts(nodes, labels, texts)
       and states.size == texts.size
 
     for at, text in texts {
       invariant is_trie(nodes, labels)
-        and marks_texts(nodes, labels, texts)
+        and matches_only_texts(nodes, labels, texts)
         and states.size == texts.size
       invariant every label in labels { label.size <= depth + 1 }
       invariant every i in 0..texts.size {
@@ -181,7 +181,7 @@ fn add_fallbacks(
 
   proved require is_trie(nodes, labels)
     and are_labels(labels, numbers)
-    and marks_numbers(nodes, labels, numbers)
+    and matches_just_numbers(nodes, labels, numbers)
   claim nodes.size == labels.size
     and every state in 0..nodes.size { is_finished(nodes[state], labels, numbers, state) }
 

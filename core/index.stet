@@ -14,7 +14,7 @@ import ./barred { Matcher }
 import ./contents { has_sound_sets, is_open }
 import ./crowds { Crowd }
 import ./endings { DigitCount, Ending, Number, digit_count, max_digits }
-import ./filters { Filter, Mark }
+import ./filters { Filter, Token }
 import ./signatures { Signature, Stem, signature_for }
 import ./places { Places, nowhere }
 import ./popular { PopularStem, PopularStems, max_short_digits }
@@ -41,10 +41,10 @@ pub type Index {
   }
 
 const min_popular_endings = 8
-const bits_per_mark = 10
+const bits_per_token = 10
 
 // What one section adds to the index.
-type Findings { marks: List<Mark> = [], candidates: List<Candidate> = [] }
+type Findings { tokens: List<Token> = [], candidates: List<Candidate> = [] }
 
 // A stem with many endings, and where its sets are in the table.
 type Candidate { signature: Signature, endings: Int, fits: Bool, start: Int, end: Int }
@@ -64,13 +64,13 @@ pub fn Index.new(take table: StemTable, take barred: Matcher) -> Index {
   }
 
   var places = Places()
-  (popular, marked) = parallel.both_complete(
+  (popular, of_tokens) = parallel.both_complete(
     () => hash_stems(table, candidates, edit places, barred),
     () => filter_of(findings, candidates.size),
   )
 
-  spec unfilled = marked
-  var rare = marked
+  spec unfilled = of_tokens
+  var rare = of_tokens
   for at, candidate in candidates {
     invariant rare.keeps(unfilled)
     invariant every done in 0..at {
@@ -97,11 +97,11 @@ pub fn Index.new(take table: StemTable, take barred: Matcher) -> Index {
 
 fn filter_of(findings: [Findings], candidate_count: Size) -> Filter {
   claim every found in findings {
-    every mark in found.marks { result.has(mark) }
+    every token in found.tokens { result.has(token) }
   }
 
-  var filter = Filter(bits_per_mark * (findings.sum(found => found.marks.size) + candidate_count))
-  for found in findings { filter.add_all(found.marks) }
+  var filter = Filter(bits_per_token * (findings.sum(found => found.tokens.size) + candidate_count))
+  for found in findings { filter.add_all(found.tokens) }
 
   filter
 }
@@ -223,7 +223,7 @@ simd fn survey(table: StemTable, section: Size) -> Findings {
     invariant if has_sound_sets(table) { covers(found, table, table.section_start(section), at) }
 
     spec before = found
-    endings = mark_sets(edit found.marks, stem.signature, value)
+    endings = list_sets(edit found.tokens, stem.signature, value)
     if endings >= min_popular_endings {
       fits = stem.fits_in_signature() and places.can_reach(end)
       candidate = Candidate {
@@ -251,49 +251,49 @@ simd fn survey(table: StemTable, section: Size) -> Findings {
   found
 }
 
-// Returns how many endings a stem has, and adds their marks if those are few.
-inline fn mark_sets(edit marks: List<Mark>, signature: Signature, value: [u8]) -> Int {
-  claim (old marks).is_prefix_of(marks)
+// Returns how many endings a stem has, and adds their tokens if those are few.
+inline fn list_sets(edit tokens: List<Token>, signature: Signature, value: [u8]) -> Int {
+  claim (old tokens).is_prefix_of(tokens)
   claim if sets.are_sound(value) and result < min_popular_endings {
-    lists_sets(marks, signature, value, max_digits + 1)
+    lists_sets(tokens, signature, value, max_digits + 1)
   }
 
-  size_before = marks.size
+  size_before = tokens.size
   var endings = 0
   for set in sets.all_in(value) {
     invariant if sets.are_sound(value) and endings < min_popular_endings {
-      lists_sets(marks, signature, value, _rest.min_digits)
+      lists_sets(tokens, signature, value, _rest.min_digits)
     }
 
     endings += set.size()
-    if endings < min_popular_endings { mark_set(edit marks, signature, set) }
+    if endings < min_popular_endings { list_set(edit tokens, signature, set) }
   }
 
-  if endings >= min_popular_endings { marks.truncate(size_before) }
+  if endings >= min_popular_endings { tokens.truncate(size_before) }
   endings
 }
 
-inline fn mark_set(edit marks: List<Mark>, signature: Signature, set: EndingSet) {
-  claim (old marks).is_prefix_of(marks) and every mark in old marks { marks.has(mark) }
-  claim if set.is_sound() { lists_set(marks, signature, set, pow10(set.digits)) }
+inline fn list_set(edit tokens: List<Token>, signature: Signature, set: EndingSet) {
+  claim (old tokens).is_prefix_of(tokens) and every token in old tokens { tokens.has(token) }
+  claim if set.is_sound() { lists_set(tokens, signature, set, pow10(set.digits)) }
 
   for run in set.runs() {
-    invariant if set.is_sound() { lists_set(marks, signature, set, _rest.done) }
+    invariant if set.is_sound() { lists_set(tokens, signature, set, _rest.done) }
 
     for thousand in run.first / 1000..run.last / 1000 + 1 {
       invariant if set.is_sound() {
-        lists_set(marks, signature, set, min(max(1000 * thousand, run.first), run.last + 1))
+        lists_set(tokens, signature, set, min(max(1000 * thousand, run.first), run.last + 1))
       }
 
-      marks.push(mark_of(signature, set.digits, thousand))
+      tokens.push(token_of(signature, set.digits, thousand))
     }
   }
 }
 
-inline fn mark_of(signature: Signature, digits: DigitCount, thousand: Int) -> Mark {
+inline fn token_of(signature: Signature, digits: DigitCount, thousand: Int) -> Token {
   claim filters.place_of(result) == filters.place_of(signature.hash)
 
-  filters.mark_of(signature.hash, u64.wrap(thousand *% 32 +% digits))
+  filters.token_of(signature.hash, u64.wrap(thousand *% 32 +% digits))
 }
 
 // Answers questions about one stem's endings.
@@ -404,7 +404,7 @@ pub inline fn Finder.set_near(edit self, ending: Ending) -> EndingSet {
     return @index.places.set_near(@index.table.bytes, place, ending)
   }
 
-  if not @index.rare.may_have(mark_of(@stem.signature, ending.digits, ending.number / 1000)) {
+  if not @index.rare.may_have(token_of(@stem.signature, ending.digits, ending.number / 1000)) {
     return sets.empty(ending.digits)
   }
 

@@ -2,30 +2,30 @@
 
 import ./contents { has_name, has_sound_sets }
 import ./endings { DigitCount, Ending, Number, max_digits, power_of_ten }
-import ./filters { Filter, Mark }
+import ./filters { Filter, Token }
 import ./signatures { Stem, signature_for }
 import ./sets { EndingSet }
 import ./stems { StemTable }
 
 pub type ReservedNames { pub readonly table: StemTable, filter: Filter }
   // The filter never hides a name that's in the table.
-  claim has_sound_sets(@table) and marks_entries(@filter, @table, @table.bytes.size)
+  claim has_sound_sets(@table) and admits_entries(@filter, @table, @table.bytes.size)
 
-spec fn marks_entries(filter: Filter, table: StemTable, end: Int) -> Bool {
+spec fn admits_entries(filter: Filter, table: StemTable, end: Int) -> Bool {
   every at in 0..end {
     if table.has_entry(at) {
-      marks_sets(filter, signature_for(table.stem_at(at)).hash, table.value_at(at), max_digits + 1)
+      admits_sets(filter, signature_for(table.stem_at(at)).hash, table.value_at(at), max_digits + 1)
     }
   }
 }
 
-spec fn marks_sets(filter: Filter, hash: u64, value: [u8], end: Int) -> Bool {
+spec fn admits_sets(filter: Filter, hash: u64, value: [u8], end: Int) -> Bool {
   every digits: DigitCount {
-    if digits < end { marks_numbers(filter, hash, value, digits, pow10(digits)) }
+    if digits < end { admits_numbers(filter, hash, value, digits, pow10(digits)) }
   }
 }
 
-spec fn marks_numbers(
+spec fn admits_numbers(
   filter: Filter,
   hash: u64,
   value: [u8],
@@ -34,7 +34,7 @@ spec fn marks_numbers(
 ) -> Bool {
   every number: Number {
     if number < end and sets.have(value, digits, number) {
-      filter.has(mark_of(hash, digits, number))
+      filter.has(token_of(hash, digits, number))
     }
   }
 }
@@ -50,52 +50,52 @@ pub fn ReservedNames.new(take table: StemTable) -> ReservedNames {
     for set in sets.all_in(value) { count += min(set.size(), Size.largest() - count) }
   })
 
-  // Long runs hold more names than it's worth marking, and then every name passes the filter.
+  // Long runs hold more names than it's worth adding, and then every name passes the filter.
   if count > 8 * table.bytes.size { return ReservedNames { table, filter: Filter.full() } }
 
   var filter = Filter(bits_per_name * count)
   for section in 0..table.section_ends.size {
-    invariant marks_entries(filter, table, table.section_start(section))
+    invariant admits_entries(filter, table, table.section_start(section))
 
     table.each_in(section, (at, stem, value, _) => {
-      invariant marks_entries(filter, table, at)
+      invariant admits_entries(filter, table, at)
 
-      mark_sets(edit filter, stem.signature.hash, value)
+      add_sets(edit filter, stem.signature.hash, value)
     })
   }
 
   ReservedNames { table, filter }
 }
 
-fn mark_sets(edit filter: Filter, hash: u64, value: [u8]) {
+fn add_sets(edit filter: Filter, hash: u64, value: [u8]) {
   claim filter.keeps(old filter)
-  claim if sets.are_sound(value) { marks_sets(filter, hash, value, max_digits + 1) }
+  claim if sets.are_sound(value) { admits_sets(filter, hash, value, max_digits + 1) }
 
   for set in sets.all_in(value) {
-    invariant if sets.are_sound(value) { marks_sets(filter, hash, value, _rest.min_digits) }
+    invariant if sets.are_sound(value) { admits_sets(filter, hash, value, _rest.min_digits) }
 
-    mark_set(edit filter, hash, set)
+    add_set(edit filter, hash, set)
   }
 }
 
-fn mark_set(edit filter: Filter, hash: u64, set: EndingSet) {
+fn add_set(edit filter: Filter, hash: u64, set: EndingSet) {
   claim filter.keeps(old filter)
-  claim if set.is_sound() { marks_set(filter, hash, set, pow10(set.digits)) }
+  claim if set.is_sound() { admits_set(filter, hash, set, pow10(set.digits)) }
 
   for run in set.runs() {
-    invariant if set.is_sound() { marks_set(filter, hash, set, _rest.done) }
+    invariant if set.is_sound() { admits_set(filter, hash, set, _rest.done) }
 
     for number in run.first..run.last + 1 {
-      invariant if set.is_sound() { marks_set(filter, hash, set, number) }
+      invariant if set.is_sound() { admits_set(filter, hash, set, number) }
 
-      filter.add(mark_of(hash, set.digits, number))
+      filter.add(token_of(hash, set.digits, number))
     }
   }
 }
 
-spec fn marks_set(filter: Filter, hash: u64, set: EndingSet, end: Int) -> Bool {
+spec fn admits_set(filter: Filter, hash: u64, set: EndingSet, end: Int) -> Bool {
   every number: Number {
-    if number < end and set.contains(number) { filter.has(mark_of(hash, set.digits, number)) }
+    if number < end and set.contains(number) { filter.has(token_of(hash, set.digits, number)) }
   }
 }
 
@@ -104,7 +104,7 @@ pub inline fn ReservedNames.has(self, stem: Stem, ending: Ending) -> Bool {
     result == has_name(@table, stem.bytes, ending.digits, ending.number)
   }
 
-  @filter.may_have(mark_of(stem.signature.hash, ending.digits, ending.number))
+  @filter.may_have(token_of(stem.signature.hash, ending.digits, ending.number))
     and @search(stem.bytes, ending)
 }
 
@@ -114,6 +114,6 @@ fn ReservedNames.search(self, stem: [u8], ending: Ending) -> Bool {
   @table.get(stem) is some(value) and sets.find(value, ending.digits).has(ending.number)
 }
 
-inline fn mark_of(hash: u64, digits: DigitCount, number: Number) -> Mark {
+inline fn token_of(hash: u64, digits: DigitCount, number: Number) -> Token {
   hash ^ (u64(power_of_ten(digits) + number) *% 0x9e37_79b9_7f4a_7c15)
 }

@@ -1,7 +1,7 @@
 import random
 
 // There are more than 256 tails in some runs, which leaves fewer of a tail's bytes in each item.
-test "tails are put in order, with the same ones marked" (seed: u64) {
+test "tails are put in order, with the same ones flagged" (seed: u64) {
   var rng = random.new(seed), tails = Tails(), added = List<List<u8>>()
   shared = "x".repeat(rng.below(20))
   for _ in 0..rng.below([12, 600][rng.below(2)]) {

@@ -21,14 +21,14 @@ data Block { digits: DigitCount, varying: DigitCount, first: Int }
 // Whether a block is full, where the table alone would say otherwise. A block that isn't here
 // counts as full if the table has all its endings. So one may be full unnoticed, which only costs
 // time.
-type Marks = Map<Block, Bool>
+type Overrides = Map<Block, Bool>
 
-const no_marks = Marks()
+const no_overrides = Overrides()
 
 // Every call has to be given the same index.
-pub type Vacancies { stems: Map<List<u8>, Marks> = Map() }
+pub type Vacancies { stems: Map<List<u8>, Overrides> = Map() }
 
-// A table can't close a gap that's barred by a number of only 0s and 1s, so this marks the blocks
+// A table can't close a gap that's barred by a number of only 0s and 1s, so this records the blocks
 // that are full but for those.
 pub fn Vacancies.new(index: Index) -> Vacancies {
   var vacancies = Vacancies {}
@@ -36,9 +36,9 @@ pub fn Vacancies.new(index: Index) -> Vacancies {
     for set in sets.all_in(value) {
       gaps = barred_gaps(set, index.barred)
       if gaps.is_empty() { continue }
-      edit marks = vacancies.stems.get_or_insert_by(stem, () => Marks())
-      Tree(index, stem, set.digits).refresh(edit marks, gaps)
-      if marks.is_empty() { vacancies.stems.swap_remove(stem) }
+      edit overrides = vacancies.stems.get_or_insert_by(stem, () => Overrides())
+      Tree(index, stem, set.digits).refresh(edit overrides, gaps)
+      if overrides.is_empty() { vacancies.stems.swap_remove(stem) }
     }
   })
 
@@ -60,10 +60,10 @@ fn barred_gaps(set: EndingSet, matcher: Matcher) -> List<Int> {
 // Records whether a name is now held, which is to say taken or reserved.
 pub fn Vacancies.set(edit self, index: Index, stem: [u8], ending: Ending, is_held: Bool) {
   tree = Tree(index, stem, ending.digits)
-  edit marks = @stems.get_or_insert_by(stem, () => Marks())
-  tree.mark(edit marks, tree.block_around(ending.number, varying: 0), is_held)
-  tree.refresh(edit marks, [ending.number])
-  if marks.is_empty() { @stems.swap_remove(stem) }
+  edit overrides = @stems.get_or_insert_by(stem, () => Overrides())
+  tree.record(edit overrides, tree.block_around(ending.number, varying: 0), is_held)
+  tree.refresh(edit overrides, [ending.number])
+  if overrides.is_empty() { @stems.swap_remove(stem) }
 }
 
 // Returns up to `count` free numbers for a wish whose stem isn't barred, and folds to `folded`. The
@@ -115,8 +115,8 @@ fn Vacancies.next(
     tree = Tree(index, stem, all_digits)
     block = tree.block_around(offset, digits)
     wanted = Run { first: offset + left.first, last: offset + left.last }
-    marks = @stems.get(stem) else no_marks
-    if tree.first_free(marks, block, tree.state_at(block), wanted, direction) is some(found) {
+    overrides = @stems.get(stem) else no_overrides
+    if tree.first_free(overrides, block, tree.state_at(block), wanted, direction) is some(found) {
       return found - offset
     }
 
@@ -158,25 +158,25 @@ fn Tree.state_at(self, block: Block) -> State {
 // Returns the first free ending that's both in a block and wanted.
 fn Tree.first_free(
   self,
-  marks: Marks,
+  overrides: Overrides,
   block: Block,
   state: State,
   wanted: Run,
   direction: Direction,
 ) -> Int? {
-  if marks.get(block) else @has_all(block) { return none }
+  if overrides.get(block) else @has_all(block) { return none }
   if block.varying == 0 {
     block.first
   } else {
     // allow(may-not-terminate): each level has one varying digit fewer, of at most 18.
-    @first_in_parts(marks, block, state, wanted, direction)
+    @first_in_parts(overrides, block, state, wanted, direction)
   }
 }
 
-// The same, but it looks into the block's ten parts even if it's marked as full.
+// The same, but it looks into the block's ten parts even if it counts as full.
 fn Tree.first_in_parts(
   self,
-  marks: Marks,
+  overrides: Overrides,
   block: Block,
   state: State,
   wanted: Run,
@@ -189,7 +189,7 @@ fn Tree.first_in_parts(
     if part.numbers().last < wanted.first or part.first > wanted.last { continue }
     next = @index.barred.follow(state, '0' + u8(digit))
     if @index.barred.ends_number(next) { continue }
-    if @first_free(marks, part, next, wanted, direction) is some(found) { return found }
+    if @first_free(overrides, part, next, wanted, direction) is some(found) { return found }
   }
 
   none
@@ -197,18 +197,18 @@ fn Tree.first_in_parts(
 
 fn Tree.has_all(self, block: Block) -> Bool { @set.has_all(block.numbers()) }
 
-fn Tree.mark(self, edit marks: Marks, block: Block, is_full: Bool) {
-  if is_full == @has_all(block) { marks.swap_remove(block) } else { marks[block] = is_full }
+fn Tree.record(self, edit overrides: Overrides, block: Block, is_full: Bool) {
+  if is_full == @has_all(block) { overrides.swap_remove(block) } else { overrides[block] = is_full }
 }
 
-// Marks each block around these rising numbers again. The smallest go first, since a larger one
-// relies on its parts' marks.
-fn Tree.refresh(self, edit marks: Marks, numbers: [Int]) {
+// Works out again whether each block around these rising numbers is full. The smallest go first,
+// since a larger one relies on its parts.
+fn Tree.refresh(self, edit overrides: Overrides, numbers: [Int]) {
   for varying in 1..@set.digits + 1 {
     for together in numbers.chunks_by(number => number / power_of_ten(varying)) {
       block = @block_around(together[0], varying)
-      free = @first_in_parts(marks, block, @state_at(block), block.numbers(), :up)
-      @mark(edit marks, block, is_full: free is none)
+      free = @first_in_parts(overrides, block, @state_at(block), block.numbers(), :up)
+      @record(edit overrides, block, is_full: free is none)
     }
   }
 }

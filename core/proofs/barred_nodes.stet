@@ -77,7 +77,7 @@ spec fn is_child(labels: [List<u8>], label: [u8], child: Int) -> Bool {
   }
 }
 
-spec fn marks_texts(nodes: [Node], labels: [List<u8>], texts: [Text]) -> Bool {
+spec fn matches_only_texts(nodes: [Node], labels: [List<u8>], texts: [Text]) -> Bool {
   nodes.size == labels.size and every s in 0..nodes.size {
     nodes[s].match_size == 0
       or (nodes[s].match_size == labels[s].size and any text in texts { labels[s] == text })
@@ -96,7 +96,7 @@ spec fn are_labels(labels: [List<u8>], numbers: [Int]) -> Bool {
   }
 }
 
-spec fn marks_numbers(nodes: [Node], labels: [List<u8>], numbers: [Int]) -> Bool {
+spec fn matches_just_numbers(nodes: [Node], labels: [List<u8>], numbers: [Int]) -> Bool {
   nodes.size == labels.size and every s in 0..nodes.size {
     nodes[s].match_size == if is_one_of(numbers, labels[s]) { labels[s].size } else { 0 }
   }
@@ -154,7 +154,7 @@ proof fn match_is_longest(
   size: Int,
 ) {
   require are_labels(labels, numbers),
-    marks_numbers(trie, labels, numbers),
+    matches_just_numbers(trie, labels, numbers),
     0 < state < labels.size,
     labels[state].size > 0
   require is_longest_label(labels, labels[state][1..], fallback),

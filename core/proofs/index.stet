@@ -76,37 +76,37 @@ proof fn slots_keep_their_places(
   claim agree_with(popular, places, table, barred)
 }
 
-// Whether the filter has the mark of every ending in a stem's sets.
+// Whether the filter has the token of every ending in a stem's sets.
 spec fn passes(filter: Filter, signature: Signature, value: [u8]) -> Bool {
   every digits: DigitCount {
     every number: Number {
       if number < pow10(digits) and sets.have(value, digits, number) {
-        filter.has(mark_of(signature, digits, number / 1000))
+        filter.has(token_of(signature, digits, number / 1000))
       }
     }
   }
 }
 
 spec fn lets_through(filter: Filter, signature: Signature) -> Bool {
-  every mark: Mark {
-    if filters.place_of(mark) == filters.place_of(signature.hash) { filter.has(mark) }
+  every token: Token {
+    if filters.place_of(token) == filters.place_of(signature.hash) { filter.has(token) }
   }
 }
 
-spec fn lists_sets(marks: [Mark], signature: Signature, value: [u8], end: Int) -> Bool {
+spec fn lists_sets(tokens: [Token], signature: Signature, value: [u8], end: Int) -> Bool {
   every digits: DigitCount {
     every number: Number {
       if digits < end and number < pow10(digits) and sets.have(value, digits, number) {
-        marks.has(mark_of(signature, digits, number / 1000))
+        tokens.has(token_of(signature, digits, number / 1000))
       }
     }
   }
 }
 
-spec fn lists_set(marks: [Mark], signature: Signature, set: EndingSet, end: Int) -> Bool {
+spec fn lists_set(tokens: [Token], signature: Signature, set: EndingSet, end: Int) -> Bool {
   every number: Number {
     if number < end and set.contains(number) {
-      marks.has(mark_of(signature, set.digits, number / 1000))
+      tokens.has(token_of(signature, set.digits, number / 1000))
     }
   }
 }
@@ -124,11 +124,11 @@ spec fn is_candidate_in(candidate: Candidate, table: StemTable) -> Bool {
 }
 
 spec fn is_covered(found: Findings, signature: Signature, value: [u8]) -> Bool {
-  lists_sets(found.marks, signature, value, max_digits + 1)
+  lists_sets(found.tokens, signature, value, max_digits + 1)
     or any candidate in found.candidates { candidate.signature == signature }
 }
 
-// Whether each entry in a range is a candidate, or else has all its marks.
+// Whether each entry in a range is a candidate, or else has all its tokens.
 spec fn covers(found: Findings, table: StemTable, start: Int, end: Int) -> Bool {
   (every candidate in found.candidates { is_candidate_in(candidate, table) })
     and every at in start..end {
@@ -139,8 +139,9 @@ spec fn covers(found: Findings, table: StemTable, start: Int, end: Int) -> Bool 
 }
 
 proof fn findings_only_grow(earlier: Findings, found: Findings) {
-  require earlier.marks.is_prefix_of(found.marks), earlier.candidates.is_prefix_of(found.candidates)
-  claim every mark in earlier.marks { found.marks.has(mark) }
+  require earlier.tokens.is_prefix_of(found.tokens),
+    earlier.candidates.is_prefix_of(found.candidates)
+  claim every token in earlier.tokens { found.tokens.has(token) }
   claim every candidate in earlier.candidates { found.candidates.has(candidate) }
 }
 
