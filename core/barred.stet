@@ -457,7 +457,7 @@ pub spec fn Matcher.has_scanned(self, written: [u8], state: State?) -> Bool {
 pub fn Matcher.scan(self, name: Str) -> State? {
   claim @has_scanned(visible_part(folding.latin_of(name)), result)
 
-  latin = folding.latin_bytes(name)
+  latin = folding.latinize(name)
   var state = start, letters_since_digit = 0, is_barred = false
   for at, written in latin {
     spec before = visible_part(latin[..at])

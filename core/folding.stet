@@ -5,6 +5,9 @@
 // never join anything. The search for endings relies on that, since it folds a stem once and adds
 // digits.
 //
+// There are two steps. `latinize` deals with the characters that aren't ASCII, and `fold_in_place`
+// does the rest, a byte at a time.
+//
 // A saved snapshot holds folded names, so a change here needs a new version of its format, and a
 // way to upgrade the older ones (upgrading.stet).
 
@@ -35,14 +38,14 @@ pub spec fn folds_bytewise(name: [u8]) -> Bool {
 
 pub spec fn folded_bytes(name: [u8]) -> [u8] { name.map(byte => folded_byte(byte)) }
 
-// Spaces and control characters are ignored.
-pub spec fn is_visible(byte: u8) -> Bool { byte > ' ' and byte != 0x7f }
+// The second step drops ASCII's spaces and control characters, and keeps every other byte.
+pub spec fn is_kept_byte(byte: u8) -> Bool { byte > ' ' and byte != 0x7f }
 
 pub spec fn visible_part(latin: [u8]) -> [u8] {
   decreases latin.size
 
   byte = latin.last() else return []
-  visible_part(latin[..latin.size - 1]) + if is_visible(byte) { [byte] } else { [] }
+  visible_part(latin[..latin.size - 1]) + if is_kept_byte(byte) { [byte] } else { [] }
 }
 
 // What a name folds to, given what `latin_of` makes of it.
@@ -52,7 +55,7 @@ pub spec fn fold_of(latin: [u8]) -> [u8] {
 
   byte = latin.last() else return []
   before = fold_of(latin[..latin.size - 1])
-  if not is_visible(byte) { return before }
+  if not is_kept_byte(byte) { return before }
   next = folded_byte(byte)
   if not would_join(before.last() else 0, next) { return before + [next] }
   before[..before.size - 1]
@@ -62,12 +65,12 @@ pub spec fn fold_of(latin: [u8]) -> [u8] {
 pub fn fold(name: Str) -> List<u8> {
   claim result == fold_of(latin_of(name))
 
-  var bytes = latin_bytes(name)
+  var bytes = latinize(name)
   fold_in_place(edit bytes)
   bytes
 }
 
-// Folds bytes that came from `latin_bytes`, or that version 1 of the format had folded.
+// Folds bytes that came from `latinize`, or that version 1 of the format had folded.
 pub fn fold_in_place(edit bytes: List<u8>) {
   spec typed = old bytes
 
@@ -99,7 +102,7 @@ pub fn fold_in_place(edit bytes: List<u8>) {
 
 // Returns what a byte folds to before any pairs join, or 0 if it's dropped.
 pub inline fn fold_byte(byte: u8) -> u8 {
-  claim result == if is_visible(byte) { folded_byte(byte) } else { 0 }
+  claim result == if is_kept_byte(byte) { folded_byte(byte) } else { 0 }
 
   byte_folds[byte]
 }
@@ -122,17 +125,23 @@ pub spec fn latin_of(name: [u8]) -> [u8] {
   }
 
   if every byte in name { byte < 128 } { return name }
-  if name.size <= Size.max_items() and is_utf8(name) { known_latin(name) else [] } else { [] }
+  if name.size <= Size.max_items() and is_utf8(name) {
+    latinize_if_it_returns(name) else []
+  } else {
+    []
+  }
 }
 
-// To a proof, this is none if the call wouldn't return.
-fn known_latin(text: Str) -> List<u8>? { latin_text(text) }
+// This is only for `latin_of`. To a proof, it's none if the call wouldn't return.
+fn latinize_if_it_returns(text: Str) -> List<u8>? { latinize_by_table(text) }
 
-pub fn latin_bytes(name: Str) -> List<u8> {
+// Works out `latin_of`. The last digits are copied as they are, so that a proof can see that they
+// don't change the rest.
+pub fn latinize(name: Str) -> List<u8> {
   claim result == latin_of(name)
 
   text = name.trim_end_chars(ascii_digits)
-  var latin = latin_text(text)
+  var latin = latinize_by_table(text)
   proof digits_latinize_apart(text, name.bytes[text.size..])
   latin.extend(name.bytes[text.size..])
   latin
@@ -143,10 +152,10 @@ const ascii_digits = ascii_set("0123456789")
 // Most endings fit in this much more room.
 const spare_room = 8
 
-// Returns what `latinize` does, but may leave ASCII's capitals, spaces and control characters for
-// `fold_in_place`. It takes the characters of two bytes from a table, which covers Latin, Greek and
-// Cyrillic.
-fn latin_text(name: Str) -> List<u8> {
+// Returns what `latinize_in_full` does, but may leave ASCII's capitals, spaces and control
+// characters for `fold_in_place`. It takes the characters of two bytes from a table, which covers
+// Latin, Greek and Cyrillic, and leaves any other name to `latinize_in_full`.
+fn latinize_by_table(name: Str) -> List<u8> {
   claim if name.is_ascii() { result == name }
 
   var latin = List<u8>(), at = 0
@@ -159,9 +168,9 @@ fn latin_text(name: Str) -> List<u8> {
       continue
     }
 
-    if byte >= 0xe0 { return latinize(name).into_bytes() }
+    if byte >= 0xe0 { return latinize_in_full(name).into_bytes() }
     short = short_latins[Int(byte & 0x1f) * 64 + Int(name[at + 1] & 0x3f)]
-    if short.size > 2 { return latinize(name).into_bytes() }
+    if short.size > 2 { return latinize_in_full(name).into_bytes() }
     if short.size > 0 { latin.push(short.first) }
     if short.size > 1 { latin.push(short.second) }
     at += 2
@@ -174,7 +183,8 @@ fn latin_text(name: Str) -> List<u8> {
 type ShortLatin { size: u8, first: u8 = 0, second: u8 = 0 }
 
 const short_latins: List<ShortLatin> = List.filled_by(0x800, code => {
-  latin = latinize(Text.from_chars([Char.of(u32(code)) else panic("these are all characters")]))
+  latin =
+    latinize_in_full(Text.from_chars([Char.of(u32(code)) else panic("these are all characters")]))
 
   // A mark that's kept alone is dropped on ASCII, and may change places with the marks around it.
   if latin.size > 2 or latin.chars.any(is_mark) { return ShortLatin { size: 3 } }
@@ -187,7 +197,7 @@ pub fn is_mark(char: Char) -> Bool {
 
 // Drops accents and invisible characters, and replaces what looks like ASCII with ASCII. Letters
 // that look like nothing in ASCII only lose their case.
-fn latinize(name: Str) -> Text {
+fn latinize_in_full(name: Str) -> Text {
   var latin = ""
   for char in unicode.nfkd(name).chars {
     if char is '!'..='~' {
@@ -195,7 +205,7 @@ fn latinize(name: Str) -> Text {
       continue
     }
 
-    if is_accent(char) or is_invisible(char) { continue }
+    if is_accent(char) or is_space_or_invisible(char) { continue }
 
     // A mark on ASCII only decorates it. Since those are dropped, the last byte is what it's on.
     if latin.bytes.last() is some(0..=0x7f) and is_mark(char) { continue }
@@ -224,9 +234,9 @@ fn is_accent(char: Char) -> Bool {
     | 0xfe20..=0xfe2f
 }
 
-// Spaces count too, and so does every format character, though some fonts show a few of them. The
+// Every format character counts, though some fonts show a few of them. The
 // last three are the blank Braille cell, the stand-in for an object and the null notehead.
-pub fn is_invisible(char: Char) -> Bool {
+pub fn is_space_or_invisible(char: Char) -> Bool {
   unicode.category(char) is :control | :format | :space_separator | :line_separator
       | :paragraph_separator
     or unicode.is_default_ignorable(char)

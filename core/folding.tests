@@ -62,8 +62,8 @@ test "the table agrees with latinizing, beside letters and marks" {
   for code in 0..0x900 {
     char = try Char.of(u32(code))
     for name in ["{char}", "é{char}\u{301}{char}x", "\u{5b1}{char}\u{5b0}", "{char}\u{5b0}"] {
-      expect latin_bytes(name).lower_ascii().filter(byte => fold_byte(byte) != 0)
-        == latinize(name).bytes
+      expect latinize(name).lower_ascii().filter(byte => fold_byte(byte) != 0)
+        == latinize_in_full(name).bytes
     }
   }
 }

@@ -3,7 +3,7 @@
 import unicode
 
 import ./controls { has_control, is_misleading }
-import ./folding { is_invisible }
+import ./folding { is_space_or_invisible }
 
 // A phone's keyboard often adds a space, and pasting can add an invisible character. Neither may
 // hide the ending before it. A misleading name stays whole, since a tab at its end would otherwise
@@ -20,6 +20,6 @@ pub fn trim(name: Str) -> Str {
 // Only drops what follows an ASCII digit, since an emoji can need its invisible end.
 inline fn without_invisible_end(name: Str) -> Str {
   if name.bytes.last() is some('!'..='~') { return name }
-  (shown, _) = unicode.split_suffix_where(name, is_invisible)
+  (shown, _) = unicode.split_suffix_where(name, is_space_or_invisible)
   if shown.bytes.last() is some('0'..='9') { shown } else { name }
 }

@@ -27,5 +27,5 @@ fn main() {
 }
 
 fn latinized(name: Str) -> List<u8> {
-  folding.latin_bytes(name).filter(byte => not plain_folding.unseen.has(byte)).lower_ascii()
+  folding.latinize(name).filter(byte => not plain_folding.unseen.has(byte)).lower_ascii()
 }

@@ -71,7 +71,7 @@ pub proof fn Matcher.folded_name_is_enough(self, latin: [u8]) {
   if latin.last() is some(byte) {
     before = latin[..latin.size - 1]
     folded = fold_of(before)
-    if folding.is_visible(byte) {
+    if folding.is_kept_byte(byte) {
       prove folded_bytes(written) == folded_bytes(visible_part(before)) + [folded_byte(byte)]
     }
 
