@@ -3,7 +3,7 @@
 import sorted/numbers
 
 import ./contents { has_sound_sets }
-import ./endings { DigitCount, Ending, power_of_ten }
+import ./endings { DigitCount, Ending, code_of, power_of_ten }
 import ./folding { fold }
 import ./piles { Page, Pile, Piles }
 import ./plain_names
@@ -97,10 +97,8 @@ pub fn Collector.finish(take self, surely_barred: SurelyBarred) -> StemTable {
 // A pile's pages are freed as they're read.
 type Job { pile: Pile, section: Section = stems.Writer().finish() }
 
-// An ending as one number, with a 1 before its digits. Codes sort by length and then by number.
+// What `code_of` makes of an ending.
 type Code = Int where it > 0
-
-fn code_of(ending: Ending) -> Code { power_of_ten(ending.digits) + ending.number }
 
 // Each group has some of one stem's endings. Most have only one, which needs no list.
 type Groups { tails: Tails = Tails(), endings: List<Endings> = [], lists: List<List<Int>> = [] }
@@ -159,7 +157,7 @@ simd fn group_by_stem(take pages: List<Page>, surely_barred: SurelyBarred) -> Gr
     while at < page.used {
       (tail, ending) = page.read(edit at)
       if surely_barred.bars(ending) { continue }
-      code = code_of(ending)
+      code = code_of(ending.digits, ending.number)
 
       // With its top bit set, a hash can't be taken for the words of a short tail.
       is_long = tail.bytes.size >= 16

@@ -28,6 +28,12 @@ pub fn power_of_ten(digits: DigitCount) -> Power {
   powers_of_ten[digits]
 }
 
+// An ending as one number, with a 1 before its digits, so that 7 and 07 are 17 and 107. Codes sort
+// by length and then by number. The one after a length's last, such as 200, is no ending's.
+//
+// Fingerprints hash these, so a change here needs a new version of the format.
+pub inline fn code_of(digits: DigitCount, number: Int) -> Int { power_of_ten(digits) + number }
+
 // Whether the number can be written in the ending's count of digits.
 pub spec fn Ending.fits(self) -> Bool { @number < pow10(@digits) }
 

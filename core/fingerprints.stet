@@ -13,7 +13,7 @@
 import parallel
 import sha256 { Sha256 }
 
-import ./endings { DigitCount, Ending, power_of_ten }
+import ./endings { DigitCount, Ending, code_of, power_of_ten }
 import ./runs { Run }
 import ./sets
 import ./stems { StemTable }
@@ -102,7 +102,7 @@ fn of_next_allowed(
     number = block.last + 1
   }
 
-  hash(seed, u64(power_of_ten(digits) + number).le_bytes())
+  hash(seed, u64(code_of(digits, number)).le_bytes())
 }
 
 fn seed_of(tag: u8, stem: [u8]) -> Sha256 {

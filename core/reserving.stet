@@ -1,7 +1,7 @@
 // The table of reserved names, behind a filter that rules out nearly every other name.
 
 import ./contents { has_name, has_sound_sets }
-import ./endings { DigitCount, Ending, Number, max_digits, power_of_ten }
+import ./endings { DigitCount, Ending, Number, code_of, max_digits }
 import ./filters { Filter, Token }
 import ./signatures { Stem, signature_for }
 import ./sets { EndingSet }
@@ -115,5 +115,5 @@ fn ReservedNames.search(self, stem: [u8], ending: Ending) -> Bool {
 }
 
 inline fn token_of(hash: u64, digits: DigitCount, number: Number) -> Token {
-  hash ^ (u64(power_of_ten(digits) + number) *% 0x9e37_79b9_7f4a_7c15)
+  hash ^ (u64(code_of(digits, number)) *% 0x9e37_79b9_7f4a_7c15)
 }
