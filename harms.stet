@@ -72,38 +72,9 @@ pub proof fn free_names_show_no_barred_number(
   }
 }
 
-// A name with one of Unicode's twelve direction controls is never called free, and never offered.
-pub proof fn direction_controls_are_refused(
-  snapshot: Snapshot,
-  name: Str,
-  wanted: Str,
-  count: Size,
-) {
-  require name.contains("\u{61c}")
-    or name.contains("\u{200e}")
-    or name.contains("\u{200f}")
-    or name.contains("\u{202a}")
-    or name.contains("\u{202b}")
-    or name.contains("\u{202c}")
-    or name.contains("\u{202d}")
-    or name.contains("\u{202e}")
-    or name.contains("\u{2066}")
-    or name.contains("\u{2067}")
-    or name.contains("\u{2068}")
-    or name.contains("\u{2069}")
-  claim if snapshot.check(name) returns verdict { verdict != :free }
-  claim if snapshot.suggest(wanted, count) returns names { not names.has(name) }
-
-  prove has_control(name)
-
-  if snapshot.suggest(wanted, count) returns names {
-    suggestions_are_free(snapshot, names, Wish(trim(wanted), snapshot.rules.max_length), count)
-  }
-}
-
-// A name with a control character, or one that separates lines or paragraphs, is never called free
-// and never offered, by any call. It has no suggestions of its own either.
-pub proof fn control_characters_are_refused(
+// A name with a control character, a line break or one of Unicode's twelve direction controls is
+// never called free and never offered, by any call. It has no suggestions of its own either.
+pub proof fn misleading_names_are_refused(
   snapshot: Snapshot,
   open: OpenSnapshot,
   name: Str,
@@ -116,6 +87,18 @@ pub proof fn control_characters_are_refused(
     or name.bytes[at..] is [0xc2, 0x80..=0x9f, ..]  // U+0080 to U+009F
     or name.contains("\u{2028}")
     or name.contains("\u{2029}")
+    or name.contains("\u{61c}")
+    or name.contains("\u{200e}")
+    or name.contains("\u{200f}")
+    or name.contains("\u{202a}")
+    or name.contains("\u{202b}")
+    or name.contains("\u{202c}")
+    or name.contains("\u{202d}")
+    or name.contains("\u{202e}")
+    or name.contains("\u{2066}")
+    or name.contains("\u{2067}")
+    or name.contains("\u{2068}")
+    or name.contains("\u{2069}")
   claim if snapshot.check(name) returns verdict { verdict != :free }
   claim if open.check(name) returns verdict { verdict != :free }
   claim if snapshot.suggest(wanted, count) returns names { not names.has(name) }
