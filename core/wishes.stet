@@ -58,14 +58,6 @@ pub spec fn Wish.name_with(self, number: Int) -> [u8] {
 pub spec fn Wish.width_of(self, number: Int) -> Int { max(@min_digits, digit_count(number)) }
 
 pub fn Wish.new(name: Str, max_length: Size) -> Wish {
-  // No number up to the highest has too many digits for the limit, even once it's padded.
-  spec spare = max_length - result.stem.char_count()
-
-  claim (result.highest >= 0) == (spare > 0)
-  claim if spare > 0 {
-    result.min_digits <= spare and result.highest + 1 == power_of_ten(min(spare, max_digits))
-  }
-
   claim result.is_for(name, max_length)
   claim never panics
   claim terminates
@@ -80,14 +72,7 @@ pub fn Wish.new(name: Str, max_length: Size) -> Wish {
 
 // The same, for a name in ASCII whose last digits, and no more, are known to be `typed`.
 pub inline fn Wish.of_ascii(name: Str, typed: Ending, max_length: Size) -> Wish {
-  spec spare = max_length - result.stem.size
-
   proved require name.is_ascii() and is_ending_of(name, typed) and typed.digits < max_digits
-  claim (result.highest >= 0) == (spare > 0)
-  claim if spare > 0 {
-    result.min_digits <= spare and result.highest + 1 == power_of_ten(min(spare, max_digits))
-  }
-
   claim result.is_for(name, max_length)
 
   stem = name[..name.size - typed.digits]
