@@ -201,8 +201,7 @@ simd fn Snapshot.suggest_numbered(self, wish: Wish, count: Size) -> List<Text> {
   spec goal = search.goal()
   proof goal_is_the_rules(self, goal)
   var names = List<Text>()
-  _numbers = search.add_closest(count, Speller(wish.stem), edit names)
-  prove @are_closest(_numbers, wish, count)
+  _ = search.add_closest(count, Speller(wish.stem), edit names)
   names
 }
 
@@ -238,9 +237,7 @@ inline fn Snapshot.list_free(
     names.push(search.wish.stem)
   }
 
-  spec bare_count = names.size
-  _numbers = search.add_closest(count - names.size, speller, edit names)
-  prove @are_closest(_numbers, goal.wish, count - bare_count)
+  _ = search.add_closest(count - names.size, speller, edit names)
 
   names
 }

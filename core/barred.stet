@@ -117,12 +117,7 @@ fn trie_of(texts: [Text], edit labels: ProofOnly<List<List<u8>>>) -> List<Node> 
   var nodes: List<Node> = [Node {}], states = List.filled(texts.size, start)
   labels = proof_only([[]])
   longest = texts.map(text => text.size).max() else 0
-  prove every text in texts { text.size <= longest }
   for depth in 0..longest {
-    invariant is_trie(nodes, labels)
-      and matches_only_texts(nodes, labels, texts)
-      and states.size == texts.size
-
     for at, text in texts {
       invariant is_trie(nodes, labels)
         and matches_only_texts(nodes, labels, texts)

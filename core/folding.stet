@@ -234,8 +234,8 @@ fn is_accent(char: Char) -> Bool {
     | 0xfe20..=0xfe2f
 }
 
-// Every format character counts, though some fonts show a few of them. The
-// last three are the blank Braille cell, the stand-in for an object and the null notehead.
+// Every format character counts, though some fonts show a few of them. The last three are the blank
+// Braille cell, the stand-in for an object and the null notehead.
 pub fn is_space_or_invisible(char: Char) -> Bool {
   unicode.category(char) is :control | :format | :space_separator | :line_separator
       | :paragraph_separator

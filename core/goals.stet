@@ -97,8 +97,6 @@ pub proof fn Goal.width_is_allowed(self, number: Int) {
   require 0 <= number <= @wish.highest
 
   claim @allows(digits) and @lowest_with(digits) <= number < pow10(digits)
-
-  pow10_grows(endings.digit_count(number), digits)
 }
 
 // The numbers of one length are free if they're neither taken nor barred at that length.

@@ -56,9 +56,10 @@ inline fn Search.nearby_in_crowd(
   proof items_are_in_a_row(crowd, goal, digits, position, listed)
   var numbers = [0; max_nearby], taken_above = 0
   for k in 0..max_nearby {
-    // The numbers so far are the closest, and every free one that's left lies at or past the next
-    // item on its side.
+    // The numbers so far are the closest.
     invariant 0 <= taken_above <= k and are_nearest(goal, numbers[..k], digits)
+
+    // Every free one that's left lies at or past the next item on its side.
     invariant k == max_nearby
       or are_within(
         goal,

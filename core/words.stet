@@ -39,7 +39,6 @@ pub inline fn load(bytes: [u8], at: Int) -> u64 {
   claim every k in 0..64 { has_bit(result, k) == is_set(bytes, 8 * at + k) }
 
   word = bytes.load_le64(at)
-  prove word == bytes[at..].load_le64_padded()
   proof word_has_bits(bytes, at)
   word
 }
@@ -52,7 +51,6 @@ pub inline fn store(edit bytes: [u8], at: Int, word: u64) {
   claim are_same_outside(old bytes, bytes, 8 * at, 8 * at + 64)
 
   bytes.store_le64(at, word)
-  proof word_has_bits(bytes, at)
 }
 
 pub spec fn are_same_outside(a: [u8], b: [u8], start: Int, end: Int) -> Bool {

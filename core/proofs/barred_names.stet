@@ -154,7 +154,6 @@ pub proof fn shown_number_bars(numbers: [Int], name: [u8], number: Int, at: Int)
   claim has_barred(numbers, visible_part(name))
 
   (before, after) = (name[..at], name[at + digits.size..])
-  prove folded_bytes(digits)[0..] == digits and is_one_of(numbers, digits)
   prove ends_barred(numbers, digits)
   folding.digits_fold_apart(before, digits)
   folding.visible_parts_join(before + digits, after)

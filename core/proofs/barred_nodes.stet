@@ -212,6 +212,5 @@ proof fn text_is_followed(nodes: [Node], labels: [List<u8>], numbers: [Int], tex
   if text.last() is some(byte) {
     before = text[..text.size - 1]
     text_is_followed(nodes, labels, numbers, before)
-    prove text == before + [byte]
   }
 }
