@@ -16,8 +16,6 @@
 These are the ones that neither SPEC.md nor README.md gives.
 
 ### Checks
-- The length limit counts Unicode code points as they were typed, before folding.
-- A name is blank if nothing is left of it after folding.
 - Reserving a name reserves that name alone. So `Admin1` can be suggested unless it's reserved too.
 - Greek Η, Ν and Υ count as H, N and Y, but η, ν and υ count as n, v and u.
 - A mark is on the nearest character before it that is neither a mark nor ignored. A character that stands for several is taken apart first, so a mark on `½` is on its `2`.
@@ -26,7 +24,6 @@ These are the ones that neither SPEC.md nor README.md gives.
 ### Suggestions
 - Only ASCII digits at the end of a typed name are varied. Other digits, such as `７` and `७`, stay, and the number goes after them.
 - Only the last 18 digits of an ending are varied. Any before those belong to the stem, and shortening may drop them.
-- If the typed ending is too long, suggestions start from the closest number that fits, with as much of its padding as fits.
 - In shortening, a space or an invisible character counts as a character, unless it's between another and its mark. So `Wolf 42` is shortened to `Wolf42` first.
 - Digits that shortening leaves at the end of a stem stay, and the number goes after them. So `R2D5` leads to `R25` and `R26`.
 
