@@ -222,4 +222,4 @@ An open snapshot leaves its tables as they are, and keeps the names that have ch
 | tests/versions.tests | It loads snapshots that each version really saved. |
 | core/*.tests | Each tries one part, such as each form of set against counting one by one. |
 | test/ | These scripts compare millions of names with the model, and hold crowded stems and huge names to a time limit. One compares how every Unicode character folds with the model's rule, which has a copy of the package's list of lookalikes. |
-| slow/large_game.stet | It compares the benchmark's ten million names with the model. That takes over a minute, so run it by hand: `stet build slow/large_game.stet -o tmp/large_game && tmp/large_game`. |
+| slow/large_game.stet | It compares the benchmark's ten million names with the model. That can take over a minute, so run it by hand: `stet build slow/large_game.stet -o tmp/large_game && tmp/large_game`. |
